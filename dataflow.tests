@@ -1,0 +1,19 @@
+// Helpers for the tests of every part.
+
+fn pair(left: Term, right: Term) -> Term { node("pair", [left, right]) }
+
+fn list_of(item: Term) -> Term { node("list", [item]) }
+
+// Returns list(list(…(leaf))), which is deeper than a stack could recurse.
+fn deep(leaf: Term) -> Term {
+  var term = copy leaf
+  for _ in 0..100_000 { term = list_of(term) }
+  term
+}
+
+// Returns a tree with 2^100 leaves, made of 100 nodes.
+fn doubled(leaf: Term) -> Term {
+  var term = copy leaf
+  for _ in 0..100 { term = pair(term, term) }
+  term
+}
