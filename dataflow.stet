@@ -4,4 +4,4 @@ pub module
 
 import tasks
 
-part terms
+part terms, store

@@ -17,3 +17,13 @@ fn doubled(leaf: Term) -> Term {
   for _ in 0..100 { term = pair(term, term) }
   term
 }
+
+fn unknowns(count: Size) -> List<Term> {
+  var supply = Supply()
+  List.filled_by(count, _ => supply.fresh())
+}
+
+fn variable_of(term: Term) -> Variable {
+  :unknown(variable) = term else panic("{term} isn't a variable")
+  variable
+}

@@ -5,7 +5,7 @@
 
 part of dataflow
 
-pub type Term = number(Int) | atom(Text) | node(Frozen<Node>)
+pub type Term = unknown(Variable) | number(Int) | atom(Text) | node(Frozen<Node>)
 
 // A name with one or more arguments. Make one with `node`.
 pub type Node { pub readonly name: Text, pub readonly args: List<Term>, id: NodeId }
@@ -36,7 +36,7 @@ fn Visited.enter(edit self, key: K) -> Bool {
   true
 }
 
-pub Node is Equal {
+Node is Equal {
   fn equals(self, other: Self) -> Bool {
     var pending = List<(Frozen<Node>, Frozen<Node>)>(), visited = Visited<(NodeId, NodeId)> {}
     if not compare_top(self, other, edit pending) { return false }
@@ -69,7 +69,7 @@ pub Term is Shown {
   fn text(self) -> Text { @abridged(Size.largest()) }
 }
 
-// Returns the term's text, such as `pair(1, int)`. If that's over `max_bytes`, it's cut there and
+// Returns the term's text, such as `pair(_7, int)`. If that's over `max_bytes`, it's cut there and
 // "…" is added. A term that shares its parts can be far too long to print whole.
 pub fn Term.abridged(self, max_bytes: Size) -> Text {
   var out = "", open = List<(Frozen<Node>, Size)>()
@@ -90,6 +90,7 @@ pub fn Term.abridged(self, max_bytes: Size) -> Text {
 // `open` has the nodes whose brackets are open, each with the position of its next argument.
 fn write_top(term: Term, edit out: Text, edit open: List<(Frozen<Node>, Size)>) {
   match term {
+    :unknown(variable) => out.add("_{variable.number}")
     :number(number) => out.add_int(number)
     :atom(name) => out.add(name)
     :node(inner) => {

@@ -1,0 +1,89 @@
+// The store holds the variables' values. It's split into shards, each with a lock of its own.
+
+part of dataflow
+
+const shard_count = 64
+
+// Variables are numbered in blocks, and the blocks are dealt to the shards in turn. So the
+// variables that a thread made last are together, and mostly apart from other threads'.
+const block_size = 16
+
+// One more shard follows those that hold variables, and only counts blocks. So making a variable
+// never waits for a unification.
+const counter_key = shard_count
+
+// A variable's identity. It can be compared, and used as the key of a Map.
+pub type Variable { store: StoreId, number: Size }
+
+Variable is Equal
+
+type StoreId = tasks.Notify
+
+fn Variable.shard(self) -> Int { @number / block_size % shard_count }
+
+// Returns the variable's position in its shard.
+fn Variable.slot(self) -> Size {
+  @number / (block_size * shard_count) * block_size + @number % block_size
+}
+
+// Provide this around the code that shares variables: `with Store = new_store() { … }`.
+// An operation's first argument picks the shard.
+pub port Store {
+  internal next_block(key: Int) -> Variable
+  internal value_of(key: Int, variable: Variable) readonly -> Term?
+  internal bind(key: Int, variable: Variable, take value: Term)
+}
+
+// Returns a store with no variables. They all last as long as it does.
+pub fn new_store() -> List<Shard> uses tasks {
+  store = StoreId.new()
+  List.filled_by(shard_count + 1, _ => Shard { store })
+}
+
+// A slot past the end of `values` has no value yet.
+pub locked type Shard { store: StoreId, values: List<Term?> = [], numbers_used: Size = 0 }
+
+pub Shard is Store {
+  // Returns the first variable of a new block.
+  fn next_block(edit self, _key: Int) -> Variable {
+    first = Variable { store: @store, number: @numbers_used }
+    @numbers_used += block_size
+    first
+  }
+
+  fn value_of(self, _key: Int, variable: Variable) -> Term? {
+    if variable.store != @store { panic("this variable belongs to another store") }
+    try @values.get(variable.slot())
+  }
+
+  fn bind(edit self, _key: Int, variable: Variable, take value: Term) {
+    slot = variable.slot()
+    if slot >= @values.size { @values.grow_to((slot + 1).round_up(block_size), none) }
+    if @values[slot] is not none { panic("only an unknown is ever bound") }
+    @values[slot] = value
+  }
+}
+
+// Makes variables. Give each thread or task one of its own, as in `var supply = Supply()`.
+pub unique type Supply { next: Variable? }
+
+pub fn Supply.new() -> Supply { Supply { next: none } }
+
+// Returns a new unknown.
+pub fn Supply.fresh(edit self) -> Term uses Store {
+  variable = @next else Store.next_block(counter_key)
+  number = variable.number + 1
+  @next = if number % block_size == 0 { none } else { Variable { ..variable, number } }
+  :unknown(variable)
+}
+
+// Returns what's known of the top of `term` now, without waiting. That's `:unknown` only if it has
+// no value yet. A node's arguments are left as they are.
+pub fn peek(term: Term) -> Term uses Store {
+  var top = copy term
+  while top is :unknown(variable) and Store.value_of(variable.shard(), variable) is some(value) {
+    top = value
+  }
+
+  top
+}

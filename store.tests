@@ -1,0 +1,40 @@
+import cores
+import sim
+
+with Store = new_store()
+
+fn bind_directly(unknown: Term, value: Term) {
+  variable = variable_of(unknown)
+  Store.bind(variable.shard(), variable, value)
+}
+
+test "a new variable is unknown, and prints as its number" {
+  [x, y] = unknowns(2) else panic("there are two")
+  expect peek(x) == x and x != y
+  expect "{pair(x, y)}" == "pair(_0, _1)"
+}
+
+test "peek follows variables to the top of a value, and no further" {
+  [x, y, z] = unknowns(3) else panic("there are three")
+  bind_directly(x, y)
+  bind_directly(y, list_of(z))
+  bind_directly(z, :number(1))
+  expect peek(x) == list_of(z)
+}
+
+test "each variable has a place of its own, over several rounds of the shards" {
+  all = unknowns(3 * shard_count * block_size + 1)
+  for at, unknown in reverse all { bind_directly(unknown, :number(at)) }
+  for at, unknown in all { expect peek(unknown) == :number(at) }
+}
+
+test "threads never make the same variable" {
+  made = simulate(only: [], () => cores.map([20, 20, 20], count => unknowns(count)))
+  expect Set.of(made.flatten().map(term => variable_of(term))).size == 60
+}
+
+test "a variable from another store is refused" {
+  stranger = with Store = new_store() { unknowns(1)[0] }
+  sim.allow_panics(1)
+  expect tasks.isolated(() => peek(stranger)) fails tasks.StopReport { .. }
+}
