@@ -4,4 +4,4 @@ pub module
 
 import tasks
 
-part terms, store
+part terms, store, drafts, resolving

@@ -27,3 +27,8 @@ fn variable_of(term: Term) -> Variable {
   :unknown(variable) = term else panic("{term} isn't a variable")
   variable
 }
+
+fn bind_directly(unknown: Term, value: Term) {
+  variable = variable_of(unknown)
+  Store.bind(variable.shard(), variable, value)
+}

@@ -3,11 +3,6 @@ import sim
 
 with Store = new_store()
 
-fn bind_directly(unknown: Term, value: Term) {
-  variable = variable_of(unknown)
-  Store.bind(variable.shard(), variable, value)
-}
-
 test "a new variable is unknown, and prints as its number" {
   [x, y] = unknowns(2) else panic("there are two")
   expect peek(x) == x and x != y

@@ -8,7 +8,12 @@ part of dataflow
 pub type Term = unknown(Variable) | number(Int) | atom(Text) | node(Frozen<Node>)
 
 // A name with one or more arguments. Make one with `node`.
-pub type Node { pub readonly name: Text, pub readonly args: List<Term>, id: NodeId }
+pub type Node {
+  pub readonly name: Text,
+  pub readonly args: List<Term>,
+  id: NodeId,
+  is_ground: Bool,
+}
 
 // Nothing waits on these keys. They're the one kind of id that threads can make without a lock.
 type NodeId = tasks.Notify
@@ -16,7 +21,18 @@ type NodeId = tasks.Notify
 // Returns the term `name(args)`. With no arguments, that's the atom `name`.
 pub fn node(take name: Text, take args: List<Term>) -> Term uses tasks {
   if args.is_empty() { return :atom(name) }
-  :node(Frozen.of(Node { name, args, id: NodeId.new() }))
+  is_ground = args.all(arg => arg.is_ground())
+  :node(Frozen.of(Node { name, args, id: NodeId.new(), is_ground }))
+}
+
+// Returns whether the term is written with no variables, in constant time. It doesn't look in the
+// store, so ask it of a resolved term.
+pub fn Term.is_ground(self) -> Bool {
+  match self {
+    :unknown(_) => false
+    :number(_) | :atom(_) => true
+    :node(inner) => inner.is_ground
+  }
 }
 
 fn Node.has_shape_of(self, other: Node) -> Bool {
