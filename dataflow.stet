@@ -4,4 +4,4 @@ pub module
 
 import tasks
 
-part terms, store, drafts, resolving
+part terms, store, drafts, resolving, unifying

@@ -30,5 +30,10 @@ fn variable_of(term: Term) -> Variable {
 
 fn bind_directly(unknown: Term, value: Term) {
   variable = variable_of(unknown)
-  Store.bind(variable.shard(), variable, value)
+  Store.bind(variable.shard(), variable, Binding { value })
+}
+
+fn clash_of(left: Term, right: Term) -> Clash? {
+  unify(left, right) catch clash { return clash }
+  none
 }

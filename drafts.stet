@@ -2,39 +2,60 @@
 // meanwhile, apart from the moment that it takes to read each variable.
 //
 // A value never changes, so all that can go stale in a draft is that some variable was unknown.
-// The commit locks just those variables, and checks that they still are.
+// The commit locks just those variables, checks that they still are, and only then writes.
 
 part of dataflow
 
 type Draft {
   // The variables that were unknown when they were first read. They aren't read again, so the
-  // draft never sees a variable both with and without a value.
-  unknowns: Set<Variable> = Set(),
+  // draft sees each in one way. Each has the binding that the draft has given it, if any.
+  unknowns: Map<Variable, Binding?> = Map(),
 }
 
 // Like the function `peek`, in this draft.
 fn Draft.peek(edit self, term: Term) -> Term {
   var top = copy term
-  while top is :unknown(variable) and @value_of(variable) is some(value) { top = value }
+  while top is :unknown(variable) and @binding_of(variable) is some(binding) { top = binding.value }
   top
 }
 
-fn Draft.value_of(edit self, variable: Variable) -> Term? {
-  if @unknowns.has(variable) { return none }
-  value = Store.value_of(variable.shard(), variable)
-  if value is none { @unknowns.add(variable) }
-  value
+fn Draft.binding_of(edit self, variable: Variable) -> Binding? {
+  if @unknowns.get(variable) is some(drafted) { return drafted }
+  binding = variable.binding()
+  if binding is none { @unknowns[variable] = none }
+  binding
+}
+
+// `variable` has to have come from `peek`.
+fn Draft.bind(edit self, variable: Variable, take binding: Binding) {
+  @unknowns[variable] = some(binding)
+}
+
+fn Draft.forget_bindings(edit self) {
+  for _, edit binding in @unknowns { binding = none }
 }
 
 // Returns false if another thread has bound one of the draft's unknowns.
+fn Draft.is_current(self) -> Bool { @unknowns.all((variable, _) => variable.binding() is none) }
+
+// Returns false, and changes nothing, if the draft is stale.
 fn Draft.commit(self) -> Bool {
   var shards = ShardSet {}
-  for variable in @unknowns { shards.add(variable) }
+  for variable, _ in @unknowns { shards.add(variable) }
   if shards.is_empty() { return true }
 
   keys = shards.keys()
   atomic Store[..keys] {
-    @unknowns.all(variable => Store.value_of(variable.shard(), variable) is none)
+    is_current = @is_current()
+    if is_current { @write() }
+    is_current
+  }
+}
+
+// The caller holds the lock of each unknown.
+fn Draft.write(self) {
+  for variable, drafted in @unknowns {
+    if drafted is some(binding) { Store.bind(variable.shard(), variable, binding) }
   }
 }
 

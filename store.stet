@@ -26,12 +26,15 @@ fn Variable.slot(self) -> Size {
   @number / (block_size * shard_count) * block_size + @number % block_size
 }
 
+// `is_complete` says that no unknown is left under the value, so an occurs check can skip it.
+type Binding { value: Term, is_complete: Bool = false }
+
 // Provide this around the code that shares variables: `with Store = new_store() { … }`.
 // An operation's first argument picks the shard.
 pub port Store {
   internal next_block(key: Int) -> Variable
-  internal value_of(key: Int, variable: Variable) readonly -> Term?
-  internal bind(key: Int, variable: Variable, take value: Term)
+  internal binding_of(key: Int, variable: Variable) readonly -> Binding?
+  internal bind(key: Int, variable: Variable, take binding: Binding)
 }
 
 // Returns a store with no variables. They all last as long as it does.
@@ -40,8 +43,8 @@ pub fn new_store() -> List<Shard> uses tasks {
   List.filled_by(shard_count + 1, _ => Shard { store })
 }
 
-// A slot past the end of `values` has no value yet.
-pub locked type Shard { store: StoreId, values: List<Term?> = [], numbers_used: Size = 0 }
+// A slot past the end of `bindings` is unknown.
+pub locked type Shard { store: StoreId, bindings: List<Binding?> = [], numbers_used: Size = 0 }
 
 pub Shard is Store {
   // Returns the first variable of a new block.
@@ -51,16 +54,16 @@ pub Shard is Store {
     first
   }
 
-  fn value_of(self, _key: Int, variable: Variable) -> Term? {
+  fn binding_of(self, _key: Int, variable: Variable) -> Binding? {
     if variable.store != @store { panic("this variable belongs to another store") }
-    try @values.get(variable.slot())
+    try @bindings.get(variable.slot())
   }
 
-  fn bind(edit self, _key: Int, variable: Variable, take value: Term) {
+  fn bind(edit self, _key: Int, variable: Variable, take binding: Binding) {
     slot = variable.slot()
-    if slot >= @values.size { @values.grow_to((slot + 1).round_up(block_size), none) }
-    if @values[slot] is not none { panic("only an unknown is ever bound") }
-    @values[slot] = value
+    if slot >= @bindings.size { @bindings.grow_to((slot + 1).round_up(block_size), none) }
+    if @bindings[slot] is not none { panic("only an unknown is ever bound") }
+    @bindings[slot] = binding
   }
 }
 
@@ -81,9 +84,8 @@ pub fn Supply.fresh(edit self) -> Term uses Store {
 // no value yet. A node's arguments are left as they are.
 pub fn peek(term: Term) -> Term uses Store {
   var top = copy term
-  while top is :unknown(variable) and Store.value_of(variable.shard(), variable) is some(value) {
-    top = value
-  }
-
+  while top is :unknown(variable) and variable.binding() is some(binding) { top = binding.value }
   top
 }
+
+fn Variable.binding(self) -> Binding? { Store.binding_of(@shard(), self) }

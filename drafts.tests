@@ -1,0 +1,38 @@
+with Store = new_store()
+
+test "a draft's bindings aren't seen until it's committed" {
+  x = unknowns(1)[0]
+  var draft = Draft {}
+  expect draft.unify(x, :number(1)) is none
+  expect peek(x) == x
+  expect draft.commit()
+  expect peek(x) == :number(1)
+}
+
+test "a draft isn't committed once one of its variables has been bound" {
+  [x, y] = unknowns(2) else panic("there are two")
+  var draft = Draft {}
+  expect draft.unify(pair(x, y), pair(:number(1), :number(1))) is none
+  unify(y, :number(2))
+  expect not draft.commit()
+  expect resolve(pair(x, y)) == pair(x, :number(2))
+}
+
+test "a draft isn't committed if it would now close a loop" {
+  [x, y] = unknowns(2) else panic("there are two")
+  var draft = Draft {}
+  expect draft.unify(x, list_of(y)) is none
+  unify(y, list_of(x))
+  expect not draft.commit()
+}
+
+test "a stale draft that holds a loop still comes to an end" {
+  [x, y] = unknowns(2) else panic("there are two")
+  var draft = Draft {}
+  expect draft.peek(x) == x
+  unify(pair(x, y), pair(:number(1), list_of(x)))
+
+  // The occurs check skips y, which is complete, and so x becomes list(list(x)) in the draft.
+  expect draft.unify(pair(x, x), pair(list_of(y), :number(2))) is not none
+  expect not draft.commit()
+}

@@ -1,0 +1,89 @@
+with Store = new_store()
+
+test "unknowns on both sides are filled in" {
+  [x, y, z] = unknowns(3) else panic("there are three")
+  unify(pair(x, list_of(:number(1))), pair(list_of(y), z))
+  expect resolve(pair(x, z)) == pair(list_of(y), list_of(:number(1)))
+  unify(x, z)
+  expect resolve(y) == :number(1)
+}
+
+test "a bound variable accepts its own value again, and no other" {
+  x = unknowns(1)[0]
+  unify(x, x)
+  expect peek(x) == x
+  unify(x, :number(1))
+  unify(:number(1), x)
+  expect clash_of(x, :number(2)) is some(clash) and "{clash}" == "1 doesn't match 2"
+  expect peek(x) == :number(1)
+}
+
+test "values of different kinds, names or sizes don't match" {
+  x = unknowns(1)[0]
+  terms: List<Term> = [
+    :number(1),
+    :atom("1"),
+    :atom("list"),
+    list_of(x),
+    node("set", [x]),
+    node("list", [x, x]),
+  ]
+  for i, left in terms {
+    for j, right in terms {
+      expect clash_of(left, right)
+        == if i == j { none } else { Clash { reason: :mismatch, path: [], left, right } }
+    }
+  }
+}
+
+test "a clash says where it is, and leaves no bindings" {
+  [x, y, z] = unknowns(3) else panic("there are three")
+  left = node("fn", [x, y, pair(:number(0), list_of(x))])
+  right = node("fn", [:atom("int"), z, pair(:number(0), :atom("bool"))])
+  expect clash_of(left, right) is some(clash)
+    and "{clash}" == "list(int) doesn't match bool at [2, 1]"
+  expect resolve(left) == left and resolve(right) == right
+}
+
+test "a variable can't contain itself, directly or through others" {
+  [x, y, z] = unknowns(3) else panic("there are three")
+  expect clash_of(x, list_of(x)) is some(clash)
+    and "{clash}" == "_0 can't equal list(_0), as it would contain itself"
+  expect clash_of(pair(x, list_of(x)), pair(list_of(y), y))
+    == Clash { reason: :cycle, path: [1], left: list_of(list_of(y)), right: y }
+
+  unify(x, list_of(y))
+  unify(y, z)
+  expect unify(z, pair(:number(1), x)) fails Clash { reason: :cycle, .. }
+}
+
+test "very deep terms are unified, and searched for a cycle" {
+  [x, y] = unknowns(2) else panic("there are two")
+  expect unify(x, deep(x)) fails Clash { reason: :cycle, .. }
+  unify(deep(x), deep(:number(1)))
+  expect peek(x) == :number(1)
+  expect clash_of(deep(x), deep(list_of(y)))?.path.size == 100_000
+}
+
+test "terms that share their parts are unified without unfolding them" {
+  [x, y, z] = unknowns(3) else panic("there are three")
+  unify(z, doubled(x))
+  unify(z, doubled(y))
+  expect peek(x) == peek(y)
+  expect clash_of(x, z) is some(clash) and clash.reason == :cycle and "{clash}".size < 300
+}
+
+test "a long list that's built from its end is only searched once" {
+  links = unknowns(1000)
+  unify(links[0], :atom("nil"))
+  for at in 1..links.size { unify(links[at], pair(:number(at), links[at - 1])) }
+  expect Store.binding_of.calls.size < 5 * links.size
+}
+
+test "joining many unknowns in order doesn't make a long chain" {
+  all = unknowns(1000)
+  for at in 1..all.size { unify(all[at - 1], all[at]) }
+  before = Store.binding_of.calls.size
+  expect all.all(unknown => peek(unknown) == peek(all[0]))
+  expect Store.binding_of.calls.size - before < 40 * all.size
+}
