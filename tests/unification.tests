@@ -1,0 +1,97 @@
+import concurrency_check
+import cores
+import dataflow
+import sim
+import ./plain { Model, Refusal, Tree, draw_tree, everything, renumbered }
+import ./variables { Variables }
+
+with dataflow.Store = dataflow.new_store()
+
+type Call = unify(Tree, Tree) | resolve_all
+type Answer = agreed | clash(Bool, List<Size>, Tree) | state(Tree)
+
+fn answer_for(refusal: Refusal) -> Answer {
+  :clash(refusal.is_cycle, refusal.path, renumbered(:pair(refusal.left, refusal.right)))
+}
+
+fn ask_model(edit model: Model, call: Call) -> Answer {
+  :unify(left, right) = call else return :state(renumbered(model.resolve(everything())))
+  if model.unify(left, right) is some(refusal) { answer_for(refusal) } else { :agreed }
+}
+
+fn ask_package(variables: Variables, call: Call) -> Answer {
+  :unify(left, right) = call
+    else return :state(renumbered(variables.tree(dataflow.resolve(variables.term(everything())))))
+
+  dataflow.unify(variables.term(left), variables.term(right)) catch clash {
+    return answer_for(Refusal {
+      is_cycle: clash.reason == :cycle,
+      path: clash.path,
+      left: variables.tree(clash.left),
+      right: variables.tree(clash.right),
+    })
+  }
+
+  :agreed
+}
+
+fn draw_call() -> Call {
+  if Sim.below(5) == 0 { :resolve_all } else { :unify(draw_tree(2), draw_tree(2)) }
+}
+
+test "every answer and every state is the plain version's" (_seed: sim.Seed) {
+  for _ in 0..20 {
+    variables = Variables()
+    var model = Model {}
+    for _ in 0..6 {
+      call = Call.unify(draw_tree(3), draw_tree(3))
+      expect ask_package(variables, call) == ask_model(edit model, call)
+      expect ask_package(variables, :resolve_all) == ask_model(edit model, :resolve_all)
+    }
+  }
+}
+
+fn record(variables: Variables, call: Call) -> concurrency_check.Call<Call, Answer> {
+  concurrency_check.call(call, concurrency_check.Timing {}, asked => ask_package(variables, asked))
+}
+
+test "threads that race get the answers of some order, one at a time" (_seed: sim.Seed) {
+  variables = Variables()
+  plans = List.filled_by(3, _ => List.filled_by(3, _ => draw_call()))
+  var records =
+    simulate(only: [], () => cores.map(plans, plan => plan.map(call => record(variables, call))))
+  records.push([record(variables, :resolve_all)])
+  calls = concurrency_check.merge(records)
+  expect calls.all(call => call.result is not none)
+  expect concurrency_check.find_violation(
+    Model {},
+    calls,
+    (edit model, call) => call.result == ask_model(edit model, call.request),
+  ) is none
+}
+
+test "three threads can't close a loop between them" {
+  variables = Variables()
+  links: List<Call> = [
+    :unify(:hole(0), :list(:hole(2))),
+    :unify(:hole(2), :hole(3)),
+    :unify(:list(:hole(0)), :hole(3)),
+  ]
+  answers = simulate(only: [], () => cores.map(links, call => ask_package(variables, call)))
+  expect answers.count(answer => answer is :agreed) == 2
+  expect answers.count(answer => answer is :clash(true, _, _)) == 1
+}
+
+test "of two threads that bind the same variables, one wins them all" {
+  variables = Variables()
+  outcomes: List<Tree> = [
+    :pair(:pair(:zero, :zero), :pair(:zero, :zero)),
+    :pair(:pair(:unit, :unit), :pair(:unit, :unit)),
+  ]
+  calls = outcomes.map(tree => Call.unify(everything(), tree)) + [:resolve_all]
+  answers = simulate(only: [], () => cores.map(calls, call => ask_package(variables, call)))
+  expect answers.count(answer => answer is :agreed) == 1
+  winner = outcomes[if answers[0] is :agreed { 0 } else { 1 }]
+  expect ask_package(variables, :resolve_all) == :state(winner)
+  expect answers[2] == :state(everything()) or answers[2] == :state(winner)
+}

@@ -1,0 +1,36 @@
+// Converts between the model's trees and the package's terms.
+
+import dataflow { Supply, Term }
+import ./plain { Tree, variable_count }
+
+pub data Variables { terms: List<Term> }
+
+// The gaps put the variables under three different locks, with two of them sharing one.
+pub fn Variables.new() -> Variables {
+  var supply = Supply()
+  many = List.filled_by(50, _ => supply.fresh())
+  Variables { terms: List.filled_by(variable_count, slot => many[slot * 15]) }
+}
+
+pub fn Variables.term(self, tree: Tree) -> Term {
+  match tree {
+    :hole(slot) => @terms[slot]
+    :zero => :number(0)
+    :unit => :atom("unit")
+    :list(item) => dataflow.node("list", [@term(item)])
+    :option(item) => dataflow.node("option", [@term(item)])
+    :pair(a, b) => dataflow.node("pair", [@term(a), @term(b)])
+  }
+}
+
+pub fn Variables.tree(self, term: Term) -> Tree {
+  match term {
+    :unknown(_) => :hole(@terms.find(term) else panic("{term} isn't one of the variables"))
+    :number(0) => :zero
+    :atom("unit") => :unit
+    :node(node) if node.name == "list" => :list(@tree(node.args[0]))
+    :node(node) if node.name == "option" => :option(@tree(node.args[0]))
+    :node(node) if node.name == "pair" => :pair(@tree(node.args[0]), @tree(node.args[1]))
+    else => panic("no test makes {term}")
+  }
+}
