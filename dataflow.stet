@@ -3,5 +3,6 @@
 pub module
 
 import tasks
+import ./waiters { Bell, Request, Waiters }
 
-part terms, store, drafts, resolving, unifying
+part terms, store, drafts, resolving, unifying, waiting

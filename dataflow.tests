@@ -30,7 +30,7 @@ fn variable_of(term: Term) -> Variable {
 
 fn bind_directly(unknown: Term, value: Term) {
   variable = variable_of(unknown)
-  Store.bind(variable.shard(), variable, Binding { value })
+  _ = Store.bind(variable.shard(), variable, Binding { value })
 }
 
 fn clash_of(left: Term, right: Term) -> Clash? {

@@ -55,8 +55,26 @@ fn Draft.commit(self) -> Bool {
 // The caller holds the lock of each unknown.
 fn Draft.write(self) {
   for variable, drafted in @unknowns {
-    if drafted is some(binding) { Store.bind(variable.shard(), variable, binding) }
+    binding = drafted else continue
+    waiters = Store.bind(variable.shard(), variable, binding) else continue
+    if @heir_of(variable) is some(heir) {
+      Store.add_waiters(heir.shard(), heir, waiters)
+    } else {
+      waiters.release()
+    }
   }
+}
+
+// Returns the unknown that one of the draft's unknowns ends up joined to, or none if it gets a
+// value.
+fn Draft.heir_of(self, variable: Variable) -> Variable? {
+  var heir = variable
+  while @unknowns[heir] is some(binding) {
+    :unknown(next) = binding.value else return none
+    heir = next
+  }
+
+  heir
 }
 
 // Work that may have to be done again, on a new draft.

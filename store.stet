@@ -34,7 +34,9 @@ type Binding { value: Term, is_complete: Bool = false }
 pub port Store {
   internal next_block(key: Int) -> Variable
   internal binding_of(key: Int, variable: Variable) readonly -> Binding?
-  internal bind(key: Int, variable: Variable, take binding: Binding)
+  internal bind(key: Int, variable: Variable, take binding: Binding) -> Waiters?
+  internal add_waiters(key: Int, variable: Variable, waiters: Waiters)
+  internal tell_waiters(key: Int, variable: Variable, request: Request) -> Variable?
 }
 
 // Returns a store with no variables. They all last as long as it does.
@@ -43,8 +45,13 @@ pub fn new_store() -> List<Shard> uses tasks {
   List.filled_by(shard_count + 1, _ => Shard { store })
 }
 
-// A slot past the end of `bindings` is unknown.
-pub locked type Shard { store: StoreId, bindings: List<Binding?> = [], numbers_used: Size = 0 }
+// A slot past the end of `bindings` is unknown. Only an unknown's slot is a key of `waiting`.
+pub locked type Shard {
+  store: StoreId,
+  bindings: List<Binding?> = [],
+  waiting: Map<Size, Waiters> = Map(),
+  numbers_used: Size = 0,
+}
 
 pub Shard is Store {
   // Returns the first variable of a new block.
@@ -59,11 +66,27 @@ pub Shard is Store {
     try @bindings.get(variable.slot())
   }
 
-  fn bind(edit self, _key: Int, variable: Variable, take binding: Binding) {
+  // Returns the variable's waiters, for the caller to wake or pass on.
+  fn bind(edit self, _key: Int, variable: Variable, take binding: Binding) -> Waiters? {
     slot = variable.slot()
     if slot >= @bindings.size { @bindings.grow_to((slot + 1).round_up(block_size), none) }
     if @bindings[slot] is not none { panic("only an unknown is ever bound") }
     @bindings[slot] = binding
+    @waiting.swap_remove(slot)
+  }
+
+  fn add_waiters(edit self, _key: Int, variable: Variable, waiters: Waiters) {
+    @waiting.get_or_insert(variable.slot(), Waiters()).absorb(waiters)
+  }
+
+  // If the variable has been joined to another, this returns that one, which has the waiters now.
+  fn tell_waiters(edit self, _key: Int, variable: Variable, request: Request) -> Variable? {
+    if @bindings.get(variable.slot()) is some(some(binding)) {
+      return if binding.value is :unknown(joined) { joined } else { none }
+    }
+
+    @waiting.get_or_insert(variable.slot(), Waiters()).handle(request)
+    none
   }
 }
 

@@ -1,0 +1,37 @@
+part of dataflow
+
+// Sleeps until `term` has a value, and returns it as `peek` would. So a node's arguments may still
+// be unknown. It fails if `timeout` runs out or the task is canceled first.
+pub fn wait(term: Term, timeout: Duration = forever) -> Term fails tasks.CancelReason
+    uses Store, tasks {
+  top = peek(term)
+  :unknown(variable) = top else return top
+  bell = Bell.new()
+  sleep_until(variable, bell, :await_value(bell), timeout, () => peek(top) is not :unknown(_))
+  peek(top)
+}
+
+// A task that gives up, or is stopped, mustn't be left among the waiters.
+unique type Place { variable: Variable, bell: Bell } cleanup send(variable, :leave(bell))
+
+fn sleep_until(
+  variable: Variable,
+  bell: Bell,
+  request: Request,
+  timeout: Duration,
+  is_ready: nonblocking fn() -> Bool,
+) {
+  place = Place { variable, bell }
+  send(variable, request)
+  if not bell.wait_until(timeout, is_ready) { fail tasks.cancel_reason() else :timed_out }
+
+  // Whoever made it ready has already taken the bell out.
+  place.cancel_cleanup()
+}
+
+// Passes `request` to the waiters of the unknown that `variable` stands for now. If it has a value
+// there are none, and nothing happens.
+fn send(variable: Variable, request: Request) {
+  var at = variable
+  while Store.tell_waiters(at.shard(), at, request) is some(joined) { at = joined }
+}

@@ -1,0 +1,141 @@
+import cores
+import sim
+
+with Store = new_store()
+
+// Lets every other task run until it's asleep.
+fn settle() { _ = tasks.sleep(1s) }
+
+// Runs `act` while a task listens to each bell, and returns how often each one rang.
+fn count_rings(bells: [Bell], act: fn()) -> List<Int> {
+  (_, counts) = tasks.race(
+    () => {
+      settle()
+      act()
+      settle()
+    },
+    () => tasks.map(bells, bell => {
+      var count = 0
+      while bell.wait() is :woke { count += 1 }
+      count
+    }),
+  )
+  counts
+}
+
+fn bell_for_value(unknown: Term) -> Bell {
+  bell = Bell.new()
+  send(variable_of(unknown), :await_value(bell))
+  bell
+}
+
+test "a known value is returned at once" {
+  [x, y] = unknowns(2) else panic("there are two")
+  unify(x, list_of(y))
+  expect wait(x, 0s) == list_of(y) and wait(:number(1), 0s) == :number(1)
+}
+
+test "a wait outlasts a join, and ends when the top of the value is known" {
+  [x, y, z] = unknowns(3) else panic("there are three")
+  _ = tasks.all(
+    () => {
+      settle()
+      unify(x, y)
+      settle()
+      expect Store.tell_waiters.calls.size == 2
+      unify(y, list_of(z))
+    },
+    () => {
+      expect tasks.map([x, y], term => wait(term)) == [list_of(z), list_of(z)]
+    },
+  )
+}
+
+test "joined unknowns keep all their waiters, and each is woken once" (joins: List<(u8, u8)>) {
+  all = unknowns(40)
+  bells = (all + all).map(unknown => bell_for_value(unknown))
+  expect count_rings(bells, () => {
+    for (a, b) in joins { unify(all[a % 40], all[b % 40]) }
+  }).all(count => count == 0)
+
+  is_joined = (all + all).map(unknown => Int(peek(unknown) == peek(all[0])))
+  expect count_rings(bells, () => unify(all[0], :number(1))) == is_joined
+  expect count_rings(bells, () => {
+    for unknown in all {
+      unify(unknown, :number(1))
+      settle()
+    }
+  }) == is_joined.map(count => 1 - count)
+}
+
+test "one unification can join unknowns and give them a value" {
+  [x, y, z] = unknowns(3) else panic("there are three")
+  bells = [x, y, z].map(unknown => bell_for_value(unknown))
+  expect count_rings(bells, () => unify(node("f", [x, y, z]), node("f", [y, z, :number(1)])))
+    == [1, 1, 1]
+}
+
+test "a failed unification wakes nobody, and loses no waiter" {
+  [x, y, z] = unknowns(3) else panic("there are three")
+  bells = [x, y, z].map(unknown => bell_for_value(unknown))
+  expect count_rings(bells, () => {
+    expect unify(
+      node("f", [x, y, :number(1)]),
+      node("f", [:number(1), z, :number(2)]),
+    ) fails Clash { .. }
+  }) == [0, 0, 0]
+
+  expect count_rings(bells, () => unify(y, :number(1))) == [0, 1, 0]
+}
+
+test "a wait that times out or is canceled says which, and leaves the waiters" {
+  [x, y] = unknowns(2) else panic("there are two")
+  _ = tasks.all(
+    () => { expect wait(x, 1m) fails :timed_out },
+    () => { expect tasks.limit_waits(1m, () => wait(y)) fails :timed_out },
+    () => tasks.cancel_when(
+      () => { expect wait(y) fails :by_sibling },
+      () => { _ = tasks.sleep(1m) },
+    ),
+    () => {
+      settle()
+      unify(x, y)
+    },
+  )
+  bells = Store.tell_waiters.calls.filter_map(call => if call.args.request is :await_value(bell) {
+    bell
+  } else {
+    none
+  })
+
+  expect count_rings(bells, () => unify(x, :number(1))) == [0, 0, 0]
+}
+
+test "a task that's stopped by a panic leaves the waiters" {
+  x = unknowns(1)[0]
+  sim.allow_panics(1)
+  expect tasks.isolated(
+    () => tasks.cancel_when(
+      () => wait(x),
+      () => {
+        settle()
+        panic("stopped")
+      },
+    )
+  ) fails tasks.StopReport { .. }
+  settle()
+  expect Store.tell_waiters.calls.last()?.args.request is some(:leave(_))
+}
+
+test "no wake is lost, however waits, joins and a binding race" {
+  all = unknowns(40)
+  (x, y, z) = (all[0], all[16], all[32])
+  simulate(only: [], () => cores.each(6, core => match core {
+    0 => { expect wait(x) == :number(1) }
+    1 => { expect wait(y) == :number(1) }
+    2 => { expect wait(z) == :number(1) }
+    3 => unify(x, y)
+    4 => unify(y, z)
+    else => unify(z, :number(1))
+  }))
+}
