@@ -37,7 +37,10 @@ pub port Store {
   internal bind(key: Int, variable: Variable, take binding: Binding) -> Waiters?
   internal add_waiters(key: Int, variable: Variable, waiters: Waiters)
   internal tell_waiters(key: Int, variable: Variable, request: Request) -> Variable?
+  internal demand_for(key: Int, variable: Variable) readonly -> Demand
 }
+
+type Demand = needed | unneeded | joined_to(Variable)
 
 // Returns a store with no variables. They all last as long as it does.
 pub fn new_store() -> List<Shard> uses tasks {
@@ -75,18 +78,31 @@ pub Shard is Store {
     @waiting.swap_remove(slot)
   }
 
-  fn add_waiters(edit self, _key: Int, variable: Variable, waiters: Waiters) {
+  fn add_waiters(edit self, _key: Int, variable: Variable, waiters: Waiters) uses tasks {
     @waiting.get_or_insert(variable.slot(), Waiters()).absorb(waiters)
   }
 
   // If the variable has been joined to another, this returns that one, which has the waiters now.
-  fn tell_waiters(edit self, _key: Int, variable: Variable, request: Request) -> Variable? {
+  fn tell_waiters(edit self, _key: Int, variable: Variable, request: Request) -> Variable?
+      uses tasks {
     if @bindings.get(variable.slot()) is some(some(binding)) {
       return if binding.value is :unknown(joined) { joined } else { none }
     }
 
     @waiting.get_or_insert(variable.slot(), Waiters()).handle(request)
     none
+  }
+
+  fn demand_for(self, _key: Int, variable: Variable) -> Demand {
+    if @bindings.get(variable.slot()) is some(some(binding)) {
+      return if binding.value is :unknown(joined) { :joined_to(joined) } else { :needed }
+    }
+
+    if @waiting.get(variable.slot()) is some(waiters) and waiters.is_needed {
+      :needed
+    } else {
+      :unneeded
+    }
   }
 }
 

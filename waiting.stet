@@ -1,7 +1,8 @@
 part of dataflow
 
 // Sleeps until `term` has a value, and returns it as `peek` would. So a node's arguments may still
-// be unknown. It fails if `timeout` runs out or the task is canceled first.
+// be unknown. It makes the term needed. It fails if `timeout` runs out or the task is canceled
+// first.
 pub fn wait(term: Term, timeout: Duration = forever) -> Term fails tasks.CancelReason
     uses Store, tasks {
   top = peek(term)
@@ -9,6 +10,34 @@ pub fn wait(term: Term, timeout: Duration = forever) -> Term fails tasks.CancelR
   bell = Bell.new()
   sleep_until(variable, bell, :await_value(bell), timeout, () => peek(top) is not :unknown(_))
   peek(top)
+}
+
+// Sleeps until someone needs `term`, so that a producer only does the work that's asked for. It
+// fails as `wait` does.
+pub fn wait_needed(term: Term, timeout: Duration = forever) fails tasks.CancelReason
+    uses Store, tasks {
+  :unknown(variable) = peek(term) else return
+  bell = Bell.new()
+  sleep_until(variable, bell, :await_need(bell), timeout, () => is_needed(term))
+}
+
+// Makes `term` needed, without waiting for its value. It doesn't touch a node's arguments.
+pub fn need(term: Term) uses Store, tasks {
+  if peek(term) is :unknown(variable) { send(variable, :need) }
+}
+
+// Returns whether `term` has a value, or it or an unknown that's joined to it has ever been passed
+// to `wait` or `need`.
+pub fn is_needed(term: Term) -> Bool uses Store {
+  :unknown(first) = peek(term) else return true
+  var variable = first
+  loop {
+    match Store.demand_for(variable.shard(), variable) {
+      :needed => return true
+      :unneeded => return false
+      :joined_to(next) => variable = next
+    }
+  }
 }
 
 // A task that gives up, or is stopped, mustn't be left among the waiters.

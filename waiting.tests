@@ -139,3 +139,88 @@ test "no wake is lost, however waits, joins and a binding race" {
     else => unify(z, :number(1))
   }))
 }
+
+fn bell_for_need(unknown: Term) -> Bell {
+  bell = Bell.new()
+  send(variable_of(unknown), :await_need(bell))
+  bell
+}
+
+test "a lazy producer starts only once its value is waited for" {
+  x = unknowns(1)[0]
+  _ = tasks.all(
+    () => {
+      settle()
+      expect peek(x) == x and not is_needed(x)
+      expect wait(x) == :number(42)
+    },
+    () => {
+      wait_needed(x)
+      unify(x, :number(42))
+    },
+  )
+}
+
+type Cause = asked | waited_for | bound
+
+test "need wakes each producer once, whichever side of a join it comes from" {
+  [x, y] = unknowns(2) else panic("there are two")
+  (produced, wanted) = each((x, y), (y, x))
+  cause = each(Cause.all)
+  joins_first = each(true, false)
+  bells = [bell_for_need(produced), bell_for_need(produced)]
+
+  expect count_rings(bells, () => {
+    if joins_first { unify(x, y) }
+    expect not is_needed(produced)
+    match cause {
+      :asked => need(wanted)
+      :waited_for => { expect wait(wanted, 1ms) fails :timed_out }
+      :bound => unify(wanted, :number(1))
+    }
+
+    unify(x, y)
+  }) == [1, 1]
+
+  expect is_needed(x) and is_needed(y)
+  expect wait_needed(produced, 0s) succeeds
+  expect count_rings(bells, () => {
+    need(x)
+    unify(x, :number(1))
+  }) == [0, 0]
+}
+
+test "joining, looking, a clash and needing the node around it don't make an unknown needed" {
+  [x, y] = unknowns(2) else panic("there are two")
+  bells = [bell_for_need(x), bell_for_need(y)]
+  expect count_rings(bells, () => {
+    unify(x, y)
+    _ = resolve(x)
+    need(list_of(x))
+    expect unify(pair(x, x), pair(:number(1), :number(2))) fails Clash { .. }
+    expect wait_needed(y, 1m) fails :timed_out
+  }) == [0, 0]
+
+  expect not is_needed(x)
+}
+
+test "a producer that has given up isn't woken" {
+  x = unknowns(1)[0]
+  expect wait_needed(x, 1m) fails :timed_out
+  :await_need(bell) = Store.tell_waiters.calls[0].args.request else panic("it waited")
+  expect count_rings([bell], () => need(x)) == [0]
+}
+
+test "no need is lost, however a producer, a consumer and joins race" {
+  all = unknowns(40)
+  (x, y, z) = (all[0], all[16], all[32])
+  simulate(only: [], () => cores.each(4, core => match core {
+    0 => {
+      wait_needed(x)
+      unify(x, :number(1))
+    }
+    1 => { expect wait(z) == :number(1) }
+    2 => unify(x, y)
+    else => unify(y, z)
+  }))
+}
