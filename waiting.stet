@@ -12,6 +12,42 @@ pub fn wait(term: Term, timeout: Duration = forever) -> Term fails tasks.CancelR
   peek(top)
 }
 
+// Sleeps until all of `term` is known, and returns it resolved. It waits for one unknown at a time,
+// but makes each needed as soon as it finds it, so lazy producers work side by side. It fails as
+// `wait` does.
+pub fn wait_resolved(term: Term, timeout: Duration = forever) -> Term fails tasks.CancelReason
+    uses Store, tasks {
+  var missing = Deque<Term>(), visited = Visited<NodeId> {}
+  need_all(term, edit missing, edit visited)
+  tasks.limit_waits(timeout, () => {
+    while missing.pop_front() is some(unknown) {
+      need_all(wait(unknown), edit missing, edit visited)
+    }
+  })
+
+  resolve(term)
+}
+
+// Makes each unknown in `term` needed, and adds it to `missing`.
+fn need_all(term: Term, edit missing: Deque<Term>, edit visited: Visited<NodeId>) {
+  var pending: List<Term> = [term]
+  while pending.pop() is some(next) {
+    top = peek(next)
+    match top {
+      :unknown(variable) => {
+        send(variable, :need)
+        missing.push_back(top)
+      }
+      :node(inner) => if not inner.is_ground and visited.enter(inner.id) {
+        for arg in reverse inner.args {
+          if not arg.is_ground() { pending.push(arg) }
+        }
+      }
+      :number(_) | :atom(_) => {}
+    }
+  }
+}
+
 // Sleeps until someone needs `term`, so that a producer only does the work that's asked for. It
 // fails as `wait` does.
 pub fn wait_needed(term: Term, timeout: Duration = forever) fails tasks.CancelReason
@@ -27,7 +63,7 @@ pub fn need(term: Term) uses Store, tasks {
 }
 
 // Returns whether `term` has a value, or it or an unknown that's joined to it has ever been passed
-// to `wait` or `need`.
+// to `wait` or `need`, or found by `wait_resolved`.
 pub fn is_needed(term: Term) -> Bool uses Store {
   :unknown(first) = peek(term) else return true
   var variable = first

@@ -224,3 +224,40 @@ test "no need is lost, however a producer, a consumer and joins race" {
     else => unify(y, z)
   }))
 }
+
+test "wait_resolved needs every unknown at once, and waits for those that turn up later" {
+  [x, y, z] = unknowns(3) else panic("there are three")
+  simulate(only: [], () => cores.each(2, core => if core == 0 {
+    expect wait_resolved(pair(x, y)) == pair(list_of(:number(1)), :number(2))
+  } else {
+    wait_needed(y)
+    unify(x, list_of(z))
+    wait_needed(z)
+    unify(pair(z, y), pair(:number(1), :number(2)))
+  }))
+}
+
+test "wait_resolved has one timeout for the whole term" {
+  [x, y] = unknowns(2) else panic("there are two")
+  _ = tasks.all(
+    () => { expect wait_resolved(pair(x, y), 1m) fails :timed_out },
+    () => for unknown in [x, y] {
+      _ = tasks.sleep(40s)
+      unify(unknown, :number(1))
+    },
+  )
+  expect wait_resolved(pair(x, y), 0s) == pair(:number(1), :number(1))
+}
+
+test "wait_resolved handles very deep terms, and those that share their parts" {
+  x = unknowns(1)[0]
+  _ = tasks.all(
+    () => {
+      expect wait_resolved(doubled(deep(x))) == doubled(deep(:number(1)))
+    },
+    () => {
+      wait_needed(x)
+      unify(x, :number(1))
+    },
+  )
+}
