@@ -5,4 +5,4 @@ pub module
 import tasks
 import ./waiters { Bell, Request, Waiters }
 
-part terms, store, drafts, resolving, unifying, waiting
+part terms, store, drafts, resolving, unifying, waiting, streams
