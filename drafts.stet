@@ -10,6 +10,10 @@ type Draft {
   // The variables that were unknown when they were first read. They aren't read again, so the
   // draft sees each in one way. Each has the binding that the draft has given it, if any.
   unknowns: Map<Variable, Binding?> = Map(),
+  // The shards of every variable that it has asked about.
+  involved: ShardSet = ShardSet {},
+  // A variable outside these shards can't be read, and is taken for an unknown.
+  readable: ShardSet = every_shard,
 }
 
 // Like the function `peek`, in this draft.
@@ -21,7 +25,8 @@ fn Draft.peek(edit self, term: Term) -> Term {
 
 fn Draft.binding_of(edit self, variable: Variable) -> Binding? {
   if @unknowns.get(variable) is some(drafted) { return drafted }
-  binding = variable.binding()
+  @involved.add(variable)
+  binding = if @readable.has(variable) { variable.binding() } else { none }
   if binding is none { @unknowns[variable] = none }
   binding
 }
@@ -35,8 +40,10 @@ fn Draft.forget_bindings(edit self) {
   for _, edit binding in @unknowns { binding = none }
 }
 
-// Returns false if another thread has bound one of the draft's unknowns.
-fn Draft.is_current(self) -> Bool { @unknowns.all((variable, _) => variable.binding() is none) }
+// Returns false if one of the draft's unknowns has been bound, or couldn't be read.
+fn Draft.is_current(self) -> Bool {
+  @readable.covers(@involved) and @unknowns.all((variable, _) => variable.binding() is none)
+}
 
 // Returns false, and changes nothing, if the draft is stale.
 fn Draft.commit(self) -> Bool {
@@ -85,17 +92,43 @@ trait Transaction {
 
 // Runs `transaction` as if no other thread ran meanwhile.
 fn transact<T: Transaction>(transaction: T) -> T.Answer {
+  var draft = Draft {}
+  answer = transaction.run(edit draft)
+  if draft.commit() { answer } else { transact_locked(transaction, draft.involved) }
+}
+
+// A long transaction could lose every race, as it would to the writer of a stream that it reads.
+// So after one loss it runs with its variables locked. A try is wasted only if it finds a shard
+// that isn't held, so there are at most `shard_count` of those.
+fn transact_locked<T: Transaction>(transaction: T, first: ShardSet) -> T.Answer {
+  var held = first
   loop {
-    var draft = Draft {}
-    answer = transaction.run(edit draft)
-    if draft.commit() { return answer }
+    var draft = Draft { readable: held }
+    keys = held.keys()
+    atomic Store[..keys] {
+      answer = transaction.run(edit draft)
+      if held.covers(draft.involved) {
+        draft.write()
+        return answer
+      }
+    }
+
+    held.add_all(draft.involved)
   }
 }
 
 // It has a bit for each shard.
 type ShardSet { bits: u64 = 0 }
 
+const every_shard = ShardSet { bits: u64.max_value() }
+
 fn ShardSet.add(edit self, variable: Variable) { @bits |= u64(1) << variable.shard() }
+
+fn ShardSet.add_all(edit self, other: ShardSet) { @bits |= other.bits }
+
+fn ShardSet.has(self, variable: Variable) -> Bool { (@bits >> variable.shard()) & 1 == 1 }
+
+fn ShardSet.covers(self, other: ShardSet) -> Bool { other.bits & ~@bits == 0 }
 
 fn ShardSet.is_empty(self) -> Bool { @bits == 0 }
 
