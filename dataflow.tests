@@ -30,7 +30,13 @@ fn variable_of(term: Term) -> Variable {
 
 fn bind_directly(unknown: Term, value: Term) {
   variable = variable_of(unknown)
-  _ = Store.bind(variable.shard(), variable, Binding { value })
+  cell: Cell = if value is :unknown(next) {
+    :joined(next)
+  } else {
+    :bound(Binding { value, is_complete: false })
+  }
+
+  _ = Store.write(variable.shard(), variable, cell)
 }
 
 fn clash_of(left: Term, right: Term) -> Clash? {

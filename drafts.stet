@@ -8,41 +8,60 @@ part of dataflow
 
 type Draft {
   // The variables that were unknown when they were first read. They aren't read again, so the
-  // draft sees each in one way. Each has the binding that the draft has given it, if any.
-  unknowns: Map<Variable, Binding?> = Map(),
+  // draft sees each in one way.
+  unknowns: Map<Variable, Entry> = Map(),
   // The shards of every variable that it has asked about.
   involved: ShardSet = ShardSet {},
   // A variable outside these shards can't be read, and is taken for an unknown.
   readable: ShardSet = every_shard,
 }
 
+// The rank that an unknown had in the store, and what the draft has made of it.
+type Entry { rank: Rank, cell: Cell }
+
+fn Entry.matches(self, stored: Cell) -> Bool { stored is :unknown(rank) and rank == @rank }
+
 // Like the function `peek`, in this draft.
 fn Draft.peek(edit self, term: Term) -> Term {
-  var top = copy term
-  while top is :unknown(variable) and @binding_of(variable) is some(binding) { top = binding.value }
-  top
+  :unknown(variable) = term else return term
+  match @follow(variable) {
+    :unknown(last) => :unknown(last)
+    :bound(binding) => binding.value
+  }
 }
 
-fn Draft.binding_of(edit self, variable: Variable) -> Binding? {
-  if @unknowns.get(variable) is some(drafted) { return drafted }
+// Where a chain of joined variables leads.
+type End = unknown(Variable) | bound(Binding)
+
+fn Draft.follow(edit self, first: Variable) -> End {
+  var variable = first
+  loop {
+    match @read(variable) {
+      :unknown(_) => return :unknown(variable)
+      :joined(next) => variable = next
+      :bound(binding) => return :bound(binding)
+    }
+  }
+}
+
+fn Draft.read(edit self, variable: Variable) -> Cell {
+  if @unknowns.get(variable) is some(entry) { return entry.cell }
   @involved.add(variable)
-  binding = if @readable.has(variable) { variable.binding() } else { none }
-  if binding is none { @unknowns[variable] = none }
-  binding
+  cell = if @readable.has(variable) { variable.read() } else { Cell.unknown(0) }
+  if cell is :unknown(rank) { @unknowns[variable] = Entry { rank, cell: :unknown(rank) } }
+  cell
 }
 
-// `variable` has to have come from `peek`.
-fn Draft.bind(edit self, variable: Variable, take binding: Binding) {
-  @unknowns[variable] = some(binding)
+// `variable` has to be one that `peek` has just found to be unknown.
+fn Draft.set(edit self, variable: Variable, take cell: Cell) { @unknowns[variable].cell = cell }
+
+fn Draft.forget_changes(edit self) {
+  for _, edit entry in @unknowns { entry.cell = :unknown(entry.rank) }
 }
 
-fn Draft.forget_bindings(edit self) {
-  for _, edit binding in @unknowns { binding = none }
-}
-
-// Returns false if one of the draft's unknowns has been bound, or couldn't be read.
+// Returns false if one of the draft's unknowns has changed in the store, or couldn't be read.
 fn Draft.is_current(self) -> Bool {
-  @readable.covers(@involved) and @unknowns.all((variable, _) => variable.binding() is none)
+  @readable.covers(@involved) and @unknowns.all((variable, entry) => entry.matches(variable.read()))
 }
 
 // Returns false, and changes nothing, if the draft is stale.
@@ -61,9 +80,9 @@ fn Draft.commit(self) -> Bool {
 
 // The caller holds the lock of each unknown.
 fn Draft.write(self) {
-  for variable, drafted in @unknowns {
-    binding = drafted else continue
-    waiters = Store.bind(variable.shard(), variable, binding) else continue
+  for variable, entry in @unknowns {
+    if entry.matches(entry.cell) { continue }
+    waiters = Store.write(variable.shard(), variable, entry.cell) else continue
     if @heir_of(variable) is some(heir) {
       Store.add_waiters(heir.shard(), heir, waiters)
     } else {
@@ -76,12 +95,8 @@ fn Draft.write(self) {
 // value.
 fn Draft.heir_of(self, variable: Variable) -> Variable? {
   var heir = variable
-  while @unknowns[heir] is some(binding) {
-    :unknown(next) = binding.value else return none
-    heir = next
-  }
-
-  heir
+  while @unknowns[heir].cell is :joined(next) { heir = next }
+  if @unknowns[heir].cell is :unknown(_) { heir } else { none }
 }
 
 // Work that may have to be done again, on a new draft.

@@ -26,15 +26,22 @@ fn Variable.slot(self) -> Size {
   @number / (block_size * shard_count) * block_size + @number % block_size
 }
 
-// `is_complete` says that no unknown is left under the value, so an occurs check can skip it.
-type Binding { value: Term, is_complete: Bool = false }
+// What the store has for a variable. Only an `:unknown` is ever replaced.
+type Cell = unknown(Rank) | joined(Variable) | bound(Binding)
+
+// The length of the longest chain of joined variables that ends at an unknown.
+type Rank = u8
+
+// The value isn't a variable. `is_complete` says that no unknown is left under it, so an occurs
+// check can skip it.
+type Binding { value: Term, is_complete: Bool }
 
 // Provide this around the code that shares variables: `with Store = new_store() { … }`.
 // An operation's first argument picks the shard.
 pub port Store {
   internal next_block(key: Int) -> Variable
-  internal binding_of(key: Int, variable: Variable) readonly -> Binding?
-  internal bind(key: Int, variable: Variable, take binding: Binding) -> Waiters?
+  internal read(key: Int, variable: Variable) readonly -> Cell
+  internal write(key: Int, variable: Variable, take cell: Cell) -> Waiters?
   internal add_waiters(key: Int, variable: Variable, waiters: Waiters)
   internal tell_waiters(key: Int, variable: Variable, request: Request) -> Variable?
   internal demand_for(key: Int, variable: Variable) readonly -> Demand
@@ -48,10 +55,11 @@ pub fn new_store() -> List<Shard> uses tasks {
   List.filled_by(shard_count + 1, _ => Shard { store })
 }
 
-// A slot past the end of `bindings` is unknown. Only an unknown's slot is a key of `waiting`.
+// A slot past the end of `cells` has never been written. Only an unknown's slot is a key of
+// `waiting`.
 pub locked type Shard {
   store: StoreId,
-  bindings: List<Binding?> = [],
+  cells: List<Cell> = [],
   waiting: Map<Size, Waiters> = Map(),
   numbers_used: Size = 0,
 }
@@ -64,18 +72,18 @@ pub Shard is Store {
     first
   }
 
-  fn binding_of(self, _key: Int, variable: Variable) -> Binding? {
+  fn read(self, _key: Int, variable: Variable) -> Cell {
     if variable.store != @store { panic("this variable belongs to another store") }
-    try @bindings.get(variable.slot())
+    @cells.get(variable.slot()) else :unknown(0)
   }
 
-  // Returns the variable's waiters, for the caller to wake or pass on.
-  fn bind(edit self, _key: Int, variable: Variable, take binding: Binding) -> Waiters? {
+  // If the variable stops being an unknown, this returns its waiters, to be woken or passed on.
+  fn write(edit self, _key: Int, variable: Variable, take cell: Cell) -> Waiters? {
     slot = variable.slot()
-    if slot >= @bindings.size { @bindings.grow_to((slot + 1).round_up(block_size), none) }
-    if @bindings[slot] is not none { panic("only an unknown is ever bound") }
-    @bindings[slot] = binding
-    @waiting.swap_remove(slot)
+    if slot >= @cells.size { @cells.grow_to((slot + 1).round_up(block_size), :unknown(0)) }
+    if @cells[slot] is not :unknown(_) { panic("only an unknown is ever written") }
+    @cells[slot] = cell
+    if @cells[slot] is :unknown(_) { none } else { @waiting.swap_remove(slot) }
   }
 
   fn add_waiters(edit self, _key: Int, variable: Variable, waiters: Waiters) uses tasks {
@@ -85,23 +93,23 @@ pub Shard is Store {
   // If the variable has been joined to another, this returns that one, which has the waiters now.
   fn tell_waiters(edit self, _key: Int, variable: Variable, request: Request) -> Variable?
       uses tasks {
-    if @bindings.get(variable.slot()) is some(some(binding)) {
-      return if binding.value is :unknown(joined) { joined } else { none }
+    match @cells.get(variable.slot()) {
+      some(:joined(next)) => return next
+      some(:bound(_)) => {}
+      some(:unknown(_)) | none => @waiting.get_or_insert(variable.slot(), Waiters()).handle(request)
     }
 
-    @waiting.get_or_insert(variable.slot(), Waiters()).handle(request)
     none
   }
 
   fn demand_for(self, _key: Int, variable: Variable) -> Demand {
-    if @bindings.get(variable.slot()) is some(some(binding)) {
-      return if binding.value is :unknown(joined) { :joined_to(joined) } else { :needed }
-    }
-
-    if @waiting.get(variable.slot()) is some(waiters) and waiters.is_needed {
-      :needed
-    } else {
-      :unneeded
+    match @cells.get(variable.slot()) {
+      some(:joined(next)) => :joined_to(next)
+      some(:bound(_)) => :needed
+      some(:unknown(_)) | none => {
+        waiters = @waiting.get(variable.slot()) else return :unneeded
+        if waiters.is_needed { :needed } else { :unneeded }
+      }
     }
   }
 }
@@ -122,9 +130,15 @@ pub fn Supply.fresh(edit self) -> Term uses Store {
 // Returns what's known of the top of `term` now, without waiting. That's `:unknown` only if it has
 // no value yet. A node's arguments are left as they are.
 pub fn peek(term: Term) -> Term uses Store {
-  var top = copy term
-  while top is :unknown(variable) and variable.binding() is some(binding) { top = binding.value }
-  top
+  :unknown(first) = term else return term
+  var variable = first
+  loop {
+    match variable.read() {
+      :unknown(_) => return :unknown(variable)
+      :joined(next) => variable = next
+      :bound(binding) => return binding.value
+    }
+  }
 }
 
-fn Variable.binding(self) -> Binding? { Store.binding_of(@shard(), self) }
+fn Variable.read(self) -> Cell { Store.read(@shard(), self) }

@@ -34,7 +34,7 @@ type Unification { left: read Term, right: read Term }
 Unification is Transaction {
   fn run(self, edit draft: Draft) -> Clash? {
     clash = draft.unify(@left, @right)
-    if clash is not none { draft.forget_bindings() }
+    if clash is not none { draft.forget_changes() }
     clash
   }
 }
@@ -96,19 +96,19 @@ fn Draft.meet(edit self, left: Term, right: Term) -> Meeting {
   }
 }
 
-// Bindings are never rewritten, so a chain of joined unknowns can't be shortened later. Linking
-// them in a scrambled order keeps its expected length logarithmic.
+// A chain of joined variables is never rewritten, so it has to be kept short as it's made. Union by
+// rank keeps it to the logarithm of their number. In a tie, the lower number stands for both.
 fn Draft.join(edit self, a: Variable, b: Variable) {
-  (lower, higher) = if a.rank() < b.rank() { (a, b) } else { (b, a) }
-  @bind(lower, Binding { value: :unknown(higher) })
+  (rank_a, rank_b) = (@rank_of(a), @rank_of(b))
+  a_stays = rank_a > rank_b or (rank_a == rank_b and a.number < b.number)
+  (heir, other) = if a_stays { (a, b) } else { (b, a) }
+  @set(other, :joined(heir))
+  if rank_a == rank_b { @set(heir, :unknown(rank_a + 1)) }
 }
 
-// This is SplitMix64's finalizer, so no two variables have the same rank.
-fn Variable.rank(self) -> u64 {
-  var bits = u64(@number)
-  bits = (bits ^ (bits >> 30)) *% 0xbf58_476d_1ce4_e5b9
-  bits = (bits ^ (bits >> 27)) *% 0x94d0_49bb_1331_11eb
-  bits ^ (bits >> 31)
+fn Draft.rank_of(self, variable: Variable) -> Rank {
+  :unknown(rank) = @unknowns[variable].cell else panic("only unknowns are joined")
+  rank
 }
 
 fn Draft.assign(edit self, variable: Variable, take value: Term) -> Meeting {
@@ -119,7 +119,7 @@ fn Draft.assign(edit self, variable: Variable, take value: Term) -> Meeting {
   }
 
   if search is :found { return :refused(:cycle) }
-  @bind(variable, Binding { value, is_complete: search is :no_unknowns })
+  @set(variable, :bound(Binding { value, is_complete: search is :no_unknowns }))
   :agreed
 }
 
@@ -150,11 +150,9 @@ fn Draft.search(edit self, root: Frozen<Node>, wanted: Variable) -> Search {
 // Like `peek`, but returns none if the term is known to have no unknowns.
 fn Draft.peek_incomplete(edit self, term: Term) -> Term? {
   if term.is_ground() { return none }
-  var top = copy term
-  while top is :unknown(variable) and @binding_of(variable) is some(binding) {
-    if binding.is_complete { return none }
-    top = binding.value
+  :unknown(variable) = term else return term
+  match @follow(variable) {
+    :unknown(last) => :unknown(last)
+    :bound(binding) => if binding.is_complete { none } else { binding.value }
   }
-
-  top
 }

@@ -77,13 +77,26 @@ test "a long list that's built from its end is only searched once" {
   links = unknowns(1000)
   unify(links[0], :atom("nil"))
   for at in 1..links.size { unify(links[at], pair(:number(at), links[at - 1])) }
-  expect Store.binding_of.calls.size < 5 * links.size
+  expect Store.read.calls.size < 5 * links.size
+}
+
+fn reads_to_peek(term: Term) -> Int {
+  before = Store.read.calls.size
+  _ = peek(term)
+  Store.read.calls.size - before
 }
 
 test "joining many unknowns in order doesn't make a long chain" {
-  all = unknowns(1000)
+  all = if each(true, false) { unknowns(1000) } else { unknowns(1000).reversed() }
   for at in 1..all.size { unify(all[at - 1], all[at]) }
-  before = Store.binding_of.calls.size
-  expect all.all(unknown => peek(unknown) == peek(all[0]))
-  expect Store.binding_of.calls.size - before < 40 * all.size
+  expect all.all(unknown => peek(unknown) == peek(all[0]) and reads_to_peek(unknown) <= 2)
+}
+
+test "joining groups of equal size adds one link each time" {
+  all = unknowns(256)
+  for round in 0..8 {
+    for at in 0..all.size by 2 << round { unify(all[at + (1 << round)], all[at]) }
+  }
+
+  expect all.all(unknown => peek(unknown) == all[0] and reads_to_peek(unknown) <= 9)
 }
