@@ -23,6 +23,13 @@ fn unknowns(count: Size) -> List<Term> {
   List.filled_by(count, _ => supply.fresh())
 }
 
+// A commit has one path for unknowns that share a lock, and another for those that don't. So a test
+// runs with a `gap` of 1 and of `block_size`.
+fn spaced_unknowns(count: Size, gap: Size) -> List<Term> {
+  all = unknowns(count * gap)
+  List.filled_by(count, at => all[at * gap])
+}
+
 fn variable_of(term: Term) -> Variable {
   :unknown(variable) = term else panic("{term} isn't a variable")
   variable

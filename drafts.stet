@@ -69,6 +69,7 @@ fn Draft.commit(self) -> Bool {
   var shards = ShardSet {}
   for variable, _ in @unknowns { shards.add(variable) }
   if shards.is_empty() { return true }
+  if shards.only_key() is some(key) { return Store.commit(key, @unknowns) }
 
   keys = shards.keys()
   atomic Store[..keys] {
@@ -83,7 +84,7 @@ fn Draft.write(self) {
   for variable, entry in @unknowns {
     if entry.matches(entry.cell) { continue }
     waiters = Store.write(variable.shard(), variable, entry.cell) else continue
-    if @heir_of(variable) is some(heir) {
+    if heir_of(variable, @unknowns) is some(heir) {
       Store.add_waiters(heir.shard(), heir, waiters)
     } else {
       waiters.release()
@@ -93,10 +94,10 @@ fn Draft.write(self) {
 
 // Returns the unknown that one of the draft's unknowns ends up joined to, or none if it gets a
 // value.
-fn Draft.heir_of(self, variable: Variable) -> Variable? {
+fn heir_of(variable: Variable, unknowns: Map<Variable, Entry>) -> Variable? {
   var heir = variable
-  while @unknowns[heir].cell is :joined(next) { heir = next }
-  if @unknowns[heir].cell is :unknown(_) { heir } else { none }
+  while unknowns[heir].cell is :joined(next) { heir = next }
+  if unknowns[heir].cell is :unknown(_) { heir } else { none }
 }
 
 // Work that may have to be done again, on a new draft.
@@ -146,6 +147,10 @@ fn ShardSet.has(self, variable: Variable) -> Bool { (@bits >> variable.shard()) 
 fn ShardSet.covers(self, other: ShardSet) -> Bool { other.bits & ~@bits == 0 }
 
 fn ShardSet.is_empty(self) -> Bool { @bits == 0 }
+
+fn ShardSet.only_key(self) -> Int? {
+  if @bits.is_power_of_two() { @bits.trailing_zeros() } else { none }
+}
 
 fn ShardSet.keys(self) -> List<Int> {
   var keys = List<Int>(), rest = @bits

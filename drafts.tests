@@ -10,7 +10,7 @@ test "a draft's bindings aren't seen until it's committed" {
 }
 
 test "a draft isn't committed once one of its variables has been bound" {
-  [x, y] = unknowns(2) else panic("there are two")
+  [x, y] = spaced_unknowns(2, each(1, block_size)) else panic("there are two")
   var draft = Draft {}
   expect draft.unify(pair(x, y), pair(:number(1), :number(1))) is none
   unify(y, :number(2))
@@ -19,7 +19,7 @@ test "a draft isn't committed once one of its variables has been bound" {
 }
 
 test "a draft isn't committed if it would now close a loop" {
-  [x, y] = unknowns(2) else panic("there are two")
+  [x, y] = spaced_unknowns(2, each(1, block_size)) else panic("there are two")
   var draft = Draft {}
   expect draft.unify(x, list_of(y)) is none
   unify(y, list_of(x))
@@ -27,7 +27,7 @@ test "a draft isn't committed if it would now close a loop" {
 }
 
 test "a stale draft that holds a loop still comes to an end" {
-  [x, y] = unknowns(2) else panic("there are two")
+  [x, y] = spaced_unknowns(2, each(1, block_size)) else panic("there are two")
   var draft = Draft {}
   expect draft.peek(x) == x
   unify(pair(x, y), pair(:number(1), list_of(x)))

@@ -42,6 +42,7 @@ pub port Store {
   internal next_block(key: Int) -> Variable
   internal read(key: Int, variable: Variable) readonly -> Cell
   internal write(key: Int, variable: Variable, take cell: Cell) -> Waiters?
+  internal commit(key: Int, unknowns: Map<Variable, Entry>) -> Bool
   internal add_waiters(key: Int, variable: Variable, waiters: Waiters)
   internal tell_waiters(key: Int, variable: Variable, request: Request) -> Variable?
   internal demand_for(key: Int, variable: Variable) readonly -> Demand
@@ -84,6 +85,22 @@ pub Shard is Store {
     if @cells[slot] is not :unknown(_) { panic("only an unknown is ever written") }
     @cells[slot] = cell
     if @cells[slot] is :unknown(_) { none } else { @waiting.swap_remove(slot) }
+  }
+
+  // Commits a draft whose unknowns are all in this shard.
+  fn commit(edit self, key: Int, unknowns: Map<Variable, Entry>) -> Bool uses tasks {
+    if not unknowns.all((variable, entry) => entry.matches(@read(key, variable))) { return false }
+    for variable, entry in unknowns {
+      if entry.matches(entry.cell) { continue }
+      waiters = @write(key, variable, entry.cell) else continue
+      if heir_of(variable, unknowns) is some(heir) {
+        @add_waiters(key, heir, waiters)
+      } else {
+        waiters.release()
+      }
+    }
+
+    true
   }
 
   fn add_waiters(edit self, _key: Int, variable: Variable, waiters: Waiters) uses tasks {
