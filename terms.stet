@@ -73,12 +73,21 @@ fn compare_top(left: Node, right: Node, edit pending: List<(Frozen<Node>, Frozen
     other = right.args[at]
     if arg is :node(a) and other is :node(b) {
       pending.push((a, b))
-    } else if arg != other {
+    } else if not is_same_leaf(arg, other) {
       return false
     }
   }
 
   true
+}
+
+fn is_same_leaf(left: Term, right: Term) -> Bool {
+  match (left, right) {
+    (:unknown(a), :unknown(b)) => a == b
+    (:number(a), :number(b)) => a == b
+    (:atom(a), :atom(b)) => a == b
+    else => false
+  }
 }
 
 pub Term is Shown {

@@ -92,7 +92,7 @@ fn Draft.meet(edit self, left: Term, right: Term) -> Meeting {
       if a.id == b.id { return :agreed }
       if a.has_shape_of(b) { :descend(NodePair { left: a, right: b }) } else { :refused(:mismatch) }
     }
-    (a, b) => if a == b { :agreed } else { :refused(:mismatch) }
+    (a, b) => if is_same_leaf(a, b) { :agreed } else { :refused(:mismatch) }
   }
 }
 
