@@ -21,6 +21,10 @@ type Entry { rank: Rank, cell: Cell }
 
 fn Entry.matches(self, stored: Cell) -> Bool { stored is :unknown(rank) and rank == @rank }
 
+spec fn has_no_changes(unknowns: Map<Variable, Entry>) -> Bool {
+  every _, entry in unknowns { entry.cell is :unknown(rank) and rank == entry.rank }
+}
+
 // Like the function `peek`, in this draft.
 fn Draft.peek(edit self, term: Term) -> Term {
   :unknown(variable) = term else return term
@@ -56,6 +60,8 @@ fn Draft.read(edit self, variable: Variable) -> Cell {
 fn Draft.set(edit self, variable: Variable, take cell: Cell) { @unknowns[variable].cell = cell }
 
 fn Draft.forget_changes(edit self) {
+  claim has_no_changes(@unknowns)
+
   for _, edit entry in @unknowns { entry.cell = :unknown(entry.rank) }
 }
 
@@ -81,6 +87,8 @@ fn Draft.commit(self) -> Bool {
 
 // The caller holds the lock of each unknown.
 fn Draft.write(self) {
+  claim if has_no_changes(@unknowns) { Store.write never called and Store.add_waiters never called }
+
   for variable, entry in @unknowns {
     if entry.matches(entry.cell) { continue }
     waiters = Store.write(variable.shard(), variable, entry.cell) else continue

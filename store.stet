@@ -64,6 +64,14 @@ pub locked type Shard {
   waiting: Map<Size, Waiters> = Map(),
   numbers_used: Size = 0,
 }
+  // A bound variable never changes, and nor does one that has been joined to another.
+  claim every method { keeps_bindings(old @cells, @cells) }
+
+spec fn keeps_bindings(before: [Cell], after: [Cell]) -> Bool {
+  before.size <= after.size and every slot in 0..before.size {
+    before[slot] is :unknown(_) or identical(after[slot], before[slot])
+  }
+}
 
 pub Shard is Store {
   // Returns the first variable of a new block.
@@ -89,6 +97,8 @@ pub Shard is Store {
 
   // Commits a draft whose unknowns are all in this shard.
   fn commit(edit self, key: Int, unknowns: Map<Variable, Entry>) -> Bool uses tasks {
+    claim if not result or has_no_changes(unknowns) { identical(self, old self) }
+
     if not unknowns.all((variable, entry) => entry.matches(@read(key, variable))) { return false }
     for variable, entry in unknowns {
       if entry.matches(entry.cell) { continue }

@@ -10,16 +10,33 @@ internal type Waiters {
   for_value: Set<Bell> = Set(),
   for_need: Set<Bell> = Set(),
 }
+  // Nobody sleeps on for a need that has already come, and no wait for a value goes unnoticed.
+  claim if @is_needed { @for_need.is_empty() } else { @for_value.is_empty() }
 
 internal type Request = await_value(Bell) | await_need(Bell) | need | leave(Bell)
 
 internal fn Waiters.new() -> Waiters { Waiters {} }
 
 internal fn Waiters.handle(edit self, request: Request) {
+  // A request adds or removes only its own bell.
+  claim every bell: Bell {
+    @for_value.has(bell)
+      == (request == :await_value(bell) or ((old @for_value).has(bell) and request != :leave(bell)))
+  }
+
+  // A need lasts, and wakes each of those that were waiting for it once.
+  claim @is_needed == (old @is_needed or request is :await_value(_) | :need)
+  claim every bell: Bell {
+    spec was_waiting = (old @for_need).has(bell)
+    spec still_wants = request == :await_need(bell) or (was_waiting and request != :leave(bell))
+    @for_need.has(bell) == (still_wants and not @is_needed)
+      and rings(bell) == Int(was_waiting and @is_needed)
+  }
+
   match request {
     :await_value(bell) => {
-      @for_value.add(bell)
       @mark_needed()
+      @for_value.add(bell)
     }
     :await_need(bell) => if not @is_needed { @for_need.add(bell) }
     :need => @mark_needed()
@@ -32,23 +49,47 @@ internal fn Waiters.handle(edit self, request: Request) {
 
 // Takes in the waiters of an unknown that has been joined to this one.
 internal fn Waiters.absorb(edit self, other: Waiters) {
+  claim every bell: Bell {
+    @for_value.has(bell) == ((old @for_value).has(bell) or other.for_value.has(bell))
+  }
+
+  claim @is_needed == (old @is_needed or other.is_needed)
+
+  // One that waits for a need is either kept or woken, and nobody else is woken.
+  claim every bell: Bell {
+    spec was_waiting = (old @for_need).has(bell) or other.for_need.has(bell)
+    @for_need.has(bell) == (was_waiting and not @is_needed)
+      and rings(bell) == Int(was_waiting and @is_needed)
+  }
+
+  if other.is_needed { @mark_needed() }
+  if @is_needed { ring_all(other.for_need) } else { @for_need.add_all(other.for_need) }
   @for_value.add_all(other.for_value)
-  @for_need.add_all(other.for_need)
-  if @is_needed or other.is_needed { @mark_needed() }
 }
 
 // Wakes everyone, because a value has arrived.
 internal fn Waiters.release(take self) {
-  ring(@for_value)
-  ring(@for_need)
+  claim every bell: Bell {
+    rings(bell) == Int((old @for_value).has(bell)) + Int((old @for_need).has(bell))
+  }
+
+  ring_all(@for_value)
+  ring_all(@for_need)
 }
 
 fn Waiters.mark_needed(edit self) {
   @is_needed = true
-  ring(@for_need)
+  ring_all(@for_need)
   @for_need.clear()
 }
 
-fn ring(bells: Set<Bell>) {
-  for bell in bells { bell.wake_all() }
+spec fn rings(bell: Bell) -> Int { ring(bell).calls.size }
+
+fn ring_all(bells: Set<Bell>) {
+  claim every bell: Bell { rings(bell) == Int(bells.has(bell)) }
+
+  for bell in bells { ring(bell) }
 }
+
+// Claims can count the calls of this function, and not those of `wake_all`.
+fn ring(bell: Bell) { bell.wake_all() }
