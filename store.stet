@@ -19,7 +19,7 @@ Variable is Equal
 
 type StoreId = tasks.Notify
 
-fn Variable.shard(self) -> Int { @number / block_size % shard_count }
+internal fn Variable.shard(self) -> Int { @number / block_size % shard_count }
 
 // Returns the variable's position in its shard.
 fn Variable.slot(self) -> Size {

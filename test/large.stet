@@ -1,0 +1,118 @@
+// Runs large jobs on real threads.
+
+import cores
+import dataflow {
+  Reader, Store, Supply, Term, Writer, node, peek, resolve, unify, wait, wait_resolved,
+}
+import tasks
+
+data Wrong { what: Text }
+
+fn ensure(condition: Bool, what: Str) {
+  if not condition { fail Wrong { what } }
+}
+
+fn unknowns(count: Size) -> List<Term> {
+  var supply = Supply()
+  List.filled_by(count, _ => supply.fresh())
+}
+
+fn long_stream(length: Size) {
+  stream = unknowns(1)[0]
+  var expected = Term.atom("nil")
+  for n in reverse 0..length { expected = node("cons", [:number(n), expected]) }
+  cores.each(3, core => match core {
+    0 => {
+      var writer = Writer(stream)
+      for n in 0..length { writer.send(:number(n)) }
+      writer.close()
+    }
+    1 => {
+      var reader = Reader(stream)
+      for n in 0..length {
+        ensure(reader.next() == :number(n), "an item is out of place")
+      }
+
+      ensure(reader.next() is none, "the stream doesn't end")
+    }
+    else => ensure(wait_resolved(stream) == expected, "the resolved stream differs")
+  })
+
+  unify(stream, expected)
+}
+
+// The writer goes on until both calls have returned, so they mustn't lose every race with it.
+fn live_stream(limit: Size) {
+  [stream, alias, started, finished] = unknowns(4) else panic("there are four")
+  cores.each(2, core => if core == 0 {
+    var writer = Writer(stream), sent = 0
+    while peek(finished) is :unknown(_) {
+      ensure(sent < limit, "a call never caught up with the stream")
+      writer.send(:number(sent))
+      sent += 1
+      if sent == 10_000 { unify(started, :atom("yes")) }
+      if sent > 10_000 and sent % 100 == 0 { _ = tasks.sleep(100us) }
+    }
+  } else {
+    _ = wait(started)
+    unify(alias, stream)
+    _ = resolve(alias)
+    unify(finished, :atom("yes"))
+  })
+}
+
+// Each variable has a waiter, and they're all joined while the waiters arrive.
+fn many_waiters(count: Size) {
+  all = unknowns(count)
+  cores.each(3, core => if core == 0 {
+    for at in 1..count { unify(all[at - 1], all[at]) }
+    dataflow.wait_needed(all[0])
+    _ = tasks.sleep(200ms)
+    unify(all[count / 2], :number(7))
+  } else {
+    tasks.each_index(count / 2, at => {
+      ensure(wait(all[2 * at + core - 1]) == :number(7), "a waiter got the wrong value")
+    })
+  })
+}
+
+// In each ring, four threads each add one link. Exactly one of them has to be refused.
+fn racing_rings(count: Size) {
+  corners = List.filled_by(4, _ => unknowns(count))
+  refusers = unknowns(count)
+  cores.each(
+    4,
+    core => for ring in 0..count {
+      unify(corners[core][ring], node("list", [corners[(core + 1) % 4][ring]])) catch clash {
+        ensure(clash.reason == :cycle, "a link was refused for the wrong reason")
+        unify(refusers[ring], :number(core))
+      }
+    },
+  )
+
+  ensure(refusers.all(refuser => peek(refuser) is :number(_)), "a ring was closed")
+}
+
+fn wide_node(width: Size) {
+  left = node("row", unknowns(width))
+  values = List.filled_by(width, n => Term.number(n))
+  unify(
+    node("pair", [left, :number(0)]),
+    node("pair", [node("row", values), :number(1)]),
+  ) catch _ {}
+  ensure(resolve(left) == left, "a failed unification left a binding")
+
+  // A server's request is a unit of work like this one, whose calls of the store copy arguments.
+  tasks.isolated(() => unify(left, node("row", values)))
+  ensure(resolve(left) == node("row", values), "a wide node wasn't filled in")
+}
+
+fn main() {
+  with Store = dataflow.new_store() {
+    long_stream(1_000_000)
+    live_stream(5_000_000)
+    many_waiters(20_000)
+    racing_rings(100_000)
+    wide_node(1_000_000)
+  }
+}
