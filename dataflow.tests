@@ -43,10 +43,42 @@ fn bind_directly(unknown: Term, value: Term) {
     :bound(Binding { value, is_complete: false })
   }
 
-  _ = Store.write(variable.shard(), variable, cell)
+  expect Store.commit(variable.shard(), Map.of_pairs([(variable, Entry { rank: 0, cell })]))
 }
 
 fn clash_of(left: Term, right: Term) -> Clash? {
   unify(left, right) catch clash { return clash }
   none
+}
+
+// Lets every other task run until it's asleep.
+fn let_others_run() { _ = tasks.sleep(1s) }
+
+// Runs `act` while a task listens to each bell, and returns how often each one rang.
+fn count_rings(bells: [Bell], act: fn()) -> List<Int> {
+  (_, counts) = tasks.race(
+    () => {
+      let_others_run()
+      act()
+      let_others_run()
+    },
+    () => tasks.map(bells, bell => {
+      var count = 0
+      while bell.wait() is :woke { count += 1 }
+      count
+    }),
+  )
+  counts
+}
+
+fn bell_for_value(unknown: Term) -> Bell {
+  bell = Bell.new()
+  send(variable_of(unknown), :await_value(bell))
+  bell
+}
+
+fn bell_for_need(unknown: Term) -> Bell {
+  bell = Bell.new()
+  send(variable_of(unknown), :await_need(bell))
+  bell
 }

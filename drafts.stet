@@ -10,10 +10,9 @@ type Draft {
   // The variables that were unknown when they were first read. They aren't read again, so the
   // draft sees each in one way.
   unknowns: Map<Variable, Entry> = Map(),
-  // The shards of every variable that it has asked about.
-  involved: ShardSet = ShardSet {},
-  // A variable outside these shards can't be read, and is taken for an unknown.
-  readable: ShardSet = every_shard,
+  // If it has an owner, the draft holds each unknown from when it reads it.
+  owner: Owner? = none,
+  reads: Size = 0,
 }
 
 // The rank that an unknown had in the store, and what the draft has made of it.
@@ -21,9 +20,7 @@ type Entry { rank: Rank, cell: Cell }
 
 fn Entry.matches(self, stored: Cell) -> Bool { stored is :unknown(rank) and rank == @rank }
 
-spec fn has_no_changes(unknowns: Map<Variable, Entry>) -> Bool {
-  every _, entry in unknowns { entry.cell is :unknown(rank) and rank == entry.rank }
-}
+fn Draft.has_changes(self) -> Bool { @unknowns.any((_, entry) => not entry.matches(entry.cell)) }
 
 // Like the function `peek`, in this draft.
 fn Draft.peek(edit self, term: Term) -> Term {
@@ -41,7 +38,7 @@ fn Draft.follow(edit self, first: Variable) -> End {
   var variable = first
   loop {
     match @read(variable) {
-      :unknown(_) => return :unknown(variable)
+      :unknown(_) | :held(_, _) => return :unknown(variable)
       :joined(next) => variable = next
       :bound(binding) => return :bound(binding)
     }
@@ -50,8 +47,8 @@ fn Draft.follow(edit self, first: Variable) -> End {
 
 fn Draft.read(edit self, variable: Variable) -> Cell {
   if @unknowns.get(variable) is some(entry) { return entry.cell }
-  @involved.add(variable)
-  cell = if @readable.has(variable) { variable.read() } else { Cell.unknown(0) }
+  @reads += 1
+  cell = if @owner is some(owner) { variable.read_and_hold(owner) } else { variable.read() }
   if cell is :unknown(rank) { @unknowns[variable] = Entry { rank, cell: :unknown(rank) } }
   cell
 }
@@ -60,45 +57,41 @@ fn Draft.read(edit self, variable: Variable) -> Cell {
 fn Draft.set(edit self, variable: Variable, take cell: Cell) { @unknowns[variable].cell = cell }
 
 fn Draft.forget_changes(edit self) {
-  claim has_no_changes(@unknowns)
+  claim not @has_changes()
 
   for _, edit entry in @unknowns { entry.cell = :unknown(entry.rank) }
 }
 
-// Returns false if one of the draft's unknowns has changed in the store, or couldn't be read.
+// Returns false if one of the draft's unknowns has changed in the store.
 fn Draft.is_current(self) -> Bool {
-  @readable.covers(@involved) and @unknowns.all((variable, entry) => entry.matches(variable.read()))
+  @unknowns.all((variable, entry) => entry.matches(variable.read()))
 }
 
-// Returns false, and changes nothing, if the draft is stale.
-fn Draft.commit(self) -> Bool {
-  var shards = ShardSet {}
-  for variable, _ in @unknowns { shards.add(variable) }
-  if shards.is_empty() { return true }
-  if shards.only_key() is some(key) { return Store.commit(key, @unknowns) }
-
-  keys = shards.keys()
-  atomic Store[..keys] {
-    is_current = @is_current()
-    if is_current { @write() }
-    is_current
+// Returns false, and changes nothing, if the draft is stale or another commit is in its way.
+fn Draft.commit(take self) -> Bool {
+  if not @has_changes() { return @is_current() }
+  home = @first_unknown()
+  if @unknowns.all((variable, _) => variable.shard() == home.shard()) {
+    return Store.commit(home.shard(), @unknowns)
   }
-}
 
-// The caller holds the lock of each unknown.
-fn Draft.write(self) {
-  claim if has_no_changes(@unknowns) { Store.write never called and Store.add_waiters never called }
-
+  attempt = Attempt.begin(home, @patience())
   for variable, entry in @unknowns {
-    if entry.matches(entry.cell) { continue }
-    waiters = Store.write(variable.shard(), variable, entry.cell) else continue
-    if heir_of(variable, @unknowns) is some(heir) {
-      Store.add_waiters(heir.shard(), heir, waiters)
-    } else {
-      waiters.release()
+    if Store.hold(variable.shard(), variable, entry.rank, attempt.owner) is not :held {
+      return false
     }
   }
+
+  attempt.decide(take @unknowns)
 }
+
+fn Draft.first_unknown(self) -> Variable {
+  for variable, _ in @unknowns { return variable }
+  panic("the draft has an unknown")
+}
+
+// Returns how many looks at an attempt's record last well beyond the time that this draft took.
+fn Draft.patience(self) -> Size { 64 * (@reads + 1) }
 
 // Returns the unknown that one of the draft's unknowns ends up joined to, or none if it gets a
 // value.
@@ -118,54 +111,31 @@ trait Transaction {
 fn transact<T: Transaction>(transaction: T) -> T.Answer {
   var draft = Draft {}
   answer = transaction.run(edit draft)
-  if draft.commit() { answer } else { transact_locked(transaction, draft.involved) }
+  if draft.unknowns.is_empty() { return answer }
+  (home, patience) = (draft.first_unknown(), draft.patience())
+  if draft.commit() { answer } else { transact_locked(transaction, home, patience) }
 }
 
 // A long transaction could lose every race, as it would to the writer of a stream that it reads.
-// So after one loss it runs with its variables locked. A try is wasted only if it finds a shard
-// that isn't held, so there are at most `shard_count` of those.
-fn transact_locked<T: Transaction>(transaction: T, first: ShardSet) -> T.Answer {
-  var held = first
+// So after one loss it holds its unknowns as it runs. Each time that someone ends its attempt,
+// it asks for twice the patience, until that's enough for it to finish.
+fn transact_locked<T: Transaction>(
+  transaction: T,
+  home: Variable,
+  first_patience: Size,
+) -> T.Answer {
+  var patience = first_patience
   loop {
-    var draft = Draft { readable: held }
-    keys = held.keys()
-    atomic Store[..keys] {
-      answer = transaction.run(edit draft)
-      if held.covers(draft.involved) {
-        draft.write()
-        return answer
-      }
+    attempt = Attempt.begin(home, patience)
+    var draft = Draft { owner: attempt.owner }
+    answer = transaction.run(edit draft)
+    is_done = if draft.has_changes() {
+      attempt.decide(take draft.unknowns)
+    } else {
+      draft.is_current()
     }
 
-    held.add_all(draft.involved)
+    if is_done { return answer }
+    patience *= 2
   }
-}
-
-// It has a bit for each shard.
-type ShardSet { bits: u64 = 0 }
-
-const every_shard = ShardSet { bits: u64.max_value() }
-
-fn ShardSet.add(edit self, variable: Variable) { @bits |= u64(1) << variable.shard() }
-
-fn ShardSet.add_all(edit self, other: ShardSet) { @bits |= other.bits }
-
-fn ShardSet.has(self, variable: Variable) -> Bool { (@bits >> variable.shard()) & 1 == 1 }
-
-fn ShardSet.covers(self, other: ShardSet) -> Bool { other.bits & ~@bits == 0 }
-
-fn ShardSet.is_empty(self) -> Bool { @bits == 0 }
-
-fn ShardSet.only_key(self) -> Int? {
-  if @bits.is_power_of_two() { @bits.trailing_zeros() } else { none }
-}
-
-fn ShardSet.keys(self) -> List<Int> {
-  var keys = List<Int>(), rest = @bits
-  while rest != 0 {
-    keys.push(rest.trailing_zeros())
-    rest &= rest - 1
-  }
-
-  keys
 }

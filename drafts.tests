@@ -37,24 +37,24 @@ test "a stale draft that holds a loop still comes to an end" {
   expect not draft.commit()
 }
 
-test "a transaction that runs locked takes more locks as it finds more variables" {
-  [stream, x] = unknowns(2) else panic("there are two")
-  var writer = Writer(stream), first = ShardSet {}
+test "a transaction that runs locked gives the same answers" {
+  [stream, x] = spaced_unknowns(2, each(1, block_size)) else panic("there are two")
+  var writer = Writer(stream)
   for n in 0..100 { writer.send(:number(n)) }
-  first.add(variable_of(x))
+  home = variable_of(x)
 
-  expect transact_locked(Resolution { term: stream }, first) == resolve(stream)
-  expect transact_locked(Unification { left: writer.tail, right: stream }, first)?.reason == :cycle
-  expect transact_locked(Unification { left: x, right: stream }, first) is none
+  expect transact_locked(Resolution { term: stream }, home, 1) == resolve(stream)
+  expect transact_locked(Unification { left: writer.tail, right: stream }, home, 1)?.reason
+    == :cycle
+  expect transact_locked(Unification { left: x, right: stream }, home, 1) is none
   writer.close()
   expect resolve(x) == resolve(stream) and resolve(x).is_ground()
 }
 
-test "a draft involves only the shards of its own variables" {
-  all = unknowns(5 * block_size)
-  (x, y, z) = (all[0], all[2 * block_size], all[4 * block_size])
+test "a commit holds only the unknowns that it met" {
+  [x, _, y, _, z] = spaced_unknowns(5, block_size) else panic("there are five")
   unify(y, list_of(z))
-  var draft = Draft {}
-  expect draft.unify(x, list_of(y)) is none
-  expect draft.involved.keys() == [0, 2, 4]
+  before = Store.hold.calls.size
+  unify(x, list_of(y))
+  expect Store.hold.calls[before..].map(call => Term.unknown(call.args.variable)) == [x, z]
 }

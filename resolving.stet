@@ -7,7 +7,7 @@ pub fn resolve(term: Term) -> Term uses Store, tasks { transact(Resolution { ter
 type Resolution { term: read Term }
 
 Resolution is Transaction {
-  fn run(self, edit draft: Draft) -> Term { draft.resolve(@term) }
+  fn run(self, edit draft: Draft) -> Term uses Store, tasks { draft.resolve(@term) }
 }
 
 // A node, with those of its arguments that have been resolved so far.

@@ -26,8 +26,8 @@ fn Variable.slot(self) -> Size {
   @number / (block_size * shard_count) * block_size + @number % block_size
 }
 
-// What the store has for a variable. Only an `:unknown` is ever replaced.
-type Cell = unknown(Rank) | joined(Variable) | bound(Binding)
+// What the store has for a variable. A `:held` one is an unknown that a commit has locked.
+type Cell = unknown(Rank) | held(Rank, Owner) | joined(Variable) | bound(Binding)
 
 // The length of the longest chain of joined variables that ends at an unknown.
 type Rank = u8
@@ -41,14 +41,23 @@ type Binding { value: Term, is_complete: Bool }
 pub port Store {
   internal next_block(key: Int) -> Variable
   internal read(key: Int, variable: Variable) readonly -> Cell
-  internal write(key: Int, variable: Variable, take cell: Cell) -> Waiters?
   internal commit(key: Int, unknowns: Map<Variable, Entry>) -> Bool
-  internal add_waiters(key: Int, variable: Variable, waiters: Waiters)
-  internal tell_waiters(key: Int, variable: Variable, request: Request) -> Variable?
-  internal demand_for(key: Int, variable: Variable) readonly -> Demand
+  internal tell_waiters(key: Int, variable: Variable, request: Request) -> Delivery
+  internal waiters_of(key: Int, variable: Variable) readonly -> Waiters?
+  internal is_needed(key: Int, variable: Variable) readonly -> Bool?
+
+  // These are the steps of a commit that spans shards, which holds.stet explains.
+  internal begin(key: Int, id: AttemptId)
+  internal hold(key: Int, variable: Variable, rank: Rank, owner: Owner) -> Holding
+  internal decide(key: Int, id: AttemptId, take plan: Frozen<Plan>) -> Bool
+  internal settle(key: Int, variable: Variable, id: AttemptId, plan: Frozen<Plan>?)
+  internal forget(key: Int, id: AttemptId)
+  internal progress(key: Int, id: AttemptId) readonly -> Progress
+  internal interrupt(key: Int, id: AttemptId) -> Frozen<Plan>?
 }
 
-type Demand = needed | unneeded | joined_to(Variable)
+// If a variable has been joined to another, that one has its waiters.
+type Delivery = delivered | joined_to(Variable) | busy(Owner)
 
 // Returns a store with no variables. They all last as long as it does.
 pub fn new_store() -> List<Shard> uses tasks {
@@ -62,6 +71,7 @@ pub locked type Shard {
   store: StoreId,
   cells: List<Cell> = [],
   waiting: Map<Size, Waiters> = Map(),
+  attempts: Map<AttemptId, Progress> = Map(),
   numbers_used: Size = 0,
 }
   // A bound variable never changes, and nor does one that has been joined to another.
@@ -69,7 +79,7 @@ pub locked type Shard {
 
 spec fn keeps_bindings(before: [Cell], after: [Cell]) -> Bool {
   before.size <= after.size and every slot in 0..before.size {
-    before[slot] is :unknown(_) or identical(after[slot], before[slot])
+    before[slot] is :unknown(_) | :held(_, _) or identical(after[slot], before[slot])
   }
 }
 
@@ -86,25 +96,16 @@ pub Shard is Store {
     @cells.get(variable.slot()) else :unknown(0)
   }
 
-  // If the variable stops being an unknown, this returns its waiters, to be woken or passed on.
-  fn write(edit self, _key: Int, variable: Variable, take cell: Cell) -> Waiters? {
-    slot = variable.slot()
-    if slot >= @cells.size { @cells.grow_to((slot + 1).round_up(block_size), :unknown(0)) }
-    if @cells[slot] is not :unknown(_) { panic("only an unknown is ever written") }
-    @cells[slot] = cell
-    if @cells[slot] is :unknown(_) { none } else { @waiting.swap_remove(slot) }
-  }
-
-  // Commits a draft whose unknowns are all in this shard.
+  // Commits a draft whose unknowns are all in this shard, unless one has changed or is held.
   fn commit(edit self, key: Int, unknowns: Map<Variable, Entry>) -> Bool uses tasks {
-    claim if not result or has_no_changes(unknowns) { identical(self, old self) }
+    claim result or identical(self, old self)
 
     if not unknowns.all((variable, entry) => entry.matches(@read(key, variable))) { return false }
     for variable, entry in unknowns {
       if entry.matches(entry.cell) { continue }
-      waiters = @write(key, variable, entry.cell) else continue
+      waiters = @write(variable, entry.cell) else continue
       if heir_of(variable, unknowns) is some(heir) {
-        @add_waiters(key, heir, waiters)
+        @waiting.get_or_insert(heir.slot(), Waiters()).absorb(waiters)
       } else {
         waiters.release()
       }
@@ -113,32 +114,87 @@ pub Shard is Store {
     true
   }
 
-  fn add_waiters(edit self, _key: Int, variable: Variable, waiters: Waiters) uses tasks {
-    @waiting.get_or_insert(variable.slot(), Waiters()).absorb(waiters)
-  }
-
-  // If the variable has been joined to another, this returns that one, which has the waiters now.
-  fn tell_waiters(edit self, _key: Int, variable: Variable, request: Request) -> Variable?
+  fn tell_waiters(edit self, _key: Int, variable: Variable, request: Request) -> Delivery
       uses tasks {
     match @cells.get(variable.slot()) {
-      some(:joined(next)) => return next
+      some(:held(_, owner)) => return :busy(owner)
+      some(:joined(next)) => return :joined_to(next)
       some(:bound(_)) => {}
       some(:unknown(_)) | none => @waiting.get_or_insert(variable.slot(), Waiters()).handle(request)
     }
 
-    none
+    :delivered
   }
 
-  fn demand_for(self, _key: Int, variable: Variable) -> Demand {
-    match @cells.get(variable.slot()) {
-      some(:joined(next)) => :joined_to(next)
-      some(:bound(_)) => :needed
-      some(:unknown(_)) | none => {
-        waiters = @waiting.get(variable.slot()) else return :unneeded
-        if waiters.is_needed { :needed } else { :unneeded }
+  fn waiters_of(self, _key: Int, variable: Variable) -> Waiters? { @waiting.get(variable.slot()) }
+
+  // Returns none if the variable is no longer an unknown.
+  fn is_needed(self, _key: Int, variable: Variable) -> Bool? {
+    if @cells.get(variable.slot()) is some(:joined(_) | :bound(_)) { return none }
+    @waiting.get(variable.slot()) is some(waiters) and waiters.is_needed
+  }
+
+  fn begin(edit self, _key: Int, id: AttemptId) { @attempts[id] = :running }
+
+  fn hold(edit self, key: Int, variable: Variable, rank: Rank, owner: Owner) -> Holding {
+    match @read(key, variable) {
+      :unknown(stored) if stored == rank => {
+        _ = @write(variable, :held(rank, owner))
+        :held
       }
+      :held(_, rival) => :busy(rival)
+      :unknown(_) | :joined(_) | :bound(_) => :changed
     }
   }
+
+  fn decide(edit self, _key: Int, id: AttemptId, take plan: Frozen<Plan>) -> Bool {
+    claim result or identical(self, old self)
+
+    if @attempts.get(id) is not some(:running) { return false }
+    @attempts[id] = :decided(plan)
+    true
+  }
+
+  // Ends the hold of attempt `id` on the variable, if it still has one.
+  fn settle(edit self, key: Int, variable: Variable, id: AttemptId, plan: Frozen<Plan>?)
+      uses tasks {
+    :held(rank, owner) = @read(key, variable) else return
+    if owner.id != id { return }
+    decided = plan else {
+      _ = @write(variable, :unknown(rank))
+      return
+    }
+
+    // If it's joined to an heir, the plan has a copy of its waiters for that one.
+    if @write(variable, decided.unknowns[variable].cell) is some(waiters)
+        and heir_of(variable, decided.unknowns) is none {
+      waiters.release()
+    }
+
+    for waiters in decided.inherited.get(variable) else [] {
+      @waiting.get_or_insert(variable.slot(), Waiters()).absorb(waiters)
+    }
+  }
+
+  fn forget(edit self, _key: Int, id: AttemptId) { _ = @attempts.swap_remove(id) }
+
+  fn progress(self, _key: Int, id: AttemptId) -> Progress { @attempts.get(id) else :over }
+
+  // Ends an attempt, unless it has been decided, and then this returns its plan.
+  fn interrupt(edit self, _key: Int, id: AttemptId) -> Frozen<Plan>? {
+    if @attempts.get(id) is some(:decided(plan)) { return plan }
+    _ = @attempts.swap_remove(id)
+    none
+  }
+}
+
+// If the variable stops being an unknown, this returns its waiters, to be woken or passed on.
+fn Shard.write(edit self, variable: Variable, take cell: Cell) -> Waiters? {
+  slot = variable.slot()
+  if slot >= @cells.size { @cells.grow_to((slot + 1).round_up(block_size), :unknown(0)) }
+  if @cells[slot] is :joined(_) | :bound(_) { panic("only an unknown is ever written") }
+  @cells[slot] = cell
+  if @cells[slot] is :joined(_) | :bound(_) { @waiting.swap_remove(slot) } else { none }
 }
 
 // Makes variables. Give each thread or task one of its own, as in `var supply = Supply()`.
@@ -156,16 +212,14 @@ pub fn Supply.fresh(edit self) -> Term uses Store {
 
 // Returns what's known of the top of `term` now, without waiting. That's `:unknown` only if it has
 // no value yet. A node's arguments are left as they are.
-pub fn peek(term: Term) -> Term uses Store {
+pub fn peek(term: Term) -> Term uses Store, tasks {
   :unknown(first) = term else return term
   var variable = first
   loop {
     match variable.read() {
-      :unknown(_) => return :unknown(variable)
+      :unknown(_) | :held(_, _) => return :unknown(variable)
       :joined(next) => variable = next
       :bound(binding) => return binding.value
     }
   }
 }
-
-fn Variable.read(self) -> Cell { Store.read(@shard(), self) }

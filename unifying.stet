@@ -26,14 +26,10 @@ pub Clash is Shown {
 // Binds unknowns so that the two terms agree. Other threads see all of its bindings arrive at once.
 // If the terms can't agree, it fails and binds nothing.
 pub fn unify(left: Term, right: Term) fails Clash uses Store, tasks {
-  // A failed unification hands the store no change.
+  // A failed unification has committed nothing.
   claim if fails {
-    Store.write never called
-      and Store.add_waiters never called
-      and every Store.commit(_, unknowns) returned is_saved {
-        not is_saved or has_no_changes(unknowns)
-      }
-  } except [Shard.commit]
+    Store.commit never returned true and Store.decide never returned true
+  }
 
   if transact(Unification { left, right }) is some(clash) { fail clash }
 }
@@ -41,8 +37,8 @@ pub fn unify(left: Term, right: Term) fails Clash uses Store, tasks {
 type Unification { left: read Term, right: read Term }
 
 Unification is Transaction {
-  fn run(self, edit draft: Draft) -> Clash? {
-    claim result is none or has_no_changes(draft.unknowns)
+  fn run(self, edit draft: Draft) -> Clash? uses Store, tasks {
+    claim result is none or not draft.has_changes()
 
     clash = draft.unify(@left, @right)
     if clash is not none { draft.forget_changes() }

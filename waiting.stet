@@ -64,16 +64,13 @@ pub fn need(term: Term) uses Store, tasks {
 
 // Returns whether `term` has a value, or it or an unknown that's joined to it has ever been passed
 // to `wait` or `need`, or found by `wait_resolved`.
-pub fn is_needed(term: Term) -> Bool uses Store {
-  :unknown(first) = peek(term) else return true
-  var variable = first
-  loop {
-    match Store.demand_for(variable.shard(), variable) {
-      :needed => return true
-      :unneeded => return false
-      :joined_to(next) => variable = next
-    }
+pub fn is_needed(term: Term) -> Bool uses Store, tasks {
+  // Each `peek` settles any commit that's still passing a need on to the variable.
+  while peek(term) is :unknown(variable) {
+    if Store.is_needed(variable.shard(), variable) is some(answer) { return answer }
   }
+
+  true
 }
 
 // A task that gives up, or is stopped, mustn't be left among the waiters.
@@ -98,5 +95,11 @@ fn sleep_until(
 // there are none, and nothing happens.
 fn send(variable: Variable, request: Request) {
   var at = variable
-  while Store.tell_waiters(at.shard(), at, request) is some(joined) { at = joined }
+  loop {
+    match Store.tell_waiters(at.shard(), at, request) {
+      :delivered => return
+      :joined_to(next) => at = next
+      :busy(owner) => _ = at.wait_out(owner)
+    }
+  }
 }

@@ -3,32 +3,6 @@ import sim
 
 with Store = new_store()
 
-// Lets every other task run until it's asleep.
-fn settle() { _ = tasks.sleep(1s) }
-
-// Runs `act` while a task listens to each bell, and returns how often each one rang.
-fn count_rings(bells: [Bell], act: fn()) -> List<Int> {
-  (_, counts) = tasks.race(
-    () => {
-      settle()
-      act()
-      settle()
-    },
-    () => tasks.map(bells, bell => {
-      var count = 0
-      while bell.wait() is :woke { count += 1 }
-      count
-    }),
-  )
-  counts
-}
-
-fn bell_for_value(unknown: Term) -> Bell {
-  bell = Bell.new()
-  send(variable_of(unknown), :await_value(bell))
-  bell
-}
-
 test "a known value is returned at once" {
   [x, y] = spaced_unknowns(2, each(1, block_size)) else panic("there are two")
   unify(x, list_of(y))
@@ -39,9 +13,9 @@ test "a wait outlasts a join, and ends when the top of the value is known" {
   [x, y, z] = spaced_unknowns(3, each(1, block_size)) else panic("there are three")
   _ = tasks.all(
     () => {
-      settle()
+      let_others_run()
       unify(x, y)
-      settle()
+      let_others_run()
       expect Store.tell_waiters.calls.size == 2
       unify(y, list_of(z))
     },
@@ -63,7 +37,7 @@ test "joined unknowns keep all their waiters, and each is woken once" (joins: Li
   expect count_rings(bells, () => {
     for unknown in all {
       unify(unknown, :number(1))
-      settle()
+      let_others_run()
     }
   }) == is_joined.map(count => 1 - count)
 }
@@ -98,7 +72,7 @@ test "a wait that times out or is canceled says which, and leaves the waiters" {
       () => { _ = tasks.sleep(1m) },
     ),
     () => {
-      settle()
+      let_others_run()
       unify(x, y)
     },
   )
@@ -118,12 +92,12 @@ test "a task that's stopped by a panic leaves the waiters" {
     () => tasks.cancel_when(
       () => wait(x),
       () => {
-        settle()
+        let_others_run()
         panic("stopped")
       },
     )
   ) fails tasks.StopReport { .. }
-  settle()
+  let_others_run()
   expect Store.tell_waiters.calls.last()?.args.request is some(:leave(_))
 }
 
@@ -139,17 +113,11 @@ test "no wake is lost, however waits, joins and a binding race" {
   }))
 }
 
-fn bell_for_need(unknown: Term) -> Bell {
-  bell = Bell.new()
-  send(variable_of(unknown), :await_need(bell))
-  bell
-}
-
 test "a lazy producer starts only once its value is waited for" {
   x = unknowns(1)[0]
   _ = tasks.all(
     () => {
-      settle()
+      let_others_run()
       expect peek(x) == x and not is_needed(x)
       expect wait(x) == :number(42)
     },

@@ -51,7 +51,9 @@ fn live_stream(limit: Size) {
       writer.send(:number(sent))
       sent += 1
       if sent == 10_000 { unify(started, :atom("yes")) }
-      if sent > 10_000 and sent % 100 == 0 { _ = tasks.sleep(100us) }
+      if sent > 10_000 and sent % 100 == 0 {
+        ensure(tasks.sleep(100us) is :woke, "the writer was canceled")
+      }
     }
   } else {
     _ = wait(started)

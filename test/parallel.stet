@@ -1,4 +1,4 @@
-// Unrelated work goes on while one variable's lock is held. Only real threads can show that.
+// Unrelated work goes on while one shard's lock is held. Only real threads can show that.
 
 import cores
 import tasks

@@ -1,0 +1,113 @@
+// These stop a commit's owner between two of its steps, and let another thread act.
+
+import cores
+import sim
+
+with Store = new_store()
+
+// Runs a unification up to the point where it holds its unknowns, and hasn't decided.
+fn hold_for(left: Term, right: Term, patience: Size = 3) -> (Attempt, Map<Variable, Entry>) {
+  attempt = Attempt.begin(variable_of(unknowns(1)[0]), patience)
+  var draft = Draft { owner: attempt.owner }
+  expect draft.unify(left, right) is none
+  (attempt, draft.unknowns)
+}
+
+test "a hold doesn't delay a variable that shares its shard, or a reader" {
+  [x, neighbor] = unknowns(2) else panic("there are two")
+  (attempt, planned) = hold_for(x, :number(1))
+  unify(neighbor, :number(2))
+  expect Store.progress never called
+  expect resolve(pair(x, neighbor)) == pair(x, :number(2))
+  expect attempt.decide(planned)
+  expect peek(x) == :number(1)
+}
+
+test "an owner that stalls before deciding loses its attempt, and has bound nothing" {
+  [x, y] = spaced_unknowns(2, block_size) else panic("there are two")
+  (attempt, planned) = hold_for(pair(x, y), pair(:number(1), :number(1)))
+  if each(true, false) { need(y) } else { unify(y, :number(2)) }
+  expect not attempt.decide(planned)
+  expect peek(x) == x and peek(y) != :number(1)
+  unify(x, :number(3))
+}
+
+test "an owner that stalls after deciding has bound everything, and wakes nobody twice" {
+  [x, y, z] = spaced_unknowns(3, block_size) else panic("there are three")
+  bells = [x, y, z].map(unknown => bell_for_value(unknown))
+  expect count_rings(bells, () => {
+    (attempt, planned) = hold_for(pair(x, y), pair(:number(1), z))
+    expect attempt.decide(planned)
+    if each(true, false) { expect resolve(pair(x, z)) == pair(:number(1), y) }
+    expect unify(x, :number(2)) fails Clash { .. }
+    unify(each(y, z), :number(2))
+    let_others_run()
+  }) == [1, 1, 1]
+
+  expect resolve(pair(y, z)) == pair(:number(2), :number(2))
+}
+
+test "a need isn't lost while a join is half settled" {
+  [x, y] = spaced_unknowns(2, block_size) else panic("there are two")
+  bell = bell_for_need(x)
+  need(y)
+  expect count_rings([bell], () => {
+    (attempt, planned) = hold_for(x, y)
+    expect is_needed(y) and not is_needed(x)
+    expect attempt.decide(planned)
+    expect is_needed(each(x, y))
+    let_others_run()
+  }) == [1]
+}
+
+test "a waiter can leave while a join is half settled" {
+  [x, y] = spaced_unknowns(2, block_size) else panic("there are two")
+  bell = bell_for_value(y)
+  expect count_rings([bell], () => {
+    (attempt, planned) = hold_for(x, y)
+    expect attempt.decide(planned)
+    send(variable_of(y), :leave(bell))
+    unify(x, :number(1))
+  }) == [0]
+}
+
+test "an owner that's stopped has either bound everything and woken the waiters, or done nothing" {
+  [x, y] = spaced_unknowns(2, block_size) else panic("there are two")
+  bells = [x, y].map(unknown => bell_for_value(unknown))
+  decides = each(true, false)
+  sim.allow_panics(1)
+  expect count_rings(bells, () => {
+    expect tasks.isolated(() => {
+      (attempt, planned) = hold_for(pair(x, y), pair(:number(1), :number(2)))
+      if decides { expect attempt.decide(planned) }
+      panic("stopped")
+    }) fails tasks.StopReport { .. }
+  }) == [Int(decides), Int(decides)]
+
+  expect resolve(pair(x, y)) == if decides { pair(:number(1), :number(2)) } else { pair(x, y) }
+}
+
+test "of two attempts that each want what the other holds, only one is ended" {
+  [x, y] = spaced_unknowns(2, block_size) else panic("there are two")
+  (first, _) = hold_for(x, :number(1))
+  (second, _) = hold_for(y, :number(2))
+  _ = variable_of(y).read_and_hold(first.owner)
+  _ = variable_of(x).read_and_hold(second.owner)
+  expect first.owner.is_running() and not second.owner.is_running()
+}
+
+test "threads with no patience still bind all or nothing, and wake the waiters" {
+  [x, y, z] = spaced_unknowns(3, block_size) else panic("there are three")
+  orders = [[x, y, z], [z, y, x], [y, z, x]]
+  winners = simulate(only: [], () => cores.map([0, 1, 2, 3], core => if core == 3 {
+    expect wait(x) == wait(z)
+    false
+  } else {
+    left = node("f", copy orders[core][..])
+    right = node("f", List.filled(3, Term.number(core)))
+    transact_locked(Unification { left, right }, variable_of(x), 1) is none
+  }))
+
+  expect winners.count(has_won => has_won) == 1
+  expect winners.find(true) is some(core) and [x, y, z].all(term => peek(term) == :number(core))
+}
