@@ -1,9 +1,10 @@
 # Notes
 
 ## Open questions about the spec
-- **How fine must the locks be?** The spec says "locking only the variables involved". The runtime
-  has a fixed number of locks, so variables share 64 of them. A call takes only the locks of
-  variables that it reads or binds, but two unrelated calls can meet briefly on a shared lock.
+- **How fine must the locks be?** The spec says "locking only the variables involved". A commit
+  locks single variables. But a variable is kept in one of 64 shards, whose lock is taken for each
+  read or write, or for a whole commit that stays in that shard. So two unrelated calls can meet
+  briefly on a shard.
 - **What makes a variable needed?** The spec doesn't say. As in Oz, it's needed once someone has
   waited for its value or called `need`, once it's joined to a needed variable, or once it has a
   value. It then stays needed, even if the waiter gives up.
@@ -16,3 +17,20 @@
 5. Two terms that were unified agree from then on, and a clash is reported only if they can't agree.
 6. Calls that run at the same time give the answers that they'd give one at a time, in some order.
 7. A call locks only the variables involved, so unrelated work goes on.
+
+## Other rules
+- A node with no arguments is the atom of that name. Nodes match only if they have the same name and
+  the same number of arguments.
+- Either of two joined unknowns may stand for both. An unknown prints as `_` and its number.
+- A clash's two sides are resolved with the bindings made before it, reading from the left, though
+  those are then dropped. Its message cuts each side at 200 bytes, and its fields are whole.
+- A call that has to change a locked variable spins until it's free, for about as long as the lock's
+  owner should need, and then makes that owner start again. Reading one doesn't wait.
+- Using a variable with another store panics.
+- A wait whose value is already known returns it, even in a canceled task.
+- `wait_resolved` sleeps on one unknown at a time, in the order that it found them. It finds the
+  unknowns inside a value, and makes them needed, only when it gets to that value.
+- `resolve` and `unify` follow a stream to its tail, so they return only once they've caught up with
+  its writer.
+- A stream is `cons(item, rest)`, ending in `nil`. Dropping a Writer doesn't close it. Two Writers
+  on one tail clash, unless they send items that agree.

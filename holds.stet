@@ -1,5 +1,5 @@
-// A shard's lock only lasts for one operation, and a package can't take several at once. So a
-// commit that spans shards locks the variables themselves.
+// A shard's lock only lasts for one operation, and only a trusted package can take several at once.
+// So a commit that spans shards locks the variables themselves.
 //
 // 1. Its owner begins an attempt, which is recorded in one shard, its home.
 // 2. It marks each of its unknowns as held. Nobody else can change those, or their waiters.

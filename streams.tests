@@ -93,4 +93,5 @@ test "a term that isn't a stream is reported" {
     pair(:number(1), :atom("nil")),
   )
   expect read_all(node("cons", [:number(0), found])) fails NotAStream { found }
+  expect "{NotAStream { found }}" == "{found} isn't a stream"
 }
