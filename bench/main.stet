@@ -1,7 +1,7 @@
 // Times the package. An argument sets how many calls each job makes.
 
 import cores
-import dataflow { Reader, Store, Supply, Term, Writer, node, resolve, unify, wait }
+import dataflow { Reader, Store, Supply, Term, Writer, node, peek, resolve, unify, wait }
 import tasks
 
 fn bind_fresh(count: Int) {
@@ -48,6 +48,59 @@ fn take_turns(count: Int) {
   cores.each(2, core => for at in core..count by 2 { unify(turns[at + 1], wait(turns[at])) })
 }
 
+fn use_tiny_stores(count: Int) {
+  for n in 0..count {
+    with Store = dataflow.new_store() {
+      var supply = Supply()
+      unify(supply.fresh(), node("list", [:number(n)]))
+    }
+  }
+}
+
+fn lone_unknown() -> Term {
+  var supply = Supply()
+  supply.fresh()
+}
+
+// No two of the variables come from the same Supply.
+fn bind_strangers(count: Int) {
+  for n in 0..count {
+    (a, b) = (lone_unknown(), lone_unknown())
+    unify(node("pair", [a, b]), node("pair", [node("list", [b]), :number(n)]))
+  }
+}
+
+fn bind_new_names(count: Int) {
+  var supply = Supply()
+  for n in 0..count { unify(supply.fresh(), :atom("name_{n}")) }
+}
+
+fn peek_often(count: Int, width: Int) {
+  variable = lone_unknown()
+  unify(variable, node("row", List.filled_by(width, n => node("list", [:number(n)]))))
+  for _ in 0..count {
+    if peek(variable) is not :node(_) { panic("the variable has no value") }
+  }
+}
+
+// Each list has 1,000 links, which are bound one at a time and then resolved.
+fn resolve_lists(count: Int) {
+  var supply = Supply()
+  for _ in 0..count / 1000 {
+    links = List.filled_by(1001, _ => supply.fresh())
+    for at in 0..1000 { unify(links[at], node("cons", [:number(at), links[at + 1]])) }
+    if resolve(links[0]).is_ground() { panic("the list has an end") }
+  }
+}
+
+fn bind_wide_rows(count: Int) {
+  var supply = Supply()
+  values = node("row", List.filled_by(10_000, n => Term.number(n)))
+  for _ in 0..count / 10_000 {
+    unify(node("row", List.filled_by(10_000, _ => supply.fresh())), values)
+  }
+}
+
 fn time<E>(job: Str, count: Int, work: fn() fails E) fails E {
   start = Clock.monotonic()
   work()
@@ -79,6 +132,17 @@ fn main() -> u8 {
   with Store = dataflow.new_store() {
     time("  send and read an item", count, () => pass_stream(count))
     time("  wake the other", count / 100, () => take_turns(count / 100))
+  }
+
+  Console.print("Less usual jobs, on one thread")
+  time("  make, use and drop a store", count / 100, () => use_tiny_stores(count / 100))
+  with Store = dataflow.new_store() {
+    time("  bind two from different supplies", count / 10, () => bind_strangers(count / 10))
+    time("  bind a variable to a new name", count, () => bind_new_names(count))
+    time("  peek at a value of 5 parts", count, () => peek_often(count, 2))
+    time("  peek at a value of 201 parts", count / 10, () => peek_often(count / 10, 100))
+    time("  bind and resolve a list's link", count, () => resolve_lists(count))
+    time("  bind a wide row's field", count, () => bind_wide_rows(count))
   }
 
   0
