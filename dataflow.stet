@@ -5,4 +5,4 @@ pub module
 import tasks
 import ./waiters { Bell, Request, Waiters }
 
-part terms, store, holds, drafts, resolving, unifying, waiting, streams
+part terms, pages, store, holds, drafts, resolving, unifying, waiting, streams

@@ -23,11 +23,11 @@ fn unknowns(count: Size) -> List<Term> {
   List.filled_by(count, _ => supply.fresh())
 }
 
-// A commit has one path for unknowns that share a lock, and another for those that don't. So a test
-// runs with a `gap` of 1 and of `block_size`.
-fn spaced_unknowns(count: Size, gap: Size) -> List<Term> {
-  all = unknowns(count * gap)
-  List.filled_by(count, at => all[at * gap])
+// A call has one path for unknowns that share a page, and another for those that don't.
+type Layout = together | apart
+
+fn unknowns_in(layout: Layout, count: Size) -> List<Term> {
+  if layout == :together { unknowns(count) } else { List.filled_by(count, _ => unknowns(1)[0]) }
 }
 
 fn variable_of(term: Term) -> Variable {

@@ -10,7 +10,7 @@ test "a draft's bindings aren't seen until it's committed" {
 }
 
 test "a draft isn't committed once one of its variables has been bound" {
-  [x, y] = spaced_unknowns(2, each(1, block_size)) else panic("there are two")
+  [x, y] = unknowns_in(each(Layout.all), 2) else panic("there are two")
   var draft = Draft {}
   expect draft.unify(pair(x, y), pair(:number(1), :number(1))) is none
   unify(y, :number(2))
@@ -19,7 +19,7 @@ test "a draft isn't committed once one of its variables has been bound" {
 }
 
 test "a draft isn't committed if it would now close a loop" {
-  [x, y] = spaced_unknowns(2, each(1, block_size)) else panic("there are two")
+  [x, y] = unknowns_in(each(Layout.all), 2) else panic("there are two")
   var draft = Draft {}
   expect draft.unify(x, list_of(y)) is none
   unify(y, list_of(x))
@@ -27,7 +27,7 @@ test "a draft isn't committed if it would now close a loop" {
 }
 
 test "a stale draft that holds a loop still comes to an end" {
-  [x, y] = spaced_unknowns(2, each(1, block_size)) else panic("there are two")
+  [x, y] = unknowns_in(each(Layout.all), 2) else panic("there are two")
   var draft = Draft {}
   expect draft.peek(x) == x
   unify(pair(x, y), pair(:number(1), list_of(x)))
@@ -38,7 +38,7 @@ test "a stale draft that holds a loop still comes to an end" {
 }
 
 test "a transaction that runs locked gives the same answers" {
-  [stream, x] = spaced_unknowns(2, each(1, block_size)) else panic("there are two")
+  [stream, x] = unknowns_in(each(Layout.all), 2) else panic("there are two")
   var writer = Writer(stream)
   for n in 0..100 { writer.send(:number(n)) }
   home = variable_of(x)
@@ -52,7 +52,7 @@ test "a transaction that runs locked gives the same answers" {
 }
 
 test "a commit holds only the unknowns that it met" {
-  [x, _, y, _, z] = spaced_unknowns(5, block_size) else panic("there are five")
+  [x, _, y, _, z] = unknowns_in(:apart, 5) else panic("there are five")
   unify(y, list_of(z))
   before = Store.hold.calls.size
   unify(x, list_of(y))

@@ -24,7 +24,7 @@ test "a hold doesn't delay a variable that shares its shard, or a reader" {
 }
 
 test "an owner that stalls before deciding loses its attempt, and has bound nothing" {
-  [x, y] = spaced_unknowns(2, block_size) else panic("there are two")
+  [x, y] = unknowns_in(:apart, 2) else panic("there are two")
   (attempt, planned) = hold_for(pair(x, y), pair(:number(1), :number(1)))
   if each(true, false) { need(y) } else { unify(y, :number(2)) }
   expect not attempt.decide(planned)
@@ -33,7 +33,7 @@ test "an owner that stalls before deciding loses its attempt, and has bound noth
 }
 
 test "an owner that stalls after deciding has bound everything, and wakes nobody twice" {
-  [x, y, z] = spaced_unknowns(3, block_size) else panic("there are three")
+  [x, y, z] = unknowns_in(:apart, 3) else panic("there are three")
   bells = [x, y, z].map(unknown => bell_for_value(unknown))
   expect count_rings(bells, () => {
     (attempt, planned) = hold_for(pair(x, y), pair(:number(1), z))
@@ -48,7 +48,7 @@ test "an owner that stalls after deciding has bound everything, and wakes nobody
 }
 
 test "a need isn't lost while a join is half settled" {
-  [x, y] = spaced_unknowns(2, block_size) else panic("there are two")
+  [x, y] = unknowns_in(:apart, 2) else panic("there are two")
   bell = bell_for_need(x)
   need(y)
   expect count_rings([bell], () => {
@@ -61,7 +61,7 @@ test "a need isn't lost while a join is half settled" {
 }
 
 test "a waiter can leave while a join is half settled" {
-  [x, y] = spaced_unknowns(2, block_size) else panic("there are two")
+  [x, y] = unknowns_in(:apart, 2) else panic("there are two")
   bell = bell_for_value(y)
   expect count_rings([bell], () => {
     (attempt, planned) = hold_for(x, y)
@@ -72,7 +72,7 @@ test "a waiter can leave while a join is half settled" {
 }
 
 test "an owner that's stopped has either bound everything and woken the waiters, or done nothing" {
-  [x, y] = spaced_unknowns(2, block_size) else panic("there are two")
+  [x, y] = unknowns_in(:apart, 2) else panic("there are two")
   bells = [x, y].map(unknown => bell_for_value(unknown))
   decides = each(true, false)
   sim.allow_panics(1)
@@ -88,7 +88,7 @@ test "an owner that's stopped has either bound everything and woken the waiters,
 }
 
 test "of two attempts that each want what the other holds, only one is ended" {
-  [x, y] = spaced_unknowns(2, block_size) else panic("there are two")
+  [x, y] = unknowns_in(:apart, 2) else panic("there are two")
   (first, _) = hold_for(x, :number(1))
   (second, _) = hold_for(y, :number(2))
   _ = variable_of(y).read_and_hold(first.owner)
@@ -97,7 +97,7 @@ test "of two attempts that each want what the other holds, only one is ended" {
 }
 
 test "threads with no patience still bind all or nothing, and wake the waiters" {
-  [x, y, z] = spaced_unknowns(3, block_size) else panic("there are three")
+  [x, y, z] = unknowns_in(:apart, 3) else panic("there are three")
   orders = [[x, y, z], [z, y, x], [y, z, x]]
   winners = simulate(only: [], () => cores.map([0, 1, 2, 3], core => if core == 3 {
     expect wait(x) == wait(z)

@@ -4,12 +4,10 @@ part of dataflow
 
 const shard_count = 64
 
-// Variables are numbered in blocks, and the blocks are dealt to the shards in turn. So the
-// variables that a thread made last are together, and mostly apart from other threads'.
-const block_size = 16
+// A Supply takes this many of a page's variables at a time.
+const block_size = 64
 
-// One more shard follows those that hold variables, and only counts blocks. So making a variable
-// never waits for a unification.
+// One more shard follows those that hold variables, and only deals them out to supplies.
 const counter_key = shard_count
 
 // A variable's identity. It can be compared, and used as the key of a Map.
@@ -19,12 +17,15 @@ Variable is Equal
 
 type StoreId = tasks.Notify
 
-internal fn Variable.shard(self) -> Int { @number / block_size % shard_count }
+// Pages are numbered across the shards in turn.
+fn Variable.page(self) -> Size { @number / page_size }
 
-// Returns the variable's position in its shard.
-fn Variable.slot(self) -> Size {
-  @number / (block_size * shard_count) * block_size + @number % block_size
-}
+internal fn Variable.shard(self) -> Int { @page() % shard_count }
+
+// Returns the position of the variable's page in its shard.
+fn Variable.row(self) -> Size { @page() / shard_count }
+
+fn Variable.slot(self) -> Slot { @number % page_size }
 
 // What the store has for a variable. A `:held` one is an unknown that a commit has locked.
 type Cell = unknown(Rank) | held(Rank, Owner) | joined(Variable) | bound(Binding)
@@ -39,6 +40,7 @@ type Binding { value: Term, is_complete: Bool }
 // Provide this around the code that shares variables: `with Store = new_store() { … }`.
 // An operation's first argument picks the shard.
 pub port Store {
+  internal next_shard(key: Int) -> Int
   internal next_block(key: Int) -> Variable
   internal read(key: Int, variable: Variable) readonly -> Cell
   internal commit(key: Int, unknowns: Map<Variable, Entry>) -> Bool
@@ -65,35 +67,58 @@ pub fn new_store() -> List<Shard> uses tasks {
   List.filled_by(shard_count + 1, _ => Shard { store })
 }
 
-// A slot past the end of `cells` has never been written. Only an unknown's slot is a key of
-// `waiting`.
+// The keys of `waiting` and `holders` are the numbers of unknowns.
 pub locked type Shard {
   store: StoreId,
-  cells: List<Cell> = [],
+  pages: List<Page> = [],
   waiting: Map<Size, Waiters> = Map(),
+  holders: Map<Size, Owner> = Map(),
   attempts: Map<AttemptId, Progress> = Map(),
-  numbers_used: Size = 0,
+  last_dealt: Int = -1,
 }
   // A bound variable never changes, and nor does one that has been joined to another.
-  claim every method { keeps_bindings(old @cells, @cells) }
+  claim every method { keeps_bindings(old @pages, @pages) }
 
-spec fn keeps_bindings(before: [Cell], after: [Cell]) -> Bool {
-  before.size <= after.size and every slot in 0..before.size {
-    before[slot] is :unknown(_) | :held(_, _) or identical(after[slot], before[slot])
-  }
+spec fn keeps_bindings(before: [Page], after: [Page]) -> Bool {
+  before.size <= after.size and every row in 0..before.size { extends(before[row], after[row]) }
+}
+
+spec fn extends(before: Page, after: Page) -> Bool {
+  before.words.size <= after.words.size
+    and before.kept.size <= after.kept.size
+    and every slot in 0..before.words.size {
+      before.words[slot].is_open() or after.words[slot] == before.words[slot]
+    }
+    and identical(after.kept[..before.kept.size], before.kept[..])
 }
 
 pub Shard is Store {
+  fn next_shard(edit self, _key: Int) -> Int {
+    @last_dealt = (@last_dealt + 1) % shard_count
+    @last_dealt
+  }
+
   // Returns the first variable of a new block.
-  fn next_block(edit self, _key: Int) -> Variable {
-    first = Variable { store: @store, number: @numbers_used }
-    @numbers_used += block_size
+  fn next_block(edit self, key: Int) -> Variable {
+    if @pages.is_empty() or @pages[@pages.size - 1].words.size == page_size {
+      number = (@pages.size * shard_count + key) * page_size
+      @pages.push(Page { first: Variable { store: @store, number } })
+    }
+
+    edit page = @pages[@pages.size - 1]
+    first = page.variable(page.words.size)
+    page.words.grow_by(block_size, Word.open(0))
     first
   }
 
   fn read(self, _key: Int, variable: Variable) -> Cell {
     if variable.store != @store { panic("this variable belongs to another store") }
-    @cells.get(variable.slot()) else :unknown(0)
+    word = @word(variable)
+    if word.is_open() and word.has(held_flag) {
+      return :held(word.rank(), @holders[variable.number])
+    }
+
+    @pages[variable.row()].cell(word)
   }
 
   // Commits a draft whose unknowns are all in this shard, unless one has changed or is held.
@@ -105,7 +130,7 @@ pub Shard is Store {
       if entry.matches(entry.cell) { continue }
       waiters = @write(variable, entry.cell) else continue
       if heir_of(variable, unknowns) is some(heir) {
-        @waiting.get_or_insert(heir.slot(), Waiters()).absorb(waiters)
+        @pass_on(heir, waiters)
       } else {
         waiters.release()
       }
@@ -114,24 +139,27 @@ pub Shard is Store {
     true
   }
 
-  fn tell_waiters(edit self, _key: Int, variable: Variable, request: Request) -> Delivery
+  fn tell_waiters(edit self, key: Int, variable: Variable, request: Request) -> Delivery
       uses tasks {
-    match @cells.get(variable.slot()) {
-      some(:held(_, owner)) => return :busy(owner)
-      some(:joined(next)) => return :joined_to(next)
-      some(:bound(_)) => {}
-      some(:unknown(_)) | none => @waiting.get_or_insert(variable.slot(), Waiters()).handle(request)
+    match @read(key, variable) {
+      :held(_, owner) => return :busy(owner)
+      :joined(next) => return :joined_to(next)
+      :bound(_) => {}
+      :unknown(_) => {
+        @flag(variable, waited_flag)
+        @waiting.get_or_insert(variable.number, Waiters()).handle(request)
+      }
     }
 
     :delivered
   }
 
-  fn waiters_of(self, _key: Int, variable: Variable) -> Waiters? { @waiting.get(variable.slot()) }
+  fn waiters_of(self, _key: Int, variable: Variable) -> Waiters? { @waiting.get(variable.number) }
 
   // Returns none if the variable is no longer an unknown.
   fn is_needed(self, _key: Int, variable: Variable) -> Bool? {
-    if @cells.get(variable.slot()) is some(:joined(_) | :bound(_)) { return none }
-    @waiting.get(variable.slot()) is some(waiters) and waiters.is_needed
+    if not @word(variable).is_open() { return none }
+    @waiting.get(variable.number) is some(waiters) and waiters.is_needed
   }
 
   fn begin(edit self, _key: Int, id: AttemptId) { @attempts[id] = :running }
@@ -171,9 +199,7 @@ pub Shard is Store {
       waiters.release()
     }
 
-    for waiters in decided.inherited.get(variable) else [] {
-      @waiting.get_or_insert(variable.slot(), Waiters()).absorb(waiters)
-    }
+    for waiters in decided.inherited.get(variable) else [] { @pass_on(variable, waiters) }
   }
 
   fn forget(edit self, _key: Int, id: AttemptId) { _ = @attempts.swap_remove(id) }
@@ -188,26 +214,59 @@ pub Shard is Store {
   }
 }
 
+fn Shard.word(self, variable: Variable) -> Word { @pages[variable.row()].words[variable.slot()] }
+
+fn Shard.flag(edit self, unknown: Variable, flags: u32) {
+  edit word = @pages[unknown.row()].words[unknown.slot()]
+  if not word.is_open() { panic("only an unknown is ever flagged") }
+  word = word.plus(flags)
+}
+
+fn Shard.pass_on(edit self, heir: Variable, waiters: Waiters) {
+  @flag(heir, waited_flag)
+  @waiting.get_or_insert(heir.number, Waiters()).absorb(waiters)
+}
+
 // If the variable stops being an unknown, this returns its waiters, to be woken or passed on.
-fn Shard.write(edit self, variable: Variable, take cell: Cell) -> Waiters? {
-  slot = variable.slot()
-  if slot >= @cells.size { @cells.grow_to((slot + 1).round_up(block_size), :unknown(0)) }
-  if @cells[slot] is :joined(_) | :bound(_) { panic("only an unknown is ever written") }
-  @cells[slot] = cell
-  if @cells[slot] is :joined(_) | :bound(_) { @waiting.swap_remove(slot) } else { none }
+fn Shard.write(edit self, variable: Variable, cell: Cell) -> Waiters? {
+  edit page = @pages[variable.row()]
+  before = page.words[variable.slot()]
+  if not before.is_open() { panic("only an unknown is ever written") }
+  if before.has(held_flag) { _ = @holders.swap_remove(variable.number) }
+  if cell is :held(_, owner) { @holders[variable.number] = owner }
+
+  after = page.add(cell)
+  if after.is_open() {
+    page.words[variable.slot()] = after.plus(before.bits & waited_flag)
+    return none
+  }
+
+  page.words[variable.slot()] = after
+  if before.has(waited_flag) { @waiting.swap_remove(variable.number) } else { none }
 }
 
 // Makes variables. Give each thread or task one of its own, as in `var supply = Supply()`.
-pub unique type Supply { next: Variable? }
+pub unique type Supply { last: Variable? }
 
-pub fn Supply.new() -> Supply { Supply { next: none } }
+pub fn Supply.new() -> Supply { Supply { last: none } }
 
 // Returns a new unknown.
 pub fn Supply.fresh(edit self) -> Term uses Store {
-  variable = @next else Store.next_block(counter_key)
-  number = variable.number + 1
-  @next = if number % block_size == 0 { none } else { Variable { ..variable, number } }
+  variable = if @last is some(last) and (last.number + 1) % block_size != 0 {
+    Variable { ..last, number: last.number + 1 }
+  } else {
+    Store.next_block(@shard_for_block())
+  }
+
+  @last = variable
   :unknown(variable)
+}
+
+// A Supply stays in one shard until it has filled a page. So the variables that a thread made last
+// are together, and mostly apart from other threads'.
+fn Supply.shard_for_block(self) -> Int {
+  if @last is some(last) and last.slot() + 1 < page_size { return last.shard() }
+  Store.next_shard(counter_key)
 }
 
 // Returns what's known of the top of `term` now, without waiting. That's `:unknown` only if it has

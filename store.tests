@@ -18,9 +18,17 @@ test "peek follows variables to the top of a value, and no further" {
 }
 
 test "each variable has a place of its own, over several rounds of the shards" {
-  all = unknowns(3 * shard_count * block_size + 1)
+  all = unknowns_in(:apart, 3 * shard_count + 1) + unknowns(page_size + 1)
   for at, unknown in reverse all { bind_directly(unknown, :number(at)) }
   for at, unknown in all { expect peek(unknown) == :number(at) }
+}
+
+test "a lone Supply counts from 0, and moves to another shard with each page" {
+  all = unknowns(shard_count * page_size + 1).map(unknown => variable_of(unknown))
+  for at, variable in all { expect variable.number == at }
+  expect Set.of(all.map(variable => variable.shard())).size == shard_count
+  bind_directly(:unknown(all[all.size - 1]), :number(1))
+  expect peek(:unknown(all[all.size - 1])) == :number(1) and peek(:unknown(all[0])) is :unknown(_)
 }
 
 test "threads never make the same variable" {

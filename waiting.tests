@@ -4,13 +4,13 @@ import sim
 with Store = new_store()
 
 test "a known value is returned at once" {
-  [x, y] = spaced_unknowns(2, each(1, block_size)) else panic("there are two")
+  [x, y] = unknowns_in(each(Layout.all), 2) else panic("there are two")
   unify(x, list_of(y))
   expect wait(x, 0s) == list_of(y) and wait(:number(1), 0s) == :number(1)
 }
 
 test "a wait outlasts a join, and ends when the top of the value is known" {
-  [x, y, z] = spaced_unknowns(3, each(1, block_size)) else panic("there are three")
+  [x, y, z] = unknowns_in(each(Layout.all), 3) else panic("there are three")
   _ = tasks.all(
     () => {
       let_others_run()
@@ -43,14 +43,14 @@ test "joined unknowns keep all their waiters, and each is woken once" (joins: Li
 }
 
 test "one unification can join unknowns and give them a value" {
-  [x, y, z] = spaced_unknowns(3, each(1, block_size)) else panic("there are three")
+  [x, y, z] = unknowns_in(each(Layout.all), 3) else panic("there are three")
   bells = [x, y, z].map(unknown => bell_for_value(unknown))
   expect count_rings(bells, () => unify(node("f", [x, y, z]), node("f", [y, z, :number(1)])))
     == [1, 1, 1]
 }
 
 test "a failed unification wakes nobody, and loses no waiter" {
-  [x, y, z] = spaced_unknowns(3, each(1, block_size)) else panic("there are three")
+  [x, y, z] = unknowns_in(each(Layout.all), 3) else panic("there are three")
   bells = [x, y, z].map(unknown => bell_for_value(unknown))
   expect count_rings(bells, () => {
     expect unify(
@@ -63,7 +63,7 @@ test "a failed unification wakes nobody, and loses no waiter" {
 }
 
 test "a wait that times out or is canceled says which, and leaves the waiters" {
-  [x, y] = spaced_unknowns(2, each(1, block_size)) else panic("there are two")
+  [x, y] = unknowns_in(each(Layout.all), 2) else panic("there are two")
   _ = tasks.all(
     () => { expect wait(x, 1m) fails :timed_out },
     () => { expect tasks.limit_waits(1m, () => wait(y)) fails :timed_out },
@@ -102,7 +102,7 @@ test "a task that's stopped by a panic leaves the waiters" {
 }
 
 test "no wake is lost, however waits, joins and a binding race" {
-  [x, y, z] = spaced_unknowns(3, each(1, block_size)) else panic("there are three")
+  [x, y, z] = unknowns_in(each(Layout.all), 3) else panic("there are three")
   simulate(only: [], () => cores.each(6, core => match core {
     0 => { expect wait(x) == :number(1) }
     1 => { expect wait(y) == :number(1) }
@@ -131,7 +131,7 @@ test "a lazy producer starts only once its value is waited for" {
 type Cause = asked | waited_for | bound
 
 test "need wakes each producer once, whichever side of a join it comes from" {
-  [x, y] = spaced_unknowns(2, each(1, block_size)) else panic("there are two")
+  [x, y] = unknowns_in(each(Layout.all), 2) else panic("there are two")
   (produced, wanted) = each((x, y), (y, x))
   cause = each(Cause.all)
   joins_first = each(true, false)
@@ -158,7 +158,7 @@ test "need wakes each producer once, whichever side of a join it comes from" {
 }
 
 test "joining, looking, a clash and needing the node around it don't make an unknown needed" {
-  [x, y] = spaced_unknowns(2, each(1, block_size)) else panic("there are two")
+  [x, y] = unknowns_in(each(Layout.all), 2) else panic("there are two")
   bells = [bell_for_need(x), bell_for_need(y)]
   expect count_rings(bells, () => {
     unify(x, y)
@@ -179,7 +179,7 @@ test "a producer that has given up isn't woken" {
 }
 
 test "no need is lost, however a producer, a consumer and joins race" {
-  [x, y, z] = spaced_unknowns(3, each(1, block_size)) else panic("there are three")
+  [x, y, z] = unknowns_in(each(Layout.all), 3) else panic("there are three")
   simulate(only: [], () => cores.each(4, core => match core {
     0 => {
       wait_needed(x)
@@ -192,7 +192,7 @@ test "no need is lost, however a producer, a consumer and joins race" {
 }
 
 test "wait_resolved needs every unknown at once, and waits for those that turn up later" {
-  [x, y, z] = spaced_unknowns(3, each(1, block_size)) else panic("there are three")
+  [x, y, z] = unknowns_in(each(Layout.all), 3) else panic("there are three")
   simulate(only: [], () => cores.each(2, core => if core == 0 {
     expect wait_resolved(pair(x, y)) == pair(list_of(:number(1)), :number(2))
   } else {
@@ -204,7 +204,7 @@ test "wait_resolved needs every unknown at once, and waits for those that turn u
 }
 
 test "wait_resolved has one timeout for the whole term" {
-  [x, y] = spaced_unknowns(2, each(1, block_size)) else panic("there are two")
+  [x, y] = unknowns_in(each(Layout.all), 2) else panic("there are two")
   _ = tasks.all(
     () => { expect wait_resolved(pair(x, y), 1m) fails :timed_out },
     () => for unknown in [x, y] {

@@ -70,7 +70,7 @@ test "threads that race get the answers of some order, one at a time" (_seed: si
   ) is none
 }
 
-test "three threads can't close a loop between them" {
+test "three threads can't close a loop between them" (_seed: sim.Seed) {
   variables = Variables()
   links: List<Call> = [
     :unify(:hole(0), :list(:hole(2))),
@@ -82,7 +82,7 @@ test "three threads can't close a loop between them" {
   expect answers.count(answer => answer is :clash(true, _, _)) == 1
 }
 
-test "of two threads that bind the same variables, one wins them all" {
+test "of two threads that bind the same variables, one wins them all" (_seed: sim.Seed) {
   variables = Variables()
   outcomes: List<Tree> = [
     :pair(:pair(:zero, :zero), :pair(:zero, :zero)),

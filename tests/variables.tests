@@ -1,15 +1,17 @@
 // Converts between the model's trees and the package's terms.
 
 import dataflow { Supply, Term }
+import sim
 import ./plain { Tree, variable_count }
 
 pub data Variables { terms: List<Term> }
 
-// The gaps put the variables under three different locks, with two of them sharing one.
+// Each Supply's variables are under a different lock. There may be one for all, or one for each.
 pub fn Variables.new() -> Variables {
-  var supply = Supply()
-  many = List.filled_by(50, _ => supply.fresh())
-  Variables { terms: List.filled_by(variable_count, slot => many[slot * 15]) }
+  var supplies = List.filled_by(1 + Sim.below(variable_count), _ => Supply())
+  Variables {
+    terms: List.filled_by(variable_count, _ => supplies[Sim.below(supplies.size)].fresh()),
+  }
 }
 
 pub fn Variables.term(self, tree: Tree) -> Term {

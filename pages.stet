@@ -1,0 +1,84 @@
+// A page holds variables whose numbers are next to each other, with their values.
+
+part of dataflow
+
+const page_size = 4096
+
+// A variable's position in its page.
+type Slot = Int where 0 <= it < page_size
+
+// A variable's cell, in the form that a page stores. Its low bits give its kind, and the rest are:
+// - `open`: its rank and flags, as it's an unknown.
+// - `joined`: the slot of the variable that it's joined to.
+// - `kept`: the position in `Page.kept` of its value, or of a variable in another page.
+type Word { bits: u32 }
+
+const kind_bits = 0b11
+const open_kind = 0
+const joined_kind = 1
+const kept_kind = 2
+
+// Only a value has this flag. It's `Binding.is_complete`.
+const complete_flag = 1 << 2
+const position_shift = 3
+
+// Only an unknown has these. They say that it's a key of `Shard.holders` or `Shard.waiting`.
+const held_flag = 1 << 3
+const waited_flag = 1 << 4
+const rank_shift = 8
+
+fn Word.open(rank: Rank) -> Word { Word { bits: u32(rank) << rank_shift } }
+
+fn Word.at(kind: u32, position: Size, is_complete: Bool = false) -> Word {
+  flags: u32 = if is_complete { complete_flag } else { 0 }
+  Word { bits: (u32(position) << position_shift) | flags | kind }
+}
+
+fn Word.kind(self) -> u32 { @bits & kind_bits }
+
+fn Word.is_open(self) -> Bool { @kind() == open_kind }
+
+fn Word.has(self, flags: u32) -> Bool { @bits & flags != 0 }
+
+fn Word.plus(self, flags: u32) -> Word { Word { bits: @bits | flags } }
+
+fn Word.rank(self) -> Rank { u8(@bits >> rank_shift) }
+
+fn Word.position(self) -> Size { @bits >> position_shift }
+
+// `first` is the variable in slot 0.
+type Page { first: Variable, words: List<Word> = [], kept: List<Term> = [] }
+
+fn Page.has(self, variable: Variable) -> Bool {
+  variable.page() == @first.page() and variable.store == @first.store
+}
+
+fn Page.variable(self, slot: Size) -> Variable {
+  Variable { ..@first, number: @first.number + slot }
+}
+
+// Returns the cell that `word` stands for. It doesn't say whether an unknown is held.
+fn Page.cell(self, word: Word) -> Cell {
+  if word.is_open() { return :unknown(word.rank()) }
+  if word.kind() == joined_kind { return :joined(@variable(word.position())) }
+  match @kept[word.position()] {
+    :unknown(heir) => :joined(heir)
+    value => :bound(Binding { value, is_complete: word.has(complete_flag) })
+  }
+}
+
+// Returns the word for `cell`, and stores what that refers to.
+fn Page.add(edit self, cell: Cell) -> Word {
+  match cell {
+    :unknown(rank) => Word.open(rank)
+    :held(rank, _) => Word.open(rank).plus(held_flag)
+    :joined(heir) if @has(heir) => Word.at(joined_kind, heir.slot())
+    :joined(heir) => @keep(:unknown(heir), false)
+    :bound(binding) => @keep(binding.value, binding.is_complete)
+  }
+}
+
+fn Page.keep(edit self, take value: Term, is_complete: Bool) -> Word {
+  @kept.push(value)
+  Word.at(kept_kind, @kept.size - 1, is_complete)
+}
