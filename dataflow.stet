@@ -3,6 +3,7 @@
 pub module
 
 import tasks
+import ./symbols { Symbol, Symbols }
 import ./waiters { Bell, Request, Waiters }
 
-part terms, pages, store, holds, drafts, resolving, unifying, waiting, streams
+part terms, pages, packing, store, holds, drafts, resolving, unifying, waiting, streams

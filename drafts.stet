@@ -10,6 +10,9 @@ type Draft {
   // The variables that were unknown when they were first read. They aren't read again, so the
   // draft sees each in one way.
   unknowns: Map<Variable, Entry> = Map(),
+  // A packed value has new nodes each time that it's read, and walks remember nodes. So once a
+  // draft is large, these aren't read again either.
+  nodes: Map<Variable, Binding> = Map(),
   // If it has an owner, the draft holds each unknown from when it reads it.
   owner: Owner? = none,
   reads: Size = 0,
@@ -47,9 +50,14 @@ fn Draft.follow(edit self, first: Variable) -> End {
 
 fn Draft.read(edit self, variable: Variable) -> Cell {
   if @unknowns.get(variable) is some(entry) { return entry.cell }
+  if @nodes.get(variable) is some(binding) { return :bound(binding) }
   @reads += 1
   cell = if @owner is some(owner) { variable.read_and_hold(owner) } else { variable.read() }
   if cell is :unknown(rank) { @unknowns[variable] = Entry { rank, cell: :unknown(rank) } }
+  if @reads > unrecorded_visits and cell is :bound(binding) and binding.value is :node(_) {
+    @nodes[variable] = binding
+  }
+
   cell
 }
 

@@ -10,17 +10,21 @@ type Slot = Int where 0 <= it < page_size
 // A variable's cell, in the form that a page stores. Its low bits give its kind, and the rest are:
 // - `open`: its rank and flags, as it's an unknown.
 // - `joined`: the slot of the variable that it's joined to.
-// - `kept`: the position in `Page.kept` of its value, or of a variable in another page.
+// - `far`: where `Page.parts` has the variable in another page that it's joined to.
+// - `packed`: where its value starts in `Page.parts`.
+// - `kept`: the position of its value in `Page.kept`.
 type Word { bits: u32 }
 
-const kind_bits = 0b11
+const kind_bits = 0b111
 const open_kind = 0
 const joined_kind = 1
-const kept_kind = 2
+const far_kind = 2
+const packed_kind = 3
+const kept_kind = 4
 
 // Only a value has this flag. It's `Binding.is_complete`.
-const complete_flag = 1 << 2
-const position_shift = 3
+const complete_flag = 1 << 3
+const position_shift = 4
 
 // Only an unknown has these. They say that it's a key of `Shard.holders` or `Shard.waiting`.
 const held_flag = 1 << 3
@@ -47,7 +51,13 @@ fn Word.rank(self) -> Rank { u8(@bits >> rank_shift) }
 fn Word.position(self) -> Size { @bits >> position_shift }
 
 // `first` is the variable in slot 0.
-type Page { first: Variable, words: List<Word> = [], kept: List<Term> = [] }
+type Page {
+  first: Variable,
+  words: List<Word> = [],
+  parts: List<Part> = [],
+  symbols: Symbols = Symbols(),
+  kept: List<Term> = [],
+}
 
 fn Page.has(self, variable: Variable) -> Bool {
   variable.page() == @first.page() and variable.store == @first.store
@@ -60,11 +70,18 @@ fn Page.variable(self, slot: Size) -> Variable {
 // Returns the cell that `word` stands for. It doesn't say whether an unknown is held.
 fn Page.cell(self, word: Word) -> Cell {
   if word.is_open() { return :unknown(word.rank()) }
-  if word.kind() == joined_kind { return :joined(@variable(word.position())) }
-  match @kept[word.position()] {
-    :unknown(heir) => :joined(heir)
-    value => :bound(Binding { value, is_complete: word.has(complete_flag) })
-  }
+  if @heir(word) is some(heir) { return :joined(heir) }
+  :bound(Binding { value: @value(word), is_complete: word.has(complete_flag) })
+}
+
+// Returns the variable that `word` is joined to, if it is.
+fn Page.heir(self, word: Word) -> Variable? {
+  if word.kind() == joined_kind { return @variable(word.position()) }
+  if word.kind() == far_kind { @far_at(word.position()) } else { none }
+}
+
+fn Page.value(self, word: Word) -> Term {
+  if word.kind() == packed_kind { @unpack(word.position()) } else { @kept[word.position()] }
 }
 
 // Returns the word for `cell`, and stores what that refers to.
@@ -73,9 +90,18 @@ fn Page.add(edit self, cell: Cell) -> Word {
     :unknown(rank) => Word.open(rank)
     :held(rank, _) => Word.open(rank).plus(held_flag)
     :joined(heir) if @has(heir) => Word.at(joined_kind, heir.slot())
-    :joined(heir) => @keep(:unknown(heir), false)
-    :bound(binding) => @keep(binding.value, binding.is_complete)
+    :joined(heir) => @add_far(heir)
+    :bound(binding) => if @pack(binding.value) is some(start) {
+      Word.at(packed_kind, start, binding.is_complete)
+    } else {
+      @keep(binding.value, binding.is_complete)
+    }
   }
+}
+
+fn Page.add_far(edit self, heir: Variable) -> Word {
+  @push_marked(far_marker, heir.number)
+  Word.at(far_kind, @parts.size - marked_size)
 }
 
 fn Page.keep(edit self, take value: Term, is_complete: Bool) -> Word {

@@ -37,12 +37,16 @@ type Rank = u8
 // check can skip it.
 type Binding { value: Term, is_complete: Bool }
 
+// A Cell without its value, which would have to be unpacked.
+type Link = unknown | held(Owner) | joined(Variable) | bound
+
 // Provide this around the code that shares variables: `with Store = new_store() { … }`.
 // An operation's first argument picks the shard.
 pub port Store {
   internal next_shard(key: Int) -> Int
   internal next_block(key: Int) -> Variable
   internal read(key: Int, variable: Variable) readonly -> Cell
+  internal link(key: Int, variable: Variable) readonly -> Link
   internal commit(key: Int, unknowns: Map<Variable, Entry>) -> Bool
   internal tell_waiters(key: Int, variable: Variable, request: Request) -> Delivery
   internal waiters_of(key: Int, variable: Variable) readonly -> Waiters?
@@ -84,12 +88,17 @@ spec fn keeps_bindings(before: [Page], after: [Page]) -> Bool {
 }
 
 spec fn extends(before: Page, after: Page) -> Bool {
-  before.words.size <= after.words.size
-    and before.kept.size <= after.kept.size
+  begins_with(after.parts, before.parts)
+    and begins_with(after.symbols.all, before.symbols.all)
+    and begins_with(after.kept, before.kept)
+    and before.words.size <= after.words.size
     and every slot in 0..before.words.size {
       before.words[slot].is_open() or after.words[slot] == before.words[slot]
     }
-    and identical(after.kept[..before.kept.size], before.kept[..])
+}
+
+spec fn begins_with<T>(all: [T], start: [T]) -> Bool {
+  start.size <= all.size and every at in 0..start.size { identical(all[at], start[at]) }
 }
 
 pub Shard is Store {
@@ -101,6 +110,8 @@ pub Shard is Store {
   // Returns the first variable of a new block.
   fn next_block(edit self, key: Int) -> Variable {
     if @pages.is_empty() or @pages[@pages.size - 1].words.size == page_size {
+      // The last page has probably got most of its values by now.
+      if edit @pages.last() is some(full) { full.parts.shrink_to_fit() }
       number = (@pages.size * shard_count + key) * page_size
       @pages.push(Page { first: Variable { store: @store, number } })
     }
@@ -111,14 +122,22 @@ pub Shard is Store {
     first
   }
 
-  fn read(self, _key: Int, variable: Variable) -> Cell {
-    if variable.store != @store { panic("this variable belongs to another store") }
+  fn read(self, _key: Int, variable: Variable) -> Cell uses tasks {
     word = @word(variable)
     if word.is_open() and word.has(held_flag) {
       return :held(word.rank(), @holders[variable.number])
     }
 
     @pages[variable.row()].cell(word)
+  }
+
+  fn link(self, _key: Int, variable: Variable) -> Link {
+    word = @word(variable)
+    if word.is_open() {
+      return if word.has(held_flag) { :held(@holders[variable.number]) } else { :unknown }
+    }
+
+    if @pages[variable.row()].heir(word) is some(heir) { :joined(heir) } else { :bound }
   }
 
   // Commits a draft whose unknowns are all in this shard, unless one has changed or is held.
@@ -141,11 +160,11 @@ pub Shard is Store {
 
   fn tell_waiters(edit self, key: Int, variable: Variable, request: Request) -> Delivery
       uses tasks {
-    match @read(key, variable) {
-      :held(_, owner) => return :busy(owner)
+    match @link(key, variable) {
+      :held(owner) => return :busy(owner)
       :joined(next) => return :joined_to(next)
-      :bound(_) => {}
-      :unknown(_) => {
+      :bound => {}
+      :unknown => {
         @flag(variable, waited_flag)
         @waiting.get_or_insert(variable.number, Waiters()).handle(request)
       }
@@ -164,7 +183,7 @@ pub Shard is Store {
 
   fn begin(edit self, _key: Int, id: AttemptId) { @attempts[id] = :running }
 
-  fn hold(edit self, key: Int, variable: Variable, rank: Rank, owner: Owner) -> Holding {
+  fn hold(edit self, key: Int, variable: Variable, rank: Rank, owner: Owner) -> Holding uses tasks {
     match @read(key, variable) {
       :unknown(stored) if stored == rank => {
         _ = @write(variable, :held(rank, owner))
@@ -214,7 +233,10 @@ pub Shard is Store {
   }
 }
 
-fn Shard.word(self, variable: Variable) -> Word { @pages[variable.row()].words[variable.slot()] }
+fn Shard.word(self, variable: Variable) -> Word {
+  if variable.store != @store { panic("this variable belongs to another store") }
+  @pages[variable.row()].words[variable.slot()]
+}
 
 fn Shard.flag(edit self, unknown: Variable, flags: u32) {
   edit word = @pages[unknown.row()].words[unknown.slot()]
@@ -279,6 +301,20 @@ pub fn peek(term: Term) -> Term uses Store, tasks {
       :unknown(_) | :held(_, _) => return :unknown(variable)
       :joined(next) => variable = next
       :bound(binding) => return binding.value
+    }
+  }
+}
+
+// Like `peek`, but returns none in place of a value, which spares it from unpacking one.
+fn unknown_of(term: Term) -> Variable? {
+  :unknown(first) = term else return none
+  var variable = first
+  loop {
+    match Store.link(variable.shard(), variable) {
+      :unknown => return variable
+      :held(owner) => if not variable.try_settle(owner) { return variable }
+      :joined(next) => variable = next
+      :bound => return none
     }
   }
 }

@@ -1,7 +1,7 @@
 // Terms are immutable trees. They're shared by counted pointers, so reading one takes no lock.
 //
-// A stream is a term that's as deep as it is long, so no walk in this package recurses. A term
-// can also use one node in many places, so the walks remember which nodes they've been through.
+// A stream is a term that's as deep as it is long, so only a walk of a bounded size recurses. A
+// term can also use one node in many places, so the others remember which they've been through.
 
 part of dataflow
 
@@ -13,6 +13,7 @@ pub type Node {
   pub readonly args: List<Term>,
   id: NodeId,
   is_ground: Bool,
+  weight: u32,
 }
 
 // Nothing waits on these keys. They're the one kind of id that threads can make without a lock.
@@ -21,9 +22,29 @@ type NodeId = tasks.Notify
 // Returns the term `name(args)`. With no arguments, that's the atom `name`.
 pub fn node(take name: Text, take args: List<Term>) -> Term uses tasks {
   if args.is_empty() { return :atom(name) }
-  is_ground = args.all(arg => arg.is_ground())
-  :node(Frozen.of(Node { name, args, id: NodeId.new(), is_ground }))
+  var is_ground = true, total = weight_of(name)
+  for arg in args {
+    is_ground = is_ground and arg.is_ground()
+    total += arg.weight()
+  }
+
+  weight = u32(min(total, heaviest))
+  :node(Frozen.of(Node { name, args, id: NodeId.new(), is_ground, weight }))
 }
+
+// A term's weight is about what it costs to copy in full. It's the number of its parts as it's
+// written, with more for long names. Weights past `heaviest` aren't told apart.
+const heaviest = 1 << 20
+
+fn Term.weight(self) -> Size {
+  match self {
+    :unknown(_) | :number(_) => 1
+    :atom(name) => weight_of(name)
+    :node(inner) => inner.weight
+  }
+}
+
+fn weight_of(name: Str) -> Size { 1 + name.size / 32 }
 
 // Returns whether the term is written with no variables, in constant time. It doesn't look in the
 // store, so ask it of a resolved term.

@@ -8,7 +8,7 @@ pub fn wait(term: Term, timeout: Duration = forever) -> Term fails tasks.CancelR
   top = peek(term)
   :unknown(variable) = top else return top
   bell = Bell.new()
-  sleep_until(variable, bell, :await_value(bell), timeout, () => peek(top) is not :unknown(_))
+  sleep_until(variable, bell, :await_value(bell), timeout, () => unknown_of(top) is none)
   peek(top)
 }
 
@@ -17,7 +17,7 @@ pub fn wait(term: Term, timeout: Duration = forever) -> Term fails tasks.CancelR
 // `wait` does.
 pub fn wait_resolved(term: Term, timeout: Duration = forever) -> Term fails tasks.CancelReason
     uses Store, tasks {
-  var missing = Deque<Term>(), visited = Visited<NodeId> {}
+  var missing = Deque<Term>(), visited = Visited<Piece> {}
   need_all(term, edit missing, edit visited)
   tasks.limit_waits(timeout, () => {
     while missing.pop_front() is some(unknown) {
@@ -28,17 +28,21 @@ pub fn wait_resolved(term: Term, timeout: Duration = forever) -> Term fails task
   resolve(term)
 }
 
+// A packed value has new nodes each time that it's read, so a walk also remembers its variable.
+type Piece = node(NodeId) | variable(Variable)
+
 // Makes each unknown in `term` needed, and adds it to `missing`.
-fn need_all(term: Term, edit missing: Deque<Term>, edit visited: Visited<NodeId>) {
+fn need_all(term: Term, edit missing: Deque<Term>, edit visited: Visited<Piece>) {
   var pending: List<Term> = [term]
   while pending.pop() is some(next) {
+    if next is :unknown(variable) and not visited.enter(:variable(variable)) { continue }
     top = peek(next)
     match top {
       :unknown(variable) => {
         send(variable, :need)
         missing.push_back(top)
       }
-      :node(inner) => if not inner.is_ground and visited.enter(inner.id) {
+      :node(inner) => if not inner.is_ground and visited.enter(:node(inner.id)) {
         for arg in reverse inner.args {
           if not arg.is_ground() { pending.push(arg) }
         }
@@ -52,21 +56,21 @@ fn need_all(term: Term, edit missing: Deque<Term>, edit visited: Visited<NodeId>
 // fails as `wait` does.
 pub fn wait_needed(term: Term, timeout: Duration = forever) fails tasks.CancelReason
     uses Store, tasks {
-  :unknown(variable) = peek(term) else return
+  variable = unknown_of(term) else return
   bell = Bell.new()
   sleep_until(variable, bell, :await_need(bell), timeout, () => is_needed(term))
 }
 
 // Makes `term` needed, without waiting for its value. It doesn't touch a node's arguments.
 pub fn need(term: Term) uses Store, tasks {
-  if peek(term) is :unknown(variable) { send(variable, :need) }
+  if unknown_of(term) is some(variable) { send(variable, :need) }
 }
 
 // Returns whether `term` has a value, or it or an unknown that's joined to it has ever been passed
 // to `wait` or `need`, or found by `wait_resolved`.
 pub fn is_needed(term: Term) -> Bool uses Store, tasks {
-  // Each `peek` settles any commit that's still passing a need on to the variable.
-  while peek(term) is :unknown(variable) {
+  // Each `unknown_of` settles any commit that's still passing a need on to the variable.
+  while unknown_of(term) is some(variable) {
     if Store.is_needed(variable.shard(), variable) is some(answer) { return answer }
   }
 

@@ -1,0 +1,94 @@
+// A page stores a small value as a run of 16-bit parts, with each node before its arguments. That
+// takes about a thirtieth of a Term's memory, and needs no allocation. A large value is kept as it
+// is, since unpacking it would be slow and would unfold the parts that it shares.
+//
+// Packed values are small, so these functions may recurse.
+
+part of dataflow
+
+// The largest `Node.weight` that's packed.
+const max_packed_weight = 128
+
+// A part below `page_size` is the slot of one of the page's variables. Each of the two markers is
+// followed by 64 bits, which are a number or the number of a variable in another page.
+type Part = u16
+
+const number_marker = page_size
+const far_marker = page_size + 1
+const first_symbol = page_size + 2
+const marked_size = 5
+
+// Packs `term` and returns where it starts. Returns none, and changes nothing, if it's too large,
+// has too many new names or has a variable from another store.
+fn Page.pack(edit self, term: Term) -> Size? {
+  if term.weight() > max_packed_weight { return none }
+  (start, symbol_count) = (@parts.size, @symbols.all.size)
+  if @push_term(term) { return start }
+  @parts.truncate(start)
+  @symbols.truncate(symbol_count)
+  none
+}
+
+fn Page.push_term(edit self, term: Term) -> Bool {
+  match term {
+    :unknown(variable) => {
+      if variable.store != @first.store { return false }
+      if @has(variable) {
+        @parts.push(u16(variable.slot()))
+      } else {
+        @push_marked(far_marker, variable.number)
+      }
+    }
+    :number(number) => @push_marked(number_marker, number)
+    :atom(name) => return @push_symbol(name, 0)
+    :node(inner) => {
+      if not @push_symbol(inner.name, inner.args.size) { return false }
+      for arg in inner.args {
+        if not @push_term(arg) { return false }
+      }
+    }
+  }
+
+  true
+}
+
+fn Page.push_symbol(edit self, name: Str, arity: Size) -> Bool {
+  position = @symbols.add(name, arity) else return false
+  @parts.push(u16(first_symbol + position))
+  true
+}
+
+fn Page.push_marked(edit self, marker: Part, number: Int) {
+  @parts.push(marker)
+  for shift in 0..64 by 16 { @parts.push(u16.wrap(number >> shift)) }
+}
+
+// Returns the number that follows the marker at `at`.
+fn Page.number_at(self, at: Size) -> Int {
+  var number = 0
+  for n in reverse 1..marked_size { number = (number <<% 16) | Int(@parts[at + n]) }
+  number
+}
+
+fn Page.far_at(self, at: Size) -> Variable { Variable { ..@first, number: @number_at(at) } }
+
+fn Page.symbol(self, part: Part) -> read Symbol { @symbols.all[part - first_symbol] }
+
+fn Page.unpack(self, start: Size) -> Term {
+  var at = start
+  @unpack_next(edit at)
+}
+
+fn Page.unpack_next(self, edit at: Size) -> Term {
+  (start, part) = (at, @parts[at])
+  at += if part == number_marker or part == far_marker { marked_size } else { 1 }
+  if part < page_size { return :unknown(@variable(part)) }
+  if part == number_marker { return :number(@number_at(start)) }
+  if part == far_marker { return :unknown(@far_at(start)) }
+
+  symbol = @symbol(part)
+  var args = List<Term>()
+  args.reserve_exact(symbol.arity)
+  for _ in 0..symbol.arity { args.push(@unpack_next(edit at)) }
+  node(symbol.name, args)
+}

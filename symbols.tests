@@ -1,0 +1,23 @@
+test "symbols are numbered as they'd be in a list" (steps: List<(u8, Bool, Bool)>) {
+  var symbols = Symbols(), plain = List<Symbol>()
+  for (n, has_argument, truncates) in steps {
+    if truncates and n % 4 == 0 {
+      symbols.truncate(n)
+      plain.truncate(n)
+    }
+
+    symbol = Symbol { name: "s{n}", arity: Int(has_argument) }
+    plain.push_unique(symbol)
+    expect symbols.add(symbol.name, symbol.arity) == plain.find(symbol)
+    expect symbols.all == plain
+  }
+}
+
+test "a full table still finds what it has, and has room again once it's truncated" {
+  var symbols = Symbols()
+  for n in 0..max_symbols { expect symbols.add("{n}", 0) == n }
+  expect symbols.add("new", 0) is none and symbols.add("7", 0) == 7
+  symbols.truncate(100)
+  for n in 0..100 { expect symbols.add("{n}", 0) == n }
+  expect symbols.add("5000", 0) == 100
+}
