@@ -43,7 +43,10 @@ fn bind_directly(unknown: Term, value: Term) {
     :bound(Binding { value, is_complete: false })
   }
 
-  expect Store.commit(variable.shard(), Map.of_pairs([(variable, Entry { rank: 0, cell })]))
+  expect Store.commit(
+    variable.shard(),
+    Map.of_pairs([(variable, Entry { standing: Standing {}, cell })]),
+  )
 }
 
 fn clash_of(left: Term, right: Term) -> Clash? {

@@ -13,15 +13,19 @@ type Draft {
   // A packed value has new nodes each time that it's read, and walks remember nodes. So once a
   // draft is large, these aren't read again either.
   nodes: Map<Variable, Binding> = Map(),
+  // The large values whose unknowns the draft has marked as mentioned.
+  mentioned: Set<NodeId> = Set(),
   // If it has an owner, the draft holds each unknown from when it reads it.
   owner: Owner? = none,
   reads: Size = 0,
 }
 
-// The rank that an unknown had in the store, and what the draft has made of it.
-type Entry { rank: Rank, cell: Cell }
+// The standing that an unknown had in the store, and what the draft has made of it.
+type Entry { standing: Standing, cell: Cell }
 
-fn Entry.matches(self, stored: Cell) -> Bool { stored is :unknown(rank) and rank == @rank }
+fn Entry.matches(self, stored: Cell) -> Bool {
+  stored is :unknown(standing) and standing == @standing
+}
 
 fn Draft.has_changes(self) -> Bool { @unknowns.any((_, entry) => not entry.matches(entry.cell)) }
 
@@ -53,7 +57,10 @@ fn Draft.read(edit self, variable: Variable) -> Cell {
   if @nodes.get(variable) is some(binding) { return :bound(binding) }
   @reads += 1
   cell = if @owner is some(owner) { variable.read_and_hold(owner) } else { variable.read() }
-  if cell is :unknown(rank) { @unknowns[variable] = Entry { rank, cell: :unknown(rank) } }
+  if cell is :unknown(standing) {
+    @unknowns[variable] = Entry { standing, cell: :unknown(standing) }
+  }
+
   if @reads > unrecorded_visits and cell is :bound(binding) and binding.value is :node(_) {
     @nodes[variable] = binding
   }
@@ -64,10 +71,16 @@ fn Draft.read(edit self, variable: Variable) -> Cell {
 // `variable` has to be one that `peek` has just found to be unknown.
 fn Draft.set(edit self, variable: Variable, take cell: Cell) { @unknowns[variable].cell = cell }
 
+// `variable` has to be one that `peek` has just found to be unknown.
+fn Draft.standing(self, variable: Variable) -> Standing {
+  :unknown(standing) = @unknowns[variable].cell else panic("only an unknown has a standing")
+  standing
+}
+
 fn Draft.forget_changes(edit self) {
   claim not @has_changes()
 
-  for _, edit entry in @unknowns { entry.cell = :unknown(entry.rank) }
+  for _, edit entry in @unknowns { entry.cell = :unknown(entry.standing) }
 }
 
 // Returns false if one of the draft's unknowns has changed in the store.
@@ -85,7 +98,7 @@ fn Draft.commit(take self) -> Bool {
 
   attempt = Attempt.begin(home, @patience())
   for variable, entry in @unknowns {
-    if Store.hold(variable.shard(), variable, entry.rank, attempt.owner) is not :held {
+    if Store.hold(variable.shard(), variable, entry.standing, attempt.owner) is not :held {
       return false
     }
   }

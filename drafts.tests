@@ -37,6 +37,31 @@ test "a stale draft that holds a loop still comes to an end" {
   expect not draft.commit()
 }
 
+test "so does one whose loop is closed below a value that it didn't search" {
+  [x, y, z] = unknowns_in(each(Layout.all), 3) else panic("there are three")
+  unify(y, list_of(z))
+  var draft = Draft {}
+  expect draft.unify(x, list_of(y)) is none
+  unify(z, list_of(x))
+  expect draft.unify(x, :number(1)) is not none
+  expect not draft.commit()
+}
+
+test "a draft searches other values only for an unknown that's mentioned" {
+  links = unknowns_in(:apart, 200)
+  for at in 1..links.size { expect commit_draft(links[at], list_of(links[at - 1])) <= 2 }
+  expect unify(links[0], list_of(links[199])) fails Clash { reason: :cycle, .. }
+}
+
+// Returns how many variables the draft read.
+fn commit_draft(left: Term, right: Term) -> Size {
+  var draft = Draft {}
+  expect draft.unify(left, right) is none
+  reads = draft.reads
+  expect draft.commit()
+  reads
+}
+
 test "a transaction that runs locked gives the same answers" {
   [stream, x] = unknowns_in(each(Layout.all), 2) else panic("there are two")
   var writer = Writer(stream)
@@ -52,9 +77,10 @@ test "a transaction that runs locked gives the same answers" {
 }
 
 test "a commit holds only the unknowns that it met" {
-  [x, _, y, _, z] = unknowns_in(:apart, 5) else panic("there are five")
+  [x, w, y, _, z] = unknowns_in(:apart, 5) else panic("there are five")
   unify(y, list_of(z))
+  unify(w, list_of(x))
   before = Store.hold.calls.size
-  unify(x, list_of(y))
+  _ = commit_draft(x, list_of(y))
   expect Store.hold.calls[before..].map(call => Term.unknown(call.args.variable)) == [x, z]
 }

@@ -87,8 +87,8 @@ fn Variable.wait_out(self, owner: Owner, waiter: Owner? = none) -> Bool {
 fn Variable.read(self) -> Cell {
   loop {
     cell = Store.read(@shard(), self)
-    :held(rank, owner) = cell else return cell
-    if not @try_settle(owner) { return :unknown(rank) }
+    :held(standing, owner) = cell else return cell
+    if not @try_settle(owner) { return :unknown(standing) }
   }
 }
 
@@ -96,8 +96,8 @@ fn Variable.read(self) -> Cell {
 fn Variable.read_and_hold(self, owner: Owner) -> Cell {
   loop {
     cell = @read()
-    :unknown(rank) = cell else return cell
-    match Store.hold(@shard(), self, rank, owner) {
+    :unknown(standing) = cell else return cell
+    match Store.hold(@shard(), self, standing, owner) {
       :held => return cell
       :changed => {}
       :busy(rival) => if not @wait_out(rival, owner) { return cell }

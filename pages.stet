@@ -29,9 +29,15 @@ const position_shift = 4
 // Only an unknown has these. They say that it's a key of `Shard.holders` or `Shard.waiting`.
 const held_flag = 1 << 3
 const waited_flag = 1 << 4
+
+// These hold an unknown's Standing.
+const mentioned_flag = 1 << 5
 const rank_shift = 8
 
-fn Word.open(rank: Rank) -> Word { Word { bits: u32(rank) << rank_shift } }
+fn Word.open(standing: Standing) -> Word {
+  flags: u32 = if standing.is_mentioned { mentioned_flag } else { 0 }
+  Word { bits: (u32(standing.rank) << rank_shift) | flags }
+}
 
 fn Word.at(kind: u32, position: Size, is_complete: Bool = false) -> Word {
   flags: u32 = if is_complete { complete_flag } else { 0 }
@@ -46,7 +52,11 @@ fn Word.has(self, flags: u32) -> Bool { @bits & flags != 0 }
 
 fn Word.plus(self, flags: u32) -> Word { Word { bits: @bits | flags } }
 
-fn Word.rank(self) -> Rank { u8(@bits >> rank_shift) }
+fn Word.rank(self) -> u8 { u8(@bits >> rank_shift) }
+
+fn Word.standing(self) -> Standing {
+  Standing { rank: @rank(), is_mentioned: @has(mentioned_flag) }
+}
 
 fn Word.position(self) -> Size { @bits >> position_shift }
 
@@ -69,7 +79,7 @@ fn Page.variable(self, slot: Size) -> Variable {
 
 // Returns the cell that `word` stands for. It doesn't say whether an unknown is held.
 fn Page.cell(self, word: Word) -> Cell {
-  if word.is_open() { return :unknown(word.rank()) }
+  if word.is_open() { return :unknown(word.standing()) }
   if @heir(word) is some(heir) { return :joined(heir) }
   :bound(Binding { value: @value(word), is_complete: word.has(complete_flag) })
 }
@@ -87,8 +97,8 @@ fn Page.value(self, word: Word) -> Term {
 // Returns the word for `cell`, and stores what that refers to.
 fn Page.add(edit self, cell: Cell) -> Word {
   match cell {
-    :unknown(rank) => Word.open(rank)
-    :held(rank, _) => Word.open(rank).plus(held_flag)
+    :unknown(standing) => Word.open(standing)
+    :held(standing, _) => Word.open(standing).plus(held_flag)
     :joined(heir) if @has(heir) => Word.at(joined_kind, heir.slot())
     :joined(heir) => @add_far(heir)
     :bound(binding) => if @pack(binding.value) is some(start) {

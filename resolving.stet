@@ -19,7 +19,7 @@ fn Draft.resolve(edit self, term: Term) -> Term {
   if root.is_ground { return top }
 
   var current = Rebuilding { original: root }, parents = List<Rebuilding>()
-  var rebuilt = Map<NodeId, Term>()
+  var rebuilt = Map<NodeId, Term>(), suspect_depth = 1024
   loop {
     if current.original.args.get(current.args.size) is some(arg) {
       value = @peek(arg)
@@ -28,6 +28,13 @@ fn Draft.resolve(edit self, term: Term) -> Term {
           current.args.push(whole)
         } else {
           parents.push(replace(edit current, Rebuilding { original: inner }))
+
+          // A stale draft may hold a loop, through a part that its occurs check skipped. It can't
+          // be committed, so nobody sees this answer.
+          if parents.size == suspect_depth {
+            if not @is_current() { return term }
+            suspect_depth *= 2
+          }
         }
       } else {
         current.args.push(value)

@@ -28,10 +28,16 @@ fn Variable.row(self) -> Size { @page() / shard_count }
 fn Variable.slot(self) -> Slot { @number % page_size }
 
 // What the store has for a variable. A `:held` one is an unknown that a commit has locked.
-type Cell = unknown(Rank) | held(Rank, Owner) | joined(Variable) | bound(Binding)
+type Cell = unknown(Standing) | held(Standing, Owner) | joined(Variable) | bound(Binding)
 
-// The length of the longest chain of joined variables that ends at an unknown.
-type Rank = u8
+// What the store knows about an unknown. It only ever grows.
+type Standing {
+  // Joins are by rank, which stands for the length of the longest chain that ends at the unknown.
+  rank: u8 = 0,
+  // This is true if any value leads to the unknown, or any variable in another page. Most unknowns
+  // are bound before that happens, and then the occurs check needn't look inside other values.
+  is_mentioned: Bool = false,
+}
 
 // The value isn't a variable. `is_complete` says that no unknown is left under it, so an occurs
 // check can skip it.
@@ -54,7 +60,7 @@ pub port Store {
 
   // These are the steps of a commit that spans shards, which holds.stet explains.
   internal begin(key: Int, id: AttemptId)
-  internal hold(key: Int, variable: Variable, rank: Rank, owner: Owner) -> Holding
+  internal hold(key: Int, variable: Variable, standing: Standing, owner: Owner) -> Holding
   internal decide(key: Int, id: AttemptId, take plan: Frozen<Plan>) -> Bool
   internal settle(key: Int, variable: Variable, id: AttemptId, plan: Frozen<Plan>?)
   internal forget(key: Int, id: AttemptId)
@@ -118,14 +124,14 @@ pub Shard is Store {
 
     edit page = @pages[@pages.size - 1]
     first = page.variable(page.words.size)
-    page.words.grow_by(block_size, Word.open(0))
+    page.words.grow_by(block_size, Word.open(Standing {}))
     first
   }
 
   fn read(self, _key: Int, variable: Variable) -> Cell uses tasks {
     word = @word(variable)
     if word.is_open() and word.has(held_flag) {
-      return :held(word.rank(), @holders[variable.number])
+      return :held(word.standing(), @holders[variable.number])
     }
 
     @pages[variable.row()].cell(word)
@@ -183,10 +189,11 @@ pub Shard is Store {
 
   fn begin(edit self, _key: Int, id: AttemptId) { @attempts[id] = :running }
 
-  fn hold(edit self, key: Int, variable: Variable, rank: Rank, owner: Owner) -> Holding uses tasks {
+  fn hold(edit self, key: Int, variable: Variable, standing: Standing, owner: Owner) -> Holding
+      uses tasks {
     match @read(key, variable) {
-      :unknown(stored) if stored == rank => {
-        _ = @write(variable, :held(rank, owner))
+      :unknown(stored) if stored == standing => {
+        _ = @write(variable, :held(standing, owner))
         :held
       }
       :held(_, rival) => :busy(rival)
@@ -205,10 +212,10 @@ pub Shard is Store {
   // Ends the hold of attempt `id` on the variable, if it still has one.
   fn settle(edit self, key: Int, variable: Variable, id: AttemptId, plan: Frozen<Plan>?)
       uses tasks {
-    :held(rank, owner) = @read(key, variable) else return
+    :held(standing, owner) = @read(key, variable) else return
     if owner.id != id { return }
     decided = plan else {
-      _ = @write(variable, :unknown(rank))
+      _ = @write(variable, :unknown(standing))
       return
     }
 

@@ -82,9 +82,6 @@ fn Draft.unify(edit self, left: Term, right: Term) -> Clash? {
 }
 
 fn Draft.clash(edit self, reason: Reason, left: Term, right: Term) -> Clash {
-  // A stale draft may hold a loop, through a binding that another thread has marked complete, and
-  // then resolving wouldn't end. It can't be committed, so nobody sees this answer.
-  if not @is_current() { return Clash { reason, path: [], left, right } }
   Clash { reason, path: [], left: @resolve(left), right: @resolve(right) }
 }
 
@@ -106,28 +103,53 @@ fn Draft.meet(edit self, left: Term, right: Term) -> Meeting {
 // A chain of joined variables is never rewritten, so it has to be kept short as it's made. Union by
 // rank keeps it to the logarithm of their number. In a tie, the lower number stands for both.
 fn Draft.join(edit self, a: Variable, b: Variable) {
-  (rank_a, rank_b) = (@rank_of(a), @rank_of(b))
-  a_stays = rank_a > rank_b or (rank_a == rank_b and a.number < b.number)
+  (of_a, of_b) = (@standing(a), @standing(b))
+  a_stays = of_a.rank > of_b.rank or (of_a.rank == of_b.rank and a.number < b.number)
   (heir, other) = if a_stays { (a, b) } else { (b, a) }
+  rank = if of_a.rank == of_b.rank { of_a.rank + 1 } else { max(of_a.rank, of_b.rank) }
   @set(other, :joined(heir))
-  if rank_a == rank_b { @set(heir, :unknown(rank_a + 1)) }
-}
-
-fn Draft.rank_of(self, variable: Variable) -> Rank {
-  :unknown(rank) = @unknowns[variable].cell else panic("only unknowns are joined")
-  rank
+  @set(heir, :unknown(Standing { rank, is_mentioned: true }))
 }
 
 fn Draft.assign(edit self, variable: Variable, take value: Term) -> Meeting {
-  search = if value is :node(root) and not root.is_ground {
-    @search(root, variable)
-  } else {
-    Search.no_unknowns
+  var is_complete = true
+  if value is :node(root) and not root.is_ground {
+    // Once the value's own unknowns are marked, it can only lead to one that's mentioned.
+    is_complete = @mention(root)
+    if not is_complete and @standing(variable).is_mentioned {
+      search = @search(root, variable)
+      if search is :found { return :refused(:cycle) }
+      is_complete = search is :no_unknowns
+    }
   }
 
-  if search is :found { return :refused(:cycle) }
-  @set(variable, :bound(Binding { value, is_complete: search is :no_unknowns }))
+  @set(variable, :bound(Binding { value, is_complete }))
   :agreed
+}
+
+// Marks the unknowns that are written in `root` as mentioned. Those inside other values already
+// are. Returns true if it finds that no unknown is left under `root`.
+fn Draft.mention(edit self, root: Frozen<Node>) -> Bool {
+  if root.weight > unrecorded_visits and not @mentioned.add(root.id) { return false }
+  var current = copy root, pending = List<Frozen<Node>>(), visited = Visited<NodeId> {}
+  var is_complete = true
+  loop {
+    for arg in current.args {
+      match arg {
+        :unknown(variable) => match @follow(variable) {
+          :unknown(last) => {
+            @set(last, :unknown(Standing { ..@standing(last), is_mentioned: true }))
+            is_complete = false
+          }
+          :bound(binding) => if not binding.is_complete { is_complete = false }
+        }
+        :node(inner) => if not inner.is_ground and visited.enter(inner.id) { pending.push(inner) }
+        :number(_) | :atom(_) => {}
+      }
+    }
+
+    current = pending.pop() else return is_complete
+  }
 }
 
 type Search = found | only_others | no_unknowns

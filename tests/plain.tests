@@ -2,7 +2,7 @@
 
 import sim
 
-pub const variable_count = 4
+pub const variable_count = 12
 
 pub type Slot = Int where 0 <= it < variable_count
 pub type Tree = hole(Slot) | zero | unit | list(Tree) | option(Tree) | pair(Tree, Tree)
@@ -55,7 +55,11 @@ pub fn holes_in(tree: Tree) -> List<Slot> {
 }
 
 // Returns a tree that holds every variable, so that resolving it shows the whole state.
-pub fn everything() -> Tree { :pair(:pair(:hole(0), :hole(1)), :pair(:hole(2), :hole(3))) }
+pub fn everything() -> Tree {
+  var tree = Tree.hole(0)
+  for slot in 1..variable_count { tree = :pair(tree, :hole(slot)) }
+  tree
+}
 
 // Either of two joined unknowns may stand for both, so answers are compared with their unknowns
 // numbered in the order that they appear.
@@ -71,14 +75,15 @@ fn renumber(tree: Tree, order: [Slot]) -> Tree {
   }
 }
 
-// Returns a small tree whose leaves are mostly holes, so that many unifications succeed.
-pub fn draw_tree(depth: Int) -> Tree {
+// Returns a small tree whose leaves are mostly holes, so that many unifications succeed. It uses
+// only the first `holes` variables.
+pub fn draw_tree(depth: Int, holes: Int = 4) -> Tree {
   match Sim.below(if depth == 0 { 8 } else { 14 }) {
     0 => :zero
     1 => :unit
-    2..=7 => :hole(Sim.below(variable_count))
-    8 => :list(draw_tree(depth - 1))
-    9 => :option(draw_tree(depth - 1))
-    else => :pair(draw_tree(depth - 1), draw_tree(depth - 1))
+    2..=7 => :hole(Sim.below(holes))
+    8 => :list(draw_tree(depth - 1, holes))
+    9 => :option(draw_tree(depth - 1, holes))
+    else => :pair(draw_tree(depth - 1, holes), draw_tree(depth - 1, holes))
   }
 }

@@ -2,7 +2,7 @@ import concurrency_check
 import cores
 import dataflow
 import sim
-import ./plain { Model, Refusal, Tree, draw_tree, everything, renumbered }
+import ./plain { Model, Refusal, Tree, draw_tree, everything, renumbered, variable_count }
 import ./variables { Variables }
 
 with dataflow.Store = dataflow.new_store()
@@ -51,6 +51,33 @@ test "every answer and every state is the plain version's" (_seed: sim.Seed) {
   }
 }
 
+// Most of these steps bind one variable, so values come to be built on each other in many ways.
+fn draw_step() -> Call {
+  (variable, value) = (Tree.hole(Sim.below(variable_count)), draw_tree(2, variable_count))
+  match Sim.below(5) {
+    0 => :unify(value, variable)
+    1 => :unify(
+      :pair(variable, draw_tree(0, variable_count)),
+      :pair(value, draw_tree(1, variable_count)),
+    )
+    2 => :unify(variable, :list(:hole(Sim.below(variable_count))))
+    else => :unify(variable, value)
+  }
+}
+
+test "so are those of a longer run, over more variables" (_seed: sim.Seed) {
+  for _ in 0..4 {
+    variables = Variables()
+    var model = Model {}
+    for _ in 0..20 {
+      call = draw_step()
+      expect ask_package(variables, call) == ask_model(edit model, call)
+    }
+
+    expect ask_package(variables, :resolve_all) == ask_model(edit model, :resolve_all)
+  }
+}
+
 fn record(variables: Variables, call: Call) -> concurrency_check.Call<Call, Answer> {
   concurrency_check.call(call, concurrency_check.Timing {}, asked => ask_package(variables, asked))
 }
@@ -84,10 +111,12 @@ test "three threads can't close a loop between them" (_seed: sim.Seed) {
 
 test "of two threads that bind the same variables, one wins them all" (_seed: sim.Seed) {
   variables = Variables()
-  outcomes: List<Tree> = [
-    :pair(:pair(:zero, :zero), :pair(:zero, :zero)),
-    :pair(:pair(:unit, :unit), :pair(:unit, :unit)),
-  ]
+  outcomes = [Tree.zero, Tree.unit].map(leaf => {
+    var model = Model {}
+    for slot in 0..variable_count { model.values[slot] = leaf }
+    model.resolve(everything())
+  })
+
   calls = outcomes.map(tree => Call.unify(everything(), tree)) + [:resolve_all]
   answers = simulate(only: [], () => cores.map(calls, call => ask_package(variables, call)))
   expect answers.count(answer => answer is :agreed) == 1

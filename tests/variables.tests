@@ -4,13 +4,15 @@ import dataflow { Supply, Term }
 import sim
 import ./plain { Tree, variable_count }
 
-pub data Variables { terms: List<Term> }
+// An option's node also has the arguments in `padding`, which may make it too large to pack.
+pub data Variables { terms: List<Term>, padding: List<Term> }
 
 // Each Supply's variables are under a different lock. There may be one for all, or one for each.
 pub fn Variables.new() -> Variables {
-  var supplies = List.filled_by(1 + Sim.below(variable_count), _ => Supply())
+  var supplies = List.filled_by(sim.one_of([1, 1, 2, 2, 3, 4, 40]), _ => Supply())
   Variables {
     terms: List.filled_by(variable_count, _ => supplies[Sim.below(supplies.size)].fresh()),
+    padding: List.filled(sim.one_of([0, 0, 0, 10, 130]), Term.number(7)),
   }
 }
 
@@ -20,7 +22,7 @@ pub fn Variables.term(self, tree: Tree) -> Term {
     :zero => :number(0)
     :unit => :atom("unit")
     :list(item) => dataflow.node("list", [@term(item)])
-    :option(item) => dataflow.node("option", [@term(item)])
+    :option(item) => dataflow.node("option", List.filled(1, @term(item)) + @padding)
     :pair(a, b) => dataflow.node("pair", [@term(a), @term(b)])
   }
 }
