@@ -6,4 +6,15 @@ import tasks
 import ./symbols { Symbol, Symbols }
 import ./waiters { Bell, Request, Waiters }
 
-part terms, pages, packing, store, holds, drafts, resolving, unifying, waiting, streams
+part terms
+part pages
+part packing
+part store
+part holds
+part drafts
+part resolving
+part unifying
+part trials
+part occurs
+part waiting
+part streams

@@ -85,3 +85,11 @@ fn bell_for_need(unknown: Term) -> Bell {
   send(variable_of(unknown), :await_need(bell))
   bell
 }
+
+// Runs a unification up to the point where it holds its unknowns, and hasn't decided.
+fn hold_for(left: Term, right: Term, patience: Size = 3) -> (Attempt, Map<Variable, Entry>) {
+  attempt = Attempt.begin(variable_of(unknowns(1)[0]), patience)
+  var draft = Draft { owner: attempt.owner }
+  expect draft.unify(left, right) is none
+  (attempt, draft.unknowns)
+}

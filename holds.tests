@@ -5,14 +5,6 @@ import sim
 
 with Store = new_store()
 
-// Runs a unification up to the point where it holds its unknowns, and hasn't decided.
-fn hold_for(left: Term, right: Term, patience: Size = 3) -> (Attempt, Map<Variable, Entry>) {
-  attempt = Attempt.begin(variable_of(unknowns(1)[0]), patience)
-  var draft = Draft { owner: attempt.owner }
-  expect draft.unify(left, right) is none
-  (attempt, draft.unknowns)
-}
-
 test "a hold doesn't delay a variable that shares its shard, or a reader" {
   [x, neighbor] = unknowns(2) else panic("there are two")
   (attempt, planned) = hold_for(x, :number(1))

@@ -74,6 +74,38 @@ fn Page.far_at(self, at: Size) -> Variable { Variable { ..@first, number: @numbe
 
 fn Page.symbol(self, part: Part) -> read Symbol { @symbols.all[part - first_symbol] }
 
+// Returns how far it is from `part` to the next one that isn't a marker's bits.
+fn size_of(part: Part) -> Size {
+  if part == number_marker or part == far_marker { marked_size } else { 1 }
+}
+
+fn Page.arity(self, part: Part) -> Size {
+  if part < first_symbol { 0 } else { @symbol(part).arity }
+}
+
+// Returns where the term that starts at `start` ends.
+fn Page.end_of(self, start: Size) -> Size {
+  var at = start, parts_left = 1
+  while parts_left > 0 {
+    parts_left += @arity(@parts[at]) - 1
+    at += size_of(@parts[at])
+  }
+
+  at
+}
+
+// Returns whether the value at `at` has the same top as `term`, which isn't a variable.
+fn Page.starts_like(self, at: Size, term: Term) -> Bool {
+  part = @parts[at]
+  if part == number_marker { return term is :number(number) and number == @number_at(at) }
+  symbol = @symbol(part)
+  match term {
+    :atom(name) => symbol.arity == 0 and symbol.name == name
+    :node(inner) => symbol.arity == inner.args.size and symbol.name == inner.name
+    :unknown(_) | :number(_) => false
+  }
+}
+
 fn Page.unpack(self, start: Size) -> Term {
   var at = start
   @unpack_next(edit at)
@@ -81,7 +113,7 @@ fn Page.unpack(self, start: Size) -> Term {
 
 fn Page.unpack_next(self, edit at: Size) -> Term {
   (start, part) = (at, @parts[at])
-  at += if part == number_marker or part == far_marker { marked_size } else { 1 }
+  at += size_of(part)
   if part < page_size { return :unknown(@variable(part)) }
   if part == number_marker { return :number(@number_at(start)) }
   if part == far_marker { return :unknown(@far_at(start)) }

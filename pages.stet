@@ -34,6 +34,9 @@ const waited_flag = 1 << 4
 const mentioned_flag = 1 << 5
 const rank_shift = 8
 
+// During a trial, this stands in for `mentioned_flag` on an unknown that only new values lead to.
+const touched_flag = 1 << 7
+
 fn Word.open(standing: Standing) -> Word {
   flags: u32 = if standing.is_mentioned { mentioned_flag } else { 0 }
   Word { bits: (u32(standing.rank) << rank_shift) | flags }
@@ -52,6 +55,13 @@ fn Word.has(self, flags: u32) -> Bool { @bits & flags != 0 }
 
 fn Word.plus(self, flags: u32) -> Word { Word { bits: @bits | flags } }
 
+fn Word.minus(self, flags: u32) -> Word { Word { bits: @bits & ~flags } }
+
+// Returns an unknown's flags.
+fn Word.flags(self) -> u32 { @bits % (1 << rank_shift) }
+
+fn Word.with_next_rank(self) -> Word { Word { bits: @bits + (1 << rank_shift) } }
+
 fn Word.rank(self) -> u8 { u8(@bits >> rank_shift) }
 
 fn Word.standing(self) -> Standing {
@@ -67,6 +77,7 @@ type Page {
   parts: List<Part> = [],
   symbols: Symbols = Symbols(),
   kept: List<Term> = [],
+  recent: List<Stored> = [],
 }
 
 fn Page.has(self, variable: Variable) -> Bool {
@@ -101,12 +112,20 @@ fn Page.add(edit self, cell: Cell) -> Word {
     :held(standing, _) => Word.open(standing).plus(held_flag)
     :joined(heir) if @has(heir) => Word.at(joined_kind, heir.slot())
     :joined(heir) => @add_far(heir)
-    :bound(binding) => if @pack(binding.value) is some(start) {
-      Word.at(packed_kind, start, binding.is_complete)
-    } else {
-      @keep(binding.value, binding.is_complete)
-    }
+    :bound(binding) => @add_value(binding.value, binding.is_complete)
   }
+}
+
+fn Page.add_value(edit self, value: Term, is_complete: Bool) -> Word {
+  if @find_recent(value) is some(word) { return Word.at(word.kind(), word.position(), is_complete) }
+  word = if @pack(value) is some(start) {
+    Word.at(packed_kind, start, is_complete)
+  } else {
+    @keep(value, is_complete)
+  }
+
+  @note_recent(value, word)
+  word
 }
 
 fn Page.add_far(edit self, heir: Variable) -> Word {
@@ -117,4 +136,24 @@ fn Page.add_far(edit self, heir: Variable) -> Word {
 fn Page.keep(edit self, take value: Term, is_complete: Bool) -> Word {
   @kept.push(value)
   Word.at(kept_kind, @kept.size - 1, is_complete)
+}
+
+// A page remembers the last few nodes of some size that it has stored. So many variables can be
+// bound to one of them, and it's only packed, or has its unknowns marked, once.
+type Stored { id: NodeId, word: Word }
+
+const recent_count = 4
+const min_recent_weight = 12
+
+inline fn Page.find_recent(self, value: Term) -> Word? {
+  :node(root) = value else return none
+  if root.weight < min_recent_weight { return none }
+  @recent.first_where(stored => stored.id == root.id)?.word
+}
+
+inline fn Page.note_recent(edit self, value: Term, word: Word) {
+  :node(root) = value else return
+  if root.weight < min_recent_weight { return }
+  if @recent.size == recent_count { _ = @recent.remove(0) }
+  @recent.push(Stored { id: root.id, word })
 }

@@ -16,14 +16,14 @@ type Rebuilding { original: Frozen<Node>, args: List<Term> = [] }
 fn Draft.resolve(edit self, term: Term) -> Term {
   top = @peek(term)
   :node(root) = top else return top
-  if root.is_ground { return top }
+  if root.is_ground() { return top }
 
   var current = Rebuilding { original: root }, parents = List<Rebuilding>()
   var rebuilt = Map<NodeId, Term>(), suspect_depth = 1024
   loop {
     if current.original.args.get(current.args.size) is some(arg) {
       value = @peek(arg)
-      if value is :node(inner) and not inner.is_ground {
+      if value is :node(inner) and not inner.is_ground() {
         if rebuilt.get(inner.id) is some(whole) {
           current.args.push(whole)
         } else {

@@ -18,12 +18,20 @@ Variable is Equal
 type StoreId = tasks.Notify
 
 // Pages are numbered across the shards in turn.
-fn Variable.page(self) -> Size { @number / page_size }
+type PageNumber { value: Size }
 
-internal fn Variable.shard(self) -> Int { @page() % shard_count }
+fn PageNumber.shard(self) -> Int { @value % shard_count }
 
-// Returns the position of the variable's page in its shard.
-fn Variable.row(self) -> Size { @page() / shard_count }
+// Returns the page's position in its shard.
+fn PageNumber.row(self) -> Size { @value / shard_count }
+
+fn page_of(number: Size) -> PageNumber { PageNumber { value: number / page_size } }
+
+fn Variable.page(self) -> PageNumber { page_of(@number) }
+
+internal fn Variable.shard(self) -> Int { @page().shard() }
+
+fn Variable.row(self) -> Size { @page().row() }
 
 fn Variable.slot(self) -> Slot { @number % page_size }
 
@@ -53,6 +61,7 @@ pub port Store {
   internal next_block(key: Int) -> Variable
   internal read(key: Int, variable: Variable) readonly -> Cell
   internal link(key: Int, variable: Variable) readonly -> Link
+  internal try_unify(key: Int, home: PageNumber, left: Term, right: Term) -> Snag?
   internal commit(key: Int, unknowns: Map<Variable, Entry>) -> Bool
   internal tell_waiters(key: Int, variable: Variable, request: Request) -> Delivery
   internal waiters_of(key: Int, variable: Variable) readonly -> Waiters?
@@ -84,6 +93,7 @@ pub locked type Shard {
   waiting: Map<Size, Waiters> = Map(),
   holders: Map<Size, Owner> = Map(),
   attempts: Map<AttemptId, Progress> = Map(),
+  trial: Trial = Trial {},
   last_dealt: Int = -1,
 }
   // A bound variable never changes, and nor does one that has been joined to another.
@@ -144,6 +154,15 @@ pub Shard is Store {
     }
 
     if @pages[variable.row()].heir(word) is some(heir) { :joined(heir) } else { :bound }
+  }
+
+  fn try_unify(edit self, _key: Int, home: PageNumber, left: Term, right: Term) -> Snag?
+      uses tasks {
+    // A variable from another store may be in a page that this one doesn't have.
+    edit page = @pages.get(home.row()) else return :too_hard
+    if page.try_unify(edit @trial, left, right) is some(snag) { return snag }
+    @conclude(home.row())
+    none
   }
 
   // Commits a draft whose unknowns are all in this shard, unless one has changed or is held.

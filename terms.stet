@@ -12,7 +12,8 @@ pub type Node {
   pub readonly name: Text,
   pub readonly args: List<Term>,
   id: NodeId,
-  is_ground: Bool,
+  // The highest number among the variables that are written in it, or `no_variable`.
+  newest: Int,
   weight: u32,
 }
 
@@ -22,14 +23,14 @@ type NodeId = tasks.Notify
 // Returns the term `name(args)`. With no arguments, that's the atom `name`.
 pub fn node(take name: Text, take args: List<Term>) -> Term uses tasks {
   if args.is_empty() { return :atom(name) }
-  var is_ground = true, total = weight_of(name)
+  var newest = no_variable, total = weight_of(name)
   for arg in args {
-    is_ground = is_ground and arg.is_ground()
+    newest = max(newest, arg.newest())
     total += arg.weight()
   }
 
   weight = u32(min(total, heaviest))
-  :node(Frozen.of(Node { name, args, id: NodeId.new(), is_ground, weight }))
+  :node(Frozen.of(Node { name, args, id: NodeId.new(), newest, weight }))
 }
 
 // A term's weight is about what it costs to copy in full. It's the number of its parts as it's
@@ -48,11 +49,17 @@ fn weight_of(name: Str) -> Size { 1 + name.size / 32 }
 
 // Returns whether the term is written with no variables, in constant time. It doesn't look in the
 // store, so ask it of a resolved term.
-pub fn Term.is_ground(self) -> Bool {
+pub fn Term.is_ground(self) -> Bool { @newest() == no_variable }
+
+fn Node.is_ground(self) -> Bool { @newest == no_variable }
+
+const no_variable = -1
+
+fn Term.newest(self) -> Int {
   match self {
-    :unknown(_) => false
-    :number(_) | :atom(_) => true
-    :node(inner) => inner.is_ground
+    :unknown(variable) => variable.number
+    :number(_) | :atom(_) => no_variable
+    :node(inner) => inner.newest
   }
 }
 

@@ -28,10 +28,24 @@ pub Clash is Shown {
 pub fn unify(left: Term, right: Term) fails Clash uses Store, tasks {
   // A failed unification has committed nothing.
   tested claim if fails {
-    Store.commit never returned true and Store.decide never returned true
+    Store.commit never returned true
+      and Store.decide never returned true
+      and Store.try_unify never returned none
+  }
+
+  if home_of(left, right) is some(home)
+      and Store.try_unify(home.shard(), home, left, right) is none {
+    return
   }
 
   if transact(Unification { left, right }) is some(clash) { fail clash }
+}
+
+// Guesses which page has the unknowns that a unification will bind. Returns none if it has none.
+fn home_of(left: Term, right: Term) -> PageNumber? {
+  if left is :unknown(variable) and right is not :unknown(_) { return variable.page() }
+  if right is :unknown(variable) and left is not :unknown(_) { return variable.page() }
+  page_of(try Size.of(max(left.newest(), right.newest())))
 }
 
 type Unification { left: read Term, right: read Term }
@@ -113,7 +127,7 @@ fn Draft.join(edit self, a: Variable, b: Variable) {
 
 fn Draft.assign(edit self, variable: Variable, take value: Term) -> Meeting {
   var is_complete = true
-  if value is :node(root) and not root.is_ground {
+  if value is :node(root) and not root.is_ground() {
     // Once the value's own unknowns are marked, it can only lead to one that's mentioned.
     is_complete = @mention(root)
     if not is_complete and @standing(variable).is_mentioned {
@@ -143,7 +157,7 @@ fn Draft.mention(edit self, root: Frozen<Node>) -> Bool {
           }
           :bound(binding) => if not binding.is_complete { is_complete = false }
         }
-        :node(inner) => if not inner.is_ground and visited.enter(inner.id) { pending.push(inner) }
+        :node(inner) => if not inner.is_ground() and visited.enter(inner.id) { pending.push(inner) }
         :number(_) | :atom(_) => {}
       }
     }

@@ -42,7 +42,7 @@ fn need_all(term: Term, edit missing: Deque<Term>, edit visited: Visited<Piece>)
         send(variable, :need)
         missing.push_back(top)
       }
-      :node(inner) => if not inner.is_ground and visited.enter(:node(inner.id)) {
+      :node(inner) => if not inner.is_ground() and visited.enter(:node(inner.id)) {
         for arg in reverse inner.args {
           if not arg.is_ground() { pending.push(arg) }
         }

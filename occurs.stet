@@ -1,0 +1,92 @@
+// How a trial stores a value, and checks that it doesn't contain the unknown that it's for.
+//
+// An unknown that no value mentions can't be inside one. If it's only `touched`, then just the
+// values that this trial has stored can lead to it. Only one that was mentioned before needs a
+// full search.
+
+part of dataflow
+
+// Stores `value`, which isn't a variable, and marks the unknowns that are written in it.
+fn Page.store(edit self, edit trial: Trial, value: Term) -> Word fails Snag {
+  if @find_recent(value) is some(word) { return word }
+  word = if @pack(value) is some(start) {
+    trial.spend(@parts.size - start)
+    Word.at(packed_kind, start, value.is_ground() or @touch_from(edit trial, start))
+  } else if value.is_ground() {
+    @keep(value, true)
+  } else {
+    fail Snag.too_hard
+  }
+
+  @note_recent(value, word)
+  word
+}
+
+// Marks the unknowns in the last value that was packed. Returns true if it has none left under it.
+fn Page.touch_from(edit self, edit trial: Trial, start: Size) -> Bool fails Snag {
+  var at = start, is_complete = true
+  while at < @parts.size {
+    part = @parts[at]
+    at += size_of(part)
+    if part == far_marker { fail Snag.too_hard }
+    if part >= page_size { continue }
+
+    (slot, word) = @follow(part)
+    if word.is_open() {
+      is_complete = false
+      if word.has(held_flag) { fail Snag.too_hard }
+      if not word.has(mentioned_flag | touched_flag) {
+        @change(edit trial, slot, word.plus(touched_flag))
+      }
+    } else if not word.has(complete_flag) {
+      is_complete = false
+    }
+  }
+
+  is_complete
+}
+
+// Fails if `value` leads to the unknown `wanted`. Otherwise returns it, marked as complete if it
+// turns out to be. Whatever leads to `wanted` is about to lead to the value's unknowns, so they get
+// its flag.
+fn Page.search(edit self, edit trial: Trial, wanted: Slot, value: Word) -> Word fails Snag {
+  passed_on = @words[wanted].flags() & mentioned_flag
+  var is_complete = true
+  trial.pending.clear()
+  trial.pending.push(value)
+
+  // This forgets some of what has been searched, which only costs steps.
+  var searched = [Word { bits: 0 }; 32]
+  while trial.pending.pop() is some(next) {
+    if passed_on == 0 and (next.kind() != packed_kind or next.position() < trial.first_new) {
+      is_complete = false
+      continue
+    }
+
+    if next.kind() != packed_kind { fail Snag.too_hard }
+    if searched[next.position() % searched.size] == next { continue }
+    searched[next.position() % searched.size] = next
+
+    var at = next.position(), parts_left = 1
+    while parts_left > 0 {
+      part = @parts[at]
+      at += size_of(part)
+      parts_left += @arity(part) - 1
+      if part == far_marker { fail Snag.too_hard }
+      if part >= page_size { continue }
+
+      (slot, word) = @follow(part)
+      if word.is_open() {
+        if slot == wanted or word.has(held_flag) { fail Snag.too_hard }
+        is_complete = false
+        if word.plus(passed_on) != word { @change(edit trial, slot, word.plus(passed_on)) }
+      } else if not word.has(complete_flag) {
+        trial.pending.push(word)
+      }
+    }
+
+    trial.spend(at - next.position())
+  }
+
+  if is_complete { value.plus(complete_flag) } else { value }
+}

@@ -1,0 +1,187 @@
+// Most unifications are small, and only bind unknowns that were made together. A trial runs one of
+// those in its page, in a single operation of the shard. It writes as it goes, and undoes that if
+// it hits a snag. Anything that it can't do is left to a draft, which would give the same answers.
+
+part of dataflow
+
+// A trial holds its shard's lock, so it gives up after this many steps. A node costs enough of them
+// to keep the recursion shallow.
+const max_steps = 4096
+const steps_per_node = 16
+
+type Snag = too_hard
+
+// Each shard reuses one of these.
+type Trial {
+  trail: List<Change> = [],
+  // Where the parts that this trial has added begin.
+  first_new: Size = 0,
+  steps_left: Int = 0,
+  // The values that the occurs check has still to search.
+  pending: List<Word> = [],
+}
+
+type Change { slot: u32, before: Word }
+
+fn Trial.spend(edit self, steps: Size) {
+  @steps_left -= steps
+  if @steps_left < 0 { fail Snag.too_hard }
+}
+
+// Where a variable leads: to an unknown, or to a word that's packed or kept.
+type Top = open(Slot) | value(Word)
+
+// Unifies the terms, or changes nothing.
+fn Page.try_unify(edit self, edit trial: Trial, left: Term, right: Term) -> Snag? {
+  trial.trail.clear()
+  trial.first_new = @parts.size
+  trial.steps_left = max_steps
+  (symbol_count, kept_count) = (@symbols.all.size, @kept.size)
+  @meet(edit trial, left, right) catch snag {
+    for change in reverse trial.trail { @words[change.slot] = change.before }
+    @parts.truncate(trial.first_new)
+    @symbols.truncate(symbol_count)
+    @kept.truncate(kept_count)
+    @recent.retain(
+      stored => stored.word.position()
+        < if stored.word.kind() == kept_kind { kept_count } else { trial.first_new }
+    )
+    return snag
+  }
+
+  none
+}
+
+// Finishes a trial that has succeeded.
+fn Shard.conclude(edit self, row: Size) {
+  for at in 0..@trial.trail.size {
+    change = @trial.trail[at]
+    edit word = @pages[row].words[change.slot]
+    if word.is_open() {
+      if word.has(touched_flag) { word = word.minus(touched_flag).plus(mentioned_flag) }
+    } else if change.before.has(waited_flag) {
+      @move_waiters(row, change.slot)
+    }
+  }
+}
+
+fn Shard.move_waiters(edit self, row: Size, slot: Size) {
+  waiters = @waiting.swap_remove(@pages[row].variable(slot).number) else return
+  (last, word) = @pages[row].follow(slot)
+  if word.is_open() { @pass_on(@pages[row].variable(last), waiters) } else { waiters.release() }
+}
+
+inline fn Page.change(edit self, edit trial: Trial, slot: Size, word: Word) {
+  trial.trail.push(Change { slot: u32(slot), before: @words[slot] })
+  @words[slot] = word
+}
+
+// Follows the joins in this page, and returns the last variable's slot and word.
+inline fn Page.follow(self, first: Size) -> (Size, Word) {
+  var slot = first
+  while @words[slot].kind() == joined_kind { slot = @words[slot].position() }
+  (slot, @words[slot])
+}
+
+inline fn Page.top_of(self, variable: Variable) -> Top {
+  if not @has(variable) { fail Snag.too_hard }
+  @top_in(variable.slot())
+}
+
+inline fn Page.top_in(self, slot: Size) -> Top {
+  (last, word) = @follow(slot)
+  if word.is_open() {
+    if word.has(held_flag) { fail Snag.too_hard }
+    return :open(last)
+  }
+
+  if word.kind() == far_kind { fail Snag.too_hard }
+  :value(word)
+}
+
+// Returns the top of the argument that starts at `at`, inside the packed value `whole`.
+fn Page.top_at(self, at: Size, whole: Word) -> Top {
+  part = @parts[at]
+  if part < page_size { return @top_in(part) }
+  if part == far_marker { fail Snag.too_hard }
+  :value(Word.at(packed_kind, at, whole.has(complete_flag) or @arity(part) == 0))
+}
+
+fn Page.meet(edit self, edit trial: Trial, left: Term, right: Term) fails Snag {
+  if left is :node(a) and right is :node(b) { return @meet_nodes(edit trial, a, b) }
+  if left is :unknown(variable) { return @meet_top(edit trial, @top_of(variable), right) }
+  if right is :unknown(variable) { return @meet_top(edit trial, @top_of(variable), left) }
+  if not is_same_leaf(left, right) { fail Snag.too_hard }
+}
+
+fn Page.meet_nodes(edit self, edit trial: Trial, left: Node, right: Node) fails Snag {
+  if left.id == right.id { return }
+  if not left.has_shape_of(right) { fail Snag.too_hard }
+  trial.spend(steps_per_node + left.args.size)
+  for at, arg in left.args { @meet(edit trial, arg, right.args[at]) }
+}
+
+fn Page.meet_top(edit self, edit trial: Trial, left: Top, right: Term) fails Snag {
+  if right is :unknown(variable) { return @meet_tops(edit trial, left, @top_of(variable)) }
+  match left {
+    :open(slot) => @bind(edit trial, slot, @store(edit trial, right))
+    :value(word) => @meet_value(edit trial, word, right)
+  }
+}
+
+// `right` isn't a variable.
+fn Page.meet_value(edit self, edit trial: Trial, left: Word, right: Term) fails Snag {
+  if left.kind() == kept_kind { return @meet(edit trial, @value(left), right) }
+  if not @starts_like(left.position(), right) { fail Snag.too_hard }
+  :node(inner) = right else return
+  trial.spend(steps_per_node + inner.args.size)
+  var at = left.position() + 1
+  for arg in inner.args {
+    @meet_top(edit trial, @top_at(at, left), arg)
+    at = @end_of(at)
+  }
+}
+
+fn Page.meet_tops(edit self, edit trial: Trial, left: Top, right: Top) fails Snag {
+  match (left, right) {
+    (:open(a), :open(b)) => if a != b { @join(edit trial, a, b) }
+    (:open(slot), :value(word)) | (:value(word), :open(slot)) => @bind(edit trial, slot, word)
+    (:value(a), :value(b)) => if a != b { @meet_values(edit trial, a, b) }
+  }
+}
+
+fn Page.meet_values(edit self, edit trial: Trial, left: Word, right: Word) fails Snag {
+  if left.kind() == kept_kind or right.kind() == kept_kind {
+    return @meet(edit trial, @value(left), @value(right))
+  }
+
+  var a = left.position(), b = right.position()
+  part = @parts[a]
+  if part != @parts[b] or (part == number_marker and @number_at(a) != @number_at(b)) {
+    fail Snag.too_hard
+  }
+
+  trial.spend(steps_per_node + @arity(part))
+  (a, b) = (a + 1, b + 1)
+  for _ in 0..@arity(part) {
+    @meet_tops(edit trial, @top_at(a, left), @top_at(b, right))
+    (a, b) = (@end_of(a), @end_of(b))
+  }
+}
+
+// This goes by rank, as `Draft.join` does. The heir takes on the other's flags.
+fn Page.join(edit self, edit trial: Trial, a: Slot, b: Slot) {
+  (rank_a, rank_b) = (@words[a].rank(), @words[b].rank())
+  (heir, other) = if rank_a > rank_b or (rank_a == rank_b and a < b) { (a, b) } else { (b, a) }
+  merged = @words[heir].plus(@words[other].flags())
+  @change(edit trial, heir, if rank_a == rank_b { merged.with_next_rank() } else { merged })
+  @change(edit trial, other, Word.at(joined_kind, heir))
+}
+
+inline fn Page.bind(edit self, edit trial: Trial, slot: Slot, value: Word) {
+  if not value.has(complete_flag) and @words[slot].has(mentioned_flag | touched_flag) {
+    @change(edit trial, slot, @search(edit trial, slot, value))
+  } else {
+    @change(edit trial, slot, value)
+  }
+}

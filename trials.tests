@@ -1,0 +1,67 @@
+import sim
+
+with Store = new_store()
+
+// Returns whether the calls in `act` were all done by trials.
+fn needs_no_draft(act: fn() fails Clash) -> Bool {
+  (reads, commits) = (Store.read.calls.size, Store.commit.calls.size + Store.decide.calls.size)
+  act()
+  Store.read.calls.size == reads and Store.commit.calls.size + Store.decide.calls.size == commits
+}
+
+fn wide(first: Term) -> Term {
+  node("row", List.filled(1, first) + List.filled(max_packed_weight, Term.number(0)))
+}
+
+test "a small unification in one page is one operation" {
+  [x, y, z, w] = unknowns(4) else panic("there are four")
+  expect needs_no_draft(() => {
+    unify(pair(x, list_of(x)), pair(pair(y, :number(1)), z))
+    unify(z, list_of(pair(w, :number(1))))
+  })
+
+  expect Store.try_unify.calls.size == 2
+  expect resolve(pair(z, w)) == pair(list_of(pair(y, :number(1))), y)
+}
+
+test "a cycle is found through an older value, whose unknown the same call has bound or joined" {
+  [x, y, z] = unknowns(3) else panic("there are three")
+  unify(z, each(list_of(y), wide(y)))
+  expect unify(pair(y, x), pair(each(list_of(x), x), list_of(z))) fails Clash { reason: :cycle, .. }
+  expect resolve(pair(x, y)) == pair(x, y)
+}
+
+test "a trial that's undone leaves nothing for a later one to reuse" {
+  [x, y, z] = unknowns(3) else panic("there are three")
+  value = each(wide(:atom("a")), node("row", List.filled(20, y)))
+  expect unify(pair(x, :number(1)), pair(value, :number(2))) fails Clash { .. }
+  unify(z, each(wide(:atom("b")), pair(:atom("c"), :atom("d"))))
+  unify(x, value)
+  expect peek(x) == value
+  expect clash_of(y, list_of(x))?.reason == if value.is_ground() { none } else { :cycle }
+}
+
+test "a record that many variables are bound to is only looked at once" {
+  (fields, names) = (unknowns(each(20, 500)), unknowns(100))
+  record = node("record", fields)
+  unify(names[0], record)
+  expect needs_no_draft(() => for name in names[1..] { unify(name, record) })
+  expect names.all(name => peek(name) == record)
+  expect unify(fields[7], list_of(names[99])) fails Clash { reason: :cycle, .. }
+}
+
+test "a trial leaves a held unknown alone" {
+  [x, y] = unknowns(2) else panic("there are two")
+  (attempt, planned) = hold_for(x, list_of(y))
+  expect attempt.decide(planned)
+  expect unify(y, list_of(x)) fails Clash { reason: :cycle, .. }
+}
+
+test "unifying a variable from another store panics" {
+  stranger = with Store = new_store() { unknowns(1)[0] }
+  x = unknowns(1)[0]
+  (left, right) = each((x, stranger), (stranger, x), (x, list_of(stranger)), (x, wide(stranger)))
+  sim.allow_panics(1)
+  expect tasks.isolated(() => unify(left, right)) fails tasks.StopReport { .. }
+  expect peek(x) == x
+}
