@@ -6,15 +6,5 @@ import tasks
 import ./symbols { Symbol, Symbols }
 import ./waiters { Bell, Request, Waiters }
 
-part terms
-part pages
-part packing
-part store
-part holds
-part drafts
-part resolving
-part unifying
-part trials
-part occurs
-part waiting
-part streams
+part terms, pages, packing, store, holds, drafts, resolving, unifying
+part trials, occurs, exports, waiting, streams

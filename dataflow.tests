@@ -93,3 +93,14 @@ fn hold_for(left: Term, right: Term, patience: Size = 3) -> (Attempt, Map<Variab
   expect draft.unify(left, right) is none
   (attempt, draft.unknowns)
 }
+
+// Returns whether the calls in `act` were all done by trials.
+fn needs_no_draft(act: fn() fails Clash) -> Bool {
+  (reads, commits) = (Store.read.calls.size, Store.commit.calls.size + Store.decide.calls.size)
+  act()
+  Store.read.calls.size == reads and Store.commit.calls.size + Store.decide.calls.size == commits
+}
+
+fn wide(first: Term) -> Term {
+  node("row", List.filled(1, first) + List.filled(max_packed_weight, Term.number(0)))
+}

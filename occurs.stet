@@ -24,11 +24,16 @@ fn Page.store(edit self, edit trial: Trial, value: Term) -> Word fails Snag {
 
 // Marks the unknowns in the last value that was packed. Returns true if it has none left under it.
 fn Page.touch_from(edit self, edit trial: Trial, start: Size) -> Bool fails Snag {
-  var at = start, is_complete = true
+  var at = start, is_complete = true, unseen = List<Variable>()
   while at < @parts.size {
     part = @parts[at]
+    if part == far_marker {
+      sighting = trial.sightings.get(@far_at(at))
+      if sighting is none { unseen.push_unique(@far_at(at)) }
+      if sighting?.is_complete != true { is_complete = false }
+    }
+
     at += size_of(part)
-    if part == far_marker { fail Snag.too_hard }
     if part >= page_size { continue }
 
     (slot, word) = @follow(part)
@@ -43,14 +48,15 @@ fn Page.touch_from(edit self, edit trial: Trial, start: Size) -> Bool fails Snag
     }
   }
 
+  if not unseen.is_empty() { fail Snag.unseen(unseen) }
   is_complete
 }
 
 // Fails if `value` leads to the unknown `wanted`. Otherwise returns it, marked as complete if it
 // turns out to be. Whatever leads to `wanted` is about to lead to the value's unknowns, so they get
-// its flag.
+// its flags.
 fn Page.search(edit self, edit trial: Trial, wanted: Slot, value: Word) -> Word fails Snag {
-  passed_on = @words[wanted].flags() & mentioned_flag
+  passed_on = @words[wanted].flags() & (mentioned_flag | exported_flag)
   var is_complete = true
   trial.pending.clear()
   trial.pending.push(value)
@@ -63,16 +69,20 @@ fn Page.search(edit self, edit trial: Trial, wanted: Slot, value: Word) -> Word 
       continue
     }
 
-    if next.kind() != packed_kind { fail Snag.too_hard }
+    if next.kind() == kept_kind { fail Snag.too_hard }
     if searched[next.position() % searched.size] == next { continue }
     searched[next.position() % searched.size] = next
 
     var at = next.position(), parts_left = 1
     while parts_left > 0 {
       part = @parts[at]
+      if part == far_marker
+          and (passed_on == 0 or not trial.pass_over(@far_at(at), @words[wanted])) {
+        is_complete = false
+      }
+
       at += size_of(part)
       parts_left += @arity(part) - 1
-      if part == far_marker { fail Snag.too_hard }
       if part >= page_size { continue }
 
       (slot, word) = @follow(part)

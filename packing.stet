@@ -70,7 +70,9 @@ fn Page.number_at(self, at: Size) -> Int {
   number
 }
 
-fn Page.far_at(self, at: Size) -> Variable { Variable { ..@first, number: @number_at(at) } }
+fn Page.far(self, number: Size) -> Variable { Variable { ..@first, number } }
+
+fn Page.far_at(self, at: Size) -> Variable { @far(@number_at(at)) }
 
 fn Page.symbol(self, part: Part) -> read Symbol { @symbols.all[part - first_symbol] }
 

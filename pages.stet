@@ -32,14 +32,17 @@ const waited_flag = 1 << 4
 
 // These hold an unknown's Standing.
 const mentioned_flag = 1 << 5
+const exported_flag = 1 << 6
 const rank_shift = 8
 
 // During a trial, this stands in for `mentioned_flag` on an unknown that only new values lead to.
 const touched_flag = 1 << 7
 
 fn Word.open(standing: Standing) -> Word {
-  flags: u32 = if standing.is_mentioned { mentioned_flag } else { 0 }
-  Word { bits: (u32(standing.rank) << rank_shift) | flags }
+  var word = Word { bits: u32(standing.rank) << rank_shift }
+  if standing.is_mentioned { word = word.plus(mentioned_flag) }
+  if standing.is_exported { word = word.plus(exported_flag) }
+  word
 }
 
 fn Word.at(kind: u32, position: Size, is_complete: Bool = false) -> Word {
@@ -65,7 +68,7 @@ fn Word.with_next_rank(self) -> Word { Word { bits: @bits + (1 << rank_shift) } 
 fn Word.rank(self) -> u8 { u8(@bits >> rank_shift) }
 
 fn Word.standing(self) -> Standing {
-  Standing { rank: @rank(), is_mentioned: @has(mentioned_flag) }
+  Standing { rank: @rank(), is_mentioned: @has(mentioned_flag), is_exported: @has(exported_flag) }
 }
 
 fn Word.position(self) -> Size { @bits >> position_shift }

@@ -45,6 +45,8 @@ type Standing {
   // This is true if any value leads to the unknown, or any variable in another page. Most unknowns
   // are bound before that happens, and then the occurs check needn't look inside other values.
   is_mentioned: Bool = false,
+  // See exports.stet. An exported unknown is also mentioned.
+  is_exported: Bool = false,
 }
 
 // The value isn't a variable. `is_complete` says that no unknown is left under it, so an occurs
@@ -61,7 +63,16 @@ pub port Store {
   internal next_block(key: Int) -> Variable
   internal read(key: Int, variable: Variable) readonly -> Cell
   internal link(key: Int, variable: Variable) readonly -> Link
-  internal try_unify(key: Int, home: PageNumber, left: Term, right: Term) -> Snag?
+
+  internal try_unify(
+    key: Int,
+    home: PageNumber,
+    left: Term,
+    right: Term,
+    take news: List<Sighting>,
+  ) -> Snag?
+
+  internal export(key: Int, variable: Variable) -> Cell
   internal commit(key: Int, unknowns: Map<Variable, Entry>) -> Bool
   internal tell_waiters(key: Int, variable: Variable, request: Request) -> Delivery
   internal waiters_of(key: Int, variable: Variable) readonly -> Waiters?
@@ -156,13 +167,28 @@ pub Shard is Store {
     if @pages[variable.row()].heir(word) is some(heir) { :joined(heir) } else { :bound }
   }
 
-  fn try_unify(edit self, _key: Int, home: PageNumber, left: Term, right: Term) -> Snag?
-      uses tasks {
+  fn try_unify(
+    edit self,
+    _key: Int,
+    home: PageNumber,
+    left: Term,
+    right: Term,
+    take news: List<Sighting>,
+  ) -> Snag? uses tasks {
+    if not news.is_empty() { @trial.learn(news) }
+
     // A variable from another store may be in a page that this one doesn't have.
     edit page = @pages.get(home.row()) else return :too_hard
     if page.try_unify(edit @trial, left, right) is some(snag) { return snag }
     @conclude(home.row())
     none
+  }
+
+  // Like `read`, but exports an unknown that isn't held.
+  fn export(edit self, key: Int, variable: Variable) -> Cell uses tasks {
+    cell = @read(key, variable)
+    if cell is :unknown(_) { @flag(variable, mentioned_flag | exported_flag) }
+    cell
   }
 
   // Commits a draft whose unknowns are all in this shard, unless one has changed or is held.
@@ -320,13 +346,20 @@ fn Supply.shard_for_block(self) -> Int {
 // Returns what's known of the top of `term` now, without waiting. That's `:unknown` only if it has
 // no value yet. A node's arguments are left as they are.
 pub fn peek(term: Term) -> Term uses Store, tasks {
-  :unknown(first) = term else return term
+  :unknown(variable) = term else return term
+  match find_end(variable) {
+    :unknown(last) => :unknown(last)
+    :bound(binding) => binding.value
+  }
+}
+
+fn find_end(first: Variable) -> End {
   var variable = first
   loop {
     match variable.read() {
       :unknown(_) | :held(_, _) => return :unknown(variable)
       :joined(next) => variable = next
-      :bound(binding) => return binding.value
+      :bound(binding) => return :bound(binding)
     }
   }
 }

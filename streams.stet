@@ -13,7 +13,16 @@ pub fn Writer.new(take tail: Term) -> Writer { Writer { tail, supply: Supply() }
 // call `wait_needed(writer.tail)` first.
 pub fn Writer.send(edit self, take item: Term) fails Clash uses Store, tasks {
   rest = @supply.fresh()
-  unify(@tail, node("cons", [item, rest]))
+  link = node("cons", [item, rest])
+
+  // A trial would export a tail that's in a new page, and so every tail after it. Then each item
+  // that had an unknown would need a draft.
+  if home_of(@tail, link) == home_of(rest, link) {
+    unify(@tail, link)
+  } else {
+    unify_on_draft(@tail, link)
+  }
+
   @tail = rest
 }
 

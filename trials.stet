@@ -9,7 +9,9 @@ part of dataflow
 const max_steps = 4096
 const steps_per_node = 16
 
-type Snag = too_hard
+// - `unseen`: it has to know where these variables in other pages lead, to mention them in a value.
+// - `needs_value`: it has to compare this variable in another page with something else.
+type Snag = too_hard | unseen(List<Variable>) | needs_value(Variable)
 
 // Each shard reuses one of these.
 type Trial {
@@ -19,6 +21,7 @@ type Trial {
   steps_left: Int = 0,
   // The values that the occurs check has still to search.
   pending: List<Word> = [],
+  sightings: Map<Variable, Sighting> = Map(),
 }
 
 type Change { slot: u32, before: Word }
@@ -28,8 +31,9 @@ fn Trial.spend(edit self, steps: Size) {
   if @steps_left < 0 { fail Snag.too_hard }
 }
 
-// Where a variable leads: to an unknown, or to a word that's packed or kept.
-type Top = open(Slot) | value(Word)
+// Where a variable leads: to an unknown, to a word that's packed or kept, or to the variable with
+// this number in another page, whose value isn't known here.
+type Top = open(Slot) | value(Word) | far(Size)
 
 // Unifies the terms, or changes nothing.
 fn Page.try_unify(edit self, edit trial: Trial, left: Term, right: Term) -> Snag? {
@@ -83,34 +87,41 @@ inline fn Page.follow(self, first: Size) -> (Size, Word) {
   (slot, @words[slot])
 }
 
-inline fn Page.top_of(self, variable: Variable) -> Top {
-  if not @has(variable) { fail Snag.too_hard }
-  @top_in(variable.slot())
+inline fn Page.top_of(edit self, edit trial: Trial, variable: Variable) -> Top {
+  if @has(variable) { return @top_in(edit trial, variable.slot()) }
+  if variable.store != @first.store { fail Snag.too_hard }
+  @top_of_far(edit trial, variable)
 }
 
-inline fn Page.top_in(self, slot: Size) -> Top {
+inline fn Page.top_in(edit self, edit trial: Trial, slot: Size) -> Top {
   (last, word) = @follow(slot)
   if word.is_open() {
     if word.has(held_flag) { fail Snag.too_hard }
     return :open(last)
   }
 
-  if word.kind() == far_kind { fail Snag.too_hard }
+  if word.kind() == far_kind { return @top_of_far(edit trial, @far_at(word.position())) }
   :value(word)
 }
 
 // Returns the top of the argument that starts at `at`, inside the packed value `whole`.
-fn Page.top_at(self, at: Size, whole: Word) -> Top {
+fn Page.top_at(edit self, edit trial: Trial, at: Size, whole: Word) -> Top {
   part = @parts[at]
-  if part < page_size { return @top_in(part) }
-  if part == far_marker { fail Snag.too_hard }
+  if part < page_size { return @top_in(edit trial, part) }
+  if part == far_marker { return @top_of_far(edit trial, @far_at(at)) }
   :value(Word.at(packed_kind, at, whole.has(complete_flag) or @arity(part) == 0))
 }
 
 fn Page.meet(edit self, edit trial: Trial, left: Term, right: Term) fails Snag {
   if left is :node(a) and right is :node(b) { return @meet_nodes(edit trial, a, b) }
-  if left is :unknown(variable) { return @meet_top(edit trial, @top_of(variable), right) }
-  if right is :unknown(variable) { return @meet_top(edit trial, @top_of(variable), left) }
+  if left is :unknown(variable) {
+    return @meet_top(edit trial, @top_of(edit trial, variable), right)
+  }
+
+  if right is :unknown(variable) {
+    return @meet_top(edit trial, @top_of(edit trial, variable), left)
+  }
+
   if not is_same_leaf(left, right) { fail Snag.too_hard }
 }
 
@@ -122,10 +133,14 @@ fn Page.meet_nodes(edit self, edit trial: Trial, left: Node, right: Node) fails 
 }
 
 fn Page.meet_top(edit self, edit trial: Trial, left: Top, right: Term) fails Snag {
-  if right is :unknown(variable) { return @meet_tops(edit trial, left, @top_of(variable)) }
+  if right is :unknown(variable) {
+    return @meet_tops(edit trial, left, @top_of(edit trial, variable))
+  }
+
   match left {
     :open(slot) => @bind(edit trial, slot, @store(edit trial, right))
     :value(word) => @meet_value(edit trial, word, right)
+    :far(number) => fail Snag.needs_value(@far(number))
   }
 }
 
@@ -137,7 +152,7 @@ fn Page.meet_value(edit self, edit trial: Trial, left: Word, right: Term) fails 
   trial.spend(steps_per_node + inner.args.size)
   var at = left.position() + 1
   for arg in inner.args {
-    @meet_top(edit trial, @top_at(at, left), arg)
+    @meet_top(edit trial, @top_at(edit trial, at, left), arg)
     at = @end_of(at)
   }
 }
@@ -147,6 +162,10 @@ fn Page.meet_tops(edit self, edit trial: Trial, left: Top, right: Top) fails Sna
     (:open(a), :open(b)) => if a != b { @join(edit trial, a, b) }
     (:open(slot), :value(word)) | (:value(word), :open(slot)) => @bind(edit trial, slot, word)
     (:value(a), :value(b)) => if a != b { @meet_values(edit trial, a, b) }
+    (:open(slot), :far(number)) | (:far(number), :open(slot)) =>
+      @join_far(edit trial, slot, @far(number))
+    (:far(a), :far(b)) if a == b => {}
+    (:far(number), _) | (_, :far(number)) => fail Snag.needs_value(@far(number))
   }
 }
 
@@ -164,7 +183,7 @@ fn Page.meet_values(edit self, edit trial: Trial, left: Word, right: Word) fails
   trial.spend(steps_per_node + @arity(part))
   (a, b) = (a + 1, b + 1)
   for _ in 0..@arity(part) {
-    @meet_tops(edit trial, @top_at(a, left), @top_at(b, right))
+    @meet_tops(edit trial, @top_at(edit trial, a, left), @top_at(edit trial, b, right))
     (a, b) = (@end_of(a), @end_of(b))
   }
 }

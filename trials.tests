@@ -2,17 +2,6 @@ import sim
 
 with Store = new_store()
 
-// Returns whether the calls in `act` were all done by trials.
-fn needs_no_draft(act: fn() fails Clash) -> Bool {
-  (reads, commits) = (Store.read.calls.size, Store.commit.calls.size + Store.decide.calls.size)
-  act()
-  Store.read.calls.size == reads and Store.commit.calls.size + Store.decide.calls.size == commits
-}
-
-fn wide(first: Term) -> Term {
-  node("row", List.filled(1, first) + List.filled(max_packed_weight, Term.number(0)))
-}
-
 test "a small unification in one page is one operation" {
   [x, y, z, w] = unknowns(4) else panic("there are four")
   expect needs_no_draft(() => {

@@ -33,19 +33,11 @@ pub fn unify(left: Term, right: Term) fails Clash uses Store, tasks {
       and Store.try_unify never returned none
   }
 
-  if home_of(left, right) is some(home)
-      and Store.try_unify(home.shard(), home, left, right) is none {
-    return
-  }
-
-  if transact(Unification { left, right }) is some(clash) { fail clash }
+  if not unify_by_trials(left, right) { unify_on_draft(left, right) }
 }
 
-// Guesses which page has the unknowns that a unification will bind. Returns none if it has none.
-fn home_of(left: Term, right: Term) -> PageNumber? {
-  if left is :unknown(variable) and right is not :unknown(_) { return variable.page() }
-  if right is :unknown(variable) and left is not :unknown(_) { return variable.page() }
-  page_of(try Size.of(max(left.newest(), right.newest())))
+fn unify_on_draft(left: Term, right: Term) {
+  if transact(Unification { left, right }) is some(clash) { fail clash }
 }
 
 type Unification { left: read Term, right: read Term }
@@ -122,7 +114,11 @@ fn Draft.join(edit self, a: Variable, b: Variable) {
   (heir, other) = if a_stays { (a, b) } else { (b, a) }
   rank = if of_a.rank == of_b.rank { of_a.rank + 1 } else { max(of_a.rank, of_b.rank) }
   @set(other, :joined(heir))
-  @set(heir, :unknown(Standing { rank, is_mentioned: true }))
+  @set(heir, :unknown(Standing {
+    rank,
+    is_mentioned: true,
+    is_exported: of_a.is_exported or of_b.is_exported,
+  }))
 }
 
 fn Draft.assign(edit self, variable: Variable, take value: Term) -> Meeting {
@@ -169,10 +165,11 @@ fn Draft.mention(edit self, root: Frozen<Node>) -> Bool {
 type Search = found | only_others | no_unknowns
 
 // The occurs check. It leaves every unknown under `root` in the draft, so the commit notices if
-// another thread has closed a loop through one of them.
+// another thread has closed a loop through one of them. If `wanted` is exported, so are they.
 fn Draft.search(edit self, root: Frozen<Node>, wanted: Variable) -> Search {
   var current = copy root, pending = List<Frozen<Node>>(), visited = Visited<NodeId> {}
   var outcome = Search.no_unknowns
+  is_exported = @standing(wanted).is_exported
   loop {
     for arg in current.args {
       top = @peek_incomplete(arg) else continue
@@ -180,6 +177,9 @@ fn Draft.search(edit self, root: Frozen<Node>, wanted: Variable) -> Search {
         :unknown(variable) => {
           if variable == wanted { return :found }
           outcome = :only_others
+          if is_exported {
+            @set(variable, :unknown(Standing { ..@standing(variable), is_exported }))
+          }
         }
         :node(inner) => if visited.enter(inner.id) { pending.push(inner) }
         :number(_) | :atom(_) => {}
