@@ -7,4 +7,4 @@ import ./symbols { Symbol, Symbols }
 import ./waiters { Bell, Request, Waiters }
 
 part terms, pages, packing, store, holds, drafts, resolving, unifying
-part trials, occurs, exports, waiting, streams
+part trials, occurs, exports, filling, waiting, streams

@@ -2,7 +2,10 @@ part of dataflow
 
 // Returns `term` with every value that's known filled in, as they all stood at one moment. It
 // doesn't wait. Unknowns that have been joined come back as the same variable.
-pub fn resolve(term: Term) -> Term uses Store, tasks { transact(Resolution { term }) }
+pub fn resolve(term: Term) -> Term uses Store, tasks {
+  if term.is_ground() { return term }
+  resolve_by_pages(term) else transact(Resolution { term })
+}
 
 type Resolution { term: read Term }
 

@@ -24,3 +24,24 @@ test "a term that shares its parts is resolved without unfolding it" {
   bind_directly(x, :number(1))
   expect resolve(doubled(x)) == doubled(:number(1))
 }
+
+test "a small term is resolved without a draft, even over several pages" {
+  [x, y, z, w] = unknowns_in(each(Layout.all), 4) else panic("there are four")
+  unify(x, pair(y, w))
+  unify(y, list_of(z))
+  unify(z, :number(1))
+  before = Store.read.calls.size
+  expect resolve(x) == pair(list_of(:number(1)), w)
+  expect Store.read.calls.size == before
+}
+
+test "a term that's spread over many pages is resolved" {
+  links = unknowns_in(:apart, 20)
+  var expected = copy links[0]
+  for at in 1..links.size {
+    unify(links[at], list_of(links[at - 1]))
+    expected = list_of(expected)
+  }
+
+  expect resolve(links[19]) == expected
+}

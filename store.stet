@@ -72,6 +72,7 @@ pub port Store {
     take news: List<Sighting>,
   ) -> Snag?
 
+  internal fill_in(key: Int, home: PageNumber, term: Term) readonly -> Filled?
   internal export(key: Int, variable: Variable) -> Cell
   internal commit(key: Int, unknowns: Map<Variable, Entry>) -> Bool
   internal tell_waiters(key: Int, variable: Variable, request: Request) -> Delivery
@@ -182,6 +183,10 @@ pub Shard is Store {
     if page.try_unify(edit @trial, left, right) is some(snag) { return snag }
     @conclude(home.row())
     none
+  }
+
+  fn fill_in(self, _key: Int, home: PageNumber, term: Term) -> Filled? uses tasks {
+    (try @pages.get(home.row())).fill_in(term)
   }
 
   // Like `read`, but exports an unknown that isn't held.
