@@ -17,37 +17,39 @@ const max_sightings = 64
 const max_trials = 6
 
 // Runs a trial, and each time that it needs to know about other pages, finds out and runs it again.
-// Returns false if the unification has to be done on a draft.
-inline fn unify_by_trials(left: Term, right: Term) -> Bool {
-  home = home_of(left, right) else return false
-  snag = Store.try_unify(home.shard(), home, left, right, []) else return true
-  retry_trials(home, snag, left, right)
+// If it ends with a snag, the unification has to be done on a draft.
+inline fn unify_by_trials(left: Term, right: Term) -> Outcome {
+  home = home_of(left, right) else return :snagged(:too_hard)
+  outcome = Store.try_unify(home.shard(), home, left, right, [])
+  if outcome is :snagged(snag) { retry_trials(home, snag, left, right) } else { outcome }
 }
 
-fn retry_trials(first_home: PageNumber, take first_snag: Snag, left: Term, right: Term) -> Bool {
-  var home = first_home, snag = first_snag
+fn retry_trials(first_home: PageNumber, first_snag: Snag, left: Term, right: Term) -> Outcome {
+  var home = first_home, snag = copy first_snag
   for _ in 1..max_trials {
     var news = List<Sighting>()
     match snag {
-      :too_hard => return false
+      :too_hard | :refused(_) => break
       :unseen(variables) => for variable in variables {
-        news.push(export(variable) else return false)
+        news.push(export(variable) else return :snagged(:too_hard))
       }
       :needs_value(variable) => match find_end(variable) {
         :bound(binding) => news.push(Sighting.of(variable, binding))
         :unknown(last) => {
           // It may have to be bound, so the first guess at a page was wrong, or no one page will
           // do.
-          if home != first_home or last.page() == home { return false }
+          if home != first_home or last.page() == home { return :snagged(:too_hard) }
           home = last.page()
         }
       }
     }
 
-    snag = Store.try_unify(home.shard(), home, left, right, news) else return true
+    outcome = Store.try_unify(home.shard(), home, left, right, news)
+    :snagged(next) = outcome else return outcome
+    snag = next
   }
 
-  false
+  :snagged(snag)
 }
 
 // Guesses which page has the unknowns that a unification will bind. Returns none if it has none.

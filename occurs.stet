@@ -87,7 +87,8 @@ fn Page.search(edit self, edit trial: Trial, wanted: Slot, value: Word) -> Word 
 
       (slot, word) = @follow(part)
       if word.is_open() {
-        if slot == wanted or word.has(held_flag) { fail Snag.too_hard }
+        if slot == wanted { fail Snag.refused(:cycle) }
+        if word.has(held_flag) { fail Snag.too_hard }
         is_complete = false
         if word.plus(passed_on) != word { @change(edit trial, slot, word.plus(passed_on)) }
       } else if not word.has(complete_flag) {

@@ -70,7 +70,7 @@ pub port Store {
     left: Term,
     right: Term,
     take news: List<Sighting>,
-  ) -> Snag?
+  ) -> Outcome
 
   internal fill_in(key: Int, home: PageNumber, term: Term) readonly -> Filled?
   internal export(key: Int, variable: Variable) -> Cell
@@ -175,14 +175,14 @@ pub Shard is Store {
     left: Term,
     right: Term,
     take news: List<Sighting>,
-  ) -> Snag? uses tasks {
+  ) -> Outcome uses tasks {
     if not news.is_empty() { @trial.learn(news) }
 
     // A variable from another store may be in a page that this one doesn't have.
-    edit page = @pages.get(home.row()) else return :too_hard
-    if page.try_unify(edit @trial, left, right) is some(snag) { return snag }
-    @conclude(home.row())
-    none
+    edit page = @pages.get(home.row()) else return :snagged(:too_hard)
+    outcome = page.try_unify(edit @trial, left, right)
+    if outcome is :agreed { @conclude(home.row()) }
+    outcome
   }
 
   fn fill_in(self, _key: Int, home: PageNumber, term: Term) -> Filled? uses tasks {

@@ -9,9 +9,12 @@ part of dataflow
 const max_steps = 4096
 const steps_per_node = 16
 
+// - `refused`: the terms can't agree. This becomes a Clash, if its sides are all in the page.
 // - `unseen`: it has to know where these variables in other pages lead, to mention them in a value.
 // - `needs_value`: it has to compare this variable in another page with something else.
-type Snag = too_hard | unseen(List<Variable>) | needs_value(Variable)
+type Snag = too_hard | unseen(List<Variable>) | needs_value(Variable) | refused(Reason)
+
+type Outcome = agreed | clashed(Clash) | snagged(Snag)
 
 // Each shard reuses one of these.
 type Trial {
@@ -21,6 +24,8 @@ type Trial {
   steps_left: Int = 0,
   // The values that the occurs check has still to search.
   pending: List<Word> = [],
+  // The positions of the arguments that led to a snag, from the inside out.
+  path: List<Size> = [],
   sightings: Map<Variable, Sighting> = Map(),
 }
 
@@ -31,17 +36,30 @@ fn Trial.spend(edit self, steps: Size) {
   if @steps_left < 0 { fail Snag.too_hard }
 }
 
+// Passes on a snag that came from the arguments at `position`.
+fn Trial.leave(edit self, position: Size, take snag: Snag) -> Snag {
+  @path.push(position)
+  snag
+}
+
 // Where a variable leads: to an unknown, to a word that's packed or kept, or to the variable with
 // this number in another page, whose value isn't known here.
 type Top = open(Slot) | value(Word) | far(Size)
 
 // Unifies the terms, or changes nothing.
-fn Page.try_unify(edit self, edit trial: Trial, left: Term, right: Term) -> Snag? {
+fn Page.try_unify(edit self, edit trial: Trial, left: Term, right: Term) -> Outcome {
   trial.trail.clear()
   trial.first_new = @parts.size
   trial.steps_left = max_steps
   (symbol_count, kept_count) = (@symbols.all.size, @kept.size)
   @meet(edit trial, left, right) catch snag {
+    clash = if snag is :refused(reason) {
+      @clash(reason, trial.path.reversed(), left, right)
+    } else {
+      none
+    }
+
+    trial.path.clear()
     for change in reverse trial.trail { @words[change.slot] = change.before }
     @parts.truncate(trial.first_new)
     @symbols.truncate(symbol_count)
@@ -50,10 +68,32 @@ fn Page.try_unify(edit self, edit trial: Trial, left: Term, right: Term) -> Snag
       stored => stored.word.position()
         < if stored.word.kind() == kept_kind { kept_count } else { trial.first_new }
     )
-    return snag
+    return if clash is some(whole) { :clashed(whole) } else { :snagged(snag) }
   }
 
-  none
+  :agreed
+}
+
+fn Page.clash(self, reason: Reason, take path: List<Size>, left: Term, right: Term) -> Clash? {
+  (left_side, right_side) = (try @side(left, path), try @side(right, path))
+  Clash { reason, path, left: left_side, right: right_side }
+}
+
+// Returns what's at the end of `path` in `whole`, resolved, unless that takes another page.
+fn Page.side(self, whole: Term, path: [Size]) -> Term? {
+  var term = copy whole
+  for position in path {
+    if term is :unknown(variable) and @has(variable) {
+      (_, word) = @follow(variable.slot())
+      if word.kind() != far_kind { term = @value(word) }
+    }
+
+    :node(inner) = term else return none
+    term = copy inner.args[position]
+  }
+
+  filled = try @fill_in(term)
+  if filled.far.is_empty() { filled.term } else { none }
 }
 
 // Finishes a trial that has succeeded.
@@ -122,14 +162,16 @@ fn Page.meet(edit self, edit trial: Trial, left: Term, right: Term) fails Snag {
     return @meet_top(edit trial, @top_of(edit trial, variable), left)
   }
 
-  if not is_same_leaf(left, right) { fail Snag.too_hard }
+  if not is_same_leaf(left, right) { fail Snag.refused(:mismatch) }
 }
 
 fn Page.meet_nodes(edit self, edit trial: Trial, left: Node, right: Node) fails Snag {
   if left.id == right.id { return }
-  if not left.has_shape_of(right) { fail Snag.too_hard }
+  if not left.has_shape_of(right) { fail Snag.refused(:mismatch) }
   trial.spend(steps_per_node + left.args.size)
-  for at, arg in left.args { @meet(edit trial, arg, right.args[at]) }
+  for at, arg in left.args {
+    @meet(edit trial, arg, right.args[at]) catch snag { fail trial.leave(at, snag) }
+  }
 }
 
 fn Page.meet_top(edit self, edit trial: Trial, left: Top, right: Term) fails Snag {
@@ -147,12 +189,13 @@ fn Page.meet_top(edit self, edit trial: Trial, left: Top, right: Term) fails Sna
 // `right` isn't a variable.
 fn Page.meet_value(edit self, edit trial: Trial, left: Word, right: Term) fails Snag {
   if left.kind() == kept_kind { return @meet(edit trial, @value(left), right) }
-  if not @starts_like(left.position(), right) { fail Snag.too_hard }
+  if not @starts_like(left.position(), right) { fail Snag.refused(:mismatch) }
   :node(inner) = right else return
   trial.spend(steps_per_node + inner.args.size)
   var at = left.position() + 1
-  for arg in inner.args {
-    @meet_top(edit trial, @top_at(edit trial, at, left), arg)
+  for position, arg in inner.args {
+    top = @top_at(edit trial, at, left)
+    @meet_top(edit trial, top, arg) catch snag { fail trial.leave(position, snag) }
     at = @end_of(at)
   }
 }
@@ -177,13 +220,14 @@ fn Page.meet_values(edit self, edit trial: Trial, left: Word, right: Word) fails
   var a = left.position(), b = right.position()
   part = @parts[a]
   if part != @parts[b] or (part == number_marker and @number_at(a) != @number_at(b)) {
-    fail Snag.too_hard
+    fail Snag.refused(:mismatch)
   }
 
   trial.spend(steps_per_node + @arity(part))
   (a, b) = (a + 1, b + 1)
-  for _ in 0..@arity(part) {
-    @meet_tops(edit trial, @top_at(edit trial, a, left), @top_at(edit trial, b, right))
+  for position in 0..@arity(part) {
+    (top_a, top_b) = (@top_at(edit trial, a, left), @top_at(edit trial, b, right))
+    @meet_tops(edit trial, top_a, top_b) catch snag { fail trial.leave(position, snag) }
     (a, b) = (@end_of(a), @end_of(b))
   }
 }

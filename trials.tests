@@ -13,6 +13,21 @@ test "a small unification in one page is one operation" {
   expect resolve(pair(z, w)) == pair(list_of(pair(y, :number(1))), y)
 }
 
+test "so is a clash, wherever its sides are stored" {
+  [x, y, z] = unknowns(3) else panic("there are three")
+  (left, right) = (pair(z, list_of(pair(z, z))), pair(:number(1), list_of(:atom("int"))))
+  unify(pair(x, y), pair(left, right))
+  expected = Clash {
+    reason: :mismatch,
+    path: [1, 0],
+    left: pair(:number(1), :number(1)),
+    right: :atom("int"),
+  }
+
+  expect needs_no_draft(() => { expect clash_of(each(x, left), each(y, right)) == expected })
+  expect peek(z) == z
+}
+
 test "a cycle is found through an older value, whose unknown the same call has bound or joined" {
   [x, y, z] = unknowns(3) else panic("there are three")
   unify(z, each(list_of(y), wide(y)))

@@ -30,10 +30,14 @@ pub fn unify(left: Term, right: Term) fails Clash uses Store, tasks {
   tested claim if fails {
     Store.commit never returned true
       and Store.decide never returned true
-      and Store.try_unify never returned none
+      and Store.try_unify never returned :agreed
   }
 
-  if not unify_by_trials(left, right) { unify_on_draft(left, right) }
+  match unify_by_trials(left, right) {
+    :agreed => {}
+    :clashed(clash) => fail clash
+    :snagged(_) => unify_on_draft(left, right)
+  }
 }
 
 fn unify_on_draft(left: Term, right: Term) {
