@@ -76,9 +76,9 @@ fn export(variable: Variable) -> Sighting? {
   }
 }
 
-fn Trial.learn(edit self, take news: List<Sighting>) {
+fn Trial.learn(edit self, news: [Sighting]) {
   if @sightings.size > max_sightings { @sightings.clear() }
-  for sighting in take news { @sightings[sighting.variable] = sighting }
+  for sighting in news { @sightings[sighting.variable] = sighting }
 }
 
 // Returns the top of a variable in another page. If that has a value, it's stored in this page.

@@ -36,6 +36,7 @@ fn Page.fill_in(self, term: Term) -> Filled? {
 }
 
 fn Page.fill(self, edit filling: Filling, term: Term) -> Term? {
+  // allow(may-not-terminate): each node spends steps, and `start_node` stops when they run out.
   match term {
     :unknown(variable) => {
       if variable.store != @first.store { return none }

@@ -20,7 +20,7 @@ const marked_size = 5
 
 // Packs `term` and returns where it starts. Returns none, and changes nothing, if it's too large,
 // has too many new names or has a variable from another store.
-fn Page.pack(edit self, term: Term) -> Size? {
+inline fn Page.pack(edit self, term: Term) -> Size? {
   if term.weight() > max_packed_weight { return none }
   (start, symbol_count) = (@parts.size, @symbols.all.size)
   if @push_term(term) { return start }
@@ -29,30 +29,33 @@ fn Page.pack(edit self, term: Term) -> Size? {
   none
 }
 
-fn Page.push_term(edit self, term: Term) -> Bool {
+inline fn Page.push_term(edit self, term: Term) -> Bool {
   match term {
-    :unknown(variable) => {
-      if variable.store != @first.store { return false }
-      if @has(variable) {
-        @parts.push(u16(variable.slot()))
-      } else {
-        @push_marked(far_marker, variable.number)
-      }
+    :unknown(variable) => if @has(variable) {
+      @parts.push(u16(variable.slot()))
+    } else if variable.store == @first.store {
+      @push_marked(far_marker, variable.number)
+    } else {
+      return false
     }
-    :number(number) => @push_marked(number_marker, number)
+    :node(inner) => return @push_node(inner)
     :atom(name) => return @push_symbol(name, 0)
-    :node(inner) => {
-      if not @push_symbol(inner.name, inner.args.size) { return false }
-      for arg in inner.args {
-        if not @push_term(arg) { return false }
-      }
-    }
+    :number(number) => @push_marked(number_marker, number)
   }
 
   true
 }
 
-fn Page.push_symbol(edit self, name: Str, arity: Size) -> Bool {
+fn Page.push_node(edit self, inner: Node) -> Bool {
+  if not @push_symbol(inner.name, inner.args.size) { return false }
+  for arg in inner.args {
+    if not @push_term(arg) { return false }
+  }
+
+  true
+}
+
+inline fn Page.push_symbol(edit self, name: Str, arity: Size) -> Bool {
   position = @symbols.add(name, arity) else return false
   @parts.push(u16(first_symbol + position))
   true
@@ -123,6 +126,8 @@ fn Page.unpack_next(self, edit at: Size) -> Term {
   symbol = @symbol(part)
   var args = List<Term>()
   args.reserve_exact(symbol.arity)
+
+  // allow(may-not-terminate): `at` moves on each time, through a value of bounded weight.
   for _ in 0..symbol.arity { args.push(@unpack_next(edit at)) }
   node(symbol.name, args)
 }

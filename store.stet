@@ -69,7 +69,7 @@ pub port Store {
     home: PageNumber,
     left: Term,
     right: Term,
-    take news: List<Sighting>,
+    news: [Sighting],
   ) -> Outcome
 
   internal fill_in(key: Int, home: PageNumber, term: Term) readonly -> Filled?
@@ -174,7 +174,7 @@ pub Shard is Store {
     home: PageNumber,
     left: Term,
     right: Term,
-    take news: List<Sighting>,
+    news: [Sighting],
   ) -> Outcome uses tasks {
     if not news.is_empty() { @trial.learn(news) }
 

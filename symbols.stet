@@ -1,7 +1,9 @@
 // Numbers the names that a page uses, so that it stores each of them once.
 
-// An atom's name has an arity of 0.
-internal data Symbol { name: Text, arity: Size }
+import hint
+
+// An atom's name has an arity of 0. `head` is the name's first eight bytes.
+internal data Symbol { name: Text, arity: Size, head: u64 }
 
 internal const max_symbols = 1 << 14
 
@@ -13,16 +15,23 @@ internal fn Symbols.new() -> Symbols { Symbols {} }
 
 // Returns the symbol's position in `all`, and adds it if it's new. Returns none if it's new and
 // there's no room.
-internal fn Symbols.add(edit self, name: Str, arity: Size) -> Size? {
-  if 2 * @all.size >= @table.size { @grow() }
-  at = @place_of(name, arity)
-  if @table[at] == 0 {
-    if @all.size == max_symbols { return none }
-    @all.push(Symbol { name, arity })
-    @table[at] = u16(@all.size)
+internal inline fn Symbols.add(edit self, name: Str, arity: Size) -> Size? {
+  if not @table.is_empty() {
+    entry = @table[@place_of(name, arity)]
+    if entry > 0 { return Size(entry - 1) }
   }
 
-  Size(@table[at] - 1)
+  @add_new(name, arity)
+}
+
+fn Symbols.add_new(edit self, name: Str, arity: Size) -> Size? {
+  hint.no_inline()
+  if @all.size == max_symbols { return none }
+  if 2 * @all.size >= @table.size { @grow() }
+  at = @place_of(name, arity)
+  @all.push(Symbol { name, arity, head: name.bytes.load_le64_padded() })
+  @table[at] = u16(@all.size)
+  @all.size - 1
 }
 
 // Forgets all but the first `count`. The newest goes first, as no other's probe has passed over it.
@@ -35,12 +44,22 @@ internal fn Symbols.truncate(edit self, count: Size) {
 }
 
 // Returns where the symbol is in `table`, or else the empty place where it would go.
-fn Symbols.place_of(self, name: Str, arity: Size) -> Size {
+inline fn Symbols.place_of(self, name: Str, arity: Size) -> Size {
+  head = name.bytes.load_le64_padded()
+  var hash = mix(u64(arity), head)
+  for start in 8..name.size by 8 { hash = mix(hash, name.bytes[start..].load_le64_padded()) }
+
   mask = @table.size - 1
-  var at = hash(name, arity) & mask
+  var at = Int(hash >> 48) & mask
   while @table[at] != 0 {
     symbol = @all[@table[at] - 1]
-    if symbol.arity == arity and symbol.name == name { break }
+    if symbol.head == head
+        and symbol.arity == arity
+        and symbol.name.size == name.size
+        and (name.size <= 8 or symbol.name == name) {
+      break
+    }
+
     at = (at + 1) & mask
   }
 
@@ -54,11 +73,4 @@ fn Symbols.grow(edit self) {
   }
 }
 
-fn hash(name: Str, arity: Size) -> Size {
-  var state = u64(arity)
-  for byte in name.bytes {
-    state = (state.rotate_left(23) ^ u64(byte)) *% 0x9e37_79b9_7f4a_7c15
-  }
-
-  Size(state >> 40)
-}
+fn mix(hash: u64, bytes: u64) -> u64 { (hash.rotate_left(23) ^ bytes) *% 0x9e37_79b9_7f4a_7c15 }

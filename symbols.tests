@@ -1,15 +1,16 @@
 test "symbols are numbered as they'd be in a list" (steps: List<(u8, Bool, Bool)>) {
-  var symbols = Symbols(), plain = List<Symbol>()
+  var symbols = Symbols(), plain = List<(Text, Int)>()
   for (n, has_argument, truncates) in steps {
     if truncates and n % 4 == 0 {
       symbols.truncate(n)
       plain.truncate(n)
     }
 
-    symbol = Symbol { name: "s{n}", arity: Int(has_argument) }
-    plain.push_unique(symbol)
-    expect symbols.add(symbol.name, symbol.arity) == plain.find(symbol)
-    expect symbols.all == plain
+    // Some names differ only after their first eight bytes, or only by a zero byte at the end.
+    name = "{["", "a long name "][n % 2]}{n / 4}{["", "\0"][n / 2 % 2]}"
+    plain.push_unique((name, Int(has_argument)))
+    expect symbols.add(name, Int(has_argument)) == plain.find((name, Int(has_argument)))
+    expect symbols.all.map(symbol => (copy symbol.name, Int(symbol.arity))) == plain
   }
 }
 

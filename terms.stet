@@ -21,12 +21,22 @@ pub type Node {
 type NodeId = tasks.Notify
 
 // Returns the term `name(args)`. With no arguments, that's the atom `name`.
-pub fn node(take name: Text, take args: List<Term>) -> Term uses tasks {
+pub inline fn node(take name: Text, take args: List<Term>) -> Term uses tasks {
   if args.is_empty() { return :atom(name) }
   var newest = no_variable, total = weight_of(name)
   for arg in args {
-    newest = max(newest, arg.newest())
-    total += arg.weight()
+    match arg {
+      :unknown(variable) => {
+        newest = max(newest, variable.number)
+        total += 1
+      }
+      :node(inner) => {
+        newest = max(newest, inner.newest)
+        total += inner.weight
+      }
+      :atom(text) => total += weight_of(text)
+      :number(_) => total += 1
+    }
   }
 
   weight = u32(min(total, heaviest))

@@ -19,8 +19,10 @@ type Outcome = agreed | clashed(Clash) | snagged(Snag)
 // Each shard reuses one of these.
 type Trial {
   trail: List<Change> = [],
-  // Where the parts that this trial has added begin.
+  // Where the parts, symbols and kept values that this trial has added begin.
   first_new: Size = 0,
+  first_new_symbol: Size = 0,
+  first_new_kept: Size = 0,
   steps_left: Int = 0,
   // The values that the occurs check has still to search.
   pending: List<Word> = [],
@@ -47,11 +49,12 @@ fn Trial.leave(edit self, position: Size, take snag: Snag) -> Snag {
 type Top = open(Slot) | value(Word) | far(Size)
 
 // Unifies the terms, or changes nothing.
-fn Page.try_unify(edit self, edit trial: Trial, left: Term, right: Term) -> Outcome {
+inline fn Page.try_unify(edit self, edit trial: Trial, left: Term, right: Term) -> Outcome {
   trial.trail.clear()
   trial.first_new = @parts.size
   trial.steps_left = max_steps
-  (symbol_count, kept_count) = (@symbols.all.size, @kept.size)
+  trial.first_new_symbol = @symbols.all.size
+  trial.first_new_kept = @kept.size
   @meet(edit trial, left, right) catch snag {
     clash = if snag is :refused(reason) {
       @clash(reason, trial.path.reversed(), left, right)
@@ -59,19 +62,24 @@ fn Page.try_unify(edit self, edit trial: Trial, left: Term, right: Term) -> Outc
       none
     }
 
-    trial.path.clear()
-    for change in reverse trial.trail { @words[change.slot] = change.before }
-    @parts.truncate(trial.first_new)
-    @symbols.truncate(symbol_count)
-    @kept.truncate(kept_count)
-    @recent.retain(
-      stored => stored.word.position()
-        < if stored.word.kind() == kept_kind { kept_count } else { trial.first_new }
-    )
+    @undo(edit trial)
     return if clash is some(whole) { :clashed(whole) } else { :snagged(snag) }
   }
 
   :agreed
+}
+
+fn Page.undo(edit self, edit trial: Trial) {
+  trial.path.clear()
+  for change in reverse trial.trail { @words[change.slot] = change.before }
+  @parts.truncate(trial.first_new)
+  @symbols.truncate(trial.first_new_symbol)
+  @kept.truncate(trial.first_new_kept)
+  @recent.retain(stored => not trial.has_added(stored.word))
+}
+
+fn Trial.has_added(self, value: Word) -> Bool {
+  value.position() >= if value.kind() == kept_kind { @first_new_kept } else { @first_new }
 }
 
 fn Page.clash(self, reason: Reason, take path: List<Size>, left: Term, right: Term) -> Clash? {
@@ -140,6 +148,7 @@ inline fn Page.top_in(edit self, edit trial: Trial, slot: Size) -> Top {
     return :open(last)
   }
 
+  // allow(may-not-terminate): this follows a chain of joins, which ranks keep short.
   if word.kind() == far_kind { return @top_of_far(edit trial, @far_at(word.position())) }
   :value(word)
 }
@@ -152,15 +161,11 @@ fn Page.top_at(edit self, edit trial: Trial, at: Size, whole: Word) -> Top {
   :value(Word.at(packed_kind, at, whole.has(complete_flag) or @arity(part) == 0))
 }
 
-fn Page.meet(edit self, edit trial: Trial, left: Term, right: Term) fails Snag {
+inline fn Page.meet(edit self, edit trial: Trial, left: Term, right: Term) fails Snag {
+  // allow(may-not-terminate): each node spends steps, and the trial fails when they run out.
   if left is :node(a) and right is :node(b) { return @meet_nodes(edit trial, a, b) }
-  if left is :unknown(variable) {
-    return @meet_top(edit trial, @top_of(edit trial, variable), right)
-  }
-
-  if right is :unknown(variable) {
-    return @meet_top(edit trial, @top_of(edit trial, variable), left)
-  }
+  if left is :unknown(variable) { return @meet_variable(edit trial, variable, right) }
+  if right is :unknown(variable) { return @meet_variable(edit trial, variable, left) }
 
   if not is_same_leaf(left, right) { fail Snag.refused(:mismatch) }
 }
@@ -174,7 +179,11 @@ fn Page.meet_nodes(edit self, edit trial: Trial, left: Node, right: Node) fails 
   }
 }
 
-fn Page.meet_top(edit self, edit trial: Trial, left: Top, right: Term) fails Snag {
+fn Page.meet_variable(edit self, edit trial: Trial, left: Variable, right: Term) fails Snag {
+  @meet_top(edit trial, @top_of(edit trial, left), right)
+}
+
+inline fn Page.meet_top(edit self, edit trial: Trial, left: Top, right: Term) fails Snag {
   if right is :unknown(variable) {
     return @meet_tops(edit trial, left, @top_of(edit trial, variable))
   }
@@ -200,7 +209,7 @@ fn Page.meet_value(edit self, edit trial: Trial, left: Word, right: Term) fails 
   }
 }
 
-fn Page.meet_tops(edit self, edit trial: Trial, left: Top, right: Top) fails Snag {
+inline fn Page.meet_tops(edit self, edit trial: Trial, left: Top, right: Top) fails Snag {
   match (left, right) {
     (:open(a), :open(b)) => if a != b { @join(edit trial, a, b) }
     (:open(slot), :value(word)) | (:value(word), :open(slot)) => @bind(edit trial, slot, word)
