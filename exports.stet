@@ -91,13 +91,14 @@ fn Page.top_of_far(edit self, edit trial: Trial, variable: Variable) -> Top fail
   if sighting.top.weight() > max_packed_weight { fail Snag.too_hard }
   is_complete = sighting.is_complete
   word = @store(edit trial, copy sighting.top)
-  :value(if is_complete { word.plus(complete_flag) } else { word })
+  if not word.is_packed() { fail Snag.too_hard }
+  :value(word.complete_if(is_complete))
 }
 
 // Joins an unknown to one in another page, whatever their ranks. A chain can only have one such
 // link, since all that's after it is exported.
 fn Page.join_far(edit self, edit trial: Trial, slot: Slot, heir: Variable) fails Snag {
-  if @words[slot].has(exported_flag | waited_flag) { fail Snag.too_hard }
+  if @word(slot).has(exported_flag | waited_flag) { fail Snag.too_hard }
   if not trial.has_exported(heir) { fail Snag.unseen([heir]) }
   @change(edit trial, slot, @add_far(heir))
 }

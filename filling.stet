@@ -71,13 +71,18 @@ fn Page.fill_variable(self, edit filling: Filling, variable: Variable) -> Term? 
     return if word.has(held_flag) { none } else { :unknown(@variable(last)) }
   }
 
-  if word.kind() == kept_kind { return @fill(edit filling, @kept[word.position()]) }
+  if word.is_far() {
+    return @fill_variable(edit filling, @far(@far_heirs[word.position()]))
+  }
 
-  var at = word.position()
+  value = @widen(word)
+  if not value.is_packed() { return @fill(edit filling, @kept[value.position()]) }
+
+  var at = value.start()
   if @arity(@parts[at]) == 0 or not filling.has_met(at) { return @fill_next(edit filling, edit at) }
-  if filling.remembered.get(word) is some(whole) { return whole }
+  if filling.remembered.get(value) is some(whole) { return whole }
   whole = try @fill_next(edit filling, edit at)
-  filling.remembered[word] = whole
+  filling.remembered[value] = whole
   whole
 }
 

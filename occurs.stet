@@ -11,7 +11,7 @@ fn Page.store(edit self, edit trial: Trial, value: Term) -> Word fails Snag {
   if @find_recent(value) is some(word) { return word }
   word = if @pack(value) is some(start) {
     trial.spend(@parts.size - start)
-    Word.at(packed_kind, start, value.is_ground() or @touch_from(edit trial, start))
+    Word.packed(start).complete_if(value.is_ground() or @touch_from(edit trial, start))
   } else if value.is_ground() {
     @keep(value, true)
   } else {
@@ -56,7 +56,7 @@ fn Page.touch_from(edit self, edit trial: Trial, start: Size) -> Bool fails Snag
 // turns out to be. Whatever leads to `wanted` is about to lead to the value's unknowns, so they get
 // its flags.
 fn Page.search(edit self, edit trial: Trial, wanted: Slot, value: Word) -> Word fails Snag {
-  passed_on = @words[wanted].flags() & (mentioned_flag | exported_flag)
+  passed_on = @word(wanted).flags() & (mentioned_flag | exported_flag)
   var is_complete = true
   trial.pending.clear()
   trial.pending.push(value)
@@ -64,20 +64,28 @@ fn Page.search(edit self, edit trial: Trial, wanted: Slot, value: Word) -> Word 
   // This forgets some of what has been searched, which only costs steps.
   var searched = [Word { bits: 0 }; 32]
   while trial.pending.pop() is some(next) {
-    if passed_on == 0 and (next.kind() != packed_kind or next.position() < trial.first_new) {
+    if passed_on == 0 and not (next.is_packed() and trial.has_added(next)) {
       is_complete = false
       continue
     }
 
-    if next.kind() == kept_kind { fail Snag.too_hard }
-    if searched[next.position() % searched.size] == next { continue }
-    searched[next.position() % searched.size] = next
+    if next.is_far() {
+      if not trial.pass_over(@far(@far_heirs[next.position()]), @word(wanted)) {
+        is_complete = false
+      }
 
-    var at = next.position(), parts_left = 1
+      continue
+    }
+
+    if not next.is_packed() { fail Snag.too_hard }
+    if searched[next.start() % searched.size] == next { continue }
+    searched[next.start() % searched.size] = next
+
+    var at = next.start(), parts_left = 1
     while parts_left > 0 {
       part = @parts[at]
       if part == far_marker
-          and (passed_on == 0 or not trial.pass_over(@far_at(at), @words[wanted])) {
+          and (passed_on == 0 or not trial.pass_over(@far_at(at), @word(wanted))) {
         is_complete = false
       }
 
@@ -92,12 +100,12 @@ fn Page.search(edit self, edit trial: Trial, wanted: Slot, value: Word) -> Word 
         is_complete = false
         if word.plus(passed_on) != word { @change(edit trial, slot, word.plus(passed_on)) }
       } else if not word.has(complete_flag) {
-        trial.pending.push(word)
+        trial.pending.push(if word.is_far() { word } else { @widen(word) })
       }
     }
 
-    trial.spend(at - next.position())
+    trial.spend(at - next.start())
   }
 
-  if is_complete { value.plus(complete_flag) } else { value }
+  value.complete_if(is_complete)
 }

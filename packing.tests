@@ -59,3 +59,20 @@ test "values that share their parts through variables aren't unfolded" {
   unify(xs[0], :number(1))
   expect wait_resolved(z) == resolve(pair(xs[59], xs[59]))
 }
+
+test "values that start too far along for a cell are still read, compared and searched" {
+  all = unknowns(400)
+  rows = List.filled_by(all.size, n => node("row", List.filled(20, Term.number(n))))
+  for at in 0..399 {
+    if at % 2 == 0 {
+      unify(all[at], pair(rows[at], all[at + 1]))
+    } else {
+      unify_on_draft(all[at], pair(rows[at], all[at + 1]))
+    }
+  }
+
+  for at in 0..399 { expect peek(all[at]) == pair(rows[at], all[at + 1]) }
+  expect resolve(all[397]) == pair(rows[397], pair(rows[398], all[399]))
+  expect clash_of(all[397], all[398])?.path == [0, 0]
+  expect clash_of(all[399], list_of(all[396]))?.reason == :cycle
+}

@@ -10,33 +10,39 @@ type Slot = Int where 0 <= it < page_size
 // A variable's cell, in the form that a page stores. Its low bits give its kind, and the rest are:
 // - `open`: its rank and flags, as it's an unknown.
 // - `joined`: the slot of the variable that it's joined to.
-// - `far`: where `Page.parts` has the variable in another page that it's joined to.
-// - `packed`: where its value starts in `Page.parts`.
-// - `kept`: the position of its value in `Page.kept`.
+// - `far`: the position in `Page.far_heirs` of the variable in another page that it's joined to.
+// - `wide`: the position in `Page.wide` of its real word, which is `packed` or `kept`.
+// - `kept`: the position of its value in `Page.kept`. It's never in a cell, so it has `wide`'s
+//   bits.
+// - `packed`: where its value starts in `Page.parts`. This kind takes fewer bits than the others,
+//   so that in most pages every such word fits in a cell's 16.
 type Word { bits: u32 }
 
-const kind_bits = 0b111
-const open_kind = 0
-const joined_kind = 1
-const far_kind = 2
-const packed_kind = 3
-const kept_kind = 4
-
-// Only a value has this flag. It's `Binding.is_complete`.
-const complete_flag = 1 << 3
+const kind_bits = 0b1110
+const open_kind = 0b0000
+const joined_kind = 0b0100
+const far_kind = 0b1000
+const wide_kind = 0b1100
+const kept_kind = wide_kind
 const position_shift = 4
 
-// Only an unknown has these. They say that it's a key of `Shard.holders` or `Shard.waiting`.
-const held_flag = 1 << 3
-const waited_flag = 1 << 4
+const packed_flag = 0b10
+const start_shift = 2
 
-// These hold an unknown's Standing.
-const mentioned_flag = 1 << 5
-const exported_flag = 1 << 6
-const rank_shift = 8
+// Only a value has this flag. It's `Binding.is_complete`.
+const complete_flag = 0b1
+
+// Only an unknown has these. They say that it's a key of `Shard.holders` or `Shard.waiting`.
+const held_flag = 1 << 4
+const waited_flag = 1 << 5
 
 // During a trial, this stands in for `mentioned_flag` on an unknown that only new values lead to.
-const touched_flag = 1 << 7
+const touched_flag = 1 << 6
+
+// These hold an unknown's Standing.
+const mentioned_flag = 1 << 7
+const exported_flag = 1 << 8
+const rank_shift = 9
 
 fn Word.open(standing: Standing) -> Word {
   var word = Word { bits: u32(standing.rank) << rank_shift }
@@ -45,14 +51,23 @@ fn Word.open(standing: Standing) -> Word {
   word
 }
 
-fn Word.at(kind: u32, position: Size, is_complete: Bool = false) -> Word {
-  flags: u32 = if is_complete { complete_flag } else { 0 }
-  Word { bits: (u32(position) << position_shift) | flags | kind }
+fn Word.at(kind: u32, position: Size) -> Word {
+  Word { bits: (u32(position) << position_shift) | kind }
 }
 
-fn Word.kind(self) -> u32 { @bits & kind_bits }
+fn Word.packed(start: Size) -> Word { Word { bits: (u32(start) << start_shift) | packed_flag } }
 
-fn Word.is_open(self) -> Bool { @kind() == open_kind }
+fn Word.complete_if(self, is_complete: Bool) -> Word {
+  if is_complete { @plus(complete_flag) } else { self }
+}
+
+fn Word.is_open(self) -> Bool { @bits & kind_bits == open_kind }
+
+fn Word.is_joined(self) -> Bool { @bits & kind_bits == joined_kind }
+
+fn Word.is_far(self) -> Bool { @bits & kind_bits == far_kind }
+
+fn Word.is_packed(self) -> Bool { @has(packed_flag) }
 
 fn Word.has(self, flags: u32) -> Bool { @bits & flags != 0 }
 
@@ -73,14 +88,36 @@ fn Word.standing(self) -> Standing {
 
 fn Word.position(self) -> Size { @bits >> position_shift }
 
+fn Word.start(self) -> Size { @bits >> start_shift }
+
 // `first` is the variable in slot 0.
 type Page {
   first: Variable,
-  words: List<Word> = [],
+  words: List<u16> = [],
+  far_heirs: List<Size> = [],
   parts: List<Part> = [],
   symbols: Symbols = Symbols(),
+  // The words that don't fit in a cell. Each variable has at most one, so its position does fit.
+  wide: List<Word> = [],
+  // The values that aren't packed.
   kept: List<Term> = [],
   recent: List<Stored> = [],
+}
+
+inline fn Page.word(self, slot: Size) -> Word { Word { bits: @words[slot] } }
+
+inline fn Page.set(edit self, slot: Size, word: Word) { @words[slot] = u16(word.bits) }
+
+// Returns a word for the same value that fits in a cell.
+inline fn Page.narrow(edit self, value: Word) -> Word {
+  if value.is_packed() and value.bits >> 16 == 0 { return value }
+  @wide.push(value)
+  Word.at(wide_kind, @wide.size - 1).complete_if(value.has(complete_flag))
+}
+
+// Undoes `narrow`.
+inline fn Page.widen(self, value: Word) -> Word {
+  if value.is_packed() { value } else { @wide[value.position()] }
 }
 
 fn Page.has(self, variable: Variable) -> Bool {
@@ -95,17 +132,17 @@ fn Page.variable(self, slot: Size) -> Variable {
 fn Page.cell(self, word: Word) -> Cell {
   if word.is_open() { return :unknown(word.standing()) }
   if @heir(word) is some(heir) { return :joined(heir) }
-  :bound(Binding { value: @value(word), is_complete: word.has(complete_flag) })
+  :bound(Binding { value: @value(@widen(word)), is_complete: word.has(complete_flag) })
 }
 
 // Returns the variable that `word` is joined to, if it is.
 fn Page.heir(self, word: Word) -> Variable? {
-  if word.kind() == joined_kind { return @variable(word.position()) }
-  if word.kind() == far_kind { @far_at(word.position()) } else { none }
+  if word.is_joined() { return @variable(word.position()) }
+  if word.is_far() { @far(@far_heirs[word.position()]) } else { none }
 }
 
 fn Page.value(self, word: Word) -> Term {
-  if word.kind() == packed_kind { @unpack(word.position()) } else { @kept[word.position()] }
+  if word.is_packed() { @unpack(word.start()) } else { @kept[word.position()] }
 }
 
 // Returns the word for `cell`, and stores what that refers to.
@@ -115,14 +152,14 @@ fn Page.add(edit self, cell: Cell) -> Word {
     :held(standing, _) => Word.open(standing).plus(held_flag)
     :joined(heir) if @has(heir) => Word.at(joined_kind, heir.slot())
     :joined(heir) => @add_far(heir)
-    :bound(binding) => @add_value(binding.value, binding.is_complete)
+    :bound(binding) => @narrow(@add_value(binding.value, binding.is_complete))
   }
 }
 
 fn Page.add_value(edit self, value: Term, is_complete: Bool) -> Word {
-  if @find_recent(value) is some(word) { return Word.at(word.kind(), word.position(), is_complete) }
+  if @find_recent(value) is some(word) { return word.complete_if(is_complete) }
   word = if @pack(value) is some(start) {
-    Word.at(packed_kind, start, is_complete)
+    Word.packed(start).complete_if(is_complete)
   } else {
     @keep(value, is_complete)
   }
@@ -132,13 +169,13 @@ fn Page.add_value(edit self, value: Term, is_complete: Bool) -> Word {
 }
 
 fn Page.add_far(edit self, heir: Variable) -> Word {
-  @push_marked(far_marker, heir.number)
-  Word.at(far_kind, @parts.size - marked_size)
+  if @far_heirs.last() != heir.number { @far_heirs.push(heir.number) }
+  Word.at(far_kind, @far_heirs.size - 1)
 }
 
 fn Page.keep(edit self, take value: Term, is_complete: Bool) -> Word {
   @kept.push(value)
-  Word.at(kept_kind, @kept.size - 1, is_complete)
+  Word.at(kept_kind, @kept.size - 1).complete_if(is_complete)
 }
 
 // A page remembers the last few nodes of some size that it has stored. So many variables can be

@@ -119,9 +119,11 @@ spec fn extends(before: Page, after: Page) -> Bool {
   begins_with(after.parts, before.parts)
     and begins_with(after.symbols.all, before.symbols.all)
     and begins_with(after.kept, before.kept)
+    and begins_with(after.far_heirs, before.far_heirs)
+    and begins_with(after.wide, before.wide)
     and before.words.size <= after.words.size
     and every slot in 0..before.words.size {
-      before.words[slot].is_open() or after.words[slot] == before.words[slot]
+      before.word(slot).is_open() or after.word(slot) == before.word(slot)
     }
 }
 
@@ -139,14 +141,18 @@ pub Shard is Store {
   fn next_block(edit self, key: Int) -> Variable {
     if @pages.is_empty() or @pages[@pages.size - 1].words.size == page_size {
       // The last page has probably got most of its values by now.
-      if edit @pages.last() is some(full) { full.parts.shrink_to_fit() }
+      if edit @pages.last() is some(full) {
+        full.parts.shrink_to_fit()
+        full.wide.shrink_to_fit()
+      }
+
       number = (@pages.size * shard_count + key) * page_size
       @pages.push(Page { first: Variable { store: @store, number } })
     }
 
     edit page = @pages[@pages.size - 1]
     first = page.variable(page.words.size)
-    page.words.grow_by(block_size, Word.open(Standing {}))
+    page.words.grow_by(block_size, open_kind)
     first
   }
 
@@ -292,13 +298,13 @@ pub Shard is Store {
 
 fn Shard.word(self, variable: Variable) -> Word {
   if variable.store != @store { panic("this variable belongs to another store") }
-  @pages[variable.row()].words[variable.slot()]
+  @pages[variable.row()].word(variable.slot())
 }
 
 fn Shard.flag(edit self, unknown: Variable, flags: u32) {
-  edit word = @pages[unknown.row()].words[unknown.slot()]
+  word = @word(unknown)
   if not word.is_open() { panic("only an unknown is ever flagged") }
-  word = word.plus(flags)
+  @pages[unknown.row()].set(unknown.slot(), word.plus(flags))
 }
 
 fn Shard.pass_on(edit self, heir: Variable, waiters: Waiters) {
@@ -309,18 +315,18 @@ fn Shard.pass_on(edit self, heir: Variable, waiters: Waiters) {
 // If the variable stops being an unknown, this returns its waiters, to be woken or passed on.
 fn Shard.write(edit self, variable: Variable, cell: Cell) -> Waiters? {
   edit page = @pages[variable.row()]
-  before = page.words[variable.slot()]
+  before = page.word(variable.slot())
   if not before.is_open() { panic("only an unknown is ever written") }
   if before.has(held_flag) { _ = @holders.swap_remove(variable.number) }
   if cell is :held(_, owner) { @holders[variable.number] = owner }
 
   after = page.add(cell)
   if after.is_open() {
-    page.words[variable.slot()] = after.plus(before.bits & waited_flag)
+    page.set(variable.slot(), after.plus(before.bits & waited_flag))
     return none
   }
 
-  page.words[variable.slot()] = after
+  page.set(variable.slot(), after)
   if before.has(waited_flag) { @waiting.swap_remove(variable.number) } else { none }
 }
 

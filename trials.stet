@@ -19,9 +19,11 @@ type Outcome = agreed | clashed(Clash) | snagged(Snag)
 // Each shard reuses one of these.
 type Trial {
   trail: List<Change> = [],
-  // Where the parts, symbols and kept values that this trial has added begin.
+  // Where this trial's additions to each of the page's lists begin.
   first_new: Size = 0,
   first_new_symbol: Size = 0,
+  first_new_heir: Size = 0,
+  first_new_wide: Size = 0,
   first_new_kept: Size = 0,
   steps_left: Int = 0,
   // The values that the occurs check has still to search.
@@ -54,6 +56,8 @@ inline fn Page.try_unify(edit self, edit trial: Trial, left: Term, right: Term) 
   trial.first_new = @parts.size
   trial.steps_left = max_steps
   trial.first_new_symbol = @symbols.all.size
+  trial.first_new_heir = @far_heirs.size
+  trial.first_new_wide = @wide.size
   trial.first_new_kept = @kept.size
   @meet(edit trial, left, right) catch snag {
     clash = if snag is :refused(reason) {
@@ -71,15 +75,17 @@ inline fn Page.try_unify(edit self, edit trial: Trial, left: Term, right: Term) 
 
 fn Page.undo(edit self, edit trial: Trial) {
   trial.path.clear()
-  for change in reverse trial.trail { @words[change.slot] = change.before }
+  for change in reverse trial.trail { @set(change.slot, change.before) }
   @parts.truncate(trial.first_new)
   @symbols.truncate(trial.first_new_symbol)
+  @far_heirs.truncate(trial.first_new_heir)
+  @wide.truncate(trial.first_new_wide)
   @kept.truncate(trial.first_new_kept)
   @recent.retain(stored => not trial.has_added(stored.word))
 }
 
 fn Trial.has_added(self, value: Word) -> Bool {
-  value.position() >= if value.kind() == kept_kind { @first_new_kept } else { @first_new }
+  if value.is_packed() { value.start() >= @first_new } else { value.position() >= @first_new_kept }
 }
 
 fn Page.clash(self, reason: Reason, take path: List<Size>, left: Term, right: Term) -> Clash? {
@@ -93,7 +99,7 @@ fn Page.side(self, whole: Term, path: [Size]) -> Term? {
   for position in path {
     if term is :unknown(variable) and @has(variable) {
       (_, word) = @follow(variable.slot())
-      if word.kind() != far_kind { term = @value(word) }
+      if not word.is_far() { term = @value(@widen(word)) }
     }
 
     :node(inner) = term else return none
@@ -108,9 +114,11 @@ fn Page.side(self, whole: Term, path: [Size]) -> Term? {
 fn Shard.conclude(edit self, row: Size) {
   for at in 0..@trial.trail.size {
     change = @trial.trail[at]
-    edit word = @pages[row].words[change.slot]
+    word = @pages[row].word(change.slot)
     if word.is_open() {
-      if word.has(touched_flag) { word = word.minus(touched_flag).plus(mentioned_flag) }
+      if word.has(touched_flag) {
+        @pages[row].set(change.slot, word.minus(touched_flag).plus(mentioned_flag))
+      }
     } else if change.before.has(waited_flag) {
       @move_waiters(row, change.slot)
     }
@@ -124,15 +132,19 @@ fn Shard.move_waiters(edit self, row: Size, slot: Size) {
 }
 
 inline fn Page.change(edit self, edit trial: Trial, slot: Size, word: Word) {
-  trial.trail.push(Change { slot: u32(slot), before: @words[slot] })
-  @words[slot] = word
+  trial.trail.push(Change { slot: u32(slot), before: @word(slot) })
+  @set(slot, word)
 }
 
 // Follows the joins in this page, and returns the last variable's slot and word.
 inline fn Page.follow(self, first: Size) -> (Size, Word) {
-  var slot = first
-  while @words[slot].kind() == joined_kind { slot = @words[slot].position() }
-  (slot, @words[slot])
+  var slot = first, word = @word(first)
+  while word.is_joined() {
+    slot = word.position()
+    word = @word(slot)
+  }
+
+  (slot, word)
 }
 
 inline fn Page.top_of(edit self, edit trial: Trial, variable: Variable) -> Top {
@@ -149,8 +161,11 @@ inline fn Page.top_in(edit self, edit trial: Trial, slot: Size) -> Top {
   }
 
   // allow(may-not-terminate): this follows a chain of joins, which ranks keep short.
-  if word.kind() == far_kind { return @top_of_far(edit trial, @far_at(word.position())) }
-  :value(word)
+  if word.is_far() {
+    return @top_of_far(edit trial, @far(@far_heirs[word.position()]))
+  }
+
+  :value(@widen(word))
 }
 
 // Returns the top of the argument that starts at `at`, inside the packed value `whole`.
@@ -158,7 +173,7 @@ fn Page.top_at(edit self, edit trial: Trial, at: Size, whole: Word) -> Top {
   part = @parts[at]
   if part < page_size { return @top_in(edit trial, part) }
   if part == far_marker { return @top_of_far(edit trial, @far_at(at)) }
-  :value(Word.at(packed_kind, at, whole.has(complete_flag) or @arity(part) == 0))
+  :value(Word.packed(at).complete_if(whole.has(complete_flag) or @arity(part) == 0))
 }
 
 inline fn Page.meet(edit self, edit trial: Trial, left: Term, right: Term) fails Snag {
@@ -197,11 +212,11 @@ inline fn Page.meet_top(edit self, edit trial: Trial, left: Top, right: Term) fa
 
 // `right` isn't a variable.
 fn Page.meet_value(edit self, edit trial: Trial, left: Word, right: Term) fails Snag {
-  if left.kind() == kept_kind { return @meet(edit trial, @value(left), right) }
-  if not @starts_like(left.position(), right) { fail Snag.refused(:mismatch) }
+  if not left.is_packed() { return @meet(edit trial, @value(left), right) }
+  if not @starts_like(left.start(), right) { fail Snag.refused(:mismatch) }
   :node(inner) = right else return
   trial.spend(steps_per_node + inner.args.size)
-  var at = left.position() + 1
+  var at = left.start() + 1
   for position, arg in inner.args {
     top = @top_at(edit trial, at, left)
     @meet_top(edit trial, top, arg) catch snag { fail trial.leave(position, snag) }
@@ -222,11 +237,11 @@ inline fn Page.meet_tops(edit self, edit trial: Trial, left: Top, right: Top) fa
 }
 
 fn Page.meet_values(edit self, edit trial: Trial, left: Word, right: Word) fails Snag {
-  if left.kind() == kept_kind or right.kind() == kept_kind {
+  if not left.is_packed() or not right.is_packed() {
     return @meet(edit trial, @value(left), @value(right))
   }
 
-  var a = left.position(), b = right.position()
+  var a = left.start(), b = right.start()
   part = @parts[a]
   if part != @parts[b] or (part == number_marker and @number_at(a) != @number_at(b)) {
     fail Snag.refused(:mismatch)
@@ -243,17 +258,15 @@ fn Page.meet_values(edit self, edit trial: Trial, left: Word, right: Word) fails
 
 // This goes by rank, as `Draft.join` does. The heir takes on the other's flags.
 fn Page.join(edit self, edit trial: Trial, a: Slot, b: Slot) {
-  (rank_a, rank_b) = (@words[a].rank(), @words[b].rank())
+  (rank_a, rank_b) = (@word(a).rank(), @word(b).rank())
   (heir, other) = if rank_a > rank_b or (rank_a == rank_b and a < b) { (a, b) } else { (b, a) }
-  merged = @words[heir].plus(@words[other].flags())
+  merged = @word(heir).plus(@word(other).flags())
   @change(edit trial, heir, if rank_a == rank_b { merged.with_next_rank() } else { merged })
   @change(edit trial, other, Word.at(joined_kind, heir))
 }
 
 inline fn Page.bind(edit self, edit trial: Trial, slot: Slot, value: Word) {
-  if not value.has(complete_flag) and @words[slot].has(mentioned_flag | touched_flag) {
-    @change(edit trial, slot, @search(edit trial, slot, value))
-  } else {
-    @change(edit trial, slot, value)
-  }
+  may_contain = not value.has(complete_flag) and @word(slot).has(mentioned_flag | touched_flag)
+  checked = if may_contain { @search(edit trial, slot, value) } else { value }
+  @change(edit trial, slot, @narrow(checked))
 }
