@@ -10,7 +10,7 @@ part of dataflow
 fn Page.store(edit self, edit trial: Trial, value: Term) -> Word fails Snag {
   if @find_recent(value) is some(word) { return word }
   word = if @pack(value) is some(start) {
-    trial.spend(@parts.size - start)
+    trial.spend(value.weight())
     Word.packed(start).complete_if(value.is_ground() or @touch_from(edit trial, start))
   } else if value.is_ground() {
     @keep(value, true)

@@ -18,10 +18,18 @@ const far_marker = page_size + 1
 const first_symbol = page_size + 2
 const marked_size = 5
 
+// A page's parts begin with its first few symbols, so the usual atoms take no room of their own.
+const listed_symbols = 32
+const first_parts: List<Part> = List.filled_by(listed_symbols, n => u16(first_symbol + n))
+
 // Packs `term` and returns where it starts. Returns none, and changes nothing, if it's too large,
 // has too many new names or has a variable from another store.
 inline fn Page.pack(edit self, term: Term) -> Size? {
   if term.weight() > max_packed_weight { return none }
+  if term is :atom(name) and @symbols.add(name, 0) is some(position) and position < listed_symbols {
+    return position
+  }
+
   (start, symbol_count) = (@parts.size, @symbols.all.size)
   if @push_term(term) { return start }
   @parts.truncate(start)

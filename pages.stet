@@ -95,7 +95,7 @@ type Page {
   first: Variable,
   words: List<u16> = [],
   far_heirs: List<Size> = [],
-  parts: List<Part> = [],
+  parts: List<Part> = first_parts,
   symbols: Symbols = Symbols(),
   // The words that don't fit in a cell. Each variable has at most one, so its position does fit.
   wide: List<Word> = [],

@@ -140,6 +140,7 @@ fn main() -> u8 {
     time("  bind two from different supplies", count / 10, () => bind_strangers(count / 10))
     time("  bind a variable to a new name", count, () => bind_new_names(count))
     time("  peek at a value of 5 parts", count, () => peek_often(count, 2))
+    time("  peek at a value of 101 parts", count / 10, () => peek_often(count / 10, 50))
     time("  peek at a value of 201 parts", count / 10, () => peek_often(count / 10, 100))
     time("  bind and resolve a list's link", count, () => resolve_lists(count))
     time("  bind a wide row's field", count, () => bind_wide_rows(count))
