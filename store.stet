@@ -187,8 +187,7 @@ pub Shard is Store {
     // A variable from another store may be in a page that this one doesn't have.
     edit page = @pages.get(home.row()) else return :snagged(:too_hard)
     outcome = page.try_unify(edit @trial, left, right)
-    if outcome is :agreed { @conclude(home.row()) }
-    outcome
+    if outcome is :agreed(_) { :agreed(@conclude(home.row())) } else { outcome }
   }
 
   fn fill_in(self, _key: Int, home: PageNumber, term: Term) -> Filled? uses tasks {

@@ -14,7 +14,9 @@ const steps_per_node = 16
 // - `needs_value`: it has to compare this variable in another page with something else.
 type Snag = too_hard | unseen(List<Variable>) | needs_value(Variable) | refused(Reason)
 
-type Outcome = agreed | clashed(Clash) | snagged(Snag)
+// The caller has to ring the bell in `agreed`. Waking a thread takes a system call, and the first
+// thing that it then needs is the shard's lock, so that's better done once the lock is free.
+type Outcome = agreed(Bell?) | clashed(Clash) | snagged(Snag)
 
 // Each shard reuses one of these.
 type Trial {
@@ -70,7 +72,7 @@ inline fn Page.try_unify(edit self, edit trial: Trial, left: Term, right: Term) 
     return if clash is some(whole) { :clashed(whole) } else { :snagged(snag) }
   }
 
-  :agreed
+  :agreed(none)
 }
 
 fn Page.undo(edit self, edit trial: Trial) {
@@ -110,8 +112,9 @@ fn Page.side(self, whole: Term, path: [Size]) -> Term? {
   if filled.far.is_empty() { filled.term } else { none }
 }
 
-// Finishes a trial that has succeeded.
-fn Shard.conclude(edit self, row: Size) {
+// Finishes a trial that has succeeded. It may leave one bell for the caller to ring.
+fn Shard.conclude(edit self, row: Size) -> Bell? {
+  var unrung: Bell? = none
   for at in 0..@trial.trail.size {
     change = @trial.trail[at]
     word = @pages[row].word(change.slot)
@@ -120,15 +123,21 @@ fn Shard.conclude(edit self, row: Size) {
         @pages[row].set(change.slot, word.minus(touched_flag).plus(mentioned_flag))
       }
     } else if change.before.has(waited_flag) {
-      @move_waiters(row, change.slot)
+      waiters = @move_waiters(row, change.slot) else continue
+      if unrung is none { unrung = waiters.release_but_one() } else { waiters.release() }
     }
   }
+
+  unrung
 }
 
-fn Shard.move_waiters(edit self, row: Size, slot: Size) {
-  waiters = @waiting.swap_remove(@pages[row].variable(slot).number) else return
+// Passes a variable's waiters on to its heir, or returns them if it has a value.
+fn Shard.move_waiters(edit self, row: Size, slot: Size) -> Waiters? {
+  waiters = try @waiting.swap_remove(@pages[row].variable(slot).number)
   (last, word) = @pages[row].follow(slot)
-  if word.is_open() { @pass_on(@pages[row].variable(last), waiters) } else { waiters.release() }
+  if not word.is_open() { return waiters }
+  @pass_on(@pages[row].variable(last), waiters)
+  none
 }
 
 inline fn Page.change(edit self, edit trial: Trial, slot: Size, word: Word) {

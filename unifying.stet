@@ -30,15 +30,22 @@ pub fn unify(left: Term, right: Term) fails Clash uses Store, tasks {
   tested claim if fails {
     Store.commit never returned true
       and Store.decide never returned true
-      and Store.try_unify never returned :agreed
+      and Store.try_unify never returned :agreed(_)
   }
 
   match unify_by_trials(left, right) {
-    :agreed => {}
+    :agreed(unrung) => if unrung is some(bell) {
+      wake = Wake { bell }
+      _ = take wake
+    }
     :clashed(clash) => fail clash
     :snagged(_) => unify_on_draft(left, right)
   }
 }
+
+// A task that's over a limit isn't stopped until it has had the chance to build one of these from
+// what the store returned. So the bell is always rung.
+unique type Wake { bell: Bell } cleanup bell.wake_all()
 
 fn unify_on_draft(left: Term, right: Term) {
   if transact(Unification { left, right }) is some(clash) { fail clash }

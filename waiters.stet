@@ -77,6 +77,24 @@ internal fn Waiters.release(take self) {
   ring_all(@for_need)
 }
 
+// Like `release`, but may leave one bell for the caller to ring.
+internal fn Waiters.release_but_one(take self) -> Bell? {
+  claim every bell: Bell {
+    rings(bell) + Int(result == bell)
+      == Int((old @for_value).has(bell)) + Int((old @for_need).has(bell))
+  }
+
+  var last: Bell? = none
+  for bell in @for_value {
+    last = bell
+    break
+  }
+
+  if last is some(bell) { @for_value.swap_remove(bell) }
+  @release()
+  last
+}
+
 fn Waiters.mark_needed(edit self) {
   @is_needed = true
   ring_all(@for_need)
