@@ -22,6 +22,14 @@ test "a cycle is found through an unknown that has changed since it was exported
   expect unify(z, list_of(each(x, far))) fails Clash { reason: :cycle, .. }
 }
 
+test "a cycle is found through a join that a draft made between pages" {
+  x = unknowns(1)[0]
+  [y, z] = unknowns(2) else panic("there are two")
+  unify_on_draft(x, y)
+  unify(z, list_of(y))
+  expect clash_of(x, list_of(z))?.reason == :cycle
+}
+
 test "an unknown that has been bound since it was exported is compared by its value" {
   far = unknowns(1)[0]
   [x, y, z] = unknowns(3) else panic("there are three")

@@ -35,6 +35,12 @@ test "a cycle is found through an older value, whose unknown the same call has b
   expect resolve(pair(x, y)) == pair(x, y)
 }
 
+test "a cycle is found through a value and a join that the same call has made" {
+  [a, b, x] = unknowns(3) else panic("there are three")
+  (y, z) = each((a, b), (b, a))
+  expect clash_of(node("f", [x, y, z]), node("f", [list_of(y), z, list_of(x)]))?.reason == :cycle
+}
+
 test "a trial that's undone leaves nothing for a later one to reuse" {
   [x, y, z] = unknowns(3) else panic("there are three")
   value = each(wide(:atom("a")), node("row", List.filled(20, y)))
@@ -59,6 +65,25 @@ test "a trial leaves a held unknown alone" {
   (attempt, planned) = hold_for(x, list_of(y))
   expect attempt.decide(planned)
   expect unify(y, list_of(x)) fails Clash { reason: :cycle, .. }
+}
+
+test "a commit doesn't undo a mark that a trial needed on one of its unknowns" {
+  far = unknowns(1)[0]
+  [x, y, z, other] = unknowns(4) else panic("there are four")
+  unify(z, list_of(far))
+  mentions_first = each(true, false)
+  if mentions_first {
+    unify(far, list_of(x))
+    unify(other, list_of(y))
+  }
+
+  {
+    (attempt, planned) = hold_for(pair(y, unknowns(1)[0]), pair(y, :number(1)))
+    unify(x, if mentions_first { other } else { list_of(y) })
+    _ = attempt.decide(planned)
+  }
+
+  expect clash_of(y, list_of(if mentions_first { far } else { x }))?.reason == :cycle
 }
 
 test "unifying a variable from another store panics" {

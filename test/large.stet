@@ -95,6 +95,31 @@ fn racing_rings(count: Size) {
   ensure(refusers.all(refuser => peek(refuser) is :number(_)), "a ring was closed")
 }
 
+// Four threads each nest bindings around one unknown that they share, and that none may then close.
+fn nested_bindings(depth: Size) {
+  shared = unknowns(1)[0]
+  tops = cores.map([0, 1, 2, 3], _ => {
+    var supply = Supply(), inner = copy shared
+    for _ in 0..depth {
+      outer = supply.fresh()
+      unify(node("pair", [outer, supply.fresh()]), node("pair", [node("list", [inner]), shared]))
+      inner = outer
+    }
+
+    inner
+  })
+
+  for top in tops {
+    unify(shared, top) catch _ {}
+  }
+
+  ensure(peek(shared) == shared, "a nest was closed")
+  unify(shared, :number(1))
+  var expected = Term.number(1)
+  for _ in 0..depth { expected = node("list", [expected]) }
+  ensure(tops.all(top => resolve(top) == expected), "a nest was resolved wrongly")
+}
+
 fn wide_node(width: Size) {
   left = node("row", unknowns(width))
   values = List.filled_by(width, n => Term.number(n))
@@ -115,6 +140,7 @@ fn main() {
     live_stream(5_000_000)
     many_waiters(20_000)
     racing_rings(100_000)
+    nested_bindings(200_000)
     wide_node(1_000_000)
   }
 }

@@ -78,20 +78,53 @@ test "so are those of a longer run, over more variables" (_seed: sim.Seed) {
   }
 }
 
+// These steps have no constants, so they often close a cycle.
+fn draw_link(holes: Int) -> Call {
+  (a, b) = (Tree.hole(Sim.below(holes)), Tree.hole(Sim.below(holes)))
+  :unify(:hole(Sim.below(holes)), sim.one_of([a, Tree.list(a), :list(a), :option(a), :pair(a, b)]))
+}
+
+test "and those of runs that only link unknowns" (_seed: sim.Seed) {
+  for _ in 0..10 {
+    (variables, holes) = (Variables(), 3 + Sim.below(variable_count - 2))
+    var model = Model {}
+    for _ in 0..2 * holes {
+      call = draw_link(holes)
+      expect ask_package(variables, call) == ask_model(edit model, call)
+    }
+  }
+}
+
 fn record(variables: Variables, call: Call) -> concurrency_check.Call<Call, Answer> {
   concurrency_check.call(call, concurrency_check.Timing {}, asked => ask_package(variables, asked))
 }
 
 test "threads that race get the answers of some order, one at a time" (_seed: sim.Seed) {
+  expect_some_order([], List.filled_by(3, _ => List.filled_by(3, _ => draw_call())))
+}
+
+test "so do threads that race to add to values that are already there" (_seed: sim.Seed) {
+  expect_some_order(
+    List.filled_by(3, _ => draw_link(6)),
+    List.filled_by(3, _ => List.filled_by(2, _ => draw_link(6))),
+  )
+}
+
+// Makes the calls in `before`, and then has a thread for each plan.
+fn expect_some_order(before: [Call], plans: [List<Call>]) {
   variables = Variables()
-  plans = List.filled_by(3, _ => List.filled_by(3, _ => draw_call()))
+  var start = Model {}
+  for call in before {
+    expect ask_package(variables, call) == ask_model(edit start, call)
+  }
+
   var records =
     simulate(only: [], () => cores.map(plans, plan => plan.map(call => record(variables, call))))
   records.push([record(variables, :resolve_all)])
   calls = concurrency_check.merge(records)
   expect calls.all(call => call.result is not none)
   expect concurrency_check.find_violation(
-    Model {},
+    start,
     calls,
     (edit model, call) => call.result == ask_model(edit model, call.request),
   ) is none
