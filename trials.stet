@@ -141,7 +141,9 @@ fn Shard.move_waiters(edit self, row: Size, slot: Size) -> Waiters? {
 }
 
 inline fn Page.change(edit self, edit trial: Trial, slot: Size, word: Word) {
-  trial.trail.push(Change { slot: u32(slot), before: @word(slot) })
+  before = @word(slot)
+  if not before.is_open() { panic("only an unknown is ever written") }
+  trial.trail.push(Change { slot: u32(slot), before })
   @set(slot, word)
 }
 

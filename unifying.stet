@@ -27,7 +27,7 @@ pub Clash is Shown {
 // If the terms can't agree, it fails and binds nothing.
 pub fn unify(left: Term, right: Term) fails Clash uses Store, tasks {
   // A failed unification has committed nothing.
-  tested claim if fails {
+  claim if fails {
     Store.commit never returned true
       and Store.decide never returned true
       and Store.try_unify never returned :agreed(_)
@@ -55,7 +55,7 @@ type Unification { left: read Term, right: read Term }
 
 Unification is Transaction {
   fn run(self, edit draft: Draft) -> Clash? uses Store, tasks {
-    tested claim result is none or not draft.has_changes()
+    claim result is none or not draft.has_changes()
 
     clash = draft.unify(@left, @right)
     if clash is not none { draft.forget_changes() }
