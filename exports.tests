@@ -55,3 +55,12 @@ test "a stream of items from another page needs no drafts" {
   items = unknowns(3 * max_sightings)
   expect needs_no_draft(() => for item in items { writer.send(list_of(item)) })
 }
+
+test "comparing with a value from another page takes no room, if that binds nothing" {
+  [near, far] = unknowns_in(:apart, 2) else panic("there are two")
+  var page = Page { first: variable_of(near), words: [open_kind] }, trial = Trial {}
+  value = list_of(:number(1))
+  trial.learn([Sighting { variable: variable_of(far), top: value, is_complete: true }])
+  expect page.try_unify(edit trial, far, value) is :agreed(_)
+  expect page.parts == first_parts and page.symbols.all.is_empty()
+}

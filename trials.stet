@@ -72,6 +72,8 @@ inline fn Page.try_unify(edit self, edit trial: Trial, left: Term, right: Term) 
     return if clash is some(whole) { :clashed(whole) } else { :snagged(snag) }
   }
 
+  // If it bound nothing, it may still have stored a value from another page, to compare with.
+  if trial.trail.is_empty() { @undo(edit trial) }
   :agreed(none)
 }
 
