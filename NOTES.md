@@ -1,10 +1,12 @@
 # Notes
 
 ## Open questions about the spec
-- **How fine must the locks be?** The spec says "locking only the variables involved". A commit
-  locks single variables. But a variable is kept in one of 64 shards, whose lock is taken for each
-  read or write, or for a whole commit that stays in that shard. So two unrelated calls can meet
-  briefly on a shard.
+- **How fine must the locks be?** The spec says "locking only the variables involved". A commit that
+  spans shards locks single variables. But a variable is kept in one of 64 shards, whose lock is
+  taken for each read or write, and for the whole of a small unification or resolve within one page.
+  Up to 4,096 variables that a Supply made in a row share a page. So two unrelated calls can meet
+  briefly on a shard, and threads that work on one Supply's neighboring variables take turns. Atomic
+  words would allow a lock for each variable, but only a fully trusted package can use them.
 - **What makes a variable needed?** The spec doesn't say. As in Oz, it's needed once someone has
   waited for its value or called `need`, once it's joined to a needed variable, or once it has a
   value. It then stays needed, even if the waiter gives up.
@@ -17,11 +19,15 @@
 5. Two terms that were unified agree from then on, and a clash is reported only if they can't agree.
 6. Calls that run at the same time give the answers that they'd give one at a time, in some order.
 7. A call locks only the variables involved, so unrelated work goes on.
+8. An unknown that a value or another page leads to is marked as mentioned, and one that an exported
+   unknown leads to is exported. The occurs check skips work on the strength of these two marks, so
+   both trials and drafts have to keep them.
 
 ## Other rules
 - A node with no arguments is the atom of that name. Nodes match only if they have the same name and
   the same number of arguments.
-- Either of two joined unknowns may stand for both. An unknown prints as `_` and its number.
+- Either of two joined unknowns may stand for both. An unknown prints as `_` and its number. A
+  lone Supply counts from 0. With several, the numbers have gaps.
 - A clash's two sides are resolved with the bindings made before it, reading from the left, though
   those are then dropped. Its message cuts each side at 200 bytes, and its fields are whole.
 - A call that has to change a locked variable spins until it's free, for about as long as the lock's

@@ -60,38 +60,64 @@ out or its task is canceled. Nothing detects a deadlock, so a thread that gives 
 should still bind it, as the demo does.
 
 ## Locks and costs
-A term is read without a lock. A unification works on a private draft, then locks just the unknowns
-that it met, checks that they're still unknown, and writes. If it loses that race, it runs again with
-them locked. Other threads can finish a commit or call it off, so a thread that stalls or is stopped
-doesn't leave its variables locked. Underneath, variables are kept in 64 shards, and each single read
-or write takes its shard's lock for a moment.
+A term is read without a lock. Variables are kept in pages of 4,096, which are dealt to 64 shards
+that each have a lock. A Supply fills one page before it moves on, so threads that each keep their
+own mostly work in different shards.
 
-bench/main.stet gave these times for each call, on a virtual machine with four cores.
+- A small unification whose unknowns are in one page is a *trial*. It runs under that shard's lock,
+  for a bounded number of steps. It can mention variables in other pages, and an unknown that every
+  thread mentions isn't locked each time. A small term is resolved a page at a time.
+- Any other call works on a private *draft*, then locks just the unknowns that it met, checks that
+  they're still unknown, and writes. If it loses that race, it runs again with them locked. Other
+  threads can finish a commit or call it off, so a thread that stalls or is stopped doesn't leave its
+  variables locked.
+
+bench/checker.stet is a type checker's run over 200,000 definitions, with 14 million unknowns and 4
+million unifications. On a busy virtual machine with four cores, it takes 3.6 s on one thread and
+1.6 s on four, in 95 MB. About half of the work is the caller's building and dropping of terms.
+bench/main.stet gave these times for each call.
 
 | Job | One thread | Each of four |
 |-|-:|-:|
-| Make and bind a variable | 140 ns | 200 ns |
-| Build two function types, unify them and resolve the result | 600 ns | 1,100 ns |
-| Pass a stream's item to another thread, or wake one | 1,500 ns | |
+| Make and bind a variable | 60 ns | 90 ns |
+| Build two function types, unify them and resolve the result | 330 ns | 390 ns |
+| Bind two variables that come from different supplies | 1,300 ns | |
+| Pass a stream's item to another thread | 500 ns | |
+| Wake another thread | 1,300 ns | |
+| Peek at a value of 5 parts | 200 ns | |
+| Peek at a value of 101 parts | 3,600 ns | |
+| Peek at a value of 201 parts | 30 ns | |
 
-Terms can be any depth, and parts that are shared aren't unfolded. Each binding searches its value
-for a cycle, skipping the parts that are known to have no unknowns. So nesting n bindings around one
-unknown takes time in n². Variables and their values, including the items of a stream, stay in
+A variable takes 2 bytes. A value of up to 128 parts is packed, at 2 bytes for most parts, and is
+built again each time that `peek` or `wait` returns it. So keep the answer if you'll use it often. A
+larger value is shared as it is. Variables and their values, including the items of a stream, stay in
 memory until the store is dropped.
 
+Terms can be any depth, and large parts that are shared aren't unfolded. A binding only searches
+other values for a cycle if its variable is already inside one, and then skips the parts that are
+known to have no unknowns. So nesting n bindings around a term takes time in n, if each variable is
+bound before a value mentions it. Otherwise it can take n².
+
+package.counts is a profile, which builds of your program use. To take it again after a change, run
+`stet build bench/checker.stet -o tmp/checker --profile --for-package -- tmp/checker 1 30000`.
+
 ## What's proved
-- Nothing that the store does changes a variable that's bound, or joined to another. That rests on
-  a check at every write, which would panic. That no call trips it is only tested.
-- A unification that fails has had no commit accepted, and a commit that's refused leaves its shard
-  as it was. That bindings only come from accepted commits is only tested.
+- The store's steps that make variables, or add or remove waiters, never change a variable that's
+  bound or joined to another. For the steps that hold, bind or join variables that's only tested,
+  though each of their writes checks that the variable is an unknown, and would panic.
+- A unification that fails has had no trial or commit accepted, and a commit that's refused leaves its
+  shard as it was. That a refused trial is undone, and that bindings only come from accepted trials
+  and commits, is only tested.
 - Merging two unknowns' waiters keeps everyone who waits for a value, and wakes none of them. One who
   waits for a need is kept, or woken once if the other unknown was needed. Releasing the waiters wakes
-  each once. That they're merged at each join, and released when the value arrives, is only tested.
+  each once, apart from one that it may hand back to be woken. That they're merged at each join and
+  released when the value arrives, and that the one handed back is woken, is only tested.
 
 ## What's only tested
 - Unification's answers and clashes, and that no term contains itself. These are compared with a
   textbook version, both alone and in simulated races, where some order of the calls has to explain
   every answer.
+- That a packed value comes back as it was written.
 - That no wake is lost, along with timeouts, cancels and streams.
 - That a commit is all or nothing, even if its thread stalls or is stopped partway.
 - On real threads: that work goes on while another shard is locked, and large jobs, with terms a

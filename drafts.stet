@@ -1,8 +1,9 @@
-// A call does its work on a draft, which is a private view of the store. It holds no lock
-// meanwhile, apart from the moment that it takes to read each variable.
+// A call that's too large for one page does its work on a draft, which is a private view of the
+// store. It holds no lock meanwhile, apart from the moment that it takes to read each variable.
 //
-// A value never changes, so all that can go stale in a draft is that some variable was unknown.
-// The commit locks just those variables, checks that they still are, and only then writes.
+// A value never changes, so all that can go stale in a draft is that some variable was unknown, and
+// its standing. The commit locks just those variables, checks that they still are, and only then
+// writes.
 
 part of dataflow
 
