@@ -147,7 +147,7 @@
 =wait#53686ad7 f54e3c06 32768 abc38082517e2a327e00000100007e
 =weight_of#59b14dc8 78ceb7c6 4194304 212880
 @./symbols
-=Symbols_add_new#426c889f 006d6f6c 2048 abc380000001d71080585b7b568c801b748011ae01bb34010fdf80d5818070170110dd0110dd01cb10010002013c8001a33a80
+=Symbols_add_new#426c889f 14251db4 2048 10dd80000001d71080585b7b568c801b748011ae01bb34010fdf80d5818070170110dd0110dd01cb10010002013c8001a33a80
 =Symbols_grow#cf90e69c 2bf374ab 512 4cb0801b7480568c011b740111ae01bb34010fdf01a3b801f93d0110dd0110dd01cb10010002013c80011d6101000080
 =Symbols_truncate#bdf6f025 c5dcd295 65536 0001801b7480e889731b747311ae01bb34010fdf73d5817370177310dd7310dd73cb10730002013c80011b7473f08073000101000173000080
 =mix#e28e234d 5f9a2709 1048576 23f980

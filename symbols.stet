@@ -1,7 +1,5 @@
 // Numbers the names that a page uses, so that it stores each of them once.
 
-import hint
-
 // An atom's name has an arity of 0. `head` is the name's first eight bytes.
 internal data Symbol { name: Text, arity: Size, head: u64 }
 
@@ -25,7 +23,6 @@ internal inline fn Symbols.add(edit self, name: Str, arity: Size) -> Size? {
 }
 
 fn Symbols.add_new(edit self, name: Str, arity: Size) -> Size? {
-  hint.no_inline()
   if @all.size == max_symbols { return none }
   if 2 * @all.size >= @table.size { @grow() }
   at = @place_of(name, arity)
