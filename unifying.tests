@@ -36,6 +36,50 @@ test "values of different kinds, names or sizes don't match" {
   }
 }
 
+// Where a unification finds a value. Each has its own code to compare it.
+type Source = written | stored | drafted | other_page
+
+// Returns a term that stands for `value`, and uses the unknown `near` if that takes a variable.
+fn stand_in(source: Source, value: Term, near: Term) -> Term {
+  if source == :written { return value }
+  variable = if source == :other_page { unknowns(1)[0] } else { near }
+  if source == :drafted { unify_on_draft(variable, value) } else { unify(variable, value) }
+  variable
+}
+
+// No two of these agree.
+fn close_values() -> List<Term> {
+  (one, two) = (Term.number(1), Term.number(2))
+  [
+    one,
+    :number(1 + (1 << 48)),
+    :atom("f"),
+    :atom("g"),
+    node("f", [one]),
+    node("f", [one, two]),
+    node("f", [one, two, one]),
+    node("g", [one, two]),
+    node("f", List.filled(max_packed_weight, one)),
+    node("f", List.filled(max_packed_weight + 1, one)),
+  ]
+}
+
+test "nor do they match once they're stored, at the top of a value or inside one" {
+  (left_source, right_source) = (each(Source.all), each(Source.all))
+  is_inside = each(false, true)
+  path: List<Size> = if is_inside { [0] } else { [] }
+  var supply = Supply()
+  for i, left in close_values() {
+    for j, right in close_values() {
+      (a, b) = if is_inside { (list_of(left), list_of(right)) } else { (left, right) }
+      expect clash_of(
+        stand_in(left_source, a, supply.fresh()),
+        stand_in(right_source, b, supply.fresh()),
+      ) == if i == j { none } else { Clash { reason: :mismatch, path, left, right } }
+    }
+  }
+}
+
 test "a clash says where it is, and leaves no bindings" {
   [x, y, z] = unknowns(3) else panic("there are three")
   left = node("fn", [x, y, pair(:number(0), list_of(x))])

@@ -5,7 +5,17 @@ import sim
 pub const variable_count = 12
 
 pub type Slot = Int where 0 <= it < variable_count
-pub type Tree = hole(Slot) | zero | unit | list(Tree) | option(Tree) | pair(Tree, Tree)
+
+// An atom is a name with no arguments.
+pub type Tree = hole(Slot) | number(Int) | named(Text, List<Tree>)
+
+pub fn atom(name: Str) -> Tree { :named(name, []) }
+
+pub fn list_of(item: Tree) -> Tree { :named("list", [item]) }
+
+pub fn option_of(item: Tree) -> Tree { :named("option", [item]) }
+
+pub fn pair(left: Tree, right: Tree) -> Tree { :named("pair", [left, right]) }
 
 pub data Refusal { is_cycle: Bool, path: List<Size>, left: Tree, right: Tree }
 
@@ -14,10 +24,8 @@ pub data Model { values: Map<Slot, Tree> = Map() }
 pub fn Model.resolve(self, tree: Tree) -> Tree {
   match tree {
     :hole(slot) => if @values.get(slot) is some(value) { @resolve(value) } else { tree }
-    :zero | :unit => tree
-    :list(item) => :list(@resolve(item))
-    :option(item) => :option(@resolve(item))
-    :pair(a, b) => :pair(@resolve(a), @resolve(b))
+    :number(_) => tree
+    :named(name, args) => :named(name, args.map(arg => @resolve(arg)))
   }
 }
 
@@ -38,9 +46,13 @@ fn Model.unify_at(edit self, path: List<Size>, a: Tree, b: Tree) -> Refusal? {
       @values[slot] = value
       none
     }
-    (:list(x), :list(y)) | (:option(x), :option(y)) => @unify_at(path + [0], x, y)
-    (:pair(x1, x2), :pair(y1, y2)) =>
-      @unify_at(path + [0], x1, y1) else @unify_at(path + [1], x2, y2)
+    (:named(f, xs), :named(g, ys)) if f == g and xs.size == ys.size => {
+      for at, x in xs {
+        if @unify_at(path + [at], x, ys[at]) is some(refusal) { return refusal }
+      }
+
+      none
+    }
     else => Refusal { is_cycle: false, path, left, right }
   }
 }
@@ -48,16 +60,15 @@ fn Model.unify_at(edit self, path: List<Size>, a: Tree, b: Tree) -> Refusal? {
 pub fn holes_in(tree: Tree) -> List<Slot> {
   match tree {
     :hole(slot) => [slot]
-    :zero | :unit => []
-    :list(item) | :option(item) => holes_in(item)
-    :pair(a, b) => holes_in(a) + holes_in(b)
+    :number(_) => []
+    :named(_, args) => args.flat_map(arg => holes_in(arg))
   }
 }
 
 // Returns a tree that holds every variable, so that resolving it shows the whole state.
 pub fn everything() -> Tree {
   var tree = Tree.hole(0)
-  for slot in 1..variable_count { tree = :pair(tree, :hole(slot)) }
+  for slot in 1..variable_count { tree = pair(tree, :hole(slot)) }
   tree
 }
 
@@ -68,10 +79,8 @@ pub fn renumbered(tree: Tree) -> Tree { renumber(tree, Set.of(holes_in(tree)).ke
 fn renumber(tree: Tree, order: [Slot]) -> Tree {
   match tree {
     :hole(slot) => :hole(order.find(slot) else panic("`order` has every hole"))
-    :zero | :unit => tree
-    :list(item) => :list(renumber(item, order))
-    :option(item) => :option(renumber(item, order))
-    :pair(a, b) => :pair(renumber(a, order), renumber(b, order))
+    :number(_) => tree
+    :named(name, args) => :named(name, args.map(arg => renumber(arg, order)))
   }
 }
 
@@ -79,11 +88,36 @@ fn renumber(tree: Tree, order: [Slot]) -> Tree {
 // only the first `holes` variables.
 pub fn draw_tree(depth: Int, holes: Int = 4) -> Tree {
   match Sim.below(if depth == 0 { 8 } else { 14 }) {
-    0 => :zero
-    1 => :unit
+    0 => :number(0)
+    1 => atom("unit")
     2..=7 => :hole(Sim.below(holes))
-    8 => :list(draw_tree(depth - 1, holes))
-    9 => :option(draw_tree(depth - 1, holes))
-    else => :pair(draw_tree(depth - 1, holes), draw_tree(depth - 1, holes))
+    8 => list_of(draw_tree(depth - 1, holes))
+    9 => option_of(draw_tree(depth - 1, holes))
+    else => pair(draw_tree(depth - 1, holes), draw_tree(depth - 1, holes))
+  }
+}
+
+// These differ in as little as they can: one of a number's four parts, a zero byte at the end of a
+// name, or a byte after its first eight.
+const close_numbers: List<Int> = [0, 1, 1 << 16, 1 << 32, 1 << 48, -1]
+const close_names: List<Text> = ["f", "f\0", "g", "option", "a long name", "a long game"]
+
+// Returns a tree with no holes, in which any name may have any number of arguments.
+pub fn draw_value(depth: Int) -> Tree {
+  if Sim.below(5) == 0 { return :number(sim.one_of(close_numbers)) }
+  arity = if depth == 0 { 0 } else { Sim.below(4) }
+  :named(sim.one_of(close_names), List.filled_by(arity, _ => draw_value(depth - 1)))
+}
+
+// Returns `tree` with holes for some of its parts, and now and then another number, name or arity.
+pub fn draw_near(tree: Tree) -> Tree {
+  if Sim.below(6) == 0 { return :hole(Sim.below(variable_count)) }
+  :named(name, args) = tree else return if Sim.below(4) == 0 { draw_value(0) } else { tree }
+  near = args.map(arg => draw_near(arg))
+  match Sim.below(16) {
+    0 => :named(sim.one_of(close_names), near)
+    1 => :named(name, copy near[..Sim.below(near.size + 1)])
+    2 => :named(name, near + [draw_value(0)])
+    else => :named(name, near)
   }
 }

@@ -2,7 +2,10 @@ import concurrency_check
 import cores
 import dataflow
 import sim
-import ./plain { Model, Refusal, Tree, draw_tree, everything, renumbered, variable_count }
+import ./plain {
+  Model, Refusal, Tree, atom, draw_near, draw_tree, draw_value, everything, list_of, option_of,
+  pair, renumbered, variable_count,
+}
 import ./variables { Variables }
 
 with dataflow.Store = dataflow.new_store()
@@ -11,7 +14,7 @@ type Call = unify(Tree, Tree) | resolve_all
 type Answer = agreed | clash(Bool, List<Size>, Tree) | state(Tree)
 
 fn answer_for(refusal: Refusal) -> Answer {
-  :clash(refusal.is_cycle, refusal.path, renumbered(:pair(refusal.left, refusal.right)))
+  :clash(refusal.is_cycle, refusal.path, renumbered(pair(refusal.left, refusal.right)))
 }
 
 fn ask_model(edit model: Model, call: Call) -> Answer {
@@ -57,10 +60,10 @@ fn draw_step() -> Call {
   match Sim.below(5) {
     0 => :unify(value, variable)
     1 => :unify(
-      :pair(variable, draw_tree(0, variable_count)),
-      :pair(value, draw_tree(1, variable_count)),
+      pair(variable, draw_tree(0, variable_count)),
+      pair(value, draw_tree(1, variable_count)),
     )
-    2 => :unify(variable, :list(:hole(Sim.below(variable_count))))
+    2 => :unify(variable, list_of(:hole(Sim.below(variable_count))))
     else => :unify(variable, value)
   }
 }
@@ -81,7 +84,7 @@ test "so are those of a longer run, over more variables" (_seed: sim.Seed) {
 // These steps have no constants, so they often close a cycle.
 fn draw_link(holes: Int) -> Call {
   (a, b) = (Tree.hole(Sim.below(holes)), Tree.hole(Sim.below(holes)))
-  :unify(:hole(Sim.below(holes)), sim.one_of([a, Tree.list(a), :list(a), :option(a), :pair(a, b)]))
+  :unify(:hole(Sim.below(holes)), sim.one_of([a, list_of(a), list_of(a), option_of(a), pair(a, b)]))
 }
 
 test "and those of runs that only link unknowns" (_seed: sim.Seed) {
@@ -92,6 +95,24 @@ test "and those of runs that only link unknowns" (_seed: sim.Seed) {
       call = draw_link(holes)
       expect ask_package(variables, call) == ask_model(edit model, call)
     }
+  }
+}
+
+// Each side is nearly the same value, or else a variable, which is soon bound to one that is.
+fn draw_side(value: Tree) -> Tree {
+  if Sim.below(2) == 0 { :hole(Sim.below(variable_count)) } else { draw_near(value) }
+}
+
+test "and those of runs whose values nearly match" (_seed: sim.Seed) {
+  for _ in 0..6 {
+    (variables, value) = (Variables(), draw_value(2))
+    var model = Model {}
+    for _ in 0..20 {
+      call = Call.unify(draw_side(value), draw_side(value))
+      expect ask_package(variables, call) == ask_model(edit model, call)
+    }
+
+    expect ask_package(variables, :resolve_all) == ask_model(edit model, :resolve_all)
   }
 }
 
@@ -133,9 +154,9 @@ fn expect_some_order(before: [Call], plans: [List<Call>]) {
 test "three threads can't close a loop between them" (_seed: sim.Seed) {
   variables = Variables()
   links: List<Call> = [
-    :unify(:hole(0), :list(:hole(2))),
+    :unify(:hole(0), list_of(:hole(2))),
     :unify(:hole(2), :hole(3)),
-    :unify(:list(:hole(0)), :hole(3)),
+    :unify(list_of(:hole(0)), :hole(3)),
   ]
   answers = simulate(only: [], () => cores.map(links, call => ask_package(variables, call)))
   expect answers.count(answer => answer is :agreed) == 2
@@ -144,7 +165,7 @@ test "three threads can't close a loop between them" (_seed: sim.Seed) {
 
 test "of two threads that bind the same variables, one wins them all" (_seed: sim.Seed) {
   variables = Variables()
-  outcomes = [Tree.zero, Tree.unit].map(leaf => {
+  outcomes = [Tree.number(0), atom("unit")].map(leaf => {
     var model = Model {}
     for slot in 0..variable_count { model.values[slot] = leaf }
     model.resolve(everything())

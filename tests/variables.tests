@@ -19,22 +19,25 @@ pub fn Variables.new() -> Variables {
 pub fn Variables.term(self, tree: Tree) -> Term {
   match tree {
     :hole(slot) => @terms[slot]
-    :zero => :number(0)
-    :unit => :atom("unit")
-    :list(item) => dataflow.node("list", [@term(item)])
-    :option(item) => dataflow.node("option", List.filled(1, @term(item)) + @padding)
-    :pair(a, b) => dataflow.node("pair", [@term(a), @term(b)])
+    :number(number) => :number(number)
+    :named(name, []) => :atom(name)
+    :named(name, args) => dataflow.node(name, args.map(arg => @term(arg)) + @padding_of(name))
   }
 }
 
 pub fn Variables.tree(self, term: Term) -> Tree {
   match term {
     :unknown(_) => :hole(@terms.find(term) else panic("{term} isn't one of the variables"))
-    :number(0) => :zero
-    :atom("unit") => :unit
-    :node(node) if node.name == "list" => :list(@tree(node.args[0]))
-    :node(node) if node.name == "option" => :option(@tree(node.args[0]))
-    :node(node) if node.name == "pair" => :pair(@tree(node.args[0]), @tree(node.args[1]))
-    else => panic("no test makes {term}")
+    :number(number) => :number(number)
+    :atom(name) => :named(name, [])
+    :node(node) => {
+      arity = node.args.size - @padding_of(node.name).size
+      expect node.args[arity..] == @padding_of(node.name)
+      :named(node.name, node.args[..arity].map(arg => @tree(arg)))
+    }
   }
+}
+
+fn Variables.padding_of(self, name: Str) -> List<Term> {
+  if name == "option" { @padding } else { [] }
 }
