@@ -25,6 +25,8 @@ const first_parts: List<Part> = List.filled_by(listed_symbols, n => u16(first_sy
 // Packs `term` and returns where it starts. Returns none, and changes nothing, if it's too large,
 // has too many new names or has a variable from another store.
 inline fn Page.pack(edit self, term: Term) -> Size? {
+  claim only_stores(old self, self)
+
   if term.weight() > max_packed_weight { return none }
   if term is :atom(name) and @symbols.add(name, 0) is some(position) and position < listed_symbols {
     return position
@@ -55,6 +57,8 @@ inline fn Page.push_term(edit self, term: Term) -> Bool {
 }
 
 fn Page.push_node(edit self, inner: Node) -> Bool {
+  claim only_stores(old self, self)
+
   if not @push_symbol(inner.name, inner.args.size) { return false }
   for arg in inner.args {
     if not @push_term(arg) { return false }

@@ -104,6 +104,40 @@ type Page {
   recent: List<Stored> = [],
 }
 
+// Only the unknowns have changed, and nothing that was stored has been lost.
+spec fn extends(before: Page, after: Page) -> Bool {
+  keeps_values(before, after)
+    and before.words.size <= after.words.size
+    and every slot in 0..before.words.size {
+      before.word(slot).is_open() or after.words[slot] == before.words[slot]
+    }
+}
+
+// Each list that a word can point into has only been added to.
+spec fn keeps_values(before: Page, after: Page) -> Bool {
+  after.first == before.first
+    and begins_with(after.parts, before.parts)
+    and begins_with(after.symbols.all, before.symbols.all)
+    and begins_with(after.far_heirs, before.far_heirs)
+    and begins_with(after.wide, before.wide)
+    and before.kept.size <= after.kept.size
+    and every at in 0..before.kept.size { is_same_term(after.kept[at], before.kept[at]) }
+}
+
+// Nodes go by their ids, since a test would take too long to compare one that shares its parts.
+spec fn is_same_term(left: Term, right: Term) -> Bool {
+  if left is :node(a) and right is :node(b) { a.id == b.id } else { identical(left, right) }
+}
+
+spec fn begins_with<T>(all: [T], start: [T]) -> Bool {
+  start.size <= all.size and every at in 0..start.size { identical(all[at], start[at]) }
+}
+
+// It has stored more, and has changed no variable.
+spec fn only_stores(before: Page, after: Page) -> Bool {
+  keeps_values(before, after) and after.words == before.words
+}
+
 inline fn Page.word(self, slot: Size) -> Word { Word { bits: @words[slot] } }
 
 inline fn Page.set(edit self, slot: Size, word: Word) { @words[slot] = u16(word.bits) }
@@ -147,6 +181,8 @@ fn Page.value(self, word: Word) -> Term {
 
 // Returns the word for `cell`, and stores what that refers to.
 fn Page.add(edit self, cell: Cell) -> Word {
+  claim only_stores(old self, self)
+
   match cell {
     :unknown(standing) => Word.open(standing)
     :held(standing, _) => Word.open(standing).plus(held_flag)
@@ -157,6 +193,8 @@ fn Page.add(edit self, cell: Cell) -> Word {
 }
 
 fn Page.add_value(edit self, value: Term, is_complete: Bool) -> Word {
+  claim only_stores(old self, self)
+
   if @find_recent(value) is some(word) { return word.complete_if(is_complete) }
   word = if @pack(value) is some(start) {
     Word.packed(start).complete_if(is_complete)

@@ -109,35 +109,10 @@ pub locked type Shard {
   last_dealt: Int = -1,
 }
   // A bound variable never changes, and nor does one that has been joined to another.
-  // For the methods that are left out, which are those that bind, that's only tested.
-  claim every method except [try_unify, write, commit, hold, settle] {
-    keeps_bindings(old @pages, @pages)
-  }
+  claim every method except [try_unify] { keeps_bindings(old @pages, @pages) }
 
 spec fn keeps_bindings(before: [Page], after: [Page]) -> Bool {
   before.size <= after.size and every row in 0..before.size { extends(before[row], after[row]) }
-}
-
-spec fn extends(before: Page, after: Page) -> Bool {
-  begins_with(after.parts, before.parts)
-    and begins_with(after.symbols.all, before.symbols.all)
-    and begins_with(after.far_heirs, before.far_heirs)
-    and begins_with(after.wide, before.wide)
-    and before.kept.size <= after.kept.size
-    and before.words.size <= after.words.size
-    and every at in 0..before.kept.size { is_same_term(after.kept[at], before.kept[at]) }
-    and every slot in 0..before.words.size {
-      before.word(slot).is_open() or after.word(slot) == before.word(slot)
-    }
-}
-
-// Nodes go by their ids, since a test would take too long to compare one that shares its parts.
-spec fn is_same_term(left: Term, right: Term) -> Bool {
-  if left is :node(a) and right is :node(b) { a.id == b.id } else { identical(left, right) }
-}
-
-spec fn begins_with<T>(all: [T], start: [T]) -> Bool {
-  start.size <= all.size and every at in 0..start.size { identical(all[at], start[at]) }
 }
 
 pub Shard is Store {
@@ -219,7 +194,6 @@ pub Shard is Store {
   // Commits a draft whose unknowns are all in this shard, unless one has changed or is held.
   fn commit(edit self, key: Int, unknowns: Map<Variable, Entry>) -> Bool uses tasks {
     claim result or identical(self, old self)
-    tested claim keeps_bindings(old @pages, @pages)
 
     if not unknowns.all((variable, entry) => entry.matches(@read(key, variable))) { return false }
     for variable, entry in unknowns {
@@ -262,8 +236,6 @@ pub Shard is Store {
 
   fn hold(edit self, key: Int, variable: Variable, standing: Standing, owner: Owner) -> Holding
       uses tasks {
-    tested claim keeps_bindings(old @pages, @pages)
-
     match @read(key, variable) {
       :unknown(stored) if stored == standing => {
         _ = @write(variable, :held(standing, owner))
@@ -285,8 +257,6 @@ pub Shard is Store {
   // Ends the hold of attempt `id` on the variable, if it still has one.
   fn settle(edit self, key: Int, variable: Variable, id: AttemptId, plan: Frozen<Plan>?)
       uses tasks {
-    tested claim keeps_bindings(old @pages, @pages)
-
     :held(standing, owner) = @read(key, variable) else return
     if owner.id != id { return }
     decided = plan else {
@@ -333,8 +303,6 @@ fn Shard.pass_on(edit self, heir: Variable, waiters: Waiters) {
 
 // If the variable stops being an unknown, this returns its waiters, to be woken or passed on.
 fn Shard.write(edit self, variable: Variable, cell: Cell) -> Waiters? {
-  tested claim keeps_bindings(old @pages, @pages)
-
   edit page = @pages[variable.row()]
   before = page.word(variable.slot())
   if not before.is_open() { panic("only an unknown is ever written") }
