@@ -83,6 +83,8 @@ fn Trial.learn(edit self, news: [Sighting]) {
 
 // Returns the top of a variable in another page. If that has a value, it's stored in this page.
 fn Page.top_of_far(edit self, edit trial: Trial, variable: Variable) -> Top fails Snag {
+  claim is_step(old self, old trial, self, trial)
+
   sighting = trial.sightings.get(variable) else return :far(variable.number)
   if sighting.top is :unknown(last) {
     return if last == variable { :far(last.number) } else { @top_of(edit trial, last) }
@@ -98,6 +100,8 @@ fn Page.top_of_far(edit self, edit trial: Trial, variable: Variable) -> Top fail
 // Joins an unknown to one in another page, whatever their ranks. A chain can only have one such
 // link, since all that's after it is exported.
 fn Page.join_far(edit self, edit trial: Trial, slot: Slot, heir: Variable) fails Snag {
+  claim is_step(old self, old trial, self, trial)
+
   if @word(slot).has(exported_flag | waited_flag) { fail Snag.too_hard }
   if not trial.has_exported(heir) { fail Snag.unseen([heir]) }
   @change(edit trial, slot, @add_far(heir))

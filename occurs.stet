@@ -8,6 +8,8 @@ part of dataflow
 
 // Stores `value`, which isn't a variable, and marks the unknowns that are written in it.
 fn Page.store(edit self, edit trial: Trial, value: Term) -> Word fails Snag {
+  claim is_step(old self, old trial, self, trial)
+
   if @find_recent(value) is some(word) { return word }
   word = if @pack(value) is some(start) {
     trial.spend(value.weight())
@@ -24,6 +26,8 @@ fn Page.store(edit self, edit trial: Trial, value: Term) -> Word fails Snag {
 
 // Marks the unknowns in the last value that was packed. Returns true if it has none left under it.
 fn Page.touch_from(edit self, edit trial: Trial, start: Size) -> Bool fails Snag {
+  claim is_step(old self, old trial, self, trial)
+
   var at = start, is_complete = true, unseen = List<Variable>()
   while at < @parts.size {
     part = @parts[at]
@@ -56,6 +60,8 @@ fn Page.touch_from(edit self, edit trial: Trial, start: Size) -> Bool fails Snag
 // turns out to be. Whatever leads to `wanted` is about to lead to the value's unknowns, so they get
 // its flags.
 fn Page.search(edit self, edit trial: Trial, wanted: Slot, value: Word) -> Word fails Snag {
+  claim is_step(old self, old trial, self, trial)
+
   passed_on = @word(wanted).flags() & (mentioned_flag | exported_flag)
   var is_complete = true
   trial.pending.clear()

@@ -120,13 +120,7 @@ spec fn keeps_values(before: Page, after: Page) -> Bool {
     and begins_with(after.symbols.all, before.symbols.all)
     and begins_with(after.far_heirs, before.far_heirs)
     and begins_with(after.wide, before.wide)
-    and before.kept.size <= after.kept.size
-    and every at in 0..before.kept.size { is_same_term(after.kept[at], before.kept[at]) }
-}
-
-// Nodes go by their ids, since a test would take too long to compare one that shares its parts.
-spec fn is_same_term(left: Term, right: Term) -> Bool {
-  if left is :node(a) and right is :node(b) { a.id == b.id } else { identical(left, right) }
+    and begins_with(after.kept, before.kept)
 }
 
 spec fn begins_with<T>(all: [T], start: [T]) -> Bool {
@@ -136,6 +130,11 @@ spec fn begins_with<T>(all: [T], start: [T]) -> Bool {
 // It has stored more, and has changed no variable.
 spec fn only_stores(before: Page, after: Page) -> Bool {
   keeps_values(before, after) and after.words == before.words
+}
+
+// All that can differ is two aids to storing values: `recent`, and the symbols' hash table.
+spec fn is_unchanged(before: Page, after: Page) -> Bool {
+  only_stores(before, after) and only_stores(after, before)
 }
 
 inline fn Page.word(self, slot: Size) -> Word { Word { bits: @words[slot] } }

@@ -109,7 +109,7 @@ pub locked type Shard {
   last_dealt: Int = -1,
 }
   // A bound variable never changes, and nor does one that has been joined to another.
-  claim every method except [try_unify] { keeps_bindings(old @pages, @pages) }
+  claim every method { keeps_bindings(old @pages, @pages) }
 
 spec fn keeps_bindings(before: [Page], after: [Page]) -> Bool {
   before.size <= after.size and every row in 0..before.size { extends(before[row], after[row]) }
@@ -166,11 +166,15 @@ pub Shard is Store {
     right: Term,
     news: [Sighting],
   ) -> Outcome uses tasks {
-    tested claim keeps_bindings(old @pages, @pages)
+    // A trial that's refused leaves every variable, value, waiter and need as it was, and wakes
+    // nobody.
+    claim if result is not :agreed(_) {
+      identical(self, Shard { ..old self, pages: @pages, trial: @trial })
+        and @pages.size == old @pages.size
+        and every row in 0..@pages.size { is_unchanged((old @pages)[row], @pages[row]) }
+    }
 
-    // A trial that fails leaves every variable as it was.
-    tested claim result is :agreed(_)
-      or every row in 0..@pages.size { @pages[row].words == (old @pages)[row].words }
+    claim if result is not :agreed(_) { waiters.ring never called }
 
     if not news.is_empty() { @trial.learn(news) }
 

@@ -37,6 +37,38 @@ type Trial {
 
 type Change { slot: u32, before: Word }
 
+// Returns what `words` would be if the changes in `trail` were undone, from the last to the first.
+spec fn rewound(words: [u16], trail: [Change]) -> [u16] {
+  last = trail.last() else return words
+  earlier = trail[..trail.size - 1]
+  if last.slot >= words.size { return rewound(words, earlier) }
+  rewound(words.with_item_at(last.slot, u16.wrap(last.before.bits)), earlier)
+}
+
+// Undoing the trial would turn `page` back into `origin`.
+spec fn Trial.leads_back(self, page: Page, origin: Page) -> Bool {
+  keeps_values(origin, page)
+    and rewound(page.words, @trail) == origin.words
+    and @first_new == origin.parts.size
+    and @first_new_symbol == origin.symbols.all.size
+    and @first_new_heir == origin.far_heirs.size
+    and @first_new_wide == origin.wide.size
+    and @first_new_kept == origin.kept.size
+}
+
+// Every step of a trial claims this, even if it fails. It has changed only unknowns, and undoing
+// the trial would still lead back to where it did before.
+spec fn is_step(before: Page, was: Trial, after: Page, now: Trial) -> Bool {
+  extends(before, after)
+    and after.words.size == before.words.size
+    and rewound(after.words, now.trail) == rewound(before.words, was.trail)
+    and now.first_new == was.first_new
+    and now.first_new_symbol == was.first_new_symbol
+    and now.first_new_heir == was.first_new_heir
+    and now.first_new_wide == was.first_new_wide
+    and now.first_new_kept == was.first_new_kept
+}
+
 fn Trial.spend(edit self, steps: Size) {
   @steps_left -= steps
   if @steps_left < 0 { fail Snag.too_hard }
@@ -54,6 +86,9 @@ type Top = open(Slot) | value(Word) | far(Size)
 
 // Unifies the terms, or changes nothing.
 inline fn Page.try_unify(edit self, edit trial: Trial, left: Term, right: Term) -> Outcome {
+  claim extends(old self, self)
+  claim result is :agreed(_) or is_unchanged(old self, self)
+
   trial.trail.clear()
   trial.first_new = @parts.size
   trial.steps_left = max_steps
@@ -78,8 +113,18 @@ inline fn Page.try_unify(edit self, edit trial: Trial, left: Term, right: Term) 
 }
 
 fn Page.undo(edit self, edit trial: Trial) {
+  claim every origin: Page {
+    if (old trial).leads_back(old self, origin) { is_unchanged(origin, self) }
+  }
+
   trial.path.clear()
-  for change in reverse trial.trail { @set(change.slot, change.before) }
+  for at, change in reverse trial.trail {
+    invariant rewound(@words, trial.trail[..at]) == rewound(old @words, trial.trail)
+
+    @set(change.slot, change.before)
+  }
+
+  prove @words == rewound(old @words, trial.trail)
   @parts.truncate(trial.first_new)
   @symbols.truncate(trial.first_new_symbol)
   @far_heirs.truncate(trial.first_new_heir)
@@ -143,6 +188,8 @@ fn Shard.move_waiters(edit self, row: Size, slot: Size) -> Waiters? {
 }
 
 inline fn Page.change(edit self, edit trial: Trial, slot: Size, word: Word) {
+  claim is_step(old self, old trial, self, trial)
+
   before = @word(slot)
   if not before.is_open() { panic("only an unknown is ever written") }
   trial.trail.push(Change { slot: u32(slot), before })
@@ -161,12 +208,16 @@ inline fn Page.follow(self, first: Size) -> (Size, Word) {
 }
 
 inline fn Page.top_of(edit self, edit trial: Trial, variable: Variable) -> Top {
+  claim is_step(old self, old trial, self, trial)
+
   if @has(variable) { return @top_in(edit trial, variable.slot()) }
   if variable.store != @first.store { fail Snag.too_hard }
   @top_of_far(edit trial, variable)
 }
 
 inline fn Page.top_in(edit self, edit trial: Trial, slot: Size) -> Top {
+  claim is_step(old self, old trial, self, trial)
+
   (last, word) = @follow(slot)
   if word.is_open() {
     if word.has(held_flag) { fail Snag.too_hard }
@@ -183,6 +234,8 @@ inline fn Page.top_in(edit self, edit trial: Trial, slot: Size) -> Top {
 
 // Returns the top of the argument that starts at `at`, inside the packed value `whole`.
 fn Page.top_at(edit self, edit trial: Trial, at: Size, whole: Word) -> Top {
+  claim is_step(old self, old trial, self, trial)
+
   part = @parts[at]
   if part < page_size { return @top_in(edit trial, part) }
   if part == far_marker { return @top_of_far(edit trial, @far_at(at)) }
@@ -190,6 +243,8 @@ fn Page.top_at(edit self, edit trial: Trial, at: Size, whole: Word) -> Top {
 }
 
 inline fn Page.meet(edit self, edit trial: Trial, left: Term, right: Term) fails Snag {
+  claim is_step(old self, old trial, self, trial)
+
   // allow(may-not-terminate): each node spends steps, and the trial fails when they run out.
   if left is :node(a) and right is :node(b) { return @meet_nodes(edit trial, a, b) }
   if left is :unknown(variable) { return @meet_variable(edit trial, variable, right) }
@@ -199,6 +254,8 @@ inline fn Page.meet(edit self, edit trial: Trial, left: Term, right: Term) fails
 }
 
 fn Page.meet_nodes(edit self, edit trial: Trial, left: Node, right: Node) fails Snag {
+  claim is_step(old self, old trial, self, trial)
+
   if left.id == right.id { return }
   if not left.has_shape_of(right) { fail Snag.refused(:mismatch) }
   trial.spend(steps_per_node + left.args.size)
@@ -208,10 +265,14 @@ fn Page.meet_nodes(edit self, edit trial: Trial, left: Node, right: Node) fails 
 }
 
 fn Page.meet_variable(edit self, edit trial: Trial, left: Variable, right: Term) fails Snag {
+  claim is_step(old self, old trial, self, trial)
+
   @meet_top(edit trial, @top_of(edit trial, left), right)
 }
 
 inline fn Page.meet_top(edit self, edit trial: Trial, left: Top, right: Term) fails Snag {
+  claim is_step(old self, old trial, self, trial)
+
   if right is :unknown(variable) {
     return @meet_tops(edit trial, left, @top_of(edit trial, variable))
   }
@@ -225,6 +286,8 @@ inline fn Page.meet_top(edit self, edit trial: Trial, left: Top, right: Term) fa
 
 // `right` isn't a variable.
 fn Page.meet_value(edit self, edit trial: Trial, left: Word, right: Term) fails Snag {
+  claim is_step(old self, old trial, self, trial)
+
   if not left.is_packed() { return @meet(edit trial, @value(left), right) }
   if not @starts_like(left.start(), right) { fail Snag.refused(:mismatch) }
   :node(inner) = right else return
@@ -238,6 +301,8 @@ fn Page.meet_value(edit self, edit trial: Trial, left: Word, right: Term) fails 
 }
 
 inline fn Page.meet_tops(edit self, edit trial: Trial, left: Top, right: Top) fails Snag {
+  claim is_step(old self, old trial, self, trial)
+
   match (left, right) {
     (:open(a), :open(b)) => if a != b { @join(edit trial, a, b) }
     (:open(slot), :value(word)) | (:value(word), :open(slot)) => @bind(edit trial, slot, word)
@@ -250,6 +315,8 @@ inline fn Page.meet_tops(edit self, edit trial: Trial, left: Top, right: Top) fa
 }
 
 fn Page.meet_values(edit self, edit trial: Trial, left: Word, right: Word) fails Snag {
+  claim is_step(old self, old trial, self, trial)
+
   if not left.is_packed() or not right.is_packed() {
     return @meet(edit trial, @value(left), @value(right))
   }
@@ -271,6 +338,8 @@ fn Page.meet_values(edit self, edit trial: Trial, left: Word, right: Word) fails
 
 // This goes by rank, as `Draft.join` does. The heir takes on the other's flags.
 fn Page.join(edit self, edit trial: Trial, a: Slot, b: Slot) {
+  claim is_step(old self, old trial, self, trial)
+
   (rank_a, rank_b) = (@word(a).rank(), @word(b).rank())
   (heir, other) = if rank_a > rank_b or (rank_a == rank_b and a < b) { (a, b) } else { (b, a) }
   merged = @word(heir).plus(@word(other).flags())
@@ -279,6 +348,8 @@ fn Page.join(edit self, edit trial: Trial, a: Slot, b: Slot) {
 }
 
 inline fn Page.bind(edit self, edit trial: Trial, slot: Slot, value: Word) {
+  claim is_step(old self, old trial, self, trial)
+
   may_contain = not value.has(complete_flag) and @word(slot).has(mentioned_flag | touched_flag)
   checked = if may_contain { @search(edit trial, slot, value) } else { value }
   @change(edit trial, slot, @narrow(checked))
