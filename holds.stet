@@ -29,6 +29,15 @@ type Holding = held | changed | busy(Owner)
 // woken.
 unique type Attempt { owner: Owner } cleanup finish(owner)
 
+// There's no plan, or the store has said that attempt `id` was decided with this one.
+spec fn may_follow(id: AttemptId, plan: Frozen<Plan>?) -> Bool {
+  plan is none
+    or (any Store.progress(_, asked) returned :decided(found) {
+      asked == id and identical(some(found), plan)
+    })
+    or any Store.interrupt(_, asked) returned found { asked == id and identical(found, plan) }
+}
+
 fn Attempt.begin(home: Variable, patience: Size) -> Attempt {
   attempt = Attempt { owner: Owner { id: AttemptId.new(), home: u8(home.shard()), patience } }
   Store.begin(attempt.owner.home, attempt.owner.id)
@@ -51,6 +60,8 @@ fn Attempt.decide(self, take unknowns: Map<Variable, Entry>) -> Bool {
 
 // An attempt that wasn't decided leaves its holds for the next reader of each variable to clear.
 fn finish(owner: Owner) {
+  claim before Store.settle(_, _, id, plan) { may_follow(id, plan) }
+
   plan = Store.interrupt(owner.home, owner.id) else return
   for variable, _ in plan.unknowns { Store.settle(variable.shard(), variable, owner.id, plan) }
   Store.forget(owner.home, owner.id)
@@ -60,6 +71,8 @@ fn Owner.is_running(self) -> Bool { Store.progress(@home, @id) is :running }
 
 // Settles a variable that was found held by `owner`. Returns false if the attempt is still running.
 fn Variable.try_settle(self, owner: Owner) -> Bool {
+  claim before Store.settle(_, _, id, plan) { may_follow(id, plan) }
+
   match Store.progress(owner.home, owner.id) {
     :running => return false
     :decided(plan) => Store.settle(@shard(), self, owner.id, plan)
@@ -73,6 +86,8 @@ fn Variable.try_settle(self, owner: Owner) -> Bool {
 // Two attempts may be waiting for each other, so one that has been ended itself gives up instead,
 // and returns false.
 fn Variable.wait_out(self, owner: Owner, waiter: Owner? = none) -> Bool {
+  claim before Store.settle(_, _, id, plan) { may_follow(id, plan) }
+
   for _ in 0..owner.patience {
     if @try_settle(owner) { return true }
   }

@@ -110,9 +110,34 @@ pub locked type Shard {
 }
   // A bound variable never changes, and nor does one that has been joined to another.
   claim every method { keeps_bindings(old @pages, @pages) }
+  // An unknown is only bound or joined by a trial, a commit or a plan. Each has a claim that says
+  // when.
+  claim every method except [try_unify, commit, settle, write] { binds_nothing(old @pages, @pages) }
+  // An attempt only gets a plan from `decide`.
+  claim every method except [decide] {
+    every id: AttemptId {
+      @plan_of(id) is none or identical(@plan_of(id), (old self).plan_of(id))
+    }
+  }
 
 spec fn keeps_bindings(before: [Page], after: [Page]) -> Bool {
   before.size <= after.size and every row in 0..before.size { extends(before[row], after[row]) }
+}
+
+// A variable that's new, or that was an unknown, is one still.
+spec fn binds_nothing(before: [Page], after: [Page]) -> Bool {
+  every row in 0..after.size {
+    every slot in 0..after[row].words.size {
+      after[row].word(slot).is_open()
+        or (row < before.size
+          and slot < before[row].words.size
+          and not before[row].word(slot).is_open())
+    }
+  }
+}
+
+spec fn Shard.plan_of(self, id: AttemptId) -> Frozen<Plan>? {
+  if @attempts.get(id) is some(:decided(plan)) { plan } else { none }
 }
 
 pub Shard is Store {
@@ -261,6 +286,10 @@ pub Shard is Store {
   // Ends the hold of attempt `id` on the variable, if it still has one.
   fn settle(edit self, key: Int, variable: Variable, id: AttemptId, plan: Frozen<Plan>?)
       uses tasks {
+    claim if plan is none {
+      binds_nothing(old @pages, @pages) and waiters.ring never called
+    }
+
     :held(standing, owner) = @read(key, variable) else return
     if owner.id != id { return }
     decided = plan else {
@@ -279,10 +308,16 @@ pub Shard is Store {
 
   fn forget(edit self, _key: Int, id: AttemptId) { _ = @attempts.swap_remove(id) }
 
-  fn progress(self, _key: Int, id: AttemptId) -> Progress { @attempts.get(id) else :over }
+  fn progress(self, _key: Int, id: AttemptId) -> Progress {
+    claim if result is :decided(plan) { identical(@plan_of(id), some(plan)) }
+
+    @attempts.get(id) else :over
+  }
 
   // Ends an attempt, unless it has been decided, and then this returns its plan.
   fn interrupt(edit self, _key: Int, id: AttemptId) -> Frozen<Plan>? {
+    claim identical(result, (old self).plan_of(id))
+
     if @attempts.get(id) is some(:decided(plan)) { return plan }
     _ = @attempts.swap_remove(id)
     none
@@ -295,6 +330,8 @@ fn Shard.word(self, variable: Variable) -> Word {
 }
 
 fn Shard.flag(edit self, unknown: Variable, flags: u32) {
+  proved require flags & kind_bits == 0
+
   word = @word(unknown)
   if not word.is_open() { panic("only an unknown is ever flagged") }
   @pages[unknown.row()].set(unknown.slot(), word.plus(flags))
@@ -307,6 +344,8 @@ fn Shard.pass_on(edit self, heir: Variable, waiters: Waiters) {
 
 // If the variable stops being an unknown, this returns its waiters, to be woken or passed on.
 fn Shard.write(edit self, variable: Variable, cell: Cell) -> Waiters? {
+  claim if cell is :unknown(_) | :held(_, _) { binds_nothing(old @pages, @pages) }
+
   edit page = @pages[variable.row()]
   before = page.word(variable.slot())
   if not before.is_open() { panic("only an unknown is ever written") }

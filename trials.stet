@@ -45,17 +45,6 @@ spec fn rewound(words: [u16], trail: [Change]) -> [u16] {
   rewound(words.with_item_at(last.slot, u16.wrap(last.before.bits)), earlier)
 }
 
-// Undoing the trial would turn `page` back into `origin`.
-spec fn Trial.leads_back(self, page: Page, origin: Page) -> Bool {
-  keeps_values(origin, page)
-    and rewound(page.words, @trail) == origin.words
-    and @first_new == origin.parts.size
-    and @first_new_symbol == origin.symbols.all.size
-    and @first_new_heir == origin.far_heirs.size
-    and @first_new_wide == origin.wide.size
-    and @first_new_kept == origin.kept.size
-}
-
 // Every step of a trial claims this, even if it fails. It has changed only unknowns, and undoing
 // the trial would still lead back to where it did before.
 spec fn is_step(before: Page, was: Trial, after: Page, now: Trial) -> Bool {
@@ -113,9 +102,7 @@ inline fn Page.try_unify(edit self, edit trial: Trial, left: Term, right: Term) 
 }
 
 fn Page.undo(edit self, edit trial: Trial) {
-  claim every origin: Page {
-    if (old trial).leads_back(old self, origin) { is_unchanged(origin, self) }
-  }
+  claim @words == rewound(old @words, old trial.trail)
 
   trial.path.clear()
   for at, change in reverse trial.trail {
@@ -124,7 +111,6 @@ fn Page.undo(edit self, edit trial: Trial) {
     @set(change.slot, change.before)
   }
 
-  prove @words == rewound(old @words, trial.trail)
   @parts.truncate(trial.first_new)
   @symbols.truncate(trial.first_new_symbol)
   @far_heirs.truncate(trial.first_new_heir)

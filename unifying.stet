@@ -33,6 +33,12 @@ pub fn unify(left: Term, right: Term) fails Clash uses Store, tasks {
       and Store.try_unify never returned :agreed(_)
   }
 
+  // It may finish another thread's commit. These three only follow a plan that was accepted.
+  claim never uses Store.settle except [finish, Variable.try_settle, Variable.wait_out]
+
+  // It neither adds nor removes a waiter, and makes nothing needed.
+  claim never uses Store.tell_waiters
+
   match unify_by_trials(left, right) {
     :agreed(unrung) => if unrung is some(bell) {
       wake = Wake { bell }
