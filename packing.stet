@@ -80,6 +80,8 @@ fn Page.push_marked(edit self, marker: Part, number: Int) {
 
 // Returns the number that follows the marker at `at`.
 fn Page.number_at(self, at: Size) -> Int {
+  claim at + marked_size <= @parts.size and result == @contents().number_at(at)
+
   var number = 0
   for n in reverse 1..marked_size { number = (number <<% 16) | Int(@parts[at + n]) }
   number
@@ -102,6 +104,8 @@ fn Page.arity(self, part: Part) -> Size {
 
 // Returns where the term that starts at `start` ends.
 fn Page.end_of(self, start: Size) -> Size {
+  claim result == @contents().skip(start, 1)
+
   var at = start, parts_left = 1
   while parts_left > 0 {
     parts_left += @arity(@parts[at]) - 1
@@ -129,6 +133,9 @@ fn Page.unpack(self, start: Size) -> Term {
 }
 
 fn Page.unpack_next(self, edit at: Size) -> Term {
+  claim @contents().has_terms(old at, 1) and at == @contents().skip(old at, 1)
+  claim result.shape() == @contents().shape_at(old at)
+
   (start, part) = (at, @parts[at])
   at += size_of(part)
   if part < page_size { return :unknown(@variable(part)) }
@@ -140,6 +147,15 @@ fn Page.unpack_next(self, edit at: Size) -> Term {
   args.reserve_exact(symbol.arity)
 
   // allow(may-not-terminate): `at` moves on each time, through a value of bounded weight.
-  for _ in 0..symbol.arity { args.push(@unpack_next(edit at)) }
+  for n in 0..symbol.arity {
+    invariant at <= @parts.size and at == @contents().skip(start + 1, n) and args.size == n
+    invariant every i in 0..n {
+      args[i].shape() == @contents().shape_at(@contents().skip(start + 1, i))
+    }
+
+    proof skips_add_up(@contents(), start + 1, n, 1)
+    args.push(@unpack_next(edit at))
+  }
+
   node(symbol.name, args)
 }

@@ -106,35 +106,21 @@ type Page {
 
 // Only the unknowns have changed, and nothing that was stored has been lost.
 spec fn extends(before: Page, after: Page) -> Bool {
-  keeps_values(before, after)
+  before.contents().grows_to(after.contents())
     and before.words.size <= after.words.size
     and every slot in 0..before.words.size {
       before.word(slot).is_open() or after.words[slot] == before.words[slot]
     }
 }
 
-// Each list that a word can point into has only been added to.
-spec fn keeps_values(before: Page, after: Page) -> Bool {
-  after.first == before.first
-    and begins_with(after.parts, before.parts)
-    and begins_with(after.symbols.all, before.symbols.all)
-    and begins_with(after.far_heirs, before.far_heirs)
-    and begins_with(after.wide, before.wide)
-    and begins_with(after.kept, before.kept)
-}
-
-spec fn begins_with<T>(all: [T], start: [T]) -> Bool {
-  start.size <= all.size and every at in 0..start.size { identical(all[at], start[at]) }
-}
-
 // It has stored more, and has changed no variable.
 spec fn only_stores(before: Page, after: Page) -> Bool {
-  keeps_values(before, after) and after.words == before.words
+  before.contents().grows_to(after.contents()) and after.words == before.words
 }
 
 // All that can differ is two aids to storing values: `recent`, and the symbols' hash table.
 spec fn is_unchanged(before: Page, after: Page) -> Bool {
-  only_stores(before, after) and only_stores(after, before)
+  identical(after.contents(), before.contents()) and after.words == before.words
 }
 
 inline fn Page.word(self, slot: Size) -> Word { Word { bits: @words[slot] } }
@@ -163,6 +149,8 @@ fn Page.variable(self, slot: Size) -> Variable {
 
 // Returns the cell that `word` stands for. It doesn't say whether an unknown is held.
 fn Page.cell(self, word: Word) -> Cell {
+  claim @contents().binding(word) == result.binding()
+
   if word.is_open() { return :unknown(word.standing()) }
   if @heir(word) is some(heir) { return :joined(heir) }
   :bound(Binding { value: @value(@widen(word)), is_complete: word.has(complete_flag) })
@@ -175,6 +163,8 @@ fn Page.heir(self, word: Word) -> Variable? {
 }
 
 fn Page.value(self, word: Word) -> Term {
+  claim @contents().value(word) == result.shape()
+
   if word.is_packed() { @unpack(word.start()) } else { @kept[word.position()] }
 }
 

@@ -110,6 +110,7 @@ pub locked type Shard {
 }
   // A bound variable never changes, and nor does one that has been joined to another.
   claim every method { keeps_bindings(old @pages, @pages) }
+  claim every method { reads_the_same(old @pages, @pages) }
   // An unknown is only bound or joined by a trial, a commit or a plan. Each has a claim that says
   // when.
   claim every method except [try_unify, commit, settle, write] { binds_nothing(old @pages, @pages) }
@@ -122,6 +123,20 @@ pub locked type Shard {
 
 spec fn keeps_bindings(before: [Page], after: [Page]) -> Bool {
   before.size <= after.size and every row in 0..before.size { extends(before[row], after[row]) }
+}
+
+// Returns what the variable is bound or joined to, which is what `Shard.read` reports.
+spec fn binding_in(pages: [Page], variable: Variable) -> Shape? {
+  page = try pages.get(variable.row())
+  page.contents().binding(Word { bits: try page.words.get(variable.slot()) })
+}
+
+spec fn reads_the_same(before: [Page], after: [Page]) -> Bool {
+  opaque
+  every variable: Variable {
+    binding_in(before, variable) is none
+      or binding_in(after, variable) == binding_in(before, variable)
+  }
 }
 
 // A variable that's new, or that was an unknown, is one still.
@@ -166,6 +181,8 @@ pub Shard is Store {
   }
 
   fn read(self, _key: Int, variable: Variable) -> Cell uses tasks {
+    claim result.binding() == binding_in(@pages, variable)
+
     word = @word(variable)
     if word.is_open() and word.has(held_flag) {
       return :held(word.standing(), @holders[variable.number])

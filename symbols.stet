@@ -33,6 +33,8 @@ fn Symbols.add_new(edit self, name: Str, arity: Size) -> Size? {
 
 // Forgets all but the first `count`. The newest goes first, as no other's probe has passed over it.
 internal fn Symbols.truncate(edit self, count: Size) {
+  claim identical(@all, (old @all)[..min(count, old @all.size)])
+
   while @all.size > count {
     newest = @all[@all.size - 1]
     @table[@place_of(newest.name, newest.arity)] = 0

@@ -78,6 +78,7 @@ inline fn Page.try_unify(edit self, edit trial: Trial, left: Term, right: Term) 
   claim extends(old self, self)
   claim result is :agreed(_) or is_unchanged(old self, self)
 
+  spec origin = self
   trial.trail.clear()
   trial.first_new = @parts.size
   trial.steps_left = max_steps
@@ -93,6 +94,7 @@ inline fn Page.try_unify(edit self, edit trial: Trial, left: Term, right: Term) 
     }
 
     @undo(edit trial)
+    prove is_unchanged(origin, self)
     return if clash is some(whole) { :clashed(whole) } else { :snagged(snag) }
   }
 

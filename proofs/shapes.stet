@@ -1,0 +1,70 @@
+// Lemmas about packed terms.
+
+part of dataflow
+
+proof fn skips_add_up(contents: Contents, at: Int, first: Int, more: Int) {
+  require 0 <= at,
+    0 <= first,
+    0 <= more,
+    contents.has_terms(at, first) or contents.has_terms(at, first + more)
+  decreases max(contents.parts.size - at, 0)
+  claim contents.skip(contents.skip(at, first), more) == contents.skip(at, first + more)
+}
+
+proof fn end_stays(before: Contents, after: Contents, at: Int, count: Int) {
+  require before.grows_to(after), before.has_terms(at, count)
+  claim after.skip(at, count) == before.skip(at, count)
+}
+
+proof fn shape_stays(before: Contents, after: Contents, at: Int) {
+  require before.grows_to(after), before.has_terms(at, 1)
+  decreases before.parts.size - at
+  claim after.shape_at(at) == before.shape_at(at)
+
+  if before.parts[at] >= first_symbol {
+    arity = before.symbols[before.parts[at] - first_symbol].arity
+    prove every n in 0..arity {
+      after.shape_at(after.skip(at + 1, n)) == before.shape_at(before.skip(at + 1, n))
+    } by {
+      skips_add_up(before, at + 1, n, arity - n)
+      skips_add_up(before, before.skip(at + 1, n), 1, arity - n - 1)
+      end_stays(before, after, at + 1, n)
+      shape_stays(before, after, before.skip(at + 1, n))
+    }
+  }
+}
+
+proof fn value_stays(before: Contents, after: Contents, word: Word) {
+  require before.grows_to(after), before.value(word) is not none
+  claim after.value(word) == before.value(word)
+
+  if word.is_packed() {
+    end_stays(before, after, word.start(), 1)
+    shape_stays(before, after, word.start())
+  }
+}
+
+proof fn binding_stays(before: Contents, after: Contents, word: Word) {
+  require before.grows_to(after), before.binding(word) is not none
+  claim after.binding(word) == before.binding(word)
+
+  if not word.is_joined() and not word.is_far() {
+    value_stays(before, after, if word.is_packed() { word } else { before.wide[word.position()] })
+  }
+}
+
+proof fn kept_bindings_read_the_same(before: [Page], after: [Page]) {
+  require keeps_bindings(before, after)
+
+  about reads_the_same(before, after)
+  claim reads_the_same(before, after)
+
+  prove every variable: Variable {
+    if binding_in(before, variable) is not none {
+      binding_in(after, variable) == binding_in(before, variable)
+    }
+  } by {
+    row = variable.row()
+    binding_stays(before[row].contents(), after[row].contents(), before[row].word(variable.slot()))
+  }
+}
