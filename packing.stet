@@ -22,10 +22,26 @@ const marked_size = 5
 const listed_symbols = 32
 const first_parts: List<Part> = List.filled_by(listed_symbols, n => u16(first_symbol + n))
 
+spec fn Page.has_first_parts(self) -> Bool {
+  listed_symbols <= @parts.size and every n in 0..listed_symbols { @parts[n] == first_symbol + n }
+}
+
+// The parts from `start` to the end are exactly `term`.
+spec fn Contents.ends_with(self, start: Int, term: Shape) -> Bool {
+  0 <= start and @skip(start, 1) == @parts.size and @shape_at(start) == term
+}
+
 // Packs `term` and returns where it starts. Returns none, and changes nothing, if it's too large,
 // has too many new names or has a variable from another store.
 inline fn Page.pack(edit self, term: Term) -> Size? {
   claim only_stores(old self, self)
+  claim if result is some(start) and (old self).has_first_parts() {
+    @contents().has_terms(start, 1) and @contents().shape_at(start) == term.shape()
+  }
+
+  claim if result is some(start) {
+    start == old @parts.size or (term is :atom(_) and start < listed_symbols)
+  }
 
   if term.weight() > max_packed_weight { return none }
   if term is :atom(name) and @symbols.add(name, 0) is some(position) and position < listed_symbols {
@@ -40,6 +56,9 @@ inline fn Page.pack(edit self, term: Term) -> Size? {
 }
 
 inline fn Page.push_term(edit self, term: Term) -> Bool {
+  claim only_stores(old self, self)
+  claim if result { @contents().ends_with(old @parts.size, term.shape()) }
+
   match term {
     :unknown(variable) => if @has(variable) {
       @parts.push(u16(variable.slot()))
@@ -58,10 +77,22 @@ inline fn Page.push_term(edit self, term: Term) -> Bool {
 
 fn Page.push_node(edit self, inner: Node) -> Bool {
   claim only_stores(old self, self)
+  claim if result { @contents().ends_with(old @parts.size, inner.shape()) }
 
   if not @push_symbol(inner.name, inner.args.size) { return false }
-  for arg in inner.args {
+  spec first = @parts.size
+  spec headed = @contents()
+  for n, arg in inner.args {
+    invariant headed.grows_to(@contents()) and @words == old @words
+    invariant @contents().skip(first, n) == @parts.size
+    invariant every i in 0..n { @contents().shapes_at(first, n)[i] == inner.args[i].shape() }
+
+    spec before = @contents()
     if not @push_term(arg) { return false }
+    proof {
+      terms_stay(before, @contents(), first, n)
+      skips_add_up(@contents(), first, n, 1)
+    }
   }
 
   true
@@ -74,6 +105,9 @@ inline fn Page.push_symbol(edit self, name: Str, arity: Size) -> Bool {
 }
 
 fn Page.push_marked(edit self, marker: Part, number: Int) {
+  claim only_stores(old self, self) and @parts.size == old @parts.size + marked_size
+  claim @parts[old @parts.size] == marker and @contents().number_at(old @parts.size) == number
+
   @parts.push(marker)
   for shift in 0..64 by 16 { @parts.push(u16.wrap(number >> shift)) }
 }

@@ -103,6 +103,7 @@ type Page {
   kept: List<Term> = [],
   recent: List<Stored> = [],
 }
+  claim @first.slot() == 0
 
 // Only the unknowns have changed, and nothing that was stored has been lost.
 spec fn extends(before: Page, after: Page) -> Bool {

@@ -10,9 +10,11 @@ spec fn Term.shape(self) -> Shape {
     :unknown(variable) => :variable(variable.store, variable.number)
     :number(number) => :number(number)
     :atom(name) => :named(name, [])
-    :node(inner) => :named(inner.name, inner.args.map(arg => arg.shape()))
+    :node(inner) => inner.shape()
   }
 }
+
+spec fn Node.shape(self) -> Shape { :named(@name, @args.map(arg => arg.shape())) }
 
 // Returns what the cell's variable is bound or joined to, or none if it's an unknown.
 spec fn Cell.binding(self) -> Shape? {

@@ -8,12 +8,21 @@ internal const max_symbols = 1 << 14
 // `table` is a hash table with linear probing. An entry is 0, or 1 more than a position in `all`.
 // Unlike a Map, it can look up a name and an arity without copying the name.
 internal type Symbols { internal readonly all: List<Symbol> = [], table: List<u16> = [] }
+  claim every symbol in @all {
+    symbol.head == little_endian(symbol.name.bytes[..min(symbol.name.size, 8)])
+  }
 
 internal fn Symbols.new() -> Symbols { Symbols {} }
+
+internal spec fn Symbols.has_at(self, position: Int, name: Str, arity: Int) -> Bool {
+  @all.get(position) is some(symbol) and symbol.name == name and symbol.arity == arity
+}
 
 // Returns the symbol's position in `all`, and adds it if it's new. Returns none if it's new and
 // there's no room.
 internal inline fn Symbols.add(edit self, name: Str, arity: Size) -> Size? {
+  claim if result is some(position) { @has_at(position, name, arity) }
+
   if not @table.is_empty() {
     entry = @table[@place_of(name, arity)]
     if entry > 0 { return Size(entry - 1) }
@@ -44,6 +53,8 @@ internal fn Symbols.truncate(edit self, count: Size) {
 
 // Returns where the symbol is in `table`, or else the empty place where it would go.
 inline fn Symbols.place_of(self, name: Str, arity: Size) -> Size {
+  claim result < @table.size and (@table[result] == 0 or @has_at(@table[result] - 1, name, arity))
+
   head = name.bytes.load_le64_padded()
   var hash = mix(u64(arity), head)
   for start in 8..name.size by 8 { hash = mix(hash, name.bytes[start..].load_le64_padded()) }
@@ -56,6 +67,7 @@ inline fn Symbols.place_of(self, name: Str, arity: Size) -> Size {
         and symbol.arity == arity
         and symbol.name.size == name.size
         and (name.size <= 8 or symbol.name == name) {
+      proof if name.size <= 8 { little_endian_same(symbol.name.bytes, name.bytes) }
       break
     }
 

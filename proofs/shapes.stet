@@ -11,6 +11,16 @@ proof fn skips_add_up(contents: Contents, at: Int, first: Int, more: Int) {
   claim contents.skip(contents.skip(at, first), more) == contents.skip(at, first + more)
 }
 
+proof fn has_each_term(contents: Contents, at: Int, count: Int, n: Int) {
+  require contents.has_terms(at, count), 0 <= n < count
+  claim contents.has_terms(at, n) and contents.has_terms(contents.skip(at, n), 1)
+  claim contents.skip(contents.skip(at, n), 1) == contents.skip(at, n + 1)
+
+  skips_add_up(contents, at, n, count - n)
+  skips_add_up(contents, contents.skip(at, n), 1, count - n - 1)
+  skips_add_up(contents, at, n, 1)
+}
+
 proof fn end_stays(before: Contents, after: Contents, at: Int, count: Int) {
   require before.grows_to(after), before.has_terms(at, count)
   claim after.skip(at, count) == before.skip(at, count)
@@ -26,11 +36,27 @@ proof fn shape_stays(before: Contents, after: Contents, at: Int) {
     prove every n in 0..arity {
       after.shape_at(after.skip(at + 1, n)) == before.shape_at(before.skip(at + 1, n))
     } by {
-      skips_add_up(before, at + 1, n, arity - n)
-      skips_add_up(before, before.skip(at + 1, n), 1, arity - n - 1)
+      has_each_term(before, at + 1, arity, n)
       end_stays(before, after, at + 1, n)
       shape_stays(before, after, before.skip(at + 1, n))
     }
+  }
+}
+
+proof fn terms_stay(before: Contents, after: Contents, at: Int, count: Int) {
+  require before.grows_to(after), before.has_terms(at, count)
+  claim after.skip(at, count) == before.skip(at, count)
+  claim every n in 0..count {
+    after.shape_at(after.skip(at, n)) == before.shape_at(before.skip(at, n))
+  }
+
+  end_stays(before, after, at, count)
+  prove every n in 0..count {
+    after.shape_at(after.skip(at, n)) == before.shape_at(before.skip(at, n))
+  } by {
+    has_each_term(before, at, count, n)
+    end_stays(before, after, at, n)
+    shape_stays(before, after, before.skip(at, n))
   }
 }
 
