@@ -84,6 +84,8 @@ fn Trial.learn(edit self, news: [Sighting]) {
 // Returns the top of a variable in another page. If that has a value, it's stored in this page.
 fn Page.top_of_far(edit self, edit trial: Trial, variable: Variable) -> Top fails Snag {
   claim is_step(old self, old trial, self, trial)
+  claim if succeeds { @shape_of(result) is not none }
+  claim keeps_unknowns(old self, self)
 
   sighting = trial.sightings.get(variable) else return :far(variable.number)
   if sighting.top is :unknown(last) {

@@ -9,6 +9,8 @@ part of dataflow
 // Stores `value`, which isn't a variable, and marks the unknowns that are written in it.
 fn Page.store(edit self, edit trial: Trial, value: Term) -> Word fails Snag {
   claim is_step(old self, old trial, self, trial)
+  claim if succeeds { @is_faithful(@contents().value(result), value.shape()) }
+  claim keeps_unknowns(old self, self)
 
   if @find_recent(value) is some(word) { return word }
   word = if @pack(value) is some(start) {
@@ -27,9 +29,12 @@ fn Page.store(edit self, edit trial: Trial, value: Term) -> Word fails Snag {
 // Marks the unknowns in the last value that was packed. Returns true if it has none left under it.
 fn Page.touch_from(edit self, edit trial: Trial, start: Size) -> Bool fails Snag {
   claim is_step(old self, old trial, self, trial)
+  claim keeps_unknowns(old self, self)
 
   var at = start, is_complete = true, unseen = List<Variable>()
   while at < @parts.size {
+    invariant is_step(old self, old trial, self, trial) and keeps_unknowns(old self, self)
+
     part = @parts[at]
     if part == far_marker {
       sighting = trial.sightings.get(@far_at(at))
@@ -61,6 +66,8 @@ fn Page.touch_from(edit self, edit trial: Trial, start: Size) -> Bool fails Snag
 // its flags.
 fn Page.search(edit self, edit trial: Trial, wanted: Slot, value: Word) -> Word fails Snag {
   claim is_step(old self, old trial, self, trial)
+  claim if succeeds { result == value or result == value.plus(complete_flag) }
+  claim keeps_unknowns(old self, self)
 
   passed_on = @word(wanted).flags() & (mentioned_flag | exported_flag)
   var is_complete = true
@@ -70,6 +77,8 @@ fn Page.search(edit self, edit trial: Trial, wanted: Slot, value: Word) -> Word 
   // This forgets some of what has been searched, which only costs steps.
   var searched = [Word { bits: 0 }; 32]
   while trial.pending.pop() is some(next) {
+    invariant is_step(old self, old trial, self, trial) and keeps_unknowns(old self, self)
+
     if passed_on == 0 and not (next.is_packed() and trial.has_added(next)) {
       is_complete = false
       continue
@@ -89,6 +98,8 @@ fn Page.search(edit self, edit trial: Trial, wanted: Slot, value: Word) -> Word 
 
     var at = next.start(), parts_left = 1
     while parts_left > 0 {
+      invariant is_step(old self, old trial, self, trial) and keeps_unknowns(old self, self)
+
       part = @parts[at]
       if part == far_marker
           and (passed_on == 0 or not trial.pass_over(@far_at(at), @word(wanted))) {

@@ -22,8 +22,17 @@ const marked_size = 5
 const listed_symbols = 32
 const first_parts: List<Part> = List.filled_by(listed_symbols, n => u16(first_symbol + n))
 
-spec fn Page.has_first_parts(self) -> Bool {
-  listed_symbols <= @parts.size and every n in 0..listed_symbols { @parts[n] == first_symbol + n }
+spec fn has_first_parts(parts: [Part]) -> Bool {
+  listed_symbols <= parts.size and every n in 0..listed_symbols { parts[n] == first_symbol + n }
+}
+
+// It has only added parts and symbols.
+spec fn only_packs(before: Page, after: Page) -> Bool {
+  only_stores(before, after)
+    and identical(after.recent, before.recent)
+    and after.far_heirs == before.far_heirs
+    and after.wide == before.wide
+    and identical(after.kept, before.kept)
 }
 
 // The parts from `start` to the end are exactly `term`.
@@ -34,8 +43,8 @@ spec fn Contents.ends_with(self, start: Int, term: Shape) -> Bool {
 // Packs `term` and returns where it starts. Returns none, and changes nothing, if it's too large,
 // has too many new names or has a variable from another store.
 inline fn Page.pack(edit self, term: Term) -> Size? {
-  claim only_stores(old self, self)
-  claim if result is some(start) and (old self).has_first_parts() {
+  claim only_packs(old self, self)
+  claim if result is some(start) {
     @contents().has_terms(start, 1) and @contents().shape_at(start) == term.shape()
   }
 
@@ -56,7 +65,7 @@ inline fn Page.pack(edit self, term: Term) -> Size? {
 }
 
 inline fn Page.push_term(edit self, term: Term) -> Bool {
-  claim only_stores(old self, self)
+  claim only_packs(old self, self)
   claim if result { @contents().ends_with(old @parts.size, term.shape()) }
 
   match term {
@@ -76,14 +85,14 @@ inline fn Page.push_term(edit self, term: Term) -> Bool {
 }
 
 fn Page.push_node(edit self, inner: Node) -> Bool {
-  claim only_stores(old self, self)
+  claim only_packs(old self, self)
   claim if result { @contents().ends_with(old @parts.size, inner.shape()) }
 
   if not @push_symbol(inner.name, inner.args.size) { return false }
   spec first = @parts.size
-  spec headed = @contents()
+  spec headed = self
   for n, arg in inner.args {
-    invariant headed.grows_to(@contents()) and @words == old @words
+    invariant only_packs(headed, self)
     invariant @contents().skip(first, n) == @parts.size
     invariant every i in 0..n { @contents().shapes_at(first, n)[i] == inner.args[i].shape() }
 
@@ -105,7 +114,7 @@ inline fn Page.push_symbol(edit self, name: Str, arity: Size) -> Bool {
 }
 
 fn Page.push_marked(edit self, marker: Part, number: Int) {
-  claim only_stores(old self, self) and @parts.size == old @parts.size + marked_size
+  claim only_packs(old self, self) and @parts.size == old @parts.size + marked_size
   claim @parts[old @parts.size] == marker and @contents().number_at(old @parts.size) == number
 
   @parts.push(marker)

@@ -102,12 +102,25 @@ type Page {
   // The values that aren't packed.
   kept: List<Term> = [],
   recent: List<Stored> = [],
+  // `node` gives each node a new id, but a proof can't know that. This would become true if the
+  // page ever took two different nodes for one, because they had the same id.
+  has_mixed_nodes: ProofOnly<Bool> = proof_only(false),
 }
   claim @first.slot() == 0
+  claim has_first_parts(@parts)
+  claim @contents().backs(@words, @recent)
+
+// No word points at something that isn't there, and each recent node's word stands for that node.
+spec fn Contents.backs(self, words: [u16], recent: [Stored]) -> Bool {
+  (every bits in words {
+    Word { bits }.is_open() or @binding(Word { bits }) is not none
+  }) and every stored in recent { @value(stored.word) == some(stored.shape) }
+}
 
 // Only the unknowns have changed, and nothing that was stored has been lost.
 spec fn extends(before: Page, after: Page) -> Bool {
   before.contents().grows_to(after.contents())
+    and (after.has_mixed_nodes or not before.has_mixed_nodes)
     and before.words.size <= after.words.size
     and every slot in 0..before.words.size {
       before.word(slot).is_open() or after.words[slot] == before.words[slot]
@@ -116,7 +129,7 @@ spec fn extends(before: Page, after: Page) -> Bool {
 
 // It has stored more, and has changed no variable.
 spec fn only_stores(before: Page, after: Page) -> Bool {
-  before.contents().grows_to(after.contents()) and after.words == before.words
+  extends(before, after) and after.words == before.words
 }
 
 // All that can differ is two aids to storing values: `recent`, and the symbols' hash table.
@@ -124,12 +137,32 @@ spec fn is_unchanged(before: Page, after: Page) -> Bool {
   identical(after.contents(), before.contents()) and after.words == before.words
 }
 
+spec fn Page.is_unknown(self, slot: Int) -> Bool {
+  @words.get(slot) is some(bits) and Word { bits }.is_open()
+}
+
+spec fn keeps_unknowns(before: Page, after: Page) -> Bool {
+  every slot in 0..before.words.size { after.is_unknown(slot) == before.is_unknown(slot) }
+}
+
+// `stored` is something, and that's `shape` unless two nodes have had one id.
+spec fn Page.is_faithful(self, stored: Shape?, shape: Shape) -> Bool {
+  stored is some(found) and (found == shape or @has_mixed_nodes)
+}
+
 inline fn Page.word(self, slot: Size) -> Word { Word { bits: @words[slot] } }
 
-inline fn Page.set(edit self, slot: Size, word: Word) { @words[slot] = u16(word.bits) }
+inline fn Page.set(edit self, slot: Size, word: Word) {
+  proved require word.is_open() or @contents().binding(word) is not none
+
+  @words[slot] = u16(word.bits)
+}
 
 // Returns a word for the same value that fits in a cell.
 inline fn Page.narrow(edit self, value: Word) -> Word {
+  proved require @contents().value(value) is not none
+  claim @contents().binding(result) == (old self).contents().value(value)
+
   if value.is_packed() and value.bits >> 16 == 0 { return value }
   @wide.push(value)
   Word.at(wide_kind, @wide.size - 1).complete_if(value.has(complete_flag))
@@ -172,6 +205,11 @@ fn Page.value(self, word: Word) -> Term {
 // Returns the word for `cell`, and stores what that refers to.
 fn Page.add(edit self, cell: Cell) -> Word {
   claim only_stores(old self, self)
+  claim result.is_open() == (cell.binding() is none)
+  claim result.is_open() or @contents().binding(result) is not none
+  claim if cell.is_for(@first.store) and not @has_mixed_nodes {
+    @contents().binding(result) == cell.binding()
+  }
 
   match cell {
     :unknown(standing) => Word.open(standing)
@@ -184,6 +222,7 @@ fn Page.add(edit self, cell: Cell) -> Word {
 
 fn Page.add_value(edit self, value: Term, is_complete: Bool) -> Word {
   claim only_stores(old self, self)
+  claim @is_faithful(@contents().value(result), value.shape())
 
   if @find_recent(value) is some(word) { return word.complete_if(is_complete) }
   word = if @pack(value) is some(start) {
@@ -208,20 +247,29 @@ fn Page.keep(edit self, take value: Term, is_complete: Bool) -> Word {
 
 // A page remembers the last few nodes of some size that it has stored. So many variables can be
 // bound to one of them, and it's only packed, or has its unknowns marked, once.
-type Stored { id: NodeId, word: Word }
+type Stored { id: NodeId, word: Word, shape: ProofOnly<Shape> }
 
 const recent_count = 4
 const min_recent_weight = 12
 
-inline fn Page.find_recent(self, value: Term) -> Word? {
+inline fn Page.find_recent(edit self, value: Term) -> Word? {
+  claim only_stores(old self, self) and identical(@contents(), (old self).contents())
+  claim if result is some(word) { @is_faithful(@contents().value(word), value.shape()) }
+
   :node(root) = value else return none
   if root.weight < min_recent_weight { return none }
+  @has_mixed_nodes = proof_only(
+    @has_mixed_nodes
+      or any stored in @recent { stored.id == root.id and stored.shape != root.shape() }
+  )
   @recent.first_where(stored => stored.id == root.id)?.word
 }
 
 inline fn Page.note_recent(edit self, value: Term, word: Word) {
+  proved require @contents().value(word) == some(value.shape())
+
   :node(root) = value else return
   if root.weight < min_recent_weight { return }
   if @recent.size == recent_count { _ = @recent.remove(0) }
-  @recent.push(Stored { id: root.id, word })
+  @recent.push(Stored { id: root.id, word, shape: proof_only(value.shape()) })
 }

@@ -25,6 +25,11 @@ spec fn Cell.binding(self) -> Shape? {
   }
 }
 
+// A draft only joins variables that it has read, and reading one from another store panics.
+spec fn Cell.is_for(self, store: StoreId) -> Bool {
+  if self is :joined(heir) { heir.store == store } else { true }
+}
+
 // The parts of a page that its words can point into.
 spec data Contents {
   first: Variable,

@@ -108,6 +108,7 @@ pub locked type Shard {
   trial: Trial = Trial {},
   last_dealt: Int = -1,
 }
+  claim every page in @pages { page.first.store == @store }
   // A bound variable never changes, and nor does one that has been joined to another.
   claim every method { keeps_bindings(old @pages, @pages) }
   claim every method { reads_the_same(old @pages, @pages) }
@@ -137,6 +138,29 @@ spec fn reads_the_same(before: [Page], after: [Page]) -> Bool {
     binding_in(before, variable) is none
       or binding_in(after, variable) == binding_in(before, variable)
   }
+}
+
+// If `cell` binds or joins the variable, it now reads as that.
+spec fn Shard.has_written(self, variable: Variable, cell: Cell) -> Bool {
+  if cell.binding() is some(shape) and cell.is_for(@store) {
+    @pages.get(variable.row()) is some(page)
+      and page.is_faithful(binding_in(@pages, variable), shape)
+  } else {
+    true
+  }
+}
+
+// The variable is an unknown that attempt `id` holds.
+spec fn Shard.is_held_by(self, variable: Variable, id: AttemptId) -> Bool {
+  @word_of(variable.number) is some(word)
+    and word.is_open()
+    and word.has(held_flag)
+    and @holders.get(variable.number)?.id == id
+}
+
+spec fn Shard.word_of(self, number: Int) -> Word? {
+  page = try @pages.get(number / page_size / shard_count)
+  Word { bits: try page.words.get(number % page_size) }
 }
 
 // A variable that's new, or that was an unknown, is one still.
@@ -240,6 +264,9 @@ pub Shard is Store {
   // Commits a draft whose unknowns are all in this shard, unless one has changed or is held.
   fn commit(edit self, key: Int, unknowns: Map<Variable, Entry>) -> Bool uses tasks {
     claim result or identical(self, old self)
+    claim if result {
+      every variable, entry in unknowns { @has_written(variable, entry.cell) }
+    }
 
     if not unknowns.all((variable, entry) => entry.matches(@read(key, variable))) { return false }
     for variable, entry in unknowns {
@@ -307,6 +334,10 @@ pub Shard is Store {
       binds_nothing(old @pages, @pages) and waiters.ring never called
     }
 
+    claim if plan is some(decided) and (old self).is_held_by(variable, id) {
+      decided.unknowns.get(variable) is some(entry) and @has_written(variable, entry.cell)
+    }
+
     :held(standing, owner) = @read(key, variable) else return
     if owner.id != id { return }
     decided = plan else {
@@ -362,6 +393,7 @@ fn Shard.pass_on(edit self, heir: Variable, waiters: Waiters) {
 // If the variable stops being an unknown, this returns its waiters, to be woken or passed on.
 fn Shard.write(edit self, variable: Variable, cell: Cell) -> Waiters? {
   claim if cell is :unknown(_) | :held(_, _) { binds_nothing(old @pages, @pages) }
+  claim @has_written(variable, cell)
 
   edit page = @pages[variable.row()]
   before = page.word(variable.slot())

@@ -36,6 +36,7 @@ type Trial {
 }
 
 type Change { slot: u32, before: Word }
+  claim @before.is_open()
 
 // Returns what `words` would be if the changes in `trail` were undone, from the last to the first.
 spec fn rewound(words: [u16], trail: [Change]) -> [u16] {
@@ -51,11 +52,33 @@ spec fn is_step(before: Page, was: Trial, after: Page, now: Trial) -> Bool {
   extends(before, after)
     and after.words.size == before.words.size
     and rewound(after.words, now.trail) == rewound(before.words, was.trail)
+    and (every stored in after.recent {
+      before.recent.has(stored) or before.ends_before(stored.word)
+    })
     and now.first_new == was.first_new
     and now.first_new_symbol == was.first_new_symbol
     and now.first_new_heir == was.first_new_heir
     and now.first_new_wide == was.first_new_wide
     and now.first_new_kept == was.first_new_kept
+}
+
+// The value was stored later than all that this page has.
+spec fn Page.ends_before(self, value: Word) -> Bool {
+  if value.is_packed() { value.start() >= @parts.size } else { value.position() >= @kept.size }
+}
+
+// The trial began with `origin`, and has made `page` of it.
+spec fn Trial.began_with(self, origin: Page, page: Page) -> Bool {
+  origin.contents().grows_to(page.contents())
+    and rewound(page.words, @trail) == origin.words
+    and (every stored in page.recent {
+      origin.recent.has(stored) or origin.ends_before(stored.word)
+    })
+    and @first_new == origin.parts.size
+    and @first_new_symbol == origin.symbols.all.size
+    and @first_new_heir == origin.far_heirs.size
+    and @first_new_wide == origin.wide.size
+    and @first_new_kept == origin.kept.size
 }
 
 fn Trial.spend(edit self, steps: Size) {
@@ -72,6 +95,18 @@ fn Trial.leave(edit self, position: Size, take snag: Snag) -> Snag {
 // Where a variable leads: to an unknown, to a word that's packed or kept, or to the variable with
 // this number in another page, whose value isn't known here.
 type Top = open(Slot) | value(Word) | far(Size)
+
+spec fn Page.shape_of(self, top: Top) -> Shape? {
+  match top {
+    :open(slot) => if @is_unknown(slot) {
+      :variable(@first.store, @first.number + slot)
+    } else {
+      none
+    }
+    :value(word) => @contents().value(word)
+    :far(number) => :variable(@first.store, number)
+  }
+}
 
 // Unifies the terms, or changes nothing.
 inline fn Page.try_unify(edit self, edit trial: Trial, left: Term, right: Term) -> Outcome {
@@ -93,18 +128,18 @@ inline fn Page.try_unify(edit self, edit trial: Trial, left: Term, right: Term) 
       none
     }
 
-    @undo(edit trial)
-    prove is_unchanged(origin, self)
+    @undo(edit trial, proof_only(origin))
     return if clash is some(whole) { :clashed(whole) } else { :snagged(snag) }
   }
 
   // If it bound nothing, it may still have stored a value from another page, to compare with.
-  if trial.trail.is_empty() { @undo(edit trial) }
+  if trial.trail.is_empty() { @undo(edit trial, proof_only(origin)) }
   :agreed(none)
 }
 
-fn Page.undo(edit self, edit trial: Trial) {
-  claim @words == rewound(old @words, old trial.trail)
+fn Page.undo(edit self, edit trial: Trial, origin: ProofOnly<Page>) {
+  proved require trial.began_with(origin, self)
+  claim is_unchanged(origin, self)
 
   trial.path.clear()
   for at, change in reverse trial.trail {
@@ -118,6 +153,7 @@ fn Page.undo(edit self, edit trial: Trial) {
   @far_heirs.truncate(trial.first_new_heir)
   @wide.truncate(trial.first_new_wide)
   @kept.truncate(trial.first_new_kept)
+  prove identical(@contents(), origin.contents())
   @recent.retain(stored => not trial.has_added(stored.word))
 }
 
@@ -176,7 +212,10 @@ fn Shard.move_waiters(edit self, row: Size, slot: Size) -> Waiters? {
 }
 
 inline fn Page.change(edit self, edit trial: Trial, slot: Size, word: Word) {
+  proved require word.is_open() or @contents().binding(word) is not none
   claim is_step(old self, old trial, self, trial)
+  claim @words == (old @words).with_item_at(slot, u16.wrap(word.bits)) and word.bits < 1 << 16
+  claim (old self).is_unknown(slot) and identical(@contents(), (old self).contents())
 
   before = @word(slot)
   if not before.is_open() { panic("only an unknown is ever written") }
@@ -197,6 +236,8 @@ inline fn Page.follow(self, first: Size) -> (Size, Word) {
 
 inline fn Page.top_of(edit self, edit trial: Trial, variable: Variable) -> Top {
   claim is_step(old self, old trial, self, trial)
+  claim if succeeds { @shape_of(result) is not none }
+  claim keeps_unknowns(old self, self)
 
   if @has(variable) { return @top_in(edit trial, variable.slot()) }
   if variable.store != @first.store { fail Snag.too_hard }
@@ -205,6 +246,8 @@ inline fn Page.top_of(edit self, edit trial: Trial, variable: Variable) -> Top {
 
 inline fn Page.top_in(edit self, edit trial: Trial, slot: Size) -> Top {
   claim is_step(old self, old trial, self, trial)
+  claim if succeeds { @shape_of(result) is not none }
+  claim keeps_unknowns(old self, self)
 
   (last, word) = @follow(slot)
   if word.is_open() {
@@ -222,7 +265,10 @@ inline fn Page.top_in(edit self, edit trial: Trial, slot: Size) -> Top {
 
 // Returns the top of the argument that starts at `at`, inside the packed value `whole`.
 fn Page.top_at(edit self, edit trial: Trial, at: Size, whole: Word) -> Top {
+  proved require @contents().has_terms(at, 1)
   claim is_step(old self, old trial, self, trial)
+  claim if succeeds { @shape_of(result) is not none }
+  claim keeps_unknowns(old self, self)
 
   part = @parts[at]
   if part < page_size { return @top_in(edit trial, part) }
@@ -259,6 +305,7 @@ fn Page.meet_variable(edit self, edit trial: Trial, left: Variable, right: Term)
 }
 
 inline fn Page.meet_top(edit self, edit trial: Trial, left: Top, right: Term) fails Snag {
+  proved require @shape_of(left) is not none
   claim is_step(old self, old trial, self, trial)
 
   if right is :unknown(variable) {
@@ -274,6 +321,7 @@ inline fn Page.meet_top(edit self, edit trial: Trial, left: Top, right: Term) fa
 
 // `right` isn't a variable.
 fn Page.meet_value(edit self, edit trial: Trial, left: Word, right: Term) fails Snag {
+  proved require @contents().value(left) is not none
   claim is_step(old self, old trial, self, trial)
 
   if not left.is_packed() { return @meet(edit trial, @value(left), right) }
@@ -281,14 +329,21 @@ fn Page.meet_value(edit self, edit trial: Trial, left: Word, right: Term) fails 
   :node(inner) = right else return
   trial.spend(steps_per_node + inner.args.size)
   var at = left.start() + 1
+  spec (stored, first) = (@contents(), at)
   for position, arg in inner.args {
+    invariant is_step(old self, old trial, self, trial)
+    invariant at == stored.skip(first, position)
+
+    proof argument_stays(stored, @contents(), first, inner.args.size, position)
     top = @top_at(edit trial, at, left)
     @meet_top(edit trial, top, arg) catch snag { fail trial.leave(position, snag) }
+    proof argument_stays(stored, @contents(), first, inner.args.size, position)
     at = @end_of(at)
   }
 }
 
 inline fn Page.meet_tops(edit self, edit trial: Trial, left: Top, right: Top) fails Snag {
+  proved require @shape_of(left) is not none, @shape_of(right) is not none
   claim is_step(old self, old trial, self, trial)
 
   match (left, right) {
@@ -303,6 +358,7 @@ inline fn Page.meet_tops(edit self, edit trial: Trial, left: Top, right: Top) fa
 }
 
 fn Page.meet_values(edit self, edit trial: Trial, left: Word, right: Word) fails Snag {
+  proved require @contents().value(left) is not none, @contents().value(right) is not none
   claim is_step(old self, old trial, self, trial)
 
   if not left.is_packed() or not right.is_packed() {
@@ -317,15 +373,25 @@ fn Page.meet_values(edit self, edit trial: Trial, left: Word, right: Word) fails
 
   trial.spend(steps_per_node + @arity(part))
   (a, b) = (a + 1, b + 1)
+  spec (stored, first_a, first_b, arity) = (@contents(), a, b, @arity(part))
   for position in 0..@arity(part) {
-    (top_a, top_b) = (@top_at(edit trial, a, left), @top_at(edit trial, b, right))
+    invariant is_step(old self, old trial, self, trial)
+    invariant a == stored.skip(first_a, position) and b == stored.skip(first_b, position)
+
+    proof argument_stays(stored, @contents(), first_a, arity, position)
+    top_a = @top_at(edit trial, a, left)
+    proof argument_stays(stored, @contents(), first_b, arity, position)
+    top_b = @top_at(edit trial, b, right)
     @meet_tops(edit trial, top_a, top_b) catch snag { fail trial.leave(position, snag) }
+    proof argument_stays(stored, @contents(), first_a, arity, position)
+    proof argument_stays(stored, @contents(), first_b, arity, position)
     (a, b) = (@end_of(a), @end_of(b))
   }
 }
 
 // This goes by rank, as `Draft.join` does. The heir takes on the other's flags.
 fn Page.join(edit self, edit trial: Trial, a: Slot, b: Slot) {
+  proved require @is_unknown(a), @is_unknown(b)
   claim is_step(old self, old trial, self, trial)
 
   (rank_a, rank_b) = (@word(a).rank(), @word(b).rank())
@@ -336,6 +402,7 @@ fn Page.join(edit self, edit trial: Trial, a: Slot, b: Slot) {
 }
 
 inline fn Page.bind(edit self, edit trial: Trial, slot: Slot, value: Word) {
+  proved require @contents().value(value) is not none
   claim is_step(old self, old trial, self, trial)
 
   may_contain = not value.has(complete_flag) and @word(slot).has(mentioned_flag | touched_flag)

@@ -60,8 +60,23 @@ proof fn terms_stay(before: Contents, after: Contents, at: Int, count: Int) {
   }
 }
 
+// Of the `count` terms at `first`, this is about the one at `position`.
+proof fn argument_stays(before: Contents, after: Contents, first: Int, count: Int, position: Int) {
+  require before.grows_to(after), before.has_terms(first, count), 0 <= position < count
+
+  spec at = before.skip(first, position)
+  claim after.has_terms(at, 1) and after.skip(at, 1) == before.skip(first, position + 1)
+  claim after.shape_at(at) == before.shape_at(at)
+
+  has_each_term(before, first, count, position)
+  end_stays(before, after, at, 1)
+  shape_stays(before, after, at)
+}
+
 proof fn value_stays(before: Contents, after: Contents, word: Word) {
   require before.grows_to(after), before.value(word) is not none
+
+  about before.value(word), after.value(word)
   claim after.value(word) == before.value(word)
 
   if word.is_packed() {
@@ -70,8 +85,15 @@ proof fn value_stays(before: Contents, after: Contents, word: Word) {
   }
 }
 
+proof fn flag_is_ignored(contents: Contents, word: Word) {
+  about contents.value(word.plus(complete_flag))
+  claim contents.value(word.plus(complete_flag)) == contents.value(word)
+}
+
 proof fn binding_stays(before: Contents, after: Contents, word: Word) {
   require before.grows_to(after), before.binding(word) is not none
+
+  about before.binding(word), after.binding(word)
   claim after.binding(word) == before.binding(word)
 
   if not word.is_joined() and not word.is_far() {
