@@ -8,4 +8,4 @@ import ./waiters { Bell, Request, Waiters }
 
 part terms, pages, packing, store, holds, drafts, resolving, unifying
 part trials, occurs, exports, filling, waiting, streams
-part shapes, proofs/shapes
+part shapes, solutions, proofs/shapes, proofs/solutions

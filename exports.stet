@@ -83,8 +83,9 @@ fn Trial.learn(edit self, news: [Sighting]) {
 
 // Returns the top of a variable in another page. If that has a value, it's stored in this page.
 fn Page.top_of_far(edit self, edit trial: Trial, variable: Variable) -> Top fails Snag {
+  proved require variable.store == @first.store
   claim is_step(old self, old trial, self, trial)
-  claim if succeeds { @shape_of(result) is not none }
+  claim if succeeds { @agrees(trial, variable.shape(), @shape_of(result)) }
   claim keeps_unknowns(old self, self)
 
   sighting = trial.sightings.get(variable) else return :far(variable.number)
@@ -96,6 +97,8 @@ fn Page.top_of_far(edit self, edit trial: Trial, variable: Variable) -> Top fail
   is_complete = sighting.is_complete
   word = @store(edit trial, copy sighting.top)
   if not word.is_packed() { fail Snag.too_hard }
+  proof flag_is_ignored(@contents(), word)
+  prove @agrees(trial, variable.shape(), @contents().value(word))
   :value(word.complete_if(is_complete))
 }
 
@@ -103,10 +106,14 @@ fn Page.top_of_far(edit self, edit trial: Trial, variable: Variable) -> Top fail
 // link, since all that's after it is exported.
 fn Page.join_far(edit self, edit trial: Trial, slot: Slot, heir: Variable) fails Snag {
   claim is_step(old self, old trial, self, trial)
+  claim if succeeds {
+    @agrees(trial, @shape_in(slot), @shape_of(:far(heir.number)))
+  }
 
   if @word(slot).has(exported_flag | waited_flag) { fail Snag.too_hard }
   if not trial.has_exported(heir) { fail Snag.unseen([heir]) }
   @change(edit trial, slot, @add_far(heir))
+  proof solves_variable(self, slot)
 }
 
 fn Trial.has_exported(self, unknown: Variable) -> Bool {

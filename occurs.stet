@@ -8,6 +8,7 @@ part of dataflow
 
 // Stores `value`, which isn't a variable, and marks the unknowns that are written in it.
 fn Page.store(edit self, edit trial: Trial, value: Term) -> Word fails Snag {
+  proved require value is not :unknown(_)
   claim is_step(old self, old trial, self, trial)
   claim if succeeds { @is_faithful(@contents().value(result), value.shape()) }
   claim keeps_unknowns(old self, self)

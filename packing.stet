@@ -160,6 +160,11 @@ fn Page.end_of(self, start: Size) -> Size {
 
 // Returns whether the value at `at` has the same top as `term`, which isn't a variable.
 fn Page.starts_like(self, at: Size, term: Term) -> Bool {
+  // A node or an atom only matches one with the same name and the same number of arguments.
+  claim if @contents().has_terms(at, 1) {
+    result == has_same_top(@contents().shape_at(at), term.shape())
+  }
+
   part = @parts[at]
   if part == number_marker { return term is :number(number) and number == @number_at(at) }
   symbol = @symbol(part)

@@ -183,6 +183,7 @@ fn Page.variable(self, slot: Size) -> Variable {
 
 // Returns the cell that `word` stands for. It doesn't say whether an unknown is held.
 fn Page.cell(self, word: Word) -> Cell {
+  proved require word.is_open() or @contents().binding(word) is not none
   claim @contents().binding(word) == result.binding()
 
   if word.is_open() { return :unknown(word.standing()) }
@@ -197,6 +198,7 @@ fn Page.heir(self, word: Word) -> Variable? {
 }
 
 fn Page.value(self, word: Word) -> Term {
+  proved require @contents().value(word) is not none
   claim @contents().value(word) == result.shape()
 
   if word.is_packed() { @unpack(word.start()) } else { @kept[word.position()] }
@@ -221,10 +223,15 @@ fn Page.add(edit self, cell: Cell) -> Word {
 }
 
 fn Page.add_value(edit self, value: Term, is_complete: Bool) -> Word {
+  proved require value is not :unknown(_)
   claim only_stores(old self, self)
   claim @is_faithful(@contents().value(result), value.shape())
 
-  if @find_recent(value) is some(word) { return word.complete_if(is_complete) }
+  if @find_recent(value) is some(word) {
+    proof flag_is_ignored(@contents(), word)
+    return word.complete_if(is_complete)
+  }
+
   word = if @pack(value) is some(start) {
     Word.packed(start).complete_if(is_complete)
   } else {

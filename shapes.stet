@@ -7,12 +7,26 @@ spec type Shape = variable(StoreId, Int) | number(Int) | named(List<u8>, List<Sh
 
 spec fn Term.shape(self) -> Shape {
   match self {
-    :unknown(variable) => :variable(variable.store, variable.number)
+    :unknown(variable) => variable.shape()
     :number(number) => :number(number)
     :atom(name) => :named(name, [])
     :node(inner) => inner.shape()
   }
 }
+
+// They're the same number, or have the same name and the same number of arguments.
+spec fn has_same_top(left: Shape, right: Shape) -> Bool {
+  match (left, right) {
+    (:number(a), :number(b)) => a == b
+    (:named(f, xs), :named(g, ys)) => f == g and xs.size == ys.size
+    else => false
+  }
+}
+
+spec fn Variable.shape(self) -> Shape { :variable(@store, @number) }
+
+// Returns the variable in `slot`.
+spec fn Page.shape_in(self, slot: Int) -> Shape { :variable(@first.store, @first.number + slot) }
 
 spec fn Node.shape(self) -> Shape { :named(@name, @args.map(arg => arg.shape())) }
 
@@ -20,7 +34,7 @@ spec fn Node.shape(self) -> Shape { :named(@name, @args.map(arg => arg.shape()))
 spec fn Cell.binding(self) -> Shape? {
   match self {
     :unknown(_) | :held(_, _) => none
-    :joined(heir) => :variable(heir.store, heir.number)
+    :joined(heir) => heir.shape()
     :bound(binding) => binding.value.shape()
   }
 }
@@ -80,10 +94,16 @@ spec fn Contents.binding(self, word: Word) -> Shape? {
   @value(if word.is_packed() { word } else { try @wide.get(word.position()) })
 }
 
-// Returns the value of a word that's packed or kept.
+// Returns the value of a word that's packed or kept. A value is never just a variable.
 spec fn Contents.value(self, word: Word) -> Shape? {
-  if not word.is_packed() { return (try @kept.get(word.position())).shape() }
-  if @has_terms(word.start(), 1) { @shape_at(word.start()) } else { none }
+  if word.is_packed() and not @has_terms(word.start(), 1) { return none }
+  shape = if word.is_packed() {
+    @shape_at(word.start())
+  } else {
+    (try @kept.get(word.position())).shape()
+  }
+
+  if shape is :variable(_, _) { none } else { shape }
 }
 
 spec fn Contents.has_terms(self, at: Int, count: Int) -> Bool {

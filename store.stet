@@ -49,9 +49,9 @@ type Standing {
   is_exported: Bool = false,
 }
 
-// The value isn't a variable. `is_complete` says that no unknown is left under it, so an occurs
-// check can skip it.
+// `is_complete` says that no unknown is left under the value, so an occurs check can skip it.
 type Binding { value: Term, is_complete: Bool }
+  claim @value is not :unknown(_)
 
 // A Cell without its value, which would have to be unpacked.
 type Link = unknown | held(Owner) | joined(Variable) | bound
@@ -241,6 +241,11 @@ pub Shard is Store {
     }
 
     claim if result is not :agreed(_) { waiters.ring never called }
+
+    // One that's accepted makes the terms agree.
+    claim if result is :agreed(_) {
+      @pages.get(home.row()) is some(page) and page.agrees(@trial, left.shape(), right.shape())
+    }
 
     if not news.is_empty() { @trial.learn(news) }
 

@@ -55,6 +55,7 @@ spec fn is_step(before: Page, was: Trial, after: Page, now: Trial) -> Bool {
     and (every stored in after.recent {
       before.recent.has(stored) or before.ends_before(stored.word)
     })
+    and identical(now.sightings, was.sightings)
     and now.first_new == was.first_new
     and now.first_new_symbol == was.first_new_symbol
     and now.first_new_heir == was.first_new_heir
@@ -98,11 +99,7 @@ type Top = open(Slot) | value(Word) | far(Size)
 
 spec fn Page.shape_of(self, top: Top) -> Shape? {
   match top {
-    :open(slot) => if @is_unknown(slot) {
-      :variable(@first.store, @first.number + slot)
-    } else {
-      none
-    }
+    :open(slot) => if @is_unknown(slot) { @shape_in(slot) } else { none }
     :value(word) => @contents().value(word)
     :far(number) => :variable(@first.store, number)
   }
@@ -112,6 +109,7 @@ spec fn Page.shape_of(self, top: Top) -> Shape? {
 inline fn Page.try_unify(edit self, edit trial: Trial, left: Term, right: Term) -> Outcome {
   claim extends(old self, self)
   claim result is :agreed(_) or is_unchanged(old self, self)
+  claim if result is :agreed(_) { @agrees(trial, left.shape(), right.shape()) }
 
   spec origin = self
   trial.trail.clear()
@@ -172,7 +170,7 @@ fn Page.side(self, whole: Term, path: [Size]) -> Term? {
   for position in path {
     if term is :unknown(variable) and @has(variable) {
       (_, word) = @follow(variable.slot())
-      if not word.is_far() { term = @value(@widen(word)) }
+      if not word.is_open() and not word.is_far() { term = @value(@widen(word)) }
     }
 
     :node(inner) = term else return none
@@ -225,8 +223,19 @@ inline fn Page.change(edit self, edit trial: Trial, slot: Size, word: Word) {
 
 // Follows the joins in this page, and returns the last variable's slot and word.
 inline fn Page.follow(self, first: Size) -> (Size, Word) {
+  claim result.0 < @words.size and result.1 == @word(result.0) and not result.1.is_joined()
+  claim every solution: Solution {
+    if solution.solves(self) { solution.equates(@shape_in(first), @shape_in(result.0)) }
+  }
+
   var slot = first, word = @word(first)
   while word.is_joined() {
+    invariant slot < @words.size and word == @word(slot)
+    invariant every solution: Solution {
+      if solution.solves(self) { solution.equates(@shape_in(first), @shape_in(slot)) }
+    }
+
+    proof solves_variable(self, slot)
     slot = word.position()
     word = @word(slot)
   }
@@ -236,7 +245,7 @@ inline fn Page.follow(self, first: Size) -> (Size, Word) {
 
 inline fn Page.top_of(edit self, edit trial: Trial, variable: Variable) -> Top {
   claim is_step(old self, old trial, self, trial)
-  claim if succeeds { @shape_of(result) is not none }
+  claim if succeeds { @agrees(trial, variable.shape(), @shape_of(result)) }
   claim keeps_unknowns(old self, self)
 
   if @has(variable) { return @top_in(edit trial, variable.slot()) }
@@ -246,10 +255,11 @@ inline fn Page.top_of(edit self, edit trial: Trial, variable: Variable) -> Top {
 
 inline fn Page.top_in(edit self, edit trial: Trial, slot: Size) -> Top {
   claim is_step(old self, old trial, self, trial)
-  claim if succeeds { @shape_of(result) is not none }
+  claim if succeeds { @agrees(trial, @shape_in(slot), @shape_of(result)) }
   claim keeps_unknowns(old self, self)
 
   (last, word) = @follow(slot)
+  proof solves_variable(self, last)
   if word.is_open() {
     if word.has(held_flag) { fail Snag.too_hard }
     return :open(last)
@@ -267,7 +277,10 @@ inline fn Page.top_in(edit self, edit trial: Trial, slot: Size) -> Top {
 fn Page.top_at(edit self, edit trial: Trial, at: Size, whole: Word) -> Top {
   proved require @contents().has_terms(at, 1)
   claim is_step(old self, old trial, self, trial)
-  claim if succeeds { @shape_of(result) is not none }
+  claim if succeeds {
+    @agrees(trial, (old self).contents().shape_at(at), @shape_of(result))
+  }
+
   claim keeps_unknowns(old self, self)
 
   part = @parts[at]
@@ -278,6 +291,7 @@ fn Page.top_at(edit self, edit trial: Trial, at: Size, whole: Word) -> Top {
 
 inline fn Page.meet(edit self, edit trial: Trial, left: Term, right: Term) fails Snag {
   claim is_step(old self, old trial, self, trial)
+  claim if succeeds { @agrees(trial, left.shape(), right.shape()) }
 
   // allow(may-not-terminate): each node spends steps, and the trial fails when they run out.
   if left is :node(a) and right is :node(b) { return @meet_nodes(edit trial, a, b) }
@@ -289,17 +303,24 @@ inline fn Page.meet(edit self, edit trial: Trial, left: Term, right: Term) fails
 
 fn Page.meet_nodes(edit self, edit trial: Trial, left: Node, right: Node) fails Snag {
   claim is_step(old self, old trial, self, trial)
+  claim if succeeds { @agrees(trial, left.shape(), right.shape()) }
 
+  @has_mixed_nodes =
+    proof_only(@has_mixed_nodes or (left.id == right.id and left.shape() != right.shape()))
   if left.id == right.id { return }
   if not left.has_shape_of(right) { fail Snag.refused(:mismatch) }
   trial.spend(steps_per_node + left.args.size)
   for at, arg in left.args {
+    invariant is_step(old self, old trial, self, trial)
+    invariant every i in 0..at { @agrees(trial, left.args[i].shape(), right.args[i].shape()) }
+
     @meet(edit trial, arg, right.args[at]) catch snag { fail trial.leave(at, snag) }
   }
 }
 
 fn Page.meet_variable(edit self, edit trial: Trial, left: Variable, right: Term) fails Snag {
   claim is_step(old self, old trial, self, trial)
+  claim if succeeds { @agrees(trial, left.shape(), right.shape()) }
 
   @meet_top(edit trial, @top_of(edit trial, left), right)
 }
@@ -307,6 +328,7 @@ fn Page.meet_variable(edit self, edit trial: Trial, left: Variable, right: Term)
 inline fn Page.meet_top(edit self, edit trial: Trial, left: Top, right: Term) fails Snag {
   proved require @shape_of(left) is not none
   claim is_step(old self, old trial, self, trial)
+  claim if succeeds { @agrees(trial, (old self).shape_of(left), right.shape()) }
 
   if right is :unknown(variable) {
     return @meet_tops(edit trial, left, @top_of(edit trial, variable))
@@ -323,6 +345,7 @@ inline fn Page.meet_top(edit self, edit trial: Trial, left: Top, right: Term) fa
 fn Page.meet_value(edit self, edit trial: Trial, left: Word, right: Term) fails Snag {
   proved require @contents().value(left) is not none
   claim is_step(old self, old trial, self, trial)
+  claim if succeeds { @agrees(trial, @contents().value(left), right.shape()) }
 
   if not left.is_packed() { return @meet(edit trial, @value(left), right) }
   if not @starts_like(left.start(), right) { fail Snag.refused(:mismatch) }
@@ -333,6 +356,9 @@ fn Page.meet_value(edit self, edit trial: Trial, left: Word, right: Term) fails 
   for position, arg in inner.args {
     invariant is_step(old self, old trial, self, trial)
     invariant at == stored.skip(first, position)
+    invariant every i in 0..position {
+      @agrees(trial, stored.shape_at(stored.skip(first, i)), inner.args[i].shape())
+    }
 
     proof argument_stays(stored, @contents(), first, inner.args.size, position)
     top = @top_at(edit trial, at, left)
@@ -345,6 +371,9 @@ fn Page.meet_value(edit self, edit trial: Trial, left: Word, right: Term) fails 
 inline fn Page.meet_tops(edit self, edit trial: Trial, left: Top, right: Top) fails Snag {
   proved require @shape_of(left) is not none, @shape_of(right) is not none
   claim is_step(old self, old trial, self, trial)
+  claim if succeeds {
+    @agrees(trial, (old self).shape_of(left), (old self).shape_of(right))
+  }
 
   match (left, right) {
     (:open(a), :open(b)) => if a != b { @join(edit trial, a, b) }
@@ -360,6 +389,9 @@ inline fn Page.meet_tops(edit self, edit trial: Trial, left: Top, right: Top) fa
 fn Page.meet_values(edit self, edit trial: Trial, left: Word, right: Word) fails Snag {
   proved require @contents().value(left) is not none, @contents().value(right) is not none
   claim is_step(old self, old trial, self, trial)
+  claim if succeeds {
+    @agrees(trial, @contents().value(left), @contents().value(right))
+  }
 
   if not left.is_packed() or not right.is_packed() {
     return @meet(edit trial, @value(left), @value(right))
@@ -377,6 +409,13 @@ fn Page.meet_values(edit self, edit trial: Trial, left: Word, right: Word) fails
   for position in 0..@arity(part) {
     invariant is_step(old self, old trial, self, trial)
     invariant a == stored.skip(first_a, position) and b == stored.skip(first_b, position)
+    invariant every i in 0..position {
+      @agrees(
+        trial,
+        stored.shape_at(stored.skip(first_a, i)),
+        stored.shape_at(stored.skip(first_b, i)),
+      )
+    }
 
     proof argument_stays(stored, @contents(), first_a, arity, position)
     top_a = @top_at(edit trial, a, left)
@@ -393,19 +432,24 @@ fn Page.meet_values(edit self, edit trial: Trial, left: Word, right: Word) fails
 fn Page.join(edit self, edit trial: Trial, a: Slot, b: Slot) {
   proved require @is_unknown(a), @is_unknown(b)
   claim is_step(old self, old trial, self, trial)
+  claim @agrees(trial, @shape_in(a), @shape_in(b))
 
   (rank_a, rank_b) = (@word(a).rank(), @word(b).rank())
   (heir, other) = if rank_a > rank_b or (rank_a == rank_b and a < b) { (a, b) } else { (b, a) }
   merged = @word(heir).plus(@word(other).flags())
   @change(edit trial, heir, if rank_a == rank_b { merged.with_next_rank() } else { merged })
   @change(edit trial, other, Word.at(joined_kind, heir))
+  proof solves_variable(self, other)
 }
 
 inline fn Page.bind(edit self, edit trial: Trial, slot: Slot, value: Word) {
   proved require @contents().value(value) is not none
   claim is_step(old self, old trial, self, trial)
+  claim if succeeds { @agrees(trial, @shape_in(slot), @contents().value(value)) }
 
   may_contain = not value.has(complete_flag) and @word(slot).has(mentioned_flag | touched_flag)
   checked = if may_contain { @search(edit trial, slot, value) } else { value }
+  proof flag_is_ignored(@contents(), value)
   @change(edit trial, slot, @narrow(checked))
+  proof solves_variable(self, slot)
 }

@@ -139,6 +139,8 @@ fn Draft.join(edit self, a: Variable, b: Variable) {
 }
 
 fn Draft.assign(edit self, variable: Variable, take value: Term) -> Meeting {
+  proved require value is not :unknown(_)
+
   var is_complete = true
   if value is :node(root) and not root.is_ground() {
     // Once the value's own unknowns are marked, it can only lead to one that's mentioned.

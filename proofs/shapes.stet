@@ -86,7 +86,6 @@ proof fn value_stays(before: Contents, after: Contents, word: Word) {
 }
 
 proof fn flag_is_ignored(contents: Contents, word: Word) {
-  about contents.value(word.plus(complete_flag))
   claim contents.value(word.plus(complete_flag)) == contents.value(word)
 }
 
