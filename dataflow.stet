@@ -4,8 +4,8 @@ pub module
 
 import tasks
 import ./symbols { Symbol, Symbols }
-import ./waiters { Bell, Request, Waiters }
+import ./waiters { Bell, Request, Waiters, rings }
 
 part terms, pages, packing, store, holds, drafts, resolving, unifying
 part trials, occurs, exports, filling, waiting, streams
-part shapes, solutions, proofs/shapes, proofs/solutions
+part shapes, solutions, wakes, proofs/shapes, proofs/solutions, proofs/wakes

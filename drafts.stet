@@ -23,6 +23,7 @@ type Draft {
 
 // The standing that an unknown had in the store, and what the draft has made of it.
 type Entry { standing: Standing, cell: Cell }
+  claim @cell is not :held(_, _)
 
 fn Entry.matches(self, stored: Cell) -> Bool {
   stored is :unknown(standing) and standing == @standing
@@ -70,7 +71,11 @@ fn Draft.read(edit self, variable: Variable) -> Cell {
 }
 
 // `variable` has to be one that `peek` has just found to be unknown.
-fn Draft.set(edit self, variable: Variable, take cell: Cell) { @unknowns[variable].cell = cell }
+fn Draft.set(edit self, variable: Variable, take cell: Cell) {
+  proved require cell is not :held(_, _)
+
+  @unknowns[variable].cell = cell
+}
 
 // `variable` has to be one that `peek` has just found to be unknown.
 fn Draft.standing(self, variable: Variable) -> Standing {
@@ -118,8 +123,27 @@ fn Draft.patience(self) -> Size { 64 * (@reads + 1) }
 // Returns the unknown that one of the draft's unknowns ends up joined to, or none if it gets a
 // value.
 fn heir_of(variable: Variable, unknowns: Map<Variable, Entry>) -> Variable? {
+  claim if result is some(heir) { unknowns.get(heir)?.cell is some(:unknown(_)) }
+  claim match fate_in(unknowns, variable) {
+    :asleep_on(number) => result?.number == number
+    :woken => result is none
+    :unclear => true
+  }
+
   var heir = variable
-  while unknowns[heir].cell is :joined(next) { heir = next }
+  while unknowns[heir].cell is :joined(next) {
+    invariant heir == variable or unknowns.has(variable)
+    invariant if last_in(unknowns, variable, unknowns.size) is some(last) {
+      last_in(unknowns, heir, unknowns.size) == last
+    }
+
+    proof if last_in(unknowns, next, unknowns.size - 1) is not none {
+      more_links_in_plan(unknowns, next, unknowns.size - 1)
+    }
+
+    heir = next
+  }
+
   if unknowns[heir].cell is :unknown(_) { heir } else { none }
 }
 

@@ -47,6 +47,17 @@ fn Attempt.begin(home: Variable, patience: Size) -> Attempt {
 // Makes `unknowns`, which are all held, take effect. Returns false if another thread has ended the
 // attempt.
 fn Attempt.decide(self, take unknowns: Map<Variable, Entry>) -> Bool {
+  // The plan has the waiters of each variable that it joins to an unknown, as the store gave them.
+  claim before Store.decide(_, _, plan) {
+    identical(plan.unknowns, unknowns) and every variable, entry in unknowns {
+      if entry.cell is :joined(_) and fate_in(unknowns, variable) is :asleep_on(number) {
+        any Store.waiters_of(_, asked) returned found {
+          asked == variable and is_inherited(found, number, plan.inherited)
+        }
+      }
+    }
+  }
+
   var inherited = Map<Variable, List<Waiters>>()
   for variable, entry in unknowns {
     if entry.cell is :joined(_) and heir_of(variable, unknowns) is some(heir) {

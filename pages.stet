@@ -185,6 +185,7 @@ fn Page.variable(self, slot: Size) -> Variable {
 fn Page.cell(self, word: Word) -> Cell {
   proved require word.is_open() or @contents().binding(word) is not none
   claim @contents().binding(word) == result.binding()
+  claim result is not :held(_, _)
 
   if word.is_open() { return :unknown(word.standing()) }
   if @heir(word) is some(heir) { return :joined(heir) }
@@ -212,6 +213,8 @@ fn Page.add(edit self, cell: Cell) -> Word {
   claim if cell.is_for(@first.store) and not @has_mixed_nodes {
     @contents().binding(result) == cell.binding()
   }
+
+  claim if result.is_open() { result.has(held_flag) == (cell is :held(_, _)) }
 
   match cell {
     :unknown(standing) => Word.open(standing)

@@ -60,7 +60,10 @@ type Link = unknown | held(Owner) | joined(Variable) | bound
 // An operation's first argument picks the shard.
 pub port Store {
   internal next_shard(key: Int) -> Int
+
   internal next_block(key: Int) -> Variable
+    require 0 <= key < shard_count
+
   internal read(key: Int, variable: Variable) readonly -> Cell
   internal link(key: Int, variable: Variable) readonly -> Link
 
@@ -94,6 +97,8 @@ type Delivery = delivered | joined_to(Variable) | busy(Owner)
 
 // Returns a store with no variables. They all last as long as it does.
 pub fn new_store() -> List<Shard> uses tasks {
+  claim every shard in result { shard.knows_its_waiters() }
+
   store = StoreId.new()
   List.filled_by(shard_count + 1, _ => Shard { store })
 }
@@ -108,13 +113,35 @@ pub locked type Shard {
   trial: Trial = Trial {},
   last_dealt: Int = -1,
 }
-  claim every page in @pages { page.first.store == @store }
+  claim every row, page in @pages {
+    page.first.store == @store
+      and page.first.row() == row
+      and page.words.size <= page_size
+      and page.words.size % block_size == 0
+  }
   // A bound variable never changes, and nor does one that has been joined to another.
   claim every method { keeps_bindings(old @pages, @pages) }
   claim every method { reads_the_same(old @pages, @pages) }
   // An unknown is only bound or joined by a trial, a commit or a plan. Each has a claim that says
   // when.
   claim every method except [try_unify, commit, settle, write] { binds_nothing(old @pages, @pages) }
+  // Nobody is left asleep on a variable that's bound or joined.
+  claim every method except [try_unify, conclude, move_waiters] {
+    if (old self).knows_its_waiters() { @knows_its_waiters() }
+  }
+  // Only these touch the waiters, and each has claims that say how.
+  claim every method except [
+    try_unify,
+    conclude,
+    move_waiters,
+    commit,
+    settle,
+    write,
+    pass_on,
+    tell_waiters,
+  ] {
+    identical(@waiting, old @waiting) and waiters.ring never called
+  }
   // An attempt only gets a plan from `decide`.
   claim every method except [decide] {
     every id: AttemptId {
@@ -206,6 +233,10 @@ pub Shard is Store {
 
   fn read(self, _key: Int, variable: Variable) -> Cell uses tasks {
     claim result.binding() == binding_in(@pages, variable)
+    claim variable.store == @store
+    claim every id: AttemptId {
+      @is_held_by(variable, id) == (result is :held(_, owner) and owner.id == id)
+    }
 
     word = @word(variable)
     if word.is_open() and word.has(held_flag) {
@@ -273,8 +304,36 @@ pub Shard is Store {
       every variable, entry in unknowns { @has_written(variable, entry.cell) }
     }
 
+    // Waiters follow the joins to an unknown, or are woken if those lead to a value.
+    claim if result and (old self).knows_its_waiters() {
+      every number, waiters in old @waiting {
+        @has_served(waiters, fate_in(unknowns, Variable { store: @store, number }), none)
+      }
+    }
+
+    claim wakes_once(old @waiting, @waiting)
+
     if not unknowns.all((variable, entry) => entry.matches(@read(key, variable))) { return false }
+    proof fates_are_final(unknowns, @store)
     for variable, entry in unknowns {
+      invariant @store == old @store and keeps_bindings(old @pages, @pages)
+      invariant every each, planned in unknowns {
+        _rest.has(each) or @has_written(each, planned.cell)
+      }
+
+      invariant wakes_once(old @waiting, @waiting)
+      invariant if (old self).knows_its_waiters() { @knows_its_waiters() }
+      invariant if (old self).knows_its_waiters() {
+        every number, waiters in old @waiting {
+          spec each = Variable { store: @store, number }
+          if _rest.get(each)?.cell is some(:joined(_) | :bound(_)) {
+            identical(@waiting.get(number), some(waiters))
+          } else {
+            @has_served(waiters, fate_in(unknowns, each), none)
+          }
+        }
+      }
+
       if entry.matches(entry.cell) { continue }
       waiters = @write(variable, entry.cell) else continue
       if heir_of(variable, unknowns) is some(heir) {
@@ -289,6 +348,20 @@ pub Shard is Store {
 
   fn tell_waiters(edit self, key: Int, variable: Variable, request: Request) -> Delivery
       uses tasks {
+    claim result is :delivered or identical(self, old self)
+    claim every number: Size {
+      number == variable.number or identical(@waiting.get(number), (old @waiting).get(number))
+    }
+
+    // A wait for a value is only accepted if it's now listed, or the value has come.
+    claim if result is :delivered and request is :await_value(bell) {
+      if binding_in(@pages, variable) is some(value) {
+        value is not :variable(_, _)
+      } else {
+        @waiting.get(variable.number)?.count(bell) is some(1..=2)
+      }
+    }
+
     match @link(key, variable) {
       :held(owner) => return :busy(owner)
       :joined(next) => return :joined_to(next)
@@ -335,13 +408,42 @@ pub Shard is Store {
   // Ends the hold of attempt `id` on the variable, if it still has one.
   fn settle(edit self, key: Int, variable: Variable, id: AttemptId, plan: Frozen<Plan>?)
       uses tasks {
+    claim if plan is none { binds_nothing(old @pages, @pages) }
     claim if plan is none {
-      binds_nothing(old @pages, @pages) and waiters.ring never called
+      wakes_once(old @waiting, @waiting) and identical(@waiting, old @waiting)
     }
 
     claim if plan is some(decided) and (old self).is_held_by(variable, id) {
       decided.unknowns.get(variable) is some(entry) and @has_written(variable, entry.cell)
     }
+
+    // Every other variable keeps its waiters, and so does this one if it's still an unknown.
+    claim every number, waiters in old @waiting {
+      @has_taken_in(number, waiters)
+        or (number == variable.number and binding_in(@pages, variable) is not none)
+    }
+
+    // If it gets a value they're woken, and if it's an heir it takes in those that it inherits.
+    claim if plan is some(decided)
+        and (old self).is_held_by(variable, id)
+        and (old self).knows_its_waiters() {
+      (if fate_in(decided.unknowns, variable) is :woken
+          and (old @waiting).get(variable.number) is some(own) {
+        own.are_woken(none)
+      } else {
+        true
+      })
+        and every waiters in decided.inherited.get(variable) else [] {
+          @has_taken_in(variable.number, waiters)
+        }
+    }
+
+    // Only the first to settle it does anything, so that happens once.
+    claim if not (old self).is_held_by(variable, id) {
+      identical(self, old self) and wakes_once(old @waiting, @waiting)
+    }
+
+    claim not @is_held_by(variable, id)
 
     :held(standing, owner) = @read(key, variable) else return
     if owner.id != id { return }
@@ -356,7 +458,16 @@ pub Shard is Store {
       waiters.release()
     }
 
-    for waiters in decided.inherited.get(variable) else [] { @pass_on(variable, waiters) }
+    spec settled = self
+    for at, waiters in decided.inherited.get(variable) else [] {
+      invariant reads_the_same(settled.pages, @pages)
+      invariant every number, own in settled.waiting { @has_taken_in(number, own) }
+      invariant every i in 0..at {
+        @has_taken_in(variable.number, (decided.inherited.get(variable) else [])[i])
+      }
+
+      @pass_on(variable, waiters)
+    }
   }
 
   fn forget(edit self, _key: Int, id: AttemptId) { _ = @attempts.swap_remove(id) }
@@ -378,36 +489,80 @@ pub Shard is Store {
 }
 
 fn Shard.word(self, variable: Variable) -> Word {
+  claim @has(variable.number) and variable.store == @store and @word_of(variable.number) == result
+
   if variable.store != @store { panic("this variable belongs to another store") }
-  @pages[variable.row()].word(variable.slot())
+  page = @pages[variable.row()]
+  if not page.has(variable) { panic("a variable is only passed to its own shard") }
+  page.word(variable.slot())
 }
 
 fn Shard.flag(edit self, unknown: Variable, flags: u32) {
   proved require flags & kind_bits == 0
+  claim if flags == waited_flag { @is_flagged(unknown.number) }
+  claim every number: Size { @is_flagged(number) or not (old self).is_flagged(number) }
 
   word = @word(unknown)
   if not word.is_open() { panic("only an unknown is ever flagged") }
+  prove word.plus(flags).has(waited_flag)
+    == (word.has(waited_flag) or flags & waited_flag != 0) by bits
   @pages[unknown.row()].set(unknown.slot(), word.plus(flags))
 }
 
 fn Shard.pass_on(edit self, heir: Variable, waiters: Waiters) {
+  claim @is_flagged(heir.number) and @has_taken_in(heir.number, waiters)
+  claim if (old @waiting).get(heir.number) is some(own) { @has_taken_in(heir.number, own) }
+  claim every number: Size {
+    number == heir.number or identical(@waiting.get(number), (old @waiting).get(number))
+  }
+
+  claim every bell: Bell {
+    rings(bell) + listings(@waiting, bell) <= listings(old @waiting, bell) + waiters.count(bell)
+  }
+
   @flag(heir, waited_flag)
   @waiting.get_or_insert(heir.number, Waiters()).absorb(waiters)
 }
 
 // If the variable stops being an unknown, this returns its waiters, to be woken or passed on.
 fn Shard.write(edit self, variable: Variable, cell: Cell) -> Waiters? {
+  claim variable.store == @store
   claim if cell is :unknown(_) | :held(_, _) { binds_nothing(old @pages, @pages) }
   claim @has_written(variable, cell)
 
+  // If it stops being an unknown, its waiters are taken out and returned.
+  claim if result is some(waiters) {
+    cell.binding() is not none and identical((old @waiting).get(variable.number), some(waiters))
+  }
+
+  claim if result is none { identical(@waiting, old @waiting) }
+  claim if (old self).knows_its_waiters() and cell.binding() is not none {
+    not @waiting.has(variable.number)
+  }
+
+  claim every number: Size {
+    number == variable.number or identical(@waiting.get(number), (old @waiting).get(number))
+  }
+
+  claim every bell: Bell {
+    listings(@waiting, bell) + (result?.count(bell) else 0) == listings(old @waiting, bell)
+  }
+
+  claim cell.binding() is none or binding_in(@pages, variable) is not none
+  claim cell is :held(_, _)
+    or not (@word_of(variable.number) is some(word) and word.is_open() and word.has(held_flag))
+
+  before = @word(variable)
   edit page = @pages[variable.row()]
-  before = page.word(variable.slot())
   if not before.is_open() { panic("only an unknown is ever written") }
   if before.has(held_flag) { _ = @holders.swap_remove(variable.number) }
   if cell is :held(_, owner) { @holders[variable.number] = owner }
 
   after = page.add(cell)
   if after.is_open() {
+    spec flagged = after.plus(before.bits & waited_flag)
+    prove flagged.has(held_flag) == after.has(held_flag)
+      and (flagged.has(waited_flag) or not before.has(waited_flag)) by bits
     page.set(variable.slot(), after.plus(before.bits & waited_flag))
     return none
   }

@@ -101,7 +101,25 @@ fn Waiters.mark_needed(edit self) {
   @for_need.clear()
 }
 
-spec fn rings(bell: Bell) -> Int { ring(bell).calls.size }
+// Returns how many times the bell is listed.
+internal spec fn Waiters.count(self, bell: Bell) -> Int {
+  Int(@for_value.has(bell)) + Int(@for_need.has(bell))
+}
+
+// Everyone in `other` is here, unless they were waiting for a need and have been woken by it.
+internal spec fn Waiters.has_taken_in(self, other: Waiters) -> Bool {
+  (@is_needed or not other.is_needed) and every bell: Bell {
+    (@for_value.has(bell) or not other.for_value.has(bell))
+      and (@for_need.has(bell) or not other.for_need.has(bell) or (@is_needed and rings(bell) > 0))
+  }
+}
+
+// Everyone has been woken, except that `unrung` is left for the caller to ring.
+internal spec fn Waiters.are_woken(self, unrung: Bell?) -> Bool {
+  every bell: Bell { @count(bell) == 0 or rings(bell) > 0 or unrung == bell }
+}
+
+internal spec fn rings(bell: Bell) -> Int { ring(bell).calls.size }
 
 fn ring_all(bells: Set<Bell>) {
   claim every bell: Bell { rings(bell) == Int(bells.has(bell)) }
