@@ -4,7 +4,7 @@ pub module
 
 import tasks
 import ./symbols { Symbol, Symbols }
-import ./waiters { Bell, Request, Waiters, rings }
+import ./waiters { Bell, Request, Waiters, ring, rings }
 
 part terms, pages, packing, store, holds, drafts, resolving, unifying
 part trials, occurs, exports, filling, waiting, streams

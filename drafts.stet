@@ -127,6 +127,7 @@ fn heir_of(variable: Variable, unknowns: Map<Variable, Entry>) -> Variable? {
   claim match fate_in(unknowns, variable) {
     :asleep_on(number) => result?.number == number
     :woken => result is none
+    :stranded => false
     :unclear => true
   }
 

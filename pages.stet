@@ -145,6 +145,11 @@ spec fn keeps_unknowns(before: Page, after: Page) -> Bool {
   every slot in 0..before.words.size { after.is_unknown(slot) == before.is_unknown(slot) }
 }
 
+// Only the flags of its unknowns have changed.
+spec fn only_flags(before: Page, after: Page) -> Bool {
+  extends(before, after) and keeps_unknowns(before, after) and after.words.size == before.words.size
+}
+
 // `stored` is something, and that's `shape` unless two nodes have had one id.
 spec fn Page.is_faithful(self, stored: Shape?, shape: Shape) -> Bool {
   stored is some(found) and (found == shape or @has_mixed_nodes)

@@ -126,7 +126,7 @@ pub locked type Shard {
   // when.
   claim every method except [try_unify, commit, settle, write] { binds_nothing(old @pages, @pages) }
   // Nobody is left asleep on a variable that's bound or joined.
-  claim every method except [try_unify, conclude, move_waiters] {
+  claim every method except [conclude, move_waiters] {
     if (old self).knows_its_waiters() { @knows_its_waiters() }
   }
   // Only these touch the waiters, and each has claims that say how.
@@ -139,9 +139,7 @@ pub locked type Shard {
     write,
     pass_on,
     tell_waiters,
-  ] {
-    identical(@waiting, old @waiting) and waiters.ring never called
-  }
+  ] { identical(@waiting, old @waiting) and ring never called }
   // An attempt only gets a plan from `decide`.
   claim every method except [decide] {
     every id: AttemptId {
@@ -271,12 +269,21 @@ pub Shard is Store {
         and every row in 0..@pages.size { is_unchanged((old @pages)[row], @pages[row]) }
     }
 
-    claim if result is not :agreed(_) { waiters.ring never called }
+    claim if result is not :agreed(_) { ring never called }
 
     // One that's accepted makes the terms agree.
     claim if result is :agreed(_) {
       @pages.get(home.row()) is some(page) and page.agrees(@trial, left.shape(), right.shape())
     }
+
+    // Waiters follow its joins to an unknown, or are woken if those lead to a value.
+    claim if result is :agreed(unrung) and (old self).knows_its_waiters() {
+      every number, waiters in old @waiting {
+        @has_served(waiters, fate_on(@pages, number), unrung)
+      }
+    }
+
+    claim if result is :agreed(unrung) { wakes_once(old @waiting, @waiting, unrung) }
 
     if not news.is_empty() { @trial.learn(news) }
 
@@ -311,7 +318,7 @@ pub Shard is Store {
       }
     }
 
-    claim wakes_once(old @waiting, @waiting)
+    claim wakes_once(old @waiting, @waiting, none)
 
     if not unknowns.all((variable, entry) => entry.matches(@read(key, variable))) { return false }
     proof fates_are_final(unknowns, @store)
@@ -321,7 +328,7 @@ pub Shard is Store {
         _rest.has(each) or @has_written(each, planned.cell)
       }
 
-      invariant wakes_once(old @waiting, @waiting)
+      invariant wakes_once(old @waiting, @waiting, none)
       invariant if (old self).knows_its_waiters() { @knows_its_waiters() }
       invariant if (old self).knows_its_waiters() {
         every number, waiters in old @waiting {
@@ -410,7 +417,7 @@ pub Shard is Store {
       uses tasks {
     claim if plan is none { binds_nothing(old @pages, @pages) }
     claim if plan is none {
-      wakes_once(old @waiting, @waiting) and identical(@waiting, old @waiting)
+      wakes_once(old @waiting, @waiting, none) and identical(@waiting, old @waiting)
     }
 
     claim if plan is some(decided) and (old self).is_held_by(variable, id) {
@@ -440,7 +447,7 @@ pub Shard is Store {
 
     // Only the first to settle it does anything, so that happens once.
     claim if not (old self).is_held_by(variable, id) {
-      identical(self, old self) and wakes_once(old @waiting, @waiting)
+      identical(self, old self) and wakes_once(old @waiting, @waiting, none)
     }
 
     claim not @is_held_by(variable, id)
@@ -500,7 +507,7 @@ fn Shard.word(self, variable: Variable) -> Word {
 fn Shard.flag(edit self, unknown: Variable, flags: u32) {
   proved require flags & kind_bits == 0
   claim if flags == waited_flag { @is_flagged(unknown.number) }
-  claim every number: Size { @is_flagged(number) or not (old self).is_flagged(number) }
+  claim only_flags_in(old self, self)
 
   word = @word(unknown)
   if not word.is_open() { panic("only an unknown is ever flagged") }
@@ -519,6 +526,8 @@ fn Shard.pass_on(edit self, heir: Variable, waiters: Waiters) {
   claim every bell: Bell {
     rings(bell) + listings(@waiting, bell) <= listings(old @waiting, bell) + waiters.count(bell)
   }
+
+  claim only_flags_in(old self, self)
 
   @flag(heir, waited_flag)
   @waiting.get_or_insert(heir.number, Waiters()).absorb(waiters)

@@ -55,6 +55,7 @@ spec fn is_step(before: Page, was: Trial, after: Page, now: Trial) -> Bool {
     and (every stored in after.recent {
       before.recent.has(stored) or before.ends_before(stored.word)
     })
+    and keeps_waited(before, was, after, now)
     and identical(now.sightings, was.sightings)
     and now.first_new == was.first_new
     and now.first_new_symbol == was.first_new_symbol
@@ -110,6 +111,16 @@ inline fn Page.try_unify(edit self, edit trial: Trial, left: Term, right: Term) 
   claim extends(old self, self)
   claim result is :agreed(_) or is_unchanged(old self, self)
   claim if result is :agreed(_) { @agrees(trial, left.shape(), right.shape()) }
+  claim if result is :agreed(bell) {
+    bell is none
+      and trial.minds_waiters(self)
+      and @words.size == old @words.size
+      and every slot, bits in old @words {
+        if Word { bits }.is_open() and Word { bits }.has(waited_flag) {
+          trial.is_waited(self, slot)
+        }
+      }
+  }
 
   spec origin = self
   trial.trail.clear()
@@ -183,15 +194,46 @@ fn Page.side(self, whole: Term, path: [Size]) -> Term? {
 
 // Finishes a trial that has succeeded. It may leave one bell for the caller to ring.
 fn Shard.conclude(edit self, row: Size) -> Bell? {
+  spec is_ready = (old self).can_conclude(row)
+  claim only_flags_in(old self, self)
+  claim wakes_once(old @waiting, @waiting, result)
+  claim if is_ready { @knows_its_waiters() }
+  claim if is_ready {
+    every number, waiters in old @waiting {
+      @has_served(waiters, fate_on(old @pages, number), result)
+    }
+  }
+
   var unrung: Bell? = none
   for at in 0..@trial.trail.size {
+    invariant only_flags_in(old self, self)
+    invariant wakes_once(old @waiting, @waiting, unrung)
+    invariant if is_ready {
+      every number, _ in @waiting { @is_flagged(number) or (old self).will_find(number, row, at) }
+    }
+
+    invariant if is_ready {
+      every number, waiters in old @waiting {
+        if @waiting.has(number) and not (old self).is_unknown(number) {
+          identical(@waiting.get(number), some(waiters))
+        } else {
+          @has_served(waiters, fate_on(old @pages, number), unrung)
+        }
+      }
+    }
+
     change = @trial.trail[at]
     word = @pages[row].word(change.slot)
     if word.is_open() {
-      if word.has(touched_flag) {
-        @pages[row].set(change.slot, word.minus(touched_flag).plus(mentioned_flag))
-      }
+      if word.has(touched_flag) { @confirm_mention(row, change.slot) }
     } else if change.before.has(waited_flag) {
+      proof {
+        same_fate(old self, self, row, change.slot)
+        if is_ready {
+          waiters_stay_in_page((old @pages)[row], @trial, change.slot, page_size)
+        }
+      }
+
       waiters = @move_waiters(row, change.slot) else continue
       if unrung is none { unrung = waiters.release_but_one() } else { waiters.release() }
     }
@@ -200,8 +242,45 @@ fn Shard.conclude(edit self, row: Size) -> Bell? {
   unrung
 }
 
+// The new values that lead to a touched unknown are there to stay.
+inline fn Shard.confirm_mention(edit self, row: Size, slot: Size) {
+  proved require row < @pages.size and @pages[row].is_unknown(slot)
+  claim only_flags_in(old self, self)
+
+  word = @pages[row].word(slot)
+  marked = word.minus(touched_flag).plus(mentioned_flag)
+  prove marked.is_open() and marked.has(waited_flag) == word.has(waited_flag)
+  @pages[row].set(slot, marked)
+}
+
 // Passes a variable's waiters on to its heir, or returns them if it has a value.
 fn Shard.move_waiters(edit self, row: Size, slot: Size) -> Waiters? {
+  proved require row < @pages.size
+    and slot < @pages[row].words.size
+    and not @pages[row].is_unknown(slot)
+  spec moved = (old @pages)[row].first.number + slot
+  claim only_flags_in(old self, self) and not @waiting.has(moved)
+  claim every number: Size {
+    number == moved
+      or ((old self).is_unknown(number) and @is_flagged(number))
+      or identical(@waiting.get(number), (old @waiting).get(number))
+  }
+
+  claim every number, waiters in old @waiting { number == moved or @has_taken_in(number, waiters) }
+  claim if (old @waiting).get(moved) is some(waiters) {
+    match fate_on(old @pages, moved) {
+      :asleep_on(heir) => @has_taken_in(heir, waiters)
+      :woken => identical(result, some(waiters))
+      :stranded | :unclear => true
+    }
+  }
+
+  claim every bell: Bell {
+    rings(bell) + (result?.count(bell) else 0) + listings(@waiting, bell)
+      <= listings(old @waiting, bell)
+  }
+
+  proof same_fate(self, self, row, slot)
   waiters = try @waiting.swap_remove(@pages[row].variable(slot).number)
   (last, word) = @pages[row].follow(slot)
   if not word.is_open() { return waiters }
@@ -210,6 +289,10 @@ fn Shard.move_waiters(edit self, row: Size, slot: Size) -> Waiters? {
 }
 
 inline fn Page.change(edit self, edit trial: Trial, slot: Size, word: Word) {
+  proved require if @words.get(slot) is some(bits) and Word { bits }.has(waited_flag) {
+    trial.suits_waiters(self, word)
+  }
+
   proved require word.is_open() or @contents().binding(word) is not none
   claim is_step(old self, old trial, self, trial)
   claim @words == (old @words).with_item_at(slot, u16.wrap(word.bits)) and word.bits < 1 << 16
@@ -228,14 +311,21 @@ inline fn Page.follow(self, first: Size) -> (Size, Word) {
     if solution.solves(self) { solution.equates(@shape_in(first), @shape_in(result.0)) }
   }
 
+  claim if @last_in(first, page_size) is some(last) { result.0 == last }
+
   var slot = first, word = @word(first)
   while word.is_joined() {
     invariant slot < @words.size and word == @word(slot)
+    invariant if @last_in(first, page_size) is some(last) { @last_in(slot, page_size) == last }
     invariant every solution: Solution {
       if solution.solves(self) { solution.equates(@shape_in(first), @shape_in(slot)) }
     }
 
     proof solves_variable(self, slot)
+    proof if @last_in(slot, page_size) is not none {
+      more_links_in_page(self, word.position(), page_size - 1)
+    }
+
     slot = word.position()
     word = @word(slot)
   }

@@ -33,6 +33,9 @@ pub fn unify(left: Term, right: Term) fails Clash uses Store, tasks {
       and Store.try_unify never returned :agreed(_)
   }
 
+  // If a trial leaves a bell to be rung, it is.
+  claim after Store.try_unify(_) returned :agreed(some(bell)) { ring(bell) called }
+
   // It may finish another thread's commit. These three only follow a plan that was accepted.
   claim never uses Store.settle except [finish, Variable.try_settle, Variable.wait_out]
 
@@ -51,7 +54,7 @@ pub fn unify(left: Term, right: Term) fails Clash uses Store, tasks {
 
 // A task that's over a limit isn't stopped until it has had the chance to build one of these from
 // what the store returned. So the bell is always rung.
-unique type Wake { bell: Bell } cleanup bell.wake_all()
+unique type Wake { bell: Bell } cleanup ring(bell)
 
 fn unify_on_draft(left: Term, right: Term) {
   if transact(Unification { left, right }) is some(clash) { fail clash }

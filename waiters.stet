@@ -128,4 +128,4 @@ fn ring_all(bells: Set<Bell>) {
 }
 
 // Claims can count the calls of this function, and not those of `wake_all`.
-fn ring(bell: Bell) { bell.wake_all() }
+internal fn ring(bell: Bell) { bell.wake_all() }

@@ -25,9 +25,9 @@ spec fn listings(waiting: Map<Size, Waiters>, bell: Bell) -> Int {
 
 // Each ring has used up one listing, and none has been added. A wait lists its bell once, so it
 // can't be woken twice, or while it's still listed.
-spec fn wakes_once(before: Map<Size, Waiters>, after: Map<Size, Waiters>) -> Bool {
+spec fn wakes_once(before: Map<Size, Waiters>, after: Map<Size, Waiters>, unrung: Bell?) -> Bool {
   every bell: Bell {
-    rings(bell) + listings(after, bell) <= listings(before, bell)
+    rings(bell) + Int(unrung == bell) + listings(after, bell) <= listings(before, bell)
   }
 }
 
@@ -43,8 +43,8 @@ spec fn last_in(unknowns: Map<Variable, Entry>, variable: Variable, links: Int) 
 }
 
 // Where a variable's waiters belong: with the unknown that has this number, or awake. It's
-// `unclear` only if its joins go round in a circle.
-spec type Fate = asleep_on(Int) | woken | unclear
+// `stranded` if they can't get there, and `unclear` only if its joins go round in a circle.
+spec type Fate = asleep_on(Int) | woken | stranded | unclear
 
 spec fn fate_in(unknowns: Map<Variable, Entry>, variable: Variable) -> Fate {
   opaque
@@ -57,6 +57,7 @@ spec fn Shard.has_served(self, waiters: Waiters, fate: Fate, unrung: Bell?) -> B
   match fate {
     :asleep_on(number) => @has_taken_in(number, waiters)
     :woken => waiters.are_woken(unrung)
+    :stranded => false
     :unclear => true
   }
 }
@@ -66,4 +67,103 @@ spec fn is_inherited(found: Waiters?, heir: Int, inherited: Map<Variable, List<W
   any variable, all in inherited {
     variable.number == heir and any each in all { identical(each, waiters) }
   }
+}
+
+// Returns the slot at the end of the page's joins, if that's at most `links` of them away.
+spec fn Page.last_in(self, slot: Int, links: Int) -> Int? {
+  claim if result is some(last) {
+    0 <= last < @words.size and not Word { bits: @words[last] }.is_joined()
+  }
+
+  word = Word { bits: try @words.get(slot) }
+  if not word.is_joined() { return slot }
+  if links > 0 { @last_in(word.position(), links - 1) } else { none }
+}
+
+// Returns where the waiters of the variable in `slot` belong, by the joins in this page.
+spec fn Page.fate(self, slot: Int) -> Fate {
+  last = @last_in(slot, page_size) else return :unclear
+  word = Word { bits: @words[last] }
+  if word.is_open() {
+    :asleep_on(@first.number + last)
+  } else if word.is_far() {
+    :stranded
+  } else {
+    :woken
+  }
+}
+
+// Returns where the waiters of the variable with this number belong.
+spec fn fate_on(pages: [Page], number: Int) -> Fate {
+  opaque
+  if pages.get(number / page_size / shard_count) is some(page) {
+    page.fate(number % page_size)
+  } else {
+    :stranded
+  }
+}
+
+// The variable in `slot` is flagged as having waiters, or was before the trial changed it.
+spec fn Trial.is_waited(self, page: Page, slot: Int) -> Bool {
+  (page.words.get(slot) is some(bits)
+      and Word { bits }.is_open()
+      and Word { bits }.has(waited_flag))
+    or any change in @trail { change.slot == slot and change.before.has(waited_flag) }
+}
+
+// `word` may replace that of a variable with waiters. They can't follow a join to another page.
+spec fn Trial.suits_waiters(self, page: Page, word: Word) -> Bool {
+  if word.is_open() {
+    word.has(waited_flag)
+  } else if word.is_joined() {
+    @is_waited(page, word.position())
+  } else {
+    not word.is_far()
+  }
+}
+
+spec fn Trial.minds_waiters(self, page: Page) -> Bool {
+  every change in @trail {
+    if change.before.has(waited_flag) {
+      page.words.get(change.slot) is some(bits) and @suits_waiters(page, Word { bits })
+    }
+  }
+}
+
+// A part of `is_step`. No flag has been forgotten, so `conclude` will find every waiter.
+spec fn keeps_waited(before: Page, was: Trial, after: Page, now: Trial) -> Bool {
+  (now.minds_waiters(after) or not was.minds_waiters(before))
+    and every slot in 0..before.words.size {
+      now.is_waited(after, slot) or not was.is_waited(before, slot)
+    }
+}
+
+// A trial in the page in `row` has bound or joined this variable, and a change in its trail, at
+// `from` or later, shows that the variable had waiters.
+spec fn Shard.will_find(self, number: Int, row: Int, from: Int) -> Bool {
+  @pages.get(row) is some(page)
+    and @has(number)
+    and not @is_unknown(number)
+    and any at, change in @trial.trail {
+      at >= from and page.first.number + change.slot == number and change.before.has(waited_flag)
+    }
+}
+
+spec fn Shard.can_conclude(self, row: Int) -> Bool {
+  @pages.get(row) is some(page)
+    and @trial.minds_waiters(page)
+    and every number, _ in @waiting { @is_flagged(number) or @will_find(number, row, 0) }
+}
+
+spec fn Shard.is_unknown(self, number: Int) -> Bool {
+  @word_of(number) is some(word) and word.is_open()
+}
+
+// Of the shard's variables, only the flags of unknowns have changed, and none has lost
+// `waited_flag`.
+spec fn only_flags_in(before: Shard, after: Shard) -> Bool {
+  identical(after.trial, before.trial)
+    and after.pages.size == before.pages.size
+    and (every row in 0..before.pages.size { only_flags(before.pages[row], after.pages[row]) })
+    and every number: Size { after.is_flagged(number) or not before.is_flagged(number) }
 }
