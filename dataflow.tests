@@ -1,5 +1,7 @@
 // Helpers for the tests of every part.
 
+import sim
+
 fn pair(left: Term, right: Term) -> Term { node("pair", [left, right]) }
 
 fn list_of(item: Term) -> Term { node("list", [item]) }
@@ -103,4 +105,22 @@ fn needs_no_draft(act: fn() fails Clash) -> Bool {
 
 fn wide(first: Term) -> Term {
   node("row", List.filled(1, first) + List.filled(max_packed_weight, Term.number(0)))
+}
+
+// The ways that a unification can run. Each has its own code to keep the marks and the waiters.
+type Route = usual | draft | locked_draft
+
+// Returns whether the terms agree.
+fn unify_by(route: Route, left: Term, right: Term, home: Variable) -> Bool {
+  clash = match route {
+    :usual => clash_of(left, right)
+    :draft => transact(Unification { left, right })
+    :locked_draft => transact_locked(Unification { left, right }, home, 1)
+  }
+
+  clash is none
+}
+
+fn draw_route() -> Route {
+  sim.one_of([Route.usual, :usual, :usual, :draft, :locked_draft])
 }

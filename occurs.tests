@@ -69,24 +69,6 @@ fn Audit.check(edit self) {
   }
 }
 
-// Trials and drafts each keep the marks in their own way, and have to keep each other's.
-type Route = usual | draft | locked_draft
-
-// Returns whether the terms agree.
-fn unify_by(route: Route, left: Term, right: Term, home: Variable) -> Bool {
-  clash = match route {
-    :usual => clash_of(left, right)
-    :draft => transact(Unification { left, right })
-    :locked_draft => transact_locked(Unification { left, right }, home, 1)
-  }
-
-  clash is none
-}
-
-fn draw_route() -> Route {
-  sim.one_of([Route.usual, :usual, :usual, :draft, :locked_draft])
-}
-
 // Most of these bind or join one or two variables, and few have a constant that would end a chain.
 fn draw_equation() -> (Tree, Tree) {
   [a, b, c, d] =
