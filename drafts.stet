@@ -19,6 +19,34 @@ type Draft {
   // If it has an owner, the draft holds each unknown from when it reads it.
   owner: Owner? = none,
   reads: Size = 0,
+  // Each binding or join that it has read from the store.
+  seen: ProofOnly<List<Equation>> = proof_only([]),
+  // This is like `Page.has_mixed_nodes`.
+  has_mixed_nodes: ProofOnly<Bool> = proof_only(false),
+}
+  claim every variable, binding in @nodes {
+    @seen.has(Equation { left: variable.shape(), right: binding.value.shape() })
+  }
+
+spec fn Draft.is_unknown(self, variable: Variable) -> Bool {
+  @unknowns.get(variable)?.cell is some(:unknown(_))
+}
+
+// It has forgotten nothing, and has changed none of its bindings.
+spec fn Draft.builds_on(self, before: Draft) -> Bool {
+  begins_with(@seen, before.seen)
+    and (@has_mixed_nodes or not before.has_mixed_nodes)
+    and every variable, entry in before.unknowns {
+      entry.cell is :unknown(_)
+        or (@unknowns.get(variable) is some(now) and now.cell.binding() == entry.cell.binding())
+    }
+}
+
+// Nor has it bound or joined anything.
+spec fn Draft.only_read_since(self, before: Draft) -> Bool {
+  @builds_on(before) and every variable, entry in before.unknowns {
+    @is_unknown(variable) or entry.cell is not :unknown(_)
+  }
 }
 
 // The standing that an unknown had in the store, and what the draft has made of it.
@@ -33,6 +61,10 @@ fn Draft.has_changes(self) -> Bool { @unknowns.any((_, entry) => not entry.match
 
 // Like the function `peek`, in this draft.
 fn Draft.peek(edit self, term: Term) -> Term {
+  claim @only_read_since(old self)
+  claim @agrees(term.shape(), result.shape())
+  claim if result is :unknown(last) { @is_unknown(last) }
+
   :unknown(variable) = term else return term
   match @follow(variable) {
     :unknown(last) => :unknown(last)
@@ -44,8 +76,16 @@ fn Draft.peek(edit self, term: Term) -> Term {
 type End = unknown(Variable) | bound(Binding)
 
 fn Draft.follow(edit self, first: Variable) -> End {
+  claim @only_read_since(old self)
+  claim match result {
+    :unknown(last) => @is_unknown(last) and @agrees(first.shape(), last.shape())
+    :bound(binding) => @agrees(first.shape(), binding.value.shape())
+  }
+
   var variable = first
   loop {
+    invariant @only_read_since(old self) and @agrees(first.shape(), variable.shape())
+
     match @read(variable) {
       :unknown(_) | :held(_, _) => return :unknown(variable)
       :joined(next) => variable = next
@@ -55,10 +95,24 @@ fn Draft.follow(edit self, first: Variable) -> End {
 }
 
 fn Draft.read(edit self, variable: Variable) -> Cell {
+  claim @only_read_since(old self)
+  claim if result.binding() is some(value) {
+    @agrees(variable.shape(), value)
+  } else {
+    @is_unknown(variable)
+  }
+
   if @unknowns.get(variable) is some(entry) { return entry.cell }
   if @nodes.get(variable) is some(binding) { return :bound(binding) }
   @reads += 1
   cell = if @owner is some(owner) { variable.read_and_hold(owner) } else { variable.read() }
+  @seen = proof_only(
+    if cell.binding() is some(value) {
+      @seen + [Equation { left: variable.shape(), right: value }]
+    } else {
+      @seen
+    }
+  )
   if cell is :unknown(standing) {
     @unknowns[variable] = Entry { standing, cell: :unknown(standing) }
   }
@@ -70,9 +124,13 @@ fn Draft.read(edit self, variable: Variable) -> Cell {
   cell
 }
 
-// `variable` has to be one that `peek` has just found to be unknown.
 fn Draft.set(edit self, variable: Variable, take cell: Cell) {
-  proved require cell is not :held(_, _)
+  proved require @is_unknown(variable), cell is not :held(_, _)
+  claim if cell.binding() is some(value) {
+    @builds_on(old self) and @agrees(variable.shape(), value)
+  } else {
+    @only_read_since(old self)
+  }
 
   @unknowns[variable].cell = cell
 }

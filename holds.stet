@@ -108,9 +108,11 @@ fn Variable.wait_out(self, owner: Owner, waiter: Owner? = none) -> Bool {
   true
 }
 
-// Returns the variable's cell, which is never `:held`. It doesn't wait, since a running attempt
-// hasn't changed anything yet.
+// Returns the variable's cell. It doesn't wait, since a running attempt hasn't changed anything
+// yet.
 fn Variable.read(self) -> Cell {
+  claim result is not :held(_, _)
+
   loop {
     cell = Store.read(@shard(), self)
     :held(standing, owner) = cell else return cell
@@ -120,6 +122,8 @@ fn Variable.read(self) -> Cell {
 
 // Like `read`, but an unknown is then held by `owner`, unless its attempt has been ended.
 fn Variable.read_and_hold(self, owner: Owner) -> Cell {
+  claim result is not :held(_, _)
+
   loop {
     cell = @read()
     :unknown(standing) = cell else return cell

@@ -40,3 +40,20 @@ spec fn Page.agrees(self, trial: Trial, left: Shape?, right: Shape?) -> Bool {
       if solution.solves(self) and solution.respects(trial.sightings) { solution.equates(a, b) }
     })
 }
+
+spec data Equation { left: Shape, right: Shape }
+
+spec fn Solution.solves_draft(self, draft: Draft) -> Bool {
+  opaque
+  (every equation in draft.seen { @equates(equation.left, equation.right) })
+    and every variable, entry in draft.unknowns {
+      if entry.cell.binding() is some(value) { @equates(variable.shape(), value) }
+    }
+}
+
+// The two agree, given the bindings that the draft has read and those that it has made.
+spec fn Draft.agrees(self, left: Shape, right: Shape) -> Bool {
+  @has_mixed_nodes or every solution: Solution {
+    if solution.solves_draft(self) { solution.equates(left, right) }
+  }
+}

@@ -64,7 +64,11 @@ type Unification { left: read Term, right: read Term }
 
 Unification is Transaction {
   fn run(self, edit draft: Draft) -> Clash? uses Store, tasks {
-    claim result is none or not draft.has_changes()
+    claim if result is none {
+      draft.agrees(@left.shape(), @right.shape())
+    } else {
+      not draft.has_changes()
+    }
 
     clash = draft.unify(@left, @right)
     if clash is not none { draft.forget_changes() }
@@ -75,10 +79,17 @@ Unification is Transaction {
 // Two nodes of one shape, and how many of their arguments have been started on.
 type NodePair { left: Frozen<Node>, right: Frozen<Node>, started: Size = 0 }
 
+spec fn NodePair.is_mistaken_for(self, other: NodePair) -> Bool {
+  (@left.id == other.left.id and @left.shape() != other.left.shape())
+    or (@right.id == other.right.id and @right.shape() != other.right.shape())
+}
+
 // What came of unifying the tops of two terms.
 type Meeting = agreed | descend(NodePair) | refused(Reason)
 
 fn Draft.unify(edit self, left: Term, right: Term) -> Clash? {
+  claim if result is none { @agrees(left.shape(), right.shape()) }
+
   var open = List<NodePair>(), visited = Visited<(NodeId, NodeId)> {}
   match @meet(left, right) {
     :agreed => return none
@@ -86,7 +97,24 @@ fn Draft.unify(edit self, left: Term, right: Term) -> Clash? {
     :refused(reason) => return @clash(reason, left, right)
   }
 
+  // Each pair of nodes that has ever been open.
+  spec var met: List<NodePair> = open
   while edit open.last() is some(parent) {
+    invariant met.size > 0
+      and @agrees(left.shape(), met[0].left.shape())
+      and @agrees(right.shape(), met[0].right.shape())
+    invariant every key in visited.keys {
+      any nodes in met { key == (nodes.left.id, nodes.right.id) }
+    }
+
+    invariant every nodes in met { has_same_top(nodes.left.shape(), nodes.right.shape()) }
+    invariant every nodes in met {
+      every n in 0..nodes.left.args.size {
+        is_to_do(open, nodes, n)
+          or @links(met, nodes.left.args[n].shape(), nodes.right.args[n].shape())
+      }
+    }
+
     at = parent.started
     if at == parent.left.args.size {
       _ = open.pop()
@@ -96,7 +124,14 @@ fn Draft.unify(edit self, left: Term, right: Term) -> Clash? {
     parent.started += 1
     match @meet(parent.left.args[at], parent.right.args[at]) {
       :agreed => {}
-      :descend(nodes) => if visited.enter((nodes.left.id, nodes.right.id)) { open.push(nodes) }
+      :descend(nodes) => {
+        @has_mixed_nodes =
+          proof_only(@has_mixed_nodes or any other in met { nodes.is_mistaken_for(other) })
+        if visited.enter((nodes.left.id, nodes.right.id)) {
+          spec met = met + [nodes]
+          open.push(nodes)
+        }
+      }
       :refused(reason) => {
         clash = @clash(reason, parent.left.args[at], parent.right.args[at])
         return Clash { ..clash, path: open.map(nodes => Size(nodes.started - 1)) }
@@ -104,6 +139,7 @@ fn Draft.unify(edit self, left: Term, right: Term) -> Clash? {
     }
   }
 
+  proof linked_nodes_agree(self, met)
   none
 }
 
@@ -112,6 +148,16 @@ fn Draft.clash(edit self, reason: Reason, left: Term, right: Term) -> Clash {
 }
 
 fn Draft.meet(edit self, left: Term, right: Term) -> Meeting {
+  claim @builds_on(old self)
+  claim match result {
+    :agreed => @agrees(left.shape(), right.shape())
+    :descend(nodes) => nodes.started == 0
+      and has_same_top(nodes.left.shape(), nodes.right.shape())
+      and @agrees(left.shape(), nodes.left.shape())
+      and @agrees(right.shape(), nodes.right.shape())
+    :refused(_) => true
+  }
+
   match (@peek(left), @peek(right)) {
     (:unknown(a), :unknown(b)) => {
       if a != b { @join(a, b) }
@@ -119,6 +165,7 @@ fn Draft.meet(edit self, left: Term, right: Term) -> Meeting {
     }
     (:unknown(variable), value) | (value, :unknown(variable)) => @assign(variable, value)
     (:node(a), :node(b)) => {
+      @has_mixed_nodes = proof_only(@has_mixed_nodes or (a.id == b.id and a.shape() != b.shape()))
       if a.id == b.id { return :agreed }
       if a.has_shape_of(b) { :descend(NodePair { left: a, right: b }) } else { :refused(:mismatch) }
     }
@@ -129,6 +176,9 @@ fn Draft.meet(edit self, left: Term, right: Term) -> Meeting {
 // A chain of joined variables is never rewritten, so it has to be kept short as it's made. Union by
 // rank keeps it to the logarithm of their number. In a tie, the lower number stands for both.
 fn Draft.join(edit self, a: Variable, b: Variable) {
+  proved require @is_unknown(a), @is_unknown(b), a != b
+  claim @builds_on(old self) and @agrees(a.shape(), b.shape())
+
   (of_a, of_b) = (@standing(a), @standing(b))
   a_stays = of_a.rank > of_b.rank or (of_a.rank == of_b.rank and a.number < b.number)
   (heir, other) = if a_stays { (a, b) } else { (b, a) }
@@ -142,7 +192,9 @@ fn Draft.join(edit self, a: Variable, b: Variable) {
 }
 
 fn Draft.assign(edit self, variable: Variable, take value: Term) -> Meeting {
-  proved require value is not :unknown(_)
+  proved require @is_unknown(variable), value is not :unknown(_)
+  claim @builds_on(old self)
+  claim result is :refused(_) or (result is :agreed and @agrees(variable.shape(), value.shape()))
 
   var is_complete = true
   if value is :node(root) and not root.is_ground() {
@@ -162,6 +214,8 @@ fn Draft.assign(edit self, variable: Variable, take value: Term) -> Meeting {
 // Marks the unknowns that are written in `root` as mentioned. Those inside other values already
 // are. Returns true if it finds that no unknown is left under `root`.
 fn Draft.mention(edit self, root: Frozen<Node>) -> Bool {
+  claim @only_read_since(old self)
+
   if root.weight > unrecorded_visits and not @mentioned.add(root.id) { return false }
   var current = copy root, pending = List<Frozen<Node>>(), visited = Visited<NodeId> {}
   var is_complete = true
@@ -189,6 +243,8 @@ type Search = found | only_others | no_unknowns
 // The occurs check. It leaves every unknown under `root` in the draft, so the commit notices if
 // another thread has closed a loop through one of them. If `wanted` is exported, so are they.
 fn Draft.search(edit self, root: Frozen<Node>, wanted: Variable) -> Search {
+  claim @only_read_since(old self)
+
   var current = copy root, pending = List<Frozen<Node>>(), visited = Visited<NodeId> {}
   var outcome = Search.no_unknowns
   is_exported = @standing(wanted).is_exported
@@ -214,6 +270,9 @@ fn Draft.search(edit self, root: Frozen<Node>, wanted: Variable) -> Search {
 
 // Like `peek`, but returns none if the term is known to have no unknowns.
 fn Draft.peek_incomplete(edit self, term: Term) -> Term? {
+  claim @only_read_since(old self)
+  claim if result is some(:unknown(last)) { @is_unknown(last) }
+
   if term.is_ground() { return none }
   :unknown(variable) = term else return term
   match @follow(variable) {
