@@ -32,6 +32,11 @@ spec fn Draft.is_unknown(self, variable: Variable) -> Bool {
   @unknowns.get(variable)?.cell is some(:unknown(_))
 }
 
+// `cell` isn't an unknown, or has all the marks that the draft has for this one.
+spec fn Draft.keeps_marks(self, unknown: Variable, cell: Cell) -> Bool {
+  @unknowns.get(unknown)?.cell is some(:unknown(standing)) and cell.has_marks_of(standing)
+}
+
 // It has forgotten nothing, and has changed none of its bindings.
 spec fn Draft.builds_on(self, before: Draft) -> Bool {
   begins_with(@seen, before.seen)
@@ -51,7 +56,7 @@ spec fn Draft.only_read_since(self, before: Draft) -> Bool {
 
 // The standing that an unknown had in the store, and what the draft has made of it.
 type Entry { standing: Standing, cell: Cell }
-  claim @cell is not :held(_, _)
+  claim @cell is not :held(_, _) and @cell.has_marks_of(@standing)
 
 fn Entry.matches(self, stored: Cell) -> Bool {
   stored is :unknown(standing) and standing == @standing
@@ -126,6 +131,7 @@ fn Draft.read(edit self, variable: Variable) -> Cell {
 
 fn Draft.set(edit self, variable: Variable, take cell: Cell) {
   proved require @is_unknown(variable), cell is not :held(_, _)
+  proved require @keeps_marks(variable, cell)
   claim if cell.binding() is some(value) {
     @builds_on(old self) and @agrees(variable.shape(), value)
   } else {

@@ -86,6 +86,11 @@ fn Word.standing(self) -> Standing {
   Standing { rank: @rank(), is_mentioned: @has(mentioned_flag), is_exported: @has(exported_flag) }
 }
 
+spec fn Word.has_marks_of(self, other: Word) -> Bool {
+  (@has(mentioned_flag) or not other.has(mentioned_flag))
+    and (@has(exported_flag) or not other.has(exported_flag))
+}
+
 fn Word.position(self) -> Size { @bits >> position_shift }
 
 fn Word.start(self) -> Size { @bits >> start_shift }
@@ -145,6 +150,13 @@ spec fn keeps_unknowns(before: Page, after: Page) -> Bool {
   every slot in 0..before.words.size { after.is_unknown(slot) == before.is_unknown(slot) }
 }
 
+// No variable that's still an unknown has lost a mark.
+spec fn keeps_marks(before: Page, after: Page) -> Bool {
+  every slot, bits in before.words {
+    if after.is_unknown(slot) { Word { bits: after.words[slot] }.has_marks_of(Word { bits }) }
+  }
+}
+
 // Only the flags of its unknowns have changed.
 spec fn only_flags(before: Page, after: Page) -> Bool {
   extends(before, after) and keeps_unknowns(before, after) and after.words.size == before.words.size
@@ -191,6 +203,7 @@ fn Page.cell(self, word: Word) -> Cell {
   proved require word.is_open() or @contents().binding(word) is not none
   claim @contents().binding(word) == result.binding()
   claim result is not :held(_, _)
+  claim if word.is_open() { result.has_marks_in(word) }
 
   if word.is_open() { return :unknown(word.standing()) }
   if @heir(word) is some(heir) { return :joined(heir) }
@@ -220,6 +233,7 @@ fn Page.add(edit self, cell: Cell) -> Word {
   }
 
   claim if result.is_open() { result.has(held_flag) == (cell is :held(_, _)) }
+  claim if result.is_open() { cell.has_marks_in(result) }
 
   match cell {
     :unknown(standing) => Word.open(standing)

@@ -49,6 +49,20 @@ type Standing {
   is_exported: Bool = false,
 }
 
+spec fn Standing.has_marks_of(self, other: Standing) -> Bool {
+  (@is_mentioned or not other.is_mentioned) and (@is_exported or not other.is_exported)
+}
+
+spec fn Cell.has_marks_of(self, other: Standing) -> Bool {
+  if self is :unknown(standing) | :held(standing, _) { standing.has_marks_of(other) } else { true }
+}
+
+spec fn Cell.has_marks_in(self, word: Word) -> Bool {
+  self is :unknown(standing) | :held(standing, _)
+    and word.has(mentioned_flag) == standing.is_mentioned
+    and word.has(exported_flag) == standing.is_exported
+}
+
 // `is_complete` says that no unknown is left under the value, so an occurs check can skip it.
 type Binding { value: Term, is_complete: Bool }
   claim @value is not :unknown(_)
@@ -125,6 +139,8 @@ pub locked type Shard {
   // An unknown is only bound or joined by a trial, a commit or a plan. Each has a claim that says
   // when.
   claim every method except [try_unify, commit, settle, write] { binds_nothing(old @pages, @pages) }
+  // An unknown never loses a mark. `write` and `settle` go by a draft, whose entries keep theirs.
+  claim every method except [write, settle] { keeps_marks_in(old @pages, @pages) }
   // Nobody is left asleep on a variable that's bound or joined.
   claim every method except [conclude, move_waiters] {
     if (old self).knows_its_waiters() { @knows_its_waiters() }
@@ -149,6 +165,10 @@ pub locked type Shard {
 
 spec fn keeps_bindings(before: [Page], after: [Page]) -> Bool {
   before.size <= after.size and every row in 0..before.size { extends(before[row], after[row]) }
+}
+
+spec fn keeps_marks_in(before: [Page], after: [Page]) -> Bool {
+  before.size <= after.size and every row in 0..before.size { keeps_marks(before[row], after[row]) }
 }
 
 // Returns what the variable is bound or joined to, which is what `Shard.read` reports.
@@ -236,6 +256,10 @@ pub Shard is Store {
       @is_held_by(variable, id) == (result is :held(_, owner) and owner.id == id)
     }
 
+    claim if result.binding() is none {
+      @word_of(variable.number) is some(word) and result.has_marks_in(word)
+    }
+
     word = @word(variable)
     if word.is_open() and word.has(held_flag) {
       return :held(word.standing(), @holders[variable.number])
@@ -321,6 +345,10 @@ pub Shard is Store {
     claim wakes_once(old @waiting, @waiting, none)
 
     if not unknowns.all((variable, entry) => entry.matches(@read(key, variable))) { return false }
+    prove every variable, entry in unknowns {
+      @word_of(variable.number) is some(word) and Cell.unknown(entry.standing).has_marks_in(word)
+    }
+
     proof fates_are_final(unknowns, @store)
     for variable, entry in unknowns {
       invariant @store == old @store and keeps_bindings(old @pages, @pages)
@@ -328,6 +356,7 @@ pub Shard is Store {
         _rest.has(each) or @has_written(each, planned.cell)
       }
 
+      invariant keeps_marks_in(old @pages, @pages)
       invariant wakes_once(old @waiting, @waiting, none)
       invariant if (old self).knows_its_waiters() { @knows_its_waiters() }
       invariant if (old self).knows_its_waiters() {
@@ -513,6 +542,7 @@ fn Shard.flag(edit self, unknown: Variable, flags: u32) {
   if not word.is_open() { panic("only an unknown is ever flagged") }
   prove word.plus(flags).has(waited_flag)
     == (word.has(waited_flag) or flags & waited_flag != 0) by bits
+  prove word.plus(flags).is_open() and word.plus(flags).has_marks_of(word) by bits
   @pages[unknown.row()].set(unknown.slot(), word.plus(flags))
 }
 
@@ -561,6 +591,14 @@ fn Shard.write(edit self, variable: Variable, cell: Cell) -> Waiters? {
   claim cell is :held(_, _)
     or not (@word_of(variable.number) is some(word) and word.is_open() and word.has(held_flag))
 
+  // An unknown gets the marks that `cell` has, and no other variable changes.
+  claim @word_of(variable.number) is some(word) and (not word.is_open() or cell.has_marks_in(word))
+  claim @pages.size == old @pages.size and every row, page in old @pages {
+    @pages[row].words.size == page.words.size and every slot, bits in page.words {
+      (row == variable.row() and slot == variable.slot()) or @pages[row].words[slot] == bits
+    }
+  }
+
   before = @word(variable)
   edit page = @pages[variable.row()]
   if not before.is_open() { panic("only an unknown is ever written") }
@@ -572,6 +610,7 @@ fn Shard.write(edit self, variable: Variable, cell: Cell) -> Waiters? {
     spec flagged = after.plus(before.bits & waited_flag)
     prove flagged.has(held_flag) == after.has(held_flag)
       and (flagged.has(waited_flag) or not before.has(waited_flag)) by bits
+    prove flagged.has_marks_of(after) and after.has_marks_of(flagged) by bits
     page.set(variable.slot(), after.plus(before.bits & waited_flag))
     return none
   }

@@ -55,6 +55,7 @@ spec fn is_step(before: Page, was: Trial, after: Page, now: Trial) -> Bool {
     and (every stored in after.recent {
       before.recent.has(stored) or before.ends_before(stored.word)
     })
+    and keeps_marks(before, after)
     and keeps_waited(before, was, after, now)
     and identical(now.sightings, was.sightings)
     and now.first_new == was.first_new
@@ -108,7 +109,7 @@ spec fn Page.shape_of(self, top: Top) -> Shape? {
 
 // Unifies the terms, or changes nothing.
 inline fn Page.try_unify(edit self, edit trial: Trial, left: Term, right: Term) -> Outcome {
-  claim extends(old self, self)
+  claim extends(old self, self) and keeps_marks(old self, self)
   claim result is :agreed(_) or is_unchanged(old self, self)
   claim if result is :agreed(_) { @agrees(trial, left.shape(), right.shape()) }
   claim if result is :agreed(bell) {
@@ -207,6 +208,7 @@ fn Shard.conclude(edit self, row: Size) -> Bell? {
   var unrung: Bell? = none
   for at in 0..@trial.trail.size {
     invariant only_flags_in(old self, self)
+    invariant keeps_marks_in(old @pages, @pages)
     invariant wakes_once(old @waiting, @waiting, unrung)
     invariant if is_ready {
       every number, _ in @waiting { @is_flagged(number) or (old self).will_find(number, row, at) }
@@ -289,6 +291,10 @@ fn Shard.move_waiters(edit self, row: Size, slot: Size) -> Waiters? {
 }
 
 inline fn Page.change(edit self, edit trial: Trial, slot: Size, word: Word) {
+  proved require if word.is_open() and @words.get(slot) is some(bits) {
+    word.has_marks_of(Word { bits })
+  }
+
   proved require if @words.get(slot) is some(bits) and Word { bits }.has(waited_flag) {
     trial.suits_waiters(self, word)
   }
@@ -523,6 +529,13 @@ fn Page.join(edit self, edit trial: Trial, a: Slot, b: Slot) {
   proved require @is_unknown(a), @is_unknown(b)
   claim is_step(old self, old trial, self, trial)
   claim @agrees(trial, @shape_in(a), @shape_in(b))
+
+  // Whichever is left as an unknown has the marks of both.
+  claim every heir in [a, b] {
+    if @is_unknown(heir) {
+      @word(heir).has_marks_of((old self).word(a)) and @word(heir).has_marks_of((old self).word(b))
+    }
+  }
 
   (rank_a, rank_b) = (@word(a).rank(), @word(b).rank())
   (heir, other) = if rank_a > rank_b or (rank_a == rank_b and a < b) { (a, b) } else { (b, a) }

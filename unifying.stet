@@ -179,6 +179,16 @@ fn Draft.join(edit self, a: Variable, b: Variable) {
   proved require @is_unknown(a), @is_unknown(b), a != b
   claim @builds_on(old self) and @agrees(a.shape(), b.shape())
 
+  // Whichever is left as an unknown has the marks of both. It's mentioned, as they may be in
+  // different pages.
+  claim every heir in [a, b] {
+    if @unknowns.get(heir)?.cell is some(:unknown(standing)) {
+      standing.is_mentioned
+        and (old self).keeps_marks(a, :unknown(standing))
+        and (old self).keeps_marks(b, :unknown(standing))
+    }
+  }
+
   (of_a, of_b) = (@standing(a), @standing(b))
   a_stays = of_a.rank > of_b.rank or (of_a.rank == of_b.rank and a.number < b.number)
   (heir, other) = if a_stays { (a, b) } else { (b, a) }
