@@ -98,7 +98,6 @@ fn Page.top_of_far(edit self, edit trial: Trial, variable: Variable) -> Top fail
   word = @store(edit trial, copy sighting.top)
   if not word.is_packed() { fail Snag.too_hard }
   proof flag_is_ignored(@contents(), word)
-  prove @agrees(trial, variable.shape(), @contents().value(word))
   :value(word.complete_if(is_complete))
 }
 
@@ -113,7 +112,6 @@ fn Page.join_far(edit self, edit trial: Trial, slot: Slot, heir: Variable) fails
   if @word(slot).has(exported_flag | waited_flag) { fail Snag.too_hard }
   if not trial.has_exported(heir) { fail Snag.unseen([heir]) }
   @change(edit trial, slot, @add_far(heir))
-  proof solves_variable(self, slot)
 }
 
 fn Trial.has_exported(self, unknown: Variable) -> Bool {

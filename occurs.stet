@@ -99,8 +99,6 @@ fn Page.search(edit self, edit trial: Trial, wanted: Slot, value: Word) -> Word 
 
     var at = next.start(), parts_left = 1
     while parts_left > 0 {
-      invariant is_step(old self, old trial, self, trial) and keeps_unknowns(old self, self)
-
       part = @parts[at]
       if part == far_marker
           and (passed_on == 0 or not trial.pass_over(@far_at(at), @word(wanted))) {

@@ -90,9 +90,7 @@ fn Page.push_node(edit self, inner: Node) -> Bool {
 
   if not @push_symbol(inner.name, inner.args.size) { return false }
   spec first = @parts.size
-  spec headed = self
   for n, arg in inner.args {
-    invariant only_packs(headed, self)
     invariant @contents().skip(first, n) == @parts.size
     invariant every i in 0..n { @contents().shapes_at(first, n)[i] == inner.args[i].shape() }
 

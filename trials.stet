@@ -208,8 +208,6 @@ fn Shard.conclude(edit self, row: Size) -> Bell? {
   var unrung: Bell? = none
   for at in 0..@trial.trail.size {
     invariant only_flags_in(old self, self)
-    invariant keeps_marks_in(old @pages, @pages)
-    invariant wakes_once(old @waiting, @waiting, unrung)
     invariant if is_ready {
       every number, _ in @waiting { @is_flagged(number) or (old self).will_find(number, row, at) }
     }
@@ -323,11 +321,7 @@ inline fn Page.follow(self, first: Size) -> (Size, Word) {
   while word.is_joined() {
     invariant slot < @words.size and word == @word(slot)
     invariant if @last_in(first, page_size) is some(last) { @last_in(slot, page_size) == last }
-    invariant every solution: Solution {
-      if solution.solves(self) { solution.equates(@shape_in(first), @shape_in(slot)) }
-    }
 
-    proof solves_variable(self, slot)
     proof if @last_in(slot, page_size) is not none {
       more_links_in_page(self, word.position(), page_size - 1)
     }

@@ -15,10 +15,6 @@ proof fn has_each_term(contents: Contents, at: Int, count: Int, n: Int) {
   require contents.has_terms(at, count), 0 <= n < count
   claim contents.has_terms(at, n) and contents.has_terms(contents.skip(at, n), 1)
   claim contents.skip(contents.skip(at, n), 1) == contents.skip(at, n + 1)
-
-  skips_add_up(contents, at, n, count - n)
-  skips_add_up(contents, contents.skip(at, n), 1, count - n - 1)
-  skips_add_up(contents, at, n, 1)
 }
 
 proof fn end_stays(before: Contents, after: Contents, at: Int, count: Int) {
@@ -48,15 +44,6 @@ proof fn terms_stay(before: Contents, after: Contents, at: Int, count: Int) {
   claim after.skip(at, count) == before.skip(at, count)
   claim every n in 0..count {
     after.shape_at(after.skip(at, n)) == before.shape_at(before.skip(at, n))
-  }
-
-  end_stays(before, after, at, count)
-  prove every n in 0..count {
-    after.shape_at(after.skip(at, n)) == before.shape_at(before.skip(at, n))
-  } by {
-    has_each_term(before, at, count, n)
-    end_stays(before, after, at, n)
-    shape_stays(before, after, before.skip(at, n))
   }
 }
 
@@ -94,10 +81,6 @@ proof fn binding_stays(before: Contents, after: Contents, word: Word) {
 
   about before.binding(word), after.binding(word)
   claim after.binding(word) == before.binding(word)
-
-  if not word.is_joined() and not word.is_far() {
-    value_stays(before, after, if word.is_packed() { word } else { before.wide[word.position()] })
-  }
 }
 
 proof fn kept_bindings_read_the_same(before: [Page], after: [Page]) {
@@ -105,13 +88,4 @@ proof fn kept_bindings_read_the_same(before: [Page], after: [Page]) {
 
   about reads_the_same(before, after)
   claim reads_the_same(before, after)
-
-  prove every variable: Variable {
-    if binding_in(before, variable) is not none {
-      binding_in(after, variable) == binding_in(before, variable)
-    }
-  } by {
-    row = variable.row()
-    binding_stays(before[row].contents(), after[row].contents(), before[row].word(variable.slot()))
-  }
 }

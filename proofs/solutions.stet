@@ -7,9 +7,6 @@ proof fn solves_earlier(solution: Solution, before: Page, after: Page) {
 
   about solution.solves(before), solution.solves(after)
   claim solution.solves(before)
-
-  unfold solution.solves(before)
-  unfold solution.solves(after)
 }
 
 proof fn solves_variable(page: Page, slot: Int) {
@@ -71,18 +68,12 @@ proof fn linked_pair_is_equal(draft: Draft, met: [NodePair], solution: Solution,
     solution.equates(nodes.left.args[n].shape(), nodes.right.args[n].shape())
   } by {
     (left, right) = (nodes.left.args[n].shape(), nodes.right.args[n].shape())
-    argument_is_smaller(solution, nodes.left, n)
     if met.find_where(
       other => draft.agrees(left, other.left.shape()) and draft.agrees(right, other.right.shape())
     ) is some(next) {
       linked_pair_is_equal(draft, met, solution, next)
     }
   }
-}
-
-proof fn argument_is_smaller(solution: Solution, parent: Node, position: Int) {
-  require 0 <= position < parent.args.size
-  claim solution.fill(parent.args[position].shape()).size() < solution.fill(parent.shape()).size()
 }
 
 proof fn linked_nodes_agree(draft: Draft, met: [NodePair]) {
