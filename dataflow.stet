@@ -8,4 +8,7 @@ import ./waiters { Bell, Request, Waiters, ring, rings }
 
 part terms, pages, packing, store, holds, drafts, resolving, unifying
 part trials, occurs, exports, filling, waiting, streams
-part shapes, solutions, wakes, proofs/shapes, proofs/solutions, proofs/wakes
+
+// These have only the words that claims use, and lemmas. None of it is built.
+part shapes, changes, solutions, wakes
+part proofs/shapes, proofs/solutions, proofs/trials, proofs/wakes

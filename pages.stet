@@ -86,11 +86,6 @@ fn Word.standing(self) -> Standing {
   Standing { rank: @rank(), is_mentioned: @has(mentioned_flag), is_exported: @has(exported_flag) }
 }
 
-spec fn Word.has_marks_of(self, other: Word) -> Bool {
-  (@has(mentioned_flag) or not other.has(mentioned_flag))
-    and (@has(exported_flag) or not other.has(exported_flag))
-}
-
 fn Word.position(self) -> Size { @bits >> position_shift }
 
 fn Word.start(self) -> Size { @bits >> start_shift }
@@ -120,51 +115,6 @@ spec fn Contents.backs(self, words: [u16], recent: [Stored]) -> Bool {
   (every bits in words {
     Word { bits }.is_open() or @binding(Word { bits }) is not none
   }) and every stored in recent { @value(stored.word) == some(stored.shape) }
-}
-
-// Only the unknowns have changed, and nothing that was stored has been lost.
-spec fn extends(before: Page, after: Page) -> Bool {
-  before.contents().grows_to(after.contents())
-    and (after.has_mixed_nodes or not before.has_mixed_nodes)
-    and before.words.size <= after.words.size
-    and every slot in 0..before.words.size {
-      before.word(slot).is_open() or after.words[slot] == before.words[slot]
-    }
-}
-
-// It has stored more, and has changed no variable.
-spec fn only_stores(before: Page, after: Page) -> Bool {
-  extends(before, after) and after.words == before.words
-}
-
-// All that can differ is two aids to storing values: `recent`, and the symbols' hash table.
-spec fn is_unchanged(before: Page, after: Page) -> Bool {
-  identical(after.contents(), before.contents()) and after.words == before.words
-}
-
-spec fn Page.is_unknown(self, slot: Int) -> Bool {
-  @words.get(slot) is some(bits) and Word { bits }.is_open()
-}
-
-spec fn keeps_unknowns(before: Page, after: Page) -> Bool {
-  every slot in 0..before.words.size { after.is_unknown(slot) == before.is_unknown(slot) }
-}
-
-// No variable that's still an unknown has lost a mark.
-spec fn keeps_marks(before: Page, after: Page) -> Bool {
-  every slot, bits in before.words {
-    if after.is_unknown(slot) { Word { bits: after.words[slot] }.has_marks_of(Word { bits }) }
-  }
-}
-
-// Only the flags of its unknowns have changed.
-spec fn only_flags(before: Page, after: Page) -> Bool {
-  extends(before, after) and keeps_unknowns(before, after) and after.words.size == before.words.size
-}
-
-// `stored` is something, and that's `shape` unless two nodes have had one id.
-spec fn Page.is_faithful(self, stored: Shape?, shape: Shape) -> Bool {
-  stored is some(found) and (found == shape or @has_mixed_nodes)
 }
 
 inline fn Page.word(self, slot: Size) -> Word { Word { bits: @words[slot] } }

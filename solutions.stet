@@ -41,6 +41,7 @@ spec fn Page.agrees(self, trial: Trial, left: Shape?, right: Shape?) -> Bool {
     })
 }
 
+// A variable, and what it's bound or joined to.
 spec data Equation { left: Shape, right: Shape }
 
 spec fn Solution.solves_draft(self, draft: Draft) -> Bool {

@@ -49,20 +49,6 @@ type Standing {
   is_exported: Bool = false,
 }
 
-spec fn Standing.has_marks_of(self, other: Standing) -> Bool {
-  (@is_mentioned or not other.is_mentioned) and (@is_exported or not other.is_exported)
-}
-
-spec fn Cell.has_marks_of(self, other: Standing) -> Bool {
-  if self is :unknown(standing) | :held(standing, _) { standing.has_marks_of(other) } else { true }
-}
-
-spec fn Cell.has_marks_in(self, word: Word) -> Bool {
-  self is :unknown(standing) | :held(standing, _)
-    and word.has(mentioned_flag) == standing.is_mentioned
-    and word.has(exported_flag) == standing.is_exported
-}
-
 // `is_complete` says that no unknown is left under the value, so an occurs check can skip it.
 type Binding { value: Term, is_complete: Bool }
   claim @value is not :unknown(_)
@@ -127,6 +113,7 @@ pub locked type Shard {
   trial: Trial = Trial {},
   last_dealt: Int = -1,
 }
+  // Each page is where its variables' numbers say that it is.
   claim every row, page in @pages {
     page.first.store == @store
       and page.first.row() == row
@@ -136,8 +123,7 @@ pub locked type Shard {
   // A bound variable never changes, and nor does one that has been joined to another.
   claim every method { keeps_bindings(old @pages, @pages) }
   claim every method { reads_the_same(old @pages, @pages) }
-  // An unknown is only bound or joined by a trial, a commit or a plan. Each has a claim that says
-  // when.
+  // An unknown is only bound or joined by a trial, a commit or a plan.
   claim every method except [try_unify, commit, settle, write] { binds_nothing(old @pages, @pages) }
   // An unknown never loses a mark. `write` and `settle` go by a draft, whose entries keep theirs.
   claim every method except [write, settle] { keeps_marks_in(old @pages, @pages) }
@@ -162,67 +148,6 @@ pub locked type Shard {
       @plan_of(id) is none or identical(@plan_of(id), (old self).plan_of(id))
     }
   }
-
-spec fn keeps_bindings(before: [Page], after: [Page]) -> Bool {
-  before.size <= after.size and every row in 0..before.size { extends(before[row], after[row]) }
-}
-
-spec fn keeps_marks_in(before: [Page], after: [Page]) -> Bool {
-  before.size <= after.size and every row in 0..before.size { keeps_marks(before[row], after[row]) }
-}
-
-// Returns what the variable is bound or joined to, which is what `Shard.read` reports.
-spec fn binding_in(pages: [Page], variable: Variable) -> Shape? {
-  page = try pages.get(variable.row())
-  page.contents().binding(Word { bits: try page.words.get(variable.slot()) })
-}
-
-spec fn reads_the_same(before: [Page], after: [Page]) -> Bool {
-  opaque
-  every variable: Variable {
-    binding_in(before, variable) is none
-      or binding_in(after, variable) == binding_in(before, variable)
-  }
-}
-
-// If `cell` binds or joins the variable, it now reads as that.
-spec fn Shard.has_written(self, variable: Variable, cell: Cell) -> Bool {
-  if cell.binding() is some(shape) and cell.is_for(@store) {
-    @pages.get(variable.row()) is some(page)
-      and page.is_faithful(binding_in(@pages, variable), shape)
-  } else {
-    true
-  }
-}
-
-// The variable is an unknown that attempt `id` holds.
-spec fn Shard.is_held_by(self, variable: Variable, id: AttemptId) -> Bool {
-  @word_of(variable.number) is some(word)
-    and word.is_open()
-    and word.has(held_flag)
-    and @holders.get(variable.number)?.id == id
-}
-
-spec fn Shard.word_of(self, number: Int) -> Word? {
-  page = try @pages.get(number / page_size / shard_count)
-  Word { bits: try page.words.get(number % page_size) }
-}
-
-// A variable that's new, or that was an unknown, is one still.
-spec fn binds_nothing(before: [Page], after: [Page]) -> Bool {
-  every row in 0..after.size {
-    every slot in 0..after[row].words.size {
-      after[row].word(slot).is_open()
-        or (row < before.size
-          and slot < before[row].words.size
-          and not before[row].word(slot).is_open())
-    }
-  }
-}
-
-spec fn Shard.plan_of(self, id: AttemptId) -> Frozen<Plan>? {
-  if @attempts.get(id) is some(:decided(plan)) { plan } else { none }
-}
 
 pub Shard is Store {
   fn next_shard(edit self, _key: Int) -> Int {

@@ -1,6 +1,8 @@
 // Most unifications are small, and only bind unknowns that were made together. A trial runs one of
 // those in its page, in a single operation of the shard. It writes as it goes, and undoes that if
 // it hits a snag. Anything that it can't do is left to a draft, which would give the same answers.
+//
+// Each function that takes part claims `is_step`, which is in proofs/trials.stet.
 
 part of dataflow
 
@@ -37,52 +39,6 @@ type Trial {
 
 type Change { slot: u32, before: Word }
   claim @before.is_open()
-
-// Returns what `words` would be if the changes in `trail` were undone, from the last to the first.
-spec fn rewound(words: [u16], trail: [Change]) -> [u16] {
-  last = trail.last() else return words
-  earlier = trail[..trail.size - 1]
-  if last.slot >= words.size { return rewound(words, earlier) }
-  rewound(words.with_item_at(last.slot, u16.wrap(last.before.bits)), earlier)
-}
-
-// Every step of a trial claims this, even if it fails. It has changed only unknowns, and undoing
-// the trial would still lead back to where it did before.
-spec fn is_step(before: Page, was: Trial, after: Page, now: Trial) -> Bool {
-  extends(before, after)
-    and after.words.size == before.words.size
-    and rewound(after.words, now.trail) == rewound(before.words, was.trail)
-    and (every stored in after.recent {
-      before.recent.has(stored) or before.ends_before(stored.word)
-    })
-    and keeps_marks(before, after)
-    and keeps_waited(before, was, after, now)
-    and identical(now.sightings, was.sightings)
-    and now.first_new == was.first_new
-    and now.first_new_symbol == was.first_new_symbol
-    and now.first_new_heir == was.first_new_heir
-    and now.first_new_wide == was.first_new_wide
-    and now.first_new_kept == was.first_new_kept
-}
-
-// The value was stored later than all that this page has.
-spec fn Page.ends_before(self, value: Word) -> Bool {
-  if value.is_packed() { value.start() >= @parts.size } else { value.position() >= @kept.size }
-}
-
-// The trial began with `origin`, and has made `page` of it.
-spec fn Trial.began_with(self, origin: Page, page: Page) -> Bool {
-  origin.contents().grows_to(page.contents())
-    and rewound(page.words, @trail) == origin.words
-    and (every stored in page.recent {
-      origin.recent.has(stored) or origin.ends_before(stored.word)
-    })
-    and @first_new == origin.parts.size
-    and @first_new_symbol == origin.symbols.all.size
-    and @first_new_heir == origin.far_heirs.size
-    and @first_new_wide == origin.wide.size
-    and @first_new_kept == origin.kept.size
-}
 
 fn Trial.spend(edit self, steps: Size) {
   @steps_left -= steps

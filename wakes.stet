@@ -62,6 +62,7 @@ spec fn Shard.has_served(self, waiters: Waiters, fate: Fate, unrung: Bell?) -> B
   }
 }
 
+// If any waiters were found, `inherited` lists them for the unknown whose number is `heir`.
 spec fn is_inherited(found: Waiters?, heir: Int, inherited: Map<Variable, List<Waiters>>) -> Bool {
   waiters = found else return true
   any variable, all in inherited {
@@ -101,69 +102,4 @@ spec fn fate_on(pages: [Page], number: Int) -> Fate {
   } else {
     :stranded
   }
-}
-
-// The variable in `slot` is flagged as having waiters, or was before the trial changed it.
-spec fn Trial.is_waited(self, page: Page, slot: Int) -> Bool {
-  (page.words.get(slot) is some(bits)
-      and Word { bits }.is_open()
-      and Word { bits }.has(waited_flag))
-    or any change in @trail { change.slot == slot and change.before.has(waited_flag) }
-}
-
-// `word` may replace that of a variable with waiters. They can't follow a join to another page.
-spec fn Trial.suits_waiters(self, page: Page, word: Word) -> Bool {
-  if word.is_open() {
-    word.has(waited_flag)
-  } else if word.is_joined() {
-    @is_waited(page, word.position())
-  } else {
-    not word.is_far()
-  }
-}
-
-spec fn Trial.minds_waiters(self, page: Page) -> Bool {
-  every change in @trail {
-    if change.before.has(waited_flag) {
-      page.words.get(change.slot) is some(bits) and @suits_waiters(page, Word { bits })
-    }
-  }
-}
-
-// A part of `is_step`. No flag has been forgotten, so `conclude` will find every waiter.
-spec fn keeps_waited(before: Page, was: Trial, after: Page, now: Trial) -> Bool {
-  (now.minds_waiters(after) or not was.minds_waiters(before))
-    and every slot in 0..before.words.size {
-      now.is_waited(after, slot) or not was.is_waited(before, slot)
-    }
-}
-
-// A trial in the page in `row` has bound or joined this variable, and a change in its trail, at
-// `from` or later, shows that the variable had waiters.
-spec fn Shard.will_find(self, number: Int, row: Int, from: Int) -> Bool {
-  @pages.get(row) is some(page)
-    and @has(number)
-    and not @is_unknown(number)
-    and any at, change in @trial.trail {
-      at >= from and page.first.number + change.slot == number and change.before.has(waited_flag)
-    }
-}
-
-spec fn Shard.can_conclude(self, row: Int) -> Bool {
-  @pages.get(row) is some(page)
-    and @trial.minds_waiters(page)
-    and every number, _ in @waiting { @is_flagged(number) or @will_find(number, row, 0) }
-}
-
-spec fn Shard.is_unknown(self, number: Int) -> Bool {
-  @word_of(number) is some(word) and word.is_open()
-}
-
-// Of the shard's variables, only the flags of unknowns have changed, and none has lost
-// `waited_flag`.
-spec fn only_flags_in(before: Shard, after: Shard) -> Bool {
-  identical(after.trial, before.trial)
-    and after.pages.size == before.pages.size
-    and (every row in 0..before.pages.size { only_flags(before.pages[row], after.pages[row]) })
-    and every number: Size { after.is_flagged(number) or not before.is_flagged(number) }
 }

@@ -41,6 +41,7 @@ spec fn Draft.links(self, met: [NodePair], left: Shape, right: Shape) -> Bool {
   }
 }
 
+// Each pair has one name and arity, and its arguments are linked.
 spec fn Draft.links_all(self, met: [NodePair]) -> Bool {
   every nodes in met {
     has_same_top(nodes.left.shape(), nodes.right.shape()) and every n in 0..nodes.left.args.size {
