@@ -314,6 +314,14 @@ pub Shard is Store {
       number == variable.number or identical(@waiting.get(number), (old @waiting).get(number))
     }
 
+    // Nobody is lost unless someone leaves, and a held variable's waiters stay as its plan has
+    // them.
+    claim request is :leave(_)
+      or every number, waiters in old @waiting { @has_taken_in(number, waiters) }
+    claim every id: AttemptId {
+      result is :busy(_) or not (old self).is_held_by(variable, id)
+    }
+
     // A wait for a value is only accepted if it's now listed, or the value has come.
     claim if result is :delivered and request is :await_value(bell) {
       if binding_in(@pages, variable) is some(value) {
@@ -369,13 +377,26 @@ pub Shard is Store {
   // Ends the hold of attempt `id` on the variable, if it still has one.
   fn settle(edit self, key: Int, variable: Variable, id: AttemptId, plan: Frozen<Plan>?)
       uses tasks {
-    claim if plan is none { binds_nothing(old @pages, @pages) }
-    claim if plan is none {
-      wakes_once(old @waiting, @waiting, none) and identical(@waiting, old @waiting)
+    spec was_held = (old self).is_held_by(variable, id)
+
+    // Only the first call does anything, so a variable is settled once.
+    claim not @is_held_by(variable, id)
+    claim was_held or identical(self, old self)
+
+    // With no plan to follow, it binds nothing and wakes nobody.
+    claim if plan is none or not was_held {
+      binds_nothing(old @pages, @pages)
+        and identical(@waiting, old @waiting)
+        and wakes_once(old @waiting, @waiting, none)
     }
 
-    claim if plan is some(decided) and (old self).is_held_by(variable, id) {
-      decided.unknowns.get(variable) is some(entry) and @has_written(variable, entry.cell)
+    // Otherwise it writes what the plan says, and an heir takes in the waiters that it inherits.
+    claim if was_held and plan is some(decided) {
+      decided.unknowns.get(variable) is some(entry)
+        and @has_written(variable, entry.cell)
+        and every waiters in decided.inherited.get(variable) else [] {
+          @has_taken_in(variable.number, waiters)
+        }
     }
 
     // Every other variable keeps its waiters, and so does this one if it's still an unknown.
@@ -384,27 +405,14 @@ pub Shard is Store {
         or (number == variable.number and binding_in(@pages, variable) is not none)
     }
 
-    // If it gets a value they're woken, and if it's an heir it takes in those that it inherits.
-    claim if plan is some(decided)
-        and (old self).is_held_by(variable, id)
-        and (old self).knows_its_waiters() {
-      (if fate_in(decided.unknowns, variable) is :woken
-          and (old @waiting).get(variable.number) is some(own) {
-        own.are_woken(none)
-      } else {
-        true
-      })
-        and every waiters in decided.inherited.get(variable) else [] {
-          @has_taken_in(variable.number, waiters)
-        }
+    // If the plan gives it a value, they're woken.
+    claim if was_held
+        and plan is some(decided)
+        and fate_in(decided.unknowns, variable) is :woken
+        and (old self).knows_its_waiters()
+        and (old @waiting).get(variable.number) is some(own) {
+      own.are_woken(none)
     }
-
-    // Only the first to settle it does anything, so that happens once.
-    claim if not (old self).is_held_by(variable, id) {
-      identical(self, old self) and wakes_once(old @waiting, @waiting, none)
-    }
-
-    claim not @is_held_by(variable, id)
 
     :held(standing, owner) = @read(key, variable) else return
     if owner.id != id { return }
