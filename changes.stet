@@ -72,10 +72,10 @@ spec fn reads_the_same(before: [Page], after: [Page]) -> Bool {
 spec fn binds_nothing(before: [Page], after: [Page]) -> Bool {
   every row in 0..after.size {
     every slot in 0..after[row].words.size {
-      after[row].word(slot).is_open()
+      after[row].is_unknown(slot)
         or (row < before.size
           and slot < before[row].words.size
-          and not before[row].word(slot).is_open())
+          and not before[row].is_unknown(slot))
     }
   }
 }

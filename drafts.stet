@@ -160,6 +160,12 @@ fn Draft.is_current(self) -> Bool {
 
 // Returns false, and changes nothing, if the draft is stale or another commit is in its way.
 fn Draft.commit(take self) -> Bool {
+  // If it has changes and returns true, the store has accepted them.
+  claim if result and @has_changes() {
+    (any Store.commit(_, unknowns) returned true { identical(unknowns, @unknowns) })
+      or any Attempt.decide(_, unknowns) returned true { identical(unknowns, @unknowns) }
+  }
+
   if not @has_changes() { return @is_current() }
   home = @first_unknown()
   if @unknowns.all((variable, _) => variable.shard() == home.shard()) {

@@ -33,6 +33,12 @@ pub fn unify(left: Term, right: Term) fails Clash uses Store, tasks {
       and Store.try_unify never returned :agreed(_)
   }
 
+  // One that succeeds has had these two terms accepted by a trial, or has left them to a draft.
+  claim if succeeds {
+    (any Store.try_unify(_, _, a, b, _) returned :agreed(_) { identical((a, b), (left, right)) })
+      or any unify_on_draft(a, b) returned _ { identical((a, b), (left, right)) }
+  }
+
   // If a trial leaves a bell to be rung, it is.
   claim after Store.try_unify(_) returned :agreed(some(bell)) { ring(bell) called }
 
