@@ -21,7 +21,9 @@
 7. A call locks only the variables involved, so unrelated work goes on.
 8. An unknown that a value or another page leads to is marked as mentioned, and one that an exported
    unknown leads to is exported. The occurs check skips work on the strength of these two marks, so
-   both trials and drafts have to keep them.
+   both trials and drafts have to keep them. It also skips a value that's marked as complete, so no
+   unknown is ever left under one.
+9. No two nodes have the same id. Unification and the pages' caches take two that do for one.
 
 ## Other rules
 - A node with no arguments is the atom of that name. Nodes match only if they have the same name and

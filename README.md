@@ -102,23 +102,49 @@ package.counts is a profile, which builds of your program use. To take it again 
 `stet build bench/checker.stet -o tmp/checker --profile --for-package -- tmp/checker 1 30000`.
 
 ## What's proved
-- The store's steps that make variables, or add or remove waiters, never change a variable that's
-  bound or joined to another. For the steps that hold, bind or join variables that's only tested,
-  though each of their writes checks that the variable is an unknown, and would panic.
-- A unification that fails has had no trial or commit accepted, and a commit that's refused leaves its
-  shard as it was. That a refused trial is undone, and that bindings only come from accepted trials
-  and commits, is only tested.
-- Merging two unknowns' waiters keeps everyone who waits for a value, and wakes none of them. One who
-  waits for a need is kept, or woken once if the other unknown was needed. Releasing the waiters wakes
-  each once, apart from one that it may hand back to be woken. That they're merged at each join and
-  released when the value arrives, and that the one handed back is woken, is only tested.
+The store works in *steps*, each of which runs under one shard's lock. The proofs are about one
+step, or one thread's call, for any input. How the steps of several threads fit together is only
+tested. The words that the claims use are defined in shapes.stet, changes.stet, solutions.stet and
+wakes.stet.
+
+- **A bound variable never changes.** After any step, a variable that was bound or joined reads as
+  the same term. That no step overwrites one is also checked at each write, which would panic, and
+  the proof relies on that check. `resolve` has its own code to read a page, which is only tested.
+- **A failed unification leaves nothing behind.** It has had no trial, commit or plan of its own
+  accepted, and nothing else binds a variable. A refused trial leaves every variable, stored value,
+  waiter and need as it was, and wakes nobody. A refused commit leaves its shard as it was. Holding a
+  variable and letting it go changes no waiter. On its way, a call may mark unknowns for the occurs
+  check, or finish another thread's accepted commit.
+- **A value comes back as it was written.** Packing a term and unpacking it gives the same names,
+  numbers and variables in the same places, and a commit stores the values that it's given.
+- **A successful unification makes its terms agree.** That is, however the remaining unknowns are
+  filled in to suit the bindings, the two become the same term. So a stored `f(1, 2)` never matches
+  `f(1)` or `f`. It's proved of a trial, given its page and what it was told of other pages, and of
+  a draft, given what it has read and what it plans to bind. It's only tested that a trial is told
+  the truth, and that a draft which loses a race is run again until it's committed.
+- **Waiters are passed on at each join, and woken once at each binding.** After a trial, or a commit
+  within one shard, each waiter is on the unknown that its variable now leads to, or has been woken
+  if that has a value. One who waits for a need is also woken if it's joined to a needed unknown.
+  Each wake takes a waiter off the lists, so none is woken twice. No step leaves a waiter on a bound
+  variable. For a commit that spans shards, it's proved that the plan gets a copy of the waiters, and
+  that each variable is settled once, waking its own or taking in those that it inherits. That those
+  steps add up to one wake each is only tested.
+- **An unknown never loses a mark** that the occurs check relies on, in a trial, a draft or a commit
+  within one shard. A join within a page, or in a draft, gives the heir the marks of both.
+
+Two things are taken for granted. What's said of stored values and agreement assumes that no two
+nodes get the same id, which `tasks.Notify.new` sees to. And what's said of agreement and waiters
+means nothing if a term contains itself or joins go round in a circle.
 
 ## What's only tested
-- Unification's answers and clashes, and that no term contains itself. These are compared with a
-  textbook version, both alone and in simulated races, where some order of the calls has to explain
-  every answer.
-- That a packed value comes back as it was written.
-- That no wake is lost, along with timeouts, cancels and streams.
-- That a commit is all or nothing, even if its thread stalls or is stopped partway.
+- That no term contains itself, and that the marks are set on the right unknowns. An audit works out
+  both afresh after each call, for trials, drafts and commits that others interrupt, and after races.
+- That terms which can agree are accepted, that a clash is the first one, and that a unification
+  binds no more than it has to. Answers are compared with a textbook version, both alone and in
+  simulated races, where some order of the calls has to explain every answer. The values include
+  ones that differ only in a name, a number or an arity.
+- That a sleeping task does wake, along with needs, timeouts, cancels and streams. Who is woken and
+  what's needed are compared with a plain version after each call.
+- That a commit that spans shards is all or nothing, even if its thread stalls or is stopped partway.
 - On real threads: that work goes on while another shard is locked, and large jobs, with terms a
   million deep or wide, 20,000 waiters, and 100,000 races to close a loop.
