@@ -112,9 +112,9 @@ wakes.stet.
   the proof relies on that check. `resolve` has its own code to read a page, which is only tested.
 - **A failed unification leaves nothing behind.** It has had no trial, commit or plan of its own
   accepted, and nothing else binds a variable. A refused trial leaves every variable, stored value,
-  waiter and need as it was, and wakes nobody. A refused commit leaves its shard as it was. Holding a
-  variable and letting it go changes no waiter. On its way, a call may mark unknowns for the occurs
-  check, or finish another thread's accepted commit.
+  waiter and need as it was, and wakes nobody. A refused commit leaves its shard as it was. Holding
+  a variable and letting it go changes no waiter. On its way, a call may mark unknowns for the
+  occurs check, or finish another thread's accepted commit.
 - **A value comes back as it was written.** Packing a term and unpacking it gives the same names,
   numbers and variables in the same places, and a commit stores the values that it's given.
 - **A successful unification makes its terms agree.** That is, however the remaining unknowns are
@@ -126,9 +126,9 @@ wakes.stet.
   within one shard, each waiter is on the unknown that its variable now leads to, or has been woken
   if that has a value. One who waits for a need is also woken if it's joined to a needed unknown.
   Each wake takes a waiter off the lists, so none is woken twice. No step leaves a waiter on a bound
-  variable. For a commit that spans shards, it's proved that the plan gets a copy of the waiters, and
-  that each variable is settled once, waking its own or taking in those that it inherits. That those
-  steps add up to one wake each is only tested.
+  variable. For a commit that spans shards, it's proved that the plan gets a copy of the waiters,
+  and that each variable is settled once, waking its own or taking in those that it inherits. That
+  those steps add up to one wake each is only tested.
 - **An unknown never loses a mark** that the occurs check relies on, in a trial, a draft or a commit
   within one shard. A join within a page, or in a draft, gives the heir the marks of both.
 
@@ -138,13 +138,15 @@ means nothing if a term contains itself or joins go round in a circle.
 
 ## What's only tested
 - That no term contains itself, and that the marks are set on the right unknowns. An audit works out
-  both afresh after each call, for trials, drafts and commits that others interrupt, and after races.
+  both afresh after each call, for trials, drafts and commits that others interrupt, and after
+  races.
 - That terms which can agree are accepted, that a clash is the first one, and that a unification
   binds no more than it has to. Answers are compared with a textbook version, both alone and in
   simulated races, where some order of the calls has to explain every answer. The values include
   ones that differ only in a name, a number or an arity.
 - That a sleeping task does wake, along with needs, timeouts, cancels and streams. Who is woken and
   what's needed are compared with a plain version after each call.
-- That a commit that spans shards is all or nothing, even if its thread stalls or is stopped partway.
+- That a commit that spans shards is all or nothing, even if its thread stalls or is stopped
+  partway.
 - On real threads: that work goes on while another shard is locked, and large jobs, with terms a
   million deep or wide, 20,000 waiters, and 100,000 races to close a loop.
