@@ -63,6 +63,34 @@ fn live_stream(limit: Size) {
   })
 }
 
+// The writer keeps `lead` batches ahead of the reader, whose place it can tell from the items that
+// become needed. So the reader never gets to the tail, and has to time out all the same.
+fn stream_ahead_of_wait(max_batches: Size) {
+  (lead, batch_size) = (100, 1000)
+  [stream, started, finished] = unknowns(3) else panic("there are three")
+  markers = unknowns(max_batches)
+  cores.each(2, core => if core == 0 {
+    var writer = Writer(stream), batch = 0
+    while peek(finished) is :unknown(_) {
+      ensure(batch < max_batches, "a wait went on long after its timeout")
+      writer.send(markers[batch])
+      for n in 1..batch_size { writer.send(:number(n)) }
+      if batch == lead { unify(started, :atom("yes")) }
+      if batch >= lead { dataflow.wait_needed(markers[batch - lead]) }
+      batch += 1
+    }
+  } else {
+    _ = wait(started)
+    _ = wait_resolved(stream, 10ms) catch :timed_out {
+      unify(finished, :atom("yes"))
+      for marker in markers { dataflow.need(marker) }
+      return
+    }
+
+    fail Wrong { what: "an open stream was resolved" }
+  })
+}
+
 // Each variable has a waiter, and they're all joined while the waiters arrive.
 fn many_waiters(count: Size) {
   all = unknowns(count)
@@ -138,6 +166,7 @@ fn main() {
   with Store = dataflow.new_store() {
     long_stream(1_000_000)
     live_stream(5_000_000)
+    stream_ahead_of_wait(2000)
     many_waiters(20_000)
     racing_rings(100_000)
     nested_bindings(200_000)
