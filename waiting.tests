@@ -227,3 +227,104 @@ test "wait_resolved handles very deep terms, and those that share their parts" {
     },
   )
 }
+
+// The calls that take a timeout, and the ways that their time can be up before they start.
+type Sleep = for_top | for_all | for_need | for_item
+type Ending = own_timeout | outer_deadline | canceled
+
+// Returns why the call gave up, or none if it returned.
+fn call_too_late(sleep: Sleep, ending: Ending, term: Term) -> tasks.CancelReason? {
+  match ending {
+    :own_timeout => call_with(sleep, term, 0s)
+    :outer_deadline => tasks.limit_waits(0s, () => call_with(sleep, term, forever))
+    :canceled => tasks.cancel_when(
+      () => {
+        _ = tasks.sleep(forever)
+        call_with(sleep, term, forever)
+      },
+      () => {},
+    )
+  }
+}
+
+fn call_with(sleep: Sleep, term: Term, timeout: Duration) -> tasks.CancelReason? {
+  var reader = Reader(term)
+  match sleep {
+    :for_top => _ = wait(term, timeout) catch reason { return reason }
+    :for_all => _ = wait_resolved(term, timeout) catch reason { return reason }
+    :for_need => wait_needed(term, timeout) catch reason { return reason }
+    :for_item => _ = reader.next(timeout) catch problem {
+      tasks.CancelReason(reason) = problem else panic("it's a stream")
+      return reason
+    }
+  }
+
+  none
+}
+
+fn Ending.reason(self) -> tasks.CancelReason {
+  if self == :canceled { :by_sibling } else { :timed_out }
+}
+
+// Adds links to a stream. Each has an unknown marker, and items that are slower to read than to
+// write.
+type Grower { tail: Term, layout: Layout, supply: Supply = Supply(), markers: List<Term> = [] }
+
+fn Grower.grow(edit self) {
+  if @layout == :apart { @supply = Supply() }
+  (marker, rest) = (@supply.fresh(), @supply.fresh())
+  items = List.filled_by(8, _ => @supply.fresh())
+  unify(node("row", items), node("row", List.filled(8, Term.number(0))))
+  unify(@tail, node("cons", [node("row", [marker] + items), rest]))
+  @markers.push(marker)
+  @tail = rest
+}
+
+test "a call whose time is up ends, however long a writer stays ahead of it" (_seed: sim.Seed) {
+  (sleep, ending) = (sim.one_of(Sleep.all), sim.one_of(Ending.all))
+  [stream, started, finished] = unknowns(3) else panic("there are three")
+  (layout, lead) = (sim.one_of(Layout.all), 4 + Sim.below(8))
+  simulate(only: [], () => cores.each(2, core => if core == 0 {
+    var grower = Grower { tail: stream, layout }
+    for _ in 0..lead { grower.grow() }
+    unify(started, :number(1))
+    while peek(finished) is :unknown(_) {
+      // The reader may see one more link in each shard.
+      expect grower.markers.size < 3 * lead + shard_count
+      marker = grower.markers[grower.markers.size - lead]
+      tasks.cancel_when(
+        () => {
+          wait_needed(marker) catch _ {}
+        },
+        () => {
+          _ = wait(finished) catch _ { finished }
+        },
+      )
+      grower.grow()
+    }
+  } else {
+    _ = wait(started)
+
+    // The top of the stream is known, and its tail never is.
+    expect call_too_late(sleep, ending, stream)
+      == if sleep == :for_all { ending.reason() } else { none }
+    unify(finished, :number(1))
+  }))
+}
+
+test "it still returns a value that's known, while others make variables" (_seed: sim.Seed) {
+  (sleep, ending) = (sim.one_of(Sleep.all), sim.one_of(Ending.all))
+  var grower = Grower { tail: unknowns(1)[0], layout: sim.one_of(Layout.all) }
+  stream = copy grower.tail
+  for _ in 0..Sim.below(20) { grower.grow() }
+  for marker in grower.markers { unify(marker, :number(1)) }
+
+  // This is the newest variable that its shard has.
+  last = unknowns(block_size)[block_size - 1]
+  unify(pair(grower.tail, last), pair(node("cons", [last, :atom("nil")]), :number(1)))
+  simulate(only: [], () => cores.each(2, core => if core == 0 {
+    _ = unknowns_in(:apart, shard_count)
+  } else {
+    expect call_too_late(sleep, ending, stream) is none
+  }))
+}
