@@ -38,6 +38,9 @@
 - A wait whose value is already known returns it, even in a canceled task.
 - `wait_resolved` sleeps on one unknown at a time, in the order that it found them. It finds the
   unknowns inside a value, and makes them needed, only when it gets to that value.
+- A `wait_resolved` whose time is up reads on, in case the term is known. It fails when it gets to
+  an unknown that it would sleep on, or to a variable that was made after the time ran out. So it
+  can be late by as long as it takes to read what's already there, and other tasks run meanwhile.
 - `resolve` and `unify` follow a stream to its tail, so they return only once they've caught up with
   its writer.
 - A stream is `cons(item, rest)`, ending in `nil`. Dropping a Writer doesn't close it. Two Writers

@@ -64,6 +64,7 @@ pub port Store {
   internal next_block(key: Int) -> Variable
     require 0 <= key < shard_count
 
+  internal first_unused(key: Int) readonly -> Size
   internal read(key: Int, variable: Variable) readonly -> Cell
   internal link(key: Int, variable: Variable) readonly -> Link
 
@@ -172,6 +173,12 @@ pub Shard is Store {
     first = page.variable(page.words.size)
     page.words.grow_by(block_size, open_kind)
     first
+  }
+
+  // The shard's variables so far have lower numbers than this, and no later one will.
+  fn first_unused(self, _key: Int) -> Size {
+    page = @pages.last() else return 0
+    page.first.number + page.words.size
   }
 
   fn read(self, _key: Int, variable: Variable) -> Cell uses tasks {

@@ -14,14 +14,14 @@ pub fn wait(term: Term, timeout: Duration = forever) -> Term fails tasks.CancelR
 
 // Sleeps until all of `term` is known, and returns it resolved. It waits for one unknown at a time,
 // but makes each needed as soon as it finds it, so lazy producers work side by side. It fails as
-// `wait` does.
+// `wait` does, even if a writer keeps it too busy to sleep.
 pub fn wait_resolved(term: Term, timeout: Duration = forever) -> Term fails tasks.CancelReason
     uses Store, tasks {
-  var missing = Deque<Term>(), visited = Visited<Piece> {}
-  need_all(term, edit missing, edit visited)
+  var missing = Deque<Term>(), visited = Visited<Piece> {}, horizon = Horizon {}
   tasks.limit_waits(timeout, () => {
+    need_all(term, edit missing, edit visited, edit horizon)
     while missing.pop_front() is some(unknown) {
-      need_all(wait(unknown), edit missing, edit visited)
+      need_all(wait(unknown), edit missing, edit visited, edit horizon)
     }
   })
 
@@ -32,11 +32,17 @@ pub fn wait_resolved(term: Term, timeout: Duration = forever) -> Term fails task
 type Piece = node(NodeId) | variable(Variable)
 
 // Makes each unknown in `term` needed, and adds it to `missing`.
-fn need_all(term: Term, edit missing: Deque<Term>, edit visited: Visited<Piece>) {
+fn need_all(
+  term: Term,
+  edit missing: Deque<Term>,
+  edit visited: Visited<Piece>,
+  edit horizon: Horizon,
+) {
   var pending: List<Term> = [term]
   while pending.pop() is some(next) {
     if next is :unknown(variable) and not visited.enter(:variable(variable)) { continue }
     top = peek(next)
+    if next is :unknown(variable) { horizon.check(variable) }
     match top {
       :unknown(variable) => {
         send(variable, :need)
@@ -49,6 +55,25 @@ fn need_all(term: Term, edit missing: Deque<Term>, edit visited: Visited<Piece>)
       }
       :number(_) | :atom(_) => {}
     }
+  }
+}
+
+// A walk whose time is up goes on, since a term that's known is returned even then. But it may
+// never get to the end of one that's growing. If it meets a variable that was made after the time
+// ran out, then the term wasn't known in time.
+type Horizon {
+  is_late: Bool = false,
+  // For each shard that it has been to since then, the first number that was still unused.
+  ends: Map<Int, Size> = Map(),
+}
+
+fn Horizon.check(edit self, variable: Variable) fails tasks.CancelReason {
+  // A cancel only arrives at a yield, but a canceled unit of work that keeps yielding is stopped.
+  @is_late = @is_late or tasks.is_canceled() or not tasks.yield_now()
+  if not @is_late { return }
+  key = variable.shard()
+  if variable.number >= @ends.get_or_insert_by(key, () => Store.first_unused(key)) {
+    fail tasks.cancel_reason() else :timed_out
   }
 }
 

@@ -232,21 +232,22 @@ test "wait_resolved handles very deep terms, and those that share their parts" {
 type Sleep = for_top | for_all | for_need | for_item
 type Ending = own_timeout | outer_deadline | canceled
 
-// Returns why the call gave up, or none if it returned.
-fn call_too_late(sleep: Sleep, ending: Ending, term: Term) -> tasks.CancelReason? {
+// Runs `act` once the time is up, and passes it the timeout to use.
+fn when_too_late(ending: Ending, act: concurrent fn(Duration) fails tasks.CancelReason) {
   match ending {
-    :own_timeout => call_with(sleep, term, 0s)
-    :outer_deadline => tasks.limit_waits(0s, () => call_with(sleep, term, forever))
+    :own_timeout => act(0s)
+    :outer_deadline => tasks.limit_waits(0s, () => act(forever))
     :canceled => tasks.cancel_when(
       () => {
         _ = tasks.sleep(forever)
-        call_with(sleep, term, forever)
+        act(forever)
       },
       () => {},
     )
   }
 }
 
+// Returns why the call gave up, or none if it returned.
 fn call_with(sleep: Sleep, term: Term, timeout: Duration) -> tasks.CancelReason? {
   var reader = Reader(term)
   match sleep {
@@ -306,8 +307,11 @@ test "a call whose time is up ends, however long a writer stays ahead of it" (_s
     _ = wait(started)
 
     // The top of the stream is known, and its tail never is.
-    expect call_too_late(sleep, ending, stream)
-      == if sleep == :for_all { ending.reason() } else { none }
+    when_too_late(ending, timeout => {
+      expect call_with(sleep, stream, timeout)
+        == if sleep == :for_all { ending.reason() } else { none }
+    })
+
     unify(finished, :number(1))
   }))
 }
@@ -325,6 +329,19 @@ test "it still returns a value that's known, while others make variables" (_seed
   simulate(only: [], () => cores.each(2, core => if core == 0 {
     _ = unknowns_in(:apart, shard_count)
   } else {
-    expect call_too_late(sleep, ending, stream) is none
+    when_too_late(ending, timeout => { expect call_with(sleep, stream, timeout) is none })
   }))
+}
+
+test "a unit of work can ask for a known value any number of times after its time is up" {
+  (x, ending) = (unknowns(1)[0], each(Ending.all))
+  unify(x, :number(1))
+  when_too_late(
+    ending,
+    timeout => tasks.isolated(
+      () => for _ in 0..2000 { expect wait_resolved(x, timeout) == :number(1) }
+    ) catch report {
+      panic("{report}")
+    },
+  )
 }
