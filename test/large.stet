@@ -148,6 +148,23 @@ fn nested_bindings(depth: Size) {
   ensure(tops.all(top => resolve(top) == expected), "a nest was resolved wrongly")
 }
 
+// Each step binds a new variable to the rest of a long list of unknowns.
+fn list_taken_apart(length: Size) {
+  var supply = Supply(), rest = Term.atom("nil")
+  items = List.filled_by(length, _ => supply.fresh())
+  for item in reverse items { rest = node("cons", [item, rest]) }
+
+  // This takes about a second.
+  deadline = Clock.monotonic() + 30s
+  for item in items {
+    ensure(Clock.monotonic() < deadline, "a list was walked again for each of its links")
+    (first, next) = (supply.fresh(), supply.fresh())
+    unify(rest, node("cons", [first, next]))
+    ensure(peek(first) == peek(item), "an item is out of place")
+    rest = next
+  }
+}
+
 fn wide_node(width: Size) {
   left = node("row", unknowns(width))
   values = List.filled_by(width, n => Term.number(n))
@@ -170,6 +187,7 @@ fn main() {
     many_waiters(20_000)
     racing_rings(100_000)
     nested_bindings(200_000)
+    list_taken_apart(200_000)
     wide_node(1_000_000)
   }
 }
