@@ -1,3 +1,5 @@
+import sim
+
 with Store = new_store()
 
 test "a draft's bindings aren't seen until it's committed" {
@@ -51,6 +53,48 @@ test "a draft searches other values only for an unknown that's mentioned" {
   links = unknowns_in(:apart, 200)
   for at in 1..links.size { expect commit_draft(links[at], list_of(links[at - 1])) <= 2 }
   expect unify(links[0], list_of(links[199])) fails Clash { reason: :cycle, .. }
+}
+
+// Returns a term that's deep if `width` is small, and wide if it's large.
+fn chain_of(leaves: [Term], width: Size) -> Term {
+  var term = Term.atom("nil")
+  for chunk in leaves.chunks(width) { term = node("link", [term] + chunk) }
+  term
+}
+
+test "bindings don't keep walking a large term, however they share it" (_seed: sim.Seed) {
+  (size, steps) = (1000, 100)
+  leaves = unknowns_in(sim.one_of(Layout.all), size)
+  to_fill = if Sim.below(2) == 0 { copy leaves } else { leaves.reversed() }
+  var supply = Supply(), term = chain_of(leaves, sim.one_of([1, 3, size]))
+  for step in 0..steps {
+    variable = supply.fresh()
+    (left, right) = match Sim.below(3) {
+      // The variable is bound to a piece of the term.
+      0 if term is :node(top) and top.args.size < size =>
+        (copy term, node(top.name, [variable] + top.args[1..]))
+      1 => (variable, pair(term, supply.fresh()))
+      else => (variable, list_of(term))
+    }
+
+    expect unify_by(draw_route(), left, right, variable_of(variable))
+    if Sim.below(2) == 0 { term = peek(variable) }
+    if Sim.below(2) == 0 { unify(to_fill[step], :number(0)) }
+  }
+
+  expect Store.read.calls.size < 5 * size + 20 * steps
+}
+
+test "a large term that's bound again is seen to be complete as soon as it is" (_seed: sim.Seed) {
+  var open = unknowns_in(sim.one_of(Layout.all), 4)
+  terms = List.filled_by(3, _ => pair(wide(sim.one_of(open)), wide(list_of(sim.one_of(open)))))
+  for _ in 0..12 {
+    (variable, value) = (unknowns(1)[0], pair(sim.one_of(terms), sim.one_of(terms)))
+    expect unify_by(draw_route(), variable, value, variable_of(variable))
+    expect variable_of(variable).read() is :bound(binding)
+      and binding.is_complete == resolve(value).is_ground()
+    if Sim.below(2) == 0 and open.pop() is some(unknown) { unify(unknown, :number(0)) }
+  }
 }
 
 // Returns how many variables the draft read.

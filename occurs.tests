@@ -159,6 +159,79 @@ test "a race between threads keeps the marks" (_seed: sim.Seed) {
   audit.check()
 }
 
+// A tree, and one term for it that many calls use.
+type Shared { tree: Tree, term: Term }
+
+// Returns some variables, and a few terms over them that are too large to pack. Some are inside
+// others.
+fn draw_shared() -> (Variables, List<Shared>) {
+  variables = Variables { ..Variables(), padding: List.filled(max_packed_weight, Term.number(7)) }
+  var all = List<Shared>()
+  for _ in 0..4 {
+    tree = plain.option_of(draw_tree(1, variable_count))
+    large = Shared { tree, term: variables.term(tree) }
+    all.push(
+      if all.is_empty() or Sim.below(2) == 0 { large } else { large.beside(sim.one_of(all)) }
+    )
+  }
+
+  (variables, all)
+}
+
+fn Shared.beside(self, other: Shared) -> Shared {
+  Shared { tree: plain.pair(@tree, other.tree), term: pair(@term, other.term) }
+}
+
+// Most of these bind a variable to a shared term. Some go on to clash, and leave it unmarked.
+fn draw_shared_equation(variables: Variables, all: [Shared]) -> (Shared, Shared) {
+  (a, b) = draw_equation()
+  [left, right, hole, zero, one] = [
+    a,
+    b,
+    :hole(Sim.below(variable_count)),
+    :number(0),
+    :number(1),
+  ].map(tree => Shared { tree, term: variables.term(tree) }) else panic("there are five")
+  match Sim.below(4) {
+    0 => (left, right)
+    1 => (hole, sim.one_of(all))
+    2 => (hole.beside(left), sim.one_of(all).beside(right))
+    else => (hole.beside(zero), sim.one_of(all).beside(one))
+  }
+}
+
+test "calls that share large terms keep the marks" (_seed: sim.Seed) {
+  (variables, all) = draw_shared()
+  var model = Model {}, audit = Audit.of(variables)
+  for _ in 0..12 {
+    (left, right) = draw_shared_equation(variables, all)
+    expect unify_by(draw_route(), left.term, right.term, audit.variables[0])
+      == (model.unify(left.tree, right.tree) is none)
+    audit.check()
+  }
+}
+
+test "so do threads that race to bind them" (_seed: sim.Seed) {
+  (variables, all) = draw_shared()
+  var audit = Audit.of(variables)
+  home = audit.variables[0]
+  plans = List.filled_by(
+    3,
+    _ => List.filled_by(3, _ => (draw_route(), draw_shared_equation(variables, all))),
+  )
+  simulate(
+    only: [],
+    () => cores.each(
+      plans.size,
+      core => for (route, (left, right)) in plans[core] {
+        _ = unify_by(route, left.term, right.term, home)
+      },
+    ),
+  )
+
+  audit.check()
+}
+
 test "a trial doesn't mark an unknown that's held, since the holder's plan would drop the mark" {
   [x, y, middle, top] = unknowns(4) else panic("there are four")
   unify(top, list_of(x))
