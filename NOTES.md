@@ -22,7 +22,8 @@
 8. An unknown that a value or another page leads to is marked as mentioned, and one that an exported
    unknown leads to is exported. The occurs check skips work on the strength of these two marks, so
    both trials and drafts have to keep them. It also skips a value that's marked as complete, so no
-   unknown is ever left under one.
+   unknown is ever left under one. Marking skips a node that the store remembers, so a node is only
+   remembered once its marks have been committed.
 9. No two nodes have the same id. Unification and the pages' caches take two that do for one.
 
 ## Other rules

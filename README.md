@@ -98,6 +98,11 @@ other values for a cycle if its variable is already inside one, and then skips t
 known to have no unknowns. So nesting n bindings around a term takes time in n, if each variable is
 bound before a value mentions it. Otherwise it can take n².
 
+A value that has unknowns is also walked as it's written, to mark them. The store remembers each of
+its nodes that has over 128 parts, at about 80 bytes each, so later bindings can wrap them or take
+them apart without another walk. As its unknowns are filled in, one is usually walked again only a
+few times.
+
 package.counts is a profile, which builds of your program use. To take it again after a change, run
 `stet build bench/checker.stet -o tmp/checker --profile --for-package -- tmp/checker 1 30000`.
 

@@ -7,7 +7,7 @@ import ./symbols { Symbol, Symbols }
 import ./waiters { Bell, Request, Waiters, ring, rings }
 
 part terms, pages, packing, store, holds, drafts, resolving, unifying
-part trials, occurs, exports, filling, waiting, streams
+part mentions, trials, occurs, exports, filling, waiting, streams
 
 // These have only the words that claims use, and lemmas. None of it is built.
 part shapes, changes, solutions, wakes

@@ -14,8 +14,8 @@ type Draft {
   // A packed value has new nodes each time that it's read, and walks remember nodes. So once a
   // draft is large, these aren't read again either.
   nodes: Map<Variable, Binding> = Map(),
-  // The large values whose unknowns the draft has marked as mentioned.
-  mentioned: Set<NodeId> = Set(),
+  // The nodes whose unknowns the draft has marked as mentioned.
+  walked: Map<NodeId, Walked> = Map(),
   // If it has an owner, the draft holds each unknown from when it reads it.
   owner: Owner? = none,
   reads: Size = 0,
@@ -148,9 +148,10 @@ fn Draft.standing(self, variable: Variable) -> Standing {
 }
 
 fn Draft.forget_changes(edit self) {
-  claim not @has_changes()
+  claim not @has_changes() and @walked.is_empty()
 
   for _, edit entry in @unknowns { entry.cell = :unknown(entry.standing) }
+  @walked.clear()
 }
 
 // Returns false if one of the draft's unknowns has changed in the store.
@@ -230,7 +231,10 @@ fn transact<T: Transaction>(transaction: T) -> T.Answer {
   answer = transaction.run(edit draft)
   if draft.unknowns.is_empty() { return answer }
   (home, patience) = (draft.first_unknown(), draft.patience())
-  if draft.commit() { answer } else { transact_locked(transaction, home, patience) }
+  walked = replace(edit draft.walked, Map())
+  if not draft.commit() { return transact_locked(transaction, home, patience) }
+  remember(walked)
+  answer
 }
 
 // A long transaction could lose every race, as it would to the writer of a stream that it reads.
@@ -252,7 +256,11 @@ fn transact_locked<T: Transaction>(
       draft.is_current()
     }
 
-    if is_done { return answer }
+    if is_done {
+      remember(draft.walked)
+      return answer
+    }
+
     patience *= 2
   }
 }

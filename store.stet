@@ -83,6 +83,10 @@ pub port Store {
   internal waiters_of(key: Int, variable: Variable) readonly -> Waiters?
   internal is_needed(key: Int, variable: Variable) readonly -> Bool?
 
+  // These keep what's known of large nodes, which mentions.stet explains.
+  internal remember(key: Int, id: NodeId, mention: Mention)
+  internal recall(key: Int, id: NodeId) readonly -> Mention?
+
   // These are the steps of a commit that spans shards, which holds.stet explains.
   internal begin(key: Int, id: AttemptId)
   internal hold(key: Int, variable: Variable, standing: Standing, owner: Owner) -> Holding
@@ -111,6 +115,7 @@ pub locked type Shard {
   waiting: Map<Size, Waiters> = Map(),
   holders: Map<Size, Owner> = Map(),
   attempts: Map<AttemptId, Progress> = Map(),
+  mentions: Map<NodeId, Mention> = Map(),
   trial: Trial = Trial {},
   last_dealt: Int = -1,
 }
@@ -358,6 +363,10 @@ pub Shard is Store {
     if not @word(variable).is_open() { return none }
     @waiting.get(variable.number) is some(waiters) and waiters.is_needed
   }
+
+  fn remember(edit self, _key: Int, id: NodeId, mention: Mention) { @mentions[id] = mention }
+
+  fn recall(self, _key: Int, id: NodeId) -> Mention? { @mentions.get(id) }
 
   fn begin(edit self, _key: Int, id: AttemptId) { @attempts[id] = :running }
 

@@ -73,7 +73,7 @@ Unification is Transaction {
     claim if result is none {
       draft.agrees(@left.shape(), @right.shape())
     } else {
-      not draft.has_changes()
+      not draft.has_changes() and draft.walked.is_empty()
     }
 
     clash = draft.unify(@left, @right)
@@ -215,7 +215,7 @@ fn Draft.assign(edit self, variable: Variable, take value: Term) -> Meeting {
   var is_complete = true
   if value is :node(root) and not root.is_ground() {
     // Once the value's own unknowns are marked, it can only lead to one that's mentioned.
-    is_complete = @mention(root)
+    is_complete = @mention(root) is :complete
     if not is_complete and @standing(variable).is_mentioned {
       search = @search(root, variable)
       if search is :found { return :refused(:cycle) }
@@ -225,33 +225,6 @@ fn Draft.assign(edit self, variable: Variable, take value: Term) -> Meeting {
 
   @set(variable, :bound(Binding { value, is_complete }))
   :agreed
-}
-
-// Marks the unknowns that are written in `root` as mentioned. Those inside other values already
-// are. Returns true if it finds that no unknown is left under `root`.
-fn Draft.mention(edit self, root: Frozen<Node>) -> Bool {
-  claim @only_read_since(old self)
-
-  if root.weight > unrecorded_visits and not @mentioned.add(root.id) { return false }
-  var current = copy root, pending = List<Frozen<Node>>(), visited = Visited<NodeId> {}
-  var is_complete = true
-  loop {
-    for arg in current.args {
-      match arg {
-        :unknown(variable) => match @follow(variable) {
-          :unknown(last) => {
-            @set(last, :unknown(Standing { ..@standing(last), is_mentioned: true }))
-            is_complete = false
-          }
-          :bound(binding) => if not binding.is_complete { is_complete = false }
-        }
-        :node(inner) => if not inner.is_ground() and visited.enter(inner.id) { pending.push(inner) }
-        :number(_) | :atom(_) => {}
-      }
-    }
-
-    current = pending.pop() else return is_complete
-  }
 }
 
 type Search = found | only_others | no_unknowns

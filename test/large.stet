@@ -165,6 +165,15 @@ fn list_taken_apart(length: Size) {
   }
 }
 
+// One call binds many variables to values that share a large record.
+fn shared_record(size: Size) {
+  (fields, names) = (unknowns(size), unknowns(size))
+  record = node("record", copy fields)
+  unify(node("row", copy names), node("row", List.filled_by(size, _ => node("list", [record]))))
+  unify(fields[size / 2], names[size - 1]) catch _ {}
+  ensure(peek(fields[size / 2]) is :unknown(_), "a record came to contain itself")
+}
+
 fn wide_node(width: Size) {
   left = node("row", unknowns(width))
   values = List.filled_by(width, n => Term.number(n))
@@ -188,6 +197,7 @@ fn main() {
     racing_rings(100_000)
     nested_bindings(200_000)
     list_taken_apart(200_000)
+    shared_record(200_000)
     wide_node(1_000_000)
   }
 }
