@@ -85,6 +85,20 @@ test "bindings don't keep walking a large term, however they share it" (_seed: s
   expect Store.read.calls.size < 5 * size + 20 * steps
 }
 
+test "nor do they as it's filled in from either end" {
+  size = 400
+  leaves = unknowns_in(each(Layout.all), size)
+  term = chain_of(leaves, each(1, size))
+  var supply = Supply()
+  for leaf in each(leaves, leaves.reversed()) {
+    unify(supply.fresh(), list_of(term))
+    unify(leaf, :number(0))
+  }
+
+  // A walk for each binding would take size² reads.
+  expect Store.read.calls.size < size * size / 8
+}
+
 test "a large term that's bound again is seen to be complete as soon as it is" (_seed: sim.Seed) {
   var open = unknowns_in(sim.one_of(Layout.all), 4)
   terms = List.filled_by(3, _ => pair(wide(sim.one_of(open)), wide(list_of(sim.one_of(open)))))
