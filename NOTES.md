@@ -10,6 +10,21 @@
 - **What makes a variable needed?** The spec doesn't say. As in Oz, it's needed once someone has
   waited for its value or called `need`, once it's joined to a needed variable, or once it has a
   value. It then stays needed, even if the waiter gives up.
+- **Must `resolve` return while a stream is being written?** It has to find the tail to give the
+  term as it stood at one moment, and a Writer that never pauses is faster. So it returns only when
+  the writer stops, and so does a `unify` that clashes with the stream. That was 5 s for five
+  million items. Neither takes a timeout. Either could be given one, or bindings could record when
+  they were made, which would take several times the 2 bytes that a variable has now.
+- **Is n² acceptable for the occurs check?** README.md says when it happens. 10,000 nested bindings
+  take 6 to 9 s if each variable was first mentioned or joined across pages, and 1 ms otherwise.
+  Sending one open term of 10,000 nodes 10,000 times takes 3 s. Keeping the variables in a
+  topological order would spare most searches, but would cost memory and locks for every binding.
+- **Should `wait_resolved` watch all its unknowns at once?** It sleeps on one at a time. So in
+  `pair(x, y)`, if y becomes `list(z)`, z isn't needed until x is known, and a producer that waits
+  for z to be needed before it binds x sleeps forever. The alternative is a waiter on every unknown.
+- **Should a timeout cut short the spin on a locked variable?** It doesn't. A wait of 1 ms took 156
+  ms while another thread resolved two million variables with that one locked. The alternative is to
+  give up without having made the variable needed.
 
 ## Rules that must always hold
 1. A bound variable never changes.
@@ -33,8 +48,9 @@
   lone Supply counts from 0. With several, the numbers have gaps.
 - A clash's two sides are resolved with the bindings made before it, reading from the left, though
   those are then dropped. Its message cuts each side at 200 bytes, and its fields are whole.
-- A call that has to change a locked variable spins until it's free, for about as long as the lock's
-  owner should need, and then makes that owner start again. Reading one doesn't wait.
+- A call that has to change, need or wait on a locked variable spins until it's free, for about as
+  long as the lock's owner should need, and then makes that owner start again. Reading one doesn't
+  wait.
 - Using a variable with another store panics.
 - A wait whose value is already known returns it, even in a canceled task.
 - `wait_resolved` sleeps on one unknown at a time, in the order that it found them. It finds the

@@ -4,7 +4,8 @@ facts arrive a piece at a time. A *term* is a small tree that may contain unknow
 unify two terms, sleep until the piece that it needs is known, or sleep until someone needs a piece
 of its own.
 
-Add it with `stet add FOLDER local/dataflow`, and put `may use tasks` under its entry in package.stet.
+Add it with `stet add FOLDER local/dataflow`, and put `may use tasks` under its entry in
+package.stet.
 
 ```stet
 import cores
@@ -69,8 +70,8 @@ own mostly work in different shards.
   thread mentions isn't locked each time. A small term is resolved a page at a time.
 - Any other call works on a private *draft*, then locks just the unknowns that it met, checks that
   they're still unknown, and writes. If it loses that race, it runs again with them locked. Other
-  threads can finish a commit or call it off, so a thread that stalls or is stopped doesn't leave its
-  variables locked.
+  threads can finish a commit or call it off, so a thread that stalls or is stopped doesn't leave
+  its variables locked.
 
 bench/checker.stet is a type checker's run over 200,000 definitions, with 14 million unknowns and 4
 million unifications. On a busy virtual machine with four cores, it takes 3.6 s on one thread and
@@ -90,13 +91,15 @@ bench/main.stet gave these times for each call.
 
 A variable takes 2 bytes. A value of up to 128 parts is packed, at 2 bytes for most parts, and is
 built again each time that `peek` or `wait` returns it. So keep the answer if you'll use it often. A
-larger value is shared as it is. Variables and their values, including the items of a stream, stay in
-memory until the store is dropped.
+larger value is shared as it is. Variables and their values, including the items of a stream, stay
+in memory until the store is dropped.
 
 Terms can be any depth, and large parts that are shared aren't unfolded. A binding only searches
-other values for a cycle if its variable is already inside one, and then skips the parts that are
-known to have no unknowns. So nesting n bindings around a term takes time in n, if each variable is
-bound before a value mentions it. Otherwise it can take n².
+other values for a cycle if its variable may already be inside one, and then skips the parts that
+are known to have no unknowns. That's taken to be so once a value has mentioned the variable, or it
+has been joined by a draft, or unified with a term from another page. A stream's tail is inside the
+link before it, so each item that's sent is searched. Nesting n bindings around a term takes time in
+n if each variable is bound before any of that happens. Otherwise it can take n².
 
 A value that has unknowns is also walked as it's written, to mark them. The store remembers each of
 its nodes that has over 128 parts, at about 80 bytes each, so later bindings can wrap them or take
@@ -114,7 +117,8 @@ wakes.stet.
 
 - **A bound variable never changes.** After any step, a variable that was bound or joined reads as
   the same term. That no step overwrites one is also checked at each write, which would panic, and
-  the proof relies on that check. `resolve` has its own code to read a page, which is only tested.
+  the proof relies on that check. How `peek` follows a chain of joins, and `resolve`'s own code to
+  read a page, are only tested.
 - **A failed unification leaves nothing behind.** It has had no trial, commit or plan of its own
   accepted, and nothing else binds a variable. A refused trial leaves every variable, stored value,
   waiter and need as it was, and wakes nobody. A refused commit leaves its shard as it was. Holding
@@ -126,7 +130,8 @@ wakes.stet.
   filled in to suit the bindings, the two become the same term. So a stored `f(1, 2)` never matches
   `f(1)` or `f`. It's proved of a trial, given its page and what it was told of other pages, and of
   a draft, given what it has read and what it plans to bind. It's only tested that a trial is told
-  the truth, and that a draft which loses a race is run again until it's committed.
+  the truth, that a draft's clash gets back to the caller, and that a draft with no clash is
+  committed, after running again if it loses a race.
 - **Waiters are passed on at each join, and woken once at each binding.** After a trial, or a commit
   within one shard, each waiter is on the unknown that its variable now leads to, or has been woken
   if that has a value. One who waits for a need is also woken if it's joined to a needed unknown.
@@ -143,14 +148,15 @@ means nothing if a term contains itself or joins go round in a circle.
 
 ## What's only tested
 - That no term contains itself, and that the marks are set on the right unknowns. An audit works out
-  both afresh after each call, for trials, drafts and commits that others interrupt, and after
-  races.
+  both afresh after each call, for trials, drafts and commits that others interrupt, for calls that
+  share large terms, and after races.
 - That terms which can agree are accepted, that a clash is the first one, and that a unification
   binds no more than it has to. Answers are compared with a textbook version, both alone and in
   simulated races, where some order of the calls has to explain every answer. The values include
   ones that differ only in a name, a number or an arity.
 - That a sleeping task does wake, along with needs, timeouts, cancels and streams. Who is woken and
-  what's needed are compared with a plain version after each call.
+  what's needed are compared with a plain version after each call. Each call that sleeps is also
+  tried against a writer that stays ahead of it.
 - That a commit that spans shards is all or nothing, even if its thread stalls or is stopped
   partway.
 - On real threads: that work goes on while another shard is locked, and large jobs, with terms a
