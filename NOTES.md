@@ -1,30 +1,14 @@
 # Notes
 
 ## Open questions about the spec
-- **How fine must the locks be?** The spec says "locking only the variables involved". A commit that
-  spans shards locks single variables. But a variable is kept in one of 64 shards, whose lock is
-  taken for each read or write, and for the whole of a small unification or resolve within one page.
-  Up to 4,096 variables that a Supply made in a row share a page. So two unrelated calls can meet
-  briefly on a shard, and threads that work on one Supply's neighboring variables take turns. Atomic
-  words would allow a lock for each variable, but only a fully trusted package can use them.
-- **What makes a variable needed?** The spec doesn't say. As in Oz, it's needed once someone has
-  waited for its value or called `need`, once it's joined to a needed variable, or once it has a
-  value. It then stays needed, even if the waiter gives up.
 - **Must `resolve` return while a stream is being written?** It has to find the tail to give the
   term as it stood at one moment, and a Writer that never pauses is faster. So it returns only when
   the writer stops, and so does a `unify` that clashes with the stream. That was 5 s for five
   million items. Neither takes a timeout. Either could be given one, or bindings could record when
   they were made, which would take several times the 2 bytes that a variable has now.
-- **Is n² acceptable for the occurs check?** README.md says when it happens. 10,000 nested bindings
-  take 6 to 9 s if each variable was first mentioned or joined across pages, and 1 ms otherwise.
-  Sending one open term of 10,000 nodes 10,000 times takes 3 s. Keeping the variables in a
-  topological order would spare most searches, but would cost memory and locks for every binding.
 - **Should `wait_resolved` watch all its unknowns at once?** It sleeps on one at a time. So in
   `pair(x, y)`, if y becomes `list(z)`, z isn't needed until x is known, and a producer that waits
   for z to be needed before it binds x sleeps forever. The alternative is a waiter on every unknown.
-- **Should a timeout cut short the spin on a locked variable?** It doesn't. A wait of 1 ms took 156
-  ms while another thread resolved two million variables with that one locked. The alternative is to
-  give up without having made the variable needed.
 
 ## Rules that must always hold
 1. A bound variable never changes.
@@ -33,7 +17,8 @@
 4. Joining two unknowns keeps all their waiters. Each is woken exactly once, when a value arrives.
 5. Two terms that were unified agree from then on, and a clash is reported only if they can't agree.
 6. Calls that run at the same time give the answers that they'd give one at a time, in some order.
-7. A call locks only the variables involved, so unrelated work goes on.
+7. A call locks only the variables involved, so unrelated work goes on. Unrelated calls may meet on
+   a shard's lock for a short, bounded time, but none waits out a long unrelated call.
 8. An unknown that a value or another page leads to is marked as mentioned, and one that an exported
    unknown leads to is exported. The occurs check skips work on the strength of these two marks, so
    both trials and drafts have to keep them. It also skips a value that's marked as complete, so no
@@ -46,6 +31,8 @@
   the same number of arguments.
 - Either of two joined unknowns may stand for both. An unknown prints as `_` and its number. A
   lone Supply counts from 0. With several, the numbers have gaps.
+- As in Oz, a variable is needed once someone has waited for its value or called `need`, once it's
+  joined to a needed variable, or once it has a value. It stays needed, even if the waiter gives up.
 - A clash's two sides are resolved with the bindings made before it, reading from the left, though
   those are then dropped. Its message cuts each side at 200 bytes, and its fields are whole.
 - A call that has to change, need or wait on a locked variable spins until it's free, for about as

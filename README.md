@@ -58,12 +58,15 @@ and don't look in the store, so resolve it first.
 
 Each call that sleeps takes an optional timeout, and fails with a `tasks.CancelReason` if that runs
 out or its task is canceled. Nothing detects a deadlock, so a thread that gives up on a variable
-should still bind it, as the demo does.
+should still bind it, as the demo does. A timeout can be late if another call has the variable
+locked, since it doesn't cut short the spin on that lock. A wait of 1 ms took 156 ms while another
+thread resolved two million variables.
 
 ## Locks and costs
 A term is read without a lock. Variables are kept in pages of 4,096, which are dealt to 64 shards
 that each have a lock. A Supply fills one page before it moves on, so threads that each keep their
-own mostly work in different shards.
+own mostly work in different shards. Unrelated calls can still meet briefly on a shard's lock, and
+threads that work on one Supply's neighboring variables take turns.
 
 - A small unification whose unknowns are in one page is a *trial*. It runs under that shard's lock,
   for a bounded number of steps. It can mention variables in other pages, and an unknown that every
@@ -99,7 +102,8 @@ other values for a cycle if its variable may already be inside one, and then ski
 are known to have no unknowns. That's taken to be so once a value has mentioned the variable, or it
 has been joined by a draft, or unified with a term from another page. A stream's tail is inside the
 link before it, so each item that's sent is searched. Nesting n bindings around a term takes time in
-n if each variable is bound before any of that happens. Otherwise it can take n².
+n if each variable is bound before any of that happens. Otherwise it can take n², which is 6 to 9 s
+for 10,000 bindings.
 
 A value that has unknowns is also walked as it's written, to mark them. The store remembers each of
 its nodes that has over 128 parts, at about 80 bytes each, so later bindings can wrap them or take
