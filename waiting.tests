@@ -203,6 +203,67 @@ test "wait_resolved needs every unknown at once, and waits for those that turn u
   }))
 }
 
+test "wait_resolved gets a lazy producer's term, whichever way round its arguments are" {
+  [x, y, z] = unknowns_in(each(Layout.all), 3) else panic("there are three")
+  (text, ints) = (Term.atom("text"), list_of(:atom("int")))
+  (term, expected) = each((pair(x, y), pair(text, ints)), (pair(y, x), pair(ints, text)))
+  simulate(only: [], () => cores.each(2, core => if core == 0 {
+    expect wait_resolved(term, 1h) == expected
+  } else {
+    wait_needed(y)
+    unify(y, list_of(z))
+    wait_needed(z)
+    unify(z, :atom("int"))
+    unify(x, text)
+  }))
+}
+
+test "wait_resolved needs what turns up beside an unknown that's never bound, until it times out" {
+  sim.set_max_delay(0ms)
+  [x, y, z, w, v, u] = unknowns_in(each(Layout.all), 6) else panic("there are six")
+  start = Clock.monotonic()
+  _ = tasks.all(
+    () => { expect wait_resolved(pair(x, y), 1m) fails :timed_out },
+    () => {
+      for (left, right) in [(y, list_of(z)), (z, w), (w, list_of(v))] {
+        let_others_run()
+        unify(left, right)
+      }
+
+      expect wait_needed(v, 1s) succeeds
+    },
+  )
+  expect Clock.monotonic() - start == 1m
+  unify(v, list_of(u))
+  let_others_run()
+  expect not is_needed(u)
+}
+
+test "wait_resolved has lazy producers work side by side" {
+  sim.set_max_delay(0ms)
+  x = unknowns(1)[0]
+  steps = unknowns_in(each(Layout.all), 20)
+  var nested = Term.atom("int")
+  for _ in 0..19 { nested = list_of(nested) }
+  start = Clock.monotonic()
+  _ = tasks.all(
+    () => {
+      expect wait_resolved(pair(x, steps[0])) == pair(:atom("int"), nested)
+    },
+    () => {
+      wait_needed(x)
+      _ = tasks.sleep(1s)
+      unify(x, :atom("int"))
+    },
+    () => for at, step in steps {
+      wait_needed(step)
+      _ = tasks.sleep(50ms)
+      unify(step, if steps.get(at + 1) is some(next) { list_of(next) } else { :atom("int") })
+    },
+  )
+  expect Clock.monotonic() - start == 1s
+}
+
 test "wait_resolved has one timeout for the whole term" {
   [x, y] = unknowns_in(each(Layout.all), 2) else panic("there are two")
   _ = tasks.all(

@@ -91,6 +91,23 @@ fn stream_ahead_of_wait(max_batches: Size) {
   })
 }
 
+// The fields arrive from the last to the first, and so do the unknowns inside them.
+fn record_filled_backward(size: Size) {
+  (fields, items) = (unknowns(size), unknowns(size))
+  cores.each(2, core => if core == 0 {
+    // This takes well under a second.
+    whole = wait_resolved(node("record", copy fields), 30s)
+    expected = node("record", List.filled(size, node("list", [:atom("int")])))
+    ensure(whole == expected, "a record was resolved wrongly")
+  } else {
+    for at in reverse 0..size { unify(fields[at], node("list", [items[at]])) }
+    for item in reverse items {
+      dataflow.wait_needed(item)
+      unify(item, :atom("int"))
+    }
+  })
+}
+
 // Each variable has a waiter, and they're all joined while the waiters arrive.
 fn many_waiters(count: Size) {
   all = unknowns(count)
@@ -193,6 +210,7 @@ fn main() {
     long_stream(1_000_000)
     live_stream(5_000_000)
     stream_ahead_of_wait(2000)
+    record_filled_backward(100_000)
     many_waiters(20_000)
     racing_rings(100_000)
     nested_bindings(200_000)
