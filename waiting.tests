@@ -406,3 +406,27 @@ test "a unit of work can ask for a known value any number of times after its tim
     },
   )
 }
+
+test "a stream that stays ahead of wait_resolved doesn't keep the rest of the term unneeded" {
+  [stream, x, y, started] = unknowns(4) else panic("there are four")
+  (term, binds_first) = (each(pair(stream, x), pair(x, stream)), each(true, false))
+  lead = 8
+  simulate(only: [], () => cores.each(2, core => if core == 0 {
+    var grower = Grower { tail: stream, layout: :together }
+    if binds_first { unify(x, list_of(y)) }
+    for _ in 0..lead { grower.grow() }
+    unify(started, :number(1))
+    wait_needed(grower.markers[0])
+    unify(x, list_of(y))
+    while not is_needed(y) {
+      expect grower.markers.size < 5 * lead
+      wait_needed(grower.markers[grower.markers.size - lead])
+      grower.grow()
+    }
+
+    for unknown in grower.markers + [y, grower.tail] { unify(unknown, :atom("nil")) }
+  } else {
+    _ = wait(started)
+    expect wait_resolved(term).is_ground()
+  }))
+}

@@ -1,9 +1,10 @@
 // Compares who is woken, and what's needed, with a plain version after every call. The proofs cover
 // one shard at a time, and these runs also cover joins between shards.
 
+import cores
 import sim
 import ./tests/plain
-import ./tests/plain { Model, Slot, Tree, draw_tree }
+import ./tests/plain { Model, Slot, Tree, draw_tree, holes_in, variable_count }
 import ./tests/variables { Variables }
 
 with Store = new_store()
@@ -97,4 +98,141 @@ test "each call wakes just those that the plain version does" (_seed: sim.Seed) 
     expect count_rings(bells, () => { _ = clash_of(variables.terms[slot], :number(0)) })
       == plain_store.wake()
   }
+}
+
+// Most of these bind one unknown to a value that has others, or join two.
+fn draw_growth() -> (Tree, Tree) {
+  [a, b, c, d] =
+    List.filled_by(4, _ => Tree.hole(Sim.below(variable_count))) else panic("there are four")
+  match Sim.below(6) {
+    0 => (a, b)
+    1 => (plain.pair(a, c), plain.pair(b, plain.list_of(d)))
+    2 => (plain.pair(a, :number(0)), plain.pair(plain.list_of(b), :number(1)))
+    else => (a, draw_tree(1, variable_count))
+  }
+}
+
+// Makes a few unifications, and after each checks what's needed. `wanted` has the terms that
+// someone is waiting for all of.
+fn grow(variables: Variables, edit plain_store: PlainStore, wanted: [Tree]) {
+  for _ in 0..1 + Sim.below(12) {
+    let_others_run()
+    for tree in wanted {
+      plain_store.asked.append(holes_in(plain_store.model.resolve(tree)))
+    }
+
+    for slot in 0..variable_count {
+      expect is_needed(variables.terms[slot]) == plain_store.is_granted(slot, :need)
+    }
+
+    (left, right) = draw_growth()
+    home = variable_of(variables.terms[0])
+    expect unify_by(draw_route(), variables.term(left), variables.term(right), home)
+      == (plain_store.model.unify(left, right) is none)
+  }
+
+  let_others_run()
+  for tree in wanted {
+    plain_store.asked.append(holes_in(plain_store.model.resolve(tree)))
+  }
+}
+
+fn expect_no_waiters(terms: [Term]) {
+  for variable in terms.map(term => variable_of(term)) {
+    if Store.waiters_of(variable.shard(), variable) is some(waiters) {
+      var only_needed = Waiters()
+      only_needed.handle(:need)
+      expect waiters == only_needed
+    }
+  }
+}
+
+// The ways that a wait for all of a term can end.
+type Finale = known | timed_out | canceled | stopped
+
+test "all of a term is needed for as long as it's waited for, and nothing else" (_seed: sim.Seed) {
+  sim.allow_panics(1)
+  (variables, finale) = (Variables(), sim.one_of(Finale.all))
+  wanted = List.filled_by(1 + Sim.below(2), _ => draw_tree(2, variable_count))
+  done = unknowns(1)[0]
+  var plain_store = PlainStore {}
+  (_, answers) = tasks.all(
+    () => {
+      grow(variables, edit plain_store, wanted)
+      if finale == :known {
+        for slot in 0..variable_count {
+          _ = plain_store.model.unify(:hole(slot), :number(0))
+          _ = clash_of(variables.terms[slot], :number(0))
+        }
+      }
+
+      unify(done, :number(1))
+    },
+    () => wait_for_each(wanted.map(tree => variables.term(tree)), finale, done),
+  )
+
+  if finale != :stopped {
+    expect answers == wanted.map(tree => {
+      whole = plain_store.model.resolve(tree)
+      if holes_in(whole).is_empty() { some(variables.term(whole)) } else { none }
+    })
+  }
+
+  expect_no_waiters(variables.terms)
+  grow(variables, edit plain_store, [])
+}
+
+// Has a task wait for all of each term. Any that are still waiting once `done` is bound meet the
+// finale, and answer none.
+fn wait_for_each(terms: [Term], finale: Finale, done: Term) -> List<Term?> {
+  tasks.isolated(
+    () => tasks.cancel_when(
+      () => tasks.map(terms, term => some(wait_resolved(term, 1h)) catch _ { none }),
+      () => {
+        _ = wait(done) catch _ { return }
+        match finale {
+          :known | :timed_out => _ = tasks.sleep(forever)
+          :canceled => {}
+          :stopped => panic("stopped")
+        }
+      },
+    )
+  ) catch _ {
+    []
+  }
+}
+
+test "a lazy producer may fill a term in any order, while others join it" (_seed: sim.Seed) {
+  variables = Variables()
+  whole = plain.pair(:hole(0), :hole(1))
+  var model = Model {}, steps = List<(Slot, Tree)>(), made = 2
+  while holes_in(model.resolve(whole)) is [_, ..] {
+    slot = sim.one_of(holes_in(model.resolve(whole)))
+    (a, b) = (made, made + 1)
+    value = if b >= variable_count {
+      Tree.number(0)
+    } else {
+      sim.one_of([Tree.hole(a), plain.list_of(:hole(a)), plain.pair(:hole(a), :hole(b))])
+    }
+
+    made += holes_in(value).size
+    model.values[slot] = value
+    steps.push((slot, value))
+  }
+
+  routes = steps.map(_ => draw_route())
+  home = variable_of(variables.terms[0])
+  simulate(only: [], () => cores.each(4, core => match core {
+    0 | 1 => {
+      expect variables.tree(wait_resolved(variables.term(whole), 1h)) == model.resolve(whole)
+    }
+    2 => for at, (slot, value) in steps {
+      wait_needed(variables.terms[slot])
+      expect unify_by(routes[at], variables.terms[slot], variables.term(value), home)
+    }
+    // This holds each unknown, and joins it to a new one in another shard.
+    else => for term in variables.terms {
+      expect unify_by(:locked_draft, unknowns(1)[0], term, home)
+    }
+  }))
 }
