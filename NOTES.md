@@ -6,9 +6,6 @@
   the writer stops, and so does a `unify` that clashes with the stream. That was 5 s for five
   million items. Neither takes a timeout. Either could be given one, or bindings could record when
   they were made, which would take several times the 2 bytes that a variable has now.
-- **Should `wait_resolved` watch all its unknowns at once?** It sleeps on one at a time. So in
-  `pair(x, y)`, if y becomes `list(z)`, z isn't needed until x is known, and a producer that waits
-  for z to be needed before it binds x sleeps forever. The alternative is a waiter on every unknown.
 
 ## Rules that must always hold
 1. A bound variable never changes.
@@ -25,6 +22,8 @@
    unknown is ever left under one. Marking skips a node that the store remembers, so a node is only
    remembered once its marks have been committed.
 9. No two nodes have the same id. Unification and the pages' caches take two that do for one.
+10. While a thread waits for all of a term, every unknown in it becomes needed, whichever others are
+    still unknown. Once that call has ended in any way, it needs nothing more and leaves no waiter.
 
 ## Other rules
 - A node with no arguments is the atom of that name. Nodes match only if they have the same name and
@@ -40,11 +39,11 @@
   wait.
 - Using a variable with another store panics.
 - A wait whose value is already known returns it, even in a canceled task.
-- `wait_resolved` sleeps on one unknown at a time, in the order that it found them. It finds the
-  unknowns inside a value, and makes them needed, only when it gets to that value.
-- A `wait_resolved` whose time is up reads on, in case the term is known. It fails when it gets to
-  an unknown that it would sleep on, or to a variable that was made after the time ran out. So it
-  can be late by as long as it takes to read what's already there, and other tasks run meanwhile.
+- An unknown that turns up in a term is made needed by the task that's in `wait_resolved`, when that
+  next runs. So it may not be needed yet when the `unify` that put it there returns.
+- A `wait_resolved` whose time is up reads on, in case the term is known. It fails when it would
+  have to sleep, or gets to a variable that was made after the time ran out. So it can be late by as
+  long as it takes to read what's already there, while other tasks run, and to leave each unknown.
 - `resolve` and `unify` follow a stream to its tail, so they return only once they've caught up with
   its writer.
 - A stream is `cons(item, rest)`, ending in `nil`. Dropping a Writer doesn't close it. Two Writers

@@ -49,7 +49,7 @@ and don't look in the store, so resolve it first.
 | `peek(term)` | Returns what's known of the top of the term now. |
 | `resolve(term)` | Returns the term with all that's known filled in, as it stood at one moment. |
 | `wait(term)` | Makes the term needed, and sleeps until its top is known. |
-| `wait_resolved(term)` | Sleeps until all of it is known, and returns it resolved. |
+| `wait_resolved(term)` | Sleeps until all of it is known, and returns it resolved. Meanwhile each unknown that turns up in it is made needed. |
 | `wait_needed(term)` | Sleeps until someone needs it, so that a producer can be lazy. |
 | `need(term)`, `is_needed(term)` | Make it needed without waiting, and ask whether it is. |
 | `Writer(tail)` | Builds a stream with `send(item)` and `close()`. For a lazy stream, call `wait_needed(writer.tail)` before each item. |
@@ -110,6 +110,9 @@ its nodes that has over 128 parts, at about 80 bytes each, so later bindings can
 them apart without another walk. As its unknowns are filled in, one is usually walked again only a
 few times.
 
+`wait_resolved` waits on all of a term's unknowns at once, and only looks again at those that have
+changed. So its time is in proportion to the term's size, in whatever order the values arrive.
+
 package.counts is a profile, which builds of your program use. To take it again after a change, run
 `stet build bench/checker.stet -o tmp/checker --profile --for-package -- tmp/checker 1 30000`.
 
@@ -143,6 +146,9 @@ wakes.stet.
   variable. For a commit that spans shards, it's proved that the plan gets a copy of the waiters,
   and that each variable is settled once, waking its own or taking in those that it inherits. That
   those steps add up to one wake each is only tested.
+- **A step that binds or joins an unknown leaves news of it** for each `wait_resolved` that's
+  watching it, and only that call's own steps drop the news. That the call watches every unknown in
+  its term, and wakes to act on the news, is only tested.
 - **An unknown never loses a mark** that the occurs check relies on, in a trial, a draft or a commit
   within one shard. A join within a page, or in a draft, gives the heir the marks of both.
 
@@ -159,8 +165,9 @@ means nothing if a term contains itself or joins go round in a circle.
   simulated races, where some order of the calls has to explain every answer. The values include
   ones that differ only in a name, a number or an arity.
 - That a sleeping task does wake, along with needs, timeouts, cancels and streams. Who is woken and
-  what's needed are compared with a plain version after each call. Each call that sleeps is also
-  tried against a writer that stays ahead of it.
+  what's needed are compared with a plain version after each call, also during a `wait_resolved` and
+  after each way that it can end. Each call that sleeps is also tried against a writer that stays
+  ahead of it.
 - That a commit that spans shards is all or nothing, even if its thread stalls or is stopped
   partway.
 - On real threads: that work goes on while another shard is locked, and large jobs, with terms a

@@ -5,9 +5,10 @@ pub module
 import tasks
 import ./symbols { Symbol, Symbols }
 import ./waiters { Bell, Request, Waiters, ring, rings }
+import ./watches { Watches }
 
 part terms, pages, packing, store, holds, drafts, resolving, unifying
-part mentions, trials, occurs, exports, filling, waiting, streams
+part mentions, trials, occurs, exports, filling, walks, waiting, streams
 
 // These have only the words that claims use, and lemmas. None of it is built.
 part shapes, changes, solutions, wakes

@@ -83,6 +83,12 @@ pub port Store {
   internal waiters_of(key: Int, variable: Variable) readonly -> Waiters?
   internal is_needed(key: Int, variable: Variable) readonly -> Bool?
 
+  // These tell a task which of the unknowns that it waits on have changed, as watches.stet
+  // explains.
+  internal watch(key: Int, variable: Variable, bell: Bell)
+  internal unwatch(key: Int, variable: Variable, bell: Bell)
+  internal take_news(key: Int, bell: Bell) -> List<Variable>
+
   // These keep what's known of large nodes, which mentions.stet explains.
   internal remember(key: Int, id: NodeId, mention: Mention)
   internal recall(key: Int, id: NodeId) readonly -> Mention?
@@ -102,7 +108,7 @@ type Delivery = delivered | joined_to(Variable) | busy(Owner)
 
 // Returns a store with no variables. They all last as long as it does.
 pub fn new_store() -> List<Shard> uses tasks {
-  claim every shard in result { shard.knows_its_waiters() }
+  claim every shard in result { shard.knows_its_waiters() and shard.watches_only_waited() }
 
   store = StoreId.new()
   List.filled_by(shard_count + 1, _ => Shard { store })
@@ -113,6 +119,7 @@ pub locked type Shard {
   store: StoreId,
   pages: List<Page> = [],
   waiting: Map<Size, Waiters> = Map(),
+  watches: Watches = Watches(),
   holders: Map<Size, Owner> = Map(),
   attempts: Map<AttemptId, Progress> = Map(),
   mentions: Map<NodeId, Mention> = Map(),
@@ -148,6 +155,12 @@ pub locked type Shard {
     pass_on,
     tell_waiters,
   ] { identical(@waiting, old @waiting) and ring never called }
+  // A variable is only watched while it has waiters, so never once it's bound or joined.
+  claim every method {
+    if (old self).watches_only_waited() { @watches_only_waited() }
+  }
+  // Only its own task's calls end a watch without leaving it news, or drop that news.
+  claim every method except [unwatch, take_news] { @watches.loses_none_of(old @watches) }
   // An attempt only gets a plan from `decide`.
   claim every method except [decide] {
     every id: AttemptId {
@@ -364,6 +377,24 @@ pub Shard is Store {
     @waiting.get(variable.number) is some(waiters) and waiters.is_needed
   }
 
+  // This follows a request to wait for the variable's value. If the variable has changed since,
+  // that's news at once.
+  fn watch(edit self, key: Int, variable: Variable, bell: Bell) {
+    if @link(key, variable) is :unknown and @waiting.has(variable.number) {
+      @watches.add(bell, variable.number)
+    } else {
+      @watches.add_news(bell, variable.number)
+    }
+  }
+
+  fn unwatch(edit self, _key: Int, variable: Variable, bell: Bell) {
+    @watches.remove(bell, variable.number)
+  }
+
+  fn take_news(edit self, _key: Int, bell: Bell) -> List<Variable> {
+    @watches.take_news(bell).map(number => Variable { store: @store, number })
+  }
+
   fn remember(edit self, _key: Int, id: NodeId, mention: Mention) { @mentions[id] = mention }
 
   fn recall(self, _key: Int, id: NodeId) -> Mention? { @mentions.get(id) }
@@ -553,6 +584,9 @@ fn Shard.write(edit self, variable: Variable, cell: Cell) -> Waiters? {
   if not before.is_open() { panic("only an unknown is ever written") }
   if before.has(held_flag) { _ = @holders.swap_remove(variable.number) }
   if cell is :held(_, owner) { @holders[variable.number] = owner }
+
+  // A hold is news too, since an heir may ring its bells before this variable has been settled.
+  if before.has(waited_flag) and cell is not :unknown(_) { @watches.report(variable.number) }
 
   after = page.add(cell)
   if after.is_open() {

@@ -237,6 +237,7 @@ fn Shard.move_waiters(edit self, row: Size, slot: Size) -> Waiters? {
   }
 
   proof same_fate(self, self, row, slot)
+  @watches.report(@pages[row].variable(slot).number)
   waiters = try @waiting.swap_remove(@pages[row].variable(slot).number)
   (last, word) = @pages[row].follow(slot)
   if not word.is_open() { return waiters }

@@ -2,7 +2,8 @@
 
 import tasks
 
-// Each wait has a bell of its own, so a value wakes only the tasks that asked for it.
+// Each wait has a bell of its own, so a value wakes only the tasks that asked for it. A wait for
+// all of a term has its bell on each of the unknowns.
 internal type Bell = tasks.Notify
 
 internal type Waiters {

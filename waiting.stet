@@ -12,50 +12,92 @@ pub fn wait(term: Term, timeout: Duration = forever) -> Term fails tasks.CancelR
   peek(top)
 }
 
-// Sleeps until all of `term` is known, and returns it resolved. It waits for one unknown at a time,
-// but makes each needed as soon as it finds it, so lazy producers work side by side. It fails as
-// `wait` does, even if a writer keeps it too busy to sleep.
+// Sleeps until all of `term` is known, and returns it resolved. Meanwhile each unknown that turns
+// up in it is made needed, so lazy producers work side by side. It fails as `wait` does, even if a
+// writer keeps it too busy to sleep.
 pub fn wait_resolved(term: Term, timeout: Duration = forever) -> Term fails tasks.CancelReason
     uses Store, tasks {
-  var missing = Deque<Term>(), visited = Visited<Piece> {}, horizon = Horizon {}
-  tasks.limit_waits(timeout, () => {
-    need_all(term, edit missing, edit visited, edit horizon)
-    while missing.pop_front() is some(unknown) {
-      need_all(wait(unknown), edit missing, edit visited, edit horizon)
-    }
-  })
-
+  var vigil = Vigil { bell: Bell.new() }
+  vigil.walk.add(term)
+  tasks.limit_waits(timeout, () => vigil.keep())
   resolve(term)
 }
 
-// A packed value has new nodes each time that it's read, so a walk also remembers its variable.
-type Piece = node(NodeId) | variable(Variable)
+// A wait for all of a term. Its one bell is on each of the unknowns that it has found.
+type Vigil {
+  bell: Bell,
+  walk: Walk = Walk {},
+  horizon: Horizon = Horizon {},
+  // Those unknowns, by their shards. Only a shard that has some is a key.
+  watched: Map<Int, Map<Variable, Watch>> = Map(),
+}
 
-// Makes each unknown in `term` needed, and adds it to `missing`.
-fn need_all(
-  term: Term,
-  edit missing: Deque<Term>,
-  edit visited: Visited<Piece>,
-  edit horizon: Horizon,
-) {
-  var pending: List<Term> = [term]
-  while pending.pop() is some(next) {
-    if next is :unknown(variable) and not visited.enter(:variable(variable)) { continue }
-    top = peek(next)
-    if next is :unknown(variable) { horizon.check(variable) }
-    match top {
-      :unknown(variable) => {
-        send(variable, :need)
-        missing.push_back(top)
-      }
-      :node(inner) => if not inner.is_ground() and visited.enter(:node(inner.id)) {
-        for arg in reverse inner.args {
-          if not arg.is_ground() { pending.push(arg) }
-        }
-      }
-      :number(_) | :atom(_) => {}
+// Like a Place, for an unknown that's also watched.
+unique type Watch { variable: Variable, bell: Bell } cleanup end_watch(variable, bell)
+
+fn end_watch(variable: Variable, bell: Bell) {
+  Store.unwatch(variable.shard(), variable, bell)
+  send(variable, :leave(bell))
+}
+
+// Returns once no unknown is left in the term.
+fn Vigil.keep(edit self) fails tasks.CancelReason {
+  @finish_walk()
+  while not @watched.is_empty() {
+    was_late = @horizon.is_late
+    var news = List<Variable>()
+    has_news = @bell.wait_until(forever, () => {
+      news.append(@take_news())
+      not news.is_empty()
+    })
+
+    @follow_up(news)
+    @finish_walk()
+
+    // News that leaves an unknown may never stop coming, so a late call only takes it once.
+    if (was_late or not has_news) and not @watched.is_empty() {
+      fail tasks.cancel_reason() else :timed_out
     }
   }
+}
+
+// A walk may never get to the end of a stream, so it stops for news as it goes. That's seldom
+// enough that asking every shard costs less than the walk.
+fn Vigil.finish_walk(edit self) fails tasks.CancelReason {
+  loop {
+    for _ in 0..shard_count { @look_at(@walk.next() else return) }
+    @follow_up(@take_news())
+  }
+}
+
+fn Vigil.take_news(self) -> List<Variable> {
+  var news = List<Variable>()
+  for key, _ in @watched { news.append(Store.take_news(key, @bell)) }
+  news
+}
+
+fn Vigil.follow_up(edit self, news: [Variable]) fails tasks.CancelReason {
+  for variable in news {
+    edit in_shard = @watched[variable.shard()]
+    ended = in_shard.swap_remove(variable) else panic("news only comes of a watch")
+    if in_shard.is_empty() { _ = @watched.swap_remove(variable.shard()) }
+    @look_at(variable)
+
+    // A value has taken the bell out, or else the unknown that has it now is watched.
+    ended.cancel_cleanup()
+  }
+}
+
+// Adds the variable's value to the walk, or else waits on the unknown that it stands for.
+fn Vigil.look_at(edit self, variable: Variable) fails tasks.CancelReason {
+  top = peek(:unknown(variable))
+  @horizon.check(variable)
+  :unknown(unknown) = top else return @walk.add(top)
+  edit in_shard = @watched.get_or_insert(unknown.shard(), Map())
+  if in_shard.has(unknown) { return }
+  in_shard[unknown] = Watch { variable: unknown, bell: @bell }
+  send(unknown, :await_value(@bell))
+  Store.watch(unknown.shard(), unknown, @bell)
 }
 
 // A walk whose time is up goes on, since a term that's known is returned even then. But it may

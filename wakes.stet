@@ -18,13 +18,17 @@ spec fn Shard.knows_its_waiters(self) -> Bool {
   every number, _ in @waiting { @is_flagged(number) }
 }
 
+spec fn Shard.watches_only_waited(self) -> Bool {
+  every number: Size { @waiting.has(number) or not @watches.is_watched(number) }
+}
+
 // Returns how many times the bell is listed.
 spec fn listings(waiting: Map<Size, Waiters>, bell: Bell) -> Int {
   waiting.values().sum(waiters => waiters.count(bell))
 }
 
-// Each ring has used up one listing, and none has been added. A wait lists its bell once, so it
-// can't be woken twice, or while it's still listed.
+// Each ring has used up one listing, and none has been added. A wait lists its bell once on an
+// unknown, so it can't be woken twice for that one, or while it's still listed there.
 spec fn wakes_once(before: Map<Size, Waiters>, after: Map<Size, Waiters>, unrung: Bell?) -> Bool {
   every bell: Bell {
     rings(bell) + Int(unrung == bell) + listings(after, bell) <= listings(before, bell)

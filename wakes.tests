@@ -180,6 +180,12 @@ test "all of a term is needed for as long as it's waited for, and nothing else" 
 
   expect_no_waiters(variables.terms)
   grow(variables, edit plain_store, [])
+
+  // A watch that was left behind would have news once its variable was bound.
+  for term in variables.terms { _ = clash_of(term, :number(0)) }
+  for call in copy Store.watch.calls {
+    expect Store.take_news(call.args.key, call.args.bell).is_empty()
+  }
 }
 
 // Has a task wait for all of each term. Any that are still waiting once `done` is bound meet the
