@@ -1,0 +1,113 @@
+// Calls return while Writers on other threads send without pause.
+
+import cores
+import dataflow { Clash, Reader, Store, Supply, Term, Writer, node, peek, resolve, unify, wait }
+import tasks
+
+const max_items = 20_000_000
+
+data Wrong { what: Text }
+
+fn ensure(condition: Bool, what: Str) {
+  if not condition { fail Wrong { what } }
+}
+
+fn unknowns(count: Size) -> List<Term> {
+  var supply = Supply()
+  List.filled_by(count, _ => supply.fresh())
+}
+
+// Sends each number to each stream in turn until `stop` is bound. It then closes them, and reads
+// them back.
+fn send_until(stop: Term, streams: [Term]) {
+  var writers = streams.map(stream => Writer(stream)), sent = 0
+  while peek(stop) is :unknown(_) {
+    ensure(sent < max_items, "a call didn't return while a Writer was sending")
+    for edit writer in writers { writer.send(:number(sent)) }
+    sent += 1
+  }
+
+  for writer in take writers { writer.close() }
+  for stream in streams {
+    var reader = Reader(stream)
+    for n in 0..sent {
+      ensure(reader.next() == :number(n), "an item is out of place")
+    }
+
+    ensure(reader.next() is none, "a stream doesn't end")
+  }
+}
+
+// Calls `act` 1 ms after each stream has its first item. Each of `threads` has the streams that one
+// thread writes.
+fn beside_writers(threads: [List<Term>], act: concurrent fn() fails Wrong) {
+  stop = unknowns(1)[0]
+  cores.each(threads.size + 1, core => if threads.get(core) is some(streams) {
+    send_until(stop, streams)
+  } else {
+    for stream in threads.flatten() { _ = wait(stream) }
+    _ = tasks.sleep(1ms)
+    act()
+    unify(stop, :atom("yes"))
+  })
+}
+
+// Returns how many items a resolved stream has. They have to count from 0, up to an unknown tail.
+fn length_of(stream: Term) -> Size fails Wrong {
+  var rest = copy stream, length = 0
+  while rest is :node(link) {
+    ensure(link.name == "cons" and link.args[0] == :number(length), "an item is out of place")
+    rest = copy link.args[1]
+    length += 1
+  }
+
+  ensure(length > 0 and rest is :unknown(_), "a stream has no items, or no unknown tail")
+  length
+}
+
+fn args_of(term: Term) -> List<Term> {
+  :node(inner) = term else panic("it's a node")
+  inner.args
+}
+
+fn ensure_clash_with_nil(act: fn() fails Clash) fails Wrong {
+  act() catch clash {
+    ensure(clash.reason == :mismatch and clash.path.is_empty(), "it's the wrong clash")
+    _ = length_of(clash.left)
+    return ensure(clash.right == :atom("nil"), "a clash has the wrong right side")
+  }
+
+  fail Wrong { what: "a stream that has items was closed at its start" }
+}
+
+fn resolve_one() {
+  stream = unknowns(1)[0]
+  beside_writers([[stream]], () => { _ = length_of(resolve(stream)) })
+}
+
+fn unify_with_nil() {
+  stream = unknowns(1)[0]
+  beside_writers([[stream]], () => ensure_clash_with_nil(() => unify(stream, :atom("nil"))))
+}
+
+fn close_by_a_rival() {
+  stream = unknowns(1)[0]
+  beside_writers([[stream]], () => ensure_clash_with_nil(() => Writer(stream).close()))
+}
+
+fn resolve_two_from_one_thread() {
+  streams = unknowns(2)
+  beside_writers([streams], () => {
+    lengths = args_of(resolve(node("pair", copy streams))).map(stream => length_of(stream))
+    ensure(0 <= lengths[0] - lengths[1] <= 1, "two streams weren't seen at one moment")
+  })
+}
+
+fn main() {
+  with Store = dataflow.new_store() {
+    resolve_one()
+    unify_with_nil()
+    close_by_a_rival()
+    resolve_two_from_one_thread()
+  }
+}
