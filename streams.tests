@@ -95,3 +95,102 @@ test "a term that isn't a stream is reported" {
   expect read_all(node("cons", [:number(0), found])) fails NotAStream { found }
   expect "{NotAStream { found }}" == "{found} isn't a stream"
 }
+
+// The calls that have to get to a stream's tail. `search` is a unification that succeeds, once its
+// occurs check has been through the term.
+type Errand = resolve | mismatch | cycle | search
+
+// Returns the term as the call saw it, if its answer shows that.
+fn run_errand(errand: Errand, term: Term) -> Term? {
+  [inner, outer] = unknowns(2) else panic("there are two")
+  unify(outer, list_of(inner))
+  match errand {
+    :resolve => resolve(term)
+    :mismatch => (clash_of(term, :atom("nil")) else panic("it clashes")).left
+    :cycle => {
+      clash = clash_of(inner, pair(term, outer)) else panic("it clashes")
+      expect clash.reason == :cycle
+      args_of(clash.right)[0]
+    }
+    :search => {
+      unify(inner, term)
+      none
+    }
+  }
+}
+
+fn args_of(term: Term) -> List<Term> {
+  :node(inner) = term else panic("{term} isn't a node")
+  inner.args
+}
+
+// Returns the items of a resolved stream, which has to end in an unknown.
+fn items_of(stream: Term) -> List<Term> {
+  var rest = copy stream, items = List<Term>()
+  while rest is :node(link) {
+    items.push(link.args[0])
+    rest = copy link.args[1]
+  }
+
+  expect rest is :unknown(_)
+  items
+}
+
+// Returns an item that takes one step to send, and several to read.
+fn slow_item() -> Term {
+  fields = unknowns(5)
+  for field in fields { unify(field, :number(0)) }
+  node("row", fields)
+}
+
+// One thread's streams. Each gets a new Writer after every `relay` items.
+type Sender { streams: List<Term>, relay: Size }
+
+// Sends to each stream in turn until `stop` is bound. It keeps to about three times the pace of
+// whoever is reading, however the threads are scheduled.
+fn Sender.run(self, item: Term, started: Term, stop: Term) {
+  var writers = @streams.map(stream => Writer(stream)), sent = 0
+  while unknown_of(stop) is not none {
+    if sent > 40 + Store.read.calls.size / 2 { continue }
+    expect sent < 24 * block_size
+    for edit writer in writers {
+      if sent % @relay == 0 { writer = Writer(writer.tail) }
+      writer.send(item)
+    }
+
+    sent += 1
+    if sent == 40 { unify(started, :number(1)) }
+  }
+}
+
+test "a call gets to the tails of streams whose Writers never stop" (_seed: sim.Seed) {
+  (errand, item, stop) = (sim.one_of(Errand.all), slow_item(), unknowns(1)[0])
+  senders = List.filled_by(1 + Sim.below(3), _ => Sender {
+    streams: unknowns_in(sim.one_of(Layout.all), 1 + Sim.below(2)),
+    relay: sim.one_of([50, 1_000_000]),
+  })
+
+  // The streams are a node's arguments, or another stream's items.
+  streams = senders.flat_map(sender => sender.streams)
+  is_nested = Sim.below(2) == 0
+  term = if is_nested { unknowns(1)[0] } else { node("row", copy streams) }
+  if is_nested {
+    var writer = Writer(term)
+    for stream in streams { writer.send(stream) }
+  }
+
+  started = unknowns(senders.size)
+  simulate(only: [], () => cores.each(senders.size + 1, core => {
+    if senders.get(core) is some(sender) { return sender.run(item, started[core], stop) }
+    for each in started { _ = wait(each) }
+    answer = run_errand(errand, term)
+    unify(stop, :number(1))
+    whole = answer else return
+    var seen = Deque.of(if is_nested { items_of(whole) } else { args_of(whole) })
+    for sender in senders {
+      lists = sender.streams.map(_ => items_of(seen.pop_front() else panic("each was seen")))
+      expect lists.flatten().all(each => each == resolve(item))
+      expect lists.all(list => 40 <= list.size and 0 <= lists[0].size - list.size <= 1)
+    }
+  }))
+}
