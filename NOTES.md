@@ -1,11 +1,7 @@
 # Notes
 
 ## Open questions about the spec
-- **Must `resolve` return while a stream is being written?** It has to find the tail to give the
-  term as it stood at one moment, and a Writer that never pauses is faster. So it returns only when
-  the writer stops, and so does a `unify` that clashes with the stream. That was 5 s for five
-  million items. Neither takes a timeout. Either could be given one, or bindings could record when
-  they were made, which would take several times the 2 bytes that a variable has now.
+None.
 
 ## Rules that must always hold
 1. A bound variable never changes.
@@ -24,6 +20,8 @@
 9. No two nodes have the same id. Unification and the pages' caches take two that do for one.
 10. While a thread waits for all of a term, every unknown in it becomes needed, whichever others are
     still unknown. Once that call has ended in any way, it needs nothing more and leaves no waiter.
+11. A Writer that never stops can't keep `resolve` or `unify` from returning. It may be held up until
+    the call ends, but its sends don't fail for that.
 
 ## Other rules
 - A node with no arguments is the atom of that name. Nodes match only if they have the same name and
@@ -44,7 +42,8 @@
 - A `wait_resolved` whose time is up reads on, in case the term is known. It fails when it would
   have to sleep, or gets to a variable that was made after the time ran out. So it can be late by as
   long as it takes to read what's already there, while other tasks run, and to leave each unknown.
-- `resolve` and `unify` follow a stream to its tail, so they return only once they've caught up with
-  its writer.
+- Once a call has seen a Writer send to a stream that it's following, it may pause the Writer of any
+  stream in its terms, even one that it wouldn't have read. That includes a Writer that goes on from
+  a paused one's tail. `close` isn't paused.
 - A stream is `cons(item, rest)`, ending in `nil`. Dropping a Writer doesn't close it. Two Writers
   on one tail clash, unless they send items that agree.

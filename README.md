@@ -76,6 +76,15 @@ threads that work on one Supply's neighboring variables take turns.
   threads can finish a commit or call it off, so a thread that stalls or is stopped doesn't leave
   its variables locked.
 
+A Writer is faster than a call that follows its stream to the tail, as `resolve`, a clash and the
+occurs check do. So a call that sees it sending pauses it, and the Writers of the other streams in
+its terms, until the call ends. A paused Writer sends at most 64 more items, and then spins in
+`send`, which also holds up the other tasks on its thread.
+
+**Only Writers are paused.** A term that's grown by hand with `unify`, without a break, can outrun
+`resolve` and `unify`. They take no timeout, so they go on, and take memory, until it stops. Use a
+Writer for a list that grows while others read it.
+
 bench/checker.stet is a type checker's run over 200,000 definitions, with 14 million unknowns and 4
 million unifications. On a busy virtual machine with four cores, it takes 3.6 s on one thread and
 1.6 s on four, in 95 MB. About half of the work is the caller's building and dropping of terms.
@@ -168,6 +177,8 @@ means nothing if a term contains itself or joins go round in a circle.
   what's needed are compared with a plain version after each call, also during a `wait_resolved` and
   after each way that it can end. Each call that sleeps is also tried against a writer that stays
   ahead of it.
+- That `resolve` and `unify` return beside Writers that never stop, with an answer of one moment, and
+  that they pause no other Writer and leave none paused.
 - That a commit that spans shards is all or nothing, even if its thread stalls or is stopped
   partway.
 - On real threads: that work goes on while another shard is locked, and large jobs, with terms a

@@ -3,12 +3,13 @@
 pub module
 
 import tasks
+import ./gates { Gates, Pause }
 import ./symbols { Symbol, Symbols }
 import ./waiters { Bell, Request, Waiters, ring, rings }
 import ./watches { Watches }
 
 part terms, pages, packing, store, holds, drafts, resolving, unifying
-part mentions, trials, occurs, exports, filling, walks, waiting, streams
+part mentions, trials, occurs, exports, filling, walks, waiting, streams, chases
 
 // These have only the words that claims use, and lemmas. None of it is built.
 part shapes, changes, solutions, wakes

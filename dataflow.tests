@@ -37,6 +37,11 @@ fn variable_of(term: Term) -> Variable {
   variable
 }
 
+fn args_of(term: Term) -> List<Term> {
+  :node(inner) = term else panic("{term} isn't a node")
+  inner.args
+}
+
 fn bind_directly(unknown: Term, value: Term) {
   variable = variable_of(unknown)
   cell: Cell = if value is :unknown(next) {

@@ -19,6 +19,7 @@ type Draft {
   // If it has an owner, the draft holds each unknown from when it reads it.
   owner: Owner? = none,
   reads: Size = 0,
+  chase: Chase = Chase {},
   // Each binding or join that it has read from the store.
   seen: ProofOnly<List<Equation>> = proof_only([]),
   // This is like `Page.has_mixed_nodes`.
@@ -122,8 +123,9 @@ fn Draft.read(edit self, variable: Variable) -> Cell {
     @unknowns[variable] = Entry { standing, cell: :unknown(standing) }
   }
 
-  if @reads > unrecorded_visits and cell is :bound(binding) and binding.value is :node(_) {
-    @nodes[variable] = binding
+  if @reads > unrecorded_visits {
+    if cell is :bound(binding) and binding.value is :node(_) { @nodes[variable] = binding }
+    @chase.step(cell)
   }
 
   cell
@@ -222,17 +224,19 @@ fn heir_of(variable: Variable, unknowns: Map<Variable, Entry>) -> Variable? {
 // Work that may have to be done again, on a new draft.
 trait Transaction {
   type Answer: Owned
+  terms(self) -> List<Term>
   run(self, edit draft: Draft) -> Self.Answer
 }
 
 // Runs `transaction` as if no other thread ran meanwhile.
 fn transact<T: Transaction>(transaction: T) -> T.Answer {
-  var draft = Draft {}
+  var draft = Draft { chase: Chase { roots: transaction.terms() } }
   answer = transaction.run(edit draft)
   if draft.unknowns.is_empty() { return answer }
   (home, patience) = (draft.first_unknown(), draft.patience())
   walked = replace(edit draft.walked, Map())
-  if not draft.commit() { return transact_locked(transaction, home, patience) }
+  chase = replace(edit draft.chase, Chase {})
+  if not draft.commit() { return transact_locked(transaction, home, patience, chase) }
   remember(walked)
   answer
 }
@@ -244,12 +248,15 @@ fn transact_locked<T: Transaction>(
   transaction: T,
   home: Variable,
   first_patience: Size,
+  take first_chase: Chase = Chase {},
 ) -> T.Answer {
-  var patience = first_patience
+  var patience = first_patience, chase = first_chase
   loop {
     attempt = Attempt.begin(home, patience)
-    var draft = Draft { owner: attempt.owner }
+    chase.blocks.clear()
+    var draft = Draft { owner: attempt.owner, chase }
     answer = transaction.run(edit draft)
+    chase = replace(edit draft.chase, Chase {})
     is_done = if draft.has_changes() {
       attempt.decide(take draft.unknowns)
     } else {

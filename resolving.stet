@@ -10,6 +10,8 @@ pub fn resolve(term: Term) -> Term uses Store, tasks {
 type Resolution { term: read Term }
 
 Resolution is Transaction {
+  fn terms(self) -> List<Term> { [@term] }
+
   fn run(self, edit draft: Draft) -> Term uses Store, tasks { draft.resolve(@term) }
 }
 

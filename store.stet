@@ -33,6 +33,8 @@ internal fn Variable.shard(self) -> Int { @page().shard() }
 
 fn Variable.row(self) -> Size { @page().row() }
 
+fn Variable.block(self) -> Size { @number / block_size }
+
 fn Variable.slot(self) -> Slot { @number % page_size }
 
 // What the store has for a variable. A `:held` one is an unknown that a commit has locked.
@@ -89,6 +91,15 @@ pub port Store {
   internal unwatch(key: Int, variable: Variable, bell: Bell)
   internal take_news(key: Int, bell: Bell) -> List<Variable>
 
+  // These let a call pause a stream's Writer, as gates.stet explains.
+  internal add_block(key: Int, first: Variable, stream: StreamId)
+  internal stream_of(key: Int, variable: Variable) readonly -> StreamId?
+  internal arrive(key: Int, stream: StreamId) -> List<Pause>
+  internal arrivals(key: Int, stream: StreamId) readonly -> Size
+  internal has_pause(key: Int, stream: StreamId, pause: Pause) readonly -> Bool
+  internal add_pause(key: Int, stream: StreamId, pause: Pause)
+  internal remove_pause(key: Int, stream: StreamId, pause: Pause)
+
   // These keep what's known of large nodes, which mentions.stet explains.
   internal remember(key: Int, id: NodeId, mention: Mention)
   internal recall(key: Int, id: NodeId) readonly -> Mention?
@@ -123,6 +134,7 @@ pub locked type Shard {
   holders: Map<Size, Owner> = Map(),
   attempts: Map<AttemptId, Progress> = Map(),
   mentions: Map<NodeId, Mention> = Map(),
+  gates: Gates = Gates(),
   trial: Trial = Trial {},
   last_dealt: Int = -1,
 }
@@ -393,6 +405,31 @@ pub Shard is Store {
 
   fn take_news(edit self, _key: Int, bell: Bell) -> List<Variable> {
     @watches.take_news(bell).map(number => Variable { store: @store, number })
+  }
+
+  fn add_block(edit self, _key: Int, first: Variable, stream: StreamId) {
+    @gates.add_block(first.block(), stream.number)
+  }
+
+  // Returns none unless a Writer made the variable.
+  fn stream_of(self, _key: Int, variable: Variable) -> StreamId? {
+    Variable { store: @store, number: try @gates.stream_of(variable.block()) }
+  }
+
+  fn arrive(edit self, _key: Int, stream: StreamId) -> List<Pause> { @gates.arrive(stream.number) }
+
+  fn arrivals(self, _key: Int, stream: StreamId) -> Size { @gates.arrivals(stream.number) }
+
+  fn has_pause(self, _key: Int, stream: StreamId, pause: Pause) -> Bool {
+    @gates.has_pause(stream.number, pause)
+  }
+
+  fn add_pause(edit self, _key: Int, stream: StreamId, pause: Pause) {
+    @gates.add_pause(stream.number, pause)
+  }
+
+  fn remove_pause(edit self, _key: Int, stream: StreamId, pause: Pause) {
+    @gates.remove_pause(stream.number, pause)
   }
 
   fn remember(edit self, _key: Int, id: NodeId, mention: Mention) { @mentions[id] = mention }

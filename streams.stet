@@ -3,16 +3,23 @@
 
 part of dataflow
 
+// The first variable that a Writer made for a stream. The stream's gate is in that one's shard.
+type StreamId = Variable
+
+fn Node.is_link(self) -> Bool { @name == "cons" and @args.size == 2 }
+
 // Adds items to a stream. Each stream should have one, since two that send different items clash.
-pub unique type Writer { pub readonly tail: Term, supply: Supply }
+pub unique type Writer { pub readonly tail: Term, supply: Supply, stream: StreamId? }
 
 // `tail` is the unknown where the stream starts, or goes on.
-pub fn Writer.new(take tail: Term) -> Writer { Writer { tail, supply: Supply() } }
+pub fn Writer.new(take tail: Term) -> Writer { Writer { tail, supply: Supply(), stream: none } }
 
-// Adds `item`, which may have unknowns. It never waits. To keep from getting ahead of the readers,
-// call `wait_needed(writer.tail)` first.
+// Adds `item`, which may have unknowns. It never sleeps, but it may spin until the end of a call
+// that's following the stream to its tail. To keep from getting ahead of the readers, call
+// `wait_needed(writer.tail)` first.
 pub fn Writer.send(edit self, take item: Term) fails Clash uses Store, tasks {
   rest = @supply.fresh()
+  if rest is :unknown(first) and first.number % block_size == 0 { @start_block(first) }
   link = node("cons", [item, rest])
 
   // A trial would export a tail that's in a new page, and so every tail after it. Then each item
@@ -24,6 +31,23 @@ pub fn Writer.send(edit self, take item: Term) fails Clash uses Store, tasks {
   }
 
   @tail = rest
+}
+
+fn Writer.start_block(edit self, first: Variable) {
+  // One that goes on from another Writer's tail has the same gate.
+  if @stream is none and @tail is :unknown(tail) { @stream = Store.stream_of(tail.shard(), tail) }
+  if @stream is some(stream) { pass_gate(stream) }
+  stream = @stream else first
+  @stream = stream
+  Store.add_block(first.shard(), first, stream)
+}
+
+// It doesn't wait for pauses that come after it has arrived, so calls that overlap can't hold it
+// up for good. It spins, since a shared value's method may send, and those can't sleep.
+fn pass_gate(stream: StreamId) {
+  for pause in Store.arrive(stream.shard(), stream) {
+    while Store.has_pause(stream.shard(), stream, pause) and not pause.unit.has_ended() {}
+  }
 }
 
 // Ends the stream. Dropping a Writer doesn't, so another one can go on from its tail.
@@ -47,7 +71,7 @@ pub fn Reader.next(edit self, timeout: Duration = forever) -> Term?
     fails NotAStream | tasks.CancelReason uses Store, tasks {
   match wait(@rest, timeout) {
     :atom("nil") => none
-    :node(link) if link.name == "cons" and link.args.size == 2 => {
+    :node(link) if link.is_link() => {
       @rest = link.args[1]
       peek(link.args[0])
     }

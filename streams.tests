@@ -119,11 +119,6 @@ fn run_errand(errand: Errand, term: Term) -> Term? {
   }
 }
 
-fn args_of(term: Term) -> List<Term> {
-  :node(inner) = term else panic("{term} isn't a node")
-  inner.args
-}
-
 // Returns the items of a resolved stream, which has to end in an unknown.
 fn items_of(stream: Term) -> List<Term> {
   var rest = copy stream, items = List<Term>()
@@ -147,11 +142,13 @@ fn slow_item() -> Term {
 type Sender { streams: List<Term>, relay: Size }
 
 // Sends to each stream in turn until `stop` is bound. It keeps to about three times the pace of
-// whoever is reading, however the threads are scheduled.
+// whoever is reading. If it has been descheduled, it makes up for no more than a block.
 fn Sender.run(self, item: Term, started: Term, stop: Term) {
-  var writers = @streams.map(stream => Writer(stream)), sent = 0
+  var writers = @streams.map(stream => Writer(stream)), sent = 0, skipped = 0
   while unknown_of(stop) is not none {
-    if sent > 40 + Store.read.calls.size / 2 { continue }
+    due = 40 + Store.read.calls.size / 2 - skipped
+    if sent > due { continue }
+    skipped += max(0, due - sent - block_size)
     expect sent < 24 * block_size
     for edit writer in writers {
       if sent % @relay == 0 { writer = Writer(writer.tail) }
@@ -193,4 +190,7 @@ test "a call gets to the tails of streams whose Writers never stop" (_seed: sim.
       expect lists.all(list => 40 <= list.size and 0 <= lists[0].size - list.size <= 1)
     }
   }))
+
+  // No Writer is left paused.
+  expect Store.remove_pause.calls.size == Store.add_pause.calls.size
 }

@@ -69,6 +69,8 @@ fn unify_on_draft(left: Term, right: Term) {
 type Unification { left: read Term, right: read Term }
 
 Unification is Transaction {
+  fn terms(self) -> List<Term> { [@left, @right] }
+
   fn run(self, edit draft: Draft) -> Clash? uses Store, tasks {
     claim if result is none {
       draft.agrees(@left.shape(), @right.shape())

@@ -1,0 +1,97 @@
+// Whom a call pauses, and for how long. streams.tests has the races that this is for.
+
+import cores
+import sim
+
+with Store = new_store()
+
+fn send_blocks(edit writer: Writer, count: Size) {
+  for n in 0..count * block_size { writer.send(:number(n)) }
+}
+
+// Returns a stream that has some blocks of items, and its Writer.
+fn started_stream(blocks: Size = 4) -> (Term, Writer) {
+  stream = unknowns(1)[0]
+  var writer = Writer(stream)
+  send_blocks(edit writer, blocks)
+  (stream, writer)
+}
+
+// Has `draft` read `count` links of a stream, and returns the rest.
+fn read_links(edit draft: Draft, stream: Term, count: Size) -> Term {
+  var rest = copy stream
+  for _ in 0..count { rest = args_of(draft.peek(rest))[1] }
+  rest
+}
+
+// Returns a draft of `term` that has seen `writer` send to `stream`, and read a block since.
+fn chasing(term: Term, stream: Term, edit writer: Writer) -> Draft {
+  var draft = Draft { chase: Chase { roots: [term] } }
+  rest = read_links(edit draft, stream, block_size)
+  send_blocks(edit writer, 1)
+  _ = read_links(edit draft, rest, block_size)
+  draft
+}
+
+fn is_paused(draft: Draft, writer: Writer) -> Bool {
+  writer.stream is some(stream) and draft.chase.paused.has(stream)
+}
+
+test "a stream that isn't growing is read once, and its Writer isn't paused" {
+  (stream, _) = started_stream()
+  before = Store.read.calls.size
+  _ = resolve(stream)
+  expect Store.add_pause never called
+  expect Store.read.calls.size - before <= 4 * block_size + 3
+  expect Store.stream_of.calls.size < 8
+}
+
+test "a chase pauses each stream in its term and no other, and reads no further than it must" {
+  var (stream, writer) = started_stream(100)
+  (beside, beside_writer) = started_stream()
+  (_, unrelated) = started_stream()
+  before = Store.read.calls.size
+  draft = chasing(pair(stream, list_of(beside)), stream, edit writer)
+  expect is_paused(draft, writer) and is_paused(draft, beside_writer)
+  expect not is_paused(draft, unrelated) and draft.chase.paused.size == 2
+  expect Store.read.calls.size - before < 4 * block_size
+}
+
+test "a paused Writer sends once the call ends, even if it's canceled, while others go on" {
+  (stream, first) = started_stream()
+  (tail, handed_over) = (copy first.tail, unknowns(1)[0])
+  simulate(only: [], () => cores.each(2, core => if core == 0 {
+    var writer = Writer(tail)
+    draft = chasing(stream, stream, edit writer)
+    unify(handed_over, list_of(writer.tail))
+    _ = started_stream(2)
+    expect peek(writer.tail) is :unknown(_)
+    _ = take draft
+  } else {
+    var writer = Writer(args_of(wait(handed_over))[0])
+    tasks.limit_waits(0s, () => writer.send(:atom("last")))
+    writer.close()
+  }))
+
+  expect resolve(stream).is_ground()
+}
+
+test "a caller that's stopped takes its pauses away" {
+  (stream, first) = started_stream()
+  sim.allow_panics(1)
+  expect tasks.isolated(() => {
+    var writer = Writer(first.tail)
+    draft = chasing(stream, stream, edit writer)
+    if is_paused(draft, writer) { panic("stopped") }
+  }) fails tasks.StopReport { .. }
+
+  expect Store.remove_pause.calls.size == 1
+}
+
+test "a Writer that gets to its gate before that caller's cleanups have run goes on" {
+  var (_, writer) = started_stream()
+  stream = writer.stream else panic("it has sent")
+  tasks.isolated(() => Store.add_pause(stream.shard(), stream, Pause()))
+  send_blocks(edit writer, 1)
+  expect Store.has_pause returned true
+}
