@@ -103,11 +103,45 @@ fn resolve_two_from_one_thread() {
   })
 }
 
+// Each stream would grow severalfold while the one before it was read.
+fn resolve_many(threads: Size) {
+  streams = unknowns(threads)
+  beside_writers(streams.map(stream => [stream]), () => {
+    for stream in args_of(resolve(node("row", copy streams))) { _ = length_of(stream) }
+  })
+}
+
+// The variable is inside a value, so the occurs check has to search all of the stream.
+fn bind_to_stream() {
+  [stream, inner, outer] = unknowns(3) else panic("there are three")
+  unify(outer, node("list", [inner]))
+  beside_writers([[stream]], () => {
+    unify(inner, stream) catch clash { fail Wrong { what: "{clash}" } }
+  })
+}
+
+// The calls overlap, and each may end while another still needs the Writer paused.
+fn resolve_from_three_threads() {
+  [stream, stop] = unknowns(2) else panic("there are two")
+  done = unknowns(3)
+  cores.each(4, core => if done.get(core) is some(own) {
+    _ = wait(stream)
+    for _ in 0..3 { _ = length_of(resolve(stream)) }
+    unify(own, :atom("yes"))
+    if done.all(each => peek(each) is :atom(_)) { unify(stop, :atom("yes")) }
+  } else {
+    send_until(stop, [stream])
+  })
+}
+
 fn main() {
   with Store = dataflow.new_store() {
     resolve_one()
     unify_with_nil()
     close_by_a_rival()
     resolve_two_from_one_thread()
+    resolve_many(6)
+    bind_to_stream()
+    resolve_from_three_threads()
   }
 }
