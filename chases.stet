@@ -29,7 +29,7 @@ fn Chase.step(edit self, cell: Cell) {
   if @scout.next() is some(variable) { @scout_at(variable) }
   :bound(binding) = cell else return
   rest = rest_of(binding.value) else return
-  if not @blocks.add(rest.block()) { return }
+  if not @blocks.add(rest.number / block_size) { return }
   stream = Store.stream_of(rest.shard(), rest) else return
   if @paused.has(stream) { return }
   arrivals = Store.arrivals(stream.shard(), stream)

@@ -11,8 +11,8 @@ internal fn Pause.new() -> Pause { Pause { id: tasks.Notify.new(), unit: tasks.c
 
 // A stream goes by the number of the first variable that a Writer made for it.
 internal type Gates {
-  // The stream that each Writer's block is for.
-  streams: Map<Size, Size> = Map(),
+  // The stream that each of the shard's blocks is for, up to the last that a Writer has taken.
+  streams: List<Size?> = [],
   gates: Map<Size, Gate> = Map(),
 }
 
@@ -20,9 +20,12 @@ type Gate { arrivals: Size = 0, pauses: Set<Pause> = Set() }
 
 internal fn Gates.new() -> Gates { Gates {} }
 
-internal fn Gates.add_block(edit self, block: Size, stream: Size) { @streams[block] = stream }
+internal fn Gates.add_block(edit self, block: Size, stream: Size) {
+  @streams.grow_to(block + 1, none)
+  @streams[block] = stream
+}
 
-internal fn Gates.stream_of(self, block: Size) -> Size? { @streams.get(block) }
+internal fn Gates.stream_of(self, block: Size) -> Size? { try @streams.get(block) }
 
 // Counts a Writer's arrival, and returns the pauses that it has to wait out.
 internal fn Gates.arrive(edit self, stream: Size) -> List<Pause> {

@@ -33,7 +33,8 @@ internal fn Variable.shard(self) -> Int { @page().shard() }
 
 fn Variable.row(self) -> Size { @page().row() }
 
-fn Variable.block(self) -> Size { @number / block_size }
+// Returns the position of the variable's block in its shard.
+fn Variable.block(self) -> Size { (@row() * page_size + @slot()) / block_size }
 
 fn Variable.slot(self) -> Slot { @number % page_size }
 
