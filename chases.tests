@@ -57,6 +57,17 @@ test "a chase pauses each stream in its term and no other, and reads no further 
   expect Store.read.calls.size - before < 4 * block_size
 }
 
+test "a call that runs again pauses a Writer that has woken up, before it reads the old items" {
+  var (stream, writer) = started_stream(20)
+  var draft = Draft { chase: Chase { roots: [stream] } }
+  _ = draft.resolve(stream)
+  send_blocks(edit writer, 1)
+  before = Store.stream_of.calls.size
+  _ = transact_locked(Resolution { term: stream }, variable_of(stream), 1, take draft.chase)
+  expect Store.add_pause.calls.size == 1
+  expect Store.stream_of.calls[before].args.variable.block() == 0
+}
+
 test "a paused Writer sends once the call ends, even if it's canceled, while others go on" {
   (stream, first) = started_stream()
   (tail, handed_over) = (copy first.tail, unknowns(1)[0])

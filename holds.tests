@@ -52,6 +52,21 @@ test "a need isn't lost while a join is half settled" {
   }) == [1]
 }
 
+test "a wait for all of a term ends once the heir has a value, while a join is half settled" {
+  [x, y] = unknowns_in(:apart, 2) else panic("there are two")
+  done = unknowns(1)[0]
+  _ = tasks.all(
+    () => {
+      let_others_run()
+      (attempt, planned) = hold_for(x, y)
+      expect attempt.decide(planned)
+      unify(x, :number(1))
+      expect wait(done, 1m) == list_of(:number(1))
+    },
+    () => unify(done, wait_resolved(list_of(y))),
+  )
+}
+
 test "a waiter can leave while a join is half settled" {
   [x, y] = unknowns_in(:apart, 2) else panic("there are two")
   bell = bell_for_value(y)

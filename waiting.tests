@@ -394,6 +394,13 @@ test "it still returns a value that's known, while others make variables" (_seed
   }))
 }
 
+test "once its time is up, wait_resolved only asks for news once, as more may keep coming" {
+  (x, ending) = (unknowns(1)[0], each(Ending.all))
+  Store.take_news.answer_next([variable_of(x)])
+  when_too_late(ending, timeout => { expect call_with(:for_all, x, timeout) == ending.reason() })
+  expect Store.take_news.calls.size == 1
+}
+
 test "a unit of work can ask for a known value any number of times after its time is up" {
   (x, ending) = (unknowns(1)[0], each(Ending.all))
   unify(x, :number(1))
