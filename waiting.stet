@@ -18,8 +18,7 @@ pub fn wait(term: Term, timeout: Duration = forever) -> Term fails tasks.CancelR
 pub fn wait_resolved(term: Term, timeout: Duration = forever) -> Term fails tasks.CancelReason
     uses Store, tasks {
   var vigil = Vigil { bell: Bell.new() }
-  vigil.walk.add(term)
-  tasks.limit_waits(timeout, () => vigil.keep())
+  tasks.limit_waits(timeout, () => vigil.keep(term))
   resolve(term)
 }
 
@@ -40,8 +39,9 @@ fn end_watch(variable: Variable, bell: Bell) {
   send(variable, :leave(bell))
 }
 
-// Returns once no unknown is left in the term.
-fn Vigil.keep(edit self) fails tasks.CancelReason {
+// Returns once no unknown is left in `term`.
+fn Vigil.keep(edit self, term: Term) fails tasks.CancelReason {
+  @walk.add(term)
   @finish_walk()
   while not @watched.is_empty() {
     was_late = @horizon.is_late
