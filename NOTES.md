@@ -1,7 +1,9 @@
 # Notes
 
 ## Open questions about the spec
-None.
+- **May a paused Writer hold up the other tasks on its thread?** It does, since it spins, as a call
+  does on a locked variable. Work on other threads goes on. If it slept they could run, but then
+  `send` could no longer be called from a shared value's method, or anywhere else that can't wait.
 
 ## Rules that must always hold
 1. A bound variable never changes.

@@ -156,8 +156,8 @@ wakes.stet.
   and that each variable is settled once, waking its own or taking in those that it inherits. That
   those steps add up to one wake each is only tested.
 - **A step that binds or joins an unknown leaves news of it** for each `wait_resolved` that's
-  watching it, and only that call's own steps drop the news. That the call watches every unknown in
-  its term, and wakes to act on the news, is only tested.
+  watching it. No step drops that news, apart from those that take it or end a watch. That the call
+  watches every unknown in its term, and wakes to act on the news, is only tested.
 - **An unknown never loses a mark** that the occurs check relies on, in a trial, a draft or a commit
   within one shard. A join within a page, or in a draft, gives the heir the marks of both.
 
@@ -181,5 +181,6 @@ means nothing if a term contains itself or joins go round in a circle.
   that they pause no other Writer and leave none paused.
 - That a commit that spans shards is all or nothing, even if its thread stalls or is stopped
   partway.
-- On real threads: that work goes on while another shard is locked, and large jobs, with terms a
-  million deep or wide, 20,000 waiters, and 100,000 races to close a loop.
+- On real threads: that work goes on while another shard is locked, that calls return beside up to
+  six busy Writers, and large jobs, with terms a million deep or wide, 20,000 waiters, and 100,000
+  races to close a loop.

@@ -63,6 +63,10 @@ internal fn Watches.report(edit self, number: Size) {
 
 internal fn Watches.take_news(edit self, bell: Bell) -> Set<Size> {
   claim every number: Size { result.has(number) == (old self).has_news(bell, number) }
+  claim every other: Bell, number: Size {
+    @is_watching(other, number) == (old self).is_watching(other, number)
+      and @has_news(other, number) == ((old self).has_news(other, number) and other != bell)
+  }
 
   @news.swap_remove(bell) else Set()
 }
