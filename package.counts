@@ -1,7 +1,8 @@
 @./dataflow
 =Attempt_decide#d543f836 bc5a3816 256 585b801b748610dd86abc37d82517c585b0100017c000186bb3486baeb80
+=Chase_step#73b8e55a 255c0413 8192 abc380585b0110dd80abc301420c01825101abc301000001fd0901000001ba8a011b7401c64101000001000001000001000001000080
 =Draft_assign#1549e616 bd184049 1024 10dd803e807fabc37f3e807cabc371000001253e7100017f2a3280
-=Draft_commit#da5584bb 66b7d887 256 3e808075c28030fd7743af801b7486825186bb34862a320130fd802a326f
+=Draft_commit#da5584bb 80ee8dc6 256 3e808075c28004ab7743af801b7486825186bb348630fd0104ab8030fd6f
 =Draft_first_unknown#94923edc 902ba414 512 1b7480000080000001
 =Draft_follow#06fb2e43 e53b771f 8192 00018060d78000008000017300007a000001
 =Draft_join#c627ee3f db8b77f1 128 70278010dd7f7d977f00017f00028000017f00017d10dd8081eb7f44e77d3e808000017f2a3280
@@ -10,7 +11,7 @@
 =Draft_mention_variable#0d59a3ff 3166e406 8192 84d98030fd80000279000078000075000001
 =Draft_patience#f5c02154 7e56ba07 512 445480b78280000001
 =Draft_peek#ab34347e 997c4f7e 4096 10dd8084d97e00007c00007a00000100007e
-=Draft_read#bd3461eb e246e5ce 8192 abc380000079abc38000000193a28086b980585b01585b80abc380585b801b748010dd7f10dd01585b01000080000001
+=Draft_read#bd3461eb 51d25c4a 8192 abc380000079abc38000000193a28086b980585b01585b80abc380585b801b748010dd7f10dd01585b01585b7f000080000001
 =Draft_recall#68f6623b 133733e8 512 3e8080000072abc38000017cabc37fabc37500016e10dd7cabc37900000100007c00007500007f
 =Draft_set#d4f84673 35889540 8192 abc380000180cacd80
 =Draft_standing#390e3bc2 b5791228 8192 abc3800001809e6580000080000001
@@ -20,6 +21,7 @@
 =Node_has_shape_of#cfc3da3f 59304aae 1048576 10dd80000080000001
 =Node_home#12ef5629 4726236a 1024 1b7480cb1076a4b776000001000080
 =Node_is_ground#46b08ce1 8af4d7c1 32768 fcdf80
+=Node_is_link#26babcc8 aa226ce4 16384 000280fcdf80000001
 =PageNumber_row#adae87c7 70d845de 2097152 984c80
 =PageNumber_shard#406e8cd1 d6341969 1048576 7c3a80
 =Page_add#1476ef8b 4d752e68 8192 10dd802a327f10dd7d30fd7b10dd793e807330fd7010dd792a327210dd7975c27978a5790001791fd46f000079000001
@@ -57,7 +59,7 @@
 =Page_value#3504e124 f0efe331 65536 3e808030fd8054dc01
 =Page_variable#e338f5fb a6cece4b 262144 93a280b78280000001
 =Place_cancel_cleanup#e417bacd 4f99c18e 16384 2a3280
-=Reader_next#0fffaf52 a8d6506f 16384 abc38010dd8000020100000110dd8000028010dd802a3280000001000001
+=Reader_next#0fffaf52 6dc0f4dd 16384 abc38010dd8000020100000110dd803e80802a3280000001000001
 =Shard_Store_export#15e1fba9 4f99c18e 65536 2a3280
 =Shard_Store_fill_in#1ba325ef 4f99c18e 32768 2a3280
 =Shard_Store_hold#8fa55f54 4f99c18e 2048 2a3280
@@ -80,19 +82,19 @@
 =Shard_interrupt#7dacc9c6 25a730ee 256 abc38010dd800000802a3201
 =Shard_link#265bd2e6 59880268 131072 75c2803e807fabc301000101cacd0100007f82517d00007300007d
 =Shard_link#f230612b 2cf0ee33 65536 a70480
-=Shard_move_waiters#f1853c1b 5d351858 16384 efc480fc72803e80807f11013e808030fd01000080000001
+=Shard_move_waiters#f1853c1b 49892d50 16384 d73c80fc72803e80807f11013e808030fd01000080000001
 =Shard_next_block#0c4bcb3a c6ff415f 32768 10dd80f578801b74748392749e9b74f13e740000011ceb80
 =Shard_next_block#f230612b 2cf0ee33 32768 a70480
 =Shard_read#319cb977 45234800 131072 75c2803e807e825174000174cacd7430fd80
 =Shard_read#f230612b 2cf0ee33 65536 a70480
-=Shard_settle#3ea610f6 f798f461 2048 abc3803e808010dd80abc3800001808d2680abc36f585b6f000101000180abc3800001010001800001801b7480c641010000802a3201000001000001
+=Shard_settle#3ea610f6 f798f461 2048 abc3803e808010dd80abc3800001808d2680abc36e585b6e000101000180abc3800001010001800001801b7480c641010000802a3201000001000001
 =Shard_settle#f230612b 2cf0ee33 2048 a70480
 =Shard_tell_waiters#aba93713 b981c563 16384 60d780000001000001412e80000080000001
 =Shard_tell_waiters#f230612b 2cf0ee33 16384 a70480
 =Shard_try_unify#909153e9 c45ace50 524288 10dd80585b79d15a801b7480abc38030fd80000079000001
 =Shard_try_unify#f230612b 2cf0ee33 524288 a70480
 =Shard_word#70b3f1bc b90f198e 262144 3e80805e12808eae80000001000001
-=Shard_write#45cf0f9e 65dd85a6 8192 55f5803e8080585b7b10dd80585b7b75c28001648055f5792a326a000079000001
+=Shard_write#45cf0f9e bf5ffc32 8192 55f5803e8080585b7b10dd80585b7b3e808010dd6c585b6c75c28001648055f5792a326a000079000001
 =Sighting_of#a79cea38 00000000 16384 000080
 =Supply_fresh#fce1d6b1 93299031 2097152 10dd80f8c68093a280cdcb80000001d15a741aff74000080000001
 =Supply_shard_for_block#9da2927d 077b5860 32768 10dd805f0c802a32802a3274
@@ -114,6 +116,7 @@
 =Visited_enter#90d602d9 062a439c 512 cb10802a3201f9e580
 =Wake_cleanup#1decaa6c f8ea1c00 16384 04ab80
 =Wake_step#12a7d3e8 4f99c18e 16384 2a3280
+=Walk_next#a580a78a 4f99c18e 8192 2a3280
 =Word_at#f2f8abdf 0727dadf 131072 70cb80
 =Word_complete_if#ebdee26b 7ba2e10f 1048576 0002802a327f00007d
 =Word_flags#094e428f 4d6c125f 131072 a41080
@@ -131,7 +134,8 @@
 =Word_standing#8870cbc3 f8ea1c00 65536 04ab80
 =Word_start#d2315d34 9c19cdbf 524288 a8ed80
 =Word_with_next_rank#98270ffa ea0621ff 65536 b2a980
-=Writer_send#6bf9abe5 08c6ee7f 16384 abc380000101585b801b7483000582c75e80044180c64101bb3401bb34820000019bb58055f580abc380000180000001abc369000169000080000001
+=Writer_send#6bf9abe5 2586c7e1 16384 abc380405b80585b7410dd80000101585b801b7483000582c75e80044180c64101bb3401bb34820000019bb58055f580abc380000180000001abc369000169000080000001
+=Writer_start_block#e4955f87 1f7732c8 256 10dd8010dd6e43af6e10dd80585b8010dd8000018000016e30fd80
 =export#468188a2 ea980504 65536 00018073f28000007f00000100016d2a327d000001
 =find_end#4f161e0b e53b771f 65536 00018060d78000007d00010100007f000001
 =finish#6f6500da 579474f4 256 514c800001801b748621e486baeb80000001
@@ -139,6 +143,7 @@
 =home_of#f877dc8b bc9e1d23 524288 10dd8010dd7b2a327b10dd7f10dd012a3201eb687f00017f00010110dd7f2a327f000001
 =is_same_leaf#c137a70d 3ac7b9a0 524288 10dd8010dd012a320110dd8010dd01fcdf0110dd8010dd80000080000001
 =page_of#84d1cf96 70d845de 8388608 984c80
+=pass_gate#702646b1 837d0f39 256 43af801b748000010175c2013e8001bb3401000080
 =peek#0a189fbb 997c4f7e 65536 10dd8084d97f00007c00007e00000100007c
 =remember#5e1c119c 200e51e6 256 0001801b748310dd82585b77bb3482000080
 =resolve#465e329d 7c0175b2 16384 3e8080000001abc380000180585b01000080
@@ -147,11 +152,13 @@
 =send#14ae4603 1524c5ed 16384 00018080b480000080000101585b01000101000001
 =size_of#398969cf 92b55784 2097152 10dd8010dd80000079000080
 =sleep_until#ae51122a 64cbad0e 16384 121680825101000101000101585b0175c2802a3280abc3010001010001012a3201
-=transact#c8629b71 c6494b9e 256 9daa80000001ef69802a32802a3201
+=transact#c8629b71 f690509d 256 9b29802a3201605f8030fd802a3201
 =unify#b5586a4d 1057f959 524288 abc380825180585b7900018000010100048010dd80121677abc301000101000101585b01585b77000072abc36a00016a000080000059000001
 =unknown_of#1e3e82e7 b093363a 65536 10dd8000018073f28000007e3e800100000100017300017300007e000001000001
 =wait#53686ad7 f54e3c06 32768 abc38082517e2a327e00000100007e
 =weight_of#59b14dc8 78ceb7c6 4194304 212880
+@./gates
+=Gates_add_block#dfe7367e fc3018c5 256 345080725d80000080
 @./symbols
 =Symbols_add_new#426c889f 14251db4 2048 10dd80000001d71080585b7b568c801b748011ae01bb34010fdf80d5818070170110dd0110dd01cb10010002013c8001a33a80
 =Symbols_grow#cf90e69c 2bf374ab 512 4cb0801b7480568c011b740111ae01bb34010fdf01a3b801f93d0110dd0110dd01cb10010002013c80011d6101000080
@@ -165,3 +172,5 @@
 =Waiters_release_but_one#87f3c700 ab313e74 16384 1b748000018010dd80585b802a3280
 =ring#1d4484d1 4f99c18e 16384 2a3280
 =ring_all#da1c48fb b4a98213 65536 0001801b7480c64165000080
+@./watches
+=Watches_report#83596f35 6e7d8b70 16384 abc3800001011b7401c64101000001000080
