@@ -22,8 +22,8 @@
 9. No two nodes have the same id. Unification and the pages' caches take two that do for one.
 10. While a thread waits for all of a term, every unknown in it becomes needed, whichever others are
     still unknown. Once that call has ended in any way, it needs nothing more and leaves no waiter.
-11. A Writer that never stops can't keep `resolve` or `unify` from returning. It may be held up until
-    the call ends, but its sends don't fail for that.
+11. A Writer that never stops can't keep `resolve` or `unify` from returning. It may be held up
+    until the call ends, but its sends don't fail for that.
 
 ## Other rules
 - A node with no arguments is the atom of that name. Nodes match only if they have the same name and

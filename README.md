@@ -177,8 +177,8 @@ means nothing if a term contains itself or joins go round in a circle.
   what's needed are compared with a plain version after each call, also during a `wait_resolved` and
   after each way that it can end. Each call that sleeps is also tried against a writer that stays
   ahead of it.
-- That `resolve` and `unify` return beside Writers that never stop, with an answer of one moment, and
-  that they pause no other Writer and leave none paused.
+- That `resolve` and `unify` return beside Writers that never stop, with an answer of one moment,
+  and that they pause no other Writer and leave none paused.
 - That a commit that spans shards is all or nothing, even if its thread stalls or is stopped
   partway.
 - On real threads: that work goes on while another shard is locked, that calls return beside up to
