@@ -1,9 +1,14 @@
 # Notes
 
 ## Open questions about the spec
-- **May a paused Writer hold up the other tasks on its thread?** It does, since it spins, as a call
-  does on a locked variable. Work on other threads goes on. If it slept they could run, but then
-  `send` could no longer be called from a shared value's method, or anywhere else that can't wait.
+- **Is a deadline around a worker's wait a timeout?** It's taken to be, since the worker goes on
+  when it passes. So under a deadline for the whole job, such as `tasks.within`, no worker is ever
+  blocked. Telling that deadline from a worker's own takes the clock, which every program that uses
+  the package would then have to grant.
+- **Should a plain `wait` inside a worker's work block the worker?** It doesn't, and counts as any
+  other sleep. A worker waits through its own methods, such as `worker.wait`. Stet has no way to ask
+  which task is calling, so a plain wait could be from a task that the worker started and is
+  running beside.
 
 ## Rules that must always hold
 1. A bound variable never changes.
@@ -24,6 +29,11 @@
     still unknown. Once that call has ended in any way, it needs nothing more and leaves no waiter.
 11. A Writer that never stops can't keep `resolve` or `unify` from returning. It may be held up
     until the call ends, but its sends don't fail for that.
+12. A team is never reported while one of its workers could go on. Once none can, the asker always
+    wakes. A report is true of one moment during the call.
+13. Asking binds nothing, makes nothing needed and wakes no worker.
+14. Each wait ends exactly once. A release says that it released a worker only if that wait fails.
+    It only applies to the wait that was reported, and not once that has been answered or has ended.
 
 ## Other rules
 - A node with no arguments is the atom of that name. Nodes match only if they have the same name and
@@ -49,3 +59,11 @@
   a paused one's tail. `close` isn't paused.
 - A stream is `cons(item, rest)`, ending in `nil`. Dropping a Writer doesn't close it. Two Writers
   on one tail clash, unless they send items that agree.
+- An enrollment is for one piece of work, and running it again panics. Names needn't differ.
+- A worker owes nothing once its unknown has a value, even one that has other unknowns in it.
+- A wait for all of a term is one wait until all of it is known. So a release still applies if part
+  has come since the report.
+- A worker that's both released and canceled fails as released. A release ignores another team's
+  workers, and counts a worker that's given twice once.
+- A cancel from another thread only makes a worker count as running once it has reached the worker.
+- A worker that asks about its own team is running, so it waits until its timeout.
