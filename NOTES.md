@@ -3,8 +3,8 @@
 ## Open questions about the spec
 - **Is a deadline around a worker's wait a timeout?** It's taken to be, since the worker goes on
   when it passes. So under a deadline for the whole job, such as `tasks.within`, no worker is ever
-  blocked. Telling that deadline from a worker's own takes the clock, which every program that uses
-  the package would then have to grant.
+  blocked. Telling that deadline from a worker's own takes the clock, which the package doesn't use
+  and its users would have to grant.
 - **Should a plain `wait` inside a worker's work block the worker?** It doesn't, and counts as any
   other sleep. A worker waits through its own methods, such as `worker.wait`. Stet has no way to ask
   which task is calling, so a plain wait could be from a task that the worker started and is

@@ -129,3 +129,25 @@ fn unify_by(route: Route, left: Term, right: Term, home: Variable) -> Bool {
 fn draw_route() -> Route {
   sim.one_of([Route.usual, :usual, :usual, :draft, :locked_draft])
 }
+
+// The ways that a call's time can be up before it starts.
+type Ending = own_timeout | outer_deadline | canceled
+
+// Runs `act` once the time is up, and passes it the timeout to use.
+fn when_too_late(ending: Ending, act: concurrent fn(Duration) fails tasks.CancelReason) {
+  match ending {
+    :own_timeout => act(0s)
+    :outer_deadline => tasks.limit_waits(0s, () => act(forever))
+    :canceled => tasks.cancel_when(
+      () => {
+        _ = tasks.sleep(forever)
+        act(forever)
+      },
+      () => {},
+    )
+  }
+}
+
+fn Ending.reason(self) -> tasks.CancelReason {
+  if self == :canceled { :by_sibling } else { :timed_out }
+}

@@ -101,6 +101,12 @@ pub port Store {
   internal add_pause(key: Int, stream: StreamId, pause: Pause)
   internal remove_pause(key: Int, stream: StreamId, pause: Pause)
 
+  // These keep the teams' rosters, which rosters.stet explains.
+  internal add_team(key: Int) -> Team
+  internal enroll(key: Int, team: Team, take member: Member) -> Seat
+  internal tell_roster(key: Int, seat: Seat, take event: Event) -> Phase
+  internal lull(key: Int, team: Team) readonly -> Lull?
+
   // These keep what's known of large nodes, which mentions.stet explains.
   internal remember(key: Int, id: NodeId, mention: Mention)
   internal recall(key: Int, id: NodeId) readonly -> Mention?
@@ -136,6 +142,7 @@ pub locked type Shard {
   attempts: Map<AttemptId, Progress> = Map(),
   mentions: Map<NodeId, Mention> = Map(),
   gates: Gates = Gates(),
+  rosters: List<Roster> = [],
   trial: Trial = Trial {},
   last_dealt: Int = -1,
 }
@@ -432,6 +439,25 @@ pub Shard is Store {
   fn remove_pause(edit self, _key: Int, stream: StreamId, pause: Pause) {
     @gates.remove_pause(stream.number, pause)
   }
+
+  fn add_team(edit self, key: Int) -> Team uses tasks {
+    @rosters.push(Roster {})
+    Team { store: @store, shard: key, position: @rosters.size - 1, quiet: tasks.Notify.new() }
+  }
+
+  fn enroll(edit self, _key: Int, team: Team, take member: Member) -> Seat {
+    Seat { team, number: @rosters[team.position_in(@store)].enroll(member) }
+  }
+
+  fn tell_roster(edit self, _key: Int, seat: Seat, take event: Event) -> Phase uses tasks {
+    edit roster = @rosters[seat.team.position_in(@store)]
+    lull = roster.lull()
+    before = roster.handle(seat.number, event)
+    if roster.lull() is some(now) and now != lull { seat.team.quiet.wake_all() }
+    before
+  }
+
+  fn lull(self, _key: Int, team: Team) -> Lull? { @rosters[team.position_in(@store)].lull() }
 
   fn remember(edit self, _key: Int, id: NodeId, mention: Mention) { @mentions[id] = mention }
 

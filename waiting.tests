@@ -289,24 +289,8 @@ test "wait_resolved handles very deep terms, and those that share their parts" {
   )
 }
 
-// The calls that take a timeout, and the ways that their time can be up before they start.
+// The calls that take a timeout.
 type Sleep = for_top | for_all | for_need | for_item
-type Ending = own_timeout | outer_deadline | canceled
-
-// Runs `act` once the time is up, and passes it the timeout to use.
-fn when_too_late(ending: Ending, act: concurrent fn(Duration) fails tasks.CancelReason) {
-  match ending {
-    :own_timeout => act(0s)
-    :outer_deadline => tasks.limit_waits(0s, () => act(forever))
-    :canceled => tasks.cancel_when(
-      () => {
-        _ = tasks.sleep(forever)
-        act(forever)
-      },
-      () => {},
-    )
-  }
-}
 
 // Returns why the call gave up, or none if it returned.
 fn call_with(sleep: Sleep, term: Term, timeout: Duration) -> tasks.CancelReason? {
@@ -322,10 +306,6 @@ fn call_with(sleep: Sleep, term: Term, timeout: Duration) -> tasks.CancelReason?
   }
 
   none
-}
-
-fn Ending.reason(self) -> tasks.CancelReason {
-  if self == :canceled { :by_sibling } else { :timed_out }
 }
 
 // Adds links to a stream. Each has an unknown marker, and items that are slower to read than to
