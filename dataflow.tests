@@ -151,3 +151,10 @@ fn when_too_late(ending: Ending, act: concurrent fn(Duration) fails tasks.Cancel
 fn Ending.reason(self) -> tasks.CancelReason {
   if self == :canceled { :by_sibling } else { :timed_out }
 }
+
+fn wait_as(edit worker: Worker, awaited: Awaited, term: Term, timeout: Duration = forever) {
+  match awaited {
+    :value => _ = worker.wait(term, timeout)
+    :need => worker.wait_needed(term, timeout)
+  }
+}

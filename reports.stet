@@ -1,8 +1,108 @@
+// An asker waits for a lull, in which the roster lists every worker as asleep, and then surveys the
+// team.
+//
+// 1. It reads each worker's wait, and finds the unknowns that it's on.
+// 2. It reads what all of those stand for, at one moment.
+// 3. It checks that no worker has been woken, and then that the lull isn't over.
+//
+// Neither a wake nor the end of a lull is ever undone, so every worker was blocked at that moment.
+// If one has been woken, it's going to end the lull, and the asker waits for the next.
+
 part of dataflow
 
-// Sleeps until none of the team's workers is running. It fails as `wait` does.
-pub fn Team.ask(self, timeout: Duration = forever) fails tasks.CancelReason uses Store, tasks {
-  if not @quiet.wait_until(timeout, () => Store.lull(@shard, self) is not none) {
-    fail tasks.cancel_reason() else :timed_out
+// A team at a moment when none of its workers was running. `blocked` is in order of enrollment, and
+// is empty if they've all ended.
+pub data Report { blocked: List<Blocked> }
+
+// One wait of one worker. `unknowns` are as `resolve` gives them, from the left, each once.
+pub type Blocked {
+  pub readonly name: Text,
+  pub readonly awaited: Awaited,
+  pub readonly unknowns: List<Term>,
+}
+
+Blocked is Equal
+
+// This is well over what each step of a survey takes.
+const rest_per_step = 1us
+
+// Sleeps until none of the team's workers is running, and reports on those that are blocked. It's
+// for a task outside the team. It fails as `wait` does.
+pub fn Team.ask(self, timeout: Duration = forever) -> Report fails tasks.CancelReason
+    uses Store, tasks {
+  tasks.limit_waits(timeout, () => {
+    var last: Lull? = none, steps = 0
+    loop {
+      lull = @next_lull(last)
+
+      // Each time that one worker wakes another there may be a lull, so the asker rests for longer
+      // than it wasted on the last. Even 0s lets a worker on this thread hear of a cancel.
+      is_late = tasks.is_canceled() or tasks.sleep(rest_per_step * steps) is not :woke
+      var survey = Survey { team: self, lull }
+      if survey.report() is some(report) { return report }
+      if is_late { fail tasks.cancel_reason() else :timed_out }
+      (last, steps) = (lull, survey.steps)
+    }
+  })
+}
+
+fn Team.next_lull(self, last: Lull?) -> Lull fails tasks.CancelReason {
+  var found: Lull? = none
+  is_new = @quiet.wait_until(forever, () => {
+    found = Store.lull(@shard, self)
+    found is not none and found != last
+  })
+
+  if is_new and found is some(lull) { return lull }
+  fail tasks.cancel_reason() else :timed_out
+}
+
+type Survey { team: Team, lull: Lull, steps: Size = 0 }
+
+// Returns none if a worker turns out to be running.
+fn Survey.report(edit self) -> Report? {
+  var sleepers = List<SleepingWorker>()
+  for at in 0..@lull.sleepers {
+    @steps += 1
+    sleeper = try Store.sleeper(@team.shard, @team, @lull, at)
+    if not sleeper.is_blocked() { return none }
+    sleepers.push(sleeper)
+  }
+
+  sleepers.sort_by_int(sleeper => sleeper.seat.number)
+  found = sleepers.map(sleeper => sleeper.wait.variables())
+  heirs = transact(Heirs { variables: found.flatten() })
+  if not (sleepers.all(sleeper => sleeper.is_blocked()) and @is_current()) { return none }
+  Report {
+    blocked: List.filled_by(sleepers.size, at => Blocked {
+      name: sleepers[at].name,
+      awaited: sleepers[at].wait.awaited,
+      unknowns: found[at].map(variable => Term.unknown(heirs[variable])),
+    }),
+  }
+}
+
+fn Wait.variables(self) -> List<Variable> {
+  if @term is :unknown(variable) { [variable] } else { [] }
+}
+
+fn Survey.is_current(self) -> Bool { Store.lull(@team.shard, @team) == @lull }
+
+// A worker whose unit of work has been stopped stays on the roster until its cleanup has run.
+fn SleepingWorker.is_blocked(self) -> Bool { not @wait.has_woken() and not @wait.unit.has_ended() }
+
+// Finds the unknown that each variable stands for. It leaves out those that have values.
+type Heirs { variables: List<Variable> }
+
+Heirs is Transaction {
+  fn terms(self) -> List<Term> { [] }
+
+  fn run(self, edit draft: Draft) -> Map<Variable, Variable> uses Store, tasks {
+    var heirs = Map<Variable, Variable>()
+    for variable in @variables {
+      if draft.follow(variable) is :unknown(heir) { heirs[variable] = heir }
+    }
+
+    heirs
   }
 }

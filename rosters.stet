@@ -1,35 +1,51 @@
 // A roster has the workers of one team that haven't ended, and what each has said that it's doing.
+//
+// Only a worker says that it's asleep or awake, so that binding a variable costs nothing more. One
+// that's listed as asleep may have been woken since, and reports.stet checks for that.
 
 part of dataflow
 
-type Phase = enrolled | running | ended
+type Phase = enrolled | running | asleep | ended
 
 // A worker's enrollment is `dropped` whether or not it was used.
-type Event = started | finished | dropped
+type Event = started | fell_asleep(Wait) | ended_wait | finished | dropped
 
 table next_phase(phase: Phase, event: Event) -> Phase {
-  :enrolled | :started  => :running
-  :enrolled | :dropped  => :ended
-  _         | :finished => :ended
-  _         | _         => phase
+  :enrolled | :started        => :running
+  :enrolled | :dropped        => :ended
+  :running  | :fell_asleep(_) => :asleep
+  :asleep   | :ended_wait     => :running
+  _         | :finished       => :ended
+  _         | _               => phase
 }
 
-type Member { name: Text, phase: Phase = :enrolled }
+type Member { name: Text, phase: Phase = :enrolled, wait: Wait? = none }
 
 // A worker's number is the version that enrolled it, so they're in order of enrollment.
-type Roster { members: Map<Size, Member> = Map(), version: Size = 0 }
+type Roster { members: Map<Size, Member> = Map(), sleepers: Size = 0, version: Size = 0 }
 
-// A stretch of time in which all of a team's workers have ended.
-type Lull { version: Size }
+// A stretch of time in which all of a team's workers are listed as asleep, and none of them stirs.
+type Lull { version: Size, sleepers: Size }
 
 fn Roster.lull(self) -> Lull? {
-  if @members.is_empty() { Lull { version: @version } } else { none }
+  if @sleepers == @members.size { Lull { version: @version, sleepers: @sleepers } } else { none }
+}
+
+// A worker that's asleep in a lull.
+type SleepingWorker { seat: Seat, name: Text, wait: Wait }
+
+// Returns the sleeper at position `at`, or none if the lull is over. They're in no useful order.
+fn Roster.sleeper(self, team: Team, lull: Lull, at: Size) -> SleepingWorker? {
+  if @lull() != lull { return none }
+  member = @members.value_at(at)
+  wait = member.wait else panic("a sleeper has a wait")
+  SleepingWorker { seat: Seat { team, number: @members.key_at(at) }, name: member.name, wait }
 }
 
 // Returns the new worker's number.
-fn Roster.enroll(edit self, take member: Member) -> Size {
+fn Roster.enroll(edit self, take name: Text) -> Size {
   @version += 1
-  @members[@version] = member
+  @members[@version] = Member { name }
   @version
 }
 
@@ -39,6 +55,8 @@ fn Roster.handle(edit self, number: Size, take event: Event) -> Phase {
   (before, after) = (member.phase, next_phase(member.phase, event))
   if after == before { return before }
   member.phase = after
+  member.wait = if event is :fell_asleep(wait) { wait } else { none }
+  @sleepers += Int(after == :asleep) - Int(before == :asleep)
   @version += 1
   if after == :ended { _ = @members.swap_remove(number) }
 

@@ -103,9 +103,10 @@ pub port Store {
 
   // These keep the teams' rosters, which rosters.stet explains.
   internal add_team(key: Int) -> Team
-  internal enroll(key: Int, team: Team, take member: Member) -> Seat
+  internal enroll(key: Int, team: Team, take name: Text) -> Seat
   internal tell_roster(key: Int, seat: Seat, take event: Event) -> Phase
   internal lull(key: Int, team: Team) readonly -> Lull?
+  internal sleeper(key: Int, team: Team, lull: Lull, at: Size) readonly -> SleepingWorker?
 
   // These keep what's known of large nodes, which mentions.stet explains.
   internal remember(key: Int, id: NodeId, mention: Mention)
@@ -445,8 +446,8 @@ pub Shard is Store {
     Team { store: @store, shard: key, position: @rosters.size - 1, quiet: tasks.Notify.new() }
   }
 
-  fn enroll(edit self, _key: Int, team: Team, take member: Member) -> Seat {
-    Seat { team, number: @rosters[team.position_in(@store)].enroll(member) }
+  fn enroll(edit self, _key: Int, team: Team, take name: Text) -> Seat {
+    Seat { team, number: @rosters[team.position_in(@store)].enroll(name) }
   }
 
   fn tell_roster(edit self, _key: Int, seat: Seat, take event: Event) -> Phase uses tasks {
@@ -458,6 +459,10 @@ pub Shard is Store {
   }
 
   fn lull(self, _key: Int, team: Team) -> Lull? { @rosters[team.position_in(@store)].lull() }
+
+  fn sleeper(self, _key: Int, team: Team, lull: Lull, at: Size) -> SleepingWorker? {
+    @rosters[team.position_in(@store)].sleeper(team, lull, at)
+  }
 
   fn remember(edit self, _key: Int, id: NodeId, mention: Mention) { @mentions[id] = mention }
 

@@ -69,7 +69,12 @@ pub NotAStream is Shown {
 // the stream. If it fails, the Reader stays where it was.
 pub fn Reader.next(edit self, timeout: Duration = forever) -> Term?
     fails NotAStream | tasks.CancelReason uses Store, tasks {
-  match wait(@rest, timeout) {
+  @advance(wait(@rest, timeout))
+}
+
+// `top` is the value of the Reader's `rest`.
+fn Reader.advance(edit self, top: Term) -> Term? fails NotAStream {
+  match top {
     :atom("nil") => none
     :node(link) if link.is_link() => {
       @rest = link.args[1]

@@ -23,7 +23,7 @@ fn Seat.tell(self, take event: Event) -> Phase { Store.tell_roster(@team.shard, 
 // Adds a worker, which counts as running from now on. So enroll it before its task is started, and
 // then nobody can ask too soon.
 pub fn Team.enroll(self, take name: Text) -> Enrollment uses Store, tasks {
-  Enrollment { seat: Store.enroll(@shard, self, Member { name }) }
+  Enrollment { seat: Store.enroll(@shard, self, name) }
 }
 
 // A worker that may not have started yet. Dropping this unused ends the worker.
@@ -38,5 +38,70 @@ pub fn Enrollment.run<R: Owned, E>(self, work: fn(edit Worker) -> R fails E) -> 
   work(edit worker)
 }
 
-// A worker that's at work.
+// A worker that's at work. It's only blocked in one of its own methods, which wait as the functions
+// with the same names do. They edit it, so a task that it starts can't wait in its name.
 pub unique type Worker { seat: Seat } cleanup seat.tell(:finished)
+
+pub fn Worker.wait(edit self, term: Term, timeout: Duration = forever) -> Term
+    fails tasks.CancelReason uses Store, tasks {
+  if is_limited(timeout) { return wait(term, timeout) }
+  if unknown_of(term) is some(variable) {
+    wait = Wait.new(:value, :unknown(variable))
+    @wait_on(variable, :await_value(wait.bell), wait)
+  }
+
+  peek(term)
+}
+
+pub fn Worker.wait_needed(edit self, term: Term, timeout: Duration = forever)
+    fails tasks.CancelReason uses Store, tasks {
+  if is_limited(timeout) { return wait_needed(term, timeout) }
+  variable = unknown_of(term) else return
+  wait = Wait.new(:need, :unknown(variable))
+  @wait_on(variable, :await_need(wait.bell), wait)
+}
+
+// Like `reader.next()`.
+pub fn Worker.next(edit self, edit reader: Reader, timeout: Duration = forever) -> Term?
+    fails NotAStream | tasks.CancelReason uses Store, tasks {
+  reader.advance(@wait(reader.rest, timeout))
+}
+
+// A wait that will end by itself doesn't block its worker, so the roster isn't told of it.
+fn is_limited(timeout: Duration) -> Bool { min(timeout, tasks.deadline_left()) < forever }
+
+fn Worker.wait_on(self, variable: Variable, request: Request, wait: Wait) {
+  place = Place { variable, bell: wait.bell }
+  send(variable, request)
+  has_woken = @sleep(wait)
+  _ = @seat.tell(:ended_wait)
+  if not has_woken { fail tasks.cancel_reason() else :timed_out }
+
+  // Whoever woke it has already taken the bell out.
+  place.cancel_cleanup()
+}
+
+// Returns false if the task is canceled first. The wait's bell has to be among the waiters already.
+fn Worker.sleep(self, wait: Wait) -> Bool {
+  wait.bell.wait_until(forever, () => {
+    if wait.has_woken() { return true }
+    if not tasks.is_canceled() { _ = @seat.tell(:fell_asleep(wait)) }
+    false
+  })
+}
+
+// What a worker waits for. A stream's reader waits for the `value` of its tail.
+pub type Awaited = value | need
+
+// One of a worker's waits. No other has the same bell.
+type Wait { bell: Bell, awaited: Awaited, term: Term, unit: tasks.UnitId }
+
+fn Wait.new(awaited: Awaited, take term: Term) -> Wait {
+  Wait { bell: Bell.new(), awaited, term, unit: tasks.current_unit() }
+}
+
+// Returns whether the worker has something to do. That stays true until it has run. An asker goes
+// by this too, so it never waits for a worker that's going to sleep on.
+fn Wait.has_woken(self) -> Bool {
+  if @awaited == :need { is_needed(@term) } else { unknown_of(@term) is none }
+}

@@ -1,0 +1,120 @@
+import cores
+import sim
+
+with Store = new_store()
+
+fn lines(report: Report) -> List<Text> {
+  report.blocked.map(each => "{each.name} {each.awaited} {each.unknowns}")
+}
+
+test "a report lists what each blocked worker waits for, in order of enrollment" {
+  [x, y, z, stream] = unknowns_in(each(Layout.all), 4) else panic("there are four")
+  team = Team()
+  enrollments = ["ends", "reads", "waits", "makes"].map(name => team.enroll(name))
+  simulate(only: [], () => cores.each(5, core => match core {
+    0 => enrollments[0].run(_ => unify(x, z))
+    1 => enrollments[1].run(worker => {
+      var reader = Reader(stream)
+      expect worker.next(edit reader) is none
+    })
+    2 => enrollments[2].run(worker => { expect worker.wait(z) == :number(1) })
+    3 => enrollments[3].run(worker => worker.wait_needed(y))
+    else => {
+      report = team.ask()
+      expect lines(report)
+        == ["reads value [{stream}]", "waits value [{peek(x)}]", "makes need [{y}]"]
+      expect team.ask(0s) == report and not is_needed(y)
+      need(y)
+      unify(x, :number(1))
+      expect lines(team.ask()) == ["reads value [{stream}]"]
+      Writer(stream).close()
+      expect team.ask().blocked.is_empty()
+    }
+  }))
+}
+
+test "case 3: a worker that's yet to start, sleeps or waits with a timeout is running" {
+  sim.set_max_delay(0ms)
+  [x, y] = unknowns(2) else panic("there are two")
+  (team, start) = (Team(), Clock.monotonic())
+  (a, b) = (team.enroll("a"), team.enroll("b"))
+  _ = team.enroll("c")
+  _ = tasks.all(
+    () => {
+      expect team.ask(500ms) fails :timed_out
+      expect Clock.monotonic() - start == 500ms
+      expect team.ask().blocked.is_empty()
+      expect 3s <= Clock.monotonic() - start < 3010ms
+    },
+    () => a.run(worker => { expect worker.wait(x) == :number(1) }),
+    () => {
+      _ = tasks.sleep(1s)
+      b.run(worker => {
+        _ = tasks.sleep(1s)
+        expect worker.wait(y, 1s) fails :timed_out
+        unify(x, :number(1))
+      })
+    },
+  )
+}
+
+test "a worker that has been woken is running, even if its thread is too busy to run it" {
+  [x, y] = unknowns_in(each(Layout.all), 2) else panic("there are two")
+  (team, awaited) = (Team(), each(Awaited.all))
+  enrollment = team.enroll("a")
+  _ = tasks.all(
+    () => {
+      expect team.ask().blocked.size == 1
+      unify(x, y)
+      expect team.ask(0s).blocked[0].unknowns == [peek(x)]
+      if awaited == :need { need(y) } else { unify(y, :number(1)) }
+      expect team.ask(0s) fails :timed_out
+      expect team.ask().blocked.is_empty()
+    },
+    () => enrollment.run(worker => wait_as(edit worker, awaited, x)),
+  )
+}
+
+test "a worker is running if its wait has a timeout or a deadline, or is canceled" {
+  (x, team, awaited) = (unknowns(1)[0], Team(), each(Awaited.all))
+  enrollment = team.enroll("a")
+  _ = tasks.all(
+    () => { expect team.ask().blocked.is_empty() },
+    () => enrollment.run(worker => {
+      expect wait_as(edit worker, awaited, x, 1h) fails :timed_out
+      expect tasks.limit_waits(1h, () => wait_as(edit worker, awaited, x)) fails :timed_out
+      tasks.cancel_when(
+        () => {
+          _ = tasks.sleep(forever)
+          expect wait_as(edit worker, awaited, x) fails :by_sibling
+        },
+        () => {},
+      )
+    }),
+  )
+  expect Store.tell_roster.calls.all(call => call.args.event is not :fell_asleep(_))
+}
+
+test "a worker that's canceled or stopped in its sleep isn't reported again" {
+  sim.allow_panics(1)
+  [x, stop] = unknowns(2) else panic("there are two")
+  (team, awaited, panics) = (Team(), each(Awaited.all), each(true, false))
+  enrollment = team.enroll("a")
+  _ = tasks.all(
+    () => {
+      expect team.ask().blocked.size == 1
+      unify(stop, :number(1))
+      expect team.ask().blocked.is_empty()
+    },
+    () => tasks.isolated(() => enrollment.run(worker => {
+      tasks.cancel_when(
+        () => { expect wait_as(edit worker, awaited, x) fails :by_sibling },
+        () => {
+          _ = wait(stop) catch _ { return }
+          if panics { panic("stopped") }
+        },
+      )
+      let_others_run()
+    })) catch _ {},
+  )
+}
