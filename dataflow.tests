@@ -155,6 +155,7 @@ fn Ending.reason(self) -> tasks.CancelReason {
 fn wait_as(edit worker: Worker, awaited: Awaited, term: Term, timeout: Duration = forever) {
   match awaited {
     :value => _ = worker.wait(term, timeout)
+    :whole => _ = worker.wait_resolved(list_of(term), timeout)
     :need => worker.wait_needed(term, timeout)
   }
 }

@@ -57,10 +57,10 @@ fn Team.next_lull(self, last: Lull?) -> Lull fails tasks.CancelReason {
   fail tasks.cancel_reason() else :timed_out
 }
 
-type Survey { team: Team, lull: Lull, steps: Size = 0 }
+type Survey { team: Team, lull: Lull, steps: Size = 0, horizon: Horizon = Horizon {} }
 
 // Returns none if a worker turns out to be running.
-fn Survey.report(edit self) -> Report? {
+fn Survey.report(edit self) -> Report? fails tasks.CancelReason {
   var sleepers = List<SleepingWorker>()
   for at in 0..@lull.sleepers {
     @steps += 1
@@ -70,20 +70,42 @@ fn Survey.report(edit self) -> Report? {
   }
 
   sleepers.sort_by_int(sleeper => sleeper.seat.number)
-  found = sleepers.map(sleeper => sleeper.wait.variables())
+  var found = List<List<Variable>>()
+  for sleeper in sleepers { found.push(try @unknowns_in(sleeper.wait.term)) }
   heirs = transact(Heirs { variables: found.flatten() })
   if not (sleepers.all(sleeper => sleeper.is_blocked()) and @is_current()) { return none }
   Report {
     blocked: List.filled_by(sleepers.size, at => Blocked {
       name: sleepers[at].name,
       awaited: sleepers[at].wait.awaited,
-      unknowns: found[at].map(variable => Term.unknown(heirs[variable])),
+      unknowns: Set.of(found[at].map(variable => heirs[variable])).map(heir => Term.unknown(heir)),
     }),
   }
 }
 
-fn Wait.variables(self) -> List<Variable> {
-  if @term is :unknown(variable) { [variable] } else { [] }
+// Returns the term's unknowns from the left, with some repeats, or none if the lull is over. It
+// doesn't use `resolve`, which would go on for as long as someone kept adding to the term.
+fn Survey.unknowns_in(edit self, term: Term) -> List<Variable>? fails tasks.CancelReason {
+  var found = List<Variable>(), pending: List<Term> = [term], visited = Visited<Piece> {}
+  while pending.pop() is some(next) {
+    @steps += 1
+    match next {
+      :unknown(variable) => if visited.enter(:variable(variable)) {
+        @horizon.check(variable)
+        if not @is_current() { return none }
+        match find_end(variable) {
+          :unknown(last) => found.push(last)
+          :bound(binding) => pending.push(binding.value)
+        }
+      }
+      :node(inner) => if not inner.is_ground() and visited.enter(:node(inner.id)) {
+        for arg in reverse inner.args { pending.push(arg) }
+      }
+      :number(_) | :atom(_) => {}
+    }
+  }
+
+  found
 }
 
 fn Survey.is_current(self) -> Bool { Store.lull(@team.shard, @team) == @lull }

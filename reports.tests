@@ -118,3 +118,57 @@ test "a worker that's canceled or stopped in its sleep isn't reported again" {
     })) catch _ {},
   )
 }
+
+test "a wait for all of a term is reported once what has turned up in it is needed" {
+  [x, y, z, w, v] = unknowns_in(each(Layout.all), 5) else panic("there are five")
+  team = Team()
+  enrollment = team.enroll("a")
+  simulate(only: [], () => cores.each(2, core => if core == 0 {
+    enrollment.run(worker => {
+      expect worker.wait_resolved(pair(y, x)) == pair(pair(:number(1), :number(1)), :number(2))
+    })
+  } else {
+    expect lines(team.ask()) == ["a whole {[y, x]}"]
+    unify(y, pair(w, z))
+    expect lines(team.ask()) == ["a whole {[w, z, x]}"] and is_needed(w) and is_needed(z)
+    unify(pair(w, z), pair(v, v))
+    expect lines(team.ask(0s)) == ["a whole {[peek(v), x]}"]
+    unify(pair(v, x), pair(:number(1), :number(2)))
+    expect team.ask().blocked.is_empty()
+  }))
+}
+
+test "a wait for all of a term is running once part has come, even if the rest is needed" {
+  [x, y] = unknowns_in(each(Layout.all), 2) else panic("there are two")
+  team = Team()
+  enrollment = team.enroll("a")
+  _ = tasks.all(
+    () => {
+      _ = team.ask()
+      unify(x, :number(1))
+      expect team.ask(0s) fails :timed_out
+      expect lines(team.ask()) == ["a whole [{y}]"]
+      unify(y, :number(1))
+    },
+    () => enrollment.run(worker => { _ = worker.wait_resolved(pair(x, y)) }),
+  )
+}
+
+test "a report handles very deep terms, and those that share their parts" {
+  [x, y] = unknowns(2) else panic("there are two")
+  var chain = copy y
+  for link in unknowns(100) {
+    unify(link, pair(chain, chain))
+    chain = copy link
+  }
+
+  team = Team()
+  enrollment = team.enroll("a")
+  _ = tasks.all(
+    () => {
+      expect lines(team.ask()) == ["a whole {[x, y]}"]
+      unify(pair(x, y), pair(:number(1), :number(1)))
+    },
+    () => enrollment.run(worker => { _ = worker.wait_resolved(pair(doubled(deep(x)), chain)) }),
+  )
+}

@@ -90,6 +90,7 @@ pub port Store {
   // explains.
   internal watch(key: Int, variable: Variable, bell: Bell)
   internal unwatch(key: Int, variable: Variable, bell: Bell)
+  internal peek_news(key: Int, bell: Bell) readonly -> List<Variable>
   internal take_news(key: Int, bell: Bell) -> List<Variable>
 
   // These let a call pause a stream's Writer, as gates.stet explains.
@@ -410,6 +411,10 @@ pub Shard is Store {
 
   fn unwatch(edit self, _key: Int, variable: Variable, bell: Bell) {
     @watches.remove(bell, variable.number)
+  }
+
+  fn peek_news(self, _key: Int, bell: Bell) -> List<Variable> {
+    @watches.peek_news(bell).map(number => Variable { store: @store, number })
   }
 
   fn take_news(edit self, _key: Int, bell: Bell) -> List<Variable> {

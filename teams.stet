@@ -53,6 +53,20 @@ pub fn Worker.wait(edit self, term: Term, timeout: Duration = forever) -> Term
   peek(term)
 }
 
+pub fn Worker.wait_resolved(edit self, term: Term, timeout: Duration = forever) -> Term
+    fails tasks.CancelReason uses Store, tasks {
+  if is_limited(timeout) { return wait_resolved(term, timeout) }
+  wait = Wait.new(:whole, term)
+  var vigil = Vigil { bell: wait.bell }
+  vigil.keep(term, idle => {
+    // The vigil sees a cancel for itself. It mustn't take any news while it's listed as asleep.
+    _ = @sleep(Wait { ..wait, shards: idle.watched.keys() })
+    _ = @seat.tell(:ended_wait)
+  })
+
+  resolve(term)
+}
+
 pub fn Worker.wait_needed(edit self, term: Term, timeout: Duration = forever)
     fails tasks.CancelReason uses Store, tasks {
   if is_limited(timeout) { return wait_needed(term, timeout) }
@@ -90,11 +104,18 @@ fn Worker.sleep(self, wait: Wait) -> Bool {
   })
 }
 
-// What a worker waits for. A stream's reader waits for the `value` of its tail.
-pub type Awaited = value | need
+// What a worker waits for: a term's top, all of it, or a need. A stream's reader waits for a value.
+pub type Awaited = value | whole | need
 
 // One of a worker's waits. No other has the same bell.
-type Wait { bell: Bell, awaited: Awaited, term: Term, unit: tasks.UnitId }
+type Wait {
+  bell: Bell,
+  awaited: Awaited,
+  term: Term,
+  unit: tasks.UnitId,
+  // In a wait for all of a term, these are the shards that may have news for it.
+  shards: List<Int> = [],
+}
 
 fn Wait.new(awaited: Awaited, take term: Term) -> Wait {
   Wait { bell: Bell.new(), awaited, term, unit: tasks.current_unit() }
@@ -103,5 +124,12 @@ fn Wait.new(awaited: Awaited, take term: Term) -> Wait {
 // Returns whether the worker has something to do. That stays true until it has run. An asker goes
 // by this too, so it never waits for a worker that's going to sleep on.
 fn Wait.has_woken(self) -> Bool {
-  if @awaited == :need { is_needed(@term) } else { unknown_of(@term) is none }
+  match @awaited {
+    :value => unknown_of(@term) is none
+    :need => is_needed(@term)
+    // A join or a hold is news too, but wakes nobody.
+    :whole => @shards.any(
+      key => Store.peek_news(key, @bell).any(variable => unknown_of(:unknown(variable)) is none)
+    )
+  }
 }

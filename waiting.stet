@@ -18,7 +18,7 @@ pub fn wait(term: Term, timeout: Duration = forever) -> Term fails tasks.CancelR
 pub fn wait_resolved(term: Term, timeout: Duration = forever) -> Term fails tasks.CancelReason
     uses Store, tasks {
   var vigil = Vigil { bell: Bell.new() }
-  tasks.limit_waits(timeout, () => vigil.keep(term))
+  tasks.limit_waits(timeout, () => vigil.keep(term, _ => {}))
   resolve(term)
 }
 
@@ -39,11 +39,13 @@ fn end_watch(variable: Variable, bell: Bell) {
   send(variable, :leave(bell))
 }
 
-// Returns once no unknown is left in `term`.
-fn Vigil.keep(edit self, term: Term) fails tasks.CancelReason {
+// Returns once no unknown is left in `term`. It calls `when_idle` each time that it has made them
+// all needed, before it waits for news.
+fn Vigil.keep(edit self, term: Term, when_idle: fn(Vigil)) fails tasks.CancelReason {
   @walk.add(term)
   @finish_walk()
   while not @watched.is_empty() {
+    when_idle(self)
     was_late = @horizon.is_late
     var news = List<Variable>()
     has_news = @bell.wait_until(forever, () => {

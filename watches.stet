@@ -61,6 +61,12 @@ internal fn Watches.report(edit self, number: Size) {
   for bell in bells { @add_news(bell, number) }
 }
 
+internal fn Watches.peek_news(self, bell: Bell) -> Set<Size> {
+  claim every number: Size { result.has(number) == @has_news(bell, number) }
+
+  @news.get(bell) else Set()
+}
+
 internal fn Watches.take_news(edit self, bell: Bell) -> Set<Size> {
   claim every number: Size { result.has(number) == (old self).has_news(bell, number) }
   claim every other: Bell, number: Size {
