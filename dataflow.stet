@@ -3,6 +3,7 @@
 pub module
 
 import tasks
+import ./causes { Debtor, find_causes }
 import ./gates { Gates, Pause }
 import ./symbols { Symbol, Symbols }
 import ./waiters { Bell, Request, Waiters, ring, rings }

@@ -159,3 +159,11 @@ fn wait_as(edit worker: Worker, awaited: Awaited, term: Term, timeout: Duration 
     :need => worker.wait_needed(term, timeout)
   }
 }
+
+fn lines(report: Report) -> List<Text> {
+  report.blocked.map(each => "{each.name} {each.awaited} {each.unknowns}")
+}
+
+fn names(workers: [Blocked]) -> Text { workers.map(each => each.name).join(" ") }
+
+fn cause_names(report: Report) -> List<Text> { report.causes.map(group => names(group)) }

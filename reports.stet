@@ -12,7 +12,11 @@ part of dataflow
 
 // A team at a moment when none of its workers was running. `blocked` is in order of enrollment, and
 // is empty if they've all ended.
-pub data Report { blocked: List<Blocked> }
+//
+// A blocked worker depends on those that owe its unknowns, and on all that they depend on. It's a
+// cause if they all depend on it too. `causes` has them in groups that depend on each other, by
+// their first members. Workers that wait for a need take no part in that.
+pub data Report { blocked: List<Blocked>, causes: List<List<Blocked>> }
 
 // One wait of one worker. `unknowns` are as `resolve` gives them, from the left, each once.
 pub type Blocked {
@@ -72,15 +76,35 @@ fn Survey.report(edit self) -> Report? fails tasks.CancelReason {
   sleepers.sort_by_int(sleeper => sleeper.seat.number)
   var found = List<List<Variable>>()
   for sleeper in sleepers { found.push(try @unknowns_in(sleeper.wait.term)) }
-  heirs = transact(Heirs { variables: found.flatten() })
+  owed = sleepers.filter_map(sleeper => sleeper.owes)
+  heirs = transact(Heirs { variables: found.flatten() + owed })
   if not (sleepers.all(sleeper => sleeper.is_blocked()) and @is_current()) { return none }
-  Report {
-    blocked: List.filled_by(sleepers.size, at => Blocked {
-      name: sleepers[at].name,
-      awaited: sleepers[at].wait.awaited,
-      unknowns: Set.of(found[at].map(variable => heirs[variable])).map(heir => Term.unknown(heir)),
-    }),
+  write_report(sleepers, found, heirs)
+}
+
+// `found` has each sleeper's unknowns, which are all keys of `heirs`.
+fn write_report(
+  sleepers: [SleepingWorker],
+  found: [List<Variable>],
+  heirs: Map<Variable, Variable>,
+) -> Report {
+  var blocked = List<Blocked>(), debtors = List<Debtor>(), positions = List<Size>()
+  for at, sleeper in sleepers {
+    unknowns = Set.of(found[at].map(variable => heirs[variable]))
+    blocked.push(Blocked {
+      name: sleeper.name,
+      awaited: sleeper.wait.awaited,
+      unknowns: unknowns.map(unknown => Term.unknown(unknown)),
+    })
+
+    if sleeper.wait.awaited == :need { continue }
+    owes = if sleeper.owes is some(owed) { heirs.get(owed)?.number } else { none }
+    debtors.push(Debtor { owes, waits_on: unknowns.map(unknown => unknown.number) })
+    positions.push(at)
   }
+
+  causes = find_causes(debtors).map(group => group.map(at => blocked[positions[at]]))
+  Report { blocked, causes }
 }
 
 // Returns the term's unknowns from the left, with some repeats, or none if the lull is over. It

@@ -3,10 +3,6 @@ import sim
 
 with Store = new_store()
 
-fn lines(report: Report) -> List<Text> {
-  report.blocked.map(each => "{each.name} {each.awaited} {each.unknowns}")
-}
-
 test "a report lists what each blocked worker waits for, in order of enrollment" {
   [x, y, z, stream] = unknowns_in(each(Layout.all), 4) else panic("there are four")
   team = Team()
@@ -170,5 +166,51 @@ test "a report handles very deep terms, and those that share their parts" {
       unify(pair(x, y), pair(:number(1), :number(1)))
     },
     () => enrollment.run(worker => { _ = worker.wait_resolved(pair(doubled(deep(x)), chain)) }),
+  )
+}
+
+test "case 4: asking makes nothing needed, and a worker that waits for a need is no cause" {
+  [x, y, z, u, v, k, ta, tb] = unknowns_in(each(Layout.all), 8) else panic("there are eight")
+  unify(x, y)
+  team = Team()
+  (a, b) = (team.enroll("a", ta), team.enroll("b", tb))
+  simulate(only: [], () => cores.each(3, core => match core {
+    0 => a.run(worker => { _ = worker.wait_resolved(node("f", [x, z, y])) })
+    1 => b.run(worker => {
+      worker.wait_needed(z)
+      unify(z, list_of(u))
+      worker.wait_needed(u)
+      unify(u, pair(v, :atom("int")))
+      worker.wait_needed(k)
+    })
+    else => {
+      report = team.ask()
+      expect lines(report) == ["a whole {[peek(x), v]}", "b need [{k}]"]
+      expect cause_names(report) == ["a"]
+      expect is_needed(v) and not is_needed(k)
+      expect team.ask() == report
+      for unknown in [x, v, k] { unify(unknown, :number(1)) }
+    }
+  }))
+}
+
+test "a worker owes what its unknown is joined to, but not what's inside its value" {
+  [ta, tb, inner, n] = unknowns_in(each(Layout.all), 4) else panic("there are four")
+  (team, awaited, is_joined) = (Team(), each(Awaited.all), each(true, false))
+  (a, b) = (team.enroll("a", ta), team.enroll("b", tb))
+  _ = tasks.all(
+    () => {
+      expect cause_names(team.ask()) == if awaited == :need { ["b"] } else { ["a", "b"] }
+      unify(ta, if is_joined { inner } else { list_of(inner) })
+      expect cause_names(team.ask()) == match (awaited, is_joined) {
+        (:need, _) => ["b"]
+        (_, true) => ["a"]
+        (_, false) => ["a", "b"]
+      }
+
+      unify(pair(inner, n), pair(:number(1), :number(1)))
+    },
+    () => a.run(worker => wait_as(edit worker, awaited, n)),
+    () => b.run(worker => { _ = worker.wait(inner) }),
   )
 }

@@ -19,7 +19,7 @@ table next_phase(phase: Phase, event: Event) -> Phase {
   _         | _               => phase
 }
 
-type Member { name: Text, phase: Phase = :enrolled, wait: Wait? = none }
+type Member { name: Text, owes: Variable?, phase: Phase = :enrolled, wait: Wait? = none }
 
 // A worker's number is the version that enrolled it, so they're in order of enrollment.
 type Roster { members: Map<Size, Member> = Map(), sleepers: Size = 0, version: Size = 0 }
@@ -32,20 +32,21 @@ fn Roster.lull(self) -> Lull? {
 }
 
 // A worker that's asleep in a lull.
-type SleepingWorker { seat: Seat, name: Text, wait: Wait }
+type SleepingWorker { seat: Seat, name: Text, owes: Variable?, wait: Wait }
 
 // Returns the sleeper at position `at`, or none if the lull is over. They're in no useful order.
 fn Roster.sleeper(self, team: Team, lull: Lull, at: Size) -> SleepingWorker? {
   if @lull() != lull { return none }
   member = @members.value_at(at)
   wait = member.wait else panic("a sleeper has a wait")
-  SleepingWorker { seat: Seat { team, number: @members.key_at(at) }, name: member.name, wait }
+  seat = Seat { team, number: @members.key_at(at) }
+  SleepingWorker { seat, name: member.name, owes: member.owes, wait }
 }
 
 // Returns the new worker's number.
-fn Roster.enroll(edit self, take name: Text) -> Size {
+fn Roster.enroll(edit self, take name: Text, owes: Variable?) -> Size {
   @version += 1
-  @members[@version] = Member { name }
+  @members[@version] = Member { name, owes }
   @version
 }
 

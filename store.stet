@@ -104,7 +104,7 @@ pub port Store {
 
   // These keep the teams' rosters, which rosters.stet explains.
   internal add_team(key: Int) -> Team
-  internal enroll(key: Int, team: Team, take name: Text) -> Seat
+  internal enroll(key: Int, team: Team, take name: Text, owes: Variable?) -> Seat
   internal tell_roster(key: Int, seat: Seat, take event: Event) -> Phase
   internal lull(key: Int, team: Team) readonly -> Lull?
   internal sleeper(key: Int, team: Team, lull: Lull, at: Size) readonly -> SleepingWorker?
@@ -451,8 +451,8 @@ pub Shard is Store {
     Team { store: @store, shard: key, position: @rosters.size - 1, quiet: tasks.Notify.new() }
   }
 
-  fn enroll(edit self, _key: Int, team: Team, take name: Text) -> Seat {
-    Seat { team, number: @rosters[team.position_in(@store)].enroll(name) }
+  fn enroll(edit self, _key: Int, team: Team, take name: Text, owes: Variable?) -> Seat {
+    Seat { team, number: @rosters[team.position_in(@store)].enroll(name, owes) }
   }
 
   fn tell_roster(edit self, _key: Int, seat: Seat, take event: Event) -> Phase uses tasks {

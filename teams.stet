@@ -21,9 +21,10 @@ type Seat { team: Team, number: Size }
 fn Seat.tell(self, take event: Event) -> Phase { Store.tell_roster(@team.shard, self, event) }
 
 // Adds a worker, which counts as running from now on. So enroll it before its task is started, and
-// then nobody can ask too soon.
-pub fn Team.enroll(self, take name: Text) -> Enrollment uses Store, tasks {
-  Enrollment { seat: Store.enroll(@shard, self, name) }
+// then nobody can ask too soon. `owes` is the unknown that it's going to bind.
+pub fn Team.enroll(self, take name: Text, owes: Term? = none) -> Enrollment uses Store, tasks {
+  owed = if owes is some(term) { unknown_of(term) } else { none }
+  Enrollment { seat: Store.enroll(@shard, self, name, owed) }
 }
 
 // A worker that may not have started yet. Dropping this unused ends the worker.

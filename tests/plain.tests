@@ -121,3 +121,21 @@ pub fn draw_near(tree: Tree) -> Tree {
     else => :named(name, near)
   }
 }
+
+// Returns the groups of causes among `count` blocked workers, as the ticket for teams words them.
+// `waits_for(a, b)` says whether b owes one of a's unknowns.
+pub fn causes(count: Size, waits_for: fn(Int, Int) -> Bool) -> List<List<Size>> {
+  all = List.filled_by(count, at => Size(at))
+  var depends = all.map(a => all.map(b => waits_for(a, b)))
+  for via in all {
+    for a in all {
+      for b in all {
+        if depends[a][via] and depends[via][b] { depends[a][b] = true }
+      }
+    }
+  }
+
+  found = all.filter(a => all.all(b => not depends[a][b] or depends[b][a]))
+  groups = found.map(a => found.filter(b => a == b or (depends[a][b] and depends[b][a])))
+  Set.of(groups).keys()
+}
