@@ -167,3 +167,13 @@ fn lines(report: Report) -> List<Text> {
 fn names(workers: [Blocked]) -> Text { workers.map(each => each.name).join(" ") }
 
 fn cause_names(report: Report) -> List<Text> { report.causes.map(group => names(group)) }
+
+fn expect_no_waiters(terms: [Term]) {
+  for variable in terms.map(term => variable_of(term)) {
+    if Store.waiters_of(variable.shard(), variable) is some(waiters) {
+      var only_needed = Waiters()
+      only_needed.handle(:need)
+      expect waiters == only_needed
+    }
+  }
+}

@@ -23,6 +23,8 @@ pub type Blocked {
   pub readonly name: Text,
   pub readonly awaited: Awaited,
   pub readonly unknowns: List<Term>,
+  seat: Seat,
+  bell: Bell,
 }
 
 Blocked is Equal
@@ -95,6 +97,8 @@ fn write_report(
       name: sleeper.name,
       awaited: sleeper.wait.awaited,
       unknowns: unknowns.map(unknown => Term.unknown(unknown)),
+      seat: sleeper.seat,
+      bell: sleeper.wait.bell,
     })
 
     if sleeper.wait.awaited == :need { continue }

@@ -5,20 +5,24 @@
 
 part of dataflow
 
-type Phase = enrolled | running | asleep | ended
+// A worker that's `released` is running too, and its wait has to fail.
+type Phase = enrolled | running | asleep | released | ended
 
-// A worker's enrollment is `dropped` whether or not it was used.
-type Event = started | fell_asleep(Wait) | ended_wait | finished | dropped
+// A wait for all of a term may wake and fall asleep many times before it ends. A worker's
+// enrollment is `dropped` whether or not it was used.
+type Event = started | fell_asleep(Wait) | woke | ended_wait | finished | dropped
 
 table next_phase(phase: Phase, event: Event) -> Phase {
-  :enrolled | :started        => :running
-  :enrolled | :dropped        => :ended
-  :running  | :fell_asleep(_) => :asleep
-  :asleep   | :ended_wait     => :running
-  _         | :finished       => :ended
-  _         | _               => phase
+  :enrolled | :started             => :running
+  :enrolled | :dropped             => :ended
+  :running  | :fell_asleep(_)      => :asleep
+  :asleep   | :woke or :ended_wait => :running
+  :released | :ended_wait          => :running
+  _         | :finished            => :ended
+  _         | _                    => phase
 }
 
+// It has a `wait` from when it first falls asleep in one, until that ends or is released.
 type Member { name: Text, owes: Variable?, phase: Phase = :enrolled, wait: Wait? = none }
 
 // A worker's number is the version that enrolled it, so they're in order of enrollment.
@@ -52,16 +56,36 @@ fn Roster.enroll(edit self, take name: Text, owes: Variable?) -> Size {
 
 // Returns the phase that the worker was in.
 fn Roster.handle(edit self, number: Size, take event: Event) -> Phase {
-  edit member = @members.get(number) else return :ended
+  member = @members.get(number) else return :ended
   (before, after) = (member.phase, next_phase(member.phase, event))
-  if after == before { return before }
-  member.phase = after
-  member.wait = if event is :fell_asleep(wait) { wait } else { none }
-  @sleepers += Int(after == :asleep) - Int(before == :asleep)
-  @version += 1
-  if after == :ended { _ = @members.swap_remove(number) }
+  wait = match take event {
+    :fell_asleep(started) if after == :asleep => some(started)
+    :ended_wait => none
+    else => member.wait
+  }
+
+  @set(number, after, wait)
+  before
+}
+
+// Releases the workers with these numbers from the waits that have these bells. If one isn't in
+// that wait any more, it changes nothing and returns false.
+fn Roster.release(edit self, waits: Map<Size, Bell>) -> Bool {
+  if not waits.all((number, bell) => @wait_of(number)?.bell == bell) { return false }
+  for number, _ in waits { @set(number, :released, none) }
+  true
+}
+
+fn Roster.wait_of(self, number: Size) -> Wait? { (try @members.get(number)).wait }
+
+fn Roster.set(edit self, number: Size, phase: Phase, take wait: Wait?) {
+  edit member = @members[number]
+  if phase != member.phase { @version += 1 }
+  @sleepers += Int(phase == :asleep) - Int(member.phase == :asleep)
+  member.phase = phase
+  member.wait = wait
+  if phase == :ended { _ = @members.swap_remove(number) }
 
   // A roster lasts as long as its store.
   if @members.is_empty() { @members.shrink_to_fit() }
-  before
 }

@@ -108,6 +108,8 @@ pub port Store {
   internal tell_roster(key: Int, seat: Seat, take event: Event) -> Phase
   internal lull(key: Int, team: Team) readonly -> Lull?
   internal sleeper(key: Int, team: Team, lull: Lull, at: Size) readonly -> SleepingWorker?
+  internal wait_of(key: Int, seat: Seat) readonly -> Wait?
+  internal release(key: Int, team: Team, waits: Map<Size, Bell>) -> Bool
 
   // These keep what's known of large nodes, which mentions.stet explains.
   internal remember(key: Int, id: NodeId, mention: Mention)
@@ -467,6 +469,14 @@ pub Shard is Store {
 
   fn sleeper(self, _key: Int, team: Team, lull: Lull, at: Size) -> SleepingWorker? {
     @rosters[team.position_in(@store)].sleeper(team, lull, at)
+  }
+
+  fn wait_of(self, _key: Int, seat: Seat) -> Wait? {
+    @rosters[seat.team.position_in(@store)].wait_of(seat.number)
+  }
+
+  fn release(edit self, _key: Int, team: Team, waits: Map<Size, Bell>) -> Bool {
+    @rosters[team.position_in(@store)].release(waits)
   }
 
   fn remember(edit self, _key: Int, id: NodeId, mention: Mention) { @mentions[id] = mention }

@@ -5,6 +5,8 @@ part of dataflow
 // It can be copied, and any task or thread can use it. Its askers wait on `quiet`.
 pub type Team { store: StoreId, shard: Int, position: Size, quiet: tasks.Notify }
 
+Team is Equal
+
 // Returns a team with no workers.
 pub fn Team.new() -> Team uses Store { Store.add_team(Store.next_shard(counter_key)) }
 
@@ -16,6 +18,8 @@ fn Team.position_in(self, store: StoreId) -> Size {
 
 // A worker's place on its team's roster.
 type Seat { team: Team, number: Size }
+
+Seat is Equal
 
 // Returns the phase that the worker was in.
 fn Seat.tell(self, take event: Event) -> Phase { Store.tell_roster(@team.shard, self, event) }
@@ -40,11 +44,12 @@ pub fn Enrollment.run<R: Owned, E>(self, work: fn(edit Worker) -> R fails E) -> 
 }
 
 // A worker that's at work. It's only blocked in one of its own methods, which wait as the functions
-// with the same names do. They edit it, so a task that it starts can't wait in its name.
+// with the same names do, but can also be released. They edit it, so a task that it starts can't
+// wait in its name.
 pub unique type Worker { seat: Seat } cleanup seat.tell(:finished)
 
 pub fn Worker.wait(edit self, term: Term, timeout: Duration = forever) -> Term
-    fails tasks.CancelReason uses Store, tasks {
+    fails Released | tasks.CancelReason uses Store, tasks {
   if is_limited(timeout) { return wait(term, timeout) }
   if unknown_of(term) is some(variable) {
     wait = Wait.new(:value, :unknown(variable))
@@ -55,21 +60,29 @@ pub fn Worker.wait(edit self, term: Term, timeout: Duration = forever) -> Term
 }
 
 pub fn Worker.wait_resolved(edit self, term: Term, timeout: Duration = forever) -> Term
-    fails tasks.CancelReason uses Store, tasks {
+    fails Released | tasks.CancelReason uses Store, tasks {
   if is_limited(timeout) { return wait_resolved(term, timeout) }
   wait = Wait.new(:whole, term)
   var vigil = Vigil { bell: wait.bell }
-  vigil.keep(term, idle => {
-    // The vigil sees a cancel for itself. It mustn't take any news while it's listed as asleep.
-    _ = @sleep(Wait { ..wait, shards: idle.watched.keys() })
-    _ = @seat.tell(:ended_wait)
-  })
+  vigil.keep(
+    term,
+    when_idle: idle => {
+      // The vigil sees a cancel for itself. It mustn't take any news while it's listed as asleep.
+      _ = @sleep(Wait { ..wait, shards: idle.watched.keys() })
+      @tell_or_fail(:woke)
+    },
+    when_busy: () => @tell_or_fail(:woke),
+  ) catch problem {
+    @tell_or_fail(:ended_wait)
+    fail problem
+  }
 
+  @tell_or_fail(:ended_wait)
   resolve(term)
 }
 
 pub fn Worker.wait_needed(edit self, term: Term, timeout: Duration = forever)
-    fails tasks.CancelReason uses Store, tasks {
+    fails Released | tasks.CancelReason uses Store, tasks {
   if is_limited(timeout) { return wait_needed(term, timeout) }
   variable = unknown_of(term) else return
   wait = Wait.new(:need, :unknown(variable))
@@ -78,7 +91,7 @@ pub fn Worker.wait_needed(edit self, term: Term, timeout: Duration = forever)
 
 // Like `reader.next()`.
 pub fn Worker.next(edit self, edit reader: Reader, timeout: Duration = forever) -> Term?
-    fails NotAStream | tasks.CancelReason uses Store, tasks {
+    fails NotAStream | Released | tasks.CancelReason uses Store, tasks {
   reader.advance(@wait(reader.rest, timeout))
 }
 
@@ -89,7 +102,7 @@ fn Worker.wait_on(self, variable: Variable, request: Request, wait: Wait) {
   place = Place { variable, bell: wait.bell }
   send(variable, request)
   has_woken = @sleep(wait)
-  _ = @seat.tell(:ended_wait)
+  @tell_or_fail(:ended_wait)
   if not has_woken { fail tasks.cancel_reason() else :timed_out }
 
   // Whoever woke it has already taken the bell out.
@@ -100,9 +113,13 @@ fn Worker.wait_on(self, variable: Variable, request: Request, wait: Wait) {
 fn Worker.sleep(self, wait: Wait) -> Bool {
   wait.bell.wait_until(forever, () => {
     if wait.has_woken() { return true }
-    if not tasks.is_canceled() { _ = @seat.tell(:fell_asleep(wait)) }
-    false
+    not tasks.is_canceled() and @seat.tell(:fell_asleep(wait)) == :released
   })
+}
+
+// The roster decides whether a wait was released, so it fails even if its answer has come since.
+fn Worker.tell_or_fail(self, take event: Event) fails Released {
+  if @seat.tell(event) == :released { fail Released {} }
 }
 
 // What a worker waits for: a term's top, all of it, or a need. A stream's reader waits for a value.

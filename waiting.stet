@@ -18,7 +18,7 @@ pub fn wait(term: Term, timeout: Duration = forever) -> Term fails tasks.CancelR
 pub fn wait_resolved(term: Term, timeout: Duration = forever) -> Term fails tasks.CancelReason
     uses Store, tasks {
   var vigil = Vigil { bell: Bell.new() }
-  tasks.limit_waits(timeout, () => vigil.keep(term, _ => {}))
+  tasks.limit_waits(timeout, () => vigil.keep(term, _ => {}, () => {}))
   resolve(term)
 }
 
@@ -40,10 +40,11 @@ fn end_watch(variable: Variable, bell: Bell) {
 }
 
 // Returns once no unknown is left in `term`. It calls `when_idle` each time that it has made them
-// all needed, before it waits for news.
-fn Vigil.keep(edit self, term: Term, when_idle: fn(Vigil)) fails tasks.CancelReason {
+// all needed, before it waits for news, and `when_busy` now and then during a long walk.
+fn Vigil.keep<E>(edit self, term: Term, when_idle: fn(Vigil) fails E, when_busy: fn() fails E)
+    fails E | tasks.CancelReason {
   @walk.add(term)
-  @finish_walk()
+  @finish_walk(when_busy)
   while not @watched.is_empty() {
     when_idle(self)
     was_late = @horizon.is_late
@@ -54,7 +55,7 @@ fn Vigil.keep(edit self, term: Term, when_idle: fn(Vigil)) fails tasks.CancelRea
     })
 
     @follow_up(news)
-    @finish_walk()
+    @finish_walk(when_busy)
 
     // News that leaves an unknown may never stop coming, so a late call only takes it once.
     if (was_late or not has_news) and not @watched.is_empty() {
@@ -65,9 +66,10 @@ fn Vigil.keep(edit self, term: Term, when_idle: fn(Vigil)) fails tasks.CancelRea
 
 // A walk may never get to the end of a stream, so it stops for news as it goes. That's seldom
 // enough that asking every shard costs less than the walk.
-fn Vigil.finish_walk(edit self) fails tasks.CancelReason {
+fn Vigil.finish_walk<E>(edit self, when_busy: fn() fails E) fails E | tasks.CancelReason {
   loop {
     for _ in 0..shard_count { @look_at(@walk.next() else return) }
+    when_busy()
     @follow_up(@take_news())
   }
 }

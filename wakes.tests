@@ -137,16 +137,6 @@ fn grow(variables: Variables, edit plain_store: PlainStore, wanted: [Tree]) {
   }
 }
 
-fn expect_no_waiters(terms: [Term]) {
-  for variable in terms.map(term => variable_of(term)) {
-    if Store.waiters_of(variable.shard(), variable) is some(waiters) {
-      var only_needed = Waiters()
-      only_needed.handle(:need)
-      expect waiters == only_needed
-    }
-  }
-}
-
 // The ways that a wait for all of a term can end.
 type Finale = known | timed_out | canceled | stopped
 
