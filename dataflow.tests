@@ -177,3 +177,17 @@ fn expect_no_waiters(terms: [Term]) {
     }
   }
 }
+
+// Adds links to a stream. Each has an unknown marker, and items that are slower to read than to
+// write.
+type Grower { tail: Term, layout: Layout, supply: Supply = Supply(), markers: List<Term> = [] }
+
+fn Grower.grow(edit self) {
+  if @layout == :apart { @supply = Supply() }
+  (marker, rest) = (@supply.fresh(), @supply.fresh())
+  items = List.filled_by(8, _ => @supply.fresh())
+  unify(node("row", items), node("row", List.filled(8, Term.number(0))))
+  unify(@tail, node("cons", [node("row", [marker] + items), rest]))
+  @markers.push(marker)
+  @tail = rest
+}

@@ -153,3 +153,84 @@ test "an answer and a release that both come before the worker runs go by which 
     }),
   )
 }
+
+// Returns "released", "answered" or "canceled".
+fn outcome_of(edit worker: Worker, awaited: Awaited, term: Term) -> Term {
+  wait_as(edit worker, awaited, term) catch problem {
+    return :atom(if problem is Released(_) { "released" } else { "canceled" })
+  }
+
+  :atom("answered")
+}
+
+test "of two releases, an answer and a cancel, just one ends each wait" (_seed: sim.Seed) {
+  [x, y] = unknowns_in(sim.one_of(Layout.all), 2) else panic("there are two")
+  stops = unknowns(2)
+  (team, outcomes, route) = (Team(), unknowns(2), draw_route())
+  (awaited, cancels) = (List.filled_by(2, _ => sim.one_of(Awaited.all)), Sim.below(3) == 0)
+  enrollments = ["a", "b"].map(name => team.enroll(name))
+  (report, released) = simulate(only: [], () => {
+    (_, answers) = tasks.all(
+      () => cores.each(2, core => enrollments[core].run(worker => {
+        outcome = tasks.cancel_when(
+          () => outcome_of(edit worker, awaited[core], [x, y][core]),
+          () => {
+            _ = wait(stops[core]) catch _ { return }
+          },
+        )
+        unify(outcomes[core], outcome)
+      })),
+      () => {
+        first = team.ask()
+        (
+          first,
+          cores
+            .map([0, 1, 2], core => {
+              for _ in 0..Sim.below(12) { _ = peek(x) }
+              if core < 2 { return team.release(first.blocked) }
+              if cancels { unify(stops[0], :number(1)) }
+              expect unify_by(route, pair(x, y), pair(:number(1), :number(1)), variable_of(x))
+              List<Blocked>()
+            })
+            .flatten(),
+        )
+      },
+    )
+    answers
+  })
+
+  for at, worker in report.blocked {
+    expect released.count(each => each == worker) == Int(peek(outcomes[at]) == :atom("released"))
+  }
+
+  // One call answers both, so a release comes before that or after it.
+  if not cancels { expect peek(outcomes[0]) == peek(outcomes[1]) }
+  expect team.ask(0s).blocked.is_empty()
+}
+
+test "a release ends a wait for all of a stream, however long that stays ahead of it" {
+  [stream, finished] = unknowns(2) else panic("there are two")
+  (team, lead) = (Team(), 8)
+  enrollment = team.enroll("a")
+  simulate(only: [], () => cores.each(2, core => if core == 0 {
+    report = team.ask()
+    var grower = Grower { tail: stream, layout: :together }
+    while peek(finished) is :unknown(_) {
+      expect grower.markers.size < 10 * lead
+      grower.grow()
+      if grower.markers.size < lead { continue }
+      tasks.cancel_when(
+        () => {
+          wait_needed(grower.markers[grower.markers.size - lead]) catch _ {}
+        },
+        () => {
+          _ = wait(finished) catch _ { return }
+        },
+      )
+      if grower.markers.size == 2 * lead { expect names(team.release(report.blocked)) == "a" }
+    }
+  } else {
+    enrollment.run(worker => { expect worker.wait_resolved(stream) fails Released {} })
+    unify(finished, :number(1))
+  }))
+}

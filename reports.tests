@@ -214,3 +214,78 @@ test "a worker owes what its unknown is joined to, but not what's inside its val
     () => b.run(worker => { _ = worker.wait(inner) }),
   )
 }
+
+test "a report is of one moment, while an outsider joins and binds its unknowns" (_seed: sim.Seed) {
+  [x, y, z, w, v] = unknowns_in(sim.one_of(Layout.all), 5) else panic("there are five")
+  (team, awaited, route) = (Team(), sim.one_of(Awaited.all), draw_route())
+  (a, b) = (team.enroll("a"), team.enroll("b"))
+  [ready, done] = unknowns(2) else panic("there are two")
+  simulate(only: [], () => cores.each(4, core => match core {
+    0 => a.run(worker => wait_as(edit worker, awaited, v))
+    1 => b.run(worker => { _ = worker.wait_resolved(node("f", [x, y, z, w])) })
+    2 => {
+      _ = team.ask()
+      unify(ready, :number(1))
+      for _ in 0..Sim.below(40) { _ = peek(x) }
+      expect unify_by(route, pair(x, z), pair(y, w), variable_of(x))
+      unify(v, :number(1))
+      unify(x, z)
+      _ = wait(done)
+      unify(x, :number(1))
+    }
+    else => {
+      _ = wait(ready)
+      for _ in 0..3 {
+        expect team.ask().blocked.map(each => each.unknowns.size) is [1, 4] | [1, 2] | [2] | [1]
+      }
+
+      unify(done, :number(1))
+    }
+  }))
+}
+
+test "asking wakes no worker, even if it has to lock their unknowns to read them" {
+  [x, y] = unknowns_in(each(Layout.all), 2) else panic("there are two")
+  (team, awaited) = (Team(), each(Awaited.all))
+  enrollment = team.enroll("a")
+  _ = tasks.all(
+    () => {
+      report = team.ask()
+      (events, requests) = (Store.tell_roster.calls.size, Store.tell_waiters.calls.size)
+      expect count_rings([report.blocked[0].bell], () => {
+        _ = transact_locked(Heirs { variables: [x, y].map(variable_of) }, variable_of(x), 1)
+        expect team.ask(0s) == report
+      }) == [0]
+
+      expect Store.tell_roster.calls.size == events and Store.tell_waiters.calls.size == requests
+      unify(x, :number(1))
+    },
+    () => enrollment.run(worker => wait_as(edit worker, awaited, x)),
+  )
+}
+
+test "a survey leaves a term that outgrows it, once the lull is over or its time is up" {
+  [stream, started, finished] = unknowns(3) else panic("there are three")
+  (team, is_late, lead) = (Team(), each(true, false), 8)
+  lull = team.next_lull(none)
+  simulate(only: [], () => cores.each(2, core => if core == 0 {
+    var grower = Grower { tail: stream, layout: :together }
+    for _ in 0..lead { grower.grow() }
+    unify(started, :number(1))
+    while unknown_of(finished) is not none {
+      expect grower.markers.size < 20 * lead
+      if grower.markers.size < lead + Store.lull.calls.size / 8 { grower.grow() }
+      if grower.markers.size == 2 * lead and not is_late { _ = team.enroll("a") }
+    }
+  } else {
+    _ = wait(started)
+    var survey = Survey { team, lull }
+
+    // It may also get to the tail, if the other thread is descheduled.
+    tasks.limit_waits(if is_late { 0s } else { forever }, () => {
+      _ = survey.unknowns_in(stream) catch :timed_out { none }
+    })
+
+    unify(finished, :number(1))
+  }))
+}

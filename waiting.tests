@@ -308,20 +308,6 @@ fn call_with(sleep: Sleep, term: Term, timeout: Duration) -> tasks.CancelReason?
   none
 }
 
-// Adds links to a stream. Each has an unknown marker, and items that are slower to read than to
-// write.
-type Grower { tail: Term, layout: Layout, supply: Supply = Supply(), markers: List<Term> = [] }
-
-fn Grower.grow(edit self) {
-  if @layout == :apart { @supply = Supply() }
-  (marker, rest) = (@supply.fresh(), @supply.fresh())
-  items = List.filled_by(8, _ => @supply.fresh())
-  unify(node("row", items), node("row", List.filled(8, Term.number(0))))
-  unify(@tail, node("cons", [node("row", [marker] + items), rest]))
-  @markers.push(marker)
-  @tail = rest
-}
-
 test "a call whose time is up ends, however long a writer stays ahead of it" (_seed: sim.Seed) {
   (sleep, ending) = (sim.one_of(Sleep.all), sim.one_of(Ending.all))
   [stream, started, finished] = unknowns(3) else panic("there are three")
