@@ -43,6 +43,18 @@ pub fn Enrollment.run<R: Owned, E>(self, work: fn(edit Worker) -> R fails E) -> 
   work(edit worker)
 }
 
+// An enrollment as plain data, since std's queues and `cores.Crew` can't carry a value that has a
+// cleanup. Dropping this does nothing, so someone has to `attach` it, even if it won't be run.
+pub type DetachedEnrollment { seat: Seat }
+
+pub fn Enrollment.detach(take self) -> DetachedEnrollment {
+  detached = DetachedEnrollment { seat: @seat }
+  @cancel_cleanup()
+  detached
+}
+
+pub fn DetachedEnrollment.attach(self) -> Enrollment { Enrollment { seat: @seat } }
+
 // A worker that's at work. It's only blocked in one of its own methods, which wait as the functions
 // with the same names do, but can also be released. They edit it, so a task that it starts can't
 // wait in its name.

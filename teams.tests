@@ -64,3 +64,27 @@ test "askers wait for a worker that another enrolls as it ends" {
     expect peek(done) == :number(1)
   }))
 }
+
+locked port Threads = cores.Crew<DetachedEnrollment>
+
+test "an enrollment that's detached can be sent to a new thread, and counts on its way" {
+  (team, x) = (Team(), unknowns(1)[0])
+  with Threads = cores.Crew<DetachedEnrollment>.new() {
+    cores.with_threads(
+      Threads,
+      () => {
+        (sent, unsent) = (team.enroll("sent").detach(), team.enroll("unsent").detach())
+        expect Threads.start(sent)
+        expect team.ask(1m) fails :timed_out
+        _ = unsent.attach()
+
+        // Only an enrollment that's unused ends its worker when it's dropped.
+        _ = sent.attach()
+        expect names(team.release(team.ask().blocked)) == "sent"
+      },
+      detached => detached.attach().run(worker => { expect worker.wait(x) fails Released {} }),
+    )
+  }
+
+  expect team.ask(0s).blocked.is_empty()
+}
