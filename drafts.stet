@@ -83,6 +83,7 @@ type End = unknown(Variable) | bound(Binding)
 
 fn Draft.follow(edit self, first: Variable) -> End {
   claim @only_read_since(old self)
+  claim (old self).has_changes() or not @has_changes()
   claim match result {
     :unknown(last) => @is_unknown(last) and @agrees(first.shape(), last.shape())
     :bound(binding) => @agrees(first.shape(), binding.value.shape())
@@ -102,6 +103,7 @@ fn Draft.follow(edit self, first: Variable) -> End {
 
 fn Draft.read(edit self, variable: Variable) -> Cell {
   claim @only_read_since(old self)
+  claim (old self).has_changes() or not @has_changes()
   claim if result.binding() is some(value) {
     @agrees(variable.shape(), value)
   } else {

@@ -36,6 +36,17 @@ const rest_per_step = 1us
 // for a task outside the team. It fails as `wait` does.
 pub fn Team.ask(self, timeout: Duration = forever) -> Report fails tasks.CancelReason
     uses Store, tasks {
+  // It binds nothing, though it may finish another thread's commit.
+  claim Store.commit never returned true and Store.decide never returned true
+  claim never uses Store.try_unify
+  claim never uses Store.settle except [finish, Variable.try_settle, Variable.wait_out]
+
+  // It makes nothing needed, takes no worker's news, and changes no roster.
+  claim never uses Store.tell_waiters
+  claim never uses Store.take_news
+  claim never uses Store.tell_roster
+  claim never uses Store.release
+
   tasks.limit_waits(timeout, () => {
     var last: Lull? = none, steps = 0
     loop {
@@ -148,6 +159,8 @@ Heirs is Transaction {
   fn terms(self) -> List<Term> { [] }
 
   fn run(self, edit draft: Draft) -> Map<Variable, Variable> uses Store, tasks {
+    claim (old draft).has_changes() or not draft.has_changes()
+
     var heirs = Map<Variable, Variable>()
     for variable in @variables {
       if draft.follow(variable) is :unknown(heir) { heirs[variable] = heir }

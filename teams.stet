@@ -73,6 +73,8 @@ pub fn Worker.wait(edit self, term: Term, timeout: Duration = forever) -> Term
 
 pub fn Worker.wait_resolved(edit self, term: Term, timeout: Duration = forever) -> Term
     fails Released | tasks.CancelReason uses Store, tasks {
+  claim if ended_as_released() { fails Released }
+
   if is_limited(timeout) { return wait_resolved(term, timeout) }
   wait = Wait.new(:whole, term)
   var vigil = Vigil { bell: wait.bell }
@@ -107,10 +109,17 @@ pub fn Worker.next(edit self, edit reader: Reader, timeout: Duration = forever) 
   reader.advance(@wait(reader.rest, timeout))
 }
 
+// The roster has been told that the wait has ended, and has said that it was released.
+spec fn ended_as_released() -> Bool {
+  any Store.tell_roster(_, _, event) returned :released { event is :ended_wait }
+}
+
 // A wait that will end by itself doesn't block its worker, so the roster isn't told of it.
 fn is_limited(timeout: Duration) -> Bool { min(timeout, tasks.deadline_left()) < forever }
 
 fn Worker.wait_on(self, variable: Variable, request: Request, wait: Wait) {
+  claim if ended_as_released() { fails Released }
+
   place = Place { variable, bell: wait.bell }
   send(variable, request)
   has_woken = @sleep(wait)
