@@ -244,6 +244,74 @@ test "a report is of one moment, while an outsider joins and binds its unknowns"
   }))
 }
 
+// What an outsider can do, each of which an asker mustn't see half of.
+type Meddling = joins_both | answers_then_joins | enrolls_then_joins
+
+// It meddles just before the read of a variable that has `reads_left` before it.
+shared type Meddler { reads_left: Int, meddling: Meddling, team: Team, terms: List<Term> }
+
+Meddler is Store {
+  fn read(edit self, key: Int, variable: Variable) -> Cell {
+    @count_read()
+    Store.read(key, variable)
+  }
+
+  fn link(edit self, key: Int, variable: Variable) -> Link {
+    @count_read()
+    Store.link(key, variable)
+  }
+
+  forward next_shard, next_block, first_unused, try_unify, fill_in, export, commit
+  forward tell_waiters, waiters_of, is_needed, watch, unwatch, peek_news, take_news, add_block
+  forward stream_of, arrive, arrivals, has_pause, add_pause, remove_pause, add_team, enroll
+  forward tell_roster, lull, sleeper, wait_of, release, remember, recall, begin, hold, decide
+  forward settle, forget, progress, interrupt
+}
+
+fn Meddler.count_read(edit self) {
+  if @reads_left == 0 {
+    @meddle() catch clash { panic("{clash}") }
+  }
+
+  @reads_left -= 1
+}
+
+fn Meddler.meddle(self) {
+  [x, y, z, w, v] = @terms else panic("there are five")
+  match @meddling {
+    :joins_both => unify(pair(x, z), pair(y, w))
+    :answers_then_joins => for (left, right) in [(v, Term.number(1)), (z, w)] { unify(left, right) }
+    :enrolls_then_joins => {
+      _ = @team.enroll("never runs").detach()
+      unify(z, w)
+    }
+  }
+}
+
+test "a report is of one moment, whichever of its reads an outsider comes before" {
+  terms = unknowns_in(each(Layout.all), 5)
+  (team, meddling, reads_left) = (Team(), each(Meddling.all), each(0..24))
+  (a, b) = (team.enroll("a"), team.enroll("b"))
+  _ = tasks.all(
+    () => {
+      _ = team.ask()
+      counts = with Store = Meddler { reads_left, meddling, team, terms } {
+        team.ask(1m).blocked.map(each => each.unknowns.size) catch :timed_out { [] }
+      }
+
+      expect counts == [1, 4] or match meddling {
+        :joins_both => counts == [1, 2]
+        :answers_then_joins => counts == [3]
+        :enrolls_then_joins => counts.is_empty()
+      }
+
+      for term in terms { unify(term, :number(1)) }
+    },
+    () => a.run(worker => { _ = worker.wait(terms[4]) }),
+    () => b.run(worker => { _ = worker.wait_resolved(node("f", copy terms[..4])) }),
+  )
+}
+
 test "asking wakes no worker, even if it has to lock their unknowns to read them" {
   [x, y] = unknowns_in(each(Layout.all), 2) else panic("there are two")
   (team, awaited) = (Team(), each(Awaited.all))
@@ -274,7 +342,7 @@ test "a survey leaves a term that outgrows it, once the lull is over or its time
     unify(started, :number(1))
     while unknown_of(finished) is not none {
       expect grower.markers.size < 20 * lead
-      if grower.markers.size < lead + Store.lull.calls.size / 8 { grower.grow() }
+      if grower.markers.size < lead + Store.read.calls.size / 8 { grower.grow() }
       if grower.markers.size == 2 * lead and not is_late { _ = team.enroll("a") }
     }
   } else {
@@ -288,4 +356,60 @@ test "a survey leaves a term that outgrows it, once the lull is over or its time
 
     unify(finished, :number(1))
   }))
+}
+
+test "a worker that has been canceled on the asker's thread is running at once" {
+  (x, team, awaited) = (unknowns(1)[0], Team(), each(Awaited.all))
+  (enrollment, stop) = (team.enroll("a"), tasks.Notify.new())
+  _ = tasks.all(
+    () => {
+      expect team.ask().blocked.size == 1
+      stop.wake_all()
+      expect team.ask().blocked.is_empty()
+    },
+    () => enrollment.run(worker => tasks.cancel_on_wake(stop, () => {
+      expect wait_as(edit worker, awaited, x) fails :by_sibling
+    })),
+  )
+}
+
+test "a stopped worker whose cleanup is still to run is neither reported nor released" {
+  (x, team) = (unknowns(1)[0], Team())
+  seat = team.enroll("a").detach().seat
+  wait = Wait { ..Wait.new(:value, x), unit: tasks.isolated(() => tasks.current_unit()) }
+  for event in [Event.started, :fell_asleep(wait)] { _ = seat.tell(event) }
+  _ = tasks.all(
+    () => {
+      let_others_run()
+      blocked = Blocked { name: "a", awaited: :value, unknowns: [x], seat, bell: wait.bell }
+      expect team.release([blocked]).is_empty()
+      _ = seat.tell(:finished)
+    },
+    () => { expect team.ask().blocked.is_empty() },
+  )
+}
+
+test "once its time is up, an asker only makes one survey, as lulls may keep coming" {
+  (team, ending) = (Team(), each(Ending.all))
+  Store.lull.answer_next(Lull { version: 1, sleepers: 1 })
+  expect when_too_late(ending, timeout => { _ = team.ask(timeout) }) fails _
+  expect Store.lull.calls.size == 1
+}
+
+test "an asker doesn't go through the team each time that one worker wakes the next" {
+  sim.set_max_delay(0ms)
+  (team, count) = (Team(), 100)
+  owed = unknowns(count + 1)
+  enrollments = List.filled_by(count, at => team.enroll("{at}", owed[at]))
+  _ = tasks.all(
+    () => {
+      expect cause_names(team.ask()) == ["{count - 1}"]
+      unify(owed[count], :number(1))
+      expect team.ask().blocked.is_empty()
+    },
+    () => tasks.each_index(count, at => enrollments[at].run(worker => {
+      unify(owed[at], worker.wait(owed[at + 1]))
+    })),
+  )
+  expect Store.sleeper.calls.size < 5 * count
 }
