@@ -32,8 +32,8 @@ fn main() {
 }
 ```
 
-demo/main.stet is a tiny type checker with a thread for each definition. Build it with
-`stet build demo/main.stet -o tmp/demo`.
+demo/main.stet is a tiny type checker with a thread for each definition, and a team to find those
+that are stuck. Build it with `stet build demo/main.stet -o tmp/demo`.
 
 ## The calls
 A `Term` is `:unknown(variable)`, `:number(1)`, `:atom("int")` or `:node(n)`, where `n` has a `name`
@@ -57,10 +57,68 @@ and don't look in the store, so resolve it first.
 | `term.is_ground()`, `term.abridged(max_bytes)` | Say whether it's written with no variables, and print just its start. |
 
 Each call that sleeps takes an optional timeout, and fails with a `tasks.CancelReason` if that runs
-out or its task is canceled. Nothing detects a deadlock, so a thread that gives up on a variable
-should still bind it, as the demo does. A timeout can be late if another call has the variable
-locked, since it doesn't cut short the spin on that lock. A wait of 1 ms took 156 ms while another
-thread resolved two million variables.
+out or its task is canceled. Only a team detects a deadlock, so a thread that gives up on a
+variable should still bind it, as the demo does. A timeout can be late if another call has the
+variable locked, since it doesn't cut short the spin on that lock. A wait of 1 ms took 156 ms while
+another thread resolved two million variables.
+
+## Finding work that's stuck
+Enroll each task or thread in a *team*, and have it wait through its `Worker`. A task outside the
+team can then sleep until nobody can go on, and bind an unknown or release the workers at fault.
+
+```stet
+import cores
+import local/dataflow { Released, Store, Supply, Team, unify }
+
+fn main() {
+  with Store = dataflow.new_store() {
+    var supply = Supply()
+    (team, types) = (Team(), [supply.fresh(), supply.fresh()])
+    enrollments = [team.enroll("a", owes: types[0]), team.enroll("b", owes: types[1])]
+
+    cores.each(3, core => if core < 2 {
+      // Each waits for the type that the other owes.
+      enrollments[core].run(worker => {
+        unify(types[core], worker.wait(types[1 - core])) catch Released(_) {
+          unify(types[core], :atom("error"))
+        }
+      })
+    } else {
+      loop {
+        report = team.ask()
+        if report.blocked.is_empty() { break }
+        for group in report.causes {
+          Console.print("stuck: {group.map(each => each.name).join(", ")}")  // stuck: a, b
+        }
+
+        // A worker that waits for a need is never a cause, so there may be none.
+        _ = team.release(if report.causes is [] { report.blocked } else { report.causes.flatten() })
+      }
+    })
+  }
+}
+```
+
+| Call | What it does |
+|-|-|
+| `Team()` | Makes a team, which can be copied and shared. |
+| `team.enroll(name, owes)` | Adds a worker, which may name the unknown that it's going to bind. It's running from now until its work ends, or its `Enrollment` is dropped unused. |
+| `enrollment.run(worker => …)` | Does that work, in the task that calls it. |
+| `enrollment.detach()` | Turns it into plain data, for a queue to carry. The receiver has to call `attach()`, or the worker never ends. |
+| `worker.wait(term)`, `worker.wait_resolved(term)`, `worker.wait_needed(term)`, `worker.next(edit reader)` | Wait as the plain calls do, but the worker is *blocked* while it sleeps, and they can also fail with `Released`. |
+| `team.ask()` | Sleeps until no worker is running, and returns a `Report` that's true of one moment. It takes a timeout as the other waits do. |
+| `team.release(workers)` | Makes the reported waits of those workers fail, all at once, and returns the ones that it released. It leaves out a wait that has been answered or has ended. |
+
+A report's `blocked` lists the workers in order of enrollment, and is empty if all have ended. Each
+has its `name`, what it `awaited` (`:value`, `:whole` or `:need`) and its `unknowns`, as `resolve`
+gives them, from the left. A blocked worker *depends on* those that owe its unknowns, and on all
+that they depend on. It's a *cause* if they all depend on it too, and `causes` has those in groups
+that depend on each other. Workers that wait for a need take no part in that.
+
+**A worker in any other sleep is running,** so the asker waits for it. That includes the plain
+`wait`, and a wait that has a timeout or is under a deadline, such as that of `tasks.within`. To
+limit a whole job, cancel it with `tasks.cancel_when` instead. A team knows nothing of tasks outside
+it, so enroll everyone who may still bind something.
 
 ## Locks and costs
 A term is read without a lock. Variables are kept in pages of 4,096, which are dealt to 64 shards
@@ -122,6 +180,11 @@ few times.
 `wait_resolved` waits on all of a term's unknowns at once, and only looks again at those that have
 changed. So its time is in proportion to the term's size, in whatever order the values arrive.
 
+A report takes time in proportion to the workers and their terms, which is about 40 ms for 20,000
+that each wait for a value. Workers report to one shard, and binding a variable costs nothing more
+for them. A release starts again if one of its workers' waits ends meanwhile. A team takes about
+100 bytes until the store is dropped.
+
 package.counts is a profile, which builds of your program use. To take it again after a change, run
 `stet build bench/checker.stet -o tmp/checker --profile --for-package -- tmp/checker 1 30000`.
 
@@ -160,6 +223,15 @@ wakes.stet.
   watches every unknown in its term, and wakes to act on the news, is only tested.
 - **An unknown never loses a mark** that the occurs check relies on, in a trial, a draft or a commit
   within one shard. A join within a page, or in a draft, gives the heir the marks of both.
+- **A team's list of workers is kept right.** It says that all are asleep just when each is listed
+  so, and any change to it after that shows. A worker is only taken off when it's said to have
+  finished, or its enrollment is dropped unused. That workers keep the list up to date, and the
+  asker's check that none has been woken, are only tested.
+- **Asking binds nothing and makes nothing needed,** though it may finish another thread's accepted
+  commit. That it wakes no worker is only tested.
+- **A release marks all of its workers or none,** and only those that are still in the waits that it
+  names. The mark lasts until the wait ends, and a wait that finds it then fails with `Released`.
+  That the worker wakes and looks, and that an answered wait is left out, are only tested.
 
 Two things are taken for granted. What's said of stored values and agreement assumes that no two
 nodes get the same id, which `tasks.Notify.new` sees to. And what's said of agreement and waiters
@@ -179,8 +251,11 @@ means nothing if a term contains itself or joins go round in a circle.
   ahead of it.
 - That `resolve` and `unify` return beside Writers that never stop, with an answer of one moment,
   and that they pause no other Writer and leave none paused.
+- That a team is reported once it's stuck and no sooner, and what its report says. Reports, causes
+  and releases are compared with a plain version, for drawn work in simulated races. Outsiders also
+  bind, join, enroll, cancel and release during a call.
 - That a commit that spans shards is all or nothing, even if its thread stalls or is stopped
   partway.
 - On real threads: that work goes on while another shard is locked, that calls return beside up to
-  six busy Writers, and large jobs, with terms a million deep or wide, 20,000 waiters, and 100,000
-  races to close a loop.
+  six busy Writers, and large jobs, with terms a million deep or wide, 20,000 waiters, 100,000
+  races to close a loop, and teams of 20,000.
