@@ -59,7 +59,8 @@
 =Page_value#3504e124 f0efe331 65536 3e808030fd8054dc01
 =Page_variable#e338f5fb a6cece4b 262144 93a280b78280000001
 =Place_cancel_cleanup#e417bacd 4f99c18e 16384 2a3280
-=Reader_next#0fffaf52 6dc0f4dd 16384 abc38010dd8000020100000110dd803e80802a3280000001000001
+=Reader_advance#b88b56e9 8bc0f2aa 16384 10dd8000020100000110dd803e80802a3280000001
+=Reader_next#0fffaf52 50246c2c 16384 abc380abc380000080000001000001
 =Shard_Store_export#15e1fba9 4f99c18e 65536 2a3280
 =Shard_Store_fill_in#1ba325ef 4f99c18e 32768 2a3280
 =Shard_Store_hold#8fa55f54 4f99c18e 2048 2a3280
@@ -87,7 +88,7 @@
 =Shard_next_block#f230612b 2cf0ee33 32768 a70480
 =Shard_read#319cb977 45234800 131072 75c2803e807e825174000174cacd7430fd80
 =Shard_read#f230612b 2cf0ee33 65536 a70480
-=Shard_settle#3ea610f6 f798f461 2048 abc3803e808010dd80abc3800001808d2680abc36e585b6e000101000180abc3800001010001800001801b7480c641010000802a3201000001000001
+=Shard_settle#3ea610f6 f798f461 2048 abc3803e808010dd80abc3800001808d2680abc36f585b6f000101000180abc3800001010001800001801b7480c641010000802a3201000001000001
 =Shard_settle#f230612b 2cf0ee33 2048 a70480
 =Shard_tell_waiters#aba93713 b981c563 16384 60d780000001000001412e80000080000001
 =Shard_tell_waiters#f230612b 2cf0ee33 16384 a70480
