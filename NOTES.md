@@ -1,14 +1,7 @@
 # Notes
 
 ## Open questions about the spec
-- **Is a deadline around a worker's wait a timeout?** It's taken to be, since the worker goes on
-  when it passes. So under a deadline for the whole job, such as `tasks.within`, no worker is ever
-  blocked. Telling that deadline from a worker's own takes the clock, which the package doesn't use
-  and its users would have to grant.
-- **Should a plain `wait` inside a worker's work block the worker?** It doesn't, and counts as any
-  other sleep. A worker waits through its own methods, such as `worker.wait`. Stet has no way to ask
-  which task is calling, so a plain wait could be from a task that the worker started and is
-  running beside.
+None.
 
 ## Rules that must always hold
 1. A bound variable never changes.
@@ -34,6 +27,9 @@
 13. Asking binds nothing, makes nothing needed and wakes no worker.
 14. Each wait ends exactly once. A release says that it released a worker only if that wait fails.
     It only applies to the wait that was reported, and not once that has been answered or has ended.
+15. A fallback does nothing unless its worker fails. It does nothing to an unknown that has a value
+    by then, or to the unknowns inside that value, even if that value is racing with it.
+16. The work's own result or failure gets to its caller unchanged.
 
 ## Other rules
 - A node with no arguments is the atom of that name. Nodes match only if they have the same name and
@@ -67,3 +63,8 @@
   workers, and counts a worker that's given twice once.
 - A cancel from another thread only makes a worker count as running once it has reached the worker.
 - A worker that asks about its own team is running, so it waits until its timeout.
+- A worker that fails is running until its fallback has been applied, so no report comes in between.
+- A fallback that would make its unknown contain itself does nothing, and nobody is told.
+- A fallback that's an unknown is joined to the one that's owed, and their waiters sleep on.
+- A detached enrollment may be attached more than once. The first to be run or dropped decides, and
+  dropping another, or running it again, doesn't fail the worker.
