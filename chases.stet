@@ -48,10 +48,9 @@ fn Chase.scout_at(edit self, variable: Variable) {
   if not @paused.has(stream) { @pause(stream) }
 }
 
-fn Chase.pause(edit self, stream: StreamId) {
-  pause = Pause()
-  @paused[stream] = Paused { stream, pause }
-  Store.add_pause(stream.shard(), stream, pause)
+fn Chase.pause(edit self, stream: StreamId) uses Store {
+  paused = Paused { stream, pause: Store.add_pause(stream.shard(), stream) }
+  @paused[stream] = paused
 }
 
 // Returns the variable that a Writer made for `value`, if that could be one of its links.

@@ -102,7 +102,7 @@ test "a caller that's stopped takes its pauses away" {
 test "a Writer that gets to its gate before that caller's cleanups have run goes on" {
   var (_, writer) = started_stream()
   stream = writer.stream else panic("it has sent")
-  tasks.isolated(() => Store.add_pause(stream.shard(), stream, Pause()))
+  _ = tasks.isolated(() => Store.add_pause(stream.shard(), stream))
   send_blocks(edit writer, 1)
   expect Store.has_pause returned true
 }

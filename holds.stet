@@ -38,10 +38,8 @@ spec fn may_follow(id: AttemptId, plan: Frozen<Plan>?) -> Bool {
     or any Store.interrupt(_, asked) returned found { asked == id and identical(found, plan) }
 }
 
-fn Attempt.begin(home: Variable, patience: Size) -> Attempt {
-  attempt = Attempt { owner: Owner { id: AttemptId.new(), home: u8(home.shard()), patience } }
-  Store.begin(attempt.owner.home, attempt.owner.id)
-  attempt
+fn Attempt.begin(home: Variable, patience: Size) -> Attempt uses Store {
+  Attempt { owner: Owner { id: Store.begin(home.shard()), home: u8(home.shard()), patience } }
 }
 
 // Makes `unknowns`, which are all held, take effect. Returns false if another thread has ended the

@@ -99,7 +99,7 @@ pub port Store {
   internal arrive(key: Int, stream: StreamId) -> List<Pause>
   internal arrivals(key: Int, stream: StreamId) readonly -> Size
   internal has_pause(key: Int, stream: StreamId, pause: Pause) readonly -> Bool
-  internal add_pause(key: Int, stream: StreamId, pause: Pause)
+  internal add_pause(key: Int, stream: StreamId) -> Pause
   internal remove_pause(key: Int, stream: StreamId, pause: Pause)
 
   // These keep the teams' rosters, which rosters.stet explains.
@@ -116,7 +116,7 @@ pub port Store {
   internal recall(key: Int, id: NodeId) readonly -> Mention?
 
   // These are the steps of a commit that spans shards, which holds.stet explains.
-  internal begin(key: Int, id: AttemptId)
+  internal begin(key: Int) -> AttemptId
   internal hold(key: Int, variable: Variable, standing: Standing, owner: Owner) -> Holding
   internal decide(key: Int, id: AttemptId, take plan: Frozen<Plan>) -> Bool
   internal settle(key: Int, variable: Variable, id: AttemptId, plan: Frozen<Plan>?)
@@ -440,8 +440,10 @@ pub Shard is Store {
     @gates.has_pause(stream.number, pause)
   }
 
-  fn add_pause(edit self, _key: Int, stream: StreamId, pause: Pause) {
+  fn add_pause(edit self, _key: Int, stream: StreamId) -> Pause uses tasks {
+    pause = Pause()
     @gates.add_pause(stream.number, pause)
+    pause
   }
 
   fn remove_pause(edit self, _key: Int, stream: StreamId, pause: Pause) {
@@ -483,7 +485,11 @@ pub Shard is Store {
 
   fn recall(self, _key: Int, id: NodeId) -> Mention? { @mentions.get(id) }
 
-  fn begin(edit self, _key: Int, id: AttemptId) { @attempts[id] = :running }
+  fn begin(edit self, _key: Int) -> AttemptId uses tasks {
+    id = AttemptId.new()
+    @attempts[id] = :running
+    id
+  }
 
   fn hold(edit self, key: Int, variable: Variable, standing: Standing, owner: Owner) -> Holding
       uses tasks {
