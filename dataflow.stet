@@ -11,7 +11,7 @@ import ./watches { Watches }
 
 part terms, pages, packing, store, holds, drafts, resolving, unifying
 part mentions, trials, occurs, exports, filling, walks, waiting, streams, chases
-part rosters, teams, reports, releases
+part rosters, teams, reports, releases, fallbacks
 
 // These have only the words that claims use, and lemmas. None of it is built.
 part shapes, changes, solutions, wakes

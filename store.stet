@@ -104,7 +104,16 @@ pub port Store {
 
   // These keep the teams' rosters, which rosters.stet explains.
   internal add_team(key: Int) -> Team
-  internal enroll(key: Int, team: Team, take name: Text, owes: Variable?) -> Seat
+
+  internal enroll(
+    key: Int,
+    team: Team,
+    take name: Text,
+    owes: Variable?,
+    take fallback: Frozen<Fallback>?,
+  ) -> Seat
+
+  internal use_enrollment(key: Int, seat: Seat, take event: Event) -> (Phase, Frozen<Fallback>?)
   internal tell_roster(key: Int, seat: Seat, take event: Event) -> Phase
   internal lull(key: Int, team: Team) readonly -> Lull?
   internal sleeper(key: Int, team: Team, lull: Lull, at: Size) readonly -> SleepingWorker?
@@ -455,8 +464,26 @@ pub Shard is Store {
     Team { store: @store, shard: key, position: @rosters.size - 1, quiet: tasks.Notify.new() }
   }
 
-  fn enroll(edit self, _key: Int, team: Team, take name: Text, owes: Variable?) -> Seat {
-    Seat { team, number: @rosters[team.position_in(@store)].enroll(name, owes) }
+  fn enroll(
+    edit self,
+    _key: Int,
+    team: Team,
+    take name: Text,
+    owes: Variable?,
+    take fallback: Frozen<Fallback>?,
+  ) -> Seat {
+    Seat { team, number: @rosters[team.position_in(@store)].enroll(name, owes, fallback) }
+  }
+
+  // Like `tell_roster`, but also hands the worker's fallback to the first caller.
+  fn use_enrollment(
+    edit self,
+    key: Int,
+    seat: Seat,
+    take event: Event,
+  ) -> (Phase, Frozen<Fallback>?) uses tasks {
+    fallback = @rosters[seat.team.position_in(@store)].take_fallback(seat.number)
+    (@tell_roster(key, seat, event), fallback)
   }
 
   fn tell_roster(edit self, _key: Int, seat: Seat, take event: Event) -> Phase uses tasks {

@@ -25,10 +25,18 @@ Seat is Equal
 fn Seat.tell(self, take event: Event) -> Phase { Store.tell_roster(@team.shard, self, event) }
 
 // Adds a worker, which counts as running from now on. So enroll it before its task is started, and
-// then nobody can ask too soon. `owes` is the unknown that it's going to bind.
-pub fn Team.enroll(self, take name: Text, owes: Term? = none) -> Enrollment uses Store, tasks {
+// then nobody can ask too soon. `owes` is the unknown that it's going to bind. If the worker fails
+// while that has no value, it's unified with `fallback`.
+pub fn Team.enroll(self, take name: Text, owes: Term? = none, fallback: Term? = none) -> Enrollment
+    uses Store, tasks {
   owed = if owes is some(term) { unknown_of(term) } else { none }
-  Enrollment { seat: Store.enroll(@shard, self, name, owed) }
+  kept = if owed is some(unknown) and fallback is some(value) {
+    some(Frozen.of(Fallback { owed: unknown, value }))
+  } else {
+    none
+  }
+
+  Enrollment { seat: Store.enroll(@shard, self, name, owed, kept) }
 }
 
 // A worker that may not have started yet. Dropping this unused ends the worker.
@@ -38,9 +46,15 @@ pub unique type Enrollment { seat: Seat } cleanup seat.tell(:dropped)
 // enrollment, so that a thread can run one from a list, but it panics if that has been run before.
 pub fn Enrollment.run<R: Owned, E>(self, work: fn(edit Worker) -> R fails E) -> R fails E
     uses Store, tasks {
-  if @seat.tell(:started) != :enrolled { panic("an enrollment can only be run once") }
+  (phase, fallback) = Store.use_enrollment(@seat.team.shard, @seat, :started)
+  if phase != :enrolled { panic("an enrollment can only be run once") }
+
+  // The newer cleanup runs first, so the worker is running until its fallback has been applied.
   var worker = Worker { seat: @seat }
-  work(edit worker)
+  armed = fallback.map(each => ArmedFallback { fallback: each })
+  answer = work(edit worker)
+  if take armed is some(unneeded) { unneeded.cancel_cleanup() }
+  answer
 }
 
 // An enrollment as plain data, since std's queues and `cores.Crew` can't carry a value that has a

@@ -1,0 +1,158 @@
+import cores
+import sim
+
+with Store = new_store()
+
+const error = Term.atom("error")
+const int = Term.atom("int")
+
+data Failed { why: Text }
+
+fn give_up(why: Str) { fail Failed { why } }
+
+test "case 1: a fallback is bound before the caller gets the failure, and wakes every waiter" {
+  (ta, team) = (unknowns(1)[0], Team())
+  a = team.enroll("a", ta, fallback: error)
+  others = List.filled_by(1000, at => team.enroll("{at}"))
+  (_, found) = tasks.all(
+    () => {
+      let_others_run()
+      expect a.run(_ => give_up("bad")) fails Failed { why: "bad" }
+      expect peek(ta) == error
+    },
+    () => tasks.map(others, other => other.run(worker => worker.wait(ta))),
+  )
+
+  expect found == List.filled(1000, error)
+}
+
+test "case 2: a worker that returns leaves its unknown alone, even with no value" {
+  [ta, x] = unknowns_in(each(Layout.all), 2) else panic("there are two")
+  expect Team().enroll("a", ta, error).run(_ => {
+    unify(ta, x)
+    "done"
+  }) == "done"
+
+  expect peek(ta) is :unknown(_) and peek(x) is :unknown(_)
+  unify(x, int)
+  expect peek(ta) == int
+}
+
+test "case 2: a fallback reaches an unknown that's joined to the one that's owed" {
+  [first, second] = unknowns_in(each(Layout.all), 2) else panic("there are two")
+  (ta, x) = each((first, second), (second, first))
+  expect Team().enroll("a", ta, error).run(_ => {
+    unify(ta, x)
+    give_up("bad")
+  }) fails Failed { why: "bad" }
+
+  expect resolve(pair(ta, x)) == pair(error, error)
+}
+
+test "case 3: a fallback does nothing to a value, or the unknowns inside it" {
+  [ta, u, v] = unknowns_in(each(Layout.all), 3) else panic("there are three")
+  fallback = each(list_of(int), error, list_of(v), v)
+  expect Team().enroll("a", ta, fallback).run(_ => {
+    unify(ta, list_of(u))
+    give_up("bad")
+  }) fails Failed { why: "bad" }
+
+  expect resolve(pair(ta, v)) == pair(list_of(u), v)
+}
+
+test "case 5: the fallbacks of a circle that's released answer the worker behind it" {
+  [ta, tb, tc] = unknowns_in(each(Layout.all), 3) else panic("there are three")
+  team = Team()
+  all = [team.enroll("a", ta, error), team.enroll("b", tb, error), team.enroll("c", tc)]
+  simulate(only: [], () => cores.each(4, core => match core {
+    0 | 1 => {
+      expect all[core].run(worker => worker.wait([tb, ta][core])) fails Released {}
+    }
+    2 => { expect all[2].run(worker => worker.wait(ta)) == error }
+    else => {
+      report = team.ask()
+      expect cause_names(report) == ["a b"]
+      expect names(team.release(report.causes[0])) == "a b"
+      expect team.ask().blocked.is_empty()
+      expect resolve(pair(ta, tb)) == pair(error, error)
+    }
+  }))
+}
+
+test "case 6: a cancel and a panic are failures, and a worker with no fallback binds nothing" {
+  sim.allow_panics(1)
+  [ta, tb, tc, n] = unknowns_in(each(Layout.all), 4) else panic("there are four")
+  team = Team()
+  (a, b, c) = (team.enroll("a", ta, error), team.enroll("b", tb, error), team.enroll("c", tc))
+  tasks.cancel_when(
+    () => { expect a.run(worker => worker.wait(n)) fails :by_sibling },
+    () => let_others_run(),
+  )
+  expect tasks.isolated(() => b.run(_ => { panic("stopped") })) fails tasks.StopReport { .. }
+  expect c.run(_ => give_up("bad")) fails Failed { why: "bad" }
+  expect resolve(node("row", [ta, tb, tc, n])) == node("row", [error, error, tc, n])
+  expect team.ask(0s).blocked.is_empty()
+}
+
+test "case 7: of two fallbacks for joined unknowns, the first stays" {
+  [ta, tb] = unknowns_in(each(Layout.all), 2) else panic("there are two")
+  unify(ta, tb)
+  team = Team()
+  (a, b) = (team.enroll("a", ta, :atom("one")), team.enroll("b", tb, :atom("two")))
+  expect a.run(_ => give_up("first")) fails Failed { why: "first" }
+  expect b.run(_ => give_up("second")) fails Failed { why: "second" }
+  expect resolve(pair(ta, tb)) == pair(:atom("one"), :atom("one"))
+}
+
+test "a timeout or a cancel is only a failure if the work doesn't catch it" {
+  [ta, tb, n] = unknowns(3) else panic("there are three")
+  (team, ending) = (Team(), each(Ending.all))
+  (a, b) = (team.enroll("a", ta, error), team.enroll("b", tb, error))
+  when_too_late(ending, timeout => {
+    _ = a.run(_ => wait(n, timeout) catch _ { int })
+  })
+
+  expect when_too_late(ending, timeout => { _ = b.run(_ => wait(n, timeout)) }) fails _
+  expect resolve(pair(ta, tb)) == pair(ta, error)
+}
+
+test "a fallback does nothing for a worker that owes nothing" {
+  [bound, u, v] = unknowns(3) else panic("there are three")
+  unify(bound, list_of(u))
+  owes: Term? = each(none, some(bound), some(list_of(u)))
+  a = Team().enroll("a", owes, each(v, list_of(int)))
+  expect a.run(_ => give_up("bad")) fails Failed { why: "bad" }
+  expect resolve(pair(u, v)) == pair(u, v)
+}
+
+test "a fallback that would contain its unknown binds nothing, and the failure is the work's" {
+  [ta, x, y] = unknowns_in(each(Layout.all), 3) else panic("there are three")
+  team = Team()
+  a = team.enroll("a", ta, each(list_of(ta), pair(y, x), x))
+  unify(x, list_of(ta))
+  expect a.run(_ => give_up("bad")) fails Failed { why: "bad" }
+  expect resolve(pair(ta, y)) == pair(ta, y) and team.ask(0s).blocked.is_empty()
+}
+
+test "a fallback that's an unknown is joined, and the waiters sleep until that has a value" {
+  [ta, u] = unknowns_in(each(Layout.all), 2) else panic("there are two")
+  bell = bell_for_value(ta)
+  expect count_rings([bell], () => {
+    Team().enroll("a", ta, u).run(_ => give_up("bad")) catch _ {}
+  }) == [0]
+
+  expect peek(ta) == peek(u) and is_needed(u)
+  expect count_rings([bell], () => unify(u, int)) == [1]
+}
+
+test "running an enrollment again doesn't fail its worker" {
+  sim.allow_panics(2)
+  ta = unknowns(1)[0]
+  a = Team().enroll("a", ta, error)
+  a.run(_ => {
+    expect tasks.isolated(() => a.run(_ => {})) fails tasks.StopReport { .. }
+  })
+
+  expect tasks.isolated(() => a.run(_ => {})) fails tasks.StopReport { .. }
+  expect peek(ta) == ta
+}
