@@ -156,3 +156,61 @@ test "running an enrollment again doesn't fail its worker" {
   expect tasks.isolated(() => a.run(_ => {})) fails tasks.StopReport { .. }
   expect peek(ta) == ta
 }
+
+locked port Movers = cores.Crew<DetachedEnrollment>
+
+test "case 4: a detached enrollment keeps its fallback, for the thread that drops it unused" {
+  [ta, u] = unknowns_in(each(Layout.all), 2) else panic("there are two")
+  team = Team()
+  detached = team.enroll("a", ta, list_of(u)).detach()
+  expect peek(ta) == ta
+  with Movers = cores.Crew<DetachedEnrollment>.new() {
+    cores.with_threads(
+      Movers,
+      () => {
+        expect Movers.start(detached)
+        expect team.ask().blocked.is_empty() and resolve(ta) == list_of(u)
+      },
+      sent => { _ = sent.attach() },
+    )
+  }
+
+  expect not is_needed(u)
+  unify(u, int)
+  expect resolve(ta) == list_of(int)
+}
+
+test "an enrollment that's unused fails its worker if the unit that has it is stopped" {
+  sim.allow_panics(1)
+  (ta, team) = (unknowns(1)[0], Team())
+  expect tasks.isolated(() => {
+    a = team.enroll("a", ta, error)
+    panic("stopped")
+  }) fails tasks.StopReport { .. }
+
+  expect peek(ta) == error and team.ask(0s).blocked.is_empty()
+}
+
+test "dropping an enrollment that's in use, or has been used, doesn't fail its worker" {
+  (ta, team) = (unknowns(1)[0], Team())
+  detached = team.enroll("a", ta, error).detach()
+  detached.attach().run(_ => {
+    _ = detached.attach()
+    expect team.ask(0s) fails :timed_out
+  })
+
+  _ = detached.attach()
+  expect peek(ta) == ta
+}
+
+test "a worker whose fallback is from another store panics as it fails, and still ends" {
+  sim.allow_panics(2)
+  foreign = with Store = new_store() { unknowns(1)[0] }
+  (ta, team, is_run) = (unknowns(1)[0], Team(), each(true, false))
+  expect tasks.isolated(() => {
+    a = team.enroll("a", ta, list_of(foreign))
+    if is_run { a.run(_ => give_up("bad")) }
+  }) fails tasks.StopReport { .. }
+
+  expect peek(ta) == ta and team.ask(0s).blocked.is_empty()
+}

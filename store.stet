@@ -475,7 +475,8 @@ pub Shard is Store {
     Seat { team, number: @rosters[team.position_in(@store)].enroll(name, owes, fallback) }
   }
 
-  // Like `tell_roster`, but also hands the worker's fallback to the first caller.
+  // Like `tell_roster`, but also hands the worker's fallback to the first caller. That one has to
+  // apply it before the worker ends, so the worker starts even if its enrollment was dropped.
   fn use_enrollment(
     edit self,
     key: Int,
@@ -483,7 +484,7 @@ pub Shard is Store {
     take event: Event,
   ) -> (Phase, Frozen<Fallback>?) uses tasks {
     fallback = @rosters[seat.team.position_in(@store)].take_fallback(seat.number)
-    (@tell_roster(key, seat, event), fallback)
+    (@tell_roster(key, seat, if fallback is none { event } else { :started }), fallback)
   }
 
   fn tell_roster(edit self, _key: Int, seat: Seat, take event: Event) -> Phase uses tasks {

@@ -39,8 +39,19 @@ pub fn Team.enroll(self, take name: Text, owes: Term? = none, fallback: Term? = 
   Enrollment { seat: Store.enroll(@shard, self, name, owed, kept) }
 }
 
-// A worker that may not have started yet. Dropping this unused ends the worker.
-pub unique type Enrollment { seat: Seat } cleanup seat.tell(:dropped)
+// A worker that may not have started yet. If this is dropped unused, the worker has failed.
+pub unique type Enrollment { seat: Seat } cleanup seat.abandon()
+
+// Users' functions that drop an enrollment needn't list `tasks`, so this can't use it.
+fn Seat.abandon(self) uses Store {
+  fallback = Store.use_enrollment(@team.shard, self, :dropped).1 else return
+
+  // As in `run`, these see to it even if this task is stopped.
+  worker = Worker { seat: self }
+  armed = ArmedFallback { fallback }
+  _ = take armed
+  _ = take worker
+}
 
 // Does the worker's work in this task, and ends the worker however that ends. It only borrows the
 // enrollment, so that a thread can run one from a list, but it panics if that has been run before.
@@ -58,7 +69,8 @@ pub fn Enrollment.run<R: Owned, E>(self, work: fn(edit Worker) -> R fails E) -> 
 }
 
 // An enrollment as plain data, since std's queues and `cores.Crew` can't carry a value that has a
-// cleanup. Dropping this does nothing, so someone has to `attach` it, even if it won't be run.
+// cleanup. It keeps its fallback. Dropping this does nothing, so someone has to `attach` it, even
+// if it won't be run.
 pub type DetachedEnrollment { seat: Seat }
 
 pub fn Enrollment.detach(take self) -> DetachedEnrollment {
