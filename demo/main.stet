@@ -3,7 +3,9 @@
 // One more thread finds the definitions that are stuck, and gives each an error.
 
 import cores
-import dataflow { Blocked, Store, Supply, Team, Term, Worker, node, peek, resolve, unify }
+import dataflow {
+  Blocked, Enrollment, Store, Supply, Team, Term, Worker, node, peek, resolve, unify,
+}
 import tasks
 
 type Expr =
@@ -85,13 +87,11 @@ fn infer(expr: Expr, scope: Map<Text, Term>, edit supply: Supply, edit worker: W
 }
 
 // Returns what's wrong with the definition, if anything is, unless it's stuck.
-fn check(definition: Definition, types: Map<Text, Term>, edit worker: Worker) -> Text? {
+fn check(definition: Definition, types: Map<Text, Term>, enrollment: Enrollment) -> Text? {
   var supply = Supply()
-  own_type = types[definition.name]
-  unify(own_type, infer(definition.body, types, edit supply, edit worker)) catch problem {
-    // Give it a type anyway, so that a thread that needs one can go on. If it already has one,
-    // nobody is waiting.
-    unify(own_type, :atom("error")) catch _ {}
+  enrollment.run(worker => {
+    unify(types[definition.name], infer(definition.body, types, edit supply, edit worker))
+  }) catch problem {
     return match problem {
       dataflow.Released(_) => none
       dataflow.Clash { reason: :cycle, .. } => "its type would contain itself"
@@ -132,10 +132,15 @@ fn check_all(definitions: [Definition]) -> List<Text> {
     types = Map.of(definitions, definition => (definition.name, supply.fresh()))
     problems = Map.of(definitions, definition => (definition.name, supply.fresh()))
     team = Team()
-    enrollments = definitions.map(each => team.enroll(each.name, owes: types[each.name]))
+
+    // A check that fails still leaves a type, so that a thread that needs one can go on.
+    enrollments = definitions.map(each => {
+      team.enroll(each.name, owes: types[each.name], fallback: :atom("error"))
+    })
+
     cores.each(definitions.size + 1, at => {
       definition = definitions.get(at) else return settle_stuck(team, types, problems)
-      problem = enrollments[at].run(worker => check(definition, types, edit worker)) else return
+      problem = check(definition, types, enrollments[at]) else return
       unify(problems[definition.name], :atom(problem))
     })
 
