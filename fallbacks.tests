@@ -214,3 +214,95 @@ test "a worker whose fallback is from another store panics as it fails, and stil
 
   expect peek(ta) == ta and team.ask(0s).blocked.is_empty()
 }
+
+// The ways that a worker can fail.
+type Downfall = gives_up | panics | is_dropped
+
+fn fail_by(downfall: Downfall, detached: DetachedEnrollment) {
+  match downfall {
+    :gives_up => {
+      expect detached.attach().run(_ => give_up("bad")) fails Failed { why: "bad" }
+    }
+    :panics => {
+      expect tasks.isolated(() => detached.attach().run(_ => { panic("stopped") })) fails _
+    }
+    :is_dropped => _ = detached.attach()
+  }
+}
+
+test "a fallback that loses a race to a value leaves the unknowns inside it alone" {
+  sim.allow_panics(1)
+  [ta, u] = unknowns_in(each(Layout.all), 2) else panic("there are two")
+  (a, downfall) = (Team().enroll("a", ta, list_of(int)).detach(), each(Downfall.all))
+  seen = simulate(only: [], () => cores.map([0, 1], core => {
+    if core == 0 { fail_by(downfall, a) } else { unify(ta, list_of(u)) }
+    resolve(ta)
+  }))
+
+  expect resolve(ta) == seen[1]
+}
+
+test "of two fallbacks that race, one is applied and the other does nothing" {
+  [ta, tb, u, v] = unknowns_in(each(Layout.all), 4) else panic("there are four")
+  unify(ta, tb)
+  team = Team()
+  both = [team.enroll("a", ta, list_of(u)).detach(), team.enroll("b", tb, list_of(v)).detach()]
+  simulate(only: [], () => cores.each(2, core => {
+    fail_by([Downfall.gives_up, :is_dropped][core], both[core])
+    expect peek([ta, tb][core]) is :node(_)
+  }))
+
+  expect [list_of(u), list_of(v)].has(resolve(ta)) and resolve(pair(u, v)) == pair(u, v)
+}
+
+test "a team isn't reported between a worker's failure and its fallback" {
+  sim.allow_panics(1)
+  (ta, team, downfall) = (unknowns(1)[0], Team(), each(Downfall.all))
+  (a, b) = (team.enroll("a", ta, error).detach(), team.enroll("b"))
+  simulate(only: [], () => cores.each(3, core => match core {
+    0 => fail_by(downfall, a)
+    1 => { expect b.run(worker => worker.wait(ta)) == error }
+    else => { expect team.ask().blocked.is_empty() }
+  }))
+}
+
+test "a worker that's stopped in its sleep has failed, and its waiters aren't reported" {
+  sim.allow_panics(1)
+  [ta, n] = unknowns(2) else panic("there are two")
+  (team, awaited) = (Team(), each(Awaited.all))
+  (a, b) = (team.enroll("a", ta, error), team.enroll("b"))
+  (stop, done) = (unknowns(1)[0], unknowns(1)[0])
+  simulate(only: [], () => cores.each(3, core => match core {
+    0 => {
+      expect tasks.isolated(
+        () => tasks.all(
+          () => a.run(worker => wait_as(edit worker, awaited, n)),
+          () => if wait(stop) == int { panic("stopped") },
+        )
+      ) fails tasks.StopReport { .. }
+      unify(done, int)
+    }
+    1 => { expect b.run(worker => worker.wait(ta)) == error }
+    else => {
+      expect names(team.ask().blocked) == "a b"
+      unify(stop, int)
+      while peek(done) == done { expect names(team.ask().blocked) is "a b" | "" }
+      expect team.ask().blocked.is_empty()
+    }
+  }))
+}
+
+test "of a run and a drop of one enrollment, only the first decides whether it has failed" {
+  sim.allow_panics(1)
+  (ta, team) = (unknowns(1)[0], Team())
+  a = team.enroll("a", ta, error).detach()
+  has_run = simulate(only: [], () => cores.map([0, 1], core => if core == 0 {
+    tasks.isolated(() => a.attach().run(_ => true)) catch _ { false }
+  } else {
+    fail_by(:is_dropped, a)
+    false
+  }))
+
+  expect peek(ta) == if has_run[0] { ta } else { error }
+  expect team.ask(0s).blocked.is_empty()
+}

@@ -3,26 +3,47 @@ import cores
 import dataflow
 import sim
 import ./plain {
-  Model, Refusal, Tree, atom, draw_near, draw_tree, draw_value, everything, list_of, option_of,
-  pair, renumbered, variable_count,
+  Model, Refusal, Slot, Tree, atom, draw_near, draw_tree, draw_value, everything, list_of,
+  option_of, pair, renumbered, variable_count,
 }
 import ./variables { Variables }
 
 with dataflow.Store = dataflow.new_store()
 
-type Call = unify(Tree, Tree) | resolve_all
-type Answer = agreed | clash(Bool, List<Size>, Tree) | state(Tree)
+type Ending = returns | gives_up | is_dropped
+
+// A worker that does nothing but end.
+type Job { owes: Slot, fallback: Tree, ending: Ending }
+type Call = unify(Tree, Tree) | resolve_all | work(Job)
+type Answer = agreed | clash(Bool, List<Size>, Tree) | state(Tree) | ended(Ending)
 
 fn answer_for(refusal: Refusal) -> Answer {
   :clash(refusal.is_cycle, refusal.path, renumbered(pair(refusal.left, refusal.right)))
 }
 
 fn ask_model(edit model: Model, call: Call) -> Answer {
+  if call is :work(job) {
+    has_value = model.resolve(:hole(job.owes)) is not :hole(_)
+    if job.ending != :returns and not has_value { _ = model.unify(:hole(job.owes), job.fallback) }
+    return :ended(job.ending)
+  }
+
   :unify(left, right) = call else return :state(renumbered(model.resolve(everything())))
   if model.unify(left, right) is some(refusal) { answer_for(refusal) } else { :agreed }
 }
 
+data GaveUp {}
+
+fn Job.run(self, variables: Variables) -> Ending {
+  enrollment = dataflow.Team().enroll("a", variables.terms[@owes], variables.term(@fallback))
+  if @ending == :is_dropped { return :is_dropped }
+  enrollment.run(_ => if @ending == :gives_up { fail GaveUp {} } else { Ending.returns }) catch _ {
+    :gives_up
+  }
+}
+
 fn ask_package(variables: Variables, call: Call) -> Answer {
+  if call is :work(job) { return :ended(job.run(variables)) }
   :unify(left, right) = call
     else return :state(renumbered(variables.tree(dataflow.resolve(variables.term(everything())))))
 
@@ -116,6 +137,27 @@ test "and those of runs whose values nearly match" (_seed: sim.Seed) {
   }
 }
 
+// Fallbacks and values are mostly pairs, so one that's applied late would bind what's in the other.
+fn draw_work(holes: Int) -> Call {
+  slot = Sim.below(holes)
+  parts = List.filled_by(2, _ => draw_tree(0, variable_count))
+  value = if Sim.below(4) == 0 { draw_tree(1, holes) } else { pair(parts[0], parts[1]) }
+  if Sim.below(3) == 0 { return :unify(:hole(slot), value) }
+  :work(Job { owes: slot, fallback: value, ending: sim.one_of(Ending.all) })
+}
+
+test "and those of runs in which workers have fallbacks" (_seed: sim.Seed) {
+  for _ in 0..6 {
+    variables = Variables()
+    var model = Model {}
+    for _ in 0..12 {
+      call = if Sim.below(4) == 0 { draw_link(variable_count) } else { draw_work(variable_count) }
+      expect ask_package(variables, call) == ask_model(edit model, call)
+      expect ask_package(variables, :resolve_all) == ask_model(edit model, :resolve_all)
+    }
+  }
+}
+
 fn record(variables: Variables, call: Call) -> concurrency_check.Call<Call, Answer> {
   concurrency_check.call(call, concurrency_check.Timing {}, asked => ask_package(variables, asked))
 }
@@ -128,6 +170,16 @@ test "so do threads that race to add to values that are already there" (_seed: s
   expect_some_order(
     List.filled_by(3, _ => draw_link(6)),
     List.filled_by(3, _ => List.filled_by(2, _ => draw_link(6))),
+  )
+}
+
+test "so do threads whose workers fail as others bind what they owe" (_seed: sim.Seed) {
+  expect_some_order(
+    if Sim.below(2) == 0 { [:unify(:hole(0), :hole(1))] } else { [] },
+    List.filled_by(3, _ => [
+      draw_work(2),
+      if Sim.below(2) == 0 { :resolve_all } else { draw_work(2) },
+    ]),
   )
 }
 
