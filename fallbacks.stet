@@ -1,18 +1,20 @@
 // If a worker fails while the unknown that it owes has no value, its fallback is unified with that.
 //
-// The roster keeps the fallback until the enrollment is used, and hands it over just once. Then
-// it's in a cleanup, which is all that runs if a panic or a limit stops the worker.
+// Only cleanups run if a panic or a limit stops the worker, so a cleanup does it. Its fields are
+// copied in full, so it can't hold a term. The team's shard keeps that until the worker ends.
 
 part of dataflow
 
 type Fallback { owed: Variable, value: Term }
 
 // Dropping this applies the fallback. That's safe to repeat, as it has to be if it's stopped.
-unique type ArmedFallback { fallback: Frozen<Fallback> } cleanup fallback.apply()
+unique type ArmedFallback { seat: Seat } cleanup seat.fall_back()
 
 // It takes a draft to look and bind at one moment. If a value came between a `peek` and a `unify`,
 // the fallback would fill in that value's unknowns.
-fn Fallback.apply(self) uses Store { transact(self) }
+fn Seat.fall_back(self) {
+  if Store.fallback_of(@team.shard, self) is some(fallback) { transact(fallback) }
+}
 
 Fallback is Transaction {
   Answer = ()

@@ -306,3 +306,14 @@ test "of a run and a drop of one enrollment, only the first decides whether it h
   expect peek(ta) == if has_run[0] { ta } else { error }
   expect team.ask(0s).blocked.is_empty()
 }
+
+test "a fallback may be very deep and share its parts, and isn't kept once its worker has ended" {
+  sim.allow_panics(1)
+  [ta, tb, u] = unknowns(3) else panic("there are three")
+  (team, fallback) = (Team(), doubled(deep(u)))
+  (a, b) = (team.enroll("a", ta, fallback).detach(), team.enroll("b", tb, fallback).detach())
+  fail_by(each(Downfall.all), a)
+  tasks.isolated(() => b.attach().run(_ => {}))
+  expect peek(ta) == fallback and peek(tb) == tb
+  for seat in [a.seat, b.seat] { expect Store.fallback_of(team.shard, seat) is none }
+}

@@ -45,7 +45,6 @@ pub fn Team.ask(self, timeout: Duration = forever) -> Report fails tasks.CancelR
   claim never uses Store.tell_waiters
   claim never uses Store.take_news
   claim never uses Store.tell_roster
-  claim never uses Store.use_enrollment
   claim never uses Store.release
 
   tasks.limit_waits(timeout, () => {

@@ -264,8 +264,8 @@ Meddler is Store {
   forward next_shard, next_block, first_unused, try_unify, fill_in, export, commit
   forward tell_waiters, waiters_of, is_needed, watch, unwatch, peek_news, take_news, add_block
   forward stream_of, arrive, arrivals, has_pause, add_pause, remove_pause, add_team, enroll
-  forward use_enrollment, tell_roster, lull, sleeper, wait_of, release, remember, recall, begin
-  forward hold, decide, settle, forget, progress, interrupt
+  forward tell_roster, lull, sleeper, wait_of, release, remember, recall, begin, hold, decide
+  forward settle, forget, progress, interrupt, fallback_of, take_fallback
 }
 
 fn Meddler.count_read(edit self) {

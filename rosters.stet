@@ -22,15 +22,8 @@ table next_phase(phase: Phase, event: Event) -> Phase {
   _         | _                    => phase
 }
 
-// It has a `wait` from when it first falls asleep in one, until that ends or is released. It only
-// has its `fallback` until its enrollment is used.
-type Member {
-  name: Text,
-  owes: Variable?,
-  fallback: Frozen<Fallback>?,
-  phase: Phase = :enrolled,
-  wait: Wait? = none,
-}
+// It has a `wait` from when it first falls asleep in one, until that ends or is released.
+type Member { name: Text, owes: Variable?, phase: Phase = :enrolled, wait: Wait? = none }
 
 // A worker's number is the version that enrolled it, so they're in order of enrollment.
 type Roster { members: Map<Size, Member> = Map(), sleepers: Size = 0, version: Size = 0 }
@@ -86,24 +79,13 @@ fn Roster.sleeper(self, team: Team, lull: Lull, at: Size) -> SleepingWorker? {
 }
 
 // Returns the new worker's number.
-fn Roster.enroll(
-  edit self,
-  take name: Text,
-  owes: Variable?,
-  take fallback: Frozen<Fallback>?,
-) -> Size {
+fn Roster.enroll(edit self, take name: Text, owes: Variable?) -> Size {
   claim every number, _ in old @members { number < result }
   claim @phase_of(result) == :enrolled and @only_changes(old self, result)
 
   @version += 1
-  @members[@version] = Member { name, owes, fallback }
+  @members[@version] = Member { name, owes }
   @version
-}
-
-// A fallback may be a large term, so it's the worker that frees it, once the shard's lock is free.
-fn Roster.take_fallback(edit self, number: Size) -> Frozen<Fallback>? {
-  edit member = try @members.get(number)
-  if member.phase == :enrolled { member.fallback.take() } else { none }
 }
 
 // Returns the phase that the worker was in.

@@ -110,15 +110,18 @@ pub port Store {
     team: Team,
     take name: Text,
     owes: Variable?,
-    take fallback: Frozen<Fallback>?,
+    take fallback: Fallback?,
   ) -> Seat
 
-  internal use_enrollment(key: Int, seat: Seat, take event: Event) -> (Phase, Frozen<Fallback>?)
   internal tell_roster(key: Int, seat: Seat, take event: Event) -> Phase
   internal lull(key: Int, team: Team) readonly -> Lull?
   internal sleeper(key: Int, team: Team, lull: Lull, at: Size) readonly -> SleepingWorker?
   internal wait_of(key: Int, seat: Seat) readonly -> Wait?
   internal release(key: Int, team: Team, waits: Map<Size, Bell>) -> Bool
+
+  // These get at the fallback that a worker was enrolled with, as fallbacks.stet explains.
+  internal fallback_of(key: Int, seat: Seat) readonly -> Fallback?
+  internal take_fallback(key: Int, seat: Seat) -> Fallback?
 
   // These keep what's known of large nodes, which mentions.stet explains.
   internal remember(key: Int, id: NodeId, mention: Mention)
@@ -156,6 +159,7 @@ pub locked type Shard {
   mentions: Map<NodeId, Mention> = Map(),
   gates: Gates = Gates(),
   rosters: List<Roster> = [],
+  fallbacks: Map<Seat, Fallback> = Map(),
   trial: Trial = Trial {},
   last_dealt: Int = -1,
 }
@@ -470,21 +474,11 @@ pub Shard is Store {
     team: Team,
     take name: Text,
     owes: Variable?,
-    take fallback: Frozen<Fallback>?,
+    take fallback: Fallback?,
   ) -> Seat {
-    Seat { team, number: @rosters[team.position_in(@store)].enroll(name, owes, fallback) }
-  }
-
-  // Like `tell_roster`, but also hands the worker's fallback to the first caller. That one has to
-  // apply it before the worker ends, so the worker starts even if its enrollment was dropped.
-  fn use_enrollment(
-    edit self,
-    key: Int,
-    seat: Seat,
-    take event: Event,
-  ) -> (Phase, Frozen<Fallback>?) uses tasks {
-    fallback = @rosters[seat.team.position_in(@store)].take_fallback(seat.number)
-    (@tell_roster(key, seat, if fallback is none { event } else { :started }), fallback)
+    seat = Seat { team, number: @rosters[team.position_in(@store)].enroll(name, owes) }
+    if take fallback is some(given) { @fallbacks[seat] = given }
+    seat
   }
 
   fn tell_roster(edit self, _key: Int, seat: Seat, take event: Event) -> Phase uses tasks {
@@ -508,6 +502,11 @@ pub Shard is Store {
   fn release(edit self, _key: Int, team: Team, waits: Map<Size, Bell>) -> Bool {
     @rosters[team.position_in(@store)].release(waits)
   }
+
+  fn fallback_of(self, _key: Int, seat: Seat) -> Fallback? { @fallbacks.get(seat) }
+
+  // A large term is slow to free, so that's left to the caller, once the lock is free.
+  fn take_fallback(edit self, _key: Int, seat: Seat) -> Fallback? { @fallbacks.swap_remove(seat) }
 
   fn remember(edit self, _key: Int, id: NodeId, mention: Mention) { @mentions[id] = mention }
 

@@ -31,60 +31,68 @@ pub fn Team.enroll(self, take name: Text, owes: Term? = none, fallback: Term? = 
     uses Store, tasks {
   owed = if owes is some(term) { unknown_of(term) } else { none }
   kept = if owed is some(unknown) and fallback is some(value) {
-    some(Frozen.of(Fallback { owed: unknown, value }))
+    some(Fallback { owed: unknown, value })
   } else {
     none
   }
 
-  Enrollment { seat: Store.enroll(@shard, self, name, owed, kept) }
+  has_fallback = kept is not none
+  Enrollment { seat: Store.enroll(@shard, self, name, owed, kept), has_fallback }
 }
 
 // A worker that may not have started yet. If this is dropped unused, the worker has failed.
-pub unique type Enrollment { seat: Seat } cleanup seat.abandon()
+pub unique type Enrollment { seat: Seat, has_fallback: Bool } cleanup seat.abandon(has_fallback)
 
 // Users' functions that drop an enrollment needn't list `tasks`, so this can't use it.
-fn Seat.abandon(self) uses Store {
-  fallback = Store.use_enrollment(@team.shard, self, :dropped).1 else return
-
-  // As in `run`, these see to it even if this task is stopped.
-  worker = Worker { seat: self }
-  armed = ArmedFallback { fallback }
-  _ = take armed
-  _ = take worker
+fn Seat.abandon(self, has_fallback: Bool) uses Store {
+  if not has_fallback {
+    _ = @tell(:dropped)
+  } else if @tell(:started) == :enrolled {
+    // It's as if its work had failed at once.
+    worker = Worker { seat: self, has_fallback }
+    armed = ArmedFallback { seat: self }
+    _ = take armed
+    _ = take worker
+  }
 }
 
 // Does the worker's work in this task, and ends the worker however that ends. It only borrows the
 // enrollment, so that a thread can run one from a list, but it panics if that has been run before.
 pub fn Enrollment.run<R: Owned, E>(self, work: fn(edit Worker) -> R fails E) -> R fails E
     uses Store, tasks {
-  (phase, fallback) = Store.use_enrollment(@seat.team.shard, @seat, :started)
-  if phase != :enrolled { panic("an enrollment can only be run once") }
+  if @seat.tell(:started) != :enrolled { panic("an enrollment can only be run once") }
 
   // The newer cleanup runs first, so the worker is running until its fallback has been applied.
-  var worker = Worker { seat: @seat }
-  armed = fallback.map(each => ArmedFallback { fallback: each })
+  var worker = Worker { seat: @seat, has_fallback: @has_fallback }
+  armed = if @has_fallback { some(ArmedFallback { seat: @seat }) } else { none }
   answer = work(edit worker)
   if take armed is some(unneeded) { unneeded.cancel_cleanup() }
   answer
 }
 
 // An enrollment as plain data, since std's queues and `cores.Crew` can't carry a value that has a
-// cleanup. It keeps its fallback. Dropping this does nothing, so someone has to `attach` it, even
-// if it won't be run.
-pub type DetachedEnrollment { seat: Seat }
+// cleanup. Dropping this does nothing, so someone has to `attach` it, even if it won't be run.
+pub type DetachedEnrollment { seat: Seat, has_fallback: Bool }
 
 pub fn Enrollment.detach(take self) -> DetachedEnrollment {
-  detached = DetachedEnrollment { seat: @seat }
+  detached = DetachedEnrollment { seat: @seat, has_fallback: @has_fallback }
   @cancel_cleanup()
   detached
 }
 
-pub fn DetachedEnrollment.attach(self) -> Enrollment { Enrollment { seat: @seat } }
+pub fn DetachedEnrollment.attach(self) -> Enrollment {
+  Enrollment { seat: @seat, has_fallback: @has_fallback }
+}
 
 // A worker that's at work. It's only blocked in one of its own methods, which wait as the functions
 // with the same names do, but can also be released. They edit it, so a task that it starts can't
 // wait in its name.
-pub unique type Worker { seat: Seat } cleanup seat.tell(:finished)
+pub unique type Worker { seat: Seat, has_fallback: Bool } cleanup seat.finish(has_fallback)
+
+fn Seat.finish(self, has_fallback: Bool) {
+  if has_fallback { _ = Store.take_fallback(@team.shard, self) }
+  _ = @tell(:finished)
+}
 
 pub fn Worker.wait(edit self, term: Term, timeout: Duration = forever) -> Term
     fails Released | tasks.CancelReason uses Store, tasks {
