@@ -1,7 +1,9 @@
 // Calls return while Writers on other threads send without pause.
 
 import cores
-import dataflow { Clash, Reader, Store, Supply, Term, Writer, node, peek, resolve, unify, wait }
+import dataflow {
+  Clash, Reader, Store, Supply, Team, Term, Writer, node, peek, resolve, unify, wait,
+}
 import tasks
 
 const max_items = 20_000_000
@@ -120,6 +122,17 @@ fn bind_to_stream() {
   })
 }
 
+// So does a fallback's.
+fn fall_back_to_stream() {
+  [stream, owed, outer] = unknowns(3) else panic("there are three")
+  unify(outer, node("list", [owed]))
+  beside_writers([[stream]], () => {
+    enrollment = Team().enroll("a", owed, fallback: node("list", [stream]))
+    _ = take enrollment
+    ensure(peek(owed) is :node(_), "a fallback wasn't applied")
+  })
+}
+
 // The calls overlap, and each may end while another still needs the Writer paused.
 fn resolve_from_three_threads() {
   [stream, stop] = unknowns(2) else panic("there are two")
@@ -142,6 +155,7 @@ fn main() {
     resolve_two_from_one_thread()
     resolve_many(6)
     bind_to_stream()
+    fall_back_to_stream()
     resolve_from_three_threads()
   }
 }
