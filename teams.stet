@@ -45,6 +45,16 @@ pub unique type Enrollment { seat: Seat, has_fallback: Bool } cleanup seat.aband
 
 // Users' functions that drop an enrollment needn't list `tasks`, so this can't use it.
 fn Seat.abandon(self, has_fallback: Bool) uses Store {
+  // The fallback is applied just if the enrollment was unused, and the worker then ends.
+  claim if succeeds {
+    (Seat.fall_back called)
+      == (has_fallback and any Seat.tell(_, event) returned :enrolled { event is :started })
+  }
+
+  claim if succeeds {
+    after Seat.fall_back(seat) returned _ { seat == self and Seat.finish(self) called }
+  }
+
   if not has_fallback {
     _ = @tell(:dropped)
   } else if @tell(:started) == :enrolled {
@@ -60,6 +70,13 @@ fn Seat.abandon(self, has_fallback: Bool) uses Store {
 // enrollment, so that a thread can run one from a list, but it panics if that has been run before.
 pub fn Enrollment.run<R: Owned, E>(self, work: fn(edit Worker) -> R fails E) -> R fails E
     uses Store, tasks {
+  // The fallback is applied just if the work fails, and the worker only ends after that.
+  claim if succeeds { Seat.fall_back never called } except [work]
+  claim if fails and @has_fallback { Seat.fall_back(@seat) called }
+  claim if fails {
+    after Seat.finish(_) returned _ { Seat.fall_back never called }
+  } except [work]
+
   if @seat.tell(:started) != :enrolled { panic("an enrollment can only be run once") }
 
   // The newer cleanup runs first, so the worker is running until its fallback has been applied.
