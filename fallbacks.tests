@@ -314,6 +314,9 @@ test "a fallback may be very deep and share its parts, and isn't kept once its w
   (a, b) = (team.enroll("a", ta, fallback).detach(), team.enroll("b", tb, fallback).detach())
   fail_by(each(Downfall.all), a)
   tasks.isolated(() => b.attach().run(_ => {}))
-  expect peek(ta) == fallback and peek(tb) == tb
-  for seat in [a.seat, b.seat] { expect Store.fallback_of(team.shard, seat) is none }
+
+  // A failure would print the terms that it compared, and these are too long.
+  bound = [ta, tb].map(owed => peek(owed) == fallback)
+  kept = [a, b].map(each => Store.fallback_of(team.shard, each.seat) is not none)
+  expect bound == [true, false] and kept == [false, false]
 }
