@@ -1,7 +1,10 @@
 # Notes
 
 ## Open questions about the spec
-None.
+- **May a fallback be lost if it's too large for its worker's limits?** It is, and Stet logs that.
+  The worker still ends, so its waiters are reported. Stet runs a stopped worker's cleanups under
+  the same limits. Applying it somewhere else, such as in the asker, would leave out programs that
+  never ask. It takes a large term with unknowns in it, or one that leads to such a value.
 
 ## Rules that must always hold
 1. A bound variable never changes.

@@ -58,9 +58,9 @@ and don't look in the store, so resolve it first.
 
 Each call that sleeps takes an optional timeout, and fails with a `tasks.CancelReason` if that runs
 out or its task is canceled. Only a team detects a deadlock, so a thread that gives up on a
-variable should still bind it, as the demo does. A timeout can be late if another call has the
-variable locked, since it doesn't cut short the spin on that lock. A wait of 1 ms took 156 ms while
-another thread resolved two million variables.
+variable should still bind it, or be a worker that has a fallback, as in the demo. A timeout can be
+late if another call has the variable locked, since it doesn't cut short the spin on that lock. A
+wait of 1 ms took 156 ms while another thread resolved two million variables.
 
 ## Finding work that's stuck
 Enroll each task or thread in a *team*, and have it wait through its `Worker`. A task outside the
@@ -102,7 +102,7 @@ fn main() {
 | Call | What it does |
 |-|-|
 | `Team()` | Makes a team, which can be copied and shared. |
-| `team.enroll(name, owes)` | Adds a worker, which may name the unknown that it's going to bind. It's running from now until its work ends, or its `Enrollment` is dropped unused. |
+| `team.enroll(name, owes, fallback)` | Adds a worker, which may name the unknown that it's going to bind, and a term for that if it fails. It's running from now until its work ends, or its `Enrollment` is dropped unused. |
 | `enrollment.run(worker => …)` | Does that work, in the task that calls it. |
 | `enrollment.detach()` | Turns it into plain data, for a queue to carry. The receiver has to call `attach()`, or the worker never ends. |
 | `worker.wait(term)`, `worker.wait_resolved(term)`, `worker.wait_needed(term)`, `worker.next(edit reader)` | Wait as the plain calls do, but the worker is *blocked* while it sleeps, and they can also fail with `Released`. |
@@ -119,6 +119,50 @@ that depend on each other. Workers that wait for a need take no part in that.
 `wait`, and a wait that has a timeout or is under a deadline, such as that of `tasks.within`. To
 limit a whole job, cancel it with `tasks.cancel_when` instead. A team knows nothing of tasks outside
 it, so enroll everyone who may still bind something.
+
+## When a worker fails
+Give a worker a *fallback*, so that those who wait for its unknown aren't stuck if it fails. That
+can be any term, such as `error` or `list(u)`.
+
+```stet
+import cores
+import local/dataflow { Store, Supply, Team, unify, wait }
+
+fn main() {
+  with Store = dataflow.new_store() {
+    var supply = Supply()
+    own_type = supply.fresh()
+    enrollment = Team().enroll("a", owes: own_type, fallback: :atom("error"))
+
+    cores.each(2, core => if core == 0 {
+      enrollment.run(_ => {
+        unify(:atom("int"), :atom("text"))  // This fails.
+        unify(own_type, :atom("int"))
+      }) catch clash {
+        Log.line("{clash}")  // By now, own_type is error.
+      }
+    } else {
+      Console.print("{wait(own_type)}")  // error
+    })
+  }
+}
+```
+
+If the worker fails while its unknown has no value, the two are unified by the usual rules. Those
+who wait for that unknown, or one that's joined to it, get the fallback as an ordinary value. That's
+done before `run` passes on the work's failure, which is unchanged, and before the worker ends.
+
+- **A worker fails** if its work ends in any failure, including a release, a timeout or a cancel
+  that it doesn't catch. It also fails if a panic or a limit stops it and the program goes on, or if
+  its enrollment is dropped unused. A detached enrollment keeps its fallback.
+- **Work that returns hasn't failed,** even if it leaves its unknown without a value. So catch a
+  failure outside `run`.
+- **A fallback does nothing** to an unknown that has a value by then, or to the unknowns inside that
+  value. Nor does it if the worker owes nothing, or if the unknown would come to contain itself.
+
+A fallback is applied under the worker's own `tasks.Limits`. If one stops it, it starts again with
+all of that limit to itself. If even that isn't enough, as 1 MB isn't for 100,000 nodes around an
+unknown, Stet logs that it gave up, and the worker ends with its unknown unbound.
 
 ## Locks and costs
 A term is read without a lock. Variables are kept in pages of 4,096, which are dealt to 64 shards
@@ -183,7 +227,8 @@ changed. So its time is in proportion to the term's size, in whatever order the 
 A report takes time in proportion to the workers and their terms, which is about 40 ms for 20,000
 that each wait for a value. Workers report to one shard, and binding a variable costs nothing more
 for them. A release starts again if one of its workers' waits ends meanwhile. A team takes about
-100 bytes until the store is dropped.
+100 bytes until the store is dropped. A fallback is kept until its worker ends, and is applied on a
+draft.
 
 package.counts is a profile, which builds of your program use. To take it again after a change, run
 `stet build bench/checker.stet -o tmp/checker --profile --for-package -- tmp/checker 1 30000`.
@@ -232,6 +277,12 @@ wakes.stet.
 - **A release marks all of its workers or none,** and only those that are still in the waits that it
   names. The mark lasts until the wait ends, and a wait that finds it then fails with `Released`.
   That the worker wakes and looks, and that an answered wait is left out, are only tested.
+- **A fallback is tried if the work fails, and not if it returns.** That's before the worker ends
+  and the caller gets the failure. Dropping an enrollment tries it just if that was unused. Its
+  draft changes nothing unless it has found that the unknown has no value. It then makes the two
+  agree, or gives up and changes nothing. It's only tested that it gives up for nothing but a cycle,
+  that an enrollment keeps the fallback that it was given, and that the draft is committed. `run` is
+  generic, and is proved for sample types of result and failure.
 
 Two things are taken for granted. What's said of stored values and agreement assumes that no two
 nodes get the same id, which `tasks.Notify.new` sees to. And what's said of agreement and waiters
@@ -254,8 +305,11 @@ means nothing if a term contains itself or joins go round in a circle.
 - That a team is reported once it's stuck and no sooner, and what its report says. Reports, causes
   and releases are compared with a plain version, for drawn work in simulated races. Outsiders also
   bind, join, enroll, cancel and release during a call.
+- That a fallback is applied after a panic or a limit, and that the work's result or failure gets to
+  its caller unchanged. Fallbacks are compared with a plain version, alone and in simulated races
+  with values and each other. They also race with askers, who mustn't report the waiters.
 - That a commit that spans shards is all or nothing, even if its thread stalls or is stopped
   partway.
 - On real threads: that work goes on while another shard is locked, that calls return beside up to
   six busy Writers, and large jobs, with terms a million deep or wide, 20,000 waiters, 100,000
-  races to close a loop, and teams of 20,000.
+  races to close a loop, as many between a fallback and a value, and teams of 20,000.
