@@ -234,59 +234,58 @@ package.counts is a profile, which builds of your program use. To take it again 
 `stet build bench/checker.stet -o tmp/checker --profile --for-package -- tmp/checker 1 30000`.
 
 ## What's proved
-The store works in *steps*, each of which runs under one shard's lock. The proofs are about one
-step, or one thread's call, for any input. How the steps of several threads fit together is only
-tested. The words that the claims use are defined in shapes.stet, changes.stet, solutions.stet and
-wakes.stet.
+The store works in *steps*, each of which runs under one shard's lock. A trial is one step. So is a
+draft's *commit*, which writes its bindings, unless its unknowns are in several shards.
+
+The proofs are about one step, or one thread's call, for any input. They don't cover **how several
+threads' steps fit together, or a call that a panic or a limit stops.** Both are only tested, and
+REVIEWS.md shows how a CPU limit can leave a waiter asleep, or lose a small fallback.
 
 - **A bound variable never changes.** After any step, a variable that was bound or joined reads as
-  the same term. That no step overwrites one is also checked at each write, which would panic, and
-  the proof relies on that check. How `peek` follows a chain of joins, and `resolve`'s own code to
-  read a page, are only tested.
-- **A failed unification leaves nothing behind.** It has had no trial, commit or plan of its own
-  accepted, and nothing else binds a variable. A refused trial leaves every variable, stored value,
-  waiter and need as it was, and wakes nobody. A refused commit leaves its shard as it was. Holding
-  a variable and letting it go changes no waiter. On its way, a call may mark unknowns for the
-  occurs check, or finish another thread's accepted commit.
-- **A value comes back as it was written.** Packing a term and unpacking it gives the same names,
-  numbers and variables in the same places, and a commit stores the values that it's given.
-- **A successful unification makes its terms agree.** That is, however the remaining unknowns are
-  filled in to suit the bindings, the two become the same term. So a stored `f(1, 2)` never matches
-  `f(1)` or `f`. It's proved of a trial, given its page and what it was told of other pages, and of
-  a draft, given what it has read and what it plans to bind. It's only tested that a trial is told
-  the truth, that a draft's clash gets back to the caller, and that a draft with no clash is
-  committed, after running again if it loses a race.
-- **Waiters are passed on at each join, and woken once at each binding.** After a trial, or a commit
-  within one shard, each waiter is on the unknown that its variable now leads to, or has been woken
-  if that has a value. One who waits for a need is also woken if it's joined to a needed unknown.
-  Each wake takes a waiter off the lists, so none is woken twice. No step leaves a waiter on a bound
-  variable. For a commit that spans shards, it's proved that the plan gets a copy of the waiters,
-  and that each variable is settled once, waking its own or taking in those that it inherits. That
-  those steps add up to one wake each is only tested.
-- **A step that binds or joins an unknown leaves news of it** for each `wait_resolved` that's
-  watching it. No step drops that news, apart from those that take it or end a watch. That the call
-  watches every unknown in its term, and wakes to act on the news, is only tested.
-- **An unknown never loses a mark** that the occurs check relies on, in a trial, a draft or a commit
-  within one shard. A join within a page, or in a draft, gives the heir the marks of both.
-- **A team's list of workers is kept right.** It says that all are asleep just when each is listed
-  so, and any change to it after that shows. A worker is only taken off when it's said to have
-  finished, or its enrollment is dropped unused. That workers keep the list up to date, and the
-  asker's check that none has been woken, are only tested.
-- **Asking binds nothing and makes nothing needed,** though it may finish another thread's accepted
-  commit. That it wakes no worker is only tested.
-- **A release marks all of its workers or none,** and only those that are still in the waits that it
-  names. The mark lasts until the wait ends, and a wait that finds it then fails with `Released`.
-  That the worker wakes and looks, and that an answered wait is left out, are only tested.
-- **A fallback is tried if the work fails, and not if it returns.** That's before the worker ends
-  and the caller gets the failure. Dropping an enrollment tries it just if that was unused. Its
-  draft changes nothing unless it has found that the unknown has no value. It then makes the two
-  agree, or gives up and changes nothing. It's only tested that it gives up for nothing but a cycle,
-  that an enrollment keeps the fallback that it was given, and that the draft is committed. `run` is
-  generic, and is proved for sample types of result and failure.
+  the same term. The proof relies on a check at each write, which would panic in place of
+  overwriting one.
+- **A failed unification leaves no bindings behind.** It adds or removes no waiter, and makes
+  nothing needed. On its way, it may finish another thread's commit, or mark unknowns for the
+  occurs check.
+- **A value is stored as it was written.** It reads back with the same names, numbers and variables
+  in the same places. The answers that `peek`, `resolve` and the waits make of what's stored are
+  only tested.
+- **A successful unification makes its terms agree.** However the remaining unknowns are filled in,
+  the two become the same term, so a stored `f(1, 2)` never matches `f(1)` or `f`. That's proved of
+  the bindings that a trial or a draft works out, given what it has read. It's only tested that it
+  reads other pages rightly, and that a draft's bindings get committed or its clash gets back to the
+  caller.
+- **A join keeps all the waiters, and a value wakes each of them once.** One who waits for a need is
+  also woken by a join to a needed unknown. That's proved of a trial, and of a commit within one
+  shard. A commit across shards deals with one variable at a time. It's proved that it passes on or
+  wakes that variable's waiters, and never does so twice. That it gets to every variable, and that
+  each waiter is woken once in all, are only tested.
+- **The store keeps news for `wait_resolved`** when an unknown that the call is watching is bound or
+  joined, until the call takes it or stops watching. That the call watches every unknown in its
+  term, and wakes to act on the news, is only tested.
+- **An unknown never loses the marks that say it may be inside another value,** which the occurs
+  check relies on. That's proved of a trial, a draft and a commit within one shard. A join within a
+  page, or in a draft, keeps the marks of both. That the check finds every cycle is only tested.
+- **A team only drops a worker from its list** when it's told that the work has ended, or that the
+  enrollment was dropped unused. It takes the team to be asleep just when each worker is listed so,
+  and can tell if the list has changed since. That the list is true of the workers is only tested,
+  and so is what `ask` reports.
+- **Asking binds nothing and makes nothing needed,** though it may finish another thread's commit.
+  That it wakes no worker is only tested.
+- **The waits that a release picks are all marked at once, or none is.** A mark only goes on a
+  worker that's still in that wait, and the wait then fails with `Released` if it finds the mark.
+  It's only tested that `release` picks and returns the right workers, and that they wake and look.
+- **A fallback is tried if the work returns a failure, and not if it returns normally.** That's
+  before the worker ends and the caller gets the failure. It's proved for sample types of result and
+  failure. Dropping an enrollment tries the fallback just if the enrollment was unused.
+- **A fallback's draft changes nothing unless it finds that the unknown has no value.** It then
+  makes the two agree, or gives up and changes nothing. It's only tested that trying a fallback runs
+  and commits this draft, with the term that was enrolled, and that it only gives up for a cycle.
 
 Two things are taken for granted. What's said of stored values and agreement assumes that no two
 nodes get the same id, which `tasks.Notify.new` sees to. And what's said of agreement and waiters
-means nothing if a term contains itself or joins go round in a circle.
+means nothing if a term contains itself or joins go round in a circle. The words that the claims use
+are defined in shapes.stet, changes.stet, solutions.stet and wakes.stet.
 
 ## What's only tested
 - That no term contains itself, and that the marks are set on the right unknowns. An audit works out
