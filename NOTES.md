@@ -10,7 +10,8 @@
 1. A bound variable never changes.
 2. A failed unification leaves no bindings behind, and wakes nobody.
 3. No term ever contains itself, even when threads race to close a loop.
-4. Joining two unknowns keeps all their waiters. Each is woken exactly once, when a value arrives.
+4. Joining two unknowns keeps all their waiters. Each is woken exactly once, when a value arrives,
+   even if a limit stops the call that bound it.
 5. Two terms that were unified agree from then on, and a clash is reported only if they can't agree.
 6. Calls that run at the same time give the answers that they'd give one at a time, in some order.
 7. A call locks only the variables involved, so unrelated work goes on. Unrelated calls may meet on

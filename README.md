@@ -238,8 +238,7 @@ The store works in *steps*, each of which runs under one shard's lock. A trial i
 draft's *commit*, which writes its bindings, unless its unknowns are in several shards.
 
 The proofs are about one step, or one thread's call, for any input. They don't cover **how several
-threads' steps fit together, or a call that a panic or a limit stops.** Both are only tested, and
-REVIEWS.md shows how a CPU limit can leave a waiter asleep, or lose a small fallback.
+threads' steps fit together, or a call that a panic or a limit stops.** Both are only tested.
 
 - **A bound variable never changes.** After any step, a variable that was bound or joined reads as
   the same term. The proof relies on a check at each write, which would panic in place of
@@ -257,9 +256,9 @@ REVIEWS.md shows how a CPU limit can leave a waiter asleep, or lose a small fall
   caller.
 - **A join keeps all the waiters, and a value wakes each of them once.** One who waits for a need is
   also woken by a join to a needed unknown. That's proved of a trial, and of a commit within one
-  shard. A commit across shards deals with one variable at a time. It's proved that it passes on or
-  wakes that variable's waiters, and never does so twice. That it gets to every variable, and that
-  each waiter is woken once in all, are only tested.
+  shard. A commit across shards first makes a plan. It's proved that this wakes or passes on all the
+  waiters that the store listed, and that the step in which it takes effect does all of its waking.
+  That the lists don't change meanwhile, and that it wakes nobody else, are only tested.
 - **The store keeps news for `wait_resolved`** when an unknown that the call is watching is bound or
   joined, until the call takes it or stops watching. That the call watches every unknown in its
   term, and wakes to act on the news, is only tested.
@@ -307,8 +306,8 @@ are defined in shapes.stet, changes.stet, solutions.stet and wakes.stet.
 - That a fallback is applied after a panic or a limit, and that the work's result or failure gets to
   its caller unchanged. Fallbacks are compared with a plain version, alone and in simulated races
   with values and each other. They also race with askers, who mustn't report the waiters.
-- That a commit that spans shards is all or nothing, even if its thread stalls or is stopped
-  partway.
+- That a commit that spans shards is all or nothing, and wakes its waiters, even if its thread
+  stalls or is stopped partway and its cleanup never runs.
 - On real threads: that work goes on while another shard is locked, that calls return beside up to
   six busy Writers, and large jobs, with terms a million deep or wide, 20,000 waiters, 100,000
   races to close a loop, as many between a fallback and a value, and teams of 20,000.

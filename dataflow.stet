@@ -6,7 +6,7 @@ import tasks
 import ./causes { Debtor, find_causes }
 import ./gates { Gates, Pause }
 import ./symbols { Symbol, Symbols }
-import ./waiters { Bell, Request, Waiters, ring, rings }
+import ./waiters { Bell, Request, Waiters, ring, ring_all, rings }
 import ./watches { Watches }
 
 part terms, pages, packing, store, holds, drafts, resolving, unifying

@@ -3,7 +3,8 @@
 //
 // 1. Its owner begins an attempt, which is recorded in one shard, its home.
 // 2. It marks each of its unknowns as held. Nobody else can change those, or their waiters.
-// 3. It replaces the record with its plan. That's the moment when all of its bindings take effect.
+// 3. It replaces the record with its plan. That's the moment when all of its bindings take effect,
+//    and the same operation wakes their waiters.
 // 4. It settles each variable, by copying in what the plan says, and then deletes the record.
 //
 // An owner may be descheduled or stopped at any step, so nobody relies on it. Whoever finds a held
@@ -20,13 +21,26 @@ type AttemptId = tasks.Notify
 // A held variable whose owner's attempt is `over` stays as it was.
 type Progress = running | decided(Frozen<Plan>) | over
 
-// `inherited` has, for an unknown, the waiters of those that the plan joins to it.
-type Plan { unknowns: Map<Variable, Entry>, inherited: Map<Variable, List<Waiters>> }
+type Plan { unknowns: Map<Variable, Entry>, handover: Handover }
+
+// What becomes of a plan's waiters. `inherited` has those of each unknown that's left, and of the
+// ones that are joined to it. `due` has the bells of all who are to wake.
+type Handover { inherited: Map<Variable, Waiters> = Map(), due: Set<Bell> = Set() }
+
+// Adds the waiters of a variable that ends up as `heir`, or else with a value.
+fn Handover.add(edit self, waiters: Waiters, heir: Variable?) {
+  claim @serves(waiters, if heir is some(unknown) { :asleep_on(unknown.number) } else { :woken })
+  claim every others: Waiters, fate: Fate {
+    @serves(others, fate) or not (old self).serves(others, fate)
+  }
+
+  unknown = heir else return @due.add_all(waiters.bells())
+  @due.add_all(@inherited.get_or_insert(unknown, Waiters()).merge(waiters))
+}
 
 type Holding = held | changed | busy(Owner)
 
-// The cleanup also runs if the owner's task is stopped, so a decided plan's waiters are still
-// woken.
+// A limit may stop the cleanup too, so it only saves others the work of settling.
 unique type Attempt { owner: Owner } cleanup finish(owner)
 
 // There's no plan, or the store has said that attempt `id` was decided with this one.
@@ -45,26 +59,21 @@ fn Attempt.begin(home: Variable, patience: Size) -> Attempt uses Store {
 // Makes `unknowns`, which are all held, take effect. Returns false if another thread has ended the
 // attempt.
 fn Attempt.decide(self, take unknowns: Map<Variable, Entry>) -> Bool {
-  // The plan has the waiters of each variable that it joins to an unknown, as the store gave them.
+  // The plan wakes or passes on the waiters of each variable, as the store gave them.
   claim before Store.decide(_, _, plan) {
-    identical(plan.unknowns, unknowns) and every variable, entry in unknowns {
-      if entry.cell is :joined(_) and fate_in(unknowns, variable) is :asleep_on(number) {
-        any Store.waiters_of(_, asked) returned found {
-          asked == variable and is_inherited(found, number, plan.inherited)
-        }
-      }
-    }
+    identical(plan.unknowns, unknowns)
+      and every variable, _ in unknowns { plan.handover.covers(variable, unknowns) }
   }
 
-  var inherited = Map<Variable, List<Waiters>>()
-  for variable, entry in unknowns {
-    if entry.cell is :joined(_) and heir_of(variable, unknowns) is some(heir) {
-      waiters = Store.waiters_of(variable.shard(), variable) else continue
-      inherited.get_or_insert(heir, []).push(waiters)
-    }
+  var handover = Handover {}
+  for variable, _ in unknowns {
+    invariant every each, _ in unknowns { _rest.has(each) or handover.covers(each, unknowns) }
+
+    waiters = Store.waiters_of(variable.shard(), variable) else continue
+    handover.add(waiters, heir_of(variable, unknowns))
   }
 
-  Store.decide(@owner.home, @owner.id, Frozen.of(Plan { unknowns, inherited }))
+  Store.decide(@owner.home, @owner.id, Frozen.of(Plan { unknowns, handover }))
 }
 
 // An attempt that wasn't decided leaves its holds for the next reader of each variable to clear.

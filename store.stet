@@ -187,6 +187,7 @@ pub locked type Shard {
     conclude,
     move_waiters,
     commit,
+    decide,
     settle,
     write,
     pass_on,
@@ -530,10 +531,19 @@ pub Shard is Store {
     }
   }
 
-  fn decide(edit self, _key: Int, id: AttemptId, take plan: Frozen<Plan>) -> Bool {
+  // A limit can stop its caller at any point from here on, but not partway through this.
+  fn decide(edit self, _key: Int, id: AttemptId, take plan: Frozen<Plan>) -> Bool uses tasks {
     claim result or identical(self, old self)
 
+    // The plan's waiters are woken, once each, just if it takes effect.
+    claim every bell: Bell {
+      rings(bell) == Int(result and (old plan).handover.due.has(bell))
+    }
+
+    claim identical(@waiting, old @waiting)
+
     if @attempts.get(id) is not some(:running) { return false }
+    ring_all(plan.handover.due)
     @attempts[id] = :decided(plan)
     true
   }
@@ -547,35 +557,29 @@ pub Shard is Store {
     claim not @is_held_by(variable, id)
     claim was_held or identical(self, old self)
 
-    // With no plan to follow, it binds nothing and wakes nobody.
+    // `decide` has woken all who had to be.
+    claim ring never called
+
+    // With no plan to follow, it binds nothing.
     claim if plan is none or not was_held {
-      binds_nothing(old @pages, @pages)
-        and identical(@waiting, old @waiting)
-        and wakes_once(old @waiting, @waiting, none)
+      binds_nothing(old @pages, @pages) and identical(@waiting, old @waiting)
     }
 
     // Otherwise it writes what the plan says, and an heir takes in the waiters that it inherits.
     claim if was_held and plan is some(decided) {
       decided.unknowns.get(variable) is some(entry)
         and @has_written(variable, entry.cell)
-        and every waiters in decided.inherited.get(variable) else [] {
-          @has_taken_in(variable.number, waiters)
+        and if decided.handover.inherited.get(variable) is some(waiters) {
+          @waiting.get(variable.number) is some(now) and now.covers(waiters)
         }
     }
 
     // Every other variable keeps its waiters, and so does this one if it's still an unknown.
     claim every number, waiters in old @waiting {
       @has_taken_in(number, waiters)
-        or (number == variable.number and binding_in(@pages, variable) is not none)
-    }
-
-    // If the plan gives it a value, they're woken.
-    claim if was_held
-        and plan is some(decided)
-        and fate_in(decided.unknowns, variable) is :woken
-        and (old self).knows_its_waiters()
-        and (old @waiting).get(variable.number) is some(own) {
-      own.are_woken(none)
+        or (number == variable.number
+          and (binding_in(@pages, variable) is not none
+            or (@waiting.get(number) is some(now) and now.covers(waiters))))
     }
 
     :held(standing, owner) = @read(key, variable) else return
@@ -585,22 +589,11 @@ pub Shard is Store {
       return
     }
 
-    // If it's joined to an heir, the plan has a copy of its waiters for that one.
-    if @write(variable, decided.unknowns[variable].cell) is some(waiters)
-        and heir_of(variable, decided.unknowns) is none {
-      waiters.release()
-    }
-
-    spec settled = self
-    for at, waiters in decided.inherited.get(variable) else [] {
-      invariant reads_the_same(settled.pages, @pages)
-      invariant every number, own in settled.waiting { @has_taken_in(number, own) }
-      invariant every i in 0..at {
-        @has_taken_in(variable.number, (decided.inherited.get(variable) else [])[i])
-      }
-
-      @pass_on(variable, waiters)
-    }
+    // If it stops being an unknown, the plan has woken its waiters or has a copy for its heir.
+    _ = @write(variable, decided.unknowns[variable].cell)
+    waiters = decided.handover.inherited.get(variable) else return
+    @flag(variable, waited_flag)
+    _ = @waiting.get_or_insert(variable.number, Waiters()).merge(waiters)
   }
 
   fn forget(edit self, _key: Int, id: AttemptId) { _ = @attempts.swap_remove(id) }

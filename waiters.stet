@@ -63,9 +63,29 @@ internal fn Waiters.absorb(edit self, other: Waiters) {
       and rings(bell) == Int(was_waiting and @is_needed)
   }
 
-  if other.is_needed { @mark_needed() }
-  if @is_needed { ring_all(other.for_need) } else { @for_need.add_all(other.for_need) }
+  ring_all(@merge(other))
+}
+
+// Like `absorb`, but returns the bells in place of ringing them.
+internal fn Waiters.merge(edit self, other: Waiters) -> Set<Bell> {
+  claim @is_needed == (old @is_needed or other.is_needed)
+  claim every bell: Bell {
+    spec was_waiting = (old @for_need).has(bell) or other.for_need.has(bell)
+    @for_value.has(bell) == ((old @for_value).has(bell) or other.for_value.has(bell))
+      and @for_need.has(bell) == (was_waiting and not @is_needed)
+      and result.has(bell) == (was_waiting and @is_needed)
+  }
+
   @for_value.add_all(other.for_value)
+  @for_need.add_all(other.for_need)
+  @is_needed = @is_needed or other.is_needed
+  if @is_needed { replace(edit @for_need, Set()) } else { Set() }
+}
+
+internal fn Waiters.bells(self) -> Set<Bell> {
+  claim every bell: Bell { result.has(bell) == (@count(bell) > 0) }
+
+  @for_value.union(@for_need)
 }
 
 // Wakes everyone, because a value has arrived.
@@ -115,6 +135,21 @@ internal spec fn Waiters.has_taken_in(self, other: Waiters) -> Bool {
   }
 }
 
+// Everyone in `other` is here, unless they were waiting for a need that has come.
+internal spec fn Waiters.covers(self, other: Waiters) -> Bool {
+  (@is_needed or not other.is_needed) and every bell: Bell {
+    (@for_value.has(bell) or not other.for_value.has(bell))
+      and (@for_need.has(bell) or not other.for_need.has(bell) or @is_needed)
+  }
+}
+
+// Each of `other`'s bells is here, or else is `due` to be rung.
+internal spec fn Waiters.accounts_for(self, other: Waiters, due: Set<Bell>) -> Bool {
+  @covers(other) and every bell: Bell {
+    @for_need.has(bell) or not other.for_need.has(bell) or due.has(bell)
+  }
+}
+
 // Everyone has been woken, except that `unrung` is left for the caller to ring.
 internal spec fn Waiters.are_woken(self, unrung: Bell?) -> Bool {
   every bell: Bell { @count(bell) == 0 or rings(bell) > 0 or unrung == bell }
@@ -122,7 +157,7 @@ internal spec fn Waiters.are_woken(self, unrung: Bell?) -> Bool {
 
 internal spec fn rings(bell: Bell) -> Int { ring(bell).calls.size }
 
-fn ring_all(bells: Set<Bell>) {
+internal fn ring_all(bells: Set<Bell>) {
   claim every bell: Bell { rings(bell) == Int(bells.has(bell)) }
 
   for bell in bells { ring(bell) }

@@ -66,11 +66,23 @@ spec fn Shard.has_served(self, waiters: Waiters, fate: Fate, unrung: Bell?) -> B
   }
 }
 
-// If any waiters were found, `inherited` lists them for the unknown whose number is `heir`.
-spec fn is_inherited(found: Waiters?, heir: Int, inherited: Map<Variable, List<Waiters>>) -> Bool {
-  waiters = found else return true
-  any variable, all in inherited {
-    variable.number == heir and any each in all { identical(each, waiters) }
+// It wakes the waiters, or keeps them for the unknown that they belong with.
+spec fn Handover.serves(self, waiters: Waiters, fate: Fate) -> Bool {
+  match fate {
+    :asleep_on(number) => any heir, all in @inherited {
+      heir.number == number and all.accounts_for(waiters, @due)
+    }
+    :woken => every bell: Bell { waiters.count(bell) == 0 or @due.has(bell) }
+    :stranded => false
+    :unclear => true
+  }
+}
+
+// The store has been asked for the variable's waiters, and any that it gave are served.
+spec fn Handover.covers(self, variable: Variable, unknowns: Map<Variable, Entry>) -> Bool {
+  any Store.waiters_of(_, asked) returned found {
+    asked == variable
+      and if found is some(waiters) { @serves(waiters, fate_in(unknowns, variable)) }
   }
 }
 
