@@ -1,10 +1,14 @@
 // Runs calls under real CPU limits, beside other threads.
 
 import cores
-import dataflow { Store, Supply, Term, node, peek, unify, wait, wait_needed }
+import dataflow { Store, Supply, Team, Term, node, peek, resolve, unify, wait, wait_needed }
 import tasks
 
+const int = Term.atom("int")
+const error = Term.atom("error")
+
 data Wrong { what: Text }
+data GaveUp { why: Text }
 
 fn ensure(condition: Bool, what: Str) {
   if not condition { fail Wrong { what } }
@@ -13,6 +17,11 @@ fn ensure(condition: Bool, what: Str) {
 fn unknowns(count: Size) -> List<Term> {
   var supply = Supply()
   List.filled_by(count, _ => supply.fresh())
+}
+
+fn args_of(term: Term) -> List<Term> {
+  :node(inner) = term else panic("it's a node")
+  inner.args
 }
 
 fn cpu_limit(time: Duration) -> tasks.Limits { tasks.Limits { cpu: :total(time) } }
@@ -59,11 +68,53 @@ fn unify_beside_waiters(limit: Duration, waiters: Size) -> Bool {
   peek(verdict) == :atom("finished")
 }
 
+fn give_up(why: Str) { fail GaveUp { why } }
+
+// Case 2, and the same beside a unification. A worker fails after `delay`, while the long call has
+// met the unknown that it owes.
+fn fail_beside_long_call(is_resolve: Bool, delay: Duration) {
+  all = unknowns(3_000_000)
+  (record, done) = (node("record", copy all), unknowns(1)[0])
+  others = node("record", if is_resolve { [] } else { unknowns(all.size) })
+  a = Team().enroll("a", all[0], error)
+  cores.each(3, core => match core {
+    0 => if is_resolve {
+      seen = args_of(resolve(record))
+      ensure(seen[2..] == all[2..], "the record's unknowns were changed")
+      ensure(
+        [[all[0], all[1]], [all[0], int], [error, int]].any(state => seen[..2] == state),
+        "the record wasn't seen at one moment",
+      )
+    } else {
+      unify(record, others)
+    }
+    1 => {
+      _ = tasks.sleep(20ms)
+      unify(all[1], int)
+      unify(done, int)
+      ensure(wait(all[0], 30s) == error, "the waiter didn't get the fallback")
+    }
+    else => {
+      _ = tasks.sleep(delay)
+      _ = wait(done)
+      tasks.isolated(cpu_limit(100ms), () => a.run(_ => give_up("bad"))) catch problem {
+        ensure(problem is GaveUp { why: "bad" }, "the caller didn't get the work's failure")
+      }
+
+      ensure(peek(all[0]) == error, "the fallback was lost")
+    }
+  })
+}
+
 fn main() {
   for waiters in [1, 1000] {
     var limit = 50ms
     while not with Store = dataflow.new_store() { unify_beside_waiters(limit, waiters) } {
       limit += limit / 2
     }
+  }
+
+  for (is_resolve, delay) in [(true, 500ms), (true, 1s), (false, 1500ms)] {
+    with Store = dataflow.new_store() { fail_beside_long_call(is_resolve, delay) }
   }
 }
