@@ -101,6 +101,16 @@ fn hold_for(left: Term, right: Term, patience: Size = 3) -> (Attempt, Map<Variab
   (attempt, draft.unknowns)
 }
 
+// A call that asks for this much patience stands for one of any length.
+const long_patience = 40_000
+
+// Returns how many operations of the store `act` spent on waiting for other calls.
+fn looks_in(act: fn()) -> Size {
+  (progress, pauses) = (Store.progress.calls.size, Store.has_pause.calls.size)
+  act()
+  Store.progress.calls.size - progress + Store.has_pause.calls.size - pauses
+}
+
 // Returns whether the calls in `act` were all done by trials.
 fn needs_no_draft(act: fn() fails Clash) -> Bool {
   (reads, commits) = (Store.read.calls.size, Store.commit.calls.size + Store.decide.calls.size)

@@ -230,6 +230,23 @@ fn fail_by(downfall: Downfall, detached: DetachedEnrollment) {
   }
 }
 
+test "no fallback waits out a long call, whichever of its unknowns that holds" (_seed: sim.Seed) {
+  sim.allow_panics(1)
+  all = unknowns_in(sim.one_of(Layout.all), 5)
+  [ta, joined, u, outer, inner] = all else panic("there are five")
+  if Sim.below(2) == 0 { unify(joined, ta) }
+  if Sim.below(2) == 0 { unify(unknowns(1)[0], list_of(ta)) }
+  unify(outer, list_of(inner))
+  fallback = sim.one_of([error, u, list_of(u), pair(outer, u)])
+  a = Team().enroll("a", ta, fallback).detach()
+
+  held = node("row", all.filter(_ => Sim.below(3) > 0))
+  (attempt, _) = hold_for(unknowns(1)[0], list_of(held), long_patience)
+  expect looks_in(() => fail_by(sim.one_of(Downfall.all), a)) < long_patience / 4
+  expect resolve(ta) == resolve(fallback)
+  _ = take attempt
+}
+
 test "a fallback that loses a race to a value leaves the unknowns inside it alone" {
   sim.allow_panics(1)
   [ta, u] = unknowns_in(each(Layout.all), 2) else panic("there are two")
