@@ -1,10 +1,7 @@
 # Notes
 
 ## Open questions about the spec
-- **May a fallback be lost if it's too large for its worker's limits?** It is, and Stet logs that.
-  The worker still ends, so its waiters are reported. Stet runs a stopped worker's cleanups under
-  the same limits. Applying it somewhere else, such as in the asker, would leave out programs that
-  never ask. It takes a large term with unknowns in it, or one that leads to such a value.
+None.
 
 ## Rules that must always hold
 1. A bound variable never changes.
@@ -33,7 +30,9 @@
     It only applies to the wait that was reported, and not once that has been answered or has ended.
 15. A fallback does nothing unless its worker fails. It does nothing to an unknown that has a value
     by then, or to the unknowns inside that value, even if that value is racing with it.
-16. The work's own result or failure gets to its caller unchanged.
+16. The work's own result or failure gets to its caller unchanged, unless the fallback is itself too
+    large for the worker's limits.
+17. A small fallback isn't lost because another thread is in a long call.
 
 ## Other rules
 - A node with no arguments is the atom of that name. Nodes match only if they have the same name and
@@ -46,7 +45,7 @@
   those are then dropped. Its message cuts each side at 200 bytes, and its fields are whole.
 - A call that has to change, need or wait on a locked variable spins until it's free, for about as
   long as the lock's owner should need, and then makes that owner start again. Reading one doesn't
-  wait.
+  wait. A small fallback only spins for about 0.1 ms, so each may cost a long call a fresh start.
 - Using a variable with another store panics.
 - A wait whose value is already known returns it, even in a canceled task.
 - An unknown that turns up in a term is made needed by the task that's in `wait_resolved`, when that

@@ -161,8 +161,11 @@ done before `run` passes on the work's failure, which is unchanged, and before t
   value. Nor does it if the worker owes nothing, or if the unknown would come to contain itself.
 
 A fallback is applied under the worker's own `tasks.Limits`. If one stops it, it starts again with
-all of that limit to itself. If even that isn't enough, as 1 MB isn't for 100,000 nodes around an
-unknown, Stet logs that it gave up, and the worker ends with its unknown unbound.
+all of that limit to itself. It doesn't wait for another thread's long call, but goes ahead of it.
+
+**A fallback that's itself too large for those limits may be lost,** as 100,000 nodes around an
+unknown are under 1 MB. Stet logs that it gave up, and the caller may be told of the limit in place
+of the work's failure. The worker still ends, with its unknown unbound.
 
 ## Locks and costs
 A term is read without a lock. Variables are kept in pages of 4,096, which are dealt to 64 shards

@@ -227,6 +227,7 @@ fn heir_of(variable: Variable, unknowns: Map<Variable, Entry>) -> Variable? {
 trait Transaction {
   type Answer: Owned
   terms(self) -> List<Term>
+  haste(self) -> Haste { :unhurried }
   run(self, edit draft: Draft) -> Self.Answer
 }
 
@@ -254,7 +255,7 @@ fn transact_locked<T: Transaction>(
 ) -> T.Answer {
   var patience = first_patience, chase = first_chase
   loop {
-    attempt = Attempt.begin(home, patience)
+    attempt = Attempt.begin(home, patience, transaction.haste())
     chase.blocks.clear()
     var draft = Draft { owner: attempt.owner, chase }
     answer = transaction.run(edit draft)

@@ -23,6 +23,8 @@ Fallback is Transaction {
 
   fn terms(self) -> List<Term> { [:unknown(@owed), @value] }
 
+  fn haste(self) -> Haste { :fallback }
+
   fn run(self, edit draft: Draft) uses Store {
     // It changes nothing unless it has found that what's owed has no value.
     claim was_unknown(@owed) or (old draft).has_changes() or not draft.has_changes()

@@ -14,7 +14,22 @@
 part of dataflow
 
 // `patience` is how many times others look at the attempt's record before they end it.
-type Owner { id: AttemptId, home: u8, patience: Size }
+type Owner { id: AttemptId, home: u8, haste: Haste, patience: Size }
+
+// A spin counts against a CPU limit, so a fallback doesn't wait for as long as a long call asks.
+type Haste = unhurried | fallback
+
+// This many looks take about a tenth of a millisecond.
+const brief_patience = 4096
+
+// Returns how many times this attempt looks at a rival's record before it ends that one. It never
+// gives a rival less than it asks for itself, so of two that keep meeting, one gets through.
+fn Owner.patience_for(self, rival: Owner) -> Size {
+  match @haste {
+    :unhurried => rival.patience
+    :fallback => min(rival.patience, max(@patience, brief_patience))
+  }
+}
 
 type AttemptId = tasks.Notify
 
@@ -52,8 +67,9 @@ spec fn may_follow(id: AttemptId, plan: Frozen<Plan>?) -> Bool {
     or any Store.interrupt(_, asked) returned found { asked == id and identical(found, plan) }
 }
 
-fn Attempt.begin(home: Variable, patience: Size) -> Attempt uses Store {
-  Attempt { owner: Owner { id: Store.begin(home.shard()), home: u8(home.shard()), patience } }
+fn Attempt.begin(home: Variable, patience: Size, haste: Haste = :unhurried) -> Attempt uses Store {
+  id = Store.begin(home.shard())
+  Attempt { owner: Owner { id, home: u8(home.shard()), haste, patience } }
 }
 
 // Makes `unknowns`, which are all held, take effect. Returns false if another thread has ended the
@@ -106,7 +122,7 @@ fn Variable.try_settle(self, owner: Owner) -> Bool {
 fn Variable.wait_out(self, owner: Owner, waiter: Owner? = none) -> Bool {
   claim before Store.settle(_, _, id, plan) { may_follow(id, plan) }
 
-  for _ in 0..owner.patience {
+  for _ in 0..(waiter?.patience_for(owner) else owner.patience) {
     if @try_settle(owner) { return true }
   }
 
