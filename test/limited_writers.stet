@@ -1,0 +1,101 @@
+// A Writer that fits its CPU limit isn't stopped by another thread's long call.
+
+import cores
+import dataflow { Reader, Store, Supply, Term, Writer, node, peek, resolve, unify, wait }
+import tasks
+
+const yes = Term.atom("yes")
+
+data Wrong { what: Text }
+
+fn ensure(condition: Bool, what: Str) {
+  if not condition { fail Wrong { what } }
+}
+
+fn unknowns(count: Size) -> List<Term> {
+  var supply = Supply()
+  List.filled_by(count, _ => supply.fresh())
+}
+
+fn cpu_limit(time: Duration) -> tasks.Limits { tasks.Limits { cpu: :total(time) } }
+
+// Returns how many items a resolved stream has. They have to count from 0, up to an unknown or nil.
+fn length_of(stream: Term) -> Size fails Wrong {
+  var rest = copy stream, length = 0
+  while rest is :node(link) {
+    ensure(link.name == "cons" and link.args[0] == :number(length), "an item is out of place")
+    rest = copy link.args[1]
+    length += 1
+  }
+
+  ensure(rest is :unknown(_) | :atom("nil"), "a stream has the wrong end")
+  length
+}
+
+// Sends `length` items to `stream`. Then a Writer with 200 ms of CPU time sends 100 batches of 100
+// more, and `call` starts after the second.
+fn beside_writer(stream: Term, length: Size, call: concurrent fn() fails Wrong) {
+  var first = Writer(stream)
+  for n in 0..length { first.send(:number(n)) }
+  (tail, started) = (copy first.tail, unknowns(1)[0])
+  cores.each(2, core => if core == 0 {
+    tasks.isolated(cpu_limit(200ms), () => {
+      var writer = Writer(tail)
+      for batch in 0..100 {
+        for n in 0..100 { writer.send(:number(length + 100 * batch + n)) }
+        _ = tasks.sleep(5ms)
+        if batch == 1 { unify(started, yes) }
+      }
+
+      writer.close()
+    })
+  } else {
+    _ = wait(started)
+    call()
+  })
+
+  var reader = Reader(stream)
+  for n in 0..length + 10_000 { ensure(reader.next(0s) == :number(n), "an item was lost") }
+  ensure(reader.next(0s) is none, "the stream doesn't end")
+}
+
+// Case 3.
+fn resolve_long_stream() {
+  stream = unknowns(1)[0]
+  beside_writer(stream, 1_000_000, () => {
+    ensure(length_of(resolve(stream)) >= 1_000_200, "the resolve missed items")
+  })
+}
+
+fn send_until(stop: Term, stream: Term) {
+  var writer = Writer(stream), sent = 0
+  while peek(stop) is :unknown(_) {
+    writer.send(:number(sent))
+    sent += 1
+  }
+}
+
+// Case 4.
+fn resolve_beside_endless_writer(is_limited: Bool) {
+  [stream, stop] = unknowns(2) else panic("there are two")
+  cores.each(2, core => if core == 1 {
+    _ = wait(stream)
+    _ = tasks.sleep(1ms)
+    start = Clock.monotonic()
+    answer = resolve(stream)
+    time = Clock.monotonic() - start
+    unify(stop, yes)
+    ensure(length_of(answer) > 0 and time < 1s, "a resolve took {time}")
+  } else if is_limited {
+    tasks.isolated(cpu_limit(10s), () => send_until(stop, stream))
+  } else {
+    send_until(stop, stream)
+  })
+}
+
+fn main() {
+  with Store = dataflow.new_store() {
+    for is_limited in [false, true] { resolve_beside_endless_writer(is_limited) }
+    resolve_long_stream()
+  }
+}
