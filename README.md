@@ -180,6 +180,9 @@ threads that work on one Supply's neighboring variables take turns.
   they're still unknown, and writes. If it loses that race, it runs again with them locked. Other
   threads can finish a commit or call it off, so a thread that stalls or is stopped doesn't leave
   its variables locked.
+- A long `resolve` locks nothing. After 4,096 steps it takes a *snapshot*, and reads the store as it
+  was at that moment while the others go on. So do the two sides of a clash, and a team's report.
+  Taking one visits every shard, for a few microseconds in all.
 
 A Writer is faster than a call that follows its stream to the tail, as `resolve`, a clash and the
 occurs check do. So a call that sees it sending pauses it, and the Writers of the other streams in

@@ -5,11 +5,12 @@ pub module
 import tasks
 import ./causes { Debtor, find_causes }
 import ./gates { Gates, Pause }
+import ./histories { Histories, SnapshotId, Stage }
 import ./symbols { Symbol, Symbols }
 import ./waiters { Bell, Request, Waiters, ring, ring_all, rings }
 import ./watches { Watches }
 
-part terms, pages, packing, store, holds, drafts, resolving, unifying
+part terms, pages, packing, store, holds, snapshots, drafts, resolving, unifying
 part mentions, trials, occurs, exports, filling, walks, waiting, streams, chases
 part rosters, teams, reports, releases, fallbacks
 

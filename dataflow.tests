@@ -140,6 +140,22 @@ fn draw_route() -> Route {
   sim.one_of([Route.usual, :usual, :usual, :draft, :locked_draft])
 }
 
+// Like `unify_by` on any route, but the call may also be stopped for good, at any point after its
+// bindings have taken effect. A limit can stop its cleanup too, so that doesn't run.
+fn unify_or_be_stopped(left: Term, right: Term, home: Variable) -> Bool {
+  if Sim.below(3) > 0 { return unify_by(draw_route(), left, right, home) }
+  attempt = Attempt.begin(home, 1)
+  var draft = Draft { owner: attempt.owner }
+  if draft.unify(left, right) is not none { return false }
+  expect attempt.decide(draft.unknowns)
+  for variable in draft.unknowns.keys().first_items(Sim.below(3)) {
+    expect variable.try_settle(attempt.owner)
+  }
+
+  attempt.cancel_cleanup()
+  true
+}
+
 // The ways that a call's time can be up before it starts.
 type Ending = own_timeout | outer_deadline | canceled
 

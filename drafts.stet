@@ -3,7 +3,7 @@
 //
 // A value never changes, so all that can go stale in a draft is that some variable was unknown, and
 // its standing. The commit locks just those variables, checks that they still are, and only then
-// writes.
+// writes. A draft that reads on for long with nothing to write goes over to a snapshot instead.
 
 part of dataflow
 
@@ -19,6 +19,9 @@ type Draft {
   // If it has an owner, the draft holds each unknown from when it reads it.
   owner: Owner? = none,
   reads: Size = 0,
+  // How long it has gone on since it had nothing more to bind, and what it reads once that's long.
+  reading_steps: Size = 0,
+  snapshot: Snapshot? = none,
   chase: Chase = Chase {},
   // Each binding or join that it has read from the store.
   seen: ProofOnly<List<Equation>> = proof_only([]),
@@ -113,7 +116,14 @@ fn Draft.read(edit self, variable: Variable) -> Cell {
   if @unknowns.get(variable) is some(entry) { return entry.cell }
   if @nodes.get(variable) is some(binding) { return :bound(binding) }
   @reads += 1
-  cell = if @owner is some(owner) { variable.read_and_hold(owner) } else { variable.read() }
+  cell = if @snapshot is some(snapshot) {
+    snapshot.read(variable)
+  } else if @owner is some(owner) {
+    variable.read_and_hold(owner)
+  } else {
+    variable.read()
+  }
+
   @seen = proof_only(
     if cell.binding() is some(value) {
       @seen + [Equation { left: variable.shape(), right: value }]
@@ -127,7 +137,7 @@ fn Draft.read(edit self, variable: Variable) -> Cell {
 
   if @reads > unrecorded_visits {
     if cell is :bound(binding) and binding.value is :node(_) { @nodes[variable] = binding }
-    @chase.step(cell)
+    if @snapshot is none { @chase.step(cell) }
   }
 
   cell
@@ -158,9 +168,27 @@ fn Draft.forget_changes(edit self) {
   @walked.clear()
 }
 
-// Returns false if one of the draft's unknowns has changed in the store.
+// Returns false if one of the draft's unknowns has changed in the store, unless it has a snapshot.
 fn Draft.is_current(self) -> Bool {
-  @unknowns.all((variable, entry) => entry.matches(variable.read()))
+  @snapshot is not none or @unknowns.all((variable, entry) => entry.matches(variable.read()))
+}
+
+// A snapshot visits every shard, which is only worth it after this many steps.
+const max_live_steps = 4096
+
+// Work that's going to commit nothing calls this before each step, and may stop if it returns false
+// because the draft is stale. Once the work is long, it lets go of its holds and its pauses.
+fn Draft.read_on(edit self) -> Bool {
+  @reading_steps += 1
+  if @reading_steps <= max_live_steps or @snapshot is not none { return true }
+
+  // What hasn't changed by now hadn't at the snapshot's moment.
+  snapshot = Snapshot()
+  if not @is_current() { return false }
+  if @owner.take() is some(owner) { _ = Store.interrupt(owner.home, owner.id) }
+  @chase = Chase {}
+  @snapshot = snapshot
+  true
 }
 
 // Returns false, and changes nothing, if the draft is stale or another commit is in its way.
@@ -244,7 +272,7 @@ fn transact<T: Transaction>(transaction: T) -> T.Answer {
   answer
 }
 
-// A long transaction could lose every race, as it would to the writer of a stream that it reads.
+// A transaction could lose every race, as it would to the writer of a stream that it reads.
 // So after one loss it holds its unknowns as it runs. Each time that someone ends its attempt,
 // it asks for twice the patience, until that's enough for it to finish.
 fn transact_locked<T: Transaction>(

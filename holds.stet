@@ -36,7 +36,8 @@ type AttemptId = tasks.Notify
 // A held variable whose owner's attempt is `over` stays as it was.
 type Progress = running | decided(Frozen<Plan>) | over
 
-type Plan { unknowns: Map<Variable, Entry>, handover: Handover }
+// `after` has the snapshots that were taken before it took effect, and so mustn't see it.
+type Plan { unknowns: Map<Variable, Entry>, handover: Handover, after: List<SnapshotId> }
 
 // What becomes of a plan's waiters. `inherited` has those of each unknown that's left, and of the
 // ones that are joined to it. `due` has the bells of all who are to wake.
@@ -73,7 +74,7 @@ fn Attempt.begin(home: Variable, patience: Size, haste: Haste = :unhurried) -> A
 }
 
 // Makes `unknowns`, which are all held, take effect. Returns false if another thread has ended the
-// attempt.
+// attempt, or takes a snapshot at that very moment.
 fn Attempt.decide(self, take unknowns: Map<Variable, Entry>) -> Bool {
   // The plan wakes or passes on the waiters of each variable, as the store gave them.
   claim before Store.decide(_, _, plan) {
@@ -89,7 +90,8 @@ fn Attempt.decide(self, take unknowns: Map<Variable, Entry>) -> Bool {
     handover.add(waiters, heir_of(variable, unknowns))
   }
 
-  Store.decide(@owner.home, @owner.id, Frozen.of(Plan { unknowns, handover }))
+  plan = Plan { unknowns, handover, after: pass_snapshots(@owner.home) }
+  Store.decide(@owner.home, @owner.id, Frozen.of(plan))
 }
 
 // An attempt that wasn't decided leaves its holds for the next reader of each variable to clear.

@@ -163,6 +163,7 @@ Heirs is Transaction {
 
     var heirs = Map<Variable, Variable>()
     for variable in @variables {
+      if not draft.read_on() { break }
       if draft.follow(variable) is :unknown(heir) { heirs[variable] = heir }
     }
 

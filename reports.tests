@@ -265,7 +265,8 @@ Meddler is Store {
   forward tell_waiters, waiters_of, is_needed, watch, unwatch, peek_news, take_news, add_block
   forward stream_of, arrive, arrivals, has_pause, add_pause, remove_pause, add_team, enroll
   forward tell_roster, lull, sleeper, wait_of, release, remember, recall, begin, hold, decide
-  forward settle, forget, progress, interrupt, fallback_of, take_fallback
+  forward settle, forget, progress, interrupt, fallback_of, take_fallback, advance, snapshots
+  forward has_changed, end_snapshot
 }
 
 fn Meddler.count_read(edit self) {

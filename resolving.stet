@@ -24,8 +24,12 @@ fn Draft.resolve(edit self, term: Term) -> Term {
   if root.is_ground() { return top }
 
   var current = Rebuilding { original: root }, parents = List<Rebuilding>()
-  var rebuilt = Map<NodeId, Term>(), suspect_depth = 1024
+  var rebuilt = Map<NodeId, Term>()
   loop {
+    // Nobody sees a stale draft's answer. One may also hold a loop, through a part that its occurs
+    // check skipped.
+    if not @read_on() { return term }
+
     if current.original.args.get(current.args.size) is some(arg) {
       value = @peek(arg)
       if value is :node(inner) and not inner.is_ground() {
@@ -33,13 +37,6 @@ fn Draft.resolve(edit self, term: Term) -> Term {
           current.args.push(whole)
         } else {
           parents.push(replace(edit current, Rebuilding { original: inner }))
-
-          // A stale draft may hold a loop, through a part that its occurs check skipped. It can't
-          // be committed, so nobody sees this answer.
-          if parents.size == suspect_depth {
-            if not @is_current() { return term }
-            suspect_depth *= 2
-          }
         }
       } else {
         current.args.push(value)

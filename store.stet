@@ -127,6 +127,12 @@ pub port Store {
   internal remember(key: Int, id: NodeId, mention: Mention)
   internal recall(key: Int, id: NodeId) readonly -> Mention?
 
+  // These let a call read the store as it was, as snapshots.stet explains.
+  internal advance(key: Int, id: SnapshotId, stage: Stage)
+  internal snapshots(key: Int, stage: Stage) readonly -> List<SnapshotId>
+  internal has_changed(key: Int, id: SnapshotId, variable: Variable) readonly -> Bool
+  internal end_snapshot(key: Int, id: SnapshotId)
+
   // These are the steps of a commit that spans shards, which holds.stet explains.
   internal begin(key: Int) -> AttemptId
   internal hold(key: Int, variable: Variable, standing: Standing, owner: Owner) -> Holding
@@ -157,6 +163,7 @@ pub locked type Shard {
   holders: Map<Size, Owner> = Map(),
   attempts: Map<AttemptId, Progress> = Map(),
   mentions: Map<NodeId, Mention> = Map(),
+  histories: Histories = Histories(),
   gates: Gates = Gates(),
   rosters: List<Roster> = [],
   fallbacks: Map<Seat, Fallback> = Map(),
@@ -297,12 +304,15 @@ pub Shard is Store {
 
     claim if result is :agreed(unrung) { wakes_once(old @waiting, @waiting, unrung) }
 
+    if @histories.is_frozen() { return :snagged(:too_hard) }
     if not news.is_empty() { @trial.learn(news) }
 
     // A variable from another store may be in a page that this one doesn't have.
     edit page = @pages.get(home.row()) else return :snagged(:too_hard)
     outcome = page.try_unify(edit @trial, left, right)
-    if outcome is :agreed(_) { :agreed(@conclude(home.row())) } else { outcome }
+    if outcome is not :agreed(_) { return outcome }
+    if not @histories.is_empty() { page.note_bindings(@trial, edit @histories) }
+    :agreed(@conclude(home.row()))
   }
 
   fn fill_in(self, _key: Int, home: PageNumber, term: Term) -> Filled? uses tasks {
@@ -316,7 +326,8 @@ pub Shard is Store {
     cell
   }
 
-  // Commits a draft whose unknowns are all in this shard, unless one has changed or is held.
+  // Commits a draft whose unknowns are all in this shard, unless one has changed or is held, or the
+  // shard is frozen.
   fn commit(edit self, key: Int, unknowns: Map<Variable, Entry>) -> Bool uses tasks {
     claim result or identical(self, old self)
     claim if result {
@@ -332,6 +343,7 @@ pub Shard is Store {
 
     claim wakes_once(old @waiting, @waiting, none)
 
+    if @histories.is_frozen() { return false }
     if not unknowns.all((variable, entry) => entry.matches(@read(key, variable))) { return false }
     prove every variable, entry in unknowns {
       @word_of(variable.number) is some(word) and Cell.unknown(entry.standing).has_marks_in(word)
@@ -359,6 +371,7 @@ pub Shard is Store {
       }
 
       if entry.matches(entry.cell) { continue }
+      if entry.cell is not :unknown(_) { @histories.note(variable.number) }
       waiters = @write(variable, entry.cell) else continue
       if heir_of(variable, unknowns) is some(heir) {
         @pass_on(heir, waiters)
@@ -513,6 +526,18 @@ pub Shard is Store {
 
   fn recall(self, _key: Int, id: NodeId) -> Mention? { @mentions.get(id) }
 
+  fn advance(edit self, key: Int, id: SnapshotId, stage: Stage) {
+    @histories.advance(id, stage, @first_unused(key))
+  }
+
+  fn snapshots(self, _key: Int, stage: Stage) -> List<SnapshotId> { @histories.at_stage(stage) }
+
+  fn has_changed(self, _key: Int, id: SnapshotId, variable: Variable) -> Bool {
+    @histories.has_changed(id, variable.number)
+  }
+
+  fn end_snapshot(edit self, _key: Int, id: SnapshotId) { @histories.remove(id) }
+
   fn begin(edit self, _key: Int) -> AttemptId uses tasks {
     id = AttemptId.new()
     @attempts[id] = :running
@@ -543,6 +568,8 @@ pub Shard is Store {
     claim identical(@waiting, old @waiting)
 
     if @attempts.get(id) is not some(:running) { return false }
+    if @histories.is_frozen() { return false }
+    if not @histories.at_stage(:taken).all(snapshot => plan.after.has(snapshot)) { return false }
     ring_all(plan.handover.due)
     @attempts[id] = :decided(plan)
     true
@@ -590,7 +617,9 @@ pub Shard is Store {
     }
 
     // If it stops being an unknown, the plan has woken its waiters or has a copy for its heir.
-    _ = @write(variable, decided.unknowns[variable].cell)
+    cell = decided.unknowns[variable].cell
+    if cell is not :unknown(_) { @histories.note_after(decided.after, variable.number) }
+    _ = @write(variable, cell)
     waiters = decided.handover.inherited.get(variable) else return
     @flag(variable, waited_flag)
     _ = @waiting.get_or_insert(variable.number, Waiters()).merge(waiters)

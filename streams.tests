@@ -138,6 +138,9 @@ fn slow_item() -> Term {
   node("row", fields)
 }
 
+// There are up to six streams, and each link takes six reads.
+const max_reads = 6 * 6 * 24 * block_size
+
 // One thread's streams. Each gets a new Writer after every `relay` items.
 type Sender { streams: List<Term>, relay: Size }
 
@@ -145,11 +148,16 @@ type Sender { streams: List<Term>, relay: Size }
 // whoever is reading. If it has been descheduled, it makes up for no more than a block.
 fn Sender.run(self, item: Term, started: Term, stop: Term) {
   var writers = @streams.map(stream => Writer(stream)), sent = 0, skipped = 0
+  var before_snapshot = 0
   while unknown_of(stop) is not none {
     due = 40 + Store.read.calls.size / 2 - skipped
     if sent > due { continue }
     skipped += max(0, due - sent - block_size)
-    expect sent < 24 * block_size
+
+    // Once a call has a snapshot the Writers go on, but it has no more to read than it had then.
+    if Store.advance never called { before_snapshot = sent }
+    expect before_snapshot < 24 * block_size
+    expect Store.has_changed.calls.size < max_reads
     for edit writer in writers {
       if sent % @relay == 0 { writer = Writer(writer.tail) }
       writer.send(item)

@@ -149,6 +149,12 @@ fn Page.side(self, whole: Term, path: [Size]) -> Term? {
   if filled.far.is_empty() { filled.term } else { none }
 }
 
+fn Page.note_bindings(self, trial: Trial, edit histories: Histories) {
+  for change in trial.trail {
+    if not @word(change.slot).is_open() { histories.note(@variable(change.slot).number) }
+  }
+}
+
 // Finishes a trial that has succeeded. It may leave one bell for the caller to ring.
 fn Shard.conclude(edit self, row: Size) -> Bell? {
   spec is_ready = (old self).can_conclude(row)

@@ -58,22 +58,6 @@ fn draw_joins() -> (Tree, Tree) {
   }
 }
 
-// Like `unify_by` on any route, but the call may also be stopped for good, at any point after its
-// bindings have taken effect. A limit can stop its cleanup too, so that doesn't run.
-fn unify_or_be_stopped(left: Term, right: Term, home: Variable) -> Bool {
-  if Sim.below(3) > 0 { return unify_by(draw_route(), left, right, home) }
-  attempt = Attempt.begin(home, 1)
-  var draft = Draft { owner: attempt.owner }
-  if draft.unify(left, right) is not none { return false }
-  expect attempt.decide(draft.unknowns)
-  for variable in draft.unknowns.keys().first_items(Sim.below(3)) {
-    expect variable.try_settle(attempt.owner)
-  }
-
-  attempt.cancel_cleanup()
-  true
-}
-
 fn take_step(variables: Variables, edit plain_store: PlainStore) {
   match Sim.below(10) {
     0..=3 => add_sleeper(variables, edit plain_store)
