@@ -1,5 +1,7 @@
 // A Writer is faster than a draft that follows its stream, so the draft may never get to the tail.
-// Once it sees that the Writer is still sending, it pauses it until the call ends.
+// Once Writers have doubled what the draft had to read of their streams, it pauses them until the
+// call ends. It mustn't do so sooner, since a paused Writer spins, and may have a CPU limit that
+// only suits its own few items.
 //
 // The term's other streams would meanwhile grow several times longer, and each would give the next
 // longer still. So from then on a scout goes ahead of the draft, and pauses each that it finds.
@@ -8,16 +10,40 @@
 
 part of dataflow
 
-// It lasts for the whole call, however many drafts that takes.
+// Its pauses last for the whole call, however many drafts that takes.
 type Chase {
   // The call's terms.
   roots: List<Term> = [],
-  // The blocks that this draft has asked about.
+  tally: Tally = Tally {},
+  paused: Map<StreamId, Paused> = Map(),
+  scout: Walk = Walk {},
+}
+
+// What one draft has seen of streams.
+type Tally {
+  // The blocks that it has asked about.
   blocks: Set<Size> = Set(),
   // How often each stream's Writer had been to its gate when the stream was first met.
   arrivals: Map<StreamId, Size> = Map(),
-  paused: Map<StreamId, Paused> = Map(),
-  scout: Walk = Walk {},
+  // How many blocks those streams then had, beyond the ones where they were met.
+  ahead: Int = 0,
+  // A count visits each stream's gate, so there are as many blocks from one count to the next.
+  next_count: Size = 0,
+}
+
+// Returns the streams that have grown, if together they've grown by more than the draft had ahead
+// of it. Many slow Writers can outrun it as well as one fast one.
+fn Tally.outrunners(edit self) -> List<StreamId> {
+  if @blocks.size < @next_count { return [] }
+  @next_count = @blocks.size + @arrivals.size
+  var grown = List<StreamId>(), growth = 0
+  for stream, before in @arrivals {
+    added = Store.arrivals(stream.shard(), stream) - before
+    if added > 0 { grown.push(stream) }
+    growth += added
+  }
+
+  if growth > @ahead { grown } else { [] }
 }
 
 unique type Paused { stream: StreamId, pause: Pause }
@@ -29,13 +55,17 @@ fn Chase.step(edit self, cell: Cell) {
   if @scout.next() is some(variable) { @scout_at(variable) }
   :bound(binding) = cell else return
   rest = rest_of(binding.value) else return
-  if not @blocks.add(rest.number / block_size) { return }
-  stream = Store.stream_of(rest.shard(), rest) else return
-  if @paused.has(stream) { return }
-  arrivals = Store.arrivals(stream.shard(), stream)
-  if @arrivals.get_or_insert(stream, arrivals) == arrivals { return }
+  if not @tally.blocks.add(rest.number / block_size) { return }
+  (stream, position) = Store.stream_of(rest.shard(), rest) else return
+  if not @tally.arrivals.has(stream) {
+    arrivals = Store.arrivals(stream.shard(), stream)
+    @tally.arrivals[stream] = arrivals
+    @tally.ahead += arrivals - position
+  }
 
-  @pause(stream)
+  to_pause = @tally.outrunners().filter(each => not @paused.has(each))
+  if to_pause.is_empty() { return }
+  for each in to_pause { @pause(each) }
   @scout = Walk {}
   for root in @roots { @scout.add(root) }
 }
@@ -44,7 +74,7 @@ fn Chase.scout_at(edit self, variable: Variable) {
   :bound(binding) = find_end(variable) else return
   @scout.add(binding.value)
   rest = rest_of(binding.value) else return
-  stream = Store.stream_of(rest.shard(), rest) else return
+  (stream, _) = Store.stream_of(rest.shard(), rest) else return
   if not @paused.has(stream) { @pause(stream) }
 }
 

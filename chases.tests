@@ -24,11 +24,12 @@ fn read_links(edit draft: Draft, stream: Term, count: Size) -> Term {
   rest
 }
 
-// Returns a draft of `term` that has seen `writer` send to `stream`, and read a block since.
-fn chasing(term: Term, stream: Term, edit writer: Writer) -> Draft {
+// Returns a draft of `term` that has read a block of `stream`, and another since `writer` sent
+// more.
+fn chasing(term: Term, stream: Term, edit writer: Writer, blocks_sent: Size = 8) -> Draft {
   var draft = Draft { chase: Chase { roots: [term] } }
   rest = read_links(edit draft, stream, block_size)
-  send_blocks(edit writer, 1)
+  send_blocks(edit writer, blocks_sent)
   _ = read_links(edit draft, rest, block_size)
   draft
 }
@@ -51,21 +52,40 @@ test "a chase pauses each stream in its term and no other, and reads no further 
   (beside, beside_writer) = started_stream()
   (_, unrelated) = started_stream()
   before = Store.read.calls.size
-  draft = chasing(pair(stream, list_of(beside)), stream, edit writer)
+  draft = chasing(pair(stream, list_of(beside)), stream, edit writer, 100)
   expect is_paused(draft, writer) and is_paused(draft, beside_writer)
   expect not is_paused(draft, unrelated) and draft.chase.paused.size == 2
   expect Store.read.calls.size - before < 4 * block_size
 }
 
-test "a call that runs again pauses a Writer that has woken up, before it reads the old items" {
+test "a Writer is paused just if it doubles what a draft has to read, wherever that starts" {
   var (stream, writer) = started_stream(20)
-  var draft = Draft { chase: Chase { roots: [stream] } }
-  _ = draft.resolve(stream)
-  send_blocks(edit writer, 1)
-  before = Store.stream_of.calls.size
+  (ahead, sent) = (each(20, 5), each(1, 4, 5, 19, 20))
+  var skipping = Draft {}
+  start = read_links(edit skipping, stream, (20 - ahead) * block_size)
+  expect is_paused(chasing(start, start, edit writer, sent), writer) == (sent >= ahead)
+}
+
+test "Writers that are each slow are paused if together they outrun a draft" {
+  var started = List.filled_by(8, _ => started_stream(2))
+  var draft = Draft {}, length = 2
+  for at in 0..started.size {
+    _ = read_links(edit draft, started[at].0, length * block_size)
+    if not draft.chase.paused.is_empty() { break }
+    for edit each in started { send_blocks(edit each.1, length / 2) }
+    length += length / 2
+  }
+
+  expect draft.chase.paused.size > 0
+}
+
+test "a call that runs again pauses no Writer twice, or for what it sent between the runs" {
+  var (stream, writer) = started_stream()
+  var draft = chasing(stream, stream, edit writer, each(1, 8))
+  pauses = Store.add_pause.calls.size
+  if pauses == 0 { send_blocks(edit writer, 8) }
   _ = transact_locked(Resolution { term: stream }, variable_of(stream), 1, take draft.chase)
-  expect Store.add_pause.calls.size == 1
-  expect Store.stream_of.calls[before].args.variable.block() == 0
+  expect Store.add_pause.calls.size == pauses
 }
 
 test "a paused Writer sends once the call ends, even if it's canceled, while others go on" {

@@ -4,7 +4,7 @@ pub module
 
 import tasks
 import ./causes { Debtor, find_causes }
-import ./gates { Gates, Pause }
+import ./gates { Gates, Pause, Stretch }
 import ./histories { Histories, SnapshotId, Stage }
 import ./symbols { Symbol, Symbols }
 import ./waiters { Bell, Request, Waiters, ring, ring_all, rings }

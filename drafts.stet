@@ -284,7 +284,7 @@ fn transact_locked<T: Transaction>(
   var patience = first_patience, chase = first_chase
   loop {
     attempt = Attempt.begin(home, patience, transaction.haste())
-    chase.blocks.clear()
+    chase.tally = Tally {}
     var draft = Draft { owner: attempt.owner, chase }
     answer = transaction.run(edit draft)
     chase = replace(edit draft.chase, Chase {})

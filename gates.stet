@@ -9,10 +9,13 @@ internal data Pause { id: tasks.Notify, unit: tasks.UnitId }
 
 internal fn Pause.new() -> Pause { Pause { id: tasks.Notify.new(), unit: tasks.current_unit() } }
 
-// A stream goes by the number of the first variable that a Writer made for it.
+// A stream goes by the number of the first variable that a Writer made for it. A block's `position`
+// is how often its Writers had been to the gate when they took that block.
+internal data Stretch { stream: Size, position: Size }
+
 internal type Gates {
-  // The stream that each of the shard's blocks is for, up to the last that a Writer has taken.
-  streams: List<Size?> = [],
+  // What each of the shard's blocks is for, up to the last that a Writer has taken.
+  stretches: List<Stretch?> = [],
   gates: Map<Size, Gate> = Map(),
 }
 
@@ -20,12 +23,12 @@ type Gate { arrivals: Size = 0, pauses: Set<Pause> = Set() }
 
 internal fn Gates.new() -> Gates { Gates {} }
 
-internal fn Gates.add_block(edit self, block: Size, stream: Size) {
-  @streams.grow_to(block + 1, none)
-  @streams[block] = stream
+internal fn Gates.add_block(edit self, block: Size, stretch: Stretch) {
+  @stretches.grow_to(block + 1, none)
+  @stretches[block] = stretch
 }
 
-internal fn Gates.stream_of(self, block: Size) -> Size? { try @streams.get(block) }
+internal fn Gates.stretch_of(self, block: Size) -> Stretch? { try @stretches.get(block) }
 
 // Counts a Writer's arrival, and returns the pauses that it has to wait out.
 internal fn Gates.arrive(edit self, stream: Size) -> List<Pause> {

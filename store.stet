@@ -94,8 +94,8 @@ pub port Store {
   internal take_news(key: Int, bell: Bell) -> List<Variable>
 
   // These let a call pause a stream's Writer, as gates.stet explains.
-  internal add_block(key: Int, first: Variable, stream: StreamId)
-  internal stream_of(key: Int, variable: Variable) readonly -> StreamId?
+  internal add_block(key: Int, first: Variable, stream: StreamId, position: Size)
+  internal stream_of(key: Int, variable: Variable) readonly -> (StreamId, Size)?
   internal arrive(key: Int, stream: StreamId) -> List<Pause>
   internal arrivals(key: Int, stream: StreamId) readonly -> Size
   internal has_pause(key: Int, stream: StreamId, pause: Pause) readonly -> Bool
@@ -450,13 +450,14 @@ pub Shard is Store {
     @watches.take_news(bell).map(number => Variable { store: @store, number })
   }
 
-  fn add_block(edit self, _key: Int, first: Variable, stream: StreamId) {
-    @gates.add_block(first.block(), stream.number)
+  fn add_block(edit self, _key: Int, first: Variable, stream: StreamId, position: Size) {
+    @gates.add_block(first.block(), Stretch { stream: stream.number, position })
   }
 
-  // Returns none unless a Writer made the variable.
-  fn stream_of(self, _key: Int, variable: Variable) -> StreamId? {
-    Variable { store: @store, number: try @gates.stream_of(variable.block()) }
+  // Returns the stream that a Writer made the variable for, and its block's position there.
+  fn stream_of(self, _key: Int, variable: Variable) -> (StreamId, Size)? {
+    stretch = try @gates.stretch_of(variable.block())
+    (Variable { store: @store, number: stretch.stream }, stretch.position)
   }
 
   fn arrive(edit self, _key: Int, stream: StreamId) -> List<Pause> { @gates.arrive(stream.number) }

@@ -35,11 +35,16 @@ pub fn Writer.send(edit self, take item: Term) fails Clash uses Store, tasks {
 
 fn Writer.start_block(edit self, first: Variable) {
   // One that goes on from another Writer's tail has the same gate.
-  if @stream is none and @tail is :unknown(tail) { @stream = Store.stream_of(tail.shard(), tail) }
+  if @stream is none
+      and @tail is :unknown(tail)
+      and Store.stream_of(tail.shard(), tail) is some((earlier, _)) {
+    @stream = earlier
+  }
+
   if @stream is some(stream) { pass_gate(stream) }
   stream = @stream else first
   @stream = stream
-  Store.add_block(first.shard(), first, stream)
+  Store.add_block(first.shard(), first, stream, Store.arrivals(stream.shard(), stream))
 }
 
 // It doesn't wait for pauses that come after it has arrived, so calls that overlap can't hold it

@@ -138,8 +138,10 @@ fn slow_item() -> Term {
   node("row", fields)
 }
 
+const max_sent = 48 * block_size
+
 // There are up to six streams, and each link takes six reads.
-const max_reads = 6 * 6 * 24 * block_size
+const max_reads = 6 * 6 * max_sent
 
 // One thread's streams. Each gets a new Writer after every `relay` items.
 type Sender { streams: List<Term>, relay: Size }
@@ -156,7 +158,7 @@ fn Sender.run(self, item: Term, started: Term, stop: Term) {
 
     // Once a call has a snapshot the Writers go on, but it has no more to read than it had then.
     if Store.advance never called { before_snapshot = sent }
-    expect before_snapshot < 24 * block_size
+    expect before_snapshot < max_sent
     expect Store.has_changed.calls.size < max_reads
     for edit writer in writers {
       if sent % @relay == 0 { writer = Writer(writer.tail) }
@@ -169,6 +171,7 @@ fn Sender.run(self, item: Term, started: Term, stop: Term) {
 }
 
 test "a call gets to the tails of streams whose Writers never stop" (_seed: sim.Seed) {
+  set_time_limit(120s)
   (errand, item, stop) = (sim.one_of(Errand.all), slow_item(), unknowns(1)[0])
   senders = List.filled_by(1 + Sim.below(3), _ => Sender {
     streams: unknowns_in(sim.one_of(Layout.all), 1 + Sim.below(2)),
