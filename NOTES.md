@@ -1,7 +1,11 @@
 # Notes
 
 ## Open questions about the spec
-None.
+- **May a Writer be stopped by its CPU limit, if the only other choice is a `unify` that never
+  returns?** It may, as rule 11 comes first. A send can't sleep without breaking programs that call
+  it from a shared value's method, so one that's held up spins. That's only for long if the Writer
+  has sent as much during a unification as that had to read, or has made it start again about five
+  times. A `resolve` never does this.
 
 ## Rules that must always hold
 1. A bound variable never changes.
@@ -32,7 +36,8 @@ None.
     by then, or to the unknowns inside that value, even if that value is racing with it.
 16. The work's own result or failure gets to its caller unchanged, unless the fallback is itself too
     large for the worker's limits.
-17. A small fallback isn't lost because another thread is in a long call.
+17. A small fallback isn't lost because another thread is in a long call. Nor is a Writer stopped
+    that fits its limits when alone, unless rule 11 leaves no choice.
 
 ## Other rules
 - A node with no arguments is the atom of that name. Nodes match only if they have the same name and
@@ -46,6 +51,7 @@ None.
 - A call that has to change, need or wait on a locked variable spins until it's free, for about as
   long as the lock's owner should need, and then makes that owner start again. Reading one doesn't
   wait. A small fallback only spins for about 0.1 ms, so each may cost a long call a fresh start.
+  So does a Writer at first, but it gives a call eight times as long after each of its next losses.
 - Using a variable with another store panics.
 - A wait whose value is already known returns it, even in a canceled task.
 - An unknown that turns up in a term is made needed by the task that's in `wait_resolved`, when that
@@ -53,7 +59,7 @@ None.
 - A `wait_resolved` whose time is up reads on, in case the term is known. It fails when it would
   have to sleep, or gets to a variable that was made after the time ran out. So it can be late by as
   long as it takes to read what's already there, while other tasks run, and to leave each unknown.
-- Once a call has seen a Writer send to a stream that it's following, it may pause the Writer of any
+- Once Writers have doubled what a call had to read of their streams, it may pause the Writer of any
   stream in its terms, even one that it wouldn't have read. That includes a Writer that goes on from
   a paused one's tail. `close` isn't paused.
 - A stream is `cons(item, rest)`, ending in `nil`. Dropping a Writer doesn't close it. Two Writers

@@ -59,8 +59,8 @@ and don't look in the store, so resolve it first.
 Each call that sleeps takes an optional timeout, and fails with a `tasks.CancelReason` if that runs
 out or its task is canceled. Only a team detects a deadlock, so a thread that gives up on a
 variable should still bind it, or be a worker that has a fallback, as in the demo. A timeout can be
-late if another call has the variable locked, since it doesn't cut short the spin on that lock. A
-wait of 1 ms took 156 ms while another thread resolved two million variables.
+late if another call has the variable locked, since it doesn't cut short the spin on that lock. That
+lasts longest beside a unification of millions of unknowns.
 
 ## Finding work that's stuck
 Enroll each task or thread in a *team*, and have it wait through its `Worker`. A task outside the
@@ -184,14 +184,19 @@ threads that work on one Supply's neighboring variables take turns.
   was at that moment while the others go on. So do the two sides of a clash, and a team's report.
   Taking one visits every shard, for a few microseconds in all.
 
-A Writer is faster than a call that follows its stream to the tail, as `resolve`, a clash and the
-occurs check do. So a call that sees it sending pauses it, and the Writers of the other streams in
-its terms, until the call ends. A paused Writer sends at most 64 more items, and then spins in
-`send`, which also holds up the other tasks on its thread.
+A unification can't use a snapshot to bind, and a Writer is faster than one that follows its stream
+to the tail, as the occurs check does. So once Writers have doubled what it had to read, it pauses
+them, and the Writers of the other streams in its terms, until it ends. A paused Writer sends at
+most 64 more items, and then spins in `send`, which also holds up the other tasks on its thread. A
+`resolve` only pauses a Writer until it has its snapshot.
+
+A Writer doesn't wait for a long unification that has locked its tail, or an unknown in its item. It
+makes that call start again, and only gives way once the call has lost about five times. **A CPU
+limit counts both of those spins,** so allow for them if a Writer races with long unifications.
 
 **Only Writers are paused.** A term that's grown by hand with `unify`, without a break, can outrun
-`resolve` and `unify`. They take no timeout, so they go on, and take memory, until it stops. Use a
-Writer for a list that grows while others read it.
+another `unify`. That takes no timeout, so it goes on, and takes memory, until the term stops
+growing. Use a Writer for a list that grows while others unify it.
 
 bench/checker.stet is a type checker's run over 200,000 definitions, with 14 million unknowns and 4
 million unifications. On a busy virtual machine with four cores, it takes 3.6 s on one thread and
@@ -306,6 +311,10 @@ are defined in shapes.stet, changes.stet, solutions.stet and wakes.stet.
   ahead of it.
 - That `resolve` and `unify` return beside Writers that never stop, with an answer of one moment,
   and that they pause no other Writer and leave none paused.
+- That a snapshot shows the store as it stood at one moment, while other calls run between any two
+  of the steps that take it.
+- That a small fallback, or a Writer of 10,000 items, survives a CPU limit beside each kind of long
+  call.
 - That a team is reported once it's stuck and no sooner, and what its report says. Reports, causes
   and releases are compared with a plain version, for drawn work in simulated races. Outsiders also
   bind, join, enroll, cancel and release during a call.

@@ -10,7 +10,7 @@
 
 part of dataflow
 
-// Its pauses last for the whole call, however many drafts that takes.
+// It lasts for the whole call, however many drafts that takes.
 type Chase {
   // The call's terms.
   roots: List<Term> = [],
@@ -19,20 +19,27 @@ type Chase {
   scout: Walk = Walk {},
 }
 
-// What one draft has seen of streams.
+// What a call has seen of streams.
 type Tally {
-  // The blocks that it has asked about.
+  // The blocks that this draft has asked about.
   blocks: Set<Size> = Set(),
   // How often each stream's Writer had been to its gate when the stream was first met.
   arrivals: Map<StreamId, Size> = Map(),
   // How many blocks those streams then had, beyond the ones where they were met.
   ahead: Int = 0,
+  // How many blocks' worth of variables the first draft read, if that lost.
+  first_run: Size = 0,
   // A count visits each stream's gate, so there are as many blocks from one count to the next.
   next_count: Size = 0,
 }
 
-// Returns the streams that have grown, if together they've grown by more than the draft had ahead
-// of it. Many slow Writers can outrun it as well as one fast one.
+fn Tally.start_again(edit self) {
+  @blocks.clear()
+  @next_count = 0
+}
+
+// Returns the streams that have grown, if together they've grown by more than the call had to
+// read. Many slow Writers can outrun it as well as one fast one.
 fn Tally.outrunners(edit self) -> List<StreamId> {
   if @blocks.size < @next_count { return [] }
   @next_count = @blocks.size + @arrivals.size
@@ -43,7 +50,7 @@ fn Tally.outrunners(edit self) -> List<StreamId> {
     growth += added
   }
 
-  if growth > @ahead { grown } else { [] }
+  if growth > max(@ahead, @first_run) { grown } else { [] }
 }
 
 unique type Paused { stream: StreamId, pause: Pause }

@@ -79,13 +79,17 @@ test "Writers that are each slow are paused if together they outrun a draft" {
   expect draft.chase.paused.size > 0
 }
 
-test "a call that runs again pauses no Writer twice, or for what it sent between the runs" {
-  var (stream, writer) = started_stream()
-  var draft = chasing(stream, stream, edit writer, each(1, 8))
-  pauses = Store.add_pause.calls.size
-  if pauses == 0 { send_blocks(edit writer, 8) }
+test "a call that runs again pauses a Writer that has outrun it, before it reads the old items" {
+  var (stream, writer) = started_stream(20)
+  var draft = Draft { chase: Chase { roots: [stream] } }
+  _ = draft.resolve(stream)
+  (first_run, sent) = (each(0, 30), each(1, 25, 35))
+  draft.chase.tally.first_run = first_run
+  send_blocks(edit writer, sent)
+  before = Store.stream_of.calls.size
   _ = transact_locked(Resolution { term: stream }, variable_of(stream), 1, take draft.chase)
-  expect Store.add_pause.calls.size == pauses
+  expect Store.add_pause.calls.size == Int(sent > max(20, first_run))
+  expect Store.stream_of.calls[before].args.variable.block() == 0
 }
 
 test "a paused Writer sends once the call ends, even if it's canceled, while others go on" {

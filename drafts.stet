@@ -266,7 +266,8 @@ fn transact<T: Transaction>(transaction: T) -> T.Answer {
   if draft.unknowns.is_empty() { return answer }
   (home, patience) = (draft.first_unknown(), draft.patience())
   walked = replace(edit draft.walked, Map())
-  chase = replace(edit draft.chase, Chase {})
+  var chase = replace(edit draft.chase, Chase {})
+  chase.tally.first_run = draft.reads / block_size
   if not draft.commit() { return transact_locked(transaction, home, patience, chase) }
   remember(walked)
   answer
@@ -274,17 +275,17 @@ fn transact<T: Transaction>(transaction: T) -> T.Answer {
 
 // A transaction could lose every race, as it would to the writer of a stream that it reads.
 // So after one loss it holds its unknowns as it runs. Each time that someone ends its attempt,
-// it asks for twice the patience, until that's enough for it to finish.
+// it asks for more patience, until that's enough for it to finish.
 fn transact_locked<T: Transaction>(
   transaction: T,
   home: Variable,
   first_patience: Size,
   take first_chase: Chase = Chase {},
 ) -> T.Answer {
-  var patience = first_patience, chase = first_chase
+  var patience = first_patience, writers_patience = brief_patience, chase = first_chase
   loop {
-    attempt = Attempt.begin(home, patience, transaction.haste())
-    chase.tally = Tally {}
+    attempt = Attempt.begin(home, patience, transaction.haste(), writers_patience)
+    chase.tally.start_again()
     var draft = Draft { owner: attempt.owner, chase }
     answer = transaction.run(edit draft)
     chase = replace(edit draft.chase, Chase {})
@@ -299,6 +300,7 @@ fn transact_locked<T: Transaction>(
       return answer
     }
 
-    patience *= 2
+    patience = min(2 * patience, endless_patience)
+    writers_patience = min(8 * writers_patience, endless_patience)
   }
 }

@@ -13,20 +13,24 @@
 
 part of dataflow
 
-// `patience` is how many times others look at the attempt's record before they end it.
-type Owner { id: AttemptId, home: u8, haste: Haste, patience: Size }
+// `patience` is how many times others look at the attempt's record before they end it, and a Writer
+// only looks `writers_patience` times.
+type Owner { id: AttemptId, home: u8, haste: Haste, patience: Size, writers_patience: Size }
 
-// A spin counts against a CPU limit, so a fallback doesn't wait for as long as a long call asks.
-type Haste = unhurried | fallback
+// A spin counts against a CPU limit, so a fallback or a Writer doesn't wait for as long as a long
+// call asks. Writers have to in the end, or one that never stopped would keep it from returning.
+type Haste = unhurried | writer | fallback
 
-// This many looks take about a tenth of a millisecond.
+// This many looks take about a tenth of a millisecond, and that many take hours.
 const brief_patience = 4096
+const endless_patience = 1 << 40
 
-// Returns how many times this attempt looks at a rival's record before it ends that one. It never
-// gives a rival less than it asks for itself, so of two that keep meeting, one gets through.
+// Returns how many times this attempt looks at a rival's record before it ends that one. Haste
+// never cuts that to less than it asks for itself, so of two that keep meeting, one gets through.
 fn Owner.patience_for(self, rival: Owner) -> Size {
   match @haste {
     :unhurried => rival.patience
+    :writer => min(rival.patience, max(@patience, rival.writers_patience))
     :fallback => min(rival.patience, max(@patience, brief_patience))
   }
 }
@@ -68,9 +72,14 @@ spec fn may_follow(id: AttemptId, plan: Frozen<Plan>?) -> Bool {
     or any Store.interrupt(_, asked) returned found { asked == id and identical(found, plan) }
 }
 
-fn Attempt.begin(home: Variable, patience: Size, haste: Haste = :unhurried) -> Attempt uses Store {
+fn Attempt.begin(
+  home: Variable,
+  patience: Size,
+  haste: Haste = :unhurried,
+  writers_patience: Size = brief_patience,
+) -> Attempt uses Store {
   id = Store.begin(home.shard())
-  Attempt { owner: Owner { id, home: u8(home.shard()), haste, patience } }
+  Attempt { owner: Owner { id, home: u8(home.shard()), haste, patience, writers_patience } }
 }
 
 // Makes `unknowns`, which are all held, take effect. Returns false if another thread has ended the

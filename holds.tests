@@ -118,3 +118,48 @@ test "threads with no patience still bind all or nothing, and wake the waiters" 
   expect winners.count(has_won => has_won) == 1
   expect winners.find(true) is some(core) and [x, y, z].all(term => peek(term) == :number(core))
 }
+
+test "a Writer doesn't wait out a long call that holds its tail, or an unknown in its item" {
+  [stream, u] = unknowns_in(each(Layout.all), 2) else panic("there are two")
+  var writer = Writer(stream)
+  if each(true, false) { writer.send(:number(0)) }
+  tail = copy writer.tail
+  (attempt, _) = hold_for(unknowns(1)[0], list_of(each(tail, u)), long_patience)
+  expect looks_in(
+    () => {
+      if each(true, false) { writer.send(list_of(u)) } else { Writer(tail).close() }
+    } catch clash {
+      panic("{clash}")
+    }
+  ) < long_patience / 4
+
+  expect peek(tail) is not :unknown(_)
+  _ = take attempt
+}
+
+// A unification that loses its attempt, until it has begun `runs` of them.
+type Unlucky { inner: Unification, runs: Size }
+
+Unlucky is Transaction {
+  fn terms(self) -> List<Term> { [] }
+
+  fn run(self, edit draft: Draft) -> Owner? {
+    expect @inner.run(edit draft) is none
+    if draft.owner is some(owner) and Store.begin.calls.size < @runs {
+      _ = Store.interrupt(owner.home, owner.id)
+    }
+
+    draft.owner
+  }
+}
+
+test "a call may lose any number of times, and then a Writer waits for it but a fallback doesn't" {
+  (x, one) = (unknowns(1)[0], Term.number(1))
+  unlucky = Unlucky { inner: Unification { left: x, right: one }, runs: each(10, 100) }
+  owner = transact_locked(unlucky, variable_of(x), 1 << 20) else panic("it ran locked")
+  expect peek(x) == one
+  waits = [Haste.writer, :fallback].map(
+    haste => Attempt.begin(variable_of(x), 1, haste).owner.patience_for(owner)
+  )
+  expect waits == [owner.patience, brief_patience]
+}

@@ -25,9 +25,9 @@ pub fn Writer.send(edit self, take item: Term) fails Clash uses Store, tasks {
   // A trial would export a tail that's in a new page, and so every tail after it. Then each item
   // that had an unknown would need a draft.
   if home_of(@tail, link) == home_of(rest, link) {
-    unify(@tail, link)
+    unify_with(:writer, @tail, link)
   } else {
-    unify_on_draft(@tail, link)
+    unify_on_draft(@tail, link, :writer)
   }
 
   @tail = rest
@@ -56,7 +56,9 @@ fn pass_gate(stream: StreamId) {
 }
 
 // Ends the stream. Dropping a Writer doesn't, so another one can go on from its tail.
-pub fn Writer.close(take self) fails Clash uses Store, tasks { unify(@tail, :atom("nil")) }
+pub fn Writer.close(take self) fails Clash uses Store, tasks {
+  unify_with(:writer, @tail, :atom("nil"))
+}
 
 // A position in a stream. Reading removes nothing, so each Reader gets every item.
 pub type Reader { pub readonly rest: Term }

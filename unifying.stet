@@ -36,7 +36,7 @@ pub fn unify(left: Term, right: Term) fails Clash uses Store, tasks {
   // One that succeeds has had these two terms accepted by a trial, or has left them to a draft.
   claim if succeeds {
     (any Store.try_unify(_, _, a, b, _) returned :agreed(_) { identical((a, b), (left, right)) })
-      or any unify_on_draft(a, b) returned _ { identical((a, b), (left, right)) }
+      or any unify_on_draft(a, b, _) returned _ { identical((a, b), (left, right)) }
   }
 
   // If a trial leaves a bell to be rung, it is.
@@ -48,13 +48,17 @@ pub fn unify(left: Term, right: Term) fails Clash uses Store, tasks {
   // It neither adds nor removes a waiter, and makes nothing needed.
   claim never uses Store.tell_waiters
 
+  unify_with(:unhurried, left, right)
+}
+
+inline fn unify_with(haste: Haste, left: Term, right: Term) {
   match unify_by_trials(left, right) {
     :agreed(unrung) => if unrung is some(bell) {
       wake = Wake { bell }
       _ = take wake
     }
     :clashed(clash) => fail clash
-    :snagged(_) => unify_on_draft(left, right)
+    :snagged(_) => unify_on_draft(left, right, haste)
   }
 }
 
@@ -62,14 +66,16 @@ pub fn unify(left: Term, right: Term) fails Clash uses Store, tasks {
 // what the store returned. So the bell is always rung.
 unique type Wake { bell: Bell } cleanup ring(bell)
 
-fn unify_on_draft(left: Term, right: Term) {
-  if transact(Unification { left, right }) is some(clash) { fail clash }
+fn unify_on_draft(left: Term, right: Term, haste: Haste = :unhurried) {
+  if transact(Unification { left, right, haste }) is some(clash) { fail clash }
 }
 
-type Unification { left: read Term, right: read Term }
+type Unification { left: read Term, right: read Term, haste: Haste = :unhurried }
 
 Unification is Transaction {
   fn terms(self) -> List<Term> { [@left, @right] }
+
+  fn haste(self) -> Haste { @haste }
 
   fn run(self, edit draft: Draft) -> Clash? uses Store, tasks {
     claim if result is none {
