@@ -111,6 +111,62 @@ test "a large term that's bound again is seen to be complete as soon as it is" (
   }
 }
 
+// Returns a term of `size` leaves and the bindings that make it fully known. Some of its nodes are
+// written in place, and the others are the values of variables.
+fn draw_type(size: Size, width: Size, edit supply: Supply, edit steps: List<(Term, Term)>) -> Term {
+  var parts = List.filled_by(size, _ => supply.fresh())
+  for part in parts { steps.push((part, :atom("int"))) }
+  is_chain = Sim.below(2) == 0
+  named_one_in = sim.one_of([1, 2, 1000])
+  while parts.size > 1 {
+    args = parts.split_off(max(0, parts.size - width))
+    var whole = node("record", args)
+    if Sim.below(named_one_in) == 0 {
+      name = supply.fresh()
+      steps.push((name, replace(edit whole, name)))
+    }
+
+    parts.insert(if is_chain { parts.size } else { 0 }, whole)
+  }
+
+  parts[0]
+}
+
+test "a type isn't searched again once it's known, whatever its shape or order" (_seed: sim.Seed) {
+  (size, uses) = (600, 20)
+  var supply = Supply(), steps = List<(Term, Term)>()
+  known = draw_type(size, sim.one_of([2, 10, size]), edit supply, edit steps)
+  match Sim.below(3) {
+    0 => {}
+    1 => steps.reverse()
+    else => for at in 1..steps.size { steps.swap(at, Sim.below(at + 1)) }
+  }
+
+  for (variable, value) in steps { unify(variable, value) }
+  if Sim.below(2) == 0 { supply = Supply() }
+  var before = 0
+  for use in 0..uses {
+    // The first use may search it all.
+    if use == 1 { before = Store.read.calls.size }
+    (own, p, r) = (supply.fresh(), supply.fresh(), supply.fresh())
+    unify(own, node("fn", [p, r]))
+    value = if use % 2 == 0 { list_of(known) } else { pair(known, r) }
+    expect unify_by(draw_route(), p, value, variable_of(p))
+  }
+
+  // Each use may still read a top that's written in place, if that's small enough to pack.
+  expect Store.read.calls.size - before < uses * (max_packed_weight + 10)
+}
+
+test "a known type that's in another page needs no more drafts" {
+  [module, field] = unknowns(2) else panic("there are two")
+  unify(module, wide(field))
+  unify(field, :atom("int"))
+  var writer = Writer(unknowns(1)[0])
+  for _ in 0..2 { writer.send(list_of(module)) }
+  expect needs_no_draft(() => for _ in 0..10 { writer.send(list_of(module)) })
+}
+
 // Returns how many variables the draft read.
 fn commit_draft(left: Term, right: Term) -> Size {
   var draft = Draft {}
