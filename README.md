@@ -227,6 +227,9 @@ link before it, so each item that's sent is searched. Nesting n bindings around 
 n if each variable is bound before any of that happens. Otherwise it can take n², which is 6 to 9 s
 for 10,000 bindings.
 
+A search remembers the parts in which it found no unknowns. So a type that's fully known is searched
+once, in whatever order its parts arrived. One that still has an unknown is searched for each use.
+
 A value that has unknowns is also walked as it's written, to mark them. The store remembers each of
 its nodes that has over 128 parts, at about 80 bytes each, so later bindings can wrap them or take
 them apart without another walk. As its unknowns are filled in, one is usually walked again only a

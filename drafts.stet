@@ -14,8 +14,7 @@ type Draft {
   // A packed value has new nodes each time that it's read, and walks remember nodes. So once a
   // draft is large, these aren't read again either.
   nodes: Map<Variable, Binding> = Map(),
-  // The nodes whose unknowns the draft has marked as mentioned.
-  walked: Map<NodeId, Walked> = Map(),
+  findings: Findings = Findings {},
   // If it has an owner, the draft holds each unknown from when it reads it.
   owner: Owner? = none,
   reads: Size = 0,
@@ -162,10 +161,10 @@ fn Draft.standing(self, variable: Variable) -> Standing {
 }
 
 fn Draft.forget_changes(edit self) {
-  claim not @has_changes() and @walked.is_empty()
+  claim not @has_changes() and @findings.is_empty()
 
   for _, edit entry in @unknowns { entry.cell = :unknown(entry.standing) }
-  @walked.clear()
+  @findings = Findings {}
 }
 
 // Returns false if one of the draft's unknowns has changed in the store, unless it has a snapshot.
@@ -265,11 +264,11 @@ fn transact<T: Transaction>(transaction: T) -> T.Answer {
   answer = transaction.run(edit draft)
   if draft.unknowns.is_empty() { return answer }
   (home, patience) = (draft.first_unknown(), draft.patience())
-  walked = replace(edit draft.walked, Map())
+  findings = replace(edit draft.findings, Findings {})
   var chase = replace(edit draft.chase, Chase {})
   chase.tally.first_run = draft.reads / block_size
   if not draft.commit() { return transact_locked(transaction, home, patience, chase) }
-  remember(walked)
+  findings.remember()
   answer
 }
 
@@ -296,7 +295,9 @@ fn transact_locked<T: Transaction>(
     }
 
     if is_done {
-      remember(draft.walked)
+      // Its variables have to be settled before they can be marked.
+      _ = take attempt
+      draft.findings.remember()
       return answer
     }
 

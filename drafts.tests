@@ -158,6 +158,15 @@ test "a type isn't searched again once it's known, whatever its shape or order" 
   expect Store.read.calls.size - before < uses * (max_packed_weight + 10)
 }
 
+test "a value is marked as complete by the call that binds it, fills it in and then searches it" {
+  [x, alias, u, p, own] = unknowns_in(each(Layout.all), 5) else panic("there are five")
+  unify(own, list_of(p))
+  left = node("f", [x, alias, u, p])
+  right = node("f", [alias, list_of(u), :number(1), list_of(each(x, alias))])
+  expect unify_by(each(Route.draft, Route.locked_draft), left, right, variable_of(x))
+  expect find_end(variable_of(x)) is :bound(binding) and binding.is_complete
+}
+
 test "a known type that's in another page needs no more drafts" {
   [module, field] = unknowns(2) else panic("there are two")
   unify(module, wide(field))

@@ -81,6 +81,11 @@ fn Trial.learn(edit self, news: [Sighting]) {
   for sighting in news { @sightings[sighting.variable] = sighting }
 }
 
+// The draft that follows a hard trial may find that one of these values is complete by now.
+fn Trial.forget_incomplete(edit self) {
+  @sightings.retain((_, sighting) => sighting.is_complete or sighting.top is :unknown(_))
+}
+
 // Returns the top of a variable in another page. If that has a value, it's stored in this page.
 fn Page.top_of_far(edit self, edit trial: Trial, variable: Variable) -> Top fails Snag {
   proved require variable.store == @first.store

@@ -23,6 +23,16 @@ fn Variable.hash(self) -> u64 { u64(@number) *% 0x9e37_79b9_7f4a_7c15 }
 // A node that a draft has walked. If it's large, `home` is the shard that's to remember it.
 type Walked { mention: Mention, home: Int? }
 
+// What a draft has found out, for the store to remember if it's committed.
+type Findings {
+  // The nodes whose unknowns it has marked as mentioned.
+  walked: Map<NodeId, Walked> = Map(),
+  // The variables whose values have turned out to be complete since they were bound.
+  completed: List<Variable> = [],
+}
+
+spec fn Findings.is_empty(self) -> Bool { @walked.is_empty() and @completed.is_empty() }
+
 // A smaller node may be packed, and then has a new id each time that it's read.
 fn Node.home(self) -> Int? {
   if @weight > max_packed_weight { page_of(Size(@newest)).shard() } else { none }
@@ -52,7 +62,7 @@ fn Draft.mention(edit self, root: Frozen<Node>) -> Mention {
       }
     } else {
       found = current.found
-      @walked[current.node.id] = Walked { mention: found, home: current.node.home() }
+      @note_walked(current.node, found)
       current = parents.pop() else return found
       current.found = current.found.merged(found)
     }
@@ -71,18 +81,32 @@ fn Draft.mention_variable(edit self, variable: Variable) -> Mention {
   }
 }
 
+fn Draft.note_walked(edit self, inner: Node, mention: Mention) {
+  @findings.walked[inner.id] = Walked { mention, home: inner.home() }
+}
+
+// Returns what was under the node when it was last walked, if that's remembered.
+fn Draft.known_of(self, inner: Node) -> Mention? {
+  if inner.is_ground() { return :complete }
+  @findings.walked.get(inner.id)?.mention else Store.recall(try inner.home(), inner.id)
+}
+
 // Returns none if the node has to be walked.
 fn Draft.recall(edit self, inner: Node) -> Mention? {
   claim @only_read_since(old self)
 
-  if inner.is_ground() { return :complete }
-  known = @walked.get(inner.id)?.mention else try Store.recall(try inner.home(), inner.id)
+  known = try @known_of(inner)
   if known is :open(variable) and @mention_variable(variable) is :complete { none } else { known }
 }
 
-// Tells the store of the large nodes that a draft walked, once that has been committed.
-fn remember(walked: Map<NodeId, Walked>) {
-  for id, each in walked {
+// Tells the store what a draft found, once that has been committed.
+fn Findings.remember(self) {
+  for id, each in @walked {
     if each.home is some(key) { Store.remember(key, id, each.mention) }
+  }
+
+  for first in @completed {
+    var variable = first
+    while Store.mark_complete(variable.shard(), variable) is some(heir) { variable = heir }
   }
 }

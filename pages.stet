@@ -125,6 +125,21 @@ inline fn Page.set(edit self, slot: Size, word: Word) {
   @words[slot] = u16(word.bits)
 }
 
+fn Page.mark_complete(edit self, slot: Size) {
+  claim identical(self, Page { ..old self, words: @words }) and @words.size == old @words.size
+  claim every at, bits in old @words {
+    @words[at] == bits
+      or (not Word { bits }.is_open()
+        and not Word { bits: @words[at] }.is_open()
+        and @contents().binding(Word { bits: @words[at] }) == @contents().binding(Word { bits }))
+  }
+
+  word = @word(slot)
+  if word.is_open() { panic("only a value is ever complete") }
+  proof flag_is_ignored(@contents(), word)
+  @set(slot, word.plus(complete_flag))
+}
+
 // Returns a word for the same value that fits in a cell.
 inline fn Page.narrow(edit self, value: Word) -> Word {
   proved require @contents().value(value) is not none

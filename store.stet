@@ -123,9 +123,10 @@ pub port Store {
   internal fallback_of(key: Int, seat: Seat) readonly -> Fallback?
   internal take_fallback(key: Int, seat: Seat) -> Fallback?
 
-  // These keep what's known of large nodes, which mentions.stet explains.
+  // These keep what's known of large nodes and complete values, which mentions.stet explains.
   internal remember(key: Int, id: NodeId, mention: Mention)
   internal recall(key: Int, id: NodeId) readonly -> Mention?
+  internal mark_complete(key: Int, variable: Variable) -> Variable?
 
   // These let a call read the store as it was, as snapshots.stet explains.
   internal advance(key: Int, id: SnapshotId, stage: Stage)
@@ -178,8 +179,9 @@ pub locked type Shard {
       and page.words.size % block_size == 0
   }
   // A bound variable never changes, and nor does one that has been joined to another.
-  claim every method { keeps_bindings(old @pages, @pages) }
   claim every method { reads_the_same(old @pages, @pages) }
+  // Nor does the word that stands for it, except to be marked as complete.
+  claim every method except [mark_complete] { keeps_bindings(old @pages, @pages) }
   // An unknown is only bound or joined by a trial, a commit or a plan.
   claim every method except [try_unify, commit, settle, write] { binds_nothing(old @pages, @pages) }
   // An unknown never loses a mark. `write` and `settle` go by a draft, whose entries keep theirs.
@@ -310,6 +312,7 @@ pub Shard is Store {
     // A variable from another store may be in a page that this one doesn't have.
     edit page = @pages.get(home.row()) else return :snagged(:too_hard)
     outcome = page.try_unify(edit @trial, left, right)
+    if outcome is :snagged(:too_hard) { @trial.forget_incomplete() }
     if outcome is not :agreed(_) { return outcome }
     if not @histories.is_empty() { page.note_bindings(@trial, edit @histories) }
     :agreed(@conclude(home.row()))
@@ -526,6 +529,15 @@ pub Shard is Store {
   fn remember(edit self, _key: Int, id: NodeId, mention: Mention) { @mentions[id] = mention }
 
   fn recall(self, _key: Int, id: NodeId) -> Mention? { @mentions.get(id) }
+
+  // If the variable is joined to another, this returns that one, to be marked in its place.
+  fn mark_complete(edit self, _key: Int, variable: Variable) -> Variable? {
+    word = @word(variable)
+    edit page = @pages[variable.row()]
+    if page.heir(word) is some(heir) { return heir }
+    page.mark_complete(variable.slot())
+    none
+  }
 
   fn advance(edit self, key: Int, id: SnapshotId, stage: Stage) {
     @histories.advance(id, stage, @first_unused(key))

@@ -157,7 +157,7 @@ fn Sender.run(self, item: Term, started: Term, stop: Term) {
     skipped += max(0, due - sent - block_size)
 
     // Once a call has a snapshot the Writers go on, but it has no more to read than it had then.
-    if Store.advance never called { before_snapshot = sent }
+    if Store.advance.calls.is_empty() { before_snapshot = sent }
     expect before_snapshot < max_sent
     expect Store.has_changed.calls.size < max_reads
     for edit writer in writers {

@@ -81,7 +81,7 @@ Unification is Transaction {
     claim if result is none {
       draft.agrees(@left.shape(), @right.shape())
     } else {
-      not draft.has_changes() and draft.walked.is_empty()
+      not draft.has_changes() and draft.findings.is_empty()
     }
 
     clash = draft.unify(@left, @right)
@@ -237,32 +237,51 @@ fn Draft.assign(edit self, variable: Variable, take value: Term) -> Meeting {
 
 type Search = found | only_others | no_unknowns
 
+// A node, and whether the first `started` of its arguments have no unknowns under them.
+type Searching { node: Frozen<Node>, started: Size = 0, is_complete: Bool = true }
+
 // The occurs check. It leaves every unknown under `root` in the draft, so the commit notices if
-// another thread has closed a loop through one of them. If `wanted` is exported, so are they.
+// another thread has closed a loop through one of them. If `wanted` is exported, so are they. It
+// notes each part that has none, so that no later check has to go through that.
 fn Draft.search(edit self, root: Frozen<Node>, wanted: Variable) -> Search {
   claim @only_read_since(old self)
 
-  var current = copy root, pending = List<Frozen<Node>>(), visited = Visited<NodeId> {}
-  var outcome = Search.no_unknowns
+  var current = Searching { node: root }, parents = List<Searching>(), visited = Visited<NodeId> {}
   is_exported = @standing(wanted).is_exported
   loop {
-    for arg in current.args {
+    if current.node.args.get(current.started) is some(arg) {
+      current.started += 1
       top = @peek_incomplete(arg) else continue
       match top {
         :unknown(variable) => {
           if variable == wanted { return :found }
-          outcome = :only_others
+          current.is_complete = false
           if is_exported {
             @set(variable, :unknown(Standing { ..@standing(variable), is_exported }))
           }
         }
-        :node(inner) => if visited.enter(inner.id) { pending.push(inner) }
-        :number(_) | :atom(_) => {}
+        :node(inner) if @known_of(inner) is not :complete => if visited.enter(inner.id) {
+          parents.push(replace(edit current, Searching { node: inner }))
+        } else {
+          current.is_complete = false
+        }
+        :node(_) | :number(_) | :atom(_) => @note_complete(arg)
+      }
+    } else {
+      is_complete = current.is_complete
+      if is_complete { @note_walked(current.node, :complete) }
+      current = parents.pop() else return if is_complete { :no_unknowns } else { :only_others }
+      if is_complete {
+        @note_complete(current.node.args[current.started - 1])
+      } else {
+        current.is_complete = false
       }
     }
-
-    current = pending.pop() else return outcome
   }
+}
+
+fn Draft.note_complete(edit self, term: Term) {
+  if term is :unknown(variable) { @findings.completed.push(variable) }
 }
 
 // Like `peek`, but returns none if the term is known to have no unknowns.
