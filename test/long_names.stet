@@ -1,0 +1,65 @@
+// No call waits out an unrelated one, however long the names in its terms are.
+
+import cores
+import dataflow { Store, Supply, Term, node, peek, resolve, unify, wait }
+
+const int = Term.atom("int")
+
+data Wrong { what: Text }
+
+fn ensure(condition: Bool, what: Str) {
+  if not condition { fail Wrong { what } }
+}
+
+// Returns the longest that a unification of `other` took, while another thread was in `call`.
+fn longest_wait(other: Term, call: concurrent fn() fails Wrong) -> Duration {
+  var supply = Supply()
+  (started, done) = (supply.fresh(), supply.fresh())
+  waits = cores.map([0, 1], core => {
+    var longest = 0s
+    if core == 0 {
+      _ = wait(started)
+      call()
+      unify(done, int)
+    } else {
+      unify(started, int)
+      while peek(done) == done {
+        start = Clock.monotonic()
+        unify(other, int)
+        longest = max(longest, Clock.monotonic() - start)
+      }
+    }
+
+    longest
+  })
+
+  waits[1]
+}
+
+// A busy machine can hold a thread up too, but not each time.
+fn ensure_no_wait(what: Str, measure: fn() -> Duration fails Wrong) fails Wrong {
+  var waits = List<Duration>()
+  while waits.all(time => time > 100ms) {
+    ensure(waits.size < 3, "beside {what}, an unrelated call took {waits}")
+    waits.push(measure())
+  }
+}
+
+// Case 7. Each argument of the answer owns its text, so this takes 4 GB, as NOTES.md explains.
+fn resolve_many_uses() -> Duration fails Wrong {
+  with Store = dataflow.new_store() {
+    var supply = Supply()
+    (x, other, atom) = (supply.fresh(), supply.fresh(), Term.atom("a".repeat(1_000_000)))
+    unify(x, atom)
+    longest_wait(other, () => {
+      :node(answer) = resolve(node("row", List.filled(4000, x))) else panic("it's a node")
+      ensure(answer.args.size == 4000 and answer.args.all(arg => arg == atom), "an atom is wrong")
+    })
+  } catch problem {
+    fail Wrong { what: "{problem}" }
+  }
+}
+
+fn main() {
+  ensure_no_wait("a resolve of a long atom's uses", resolve_many_uses)
+}
