@@ -94,3 +94,62 @@ test "unifying a variable from another store panics" {
   expect tasks.isolated(() => unify(left, right)) fails tasks.StopReport { .. }
   expect peek(x) == x
 }
+
+const long_name_size = 5000
+
+// Where a term may have a long name. Each call makes a new one, so that none is known by its id.
+fn draw_long_term(unknown: Term) -> Term {
+  name = "n".repeat(long_name_size) + sim.one_of(["a", "b"])
+  core = sim.one_of([Term.atom(name), node(name, [unknown]), node(name, [:number(0)])])
+  sim.one_of([core, list_of(core), pair(unknown, core)])
+}
+
+fn is_long_atom(term: Term) -> Bool { term is :atom(name) and name.size >= long_name_size }
+
+fn has_long_atom(cell: Cell?) -> Bool { cell is :bound(binding) and is_long_atom(binding.value) }
+
+// Returns whether `made` has a long name that isn't in one of the nodes that were `given`.
+fn has_copied_name(made: Term, given: Set<NodeId>) -> Bool {
+  :node(inner) = made else return is_long_atom(made)
+  not given.has(inner.id)
+    and (inner.name.size >= long_name_size or inner.args.any(arg => has_copied_name(arg, given)))
+}
+
+fn node_ids(term: Term) -> List<NodeId> {
+  :node(inner) = term else return []
+  [inner.id] + inner.args.flat_map(arg => node_ids(arg))
+}
+
+test "no operation of the store copies or compares a long name" (_seed: sim.Seed) {
+  [x, y, u] = unknowns_in(sim.one_of(Layout.all), 3) else panic("there are three")
+  (left, right) = (draw_long_term(u), draw_long_term(u))
+  if Sim.below(3) == 0 { _ = Team().enroll("a", x, left) } else { unify(x, left) }
+  unify(y, right)
+  (a, b) = (sim.one_of([x, left]), sim.one_of([y, right, list_of(y), :number(0)]))
+  trials = Store.try_unify.calls.size
+  _ = clash_of(pair(u, a), pair(u, b))
+  expect peek(x) == left and resolve(pair(x, y)) == resolve(pair(left, right))
+
+  given = Set.of(node_ids(left) + node_ids(right))
+  for at, call in Store.try_unify.calls {
+    expect not is_long_atom(call.args.left) and not is_long_atom(call.args.right)
+
+    // Two long names can only be found to agree by comparing them.
+    if at >= trials { expect call.result is not :agreed(_) }
+    if call.result is :clashed(clash) {
+      expect not has_copied_name(clash.left, given) and not has_copied_name(clash.right, given)
+    }
+  }
+
+  expect not Store.read.calls.any(call => has_long_atom(call.result))
+  expect not Store.export.calls.any(call => has_long_atom(call.result))
+  expect not Store.commit.calls.any(
+    call => call.args.unknowns.any((_, entry) => has_long_atom(entry.cell))
+  )
+  expect not Store.fallback_of.calls.any(
+    call => call.result is some(some(fallback)) and is_long_atom(fallback.value)
+  )
+  expect not Store.fill_in.calls.any(
+    call => call.result is some(some(filled)) and has_copied_name(filled.term, given)
+  )
+}

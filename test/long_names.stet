@@ -60,6 +60,41 @@ fn resolve_many_uses() -> Duration fails Wrong {
   }
 }
 
+// Each meets one name of 20 MB a hundred times.
+type Job = compare_atoms | compare_nodes | compare_stored | resolve_nodes | bind_many
+
+fn run(job: Job) -> Duration fails Wrong {
+  with Store = dataflow.new_store() {
+    var supply = Supply()
+    (u, other, name) = (supply.fresh(), supply.fresh(), "a".repeat(20 << 20))
+    x = if job == :bind_many { unknown_elsewhere() } else { supply.fresh() }
+    fields = node("row", List.filled_by(100, _ => supply.fresh()))
+    unify(x, :atom(name))
+    (left, right) = match job {
+      :compare_atoms => (row(node("lit", [:atom(name)])), row(node("lit", [:atom(name)])))
+      :compare_nodes | :resolve_nodes => (row(node(name, [u])), row(node(name, [u])))
+      :compare_stored => (row(node("lit", [x])), row(node("lit", [:atom(name)])))
+      :bind_many => (fields, row(x))
+    }
+
+    longest_wait(other, () => if job == :resolve_nodes {
+      _ = resolve(left)
+    } else {
+      unify(node("pair", [u, left]), node("pair", [u, right])) catch _ {}
+    })
+  } catch problem {
+    fail Wrong { what: "{problem}" }
+  }
+}
+
+fn unknown_elsewhere() -> Term {
+  var supply = Supply()
+  supply.fresh()
+}
+
+fn row(item: Term) -> Term { node("row", List.filled(100, item)) }
+
 fn main() {
   ensure_no_wait("a resolve of a long atom's uses", resolve_many_uses)
+  for job in Job.all { ensure_no_wait("{job}", () => run(job)) }
 }
