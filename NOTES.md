@@ -1,6 +1,11 @@
 # Notes
 
 ## Open questions about the spec
+- **May `Term` change, so that an answer can share a long atom?** It hasn't, as programs have to
+  compile unchanged. But then resolving 4,000 uses of a 1 MB atom still takes 4 GB and seconds, and
+  not the 100 MB and 100 ms that were asked for. Each `:atom(Text)` owns its bytes, so the answer is
+  that large by itself. `atom(Frozen<Text>)` would break every `:atom("int")`, and a node in the
+  atom's place would be neither equal to it nor matched as one. No other call waits for the copies.
 - **May a Writer be stopped by its CPU limit, if the only other choice is a `unify` that never
   returns?** It may, as rule 11 comes first. A send can't sleep without breaking programs that call
   it from a shared value's method, so one that's held up spins. That's only for long if the Writer
@@ -16,7 +21,8 @@
 5. Two terms that were unified agree from then on, and a clash is reported only if they can't agree.
 6. Calls that run at the same time give the answers that they'd give one at a time, in some order.
 7. A call locks only the variables involved, so unrelated work goes on. Unrelated calls may meet on
-   a shard's lock for a short, bounded time, but none waits out a long unrelated call.
+   a shard's lock for a short, bounded time, but none waits out a long unrelated call, however long
+   the names in its terms are.
 8. An unknown that a value or another page leads to is marked as mentioned, and one that an exported
    unknown leads to is exported. The occurs check skips work on the strength of these two marks, so
    both trials and drafts have to keep them. It also skips a value that's marked as complete, so no

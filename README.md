@@ -219,6 +219,10 @@ built again each time that `peek` or `wait` returns it. So keep the answer if yo
 larger value is shared as it is. Variables and their values, including the items of a stream, stay
 in memory until the store is dropped.
 
+A name of 4 KB or more is never copied or compared under a lock, so a call that meets one uses a
+draft. **Each atom in an answer has its own copy of the text,** so resolving 4,000 uses of a 1 MB
+atom takes 4 GB. Put a long one inside a node, as in `lit(atom)`, and they all share that.
+
 Terms can be any depth, and large parts that are shared aren't unfolded. A binding only searches
 other values for a cycle if its variable may already be inside one, and then skips the parts that
 are known to have no unknowns. That's taken to be so once a value has mentioned the variable, or it
@@ -314,6 +318,7 @@ are defined in shapes.stet, changes.stet, solutions.stet and wakes.stet.
   ahead of it.
 - That `resolve` and `unify` return beside Writers that never stop, with an answer of one moment,
   and that they pause no other Writer and leave none paused.
+- That no step copies or compares a long name, and that a known type isn't searched again.
 - That a snapshot shows the store as it stood at one moment, while other calls run between any two
   of the steps that take it.
 - That a small fallback, or a Writer of 10,000 items, survives a CPU limit beside each kind of long

@@ -67,13 +67,13 @@ fn Entry.matches(self, stored: Cell) -> Bool {
 
 fn Draft.has_changes(self) -> Bool { @unknowns.any((_, entry) => not entry.matches(entry.cell)) }
 
-// Like the function `peek`, in this draft.
+// Like the function `peek`, in this draft, except that a long atom is boxed.
 fn Draft.peek(edit self, term: Term) -> Term {
   claim @only_read_since(old self)
   claim @agrees(term.shape(), result.shape())
   claim if result is :unknown(last) { @is_unknown(last) }
 
-  :unknown(variable) = term else return term
+  :unknown(variable) = term else return boxed(term)
   match @follow(variable) {
     :unknown(last) => :unknown(last)
     :bound(binding) => binding.value

@@ -28,7 +28,8 @@ type Filling {
   remembered: Map<Word, Term> = Map(),
 }
 
-// Returns none if the term is too large, or has an unknown that's held or in another store.
+// Returns none if the term is too large, or has a long name, or an unknown that's held or in
+// another store.
 fn Page.fill_in(self, term: Term) -> Filled? {
   var filling = Filling {}
   whole = try @fill(edit filling, term)
@@ -36,6 +37,8 @@ fn Page.fill_in(self, term: Term) -> Filled? {
 }
 
 fn Page.fill(self, edit filling: Filling, term: Term) -> Term? {
+  if term.has_long_name() { return none }
+
   // allow(may-not-terminate): each node spends steps, and `start_node` stops when they run out.
   match term {
     :unknown(variable) => {

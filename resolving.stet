@@ -21,7 +21,7 @@ type Rebuilding { original: Frozen<Node>, args: List<Term> = [] }
 fn Draft.resolve(edit self, term: Term) -> Term {
   top = @peek(term)
   :node(root) = top else return top
-  if root.is_ground() { return top }
+  if root.is_ground() { return unboxed(top) }
 
   var current = Rebuilding { original: root }, parents = List<Rebuilding>()
   var rebuilt = Map<NodeId, Term>()
@@ -39,7 +39,7 @@ fn Draft.resolve(edit self, term: Term) -> Term {
           parents.push(replace(edit current, Rebuilding { original: inner }))
         }
       } else {
-        current.args.push(value)
+        current.args.push(unboxed(value))
       }
     } else {
       Rebuilding { original, args } = take current

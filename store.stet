@@ -63,6 +63,7 @@ type Link = unknown | held(Owner) | joined(Variable) | bound
 // An operation's first argument picks the shard.
 pub port Store {
   internal next_shard(key: Int) -> Int
+  internal new_node_id(key: Int) readonly -> NodeId
 
   internal next_block(key: Int) -> Variable
     require 0 <= key < shard_count
@@ -220,6 +221,9 @@ pub Shard is Store {
     @last_dealt = (@last_dealt + 1) % shard_count
     @last_dealt
   }
+
+  // This is for code that mustn't use `tasks`, such as a fallback's.
+  fn new_node_id(self, _key: Int) -> NodeId uses tasks { NodeId.new() }
 
   // Returns the first variable of a new block.
   fn next_block(edit self, key: Int) -> Variable {
@@ -784,7 +788,7 @@ pub fn peek(term: Term) -> Term uses Store, tasks {
   :unknown(variable) = term else return term
   match find_end(variable) {
     :unknown(last) => :unknown(last)
-    :bound(binding) => binding.value
+    :bound(binding) => unboxed(binding.value)
   }
 }
 

@@ -31,7 +31,7 @@ pub fn Team.enroll(self, take name: Text, owes: Term? = none, fallback: Term? = 
     uses Store, tasks {
   owed = if owes is some(term) { unknown_of(term) } else { none }
   kept = if owed is some(unknown) and fallback is some(value) {
-    some(Fallback { owed: unknown, value })
+    some(Fallback { owed: unknown, value: boxed(value) })
   } else {
     none
   }

@@ -132,7 +132,8 @@ fn Page.clash(self, reason: Reason, take path: List<Size>, left: Term, right: Te
   Clash { reason, path, left: left_side, right: right_side }
 }
 
-// Returns what's at the end of `path` in `whole`, resolved, unless that takes another page.
+// Returns what's at the end of `path` in `whole`, resolved, unless that takes another page or has a
+// long name.
 fn Page.side(self, whole: Term, path: [Size]) -> Term? {
   var term = copy whole
   for position in path {
@@ -142,6 +143,7 @@ fn Page.side(self, whole: Term, path: [Size]) -> Term? {
     }
 
     :node(inner) = term else return none
+    if inner.args[position].is_long_atom() { return none }
     term = copy inner.args[position]
   }
 
@@ -351,6 +353,7 @@ inline fn Page.meet(edit self, edit trial: Trial, left: Term, right: Term) fails
   if left is :unknown(variable) { return @meet_variable(edit trial, variable, right) }
   if right is :unknown(variable) { return @meet_variable(edit trial, variable, left) }
 
+  if left.has_long_name() { fail Snag.too_hard }
   if not is_same_leaf(left, right) { fail Snag.refused(:mismatch) }
 }
 
@@ -361,6 +364,7 @@ fn Page.meet_nodes(edit self, edit trial: Trial, left: Node, right: Node) fails 
   @has_mixed_nodes =
     proof_only(@has_mixed_nodes or (left.id == right.id and left.shape() != right.shape()))
   if left.id == right.id { return }
+  if is_long(left.name) { fail Snag.too_hard }
   if not left.has_shape_of(right) { fail Snag.refused(:mismatch) }
   trial.spend(steps_per_node + left.args.size)
   for at, arg in left.args {
