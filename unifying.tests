@@ -89,6 +89,17 @@ test "a clash says where it is, and leaves no bindings" {
   expect resolve(left) == left and resolve(right) == right
 }
 
+fn message_of(left: Term, right: Term) -> Text {
+  "{clash_of(left, right) else panic("they clash")}"
+}
+
+test "case 8: a clash tells an atom from a number that prints the same" {
+  expect message_of(:atom("1"), :number(1)) == "the atom 1 doesn't match the number 1"
+  expect message_of(node("f", [:atom("a"), :number(-7)]), node("f", [:atom("a"), :atom("-7")]))
+    == "the number -7 doesn't match the atom -7 at [1]"
+  expect message_of(:atom("1"), :number(2)) == "1 doesn't match 2"
+}
+
 test "a variable can't contain itself, directly or through others" {
   [x, y, z] = unknowns(3) else panic("there are three")
   expect clash_of(x, list_of(x)) is some(clash)
