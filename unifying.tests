@@ -100,6 +100,15 @@ test "case 8: a clash tells an atom from a number that prints the same" {
   expect message_of(:atom("1"), :number(2)) == "1 doesn't match 2"
 }
 
+test "an atom and a number read differently in any clash, and are named only then" (n: Int) {
+  spelling = each("{n}", "+{n}", "0{n}", "{n} ", "{n}0", "")
+  (atom, number) = (Term.atom(spelling), Term.number(n))
+  (left, right) = each((atom, number), (number, atom))
+  (first, second) = message_of(left, right).cut_text(" doesn't match ")
+  expect second is not none and first != second
+  expect (first == "{left}" and second == "{right}") == (spelling != "{n}")
+}
+
 test "a variable can't contain itself, directly or through others" {
   [x, y, z] = unknowns(3) else panic("there are three")
   expect clash_of(x, list_of(x)) is some(clash)
