@@ -53,7 +53,8 @@
 - As in Oz, a variable is needed once someone has waited for its value or called `need`, once it's
   joined to a needed variable, or once it has a value. It stays needed, even if the waiter gives up.
 - A clash's two sides are resolved with the bindings made before it, reading from the left, though
-  those are then dropped. Its message cuts each side at 200 bytes, and its fields are whole.
+  those are then dropped. Its message cuts each side at 200 bytes, and its fields are whole. An
+  atom and a number that print the same are called "the atom 1" and "the number 1".
 - A call that has to change, need or wait on a locked variable spins until it's free, for about as
   long as the lock's owner should need, and then makes that owner start again. Reading one doesn't
   wait. A small fallback only spins for about 0.1 ms, so each may cost a long call a fresh start.

@@ -13,13 +13,20 @@ const max_bytes_shown = 200
 
 pub Clash is Shown {
   fn text(self) -> Text {
-    left = @left.abridged(max_bytes_shown)
-    right = @right.abridged(max_bytes_shown)
+    (left, right) = (@left.shown_beside(@right), @right.shown_beside(@left))
     place = if @path.is_empty() { "" } else { " at {@path}" }
     match @reason {
       :mismatch => "{left} doesn't match {right}{place}"
       :cycle => "{left} can't equal {right}{place}, as it would contain itself"
     }
+  }
+}
+
+fn Term.shown_beside(self, other: Term) -> Text {
+  match (self, other) {
+    (:atom(name), :number(number)) if name == "{number}" => "the atom {name}"
+    (:number(number), :atom(name)) if name == "{number}" => "the number {name}"
+    else => @abridged(max_bytes_shown)
   }
 }
 
