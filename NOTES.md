@@ -6,11 +6,11 @@
   not the 100 MB and 100 ms that were asked for. Each `:atom(Text)` owns its bytes, so the answer is
   that large by itself. `atom(Frozen<Text>)` would break every `:atom("int")`, and a node in the
   atom's place would be neither equal to it nor matched as one. No other call waits for the copies.
-- **May a Writer be stopped by its CPU limit, if the only other choice is a `unify` that never
-  returns?** It may, as rule 11 comes first. A send can't sleep without breaking programs that call
-  it from a shared value's method, so one that's held up spins. That's only for long if the Writer
-  has sent as much during a unification as that had to read, or has made it start again about five
-  times. A `resolve` never does this.
+- **May a Writer that keeps racing with one long `unify` still be stopped by its CPU limit?** It
+  may, since that call has to return (rule 11). A send can't sleep without breaking programs that
+  call it from a shared value's method, so one that's held up spins. That's only for long if the
+  Writer has sent as much during the call as that had to read, or has made it start again about five
+  times. A `resolve` never causes it.
 
 ## Rules that must always hold
 1. A bound variable never changes.
@@ -43,7 +43,7 @@
 16. The work's own result or failure gets to its caller unchanged, unless the fallback is itself too
     large for the worker's limits.
 17. A small fallback isn't lost because another thread is in a long call. Nor is a Writer stopped
-    that fits its limits when alone, unless rule 11 leaves no choice.
+    that fits its limits when alone, apart from the two cases in the question above.
 
 ## Other rules
 - A node with no arguments is the atom of that name. Nodes match only if they have the same name and

@@ -179,7 +179,7 @@ threads that work on one Supply's neighboring variables take turns.
 - Any other call works on a private *draft*, then locks just the unknowns that it met, checks that
   they're still unknown, and writes. If it loses that race, it runs again with them locked. Other
   threads can finish a commit or call it off, so a thread that stalls or is stopped doesn't leave
-  its variables locked.
+  its variables locked. The step in which it takes effect also wakes all of its waiters.
 - A long `resolve` locks nothing. After 4,096 steps it takes a *snapshot*, and reads the store as it
   was at that moment while the others go on. So do the two sides of a clash, and a team's report.
   Taking one visits every shard, for a few microseconds in all.
