@@ -43,8 +43,8 @@ type Progress = running | decided(Frozen<Plan>) | over
 // `after` has the snapshots that were taken before it took effect, and so mustn't see it.
 type Plan { unknowns: Map<Variable, Entry>, handover: Handover, after: List<SnapshotId> }
 
-// What becomes of a plan's waiters. `inherited` has those of each unknown that's left, and of the
-// ones that are joined to it. `due` has the bells of all who are to wake.
+// What becomes of a plan's waiters. `inherited` has those that each unknown that's left is to
+// take in. `due` has the bells of all who are to wake.
 type Handover { inherited: Map<Variable, Waiters> = Map(), due: Set<Bell> = Set() }
 
 // Adds the waiters of a variable that ends up as `heir`, or else with a value.
@@ -92,11 +92,17 @@ fn Attempt.decide(self, take unknowns: Map<Variable, Entry>) -> Bool {
   }
 
   var handover = Handover {}
-  for variable, _ in unknowns {
+  for variable, entry in unknowns {
     invariant every each, _ in unknowns { _rest.has(each) or handover.covers(each, unknowns) }
 
-    waiters = Store.waiters_of(variable.shard(), variable) else continue
-    handover.add(waiters, heir_of(variable, unknowns))
+    // Many may wait for the value of one that stays unknown, and they can stay where they are.
+    found = if entry.cell is :unknown(_) {
+      Store.need_of(variable.shard(), variable)
+    } else {
+      Store.waiters_of(variable.shard(), variable)
+    }
+
+    if found is some(waiters) { handover.add(waiters, heir_of(variable, unknowns)) }
   }
 
   plan = Plan { unknowns, handover, after: pass_snapshots(@owner.home) }

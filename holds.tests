@@ -67,6 +67,15 @@ test "a wait for all of a term ends once the heir has a value, while a join is h
   )
 }
 
+test "a commit doesn't copy the waiters of an unknown that it mentions, or joins another to" {
+  [popular, x] = unknowns_in(:apart, 2) else panic("there are two")
+  bell = bell_for_value(popular)
+  unify_on_draft(x, each(popular, list_of(popular)))
+  expect Store.decide returned true
+  expect Store.waiters_of(variable: variable_of(popular)) never called
+  expect count_rings([bell], () => unify(popular, :number(1))) == [1]
+}
+
 test "a waiter can leave while a join is half settled" {
   [x, y] = unknowns_in(:apart, 2) else panic("there are two")
   bell = bell_for_value(y)

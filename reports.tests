@@ -266,7 +266,7 @@ Meddler is Store {
   forward stream_of, arrive, arrivals, has_pause, add_pause, remove_pause, add_team, enroll
   forward tell_roster, lull, sleeper, wait_of, release, remember, recall, begin, hold, decide
   forward settle, forget, progress, interrupt, fallback_of, take_fallback, advance, snapshots
-  forward has_changed, end_snapshot, mark_complete, new_node_id
+  forward has_changed, end_snapshot, mark_complete, new_node_id, need_of
 }
 
 fn Meddler.count_read(edit self) {

@@ -85,6 +85,7 @@ pub port Store {
   internal commit(key: Int, unknowns: Map<Variable, Entry>) -> Bool
   internal tell_waiters(key: Int, variable: Variable, request: Request) -> Delivery
   internal waiters_of(key: Int, variable: Variable) readonly -> Waiters?
+  internal need_of(key: Int, variable: Variable) readonly -> Waiters?
   internal is_needed(key: Int, variable: Variable) readonly -> Bool?
 
   // These tell a task which of the unknowns that it waits on have changed, as watches.stet
@@ -428,6 +429,10 @@ pub Shard is Store {
   }
 
   fn waiters_of(self, _key: Int, variable: Variable) -> Waiters? { @waiting.get(variable.number) }
+
+  fn need_of(self, _key: Int, variable: Variable) -> Waiters? {
+    @waiting.get(variable.number)?.need_only()
+  }
 
   // Returns none if the variable is no longer an unknown.
   fn is_needed(self, _key: Int, variable: Variable) -> Bool? {

@@ -82,6 +82,13 @@ internal fn Waiters.merge(edit self, other: Waiters) -> Set<Bell> {
   if @is_needed { replace(edit @for_need, Set()) } else { Set() }
 }
 
+// Returns all but those who wait for a value.
+internal fn Waiters.need_only(self) -> Waiters {
+  claim result.is_needed == @is_needed and result.for_need == @for_need
+
+  Waiters { is_needed: @is_needed, for_need: @for_need }
+}
+
 internal fn Waiters.bells(self) -> Set<Bell> {
   claim every bell: Bell { result.has(bell) == (@count(bell) > 0) }
 

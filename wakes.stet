@@ -78,11 +78,18 @@ spec fn Handover.serves(self, waiters: Waiters, fate: Fate) -> Bool {
   }
 }
 
-// The store has been asked for the variable's waiters, and any that it gave are served.
+// The store has been asked for the variable's waiters, and any that it gave are served. If the
+// variable stays unknown, that leaves out those who wait for its value.
 spec fn Handover.covers(self, variable: Variable, unknowns: Map<Variable, Entry>) -> Bool {
-  any Store.waiters_of(_, asked) returned found {
-    asked == variable
-      and if found is some(waiters) { @serves(waiters, fate_in(unknowns, variable)) }
+  fate = fate_in(unknowns, variable)
+  if unknowns.get(variable)?.cell is some(:unknown(_)) {
+    any Store.need_of(_, asked) returned found {
+      asked == variable and if found is some(waiters) { @serves(waiters, fate) }
+    }
+  } else {
+    any Store.waiters_of(_, asked) returned found {
+      asked == variable and if found is some(waiters) { @serves(waiters, fate) }
+    }
   }
 }
 
