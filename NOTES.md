@@ -9,8 +9,8 @@
 - **May a Writer that keeps racing with one long `unify` still be stopped by its CPU limit?** It
   may, since that call has to return (rule 11). A send can't sleep without breaking programs that
   call it from a shared value's method, so one that's held up spins. That's only for long if the
-  Writer has sent as much during the call as that had to read, or has made it start again about five
-  times. A `resolve` never causes it.
+  call's streams have doubled while it read them, or if Writers have made it start again about five
+  times. A `resolve` only holds a Writer up for its first 4,096 steps.
 
 ## Rules that must always hold
 1. A bound variable never changes.

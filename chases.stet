@@ -25,7 +25,8 @@ type Tally {
   blocks: Set<Size> = Set(),
   // How often each stream's Writer had been to its gate when the stream was first met.
   arrivals: Map<StreamId, Size> = Map(),
-  // How many blocks those streams then had, beyond the ones where they were met.
+  // The earliest position where each has been met, and how many blocks they then had beyond those.
+  earliest: Map<StreamId, Size> = Map(),
   ahead: Int = 0,
   // How many blocks' worth of variables the first draft read, if that lost.
   first_run: Size = 0,
@@ -36,6 +37,15 @@ type Tally {
 fn Tally.start_again(edit self) {
   @blocks.clear()
   @next_count = 0
+}
+
+fn Tally.meet(edit self, stream: StreamId, position: Size) {
+  arrivals = @arrivals.get_or_insert_by(stream, () => Store.arrivals(stream.shard(), stream))
+  edit earliest = @earliest.get_or_insert(stream, arrivals)
+  if position < earliest {
+    @ahead += earliest - position
+    earliest = position
+  }
 }
 
 // Returns the streams that have grown, if together they've grown by more than the call had to
@@ -64,12 +74,7 @@ fn Chase.step(edit self, cell: Cell) {
   rest = rest_of(binding.value) else return
   if not @tally.blocks.add(rest.number / block_size) { return }
   (stream, position) = Store.stream_of(rest.shard(), rest) else return
-  if not @tally.arrivals.has(stream) {
-    arrivals = Store.arrivals(stream.shard(), stream)
-    @tally.arrivals[stream] = arrivals
-    @tally.ahead += arrivals - position
-  }
-
+  @tally.meet(stream, position)
   to_pause = @tally.outrunners().filter(each => not @paused.has(each))
   if to_pause.is_empty() { return }
   for each in to_pause { @pause(each) }

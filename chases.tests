@@ -66,6 +66,16 @@ test "a Writer is paused just if it doubles what a draft has to read, wherever t
   expect is_paused(chasing(start, start, edit writer, sent), writer) == (sent >= ahead)
 }
 
+test "nor is it paused sooner because the draft met the end of its stream before the start" {
+  var (stream, writer) = started_stream(20)
+  var skipping = Draft {}, draft = Draft {}
+  _ = read_links(edit draft, read_links(edit skipping, stream, 18 * block_size), block_size)
+  rest = read_links(edit draft, stream, block_size)
+  send_blocks(edit writer, 10)
+  _ = read_links(edit draft, rest, 4 * block_size)
+  expect not is_paused(draft, writer)
+}
+
 test "Writers that are each slow are paused if together they outrun a draft" {
   var started = List.filled_by(8, _ => started_stream(2))
   var draft = Draft {}, length = 2
