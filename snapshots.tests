@@ -60,6 +60,16 @@ test "a snapshot sees a plan that took effect before it, however late that's set
     == if is_first { pair(:number(1), :number(2)) } else { pair(x, y) }
 }
 
+test "a plan is refused if a snapshot that it doesn't know of may have come first" {
+  x = unknowns(1)[0]
+  (attempt, planned) = hold_for(x, :number(1))
+  home = attempt.owner.home
+  plan = Plan { unknowns: planned, handover: Handover {}, after: pass_snapshots(home) }
+  (snapshot, rounds) = (Snapshot { id: SnapshotId.new() }, each(1..=3))
+  for stage in Stage.all[..rounds] { Store.advance(home, snapshot.id, stage) }
+  expect Store.decide(home, attempt.owner.id, Frozen.of(plan)) == (rounds == 1)
+}
+
 test "a caller that's stopped while it takes a snapshot holds nobody up, and leaves nothing" {
   x = unknowns(1)[0]
   id = SnapshotId.new()
