@@ -58,7 +58,8 @@
 - A call that has to change, need or wait on a locked variable spins until it's free, for about as
   long as the lock's owner should need, and then makes that owner start again. Reading one doesn't
   wait. A small fallback only spins for about 0.1 ms, so each may cost a long call a fresh start.
-  So does a Writer at first, but it gives a call eight times as long after each of its next losses.
+  So does a Writer at first, but from that call's second loss on, it waits eight times as long after
+  each.
 - Using a variable with another store panics.
 - A wait whose value is already known returns it, even in a canceled task.
 - An unknown that turns up in a term is made needed by the task that's in `wait_resolved`, when that

@@ -165,7 +165,8 @@ all of that limit to itself. It doesn't wait for another thread's long call, but
 
 **A fallback that's itself too large for those limits may be lost,** as 100,000 nodes around an
 unknown are under 1 MB. Stet logs that it gave up, and the caller may be told of the limit in place
-of the work's failure. The worker still ends, with its unknown unbound.
+of the work's failure. The worker still ends, with its unknown unbound. A fallback's size includes
+the values that it leads to, if those have to be searched.
 
 ## Locks and costs
 A term is read without a lock. Variables are kept in pages of 4,096, which are dealt to 64 shards
@@ -180,9 +181,9 @@ threads that work on one Supply's neighboring variables take turns.
   they're still unknown, and writes. If it loses that race, it runs again with them locked. Other
   threads can finish a commit or call it off, so a thread that stalls or is stopped doesn't leave
   its variables locked. The step in which it takes effect also wakes all of its waiters.
-- A long `resolve` locks nothing. After 4,096 steps it takes a *snapshot*, and reads the store as it
-  was at that moment while the others go on. So do the two sides of a clash, and a team's report.
-  Taking one visits every shard, for a few microseconds in all.
+- After 4,096 steps a `resolve` lets go of any locks and takes a *snapshot*. It then reads the store
+  as it was at that moment, while the others go on. So do the two sides of a clash, and a team's
+  report. Taking one visits every shard, for a few microseconds in all.
 
 A unification can't use a snapshot to bind, and a Writer is faster than one that follows its stream
 to the tail, as the occurs check does. So once Writers have doubled what it had to read, it pauses
@@ -319,10 +320,10 @@ are defined in shapes.stet, changes.stet, solutions.stet and wakes.stet.
 - That `resolve` and `unify` return beside Writers that never stop, with an answer of one moment,
   and that they pause no other Writer and leave none paused.
 - That no step copies or compares a long name, and that a known type isn't searched again.
-- That a snapshot shows the store as it stood at one moment, while other calls run between any two
-  of the steps that take it.
-- That a small fallback, or a Writer of 10,000 items, survives a CPU limit beside each kind of long
-  call.
+- That a snapshot shows the store as it stood at one moment, while other calls run between the
+  steps that take it.
+- That a small fallback, or a Writer of 10,000 items, survives a CPU limit beside a long
+  `resolve` or `unify`.
 - That a team is reported once it's stuck and no sooner, and what its report says. Reports, causes
   and releases are compared with a plain version, for drawn work in simulated races. Outsiders also
   bind, join, enroll, cancel and release during a call.
