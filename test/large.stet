@@ -205,6 +205,32 @@ fn wide_node(width: Size) {
   ensure(resolve(left) == node("row", values), "a wide node wasn't filled in")
 }
 
+// One thread binds two rows from the left, by calls in one shard and across two. Three others keep
+// resolving them from the right, and have to see where it had got to at one moment.
+fn snapshots_beside_bindings(width: Size) {
+  (tops, bottoms) = (unknowns(width), unknowns(width))
+  var in_order = List<Term>()
+  for at in 0..width { in_order.extend([tops[at], bottoms[at]]) }
+  row = node("row", in_order.reversed())
+  cores.each(4, core => if core == 0 {
+    for at in 0..width {
+      if at % 2 == 0 {
+        unify(node("pair", [tops[at], bottoms[at]]), node("pair", [:number(1), :number(1)]))
+      } else {
+        for unknown in [tops[at], bottoms[at]] { unify(unknown, :number(1)) }
+      }
+
+      for _ in 0..200 { _ = peek(tops[at]) }
+    }
+  } else {
+    while resolve(row) is :node(seen) and seen.args[0] is :unknown(_) {
+      count = seen.args.count(arg => arg is :number(_))
+      ensure(count % 4 != 1, "half of a call was seen")
+      ensure(seen.args.last_items(count).all(arg => arg is :number(_)), "a call was skipped")
+    }
+  })
+}
+
 fn main() {
   with Store = dataflow.new_store() {
     long_stream(1_000_000)
@@ -217,5 +243,6 @@ fn main() {
     list_taken_apart(200_000)
     shared_record(200_000)
     wide_node(1_000_000)
+    for _ in 0..50 { snapshots_beside_bindings(5000) }
   }
 }
