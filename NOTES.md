@@ -1,17 +1,5 @@
 # Notes
 
-## Open questions about the spec
-- **May `Term` change, so that an answer can share a long atom?** It hasn't, as programs have to
-  compile unchanged. But then resolving 4,000 uses of a 1 MB atom still takes 4 GB and seconds, and
-  not the 100 MB and 100 ms that were asked for. Each `:atom(Text)` owns its bytes, so the answer is
-  that large by itself. `atom(Frozen<Text>)` would break every `:atom("int")`, and a node in the
-  atom's place would be neither equal to it nor matched as one. No other call waits for the copies.
-- **May a Writer that keeps racing with one long `unify` still be stopped by its CPU limit?** It
-  may, since that call has to return (rule 11). A send can't sleep without breaking programs that
-  call it from a shared value's method, so one that's held up spins. That's only for long if the
-  call's streams have doubled while it read them, or if Writers have made it start again about five
-  times. A `resolve` only holds a Writer up for its first 4,096 steps.
-
 ## Rules that must always hold
 1. A bound variable never changes.
 2. A failed unification leaves no bindings behind, and wakes nobody.
@@ -43,7 +31,8 @@
 16. The work's own result or failure gets to its caller unchanged, unless the fallback is itself too
     large for the worker's limits.
 17. A small fallback isn't lost because another thread is in a long call. Nor is a Writer stopped
-    that fits its limits when alone, apart from the two cases in the question above.
+    that fits its limits when alone, apart from the two races with a long `unify` that README.md
+    gives as a limit.
 
 ## Other rules
 - A node with no arguments is the atom of that name. Nodes match only if they have the same name and

@@ -192,8 +192,9 @@ most 64 more items, and then spins in `send`, which also holds up the other task
 `resolve` only pauses a Writer until it has its snapshot.
 
 A Writer doesn't wait for a long unification that has locked its tail, or an unknown in its item. It
-makes that call start again, and only gives way once the call has lost about five times. **A CPU
-limit counts both of those spins,** so allow for them if a Writer races with long unifications.
+makes that call start again, and only gives way once the call has lost about five times. **So a
+Writer's CPU limit may stop it in two races with a long `unify`:** if the call's streams double while
+it reads them, or if Writers have made it start again about five times.
 
 **Only Writers are paused.** A term that's grown by hand with `unify`, without a break, can outrun
 another `unify`. That takes no timeout, so it goes on, and takes memory, until the term stops
@@ -221,7 +222,7 @@ larger value is shared as it is. Variables and their values, including the items
 in memory until the store is dropped.
 
 A name of 4 KB or more is never copied or compared under a lock, so a call that meets one uses a
-draft. **Each atom in an answer has its own copy of the text,** so resolving 4,000 uses of a 1 MB
+draft. **Each atom in an answer owns its text,** so resolving 4,000 uses of a 1 MB
 atom takes 4 GB. Put a long one inside a node, as in `lit(atom)`, and they all share that.
 
 Terms can be any depth, and large parts that are shared aren't unfolded. A binding only searches
