@@ -180,6 +180,15 @@ test "case 4: a detached enrollment keeps its fallback, for the thread that drop
   expect resolve(ta) == list_of(int)
 }
 
+test "a worker is running for as long as its enrollment is detached, and fails once that's dropped" {
+  (t, team) = (unknowns(1)[0], Team())
+  detached = team.enroll("a", t, error).detach()
+  expect team.ask(100ms) fails :timed_out
+  expect peek(t) == t
+  _ = detached.attach()
+  expect peek(t) == error and team.ask(100ms).blocked.is_empty()
+}
+
 test "an enrollment that's unused fails its worker if the unit that has it is stopped" {
   sim.allow_panics(1)
   (ta, team) = (unknowns(1)[0], Team())

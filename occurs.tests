@@ -257,3 +257,19 @@ test "a cycle is found under any one of more values than a trial remembers searc
   row = node("row", copy values)
   for leaf in leaves { expect clash_of(leaf, row)?.reason == :cycle }
 }
+
+// The search has begun to record its visits by the time that it meets z's value, first by itself
+// and then inside y's. Skipping it the second time mustn't make y's value seem complete.
+test "a cycle is found through a value whose only unknown is under a node that was searched before" {
+  var supply = Supply()
+  [u, z, y, p, own] = List.filled_by(5, _ => supply.fresh()) else panic("there are five")
+  unify(z, list_of(u))
+  unify(y, node("option", [z]))
+  unify(own, list_of(p))
+  unify(p, node("row", List.filled_by(100, _ => list_of(supply.fresh())) + [z, y]))
+
+  expect clash_of(u, list_of(y))?.reason == :cycle
+  expect peek(u) == u
+  unify(u, :atom("int"))
+  expect resolve(y) == node("option", [list_of(:atom("int"))])
+}

@@ -93,6 +93,14 @@ fn message_of(left: Term, right: Term) -> Text {
   "{clash_of(left, right) else panic("they clash")}"
 }
 
+test "a clash's message has its whole path" {
+  var left = Term.atom("int"), right = Term.atom("text")
+  for _ in 0..1000 { (left, right) = (list_of(left), list_of(right)) }
+  expect clash_of(left, right)?.path == List.filled(1000, Size(0))
+  message = message_of(left, right)
+  expect message == "int doesn't match text at [0{", 0".repeat(999)}]" and message.size == 3026
+}
+
 test "case 8: a clash tells an atom from a number that prints the same" {
   expect message_of(:atom("1"), :number(1)) == "the atom 1 doesn't match the number 1"
   expect message_of(node("f", [:atom("a"), :number(-7)]), node("f", [:atom("a"), :atom("-7")]))
