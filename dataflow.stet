@@ -10,7 +10,8 @@ import ./symbols { Symbol, Symbols }
 import ./waiters { Bell, Request, Waiters, ring, ring_all, rings }
 import ./watches { Watches }
 
-part terms, names, pages, packing, store, holds, snapshots, drafts, resolving, unifying
+part terms, names, variables, cells, pages, packing, store
+part holds, snapshots, drafts, resolving, unifying
 part mentions, trials, occurs, exports, filling, walks, waiting, streams, chases
 part rosters, teams, reports, releases, fallbacks
 

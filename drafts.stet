@@ -80,9 +80,6 @@ fn Draft.peek(edit self, term: Term) -> Term {
   }
 }
 
-// Where a chain of joined variables leads.
-type End = unknown(Variable) | bound(Binding)
-
 fn Draft.follow(edit self, first: Variable) -> End {
   claim @only_read_since(old self)
   claim (old self).has_changes() or not @has_changes()

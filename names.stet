@@ -20,7 +20,7 @@ fn boxed(take term: Term) -> Term uses Store {
 
   match take term {
     :atom(name) if is_long(name) => {
-      (id, weight) = (Store.new_node_id(counter_key), u32(min(weight_of(name), heaviest)))
+      (id, weight) = (Store.new_node_id(spare_key), u32(min(weight_of(name), heaviest)))
       :node(Frozen.of(Node { name, args: [], id, newest: no_variable, weight }))
     }
     other => other

@@ -4,60 +4,9 @@ part of dataflow
 
 const shard_count = 64
 
-// A Supply takes this many of a page's variables at a time.
-const block_size = 64
-
-// One more shard follows those that hold variables, and only deals them out to supplies.
-const counter_key = shard_count
-
-// A variable's identity. It can be compared, and used as the key of a Map.
-pub type Variable { store: StoreId, number: Size }
-
-Variable is Equal
-
-type StoreId = tasks.Notify
-
-// Pages are numbered across the shards in turn.
-type PageNumber { value: Size }
-
-fn PageNumber.shard(self) -> Int { @value % shard_count }
-
-// Returns the page's position in its shard.
-fn PageNumber.row(self) -> Size { @value / shard_count }
-
-fn page_of(number: Size) -> PageNumber { PageNumber { value: number / page_size } }
-
-fn Variable.page(self) -> PageNumber { page_of(@number) }
-
-internal fn Variable.shard(self) -> Int { @page().shard() }
-
-fn Variable.row(self) -> Size { @page().row() }
-
-// Returns the position of the variable's block in its shard.
-fn Variable.block(self) -> Size { (@row() * page_size + @slot()) / block_size }
-
-fn Variable.slot(self) -> Slot { @number % page_size }
-
-// What the store has for a variable. A `:held` one is an unknown that a commit has locked.
-type Cell = unknown(Standing) | held(Standing, Owner) | joined(Variable) | bound(Binding)
-
-// What the store knows about an unknown. It only ever grows.
-type Standing {
-  // Joins are by rank, which stands for the length of the longest chain that ends at the unknown.
-  rank: u8 = 0,
-  // This is true if any value leads to the unknown, or any variable in another page. Most unknowns
-  // are bound before that happens, and then the occurs check needn't look inside other values.
-  is_mentioned: Bool = false,
-  // See exports.stet. An exported unknown is also mentioned.
-  is_exported: Bool = false,
-}
-
-// `is_complete` says that no unknown is left under the value, so an occurs check can skip it.
-type Binding { value: Term, is_complete: Bool }
-  claim @value is not :unknown(_)
-
-// A Cell without its value, which would have to be unpacked.
-type Link = unknown | held(Owner) | joined(Variable) | bound
+// One more shard follows those that hold variables. It has none itself, and answers the operations
+// that aren't about any: it deals the others out to supplies and teams, and makes the ids of boxes.
+const spare_key = shard_count
 
 // Provide this around the code that shares variables: `with Store = new_store() { … }`.
 // An operation's first argument picks the shard.
@@ -761,63 +710,4 @@ fn Shard.write(edit self, variable: Variable, cell: Cell) -> Waiters? {
 
   page.set(variable.slot(), after)
   if before.has(waited_flag) { @waiting.swap_remove(variable.number) } else { none }
-}
-
-// Makes variables. Give each thread or task one of its own, as in `var supply = Supply()`.
-pub unique type Supply { last: Variable? }
-
-pub fn Supply.new() -> Supply { Supply { last: none } }
-
-// Returns a new unknown.
-pub fn Supply.fresh(edit self) -> Term uses Store {
-  variable = if @last is some(last) and (last.number + 1) % block_size != 0 {
-    Variable { ..last, number: last.number + 1 }
-  } else {
-    Store.next_block(@shard_for_block())
-  }
-
-  @last = variable
-  :unknown(variable)
-}
-
-// A Supply stays in one shard until it has filled a page. So the variables that a thread made last
-// are together, and mostly apart from other threads'.
-fn Supply.shard_for_block(self) -> Int {
-  if @last is some(last) and last.slot() + 1 < page_size { return last.shard() }
-  Store.next_shard(counter_key)
-}
-
-// Returns what's known of the top of `term` now, without waiting. That's `:unknown` only if it has
-// no value yet. A node's arguments are left as they are.
-pub fn peek(term: Term) -> Term uses Store, tasks {
-  :unknown(variable) = term else return term
-  match find_end(variable) {
-    :unknown(last) => :unknown(last)
-    :bound(binding) => unboxed(binding.value)
-  }
-}
-
-fn find_end(first: Variable) -> End {
-  var variable = first
-  loop {
-    match variable.read() {
-      :unknown(_) | :held(_, _) => return :unknown(variable)
-      :joined(next) => variable = next
-      :bound(binding) => return :bound(binding)
-    }
-  }
-}
-
-// Like `peek`, but returns none in place of a value, which spares it from unpacking one.
-fn unknown_of(term: Term) -> Variable? {
-  :unknown(first) = term else return none
-  var variable = first
-  loop {
-    match Store.link(variable.shard(), variable) {
-      :unknown => return variable
-      :held(owner) => if not variable.try_settle(owner) { return variable }
-      :joined(next) => variable = next
-      :bound => return none
-    }
-  }
 }

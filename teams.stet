@@ -8,7 +8,7 @@ pub type Team { store: StoreId, shard: Int, position: Size, quiet: tasks.Notify 
 Team is Equal
 
 // Returns a team with no workers.
-pub fn Team.new() -> Team uses Store { Store.add_team(Store.next_shard(counter_key)) }
+pub fn Team.new() -> Team uses Store { Store.add_team(Store.next_shard(spare_key)) }
 
 // Returns where the team's roster is in its shard.
 fn Team.position_in(self, store: StoreId) -> Size {

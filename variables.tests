@@ -9,14 +9,6 @@ test "a new variable is unknown, and prints as its number" {
   expect "{pair(x, y)}" == "pair(_0, _1)"
 }
 
-test "peek follows variables to the top of a value, and no further" {
-  [x, y, z] = unknowns(3) else panic("there are three")
-  bind_directly(x, y)
-  bind_directly(y, list_of(z))
-  bind_directly(z, :number(1))
-  expect peek(x) == list_of(z)
-}
-
 test "each variable has a place of its own, over several rounds of the shards" {
   all = unknowns_in(:apart, 3 * shard_count + 1) + unknowns(page_size + 1)
   for at, unknown in reverse all { bind_directly(unknown, :number(at)) }
