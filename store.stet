@@ -260,7 +260,7 @@ pub Shard is Store {
 
     claim if result is :agreed(unrung) { wakes_once(old @waiting, @waiting, unrung) }
 
-    if @histories.is_frozen() { return :snagged(:too_hard) }
+    if not @histories.admits(:now) { return :snagged(:too_hard) }
     if not news.is_empty() { @trial.learn(news) }
 
     // A variable from another store may be in a page that this one doesn't have.
@@ -300,7 +300,7 @@ pub Shard is Store {
 
     claim wakes_once(old @waiting, @waiting, none)
 
-    if @histories.is_frozen() { return false }
+    if not @histories.admits(:now) { return false }
     if not unknowns.all((variable, entry) => entry.matches(@read(key, variable))) { return false }
     prove every variable, entry in unknowns {
       @word_of(variable.number) is some(word) and Cell.unknown(entry.standing).has_marks_in(word)
@@ -328,7 +328,7 @@ pub Shard is Store {
       }
 
       if entry.matches(entry.cell) { continue }
-      if entry.cell is not :unknown(_) { @histories.note(variable.number) }
+      if entry.cell is not :unknown(_) { @histories.note(:now, variable.number) }
       waiters = @write(variable, entry.cell) else continue
       if heir_of(variable, unknowns) is some(heir) {
         @pass_on(heir, waiters)
@@ -539,8 +539,7 @@ pub Shard is Store {
     claim identical(@waiting, old @waiting)
 
     if @attempts.get(id) is not some(:running) { return false }
-    if @histories.is_frozen() { return false }
-    if not @histories.at_stage(:taken).all(snapshot => plan.after.has(snapshot)) { return false }
+    if not @histories.admits(:after(plan.after)) { return false }
     ring_all(plan.handover.due)
     @attempts[id] = :decided(plan)
     true
@@ -589,7 +588,7 @@ pub Shard is Store {
 
     // If it stops being an unknown, the plan has woken its waiters or has a copy for its heir.
     cell = decided.unknowns[variable].cell
-    if cell is not :unknown(_) { @histories.note_after(decided.after, variable.number) }
+    if cell is not :unknown(_) { @histories.note(:after(decided.after), variable.number) }
     _ = @write(variable, cell)
     waiters = decided.handover.inherited.get(variable) else return
     @flag(variable, waited_flag)

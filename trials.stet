@@ -151,9 +151,10 @@ fn Page.side(self, whole: Term, path: [Size]) -> Term? {
   if filled.far.is_empty() { filled.term } else { none }
 }
 
+// A trial's writes may be undone, so they're only noted once it has succeeded.
 fn Page.note_bindings(self, trial: Trial, edit histories: Histories) {
   for change in trial.trail {
-    if not @word(change.slot).is_open() { histories.note(@variable(change.slot).number) }
+    if not @word(change.slot).is_open() { histories.note(:now, @variable(change.slot).number) }
   }
 }
 
