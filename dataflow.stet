@@ -10,7 +10,7 @@ import ./symbols { Symbol, Symbols }
 import ./waiters { Bell, Request, Waiters, ring, ring_all, rings }
 import ./watches { Watches }
 
-part terms, names, variables, cells, pages, packing, store
+part terms, names, variables, cells, pages, packing, store, shards, operations, binding
 part holds, snapshots, drafts, resolving, unifying
 part mentions, trials, occurs, exports, filling, walks, waiting, streams, chases
 part rosters, teams, reports, releases, fallbacks
