@@ -5,19 +5,9 @@ import dataflow {
   Clash, Reader, Store, Supply, Team, Term, Writer, node, peek, resolve, unify, wait,
 }
 import tasks
+import ./helpers { Wrong, args_of, ensure, length_of, unknowns }
 
 const max_items = 20_000_000
-
-data Wrong { what: Text }
-
-fn ensure(condition: Bool, what: Str) {
-  if not condition { fail Wrong { what } }
-}
-
-fn unknowns(count: Size) -> List<Term> {
-  var supply = Supply()
-  List.filled_by(count, _ => supply.fresh())
-}
 
 // Sends each number to each stream in turn until `stop` is bound. It then closes them, and reads
 // them back.
@@ -52,24 +42,6 @@ fn beside_writers(threads: [List<Term>], act: concurrent fn() fails Wrong) {
     act()
     unify(stop, :atom("yes"))
   })
-}
-
-// Returns how many items a resolved stream has. They have to count from 0, up to an unknown tail.
-fn length_of(stream: Term) -> Size fails Wrong {
-  var rest = copy stream, length = 0
-  while rest is :node(link) {
-    ensure(link.name == "cons" and link.args[0] == :number(length), "an item is out of place")
-    rest = copy link.args[1]
-    length += 1
-  }
-
-  ensure(length > 0 and rest is :unknown(_), "a stream has no items, or no unknown tail")
-  length
-}
-
-fn args_of(term: Term) -> List<Term> {
-  :node(inner) = term else panic("it's a node")
-  inner.args
 }
 
 fn ensure_clash_with_nil(act: fn() fails Clash) fails Wrong {

@@ -3,23 +3,10 @@
 import cores
 import dataflow { Store, Supply, Team, Term, node, peek, resolve, unify, wait }
 import tasks
+import ./helpers { GaveUp, Wrong, cpu_limit, ensure, give_up, unknowns }
 
 const threads = 4
 const error = Term.atom("error")
-
-data Wrong { what: Text }
-data GaveUp {}
-
-fn ensure(condition: Bool, what: Str) {
-  if not condition { fail Wrong { what } }
-}
-
-fn unknowns(count: Size) -> List<Term> {
-  var supply = Supply()
-  List.filled_by(count, _ => supply.fresh())
-}
-
-fn give_up() { fail GaveUp {} }
 
 type Shape = star | chain
 
@@ -80,7 +67,7 @@ fn stop_by_limits() {
   team = Team()
   (a, b) = (team.enroll("a", ta, error), team.enroll("b", tb, error))
   ensure(
-    is_stopped(tasks.Limits { cpu: :total(50ms) }, () => a.run(_ => while peek(ta) == ta {})),
+    is_stopped(cpu_limit(50ms), () => a.run(_ => while peek(ta) == ta {})),
     "endless work wasn't stopped",
   )
   ensure(

@@ -1,15 +1,10 @@
 // Using a large type is quick once it's fully known, in whatever order its parts arrived.
 
 import dataflow { Store, Supply, Term, Writer, node, peek, unify }
+import ./helpers { Wrong, ensure }
 
 const int = Term.atom("int")
 const size = 50_000
-
-data Wrong { what: Text }
-
-fn ensure(condition: Bool, what: Str) {
-  if not condition { fail Wrong { what } }
-}
 
 // Returns `module` and its fields, of which all but the last are then bound.
 fn make_module(edit supply: Supply) -> (Term, List<Term>) {

@@ -5,17 +5,7 @@ import dataflow {
   Reader, Store, Supply, Term, Writer, node, peek, resolve, unify, wait, wait_resolved,
 }
 import tasks
-
-data Wrong { what: Text }
-
-fn ensure(condition: Bool, what: Str) {
-  if not condition { fail Wrong { what } }
-}
-
-fn unknowns(count: Size) -> List<Term> {
-  var supply = Supply()
-  List.filled_by(count, _ => supply.fresh())
-}
+import ./helpers { Wrong, ensure, unknowns }
 
 fn long_stream(length: Size) {
   stream = unknowns(1)[0]

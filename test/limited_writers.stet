@@ -3,34 +3,9 @@
 import cores
 import dataflow { Reader, Store, Supply, Term, Writer, node, peek, resolve, unify, wait }
 import tasks
+import ./helpers { Wrong, cpu_limit, ensure, length_of, unknowns }
 
 const yes = Term.atom("yes")
-
-data Wrong { what: Text }
-
-fn ensure(condition: Bool, what: Str) {
-  if not condition { fail Wrong { what } }
-}
-
-fn unknowns(count: Size) -> List<Term> {
-  var supply = Supply()
-  List.filled_by(count, _ => supply.fresh())
-}
-
-fn cpu_limit(time: Duration) -> tasks.Limits { tasks.Limits { cpu: :total(time) } }
-
-// Returns how many items a resolved stream has. They have to count from 0, up to an unknown or nil.
-fn length_of(stream: Term) -> Size fails Wrong {
-  var rest = copy stream, length = 0
-  while rest is :node(link) {
-    ensure(link.name == "cons" and link.args[0] == :number(length), "an item is out of place")
-    rest = copy link.args[1]
-    length += 1
-  }
-
-  ensure(rest is :unknown(_) | :atom("nil"), "a stream has the wrong end")
-  length
-}
 
 fn item(n: Int, mentioned: Term?) -> Term {
   if mentioned is some(term) { node("use", [:number(n), term]) } else { :number(n) }
@@ -77,7 +52,7 @@ fn beside_writer(
 fn resolve_long_stream() {
   stream = unknowns(1)[0]
   beside_writer(stream, 1_000_000, () => {
-    ensure(length_of(resolve(stream)) >= 1_000_200, "the resolve missed items")
+    ensure(length_of(resolve(stream), may_be_closed: true) >= 1_000_200, "the resolve missed items")
   })
 }
 
@@ -135,7 +110,8 @@ fn resolve_beside_endless_writer(is_limited: Bool) {
     answer = resolve(stream)
     time = Clock.monotonic() - start
     unify(stop, yes)
-    ensure(length_of(answer) > 0 and time < 1s, "a resolve took {time}")
+    _ = length_of(answer)
+    ensure(time < 1s, "a resolve took {time}")
   } else if is_limited {
     tasks.isolated(cpu_limit(10s), () => send_until(stop, stream))
   } else {

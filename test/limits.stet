@@ -3,28 +3,10 @@
 import cores
 import dataflow { Store, Supply, Team, Term, node, peek, resolve, unify, wait, wait_needed }
 import tasks
+import ./helpers { GaveUp, args_of, cpu_limit, ensure, give_up, unknowns }
 
 const int = Term.atom("int")
 const error = Term.atom("error")
-
-data Wrong { what: Text }
-data GaveUp { why: Text }
-
-fn ensure(condition: Bool, what: Str) {
-  if not condition { fail Wrong { what } }
-}
-
-fn unknowns(count: Size) -> List<Term> {
-  var supply = Supply()
-  List.filled_by(count, _ => supply.fresh())
-}
-
-fn args_of(term: Term) -> List<Term> {
-  :node(inner) = term else panic("it's a node")
-  inner.args
-}
-
-fn cpu_limit(time: Duration) -> tasks.Limits { tasks.Limits { cpu: :total(time) } }
 
 // Case 1. Returns whether the unification finished within `limit`.
 fn unify_beside_waiters(limit: Duration, waiters: Size) -> Bool {
@@ -67,8 +49,6 @@ fn unify_beside_waiters(limit: Duration, waiters: Size) -> Bool {
 
   peek(verdict) == :atom("finished")
 }
-
-fn give_up(why: Str) { fail GaveUp { why } }
 
 // Case 2, and the same beside a unification. A worker fails after `delay`, while the long call has
 // met the unknown that it owes.

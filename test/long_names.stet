@@ -2,14 +2,9 @@
 
 import cores
 import dataflow { Store, Supply, Term, node, peek, resolve, unify, wait }
+import ./helpers { Wrong, ensure, unknowns }
 
 const int = Term.atom("int")
-
-data Wrong { what: Text }
-
-fn ensure(condition: Bool, what: Str) {
-  if not condition { fail Wrong { what } }
-}
 
 // Returns the longest that a unification of `other` took, while another thread was in `call`.
 fn longest_wait(other: Term, call: concurrent fn() fails Wrong) -> Duration {
@@ -67,7 +62,7 @@ fn run(job: Job) -> Duration fails Wrong {
   with Store = dataflow.new_store() {
     var supply = Supply()
     (u, other, name) = (supply.fresh(), supply.fresh(), "a".repeat(20 << 20))
-    x = if job == :bind_many { unknown_elsewhere() } else { supply.fresh() }
+    x = if job == :bind_many { unknowns(1)[0] } else { supply.fresh() }
     fields = node("row", List.filled_by(100, _ => supply.fresh()))
     unify(x, :atom(name))
     (left, right) = match job {
@@ -85,11 +80,6 @@ fn run(job: Job) -> Duration fails Wrong {
   } catch problem {
     fail Wrong { what: "{problem}" }
   }
-}
-
-fn unknown_elsewhere() -> Term {
-  var supply = Supply()
-  supply.fresh()
 }
 
 fn row(item: Term) -> Term { node("row", List.filled(100, item)) }

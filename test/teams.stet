@@ -5,22 +5,12 @@ import dataflow {
   Blocked, Reader, Released, Report, Store, Supply, Team, Term, Worker, Writer, node, peek, unify,
 }
 import tasks
+import ./helpers { ensure, unknowns }
 
 const threads = 4
 
 // Each report takes well under a second.
 const patience = 30s
-
-data Wrong { what: Text }
-
-fn ensure(condition: Bool, what: Str) {
-  if not condition { fail Wrong { what } }
-}
-
-fn unknowns(count: Size) -> List<Term> {
-  var supply = Supply()
-  List.filled_by(count, _ => supply.fresh())
-}
 
 // Case 7. Each worker reads a count from its own stream, and sends the next to its neighbor's.
 fn ring_of_streams(passes: Size) {
