@@ -10,7 +10,7 @@ data Failed { why: Text }
 
 fn give_up(why: Str) { fail Failed { why } }
 
-test "case 1: a fallback is bound before the caller gets the failure, and wakes every waiter" {
+test "a fallback is bound before the caller gets the failure, and wakes every waiter" {
   (ta, team) = (unknowns(1)[0], Team())
   a = team.enroll("a", ta, fallback: error)
   others = List.filled_by(1000, at => team.enroll("{at}"))
@@ -26,7 +26,7 @@ test "case 1: a fallback is bound before the caller gets the failure, and wakes 
   expect found == List.filled(1000, error)
 }
 
-test "case 2: a worker that returns leaves its unknown alone, even with no value" {
+test "a worker that returns leaves its unknown alone, even with no value" {
   [ta, x] = unknowns_in(each(Layout.all), 2) else panic("there are two")
   expect Team().enroll("a", ta, error).run(_ => {
     unify(ta, x)
@@ -38,7 +38,7 @@ test "case 2: a worker that returns leaves its unknown alone, even with no value
   expect peek(ta) == int
 }
 
-test "case 2: a fallback reaches an unknown that's joined to the one that's owed" {
+test "a fallback reaches an unknown that's joined to the one that's owed" {
   [first, second] = unknowns_in(each(Layout.all), 2) else panic("there are two")
   (ta, x) = each((first, second), (second, first))
   expect Team().enroll("a", ta, error).run(_ => {
@@ -49,7 +49,7 @@ test "case 2: a fallback reaches an unknown that's joined to the one that's owed
   expect resolve(pair(ta, x)) == pair(error, error)
 }
 
-test "case 3: a fallback does nothing to a value, or the unknowns inside it" {
+test "a fallback does nothing to a value, or the unknowns inside it" {
   [ta, u, v] = unknowns_in(each(Layout.all), 3) else panic("there are three")
   fallback = each(list_of(int), error, list_of(v), v)
   expect Team().enroll("a", ta, fallback).run(_ => {
@@ -60,7 +60,7 @@ test "case 3: a fallback does nothing to a value, or the unknowns inside it" {
   expect resolve(pair(ta, v)) == pair(list_of(u), v)
 }
 
-test "case 5: the fallbacks of a circle that's released answer the worker behind it" {
+test "the fallbacks of a circle that's released answer the worker behind it" {
   [ta, tb, tc] = unknowns_in(each(Layout.all), 3) else panic("there are three")
   team = Team()
   all = [team.enroll("a", ta, error), team.enroll("b", tb, error), team.enroll("c", tc)]
@@ -79,7 +79,7 @@ test "case 5: the fallbacks of a circle that's released answer the worker behind
   }))
 }
 
-test "case 6: a cancel and a panic are failures, and a worker with no fallback binds nothing" {
+test "a cancel and a panic are failures, and a worker with no fallback binds nothing" {
   sim.allow_panics(1)
   [ta, tb, tc, n] = unknowns_in(each(Layout.all), 4) else panic("there are four")
   team = Team()
@@ -94,7 +94,7 @@ test "case 6: a cancel and a panic are failures, and a worker with no fallback b
   expect team.ask(0s).blocked.is_empty()
 }
 
-test "case 7: of two fallbacks for joined unknowns, the first stays" {
+test "of two fallbacks for joined unknowns, the first stays" {
   [ta, tb] = unknowns_in(each(Layout.all), 2) else panic("there are two")
   unify(ta, tb)
   team = Team()
@@ -159,7 +159,7 @@ test "running an enrollment again doesn't fail its worker" {
 
 locked port Movers = cores.Crew<DetachedEnrollment>
 
-test "case 4: a detached enrollment keeps its fallback, for the thread that drops it unused" {
+test "a detached enrollment keeps its fallback, for the thread that drops it unused" {
   [ta, u] = unknowns_in(each(Layout.all), 2) else panic("there are two")
   team = Team()
   detached = team.enroll("a", ta, list_of(u)).detach()

@@ -1,4 +1,4 @@
-// The occurs check trusts the marks of rule 8 in NOTES.md, and each binding's `is_complete`. A
+// The occurs check trusts the marks in each unknown's Standing, and each binding's `is_complete`. A
 // wrong one does no harm until some later call closes a loop through it, which few runs would. So
 // these tests work out afresh what the marks should be, after every call.
 

@@ -8,7 +8,7 @@ fn or_error(owed: Term, work: fn() fails Released | tasks.CancelReason | Clash) 
   work() catch Released(_) { unify(owed, :atom("error")) }
 }
 
-test "case 1: both of a circle's waits fail, though the first binds what the other waits for" {
+test "both of a circle's waits fail, though the first binds what the other waits for" {
   [ta, tb, tc, td] = unknowns_in(each(Layout.all), 4) else panic("there are four")
   team = Team()
   all = [("a", ta), ("b", tb), ("c", tc), ("d", td)].map(((name, owes)) => team.enroll(name, owes))
@@ -29,7 +29,7 @@ test "case 1: both of a circle's waits fail, though the first binds what the oth
   }))
 }
 
-test "case 2: the asker binds an unknown, and then the old report releases nobody" {
+test "the asker binds an unknown, and then the old report releases nobody" {
   [ta, tb, n, m] = unknowns_in(each(Layout.all), 4) else panic("there are four")
   unify(m, ta)
   team = Team()
@@ -51,7 +51,7 @@ test "case 2: the asker binds an unknown, and then the old report releases nobod
   }))
 }
 
-test "case 5: a released reader reads again, and that's another wait" {
+test "a released reader reads again, and that's another wait" {
   [ta, tb, stream] = unknowns(3) else panic("there are three")
   team = Team()
   (a, b) = (team.enroll("a", ta), team.enroll("b", tb))
@@ -83,7 +83,7 @@ test "case 5: a released reader reads again, and that's another wait" {
   }))
 }
 
-test "case 6: a circle is only a cause once what it also waits for is out of the way" {
+test "a circle is only a cause once what it also waits for is out of the way" {
   [ta, tb, tc, td, n] = unknowns_in(each(Layout.all), 5) else panic("there are five")
   team = Team()
   all = [("a", ta), ("b", tb), ("c", tc), ("d", td)].map(((name, owes)) => team.enroll(name, owes))

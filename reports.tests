@@ -29,7 +29,7 @@ test "a report lists what each blocked worker waits for, in order of enrollment"
   }))
 }
 
-test "case 3: a worker that's yet to start, sleeps or waits with a timeout is running" {
+test "a worker that's yet to start, sleeps or waits with a timeout is running" {
   sim.set_max_delay(0ms)
   [x, y] = unknowns(2) else panic("there are two")
   (team, start) = (Team(), Clock.monotonic())
@@ -169,7 +169,7 @@ test "a report handles very deep terms, and those that share their parts" {
   )
 }
 
-test "case 4: asking makes nothing needed, and a worker that waits for a need is no cause" {
+test "asking makes nothing needed, and a worker that waits for a need is no cause" {
   [x, y, z, u, v, k, ta, tb] = unknowns_in(each(Layout.all), 8) else panic("there are eight")
   unify(x, y)
   team = Team()

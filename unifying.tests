@@ -101,7 +101,7 @@ test "a clash's message has its whole path" {
   expect message == "int doesn't match text at [0{", 0".repeat(999)}]" and message.size == 3026
 }
 
-test "case 8: a clash tells an atom from a number that prints the same" {
+test "a clash tells an atom from a number that prints the same" {
   expect message_of(:atom("1"), :number(1)) == "the atom 1 doesn't match the number 1"
   expect message_of(node("f", [:atom("a"), :number(-7)]), node("f", [:atom("a"), :atom("-7")]))
     == "the number -7 doesn't match the atom -7 at [1]"

@@ -31,7 +31,7 @@ fn repeat_quickly<E>(act: fn(Int) fails E) fails E | Wrong {
   }
 }
 
-// Case 5.
+// Each use is a binding, or an item that a Writer sends.
 fn use_known_module(is_sent: Bool) {
   var supply = Supply()
   (module, fields) = make_module(edit supply)
@@ -49,7 +49,7 @@ fn is_cycle(left: Term, right: Term) -> Bool {
   false
 }
 
-// Case 6.
+// While one field is unknown, each use has to be searched, or a cycle through that would be missed.
 fn use_module_with_a_gap() {
   var supply = Supply()
   (module, fields) = make_module(edit supply)

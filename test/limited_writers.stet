@@ -48,7 +48,6 @@ fn beside_writer(
   ensure(reader.next(0s) is none, "the stream doesn't end")
 }
 
-// Case 3.
 fn resolve_long_stream() {
   stream = unknowns(1)[0]
   beside_writer(stream, 1_000_000, () => {
@@ -100,7 +99,6 @@ fn send_until(stop: Term, stream: Term) {
   }
 }
 
-// Case 4.
 fn resolve_beside_endless_writer(is_limited: Bool) {
   [stream, stop] = unknowns(2) else panic("there are two")
   cores.each(2, core => if core == 1 {

@@ -8,7 +8,7 @@ import ./helpers { GaveUp, args_of, cpu_limit, ensure, give_up, unknowns }
 const int = Term.atom("int")
 const error = Term.atom("error")
 
-// Case 1. Returns whether the unification finished within `limit`.
+// Returns whether the unification finished within `limit`.
 fn unify_beside_waiters(limit: Duration, waiters: Size) -> Bool {
   kinds =
     List.filled_by(500, i => node("fn", List.filled_by(100, j => Term.atom("type{(i + j) % 500}"))))
@@ -50,8 +50,8 @@ fn unify_beside_waiters(limit: Duration, waiters: Size) -> Bool {
   peek(verdict) == :atom("finished")
 }
 
-// Case 2, and the same beside a unification. A worker fails after `delay`, while the long call has
-// met the unknown that it owes.
+// A worker fails after `delay`, while a long resolve or unification has met the unknown that it
+// owes.
 fn fail_beside_long_call(is_resolve: Bool, delay: Duration) {
   all = unknowns(3_000_000)
   (record, done) = (node("record", copy all), unknowns(1)[0])

@@ -40,7 +40,7 @@ fn ensure_no_wait(what: Str, measure: fn() -> Duration fails Wrong) fails Wrong 
   }
 }
 
-// Case 7. Each argument of the answer owns its text, so this takes 4 GB, as README.md explains.
+// Each argument of the answer owns its text, so this takes 4 GB, as README.md explains.
 fn resolve_many_uses() -> Duration fails Wrong {
   with Store = dataflow.new_store() {
     var supply = Supply()

@@ -12,7 +12,7 @@ const threads = 4
 // Each report takes well under a second.
 const patience = 30s
 
-// Case 7. Each worker reads a count from its own stream, and sends the next to its neighbor's.
+// Each worker reads a count from its own stream, and sends the next to its neighbor's.
 fn ring_of_streams(passes: Size) {
   (streams, endings, team) = (unknowns(threads), unknowns(threads), Team())
   enrollments = List.filled_by(threads, at => team.enroll("w{at}"))
@@ -65,7 +65,7 @@ fn ensure_causes(report: Report, blocked: Size, causes: Size) {
 
 type Shape = chain | circle
 
-// Case 8. Once its causes are released, the rest of a chain wake one at a time.
+// Once its causes are released, the rest of a chain wake one at a time.
 fn long_line(shape: Shape, count: Size) {
   (owed, nobodys) = (unknowns(count), unknowns(1)[0])
   causes = if shape == :circle { count } else { 1 }

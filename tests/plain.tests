@@ -122,7 +122,7 @@ pub fn draw_near(tree: Tree) -> Tree {
   }
 }
 
-// Returns the groups of causes among `count` blocked workers, as the ticket for teams words them.
+// Returns the groups of causes among `count` blocked workers, as README.md words them.
 // `waits_for(a, b)` says whether b owes one of a's unknowns.
 pub fn causes(count: Size, waits_for: fn(Int, Int) -> Bool) -> List<List<Size>> {
   all = List.filled_by(count, at => Size(at))
