@@ -1,4 +1,4 @@
-// Calls return while Writers on other threads send without pause.
+// Calls return while other threads add to streams without pause.
 
 import cores
 import dataflow {
@@ -119,6 +119,27 @@ fn resolve_from_three_threads() {
   })
 }
 
+// Nothing can pause a thread that has no Writer, so only the snapshot lets the resolve end.
+fn resolve_list_grown_by_hand() {
+  [list, stop] = unknowns(2) else panic("there are two")
+  cores.each(2, core => if core == 0 {
+    var supply = Supply(), tail = copy list, length = 0
+    while peek(stop) is :unknown(_) {
+      ensure(length < 10_000_000, "a resolve didn't return while a list was growing")
+      next = supply.fresh()
+      unify(tail, node("cons", [:number(length), next]))
+      tail = next
+      length += 1
+    }
+  } else {
+    _ = wait(list)
+    _ = tasks.sleep(1ms)
+    answer = resolve(list)
+    unify(stop, :atom("yes"))
+    _ = length_of(answer)
+  })
+}
+
 fn main() {
   with Store = dataflow.new_store() {
     resolve_one()
@@ -129,5 +150,6 @@ fn main() {
     bind_to_stream()
     fall_back_to_stream()
     resolve_from_three_threads()
+    resolve_list_grown_by_hand()
   }
 }

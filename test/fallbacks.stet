@@ -3,7 +3,7 @@
 import cores
 import dataflow { Store, Supply, Team, Term, node, peek, resolve, unify, wait }
 import tasks
-import ./helpers { GaveUp, Wrong, cpu_limit, ensure, give_up, unknowns }
+import ./helpers { GaveUp, Wrong, args_of, cpu_limit, ensure, give_up, unknowns }
 
 const threads = 4
 const error = Term.atom("error")
@@ -55,6 +55,27 @@ fn race_with_values(count: Size) {
   }))
 
   ensure(inner.map(each => peek(each)) == seen[1], "a fallback bound what was inside a value")
+}
+
+// Each fallback may make the unification start again.
+fn fail_during_long_unification(width: Size, failures: Size) {
+  (fields, team) = (unknowns(width), Team())
+  (left, right) = (node("record", copy fields), node("record", unknowns(width)))
+  enrollments = List.filled_by(failures, at => team.enroll("{at}", fields[at], error))
+  cores.each(2, core => if core == 0 {
+    unify(left, right)
+  } else {
+    for enrollment in enrollments {
+      enrollment.run(_ => give_up()) catch _ {}
+      _ = tasks.sleep(50ms)
+    }
+  })
+
+  whole = resolve(left)
+  ensure(resolve(right) == whole, "two records that were unified differ")
+  found = args_of(whole)
+  ensure(found[..failures].all(field => field == error), "a fallback was lost")
+  ensure(found[failures..].all(field => field is :unknown(_)), "a field was bound by nobody")
 }
 
 fn is_stopped(limits: tasks.Limits, work: concurrent fn() fails GaveUp) -> Bool {
@@ -120,6 +141,7 @@ fn main() {
   with Store = dataflow.new_store() {
     for shape in Shape.all { spread_failure(shape, 20_000) }
     race_with_values(100_000)
+    fail_during_long_unification(200_000, 10)
     stop_by_limits()
     stop_during_fallback()
   }
