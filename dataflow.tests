@@ -96,7 +96,7 @@ fn bell_for_need(unknown: Term) -> Bell {
 // Runs a unification up to the point where it holds its unknowns, and hasn't decided.
 fn hold_for(left: Term, right: Term, patience: Size = 3) -> (Attempt, Map<Variable, Entry>) {
   attempt = Attempt.begin(variable_of(unknowns(1)[0]), patience)
-  var draft = Draft { owner: attempt.owner }
+  var draft = Draft { view: :holding(attempt.owner) }
   expect draft.unify(left, right) is none
   (attempt, draft.unknowns)
 }
@@ -145,7 +145,7 @@ fn draw_route() -> Route {
 fn unify_or_be_stopped(left: Term, right: Term, home: Variable) -> Bool {
   if Sim.below(3) > 0 { return unify_by(draw_route(), left, right, home) }
   attempt = Attempt.begin(home, 1)
-  var draft = Draft { owner: attempt.owner }
+  var draft = Draft { view: :holding(attempt.owner) }
   if draft.unify(left, right) is not none { return false }
   expect attempt.decide(draft.unknowns)
   for variable in draft.unknowns.keys().first_items(Sim.below(3)) {

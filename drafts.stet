@@ -15,12 +15,10 @@ type Draft {
   // draft is large, these aren't read again either.
   nodes: Map<Variable, Binding> = Map(),
   findings: Findings = Findings {},
-  // If it has an owner, the draft holds each unknown from when it reads it.
-  owner: Owner? = none,
+  view: View = :live,
   reads: Size = 0,
-  // How long it has gone on since it had nothing more to bind, and what it reads once that's long.
+  // How long it has gone on since it had nothing more to bind.
   reading_steps: Size = 0,
-  snapshot: Snapshot? = none,
   chase: Chase = Chase {},
   // Each binding or join that it has read from the store.
   seen: ProofOnly<List<Equation>> = proof_only([]),
@@ -30,6 +28,23 @@ type Draft {
   claim every variable, binding in @nodes {
     @seen.has(Equation { left: variable.shape(), right: binding.value.shape() })
   }
+
+// How a draft reads the store.
+// - `live`: it reads each variable as it is now, and may go stale. A call's first draft starts so.
+// - `holding`: it also holds each unknown from when it reads it. A call's later drafts start so.
+// - `snapshot`: it reads the store as it was, so it can't go stale, but nor can it commit changes.
+//   Either of the others switches to this once it has only read for long.
+type View = live | holding(Owner) | snapshot(Snapshot)
+
+fn View.read(self, variable: Variable) -> Cell {
+  claim result is not :held(_, _)
+
+  match self {
+    :live => variable.read()
+    :holding(owner) => variable.read_and_hold(owner)
+    :snapshot(snapshot) => snapshot.read(variable)
+  }
+}
 
 spec fn Draft.is_unknown(self, variable: Variable) -> Bool {
   @unknowns.get(variable)?.cell is some(:unknown(_))
@@ -100,6 +115,10 @@ fn Draft.follow(edit self, first: Variable) -> End {
   }
 }
 
+// Most drafts read no more variables than this, and it isn't worth their keeping the nodes that
+// they've read, or looking out for Writers.
+const max_small_reads = 32
+
 fn Draft.read(edit self, variable: Variable) -> Cell {
   claim @only_read_since(old self)
   claim (old self).has_changes() or not @has_changes()
@@ -112,14 +131,7 @@ fn Draft.read(edit self, variable: Variable) -> Cell {
   if @unknowns.get(variable) is some(entry) { return entry.cell }
   if @nodes.get(variable) is some(binding) { return :bound(binding) }
   @reads += 1
-  cell = if @snapshot is some(snapshot) {
-    snapshot.read(variable)
-  } else if @owner is some(owner) {
-    variable.read_and_hold(owner)
-  } else {
-    variable.read()
-  }
-
+  cell = @view.read(variable)
   @seen = proof_only(
     if cell.binding() is some(value) {
       @seen + [Equation { left: variable.shape(), right: value }]
@@ -131,9 +143,11 @@ fn Draft.read(edit self, variable: Variable) -> Cell {
     @unknowns[variable] = Entry { standing, cell: :unknown(standing) }
   }
 
-  if @reads > unrecorded_visits {
+  if @reads > max_small_reads {
     if cell is :bound(binding) and binding.value is :node(_) { @nodes[variable] = binding }
-    if @snapshot is none { @chase.step(cell) }
+
+    // No Writer can add to what a snapshot shows.
+    if @view is not :snapshot(_) { @chase.step(cell) }
   }
 
   cell
@@ -166,25 +180,29 @@ fn Draft.forget_changes(edit self) {
 
 // Returns false if one of the draft's unknowns has changed in the store, unless it has a snapshot.
 fn Draft.is_current(self) -> Bool {
-  @snapshot is not none or @unknowns.all((variable, entry) => entry.matches(variable.read()))
+  @view is :snapshot(_) or @unknowns.all((variable, entry) => entry.matches(variable.read()))
 }
 
 // A snapshot visits every shard, which is only worth it after this many steps.
 const max_live_steps = 4096
 
-// Work that's going to commit nothing calls this before each step, and may stop if it returns false
-// because the draft is stale. Once the work is long, it lets go of its holds and its pauses.
-fn Draft.read_on(edit self) -> Bool {
-  @reading_steps += 1
-  if @reading_steps <= max_live_steps or @snapshot is not none { return true }
+// One of a draft's unknowns has changed in the store, so its work has to be done again.
+data Stale {}
 
+// Work that's going to commit nothing calls this to count each step.
+fn Draft.switch_to_snapshot_if_long(edit self) fails Stale {
+  @reading_steps += 1
+  if @reading_steps > max_live_steps and @view is not :snapshot(_) { @switch_to_snapshot() }
+}
+
+// The draft lets go of its holds and its pauses, as it no longer needs anyone to wait.
+fn Draft.switch_to_snapshot(edit self) fails Stale {
   // What hasn't changed by now hadn't at the snapshot's moment.
   snapshot = Snapshot()
-  if not @is_current() { return false }
-  if @owner.take() is some(owner) { _ = Store.interrupt(owner.home, owner.id) }
+  if not @is_current() { fail Stale {} }
+  if @view is :holding(owner) { _ = Store.interrupt(owner.home, owner.id) }
   @chase = Chase {}
-  @snapshot = snapshot
-  true
+  @view = :snapshot(snapshot)
 }
 
 // Returns false, and changes nothing, if the draft is stale or another commit is in its way.
@@ -282,7 +300,7 @@ fn transact_locked<T: Transaction>(
   loop {
     attempt = Attempt.begin(home, patience, transaction.haste(), writers_patience)
     chase.tally.start_again()
-    var draft = Draft { owner: attempt.owner, chase }
+    var draft = Draft { view: :holding(attempt.owner), chase }
     answer = transaction.run(edit draft)
     chase = replace(edit draft.chase, Chase {})
     is_done = if draft.has_changes() {

@@ -154,11 +154,9 @@ Unlucky is Transaction {
 
   fn run(self, edit draft: Draft) -> Owner? {
     expect @inner.run(edit draft) is none
-    if draft.owner is some(owner) and Store.begin.calls.size < @runs {
-      _ = Store.interrupt(owner.home, owner.id)
-    }
-
-    draft.owner
+    :holding(owner) = draft.view else return none
+    if Store.begin.calls.size < @runs { _ = Store.interrupt(owner.home, owner.id) }
+    owner
   }
 }
 

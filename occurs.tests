@@ -128,7 +128,7 @@ test "a commit that holds its unknowns during another call keeps the marks" (_se
       (left, right) = draw_equation()
       {
         attempt = Attempt.begin(audit.variables[0], 1)
-        var draft = Draft { owner: attempt.owner }
+        var draft = Draft { view: :holding(attempt.owner) }
         agrees = draft.unify(variables.term(left), variables.term(right)) is none
         (a, b) = draw_equation()
         expect (clash_of(variables.term(a), variables.term(b)) is none)

@@ -163,7 +163,7 @@ Heirs is Transaction {
 
     var heirs = Map<Variable, Variable>()
     for variable in @variables {
-      if not draft.read_on() { break }
+      draft.switch_to_snapshot_if_long() catch Stale(_) { break }
       if draft.follow(variable) is :unknown(heir) { heirs[variable] = heir }
     }
 

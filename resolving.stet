@@ -28,7 +28,7 @@ fn Draft.resolve(edit self, term: Term) -> Term {
   loop {
     // Nobody sees a stale draft's answer. One may also hold a loop, through a part that its occurs
     // check skipped.
-    if not @read_on() { return term }
+    @switch_to_snapshot_if_long() catch Stale(_) { return term }
 
     if current.original.args.get(current.args.size) is some(arg) {
       value = @peek(arg)

@@ -18,7 +18,7 @@ fn Run.step(edit self) {
 }
 
 fn Run.state_in(self, take snapshot: Snapshot) -> Tree {
-  var draft = Draft { snapshot }
+  var draft = Draft { view: :snapshot(snapshot) }
   renumbered(@variables.tree(draft.resolve(@variables.term(everything()))))
 }
 
@@ -54,7 +54,7 @@ test "a snapshot sees a plan that took effect before it, however late that's set
   (attempt, planned) = hold_for(pair(x, y), pair(:number(1), :number(2)))
   is_first = each(true, false)
   if is_first { expect attempt.decide(planned) }
-  var draft = Draft { snapshot: Snapshot() }
+  var draft = Draft { view: :snapshot(Snapshot()) }
   if not is_first { expect attempt.decide(planned) }
   expect draft.resolve(pair(x, y))
     == if is_first { pair(:number(1), :number(2)) } else { pair(x, y) }
