@@ -97,7 +97,12 @@ test "a call that runs again pauses a Writer that has outrun it, before it reads
   draft.chase.tally.first_run = first_run
   send_blocks(edit writer, sent)
   before = Store.stream_of.calls.size
-  _ = transact_locked(Resolution { term: stream }, variable_of(stream), 1, take draft.chase)
+  _ = transact_locked(
+    Resolution { term: stream },
+    variable_of(stream),
+    Patience(1),
+    take draft.chase,
+  )
   expect Store.add_pause.calls.size == Int(sent > max(20, first_run))
   expect Store.stream_of.calls[before].args.variable.block() == 0
 }

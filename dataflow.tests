@@ -95,7 +95,7 @@ fn bell_for_need(unknown: Term) -> Bell {
 
 // Runs a unification up to the point where it holds its unknowns, and hasn't decided.
 fn hold_for(left: Term, right: Term, patience: Size = 3) -> (Attempt, Map<Variable, Entry>) {
-  attempt = Attempt.begin(variable_of(unknowns(1)[0]), patience)
+  attempt = Attempt.begin(variable_of(unknowns(1)[0]), Patience(patience))
   var draft = Draft { view: :holding(attempt.owner) }
   expect draft.unify(left, right) is none
   (attempt, draft.unknowns)
@@ -130,7 +130,7 @@ fn unify_by(route: Route, left: Term, right: Term, home: Variable) -> Bool {
   clash = match route {
     :usual => clash_of(left, right)
     :draft => transact(Unification { left, right })
-    :locked_draft => transact_locked(Unification { left, right }, home, 1)
+    :locked_draft => transact_locked(Unification { left, right }, home, Patience(1))
   }
 
   clash is none
@@ -144,7 +144,7 @@ fn draw_route() -> Route {
 // bindings have taken effect. A limit can stop its cleanup too, so that doesn't run.
 fn unify_or_be_stopped(left: Term, right: Term, home: Variable) -> Bool {
   if Sim.below(3) > 0 { return unify_by(draw_route(), left, right, home) }
-  attempt = Attempt.begin(home, 1)
+  attempt = Attempt.begin(home, Patience(1))
   var draft = Draft { view: :holding(attempt.owner) }
   if draft.unify(left, right) is not none { return false }
   expect attempt.decide(draft.unknowns)

@@ -219,7 +219,7 @@ fn Draft.commit(take self) -> Bool {
     return Store.commit(home.shard(), @unknowns)
   }
 
-  attempt = Attempt.begin(home, @patience())
+  attempt = Attempt.begin(home, Patience.for_reads(@reads))
   for variable, entry in @unknowns {
     if Store.hold(variable.shard(), variable, entry.standing, attempt.owner) is not :held {
       return false
@@ -233,9 +233,6 @@ fn Draft.first_unknown(self) -> Variable {
   for variable, _ in @unknowns { return variable }
   panic("the draft has an unknown")
 }
-
-// Returns how many looks at an attempt's record last well beyond the time that this draft took.
-fn Draft.patience(self) -> Size { 64 * (@reads + 1) }
 
 // Returns the unknown that one of the draft's unknowns ends up joined to, or none if it gets a
 // value.
@@ -278,7 +275,7 @@ fn transact<T: Transaction>(transaction: T) -> T.Answer {
   var draft = Draft { chase: Chase { roots: transaction.terms() } }
   answer = transaction.run(edit draft)
   if draft.unknowns.is_empty() { return answer }
-  (home, patience) = (draft.first_unknown(), draft.patience())
+  (home, patience) = (draft.first_unknown(), Patience.for_reads(draft.reads))
   findings = replace(edit draft.findings, Findings {})
   var chase = replace(edit draft.chase, Chase {})
   chase.tally.first_run = draft.reads / block_size
@@ -293,12 +290,12 @@ fn transact<T: Transaction>(transaction: T) -> T.Answer {
 fn transact_locked<T: Transaction>(
   transaction: T,
   home: Variable,
-  first_patience: Size,
+  first_patience: Patience,
   take first_chase: Chase = Chase {},
 ) -> T.Answer {
-  var patience = first_patience, writers_patience = brief_patience, chase = first_chase
+  var patience = first_patience, chase = first_chase
   loop {
-    attempt = Attempt.begin(home, patience, transaction.haste(), writers_patience)
+    attempt = Attempt.begin(home, patience, transaction.haste())
     chase.tally.start_again()
     var draft = Draft { view: :holding(attempt.owner), chase }
     answer = transaction.run(edit draft)
@@ -316,7 +313,6 @@ fn transact_locked<T: Transaction>(
       return answer
     }
 
-    patience = min(2 * patience, endless_patience)
-    writers_patience = min(8 * writers_patience, endless_patience)
+    patience = patience.after_loss()
   }
 }

@@ -191,10 +191,13 @@ test "a transaction that runs locked gives the same answers" {
   for n in 0..100 { writer.send(:number(n)) }
   home = variable_of(x)
 
-  expect transact_locked(Resolution { term: stream }, home, 1) == resolve(stream)
-  expect transact_locked(Unification { left: writer.tail, right: stream }, home, 1)?.reason
-    == :cycle
-  expect transact_locked(Unification { left: x, right: stream }, home, 1) is none
+  expect transact_locked(Resolution { term: stream }, home, Patience(1)) == resolve(stream)
+  expect transact_locked(
+    Unification { left: writer.tail, right: stream },
+    home,
+    Patience(1),
+  )?.reason == :cycle
+  expect transact_locked(Unification { left: x, right: stream }, home, Patience(1)) is none
   writer.close()
   expect resolve(x) == resolve(stream) and resolve(x).is_ground()
 }

@@ -13,27 +13,8 @@
 
 part of dataflow
 
-// `patience` is how many times others look at the attempt's record before they end it, and a Writer
-// only looks `writers_patience` times.
-type Owner { id: AttemptId, home: u8, haste: Haste, patience: Size, writers_patience: Size }
-
-// A spin counts against a CPU limit, so a fallback or a Writer doesn't wait for as long as a long
-// call asks. Writers have to in the end, or one that never stopped would keep it from returning.
-type Haste = unhurried | writer | fallback
-
-// This many looks take about a tenth of a millisecond, and that many take hours.
-const brief_patience = 4096
-const endless_patience = 1 << 40
-
-// Returns how many times this attempt looks at a rival's record before it ends that one. Haste
-// never cuts that to less than it asks for itself, so of two that keep meeting, one gets through.
-fn Owner.patience_for(self, rival: Owner) -> Size {
-  match @haste {
-    :unhurried => rival.patience
-    :writer => min(rival.patience, max(@patience, rival.writers_patience))
-    :fallback => min(rival.patience, max(@patience, brief_patience))
-  }
-}
+// patience.stet says how long an owner and its rivals wait for each other.
+type Owner { id: AttemptId, home: u8, haste: Haste, patience: Patience }
 
 type AttemptId = tasks.Notify
 
@@ -72,14 +53,10 @@ spec fn may_follow(id: AttemptId, plan: Frozen<Plan>?) -> Bool {
     or any Store.interrupt(_, asked) returned found { asked == id and identical(found, plan) }
 }
 
-fn Attempt.begin(
-  home: Variable,
-  patience: Size,
-  haste: Haste = :unhurried,
-  writers_patience: Size = brief_patience,
-) -> Attempt uses Store {
+fn Attempt.begin(home: Variable, patience: Patience, haste: Haste = :unhurried) -> Attempt
+    uses Store {
   id = Store.begin(home.shard())
-  Attempt { owner: Owner { id, home: u8(home.shard()), haste, patience, writers_patience } }
+  Attempt { owner: Owner { id, home: u8(home.shard()), haste, patience } }
 }
 
 // Makes `unknowns`, which are all held, take effect. Returns false if another thread has ended the
@@ -139,7 +116,7 @@ fn Variable.try_settle(self, owner: Owner) -> Bool {
 fn Variable.wait_out(self, owner: Owner, waiter: Owner? = none) -> Bool {
   claim before Store.settle(_, _, id, plan) { may_follow(id, plan) }
 
-  for _ in 0..(waiter?.patience_for(owner) else owner.patience) {
+  for _ in 0..looks_to_wait(waiter, owner) {
     if @try_settle(owner) { return true }
   }
 

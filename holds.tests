@@ -121,7 +121,7 @@ test "threads with no patience still bind all or nothing, and wake the waiters" 
   } else {
     left = node("f", copy orders[core][..])
     right = node("f", List.filled(3, Term.number(core)))
-    transact_locked(Unification { left, right }, variable_of(x), 1) is none
+    transact_locked(Unification { left, right }, variable_of(x), Patience(1)) is none
   }))
 
   expect winners.count(has_won => has_won) == 1
@@ -163,10 +163,10 @@ Unlucky is Transaction {
 test "a call may lose any number of times, and then a Writer waits for it but a fallback doesn't" {
   (x, one) = (unknowns(1)[0], Term.number(1))
   unlucky = Unlucky { inner: Unification { left: x, right: one }, runs: each(10, 100) }
-  owner = transact_locked(unlucky, variable_of(x), 1 << 20) else panic("it ran locked")
+  owner = transact_locked(unlucky, variable_of(x), Patience(1 << 20)) else panic("it ran locked")
   expect peek(x) == one
   waits = [Haste.writer, :fallback].map(
-    haste => Attempt.begin(variable_of(x), 1, haste).owner.patience_for(owner)
+    haste => looks_to_wait(Attempt.begin(variable_of(x), Patience(1), haste).owner, owner)
   )
-  expect waits == [owner.patience, brief_patience]
+  expect waits == [owner.patience.looks, brief_looks]
 }

@@ -127,7 +127,7 @@ test "a commit that holds its unknowns during another call keeps the marks" (_se
     for _ in 0..6 {
       (left, right) = draw_equation()
       {
-        attempt = Attempt.begin(audit.variables[0], 1)
+        attempt = Attempt.begin(audit.variables[0], Patience(1))
         var draft = Draft { view: :holding(attempt.owner) }
         agrees = draft.unify(variables.term(left), variables.term(right)) is none
         (a, b) = draw_equation()

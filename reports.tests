@@ -322,7 +322,11 @@ test "asking wakes no worker, even if it has to lock their unknowns to read them
       report = team.ask()
       (events, requests) = (Store.tell_roster.calls.size, Store.tell_waiters.calls.size)
       expect count_rings([report.blocked[0].bell], () => {
-        _ = transact_locked(Heirs { variables: [x, y].map(variable_of) }, variable_of(x), 1)
+        _ = transact_locked(
+          Heirs { variables: [x, y].map(variable_of) },
+          variable_of(x),
+          Patience(1),
+        )
         expect team.ask(0s) == report
       }) == [0]
 

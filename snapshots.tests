@@ -123,14 +123,15 @@ test "a long call that only reads lets go of its holds, and takes no more" {
   (row, home) = (node("row", copy all), variable_of(all[0]))
   match each(0..3) {
     0 => {
-      expect transact_locked(Resolution { term: row }, home, 1) == row
+      expect transact_locked(Resolution { term: row }, home, Patience(1)) == row
     }
     1 => {
-      expect transact_locked(Unification { left: row, right: :number(1) }, home, 1)?.left == row
+      expect transact_locked(Unification { left: row, right: :number(1) }, home, Patience(1))?.left
+        == row
     }
     else => {
       variables = all.map(term => variable_of(term))
-      expect transact_locked(Heirs { variables }, home, 1).keys() == variables
+      expect transact_locked(Heirs { variables }, home, Patience(1)).keys() == variables
     }
   }
 
