@@ -28,13 +28,14 @@ type Tally {
   // The earliest position where each has been met, and how many blocks they then had beyond those.
   earliest: Map<StreamId, Size> = Map(),
   ahead: Int = 0,
-  // How many blocks' worth of variables the first draft read, if that lost.
-  first_run: Size = 0,
+  // How many blocks' worth of variables the first draft read, once that has lost.
+  first_run: Size? = none,
   // A count visits each stream's gate, so there are as many blocks from one count to the next.
   next_count: Size = 0,
 }
 
-fn Tally.start_again(edit self) {
+fn Tally.start_again(edit self, reads: Size) {
+  if @first_run is none { @first_run = reads / block_size }
   @blocks.clear()
   @next_count = 0
 }
@@ -60,11 +61,14 @@ fn Tally.outrunners(edit self) -> List<StreamId> {
     growth += added
   }
 
-  if growth > max(@ahead, @first_run) { grown } else { [] }
+  if growth > max(@ahead, @first_run else 0) { grown } else { [] }
 }
 
 unique type Paused { stream: StreamId, pause: Pause }
   cleanup Store.remove_pause(stream.shard(), stream, pause)
+
+// The call's draft has lost, after reading this many variables. Its pauses stay for the next one.
+fn Chase.start_again(edit self, reads: Size) { @tally.start_again(reads) }
 
 // A draft calls this with each cell that it reads, so the scout only keeps pace with it. That way a
 // call which needs little of a long stream stays short.

@@ -94,15 +94,10 @@ test "a call that runs again pauses a Writer that has outrun it, before it reads
   var draft = Draft { chase: Chase { roots: [stream] } }
   _ = draft.resolve(stream)
   (first_run, sent) = (each(0, 30), each(1, 25, 35))
-  draft.chase.tally.first_run = first_run
+  draft.reads = first_run * block_size
   send_blocks(edit writer, sent)
   before = Store.stream_of.calls.size
-  _ = transact_locked(
-    Resolution { term: stream },
-    variable_of(stream),
-    Patience(1),
-    take draft.chase,
-  )
+  _ = transact_locked(Resolution { term: stream }, variable_of(stream), Patience(1), draft)
   expect Store.add_pause.calls.size == Int(sent > max(20, first_run))
   expect Store.stream_of.calls[before].args.variable.block() == 0
 }

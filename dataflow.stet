@@ -11,7 +11,7 @@ import ./waiters { Bell, Request, Waiters, ring, ring_all, rings }
 import ./watches { Watches }
 
 part terms, names, variables, cells, pages, packing, store, shards, operations, binding
-part holds, patience, snapshots, drafts, resolving, unifying
+part holds, patience, snapshots, drafts, transactions, resolving, unifying
 part mentions, trials, occurs, exports, filling, walks, waiting, streams, chases
 part rosters, teams, reports, releases, fallbacks
 

@@ -205,12 +205,13 @@ fn Draft.switch_to_snapshot(edit self) fails Stale {
   @view = :snapshot(snapshot)
 }
 
-// Returns false, and changes nothing, if the draft is stale or another commit is in its way.
-fn Draft.commit(take self) -> Bool {
+// Returns false, and changes nothing in the store, if the draft is stale or another commit is in
+// its way. Either way, it may give up its unknowns, so it can't be committed again.
+fn Draft.commit(edit self) -> Bool {
   // If it has changes and returns true, the store has accepted them.
-  claim if result and @has_changes() {
-    (any Store.commit(_, unknowns) returned true { identical(unknowns, @unknowns) })
-      or any Attempt.decide(_, unknowns) returned true { identical(unknowns, @unknowns) }
+  claim if result and (old self).has_changes() {
+    (any Store.commit(_, unknowns) returned true { identical(unknowns, old @unknowns) })
+      or any Attempt.decide(_, unknowns) returned true { identical(unknowns, old @unknowns) }
   }
 
   if not @has_changes() { return @is_current() }
@@ -226,7 +227,18 @@ fn Draft.commit(take self) -> Bool {
     }
   }
 
-  attempt.decide(take @unknowns)
+  attempt.decide(replace(edit @unknowns, Map()))
+}
+
+// Like `commit`, for a draft whose unknowns were held by `attempt` as it read them.
+fn Draft.commit_held(edit self, attempt: Attempt) -> Bool {
+  if @has_changes() { attempt.decide(replace(edit @unknowns, Map())) } else { @is_current() }
+}
+
+// Returns the draft that follows one that has lost. All that it keeps is the chase.
+fn Draft.start_again(take self, owner: Owner) -> Draft {
+  @chase.start_again(@reads)
+  Draft { view: :holding(owner), chase: take @chase }
 }
 
 fn Draft.first_unknown(self) -> Variable {
@@ -260,59 +272,4 @@ fn heir_of(variable: Variable, unknowns: Map<Variable, Entry>) -> Variable? {
   }
 
   if unknowns[heir].cell is :unknown(_) { heir } else { none }
-}
-
-// Work that may have to be done again, on a new draft.
-trait Transaction {
-  type Answer: Owned
-  terms(self) -> List<Term>
-  haste(self) -> Haste { :unhurried }
-  run(self, edit draft: Draft) -> Self.Answer
-}
-
-// Runs `transaction` as if no other thread ran meanwhile.
-fn transact<T: Transaction>(transaction: T) -> T.Answer {
-  var draft = Draft { chase: Chase { roots: transaction.terms() } }
-  answer = transaction.run(edit draft)
-  if draft.unknowns.is_empty() { return answer }
-  (home, patience) = (draft.first_unknown(), Patience.for_reads(draft.reads))
-  findings = replace(edit draft.findings, Findings {})
-  var chase = replace(edit draft.chase, Chase {})
-  chase.tally.first_run = draft.reads / block_size
-  if not draft.commit() { return transact_locked(transaction, home, patience, chase) }
-  findings.remember()
-  answer
-}
-
-// A transaction could lose every race, as it would to the writer of a stream that it reads.
-// So after one loss it holds its unknowns as it runs. Each time that someone ends its attempt,
-// it asks for more patience, until that's enough for it to finish.
-fn transact_locked<T: Transaction>(
-  transaction: T,
-  home: Variable,
-  first_patience: Patience,
-  take first_chase: Chase = Chase {},
-) -> T.Answer {
-  var patience = first_patience, chase = first_chase
-  loop {
-    attempt = Attempt.begin(home, patience, transaction.haste())
-    chase.tally.start_again()
-    var draft = Draft { view: :holding(attempt.owner), chase }
-    answer = transaction.run(edit draft)
-    chase = replace(edit draft.chase, Chase {})
-    is_done = if draft.has_changes() {
-      attempt.decide(take draft.unknowns)
-    } else {
-      draft.is_current()
-    }
-
-    if is_done {
-      // Its variables have to be settled before they can be marked.
-      _ = take attempt
-      draft.findings.remember()
-      return answer
-    }
-
-    patience = patience.after_loss()
-  }
 }
