@@ -54,7 +54,7 @@ inline fn apply_draft(edit shard: Shard, key: Int, unknowns: Map<Variable, Entry
         if _rest.get(each)?.cell is some(:joined(_) | :bound(_)) {
           identical(shard.waiting.get(number), some(waiters))
         } else {
-          shard.has_served(waiters, fate_in(unknowns, each), none)
+          shard.has_handed_on(waiters, fate_in(unknowns, each), none)
         }
       }
     }
@@ -63,9 +63,9 @@ inline fn apply_draft(edit shard: Shard, key: Int, unknowns: Map<Variable, Entry
     if entry.cell is not :unknown(_) { shard.histories.note(:now, variable.number) }
     waiters = shard.write(variable, entry.cell) else continue
     if heir_of(variable, unknowns) is some(heir) {
-      shard.pass_on(heir, waiters)
+      shard.give_to_heir(heir, waiters)
     } else {
-      waiters.release()
+      waiters.wake()
     }
   }
 
@@ -102,10 +102,10 @@ inline fn apply_plan(
   _ = shard.write(variable, cell)
   waiters = decided.handover.inherited.get(variable) else return
   shard.flag(variable, waited_flag)
-  _ = shard.waiting.get_or_insert(variable.number, Waiters()).merge(waiters)
+  _ = shard.waiting.get_or_insert(variable.number, Waiters()).inherit(waiters)
 }
 
-// If the variable stops being an unknown, this returns its waiters, to be woken or passed on.
+// If the variable stops being an unknown, this returns its waiters, to be handed on.
 fn Shard.write(edit self, variable: Variable, cell: Cell) -> Waiters? {
   claim variable.store == @store
   claim if cell is :unknown(_) | :held(_, _) { binds_nothing(old @pages, @pages) }
@@ -164,9 +164,12 @@ fn Shard.write(edit self, variable: Variable, cell: Cell) -> Waiters? {
   if before.has(waited_flag) { @waiting.swap_remove(variable.number) } else { none }
 }
 
-fn Shard.pass_on(edit self, heir: Variable, waiters: Waiters) {
-  claim @is_flagged(heir.number) and @has_taken_in(heir.number, waiters)
-  claim if (old @waiting).get(heir.number) is some(own) { @has_taken_in(heir.number, own) }
+fn Shard.give_to_heir(edit self, heir: Variable, waiters: Waiters) {
+  claim @is_flagged(heir.number) and @has_inherited_and_woken(heir.number, waiters)
+  claim if (old @waiting).get(heir.number) is some(own) {
+    @has_inherited_and_woken(heir.number, own)
+  }
+
   claim every number: Size {
     number == heir.number or identical(@waiting.get(number), (old @waiting).get(number))
   }
@@ -178,5 +181,5 @@ fn Shard.pass_on(edit self, heir: Variable, waiters: Waiters) {
   claim only_flags_in(old self, self)
 
   @flag(heir, waited_flag)
-  @waiting.get_or_insert(heir.number, Waiters()).absorb(waiters)
+  @waiting.get_or_insert(heir.number, Waiters()).inherit_and_wake(waiters)
 }

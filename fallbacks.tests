@@ -180,7 +180,7 @@ test "a detached enrollment keeps its fallback, for the thread that drops it unu
   expect resolve(ta) == list_of(int)
 }
 
-test "a worker is running for as long as its enrollment is detached, and fails once that's dropped" {
+test "a worker is running while its enrollment is detached, and fails once that's dropped" {
   (t, team) = (unknowns(1)[0], Team())
   detached = team.enroll("a", t, error).detach()
   expect team.ask(100ms) fails :timed_out

@@ -25,18 +25,21 @@ type Progress = running | decided(Frozen<Plan>) | over
 type Plan { unknowns: Map<Variable, Entry>, handover: Handover, after: List<SnapshotId> }
 
 // What becomes of a plan's waiters. `inherited` has those that each unknown that's left is to
-// take in. `due` has the bells of all who are to wake.
+// inherit. `due` has the bells of all who are to wake.
 type Handover { inherited: Map<Variable, Waiters> = Map(), due: Set<Bell> = Set() }
 
 // Adds the waiters of a variable that ends up as `heir`, or else with a value.
 fn Handover.add(edit self, waiters: Waiters, heir: Variable?) {
-  claim @serves(waiters, if heir is some(unknown) { :asleep_on(unknown.number) } else { :woken })
+  claim @will_hand_on(
+    waiters,
+    if heir is some(unknown) { :asleep_on(unknown.number) } else { :woken },
+  )
   claim every others: Waiters, fate: Fate {
-    @serves(others, fate) or not (old self).serves(others, fate)
+    @will_hand_on(others, fate) or not (old self).will_hand_on(others, fate)
   }
 
   unknown = heir else return @due.add_all(waiters.bells())
-  @due.add_all(@inherited.get_or_insert(unknown, Waiters()).merge(waiters))
+  @due.add_all(@inherited.get_or_insert(unknown, Waiters()).inherit(waiters))
 }
 
 type Holding = held | changed | busy(Owner)
@@ -62,15 +65,15 @@ fn Attempt.begin(home: Variable, patience: Patience, haste: Haste = :unhurried) 
 // Makes `unknowns`, which are all held, take effect. Returns false if another thread has ended the
 // attempt, or takes a snapshot at that very moment.
 fn Attempt.decide(self, take unknowns: Map<Variable, Entry>) -> Bool {
-  // The plan wakes or passes on the waiters of each variable, as the store gave them.
+  // The plan hands on the waiters of each variable, as the store gave them.
   claim before Store.decide(_, _, plan) {
     identical(plan.unknowns, unknowns)
-      and every variable, _ in unknowns { plan.handover.covers(variable, unknowns) }
+      and every variable, _ in unknowns { plan.handover.includes(variable, unknowns) }
   }
 
   var handover = Handover {}
   for variable, entry in unknowns {
-    invariant every each, _ in unknowns { _rest.has(each) or handover.covers(each, unknowns) }
+    invariant every each, _ in unknowns { _rest.has(each) or handover.includes(each, unknowns) }
 
     // Many may wait for the value of one that stays unknown, and they can stay where they are.
     found = if entry.cell is :unknown(_) {

@@ -260,7 +260,7 @@ test "a cycle is found under any one of more values than a trial remembers searc
 
 // The search has begun to record its visits by the time that it meets z's value, first by itself
 // and then inside y's. Skipping it the second time mustn't make y's value seem complete.
-test "a cycle is found through a value whose only unknown is under a node that was searched before" {
+test "a cycle is found through a value whose only unknown is under a node that was visited" {
   var supply = Supply()
   [u, z, y, p, own] = List.filled_by(5, _ => supply.fresh()) else panic("there are five")
   unify(z, list_of(u))

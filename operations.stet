@@ -110,7 +110,7 @@ pub Shard is Store {
     // Waiters follow its joins to an unknown, or are woken if those lead to a value.
     claim if result is :agreed(unrung) and (old self).knows_its_waiters() {
       every number, waiters in old @waiting {
-        @has_served(waiters, fate_on(@pages, number), unrung)
+        @has_handed_on(waiters, fate_on(@pages, number), unrung)
       }
     }
 
@@ -130,7 +130,7 @@ pub Shard is Store {
     // Waiters follow the joins to an unknown, or are woken if those lead to a value.
     claim if result and (old self).knows_its_waiters() {
       every number, waiters in old @waiting {
-        @has_served(waiters, fate_in(unknowns, Variable { store: @store, number }), none)
+        @has_handed_on(waiters, fate_in(unknowns, Variable { store: @store, number }), none)
       }
     }
 
@@ -190,21 +190,21 @@ pub Shard is Store {
       binds_nothing(old @pages, @pages) and identical(@waiting, old @waiting)
     }
 
-    // Otherwise it writes what the plan says, and an heir takes in the waiters that it inherits.
+    // Otherwise it writes what the plan says, and an heir inherits the waiters that it was left.
     claim if was_held and plan is some(decided) {
       decided.unknowns.get(variable) is some(entry)
         and @has_written(variable, entry.cell)
         and if decided.handover.inherited.get(variable) is some(waiters) {
-          @waiting.get(variable.number) is some(now) and now.covers(waiters)
+          @waiting.get(variable.number) is some(now) and now.has_inherited(waiters)
         }
     }
 
     // Every other variable keeps its waiters, and so does this one if it's still an unknown.
     claim every number, waiters in old @waiting {
-      @has_taken_in(number, waiters)
+      @has_inherited_and_woken(number, waiters)
         or (number == variable.number
           and (binding_in(@pages, variable) is not none
-            or (@waiting.get(number) is some(now) and now.covers(waiters))))
+            or (@waiting.get(number) is some(now) and now.has_inherited(waiters))))
     }
 
     apply_plan(edit self, key, variable, id, plan)
@@ -239,7 +239,7 @@ pub Shard is Store {
     // Nobody is lost unless someone leaves, and a held variable's waiters stay as its plan has
     // them.
     claim request is :leave(_)
-      or every number, waiters in old @waiting { @has_taken_in(number, waiters) }
+      or every number, waiters in old @waiting { @has_inherited_and_woken(number, waiters) }
     claim every id: AttemptId {
       result is :busy(_) or not (old self).is_held_by(variable, id)
     }

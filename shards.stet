@@ -34,19 +34,19 @@ pub locked type Shard {
   // An unknown never loses a mark. `write` and `settle` go by a draft, whose entries keep theirs.
   claim every method except [write, settle] { keeps_marks_in(old @pages, @pages) }
   // Nobody is left asleep on a variable that's bound or joined.
-  claim every method except [conclude, move_waiters] {
+  claim every method except [conclude, hand_on] {
     if (old self).knows_its_waiters() { @knows_its_waiters() }
   }
   // Only these touch the waiters, and each has claims that say how.
   claim every method except [
     try_unify,
     conclude,
-    move_waiters,
+    hand_on,
     commit,
     decide,
     settle,
     write,
-    pass_on,
+    give_to_heir,
     tell_waiters,
   ] { identical(@waiting, old @waiting) and ring never called }
   // A variable is only watched while it has waiters, so never once it's bound or joined.

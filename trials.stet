@@ -166,7 +166,7 @@ fn Shard.conclude(edit self, row: Size) -> Bell? {
   claim if is_ready { @knows_its_waiters() }
   claim if is_ready {
     every number, waiters in old @waiting {
-      @has_served(waiters, fate_on(old @pages, number), result)
+      @has_handed_on(waiters, fate_on(old @pages, number), result)
     }
   }
 
@@ -182,7 +182,7 @@ fn Shard.conclude(edit self, row: Size) -> Bell? {
         if @waiting.has(number) and not (old self).is_unknown(number) {
           identical(@waiting.get(number), some(waiters))
         } else {
-          @has_served(waiters, fate_on(old @pages, number), unrung)
+          @has_handed_on(waiters, fate_on(old @pages, number), unrung)
         }
       }
     }
@@ -199,8 +199,8 @@ fn Shard.conclude(edit self, row: Size) -> Bell? {
         }
       }
 
-      waiters = @move_waiters(row, change.slot) else continue
-      if unrung is none { unrung = waiters.release_but_one() } else { waiters.release() }
+      waiters = @hand_on(row, change.slot) else continue
+      if unrung is none { unrung = waiters.wake_but_one() } else { waiters.wake() }
     }
   }
 
@@ -218,8 +218,8 @@ inline fn Shard.confirm_mention(edit self, row: Size, slot: Size) {
   @pages[row].set(slot, marked)
 }
 
-// Passes a variable's waiters on to its heir, or returns them if it has a value.
-fn Shard.move_waiters(edit self, row: Size, slot: Size) -> Waiters? {
+// Gives a variable's waiters to its heir. If it has a value, this returns them to be woken.
+fn Shard.hand_on(edit self, row: Size, slot: Size) -> Waiters? {
   proved require row < @pages.size
     and slot < @pages[row].words.size
     and not @pages[row].is_unknown(slot)
@@ -231,10 +231,13 @@ fn Shard.move_waiters(edit self, row: Size, slot: Size) -> Waiters? {
       or identical(@waiting.get(number), (old @waiting).get(number))
   }
 
-  claim every number, waiters in old @waiting { number == moved or @has_taken_in(number, waiters) }
+  claim every number, waiters in old @waiting {
+    number == moved or @has_inherited_and_woken(number, waiters)
+  }
+
   claim if (old @waiting).get(moved) is some(waiters) {
     match fate_on(old @pages, moved) {
-      :asleep_on(heir) => @has_taken_in(heir, waiters)
+      :asleep_on(heir) => @has_inherited_and_woken(heir, waiters)
       :woken => identical(result, some(waiters))
       :stranded | :unclear => true
     }
@@ -250,7 +253,7 @@ fn Shard.move_waiters(edit self, row: Size, slot: Size) -> Waiters? {
   waiters = try @waiting.swap_remove(@pages[row].variable(slot).number)
   (last, word) = @pages[row].follow(slot)
   if not word.is_open() { return waiters }
-  @pass_on(@pages[row].variable(last), waiters)
+  @give_to_heir(@pages[row].variable(last), waiters)
   none
 }
 

@@ -1,4 +1,12 @@
 // The tasks that are asleep on an unknown, and on all those that have been joined to it.
+//
+// Once an unknown is bound or joined, its waiters are *handed on*. If it has a value, they're
+// *woken*. Otherwise the unknown that now stands for it is its *heir*, and *inherits* them. If
+// either of the two was needed, those who wait for a need are then woken too.
+//
+// A trial or a commit does that waking as it hands them on. A plan works it out beforehand, and
+// keeps the bells that are *due* until it takes effect. So claims say `has` of what's done, and
+// `will` of what's due.
 
 import tasks
 
@@ -48,8 +56,24 @@ internal fn Waiters.handle(edit self, request: Request) {
   }
 }
 
-// Takes in the waiters of an unknown that has been joined to this one.
-internal fn Waiters.absorb(edit self, other: Waiters) {
+// Adds the waiters of an unknown that has been joined to this one. Returns the bells that are due.
+internal fn Waiters.inherit(edit self, other: Waiters) -> Set<Bell> {
+  claim @is_needed == (old @is_needed or other.is_needed)
+  claim every bell: Bell {
+    spec was_waiting = (old @for_need).has(bell) or other.for_need.has(bell)
+    @for_value.has(bell) == ((old @for_value).has(bell) or other.for_value.has(bell))
+      and @for_need.has(bell) == (was_waiting and not @is_needed)
+      and result.has(bell) == (was_waiting and @is_needed)
+  }
+
+  @for_value.add_all(other.for_value)
+  @for_need.add_all(other.for_need)
+  @is_needed = @is_needed or other.is_needed
+  if @is_needed { replace(edit @for_need, Set()) } else { Set() }
+}
+
+// Like `inherit`, but rings the bells that are due.
+internal fn Waiters.inherit_and_wake(edit self, other: Waiters) {
   claim every bell: Bell {
     @for_value.has(bell) == ((old @for_value).has(bell) or other.for_value.has(bell))
   }
@@ -63,23 +87,7 @@ internal fn Waiters.absorb(edit self, other: Waiters) {
       and rings(bell) == Int(was_waiting and @is_needed)
   }
 
-  ring_all(@merge(other))
-}
-
-// Like `absorb`, but returns the bells in place of ringing them.
-internal fn Waiters.merge(edit self, other: Waiters) -> Set<Bell> {
-  claim @is_needed == (old @is_needed or other.is_needed)
-  claim every bell: Bell {
-    spec was_waiting = (old @for_need).has(bell) or other.for_need.has(bell)
-    @for_value.has(bell) == ((old @for_value).has(bell) or other.for_value.has(bell))
-      and @for_need.has(bell) == (was_waiting and not @is_needed)
-      and result.has(bell) == (was_waiting and @is_needed)
-  }
-
-  @for_value.add_all(other.for_value)
-  @for_need.add_all(other.for_need)
-  @is_needed = @is_needed or other.is_needed
-  if @is_needed { replace(edit @for_need, Set()) } else { Set() }
+  ring_all(@inherit(other))
 }
 
 // Returns all but those who wait for a value.
@@ -96,7 +104,7 @@ internal fn Waiters.bells(self) -> Set<Bell> {
 }
 
 // Wakes everyone, because a value has arrived.
-internal fn Waiters.release(take self) {
+internal fn Waiters.wake(take self) {
   claim every bell: Bell {
     rings(bell) == Int((old @for_value).has(bell)) + Int((old @for_need).has(bell))
   }
@@ -105,8 +113,8 @@ internal fn Waiters.release(take self) {
   ring_all(@for_need)
 }
 
-// Like `release`, but may leave one bell for the caller to ring.
-internal fn Waiters.release_but_one(take self) -> Bell? {
+// Like `wake`, but may leave one bell for the caller to ring.
+internal fn Waiters.wake_but_one(take self) -> Bell? {
   claim every bell: Bell {
     rings(bell) + Int(result == bell)
       == Int((old @for_value).has(bell)) + Int((old @for_need).has(bell))
@@ -119,7 +127,7 @@ internal fn Waiters.release_but_one(take self) -> Bell? {
   }
 
   if last is some(bell) { @for_value.swap_remove(bell) }
-  @release()
+  @wake()
   last
 }
 
@@ -134,25 +142,24 @@ internal spec fn Waiters.count(self, bell: Bell) -> Int {
   Int(@for_value.has(bell)) + Int(@for_need.has(bell))
 }
 
-// Everyone in `other` is here, unless they were waiting for a need and have been woken by it.
-internal spec fn Waiters.has_taken_in(self, other: Waiters) -> Bool {
-  (@is_needed or not other.is_needed) and every bell: Bell {
-    (@for_value.has(bell) or not other.for_value.has(bell))
-      and (@for_need.has(bell) or not other.for_need.has(bell) or (@is_needed and rings(bell) > 0))
-  }
-}
-
 // Everyone in `other` is here, unless they were waiting for a need that has come.
-internal spec fn Waiters.covers(self, other: Waiters) -> Bool {
+internal spec fn Waiters.has_inherited(self, other: Waiters) -> Bool {
   (@is_needed or not other.is_needed) and every bell: Bell {
     (@for_value.has(bell) or not other.for_value.has(bell))
       and (@for_need.has(bell) or not other.for_need.has(bell) or @is_needed)
   }
 }
 
-// Each of `other`'s bells is here, or else is `due` to be rung.
-internal spec fn Waiters.accounts_for(self, other: Waiters, due: Set<Bell>) -> Bool {
-  @covers(other) and every bell: Bell {
+// Those who aren't here have been woken.
+internal spec fn Waiters.has_inherited_and_woken(self, other: Waiters) -> Bool {
+  @has_inherited(other) and every bell: Bell {
+    @for_need.has(bell) or not other.for_need.has(bell) or rings(bell) > 0
+  }
+}
+
+// Those who aren't here are `due` to be woken.
+internal spec fn Waiters.has_inherited_and_will_wake(self, other: Waiters, due: Set<Bell>) -> Bool {
+  @has_inherited(other) and every bell: Bell {
     @for_need.has(bell) or not other.for_need.has(bell) or due.has(bell)
   }
 }

@@ -1,4 +1,5 @@
 // The words for claims about what becomes of a shard's waiters. Only claims use these.
+// waiters.stet says what it means to hand waiters on, to inherit them and to wake them.
 
 part of dataflow
 
@@ -36,8 +37,8 @@ spec fn wakes_once(before: Map<Size, Waiters>, after: Map<Size, Waiters>, unrung
 }
 
 // The unknown with this number has all of `waiters`, and their need.
-spec fn Shard.has_taken_in(self, number: Int, waiters: Waiters) -> Bool {
-  @waiting.get(number) is some(heirs) and heirs.has_taken_in(waiters)
+spec fn Shard.has_inherited_and_woken(self, number: Int, waiters: Waiters) -> Bool {
+  @waiting.get(number) is some(heirs) and heirs.has_inherited_and_woken(waiters)
 }
 
 // Returns the variable at the end of the plan's joins, if that's at most `links` of them away.
@@ -57,20 +58,21 @@ spec fn fate_in(unknowns: Map<Variable, Entry>, variable: Variable) -> Fate {
   if unknowns.get(last)?.cell is some(:unknown(_)) { :asleep_on(last.number) } else { :woken }
 }
 
-spec fn Shard.has_served(self, waiters: Waiters, fate: Fate, unrung: Bell?) -> Bool {
+// The waiters are where `fate` says that they belong, though the caller may have `unrung` to ring.
+spec fn Shard.has_handed_on(self, waiters: Waiters, fate: Fate, unrung: Bell?) -> Bool {
   match fate {
-    :asleep_on(number) => @has_taken_in(number, waiters)
+    :asleep_on(number) => @has_inherited_and_woken(number, waiters)
     :woken => waiters.are_woken(unrung)
     :stranded => false
     :unclear => true
   }
 }
 
-// It wakes the waiters, or keeps them for the unknown that they belong with.
-spec fn Handover.serves(self, waiters: Waiters, fate: Fate) -> Bool {
+// Like `has_handed_on`, of what's to happen once the plan takes effect and is settled.
+spec fn Handover.will_hand_on(self, waiters: Waiters, fate: Fate) -> Bool {
   match fate {
     :asleep_on(number) => any heir, all in @inherited {
-      heir.number == number and all.accounts_for(waiters, @due)
+      heir.number == number and all.has_inherited_and_will_wake(waiters, @due)
     }
     :woken => every bell: Bell { waiters.count(bell) == 0 or @due.has(bell) }
     :stranded => false
@@ -78,17 +80,17 @@ spec fn Handover.serves(self, waiters: Waiters, fate: Fate) -> Bool {
   }
 }
 
-// The store has been asked for the variable's waiters, and any that it gave are served. If the
-// variable stays unknown, that leaves out those who wait for its value.
-spec fn Handover.covers(self, variable: Variable, unknowns: Map<Variable, Entry>) -> Bool {
+// The store has been asked for the variable's waiters, and any that it gave will be handed on.
+// If the variable stays unknown, that leaves out those who wait for its value.
+spec fn Handover.includes(self, variable: Variable, unknowns: Map<Variable, Entry>) -> Bool {
   fate = fate_in(unknowns, variable)
   if unknowns.get(variable)?.cell is some(:unknown(_)) {
     any Store.need_of(_, asked) returned found {
-      asked == variable and if found is some(waiters) { @serves(waiters, fate) }
+      asked == variable and if found is some(waiters) { @will_hand_on(waiters, fate) }
     }
   } else {
     any Store.waiters_of(_, asked) returned found {
-      asked == variable and if found is some(waiters) { @serves(waiters, fate) }
+      asked == variable and if found is some(waiters) { @will_hand_on(waiters, fate) }
     }
   }
 }
