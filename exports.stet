@@ -19,7 +19,8 @@ const max_trials = 6
 // Runs a trial, and each time that it needs to know about other pages, finds out and runs it again.
 // If it ends with a snag, the unification has to be done on a draft.
 inline fn unify_by_trials(left: Term, right: Term) -> Outcome {
-  if left.is_long_atom() or right.is_long_atom() { return :snagged(:too_hard) }
+  // The store's operation may copy its arguments, and a trial copies a clash's sides.
+  if left.is_slow_to_copy() or right.is_slow_to_copy() { return :snagged(:too_hard) }
   home = home_of(left, right) else return :snagged(:too_hard)
   outcome = Store.try_unify(home.shard(), home, left, right, [])
   if outcome is :snagged(snag) { retry_trials(home, snag, left, right) } else { outcome }

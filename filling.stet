@@ -37,7 +37,8 @@ fn Page.fill_in(self, term: Term) -> Filled? {
 }
 
 fn Page.fill(self, edit filling: Filling, term: Term) -> Term? {
-  if term.has_long_name() { return none }
+  // The answer gets a copy of the name, and a box has to be opened.
+  if is_long(term.top_name()) { return none }
 
   // allow(may-not-terminate): each node spends steps, and `start_node` stops when they run out.
   match term {

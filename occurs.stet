@@ -17,7 +17,8 @@ fn Page.store(edit self, edit trial: Trial, value: Term) -> Word fails Snag {
   word = if @pack(value) is some(start) {
     trial.spend(value.weight())
     Word.packed(start).complete_if(value.is_ground() or @touch_from(edit trial, start))
-  } else if value.is_ground() and not value.is_long_atom() {
+  } else if value.is_ground() and not value.is_slow_to_copy() {
+    // Each read copies a kept value, so a long atom is left to a draft, which boxes it.
     @keep(value, true)
   } else {
     fail Snag.too_hard

@@ -7,7 +7,8 @@ part of dataflow
 
 pub type Term = unknown(Variable) | number(Int) | atom(Text) | node(Frozen<Node>)
 
-// A name with one or more arguments. Make one with `node`.
+// A name and its arguments. Make one with `node`. Any that a caller sees has at least one argument.
+// Inside the package, one with none is the box of a long atom, as names.stet explains.
 pub type Node {
   pub readonly name: Text,
   pub readonly args: List<Term>,
@@ -23,6 +24,10 @@ type NodeId = tasks.Notify
 // Returns the term `name(args)`. With no arguments, that's the atom `name`.
 pub inline fn node(take name: Text, take args: List<Term>) -> Term uses tasks {
   if args.is_empty() { return :atom(name) }
+  :node(Frozen.of(Node(name, args, NodeId.new())))
+}
+
+inline fn Node.new(take name: Text, take args: List<Term>, id: NodeId) -> Node {
   var newest = no_variable, total = weight_of(name)
   for arg in args {
     match arg {
@@ -39,8 +44,7 @@ pub inline fn node(take name: Text, take args: List<Term>) -> Term uses tasks {
     }
   }
 
-  weight = u32(min(total, heaviest))
-  :node(Frozen.of(Node { name, args, id: NodeId.new(), newest, weight }))
+  Node { name, args, id, newest, weight: u32(min(total, heaviest)) }
 }
 
 // A term's weight is about what it costs to copy in full. It's the number of its parts as it's

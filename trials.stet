@@ -143,7 +143,7 @@ fn Page.side(self, whole: Term, path: [Size]) -> Term? {
     }
 
     :node(inner) = term else return none
-    if inner.args[position].is_long_atom() { return none }
+    if inner.args[position].is_slow_to_copy() { return none }
     term = copy inner.args[position]
   }
 
@@ -357,7 +357,7 @@ inline fn Page.meet(edit self, edit trial: Trial, left: Term, right: Term) fails
   if left is :unknown(variable) { return @meet_variable(edit trial, variable, right) }
   if right is :unknown(variable) { return @meet_variable(edit trial, variable, left) }
 
-  if left.has_long_name() { fail Snag.too_hard }
+  refuse_to_compare_if_long(left.top_name())
   if not is_same_leaf(left, right) { fail Snag.refused(:mismatch) }
 }
 
@@ -368,7 +368,7 @@ fn Page.meet_nodes(edit self, edit trial: Trial, left: Node, right: Node) fails 
   @has_mixed_nodes =
     proof_only(@has_mixed_nodes or (left.id == right.id and left.shape() != right.shape()))
   if left.id == right.id { return }
-  if is_long(left.name) { fail Snag.too_hard }
+  refuse_to_compare_if_long(left.name)
   if not left.has_shape_of(right) { fail Snag.refused(:mismatch) }
   trial.spend(steps_per_node + left.args.size)
   for at, arg in left.args {
