@@ -57,7 +57,7 @@ pub fn Team.ask(self, timeout: Duration = forever) -> Report fails tasks.CancelR
       is_late = tasks.is_canceled() or tasks.sleep(rest_per_step * steps) is not :woke
       var survey = Survey { team: self, lull }
       if survey.report() is some(report) { return report }
-      if is_late { fail tasks.cancel_reason() else :timed_out }
+      if is_late { fail why_interrupted() }
       (last, steps) = (lull, survey.steps)
     }
   })
@@ -71,7 +71,7 @@ fn Team.next_lull(self, last: Lull?) -> Lull fails tasks.CancelReason {
   })
 
   if is_new and found is some(lull) { return lull }
-  fail tasks.cancel_reason() else :timed_out
+  fail why_interrupted()
 }
 
 type Survey { team: Team, lull: Lull, steps: Size = 0, horizon: Horizon = Horizon {} }
@@ -123,7 +123,7 @@ fn write_report(
 }
 
 // Returns the term's unknowns from the left, with some repeats, or none if the lull is over. It
-// doesn't use `resolve`, which would go on for as long as someone kept adding to the term.
+// doesn't use `resolve`, which can't stop partway when the lull ends or the asker's time runs out.
 fn Survey.unknowns_in(edit self, term: Term) -> List<Variable>? fails tasks.CancelReason {
   var found = List<Variable>(), pending: List<Term> = [term], visited = Visited<Piece> {}
   while pending.pop() is some(next) {

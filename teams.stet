@@ -171,14 +171,11 @@ fn is_limited(timeout: Duration) -> Bool { min(timeout, tasks.deadline_left()) <
 fn Worker.wait_on(self, variable: Variable, request: Request, wait: Wait) {
   claim if ended_as_released() { fails Released }
 
-  place = Place { variable, bell: wait.bell }
-  send(variable, request)
-  has_woken = @sleep(wait)
-  @tell_or_fail(:ended_wait)
-  if not has_woken { fail tasks.cancel_reason() else :timed_out }
-
-  // Whoever woke it has already taken the bell out.
-  place.cancel_cleanup()
+  sleep_on(variable, wait.bell, request, () => {
+    has_woken = @sleep(wait)
+    @tell_or_fail(:ended_wait)
+    has_woken
+  })
 }
 
 // Returns false if the task is canceled first. The wait's bell has to be among the waiters already.

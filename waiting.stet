@@ -8,7 +8,10 @@ pub fn wait(term: Term, timeout: Duration = forever) -> Term fails tasks.CancelR
   top = peek(term)
   :unknown(variable) = top else return top
   bell = Bell.new()
-  sleep_until(variable, bell, :await_value(bell), timeout, () => unknown_of(top) is none)
+  sleep_on(variable, bell, :await_value(bell), () => {
+    bell.wait_until(timeout, () => unknown_of(top) is none)
+  })
+
   peek(top)
 }
 
@@ -58,9 +61,7 @@ fn Vigil.keep<E>(edit self, term: Term, when_idle: fn(Vigil) fails E, when_busy:
     @finish_walk(when_busy)
 
     // News that leaves an unknown may never stop coming, so a late call only takes it once.
-    if (was_late or not has_news) and not @watched.is_empty() {
-      fail tasks.cancel_reason() else :timed_out
-    }
+    if (was_late or not has_news) and not @watched.is_empty() { fail why_interrupted() }
   }
 }
 
@@ -119,7 +120,7 @@ fn Horizon.check(edit self, variable: Variable) fails tasks.CancelReason {
   if not @is_late { return }
   key = variable.shard()
   if variable.number >= @ends.get_or_insert_by(key, () => Store.first_unused(key)) {
-    fail tasks.cancel_reason() else :timed_out
+    fail why_interrupted()
   }
 }
 
@@ -129,7 +130,7 @@ pub fn wait_needed(term: Term, timeout: Duration = forever) fails tasks.CancelRe
     uses Store, tasks {
   variable = unknown_of(term) else return
   bell = Bell.new()
-  sleep_until(variable, bell, :await_need(bell), timeout, () => is_needed(term))
+  sleep_on(variable, bell, :await_need(bell), () => bell.wait_until(timeout, () => is_needed(term)))
 }
 
 // Makes `term` needed, without waiting for its value. It doesn't touch a node's arguments.
@@ -151,20 +152,20 @@ pub fn is_needed(term: Term) -> Bool uses Store, tasks {
 // A task that gives up, or is stopped, mustn't be left among the waiters.
 unique type Place { variable: Variable, bell: Bell } cleanup send(variable, :leave(bell))
 
-fn sleep_until(
-  variable: Variable,
-  bell: Bell,
-  request: Request,
-  timeout: Duration,
-  is_ready: nonblocking fn() -> Bool,
-) {
+// Has `request` put the bell among the variable's waiters, for as long as `sleep` takes. That
+// returns whether the wait was answered.
+inline fn sleep_on<E>(variable: Variable, bell: Bell, request: Request, sleep: fn() -> Bool fails E)
+    fails E | tasks.CancelReason {
   place = Place { variable, bell }
   send(variable, request)
-  if not bell.wait_until(timeout, is_ready) { fail tasks.cancel_reason() else :timed_out }
+  if not sleep() { fail why_interrupted() }
 
-  // Whoever made it ready has already taken the bell out.
+  // Whoever answered it has already taken the bell out.
   place.cancel_cleanup()
 }
+
+// A wait that ends with no answer has been canceled, or else its own time has run out.
+fn why_interrupted() -> tasks.CancelReason { tasks.cancel_reason() else :timed_out }
 
 // Passes `request` to the waiters of the unknown that `variable` stands for now. If it has a value
 // there are none, and nothing happens.
