@@ -376,7 +376,9 @@ pub Shard is Store {
     owes: Variable?,
     take fallback: Fallback?,
   ) -> Seat {
-    seat = Seat { team, number: @rosters[team.position_in(@store)].enroll(name, owes) }
+    has_fallback = fallback is not none
+    number = @rosters[team.position_in(@store)].enroll(name, owes, has_fallback)
+    seat = Seat { team, number, has_fallback }
     if take fallback is some(given) { @fallbacks[seat] = given }
     seat
   }

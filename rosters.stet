@@ -23,7 +23,13 @@ table next_phase(phase: Phase, event: Event) -> Phase {
 }
 
 // It has a `wait` from when it first falls asleep in one, until that ends or is released.
-type Member { name: Text, owes: Variable?, phase: Phase = :enrolled, wait: Wait? = none }
+type Member {
+  name: Text,
+  owes: Variable?,
+  has_fallback: Bool,
+  phase: Phase = :enrolled,
+  wait: Wait? = none,
+}
 
 // A worker's number is the version that enrolled it, so they're in order of enrollment.
 type Roster { members: Map<Size, Member> = Map(), sleepers: Size = 0, version: Size = 0 }
@@ -74,17 +80,17 @@ fn Roster.sleeper(self, team: Team, lull: Lull, at: Size) -> SleepingWorker? {
   if @lull() != lull { return none }
   member = @members.value_at(at)
   wait = member.wait else panic("a sleeper has a wait")
-  seat = Seat { team, number: @members.key_at(at) }
+  seat = Seat { team, number: @members.key_at(at), has_fallback: member.has_fallback }
   SleepingWorker { seat, name: member.name, owes: member.owes, wait }
 }
 
 // Returns the new worker's number.
-fn Roster.enroll(edit self, take name: Text, owes: Variable?) -> Size {
+fn Roster.enroll(edit self, take name: Text, owes: Variable?, has_fallback: Bool) -> Size {
   claim every number, _ in old @members { number < result }
   claim @phase_of(result) == :enrolled and @only_changes(old self, result)
 
   @version += 1
-  @members[@version] = Member { name, owes }
+  @members[@version] = Member { name, owes, has_fallback }
   @version
 }
 

@@ -16,8 +16,8 @@ fn Team.position_in(self, store: StoreId) -> Size {
   @position
 }
 
-// A worker's place on its team's roster.
-type Seat { team: Team, number: Size }
+// A worker's place on its team's roster. One with no fallback needn't ask the store for it.
+type Seat { team: Team, number: Size, has_fallback: Bool }
 
 Seat is Equal
 
@@ -36,33 +36,31 @@ pub fn Team.enroll(self, take name: Text, owes: Term? = none, fallback: Term? = 
     none
   }
 
-  has_fallback = kept is not none
-  Enrollment { seat: Store.enroll(@shard, self, name, owed, kept), has_fallback }
+  Enrollment { seat: Store.enroll(@shard, self, name, owed, kept) }
 }
 
 // A worker that may not have started yet. If this is dropped unused, the worker has failed.
-pub unique type Enrollment { seat: Seat, has_fallback: Bool } cleanup seat.abandon(has_fallback)
+pub unique type Enrollment { seat: Seat } cleanup seat.abandon()
+
+// An enrollment that's dropped unused is treated as work that fails at once, with this.
+data Abandoned {}
 
 // Users' functions that drop an enrollment needn't list `tasks`, so this can't use it.
-fn Seat.abandon(self, has_fallback: Bool) uses Store {
+fn Seat.abandon(self) uses Store {
   // The fallback is applied just if the enrollment was unused, and the worker then ends.
   claim if succeeds {
     (Seat.fall_back called)
-      == (has_fallback and any Seat.tell(_, event) returned :enrolled { event is :started })
+      == (@has_fallback and any Seat.tell(_, event) returned :enrolled { event is :started })
   }
 
   claim if succeeds {
     after Seat.fall_back(seat) returned _ { seat == self and Seat.finish(self) called }
   }
 
-  if not has_fallback {
+  if not @has_fallback {
     _ = @tell(:dropped)
   } else if @tell(:started) == :enrolled {
-    // It's as if its work had failed at once.
-    worker = Worker { seat: self, has_fallback }
-    armed = ArmedFallback { seat: self }
-    _ = take armed
-    _ = take worker
+    @occupy(_ => { fail Abandoned {} }) catch Abandoned(_) {}
   }
 }
 
@@ -72,16 +70,21 @@ pub fn Enrollment.run<R: Owned, E>(self, work: fn(edit Worker) -> R fails E) -> 
     uses Store, tasks {
   // The fallback is applied just if the work fails, and the worker only ends after that.
   claim if succeeds { Seat.fall_back never called } except [work]
-  claim if fails and @has_fallback { Seat.fall_back(@seat) called }
+  claim if fails and @seat.has_fallback { Seat.fall_back(@seat) called }
   claim if fails {
     after Seat.finish(_) returned _ { Seat.fall_back never called }
   } except [work]
 
   if @seat.tell(:started) != :enrolled { panic("an enrollment can only be run once") }
+  @seat.occupy(work)
+}
 
-  // The newer cleanup runs first, so the worker is running until its fallback has been applied.
-  var worker = Worker { seat: @seat, has_fallback: @has_fallback }
-  armed = if @has_fallback { some(ArmedFallback { seat: @seat }) } else { none }
+// Does the work of a worker that has just started. However that ends, even by a panic or a limit,
+// two cleanups follow. The newer runs first, so the worker is running until its fallback has been
+// applied. The older ends the worker, even if the fallback is stopped in its turn.
+inline fn Seat.occupy<R: Owned, E>(self, work: fn(edit Worker) -> R fails E) -> R fails E {
+  var worker = Worker { seat: self }
+  armed = if @has_fallback { some(ArmedFallback { seat: self }) } else { none }
   answer = work(edit worker)
   if take armed is some(unneeded) { unneeded.cancel_cleanup() }
   answer
@@ -89,25 +92,23 @@ pub fn Enrollment.run<R: Owned, E>(self, work: fn(edit Worker) -> R fails E) -> 
 
 // An enrollment as plain data, since std's queues and `cores.Crew` can't carry a value that has a
 // cleanup. Dropping this does nothing, so someone has to `attach` it, even if it won't be run.
-pub type DetachedEnrollment { seat: Seat, has_fallback: Bool }
+pub type DetachedEnrollment { seat: Seat }
 
 pub fn Enrollment.detach(take self) -> DetachedEnrollment {
-  detached = DetachedEnrollment { seat: @seat, has_fallback: @has_fallback }
+  detached = DetachedEnrollment { seat: @seat }
   @cancel_cleanup()
   detached
 }
 
-pub fn DetachedEnrollment.attach(self) -> Enrollment {
-  Enrollment { seat: @seat, has_fallback: @has_fallback }
-}
+pub fn DetachedEnrollment.attach(self) -> Enrollment { Enrollment { seat: @seat } }
 
 // A worker that's at work. It's only blocked in one of its own methods, which wait as the functions
 // with the same names do, but can also be released. They edit it, so a task that it starts can't
 // wait in its name.
-pub unique type Worker { seat: Seat, has_fallback: Bool } cleanup seat.finish(has_fallback)
+pub unique type Worker { seat: Seat } cleanup seat.finish()
 
-fn Seat.finish(self, has_fallback: Bool) {
-  if has_fallback { _ = Store.take_fallback(@team.shard, self) }
+fn Seat.finish(self) {
+  if @has_fallback { _ = Store.take_fallback(@team.shard, self) }
   _ = @tell(:finished)
 }
 
