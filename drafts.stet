@@ -214,6 +214,10 @@ fn Draft.commit(edit self) -> Bool {
       or any Attempt.decide(_, unknowns) returned true { identical(unknowns, old @unknowns) }
   }
 
+  // Otherwise the store has accepted nothing.
+  claim (result and (old self).has_changes())
+    or (Store.commit never returned true and Store.decide never returned true)
+
   if not @has_changes() { return @is_current() }
   home = @first_unknown()
   if @unknowns.all((variable, _) => variable.shard() == home.shard()) {
@@ -232,11 +236,15 @@ fn Draft.commit(edit self) -> Bool {
 
 // Like `commit`, for a draft whose unknowns were held by `attempt` as it read them.
 fn Draft.commit_held(edit self, attempt: Attempt) -> Bool {
+  claim (result and (old self).has_changes()) or Store.decide never returned true
+
   if @has_changes() { attempt.decide(replace(edit @unknowns, Map())) } else { @is_current() }
 }
 
 // Returns the draft that follows one that has lost. All that it keeps is the chase.
 fn Draft.start_again(take self, owner: Owner) -> Draft {
+  claim not result.has_changes()
+
   @chase.start_again(@reads)
   Draft { view: :holding(owner), chase: take @chase }
 }
