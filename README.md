@@ -1,11 +1,16 @@
 # dataflow
-Single-assignment variables that threads share, for parallel type checkers and other programs whose
-facts arrive a piece at a time. A *term* is a small tree that may contain unknowns. Any thread can
-unify two terms, sleep until the piece that it needs is known, or sleep until someone needs a piece
-of its own.
+This Stet package lets threads share facts that are only partly known, as the threads of a parallel
+type checker have to. A fact is a *term*, which is a small tree such as `fn(int, list(x))`. A term
+may contain *unknowns*, like x here, and each of those gets a value at most once.
 
-Add it with `stet add FOLDER local/dataflow`, and put `may use tasks` under its entry in
-package.stet.
+Any thread can *unify* two terms, which fills in their unknowns so that they agree. It can also
+sleep until the piece that it needs is known, or until someone needs a piece of its own. A call
+locks only the variables involved, so unrelated work stays parallel.
+
+## Getting started
+In your project, run `stet add FOLDER local/dataflow`, where FOLDER is this one. Then put
+`may use tasks` under the package's entry in package.stet. In this program, two threads work out a
+function's type between them. Save it as src/main.stet, and start it with `stet run src/main.stet`.
 
 ```stet
 import cores
@@ -32,19 +37,20 @@ fn main() {
 }
 ```
 
-demo/main.stet is a tiny type checker with a thread for each definition, and a team to find those
-that are stuck. Build it with `stet build demo/main.stet -o tmp/demo`.
+For a fuller example, demo/main.stet is a tiny type checker with a thread for each definition. Run
+`stet run demo/main.stet` in this folder, and it prints each definition's type or error.
 
 ## The calls
 A `Term` is `:unknown(variable)`, `:number(1)`, `:atom("int")` or `:node(n)`, where `n` has a `name`
-and `args`. Terms are immutable, and cheap to copy. `==` and printing go by how a term is written
-and don't look in the store, so resolve it first.
+and `args`. Two nodes match only if they have the same name and the same number of arguments. Terms
+are immutable, can be any depth, and share their nodes when they're copied. `==` and printing go by
+how a term is written and don't look in the store, so resolve it first.
 
 | Call | What it does |
 |-|-|
-| `new_store()` | Makes the provider of `Store`. Put the `with` around the code that starts your threads. |
+| `new_store()` | Makes the provider of `Store`, which keeps the variables. Put the `with` around the code that starts your threads. |
 | `supply.fresh()` | Makes an unknown. Each thread or task keeps a `Supply()` of its own. |
-| `node(name, args)` | Makes a term with arguments. |
+| `node(name, args)` | Makes a term with arguments. If there are none, that's the atom of that name. |
 | `unify(a, b)` | Binds unknowns so that the two agree, all at once. Or it binds nothing and fails with a `Clash`, which has the reason, the path to the first disagreement and what each side has there. |
 | `peek(term)` | Returns what's known of the top of the term now. |
 | `resolve(term)` | Returns the term with all that's known filled in, as it stood at one moment. |
@@ -56,15 +62,14 @@ and don't look in the store, so resolve it first.
 | `Reader(stream)` | Gets each item with `next()`, which sleeps at the unknown tail and returns none at the end. |
 | `term.is_ground()`, `term.abridged(max_bytes)` | Say whether it's written with no variables, and print just its start. |
 
-Each call that sleeps takes an optional timeout, and fails with a `tasks.CancelReason` if that runs
-out or its task is canceled. Only a team detects a deadlock, so a thread that gives up on a
-variable should still bind it, or be a worker that has a fallback, as in the demo. A timeout can be
-late if another call has the variable locked, since it doesn't cut short the spin on that lock. That
-lasts longest beside a unification of millions of unknowns.
+A stream is an ordinary term, `cons(item, rest)`, which ends in `nil` once it's closed. Each call
+that sleeps takes an optional timeout, and fails with a `tasks.CancelReason` if that runs out or its
+task is canceled.
 
 ## Finding work that's stuck
-Enroll each task or thread in a *team*, and have it wait through its `Worker`. A task outside the
-team can then sleep until nobody can go on, and bind an unknown or release the workers at fault.
+Threads that wait for each other would sleep for good. To find out when that happens, enroll each
+task or thread in a *team*, and have it wait through its `Worker`. A task outside the team can then
+sleep until nobody can go on, and bind an unknown or release the workers at fault.
 
 ```stet
 import cores
@@ -115,11 +120,6 @@ gives them, from the left. A blocked worker *depends on* those that owe its unkn
 that they depend on. It's a *cause* if they all depend on it too, and `causes` has those in groups
 that depend on each other. Workers that wait for a need take no part in that.
 
-**A worker in any other sleep is running,** so the asker waits for it. That includes the plain
-`wait`, and a wait that has a timeout or is under a deadline, such as that of `tasks.within`. To
-limit a whole job, cancel it with `tasks.cancel_when` instead. A team knows nothing of tasks outside
-it, so enroll everyone who may still bind something.
-
 ## When a worker fails
 Give a worker a *fallback*, so that those who wait for its unknown aren't stuck if it fails. That
 can be any term, such as `error` or `list(u)`.
@@ -159,46 +159,79 @@ done before `run` passes on the work's failure, which is unchanged, and before t
   failure outside `run`.
 - **A fallback does nothing** to an unknown that has a value by then, or to the unknowns inside that
   value. Nor does it if the worker owes nothing, or if the unknown would come to contain itself.
+  Nobody is told in those cases.
 
-A fallback is applied under the worker's own `tasks.Limits`. If one stops it, it starts again with
-all of that limit to itself. It doesn't wait for another thread's long call, but goes ahead of it.
+## Limits
+The times here were seen on four cores.
 
-**A fallback that's itself too large for those limits may be lost,** as 100,000 nodes around an
-unknown are under 1 MB. Stet logs that it gave up, and the caller may be told of the limit in place
-of the work's failure. The worker still ends, with its unknown unbound. A fallback's size includes
-the values that it leads to, if those have to be searched.
+### Calls that can be slow
+`unify`, `resolve` and `release` take no timeout, so a caller has to wait these out.
 
-## Locks and costs
-A term is read without a lock. Variables are kept in pages of 4,096, which are dealt to 64 shards
-that each have a lock. A Supply fills one page before it moves on, so threads that each keep their
-own mostly work in different shards. Unrelated calls can still meet briefly on a shard's lock, and
-threads that work on one Supply's neighboring variables take turns.
+- **Fallbacks can keep a long unification from ending.** Each fallback for one of its unknowns can
+  make it start again. Unifying 200,000 pairs takes 0.2 s, but didn't return for the 40 s in which a
+  worker failed every 100 ms.
+- **So can a term that keeps growing.** If another thread adds to it with `unify`, without a break,
+  the unification may go on, and take memory, until that stops. Use a Writer for a list that grows
+  while others unify it. `resolve` returns either way.
+- **Many threads that unify one large term get in each other's way.** 32 threads that each unify one
+  term of 10,000 unknowns take about 20 s, against 0.2 s in turn.
+- **Terms that share their parts in different ways are slow to unify.** Two terms with 30 rows of
+  1,001 nodes, each node built from two in the row before, take 10 s. They take 15 ms if both share
+  their parts in the same way.
+- **A binding may have to search its value,** to check that no term comes to contain itself. It has
+  to if its variable is inside another value, as a stream's tail is. It may also have to once the
+  variable has been joined to another, or has met a term whose variables weren't made near it. A
+  type that's fully known is only searched once, but one that still has an unknown is searched for
+  each use. Nesting n such bindings can take time in n², which is 6 to 9 s for 10,000.
+- **A release starts again whenever one of its workers' waits ends.** Releasing 20,000 workers takes
+  2.6 s, against 17 ms, while an outsider answers one each millisecond.
 
-- A small unification whose unknowns are in one page is a *trial*. It runs under that shard's lock,
-  for a bounded number of steps. It can mention variables in other pages, and an unknown that every
-  thread mentions isn't locked each time. A small term is resolved a page at a time.
-- Any other call works on a private *draft*, then locks just the unknowns that it met, checks that
-  they're still unknown, and writes. If it loses that race, it runs again with them locked. Other
-  threads can finish a commit or call it off, so a thread that stalls or is stopped doesn't leave
-  its variables locked. The step in which it takes effect also wakes all of its waiters.
-- After 4,096 steps a `resolve` lets go of any locks and takes a *snapshot*. It then reads the store
-  as it was at that moment, while the others go on. So do the two sides of a clash, and a team's
-  report. Taking one visits every shard, for a few microseconds in all.
+### Timeouts, and CPU and memory limits
+- **A timeout can be late.** A wait spins while another call has its variable locked, and the
+  timeout doesn't cut that short. A wait of 1 ms took 1.5 s beside a unification of 3 million pairs.
+  A `wait_resolved` whose time is up also reads what's already there, in case the term is known.
+- **A long call can hold a Writer up.** Once Writers have doubled what a `unify` had to read of
+  their streams, it pauses the Writers of the streams in its terms until it ends. A paused Writer
+  sends at most 64 more items. It then spins in `send`, which also holds up the other tasks on its
+  thread. A `resolve` only holds a Writer up briefly, at its start.
+- **A Writer's CPU limit may stop it in two races with a long `unify`,** since spinning counts
+  against the limit. One is that pause. In the other, the call has locked the Writer's tail or an
+  unknown in its item. The Writer goes first and makes the call start again, but once Writers have
+  done so about five times, they wait for it.
+- **A fallback that's too large for its worker's `tasks.Limits` may be lost,** as 100,000 nodes
+  around an unknown are under 1 MB. If a limit stops a fallback, it starts again with all of that
+  limit to itself. If that's still too little, Stet logs that it gave up, and the caller may be told
+  of the limit in place of the work's failure. The worker still ends, with its unknown unbound. A
+  fallback's size includes the values that it leads to, if those have to be searched.
 
-A unification can't use a snapshot to bind, and a Writer is faster than one that follows its stream
-to the tail, as the occurs check does. So once Writers have doubled what it had to read, it pauses
-them, and the Writers of the other streams in its terms, until it ends. A paused Writer sends at
-most 64 more items, and then spins in `send`, which also holds up the other tasks on its thread. A
-`resolve` only pauses a Writer until it has its snapshot.
+### What a team can't see
+- **Only a team detects a deadlock.** So a thread that gives up on a variable should still bind it,
+  or be a worker that has a fallback, as in the demo.
+- **A team knows nothing of tasks outside it.** A worker is reported even if a task that it started
+  could still bind its unknown. So enroll everyone who may still bind something.
+- **A worker in any other sleep is running,** so the asker waits for it. That includes the plain
+  `wait`, asking about its own team, and a wait that has a timeout or is under a deadline, such as
+  that of `tasks.within`. To limit a whole job, cancel it with `tasks.cancel_when` instead.
+- **A detached enrollment that nobody attaches is running for good,** so its fallback is never
+  applied and its team is never reported.
 
-A Writer doesn't wait for a long unification that has locked its tail, or an unknown in its item. It
-makes that call start again, and only gives way once the call has lost about five times. **So a
-Writer's CPU limit may stop it in two races with a long `unify`:** if the call's streams double while
-it reads them, or if Writers have made it start again about five times.
+### Sizes
+- **Variables and their values stay in memory until the store is dropped.** That includes the items
+  of a stream, and about 100 bytes for each team. A fallback is kept until its worker ends.
+- **Each atom in an answer owns its text,** so resolving 4,000 uses of a 1 MB atom takes 4 GB and
+  some seconds. Put a long atom inside a node, as in `lit(atom)`, and they all share that.
+- **A clash's message has its whole path, however long.** Only its two sides are cut, at 200 bytes
+  each. For terms that differ a million levels down, it's 3 MB.
 
-**Only Writers are paused.** A term that's grown by hand with `unify`, without a break, can outrun
-another `unify`. That takes no timeout, so it goes on, and takes memory, until the term stops
-growing. Use a Writer for a list that grows while others unify it.
+### Mixing up stores
+- **Using a variable with another store panics.** If the variable is in a fallback, that only
+  happens once the worker fails, and the caller gets the panic in place of the work's failure.
+- **Enrolling in another store's team ends the process,** even in an isolated call.
+
+## Speed and memory
+A call is quickest if it's small and its unknowns come from one Supply. Threads that each keep their
+own Supply seldom meet on a lock, while those that work on one Supply's neighboring variables take
+turns. Unrelated calls may meet briefly, but none waits for a long one to end.
 
 bench/checker.stet is a type checker's run over 200,000 definitions, with 14 million unknowns and 4
 million unifications. On a busy virtual machine with four cores, it takes 3.6 s on one thread and
@@ -216,123 +249,103 @@ bench/main.stet gave these times for each call.
 | Peek at a value of 101 parts | 3,600 ns | |
 | Peek at a value of 201 parts | 30 ns | |
 
-A variable takes 2 bytes. A value of up to 128 parts is packed, at 2 bytes for most parts, and is
-built again each time that `peek` or `wait` returns it. So keep the answer if you'll use it often. A
-larger value is shared as it is. Variables and their values, including the items of a stream, stay
-in memory until the store is dropped.
+A variable takes 2 bytes. A value of up to 128 parts takes 2 bytes for most parts, and is built
+again each time that `peek` or `wait` returns it. So keep the answer if you'll use it often. A
+larger value is shared as it is, and the store may keep about 80 bytes for each of its large nodes.
 
-A name of 4 KB or more is never copied or compared under a lock, so a call that meets one uses a
-draft. **Each atom in an answer owns its text,** so resolving 4,000 uses of a 1 MB
-atom takes 4 GB. Put a long one inside a node, as in `lit(atom)`, and they all share that.
-
-Terms can be any depth, and large parts that are shared aren't unfolded. A binding only searches
-other values for a cycle if its variable may already be inside one, and then skips the parts that
-are known to have no unknowns. That's taken to be so once a value has mentioned the variable, or it
-has been joined by a draft, or unified with a term from another page. A stream's tail is inside the
-link before it, so each item that's sent is searched. Nesting n bindings around a term takes time in
-n if each variable is bound before any of that happens. Otherwise it can take n², which is 6 to 9 s
-for 10,000 bindings.
-
-A search remembers the parts in which it found no unknowns. So a type that's fully known is searched
-once, in whatever order its parts arrived. One that still has an unknown is searched for each use.
-
-A value that has unknowns is also walked as it's written, to mark them. The store remembers each of
-its nodes that has over 128 parts, at about 80 bytes each, so later bindings can wrap them or take
-them apart without another walk. As its unknowns are filled in, one is usually walked again only a
-few times.
-
-`wait_resolved` waits on all of a term's unknowns at once, and only looks again at those that have
-changed. So its time is in proportion to the term's size, in whatever order the values arrive.
-
-A report takes time in proportion to the workers and their terms, which is about 40 ms for 20,000
-that each wait for a value. Workers report to one shard, and binding a variable costs nothing more
-for them. A release starts again if one of its workers' waits ends meanwhile. A team takes about
-100 bytes until the store is dropped. A fallback is kept until its worker ends, and is applied on a
-draft.
-
-package.counts is a profile, which builds of your program use. To take it again after a change, run
-`stet build bench/checker.stet -o tmp/checker --profile --for-package -- tmp/checker 1 30000`.
+`wait_resolved` takes time in proportion to the term's size, in whatever order the values arrive. A
+report takes time in proportion to the workers and their terms, which is about 40 ms for 20,000 that
+each wait for a value. Binding a variable costs nothing more if workers are waiting for it.
 
 ## What's proved
-The store works in *steps*, each of which runs under one shard's lock. A trial is one step. So is a
-draft's *commit*, which writes its bindings, unless its unknowns are in several shards.
+A call works in *steps*, during each of which it holds one lock. A small unification is usually one
+step. A larger one works out its bindings first, and then writes them, which takes several steps if
+its unknowns are under different locks.
 
-The proofs are about one step, or one thread's call, for any input. They don't cover **how several
-threads' steps fit together, or a call that a panic or a limit stops.** Both are only tested.
+The proofs hold for any input, but each is about one step or one thread's call. They don't cover
+**how several threads' steps fit together, or a call that a panic or a limit stops.** Both are only
+tested.
 
 - **A bound variable never changes.** After any step, a variable that was bound or joined reads as
   the same term. The proof relies on a check at each write, which would panic in place of
   overwriting one.
 - **A failed unification leaves no bindings behind.** It adds or removes no waiter, and makes
-  nothing needed. On its way, it may finish another thread's commit, or mark unknowns for the
-  occurs check.
+  nothing needed. On its way, it may finish writing another thread's bindings, or update the store's
+  own records.
 - **A value is stored as it was written.** It reads back with the same names, numbers and variables
   in the same places. The answers that `peek`, `resolve` and the waits make of what's stored are
   only tested.
 - **A successful unification makes its terms agree.** However the remaining unknowns are filled in,
   the two become the same term, so a stored `f(1, 2)` never matches `f(1)` or `f`. That's proved of
-  the bindings that a trial or a draft works out, given what it has read. It's only tested that it
-  reads other pages rightly, and that a draft's bindings get committed or its clash gets back to the
-  caller.
-- **A join keeps all the waiters, and a value wakes each of them once.** One who waits for a need is
-  also woken by a join to a needed unknown. That's proved of a trial, and of a commit within one
-  shard. A commit across shards first makes a plan. It's proved that this wakes or passes on all the
-  waiters that the store listed, and that the step in which it takes effect does all of its waking.
-  That the lists don't change meanwhile, and that it wakes nobody else, are only tested.
+  the bindings that a call works out, given what it has read. It's only tested that it reads the
+  rest of the store rightly, and that a larger call goes on to write them or to return its clash.
+- **Joining two unknowns keeps all their waiters, and a value wakes each of them once.** One who
+  waits for a need is also woken by a join to a needed unknown. That's proved of a unification that
+  writes in one step. One that takes several is proved to wake or keep all the waiters that the
+  store listed, and to do all of its waking as its bindings take effect. That the lists don't change
+  meanwhile, and that it wakes nobody else, are only tested.
 - **The store keeps news for `wait_resolved`** when an unknown that the call is watching is bound or
   joined, until the call takes it or stops watching. That the call watches every unknown in its
   term, and wakes to act on the news, is only tested.
-- **An unknown never loses the marks that say it may be inside another value,** which the occurs
-  check relies on. That's proved of a trial, a draft and a commit within one shard. A join within a
-  page, or in a draft, keeps the marks of both. That the check finds every cycle is only tested.
+- **The store doesn't forget that an unknown may be inside another value,** which the search for
+  cycles relies on. That's proved while a call works out its bindings, and when it writes them in
+  one step. Most joins are proved to keep that for both unknowns, and the rest are only tested. That
+  the search finds every cycle is only tested too.
 - **A team only drops a worker from its list** when it's told that the work has ended, or that the
   enrollment was dropped unused. It takes the team to be asleep just when each worker is listed so,
   and can tell if the list has changed since. That the list is true of the workers is only tested,
   and so is what `ask` reports.
-- **Asking binds nothing and makes nothing needed,** though it may finish another thread's commit.
-  That it wakes no worker is only tested.
-- **The waits that a release picks are all marked at once, or none is.** A mark only goes on a
-  worker that's still in that wait, and the wait then fails with `Released` if it finds the mark.
-  It's only tested that `release` picks and returns the right workers, and that they wake and look.
+- **Asking binds nothing and makes nothing needed,** though it may finish writing another thread's
+  bindings. That it wakes no worker is only tested.
+- **The workers that a release picks are all listed as released at once, or none is.** That only
+  happens to one that's still in the same wait, which then fails with `Released` if it sees the
+  listing. It's only tested that `release` picks and returns the right workers, and that they wake
+  and look.
 - **A fallback is tried if the work returns a failure, and not if it returns normally.** That's
   before the worker ends and the caller gets the failure. It's proved for sample types of result and
   failure. Dropping an enrollment tries the fallback just if the enrollment was unused.
-- **A fallback's draft changes nothing unless it finds that the unknown has no value.** It then
-  makes the two agree, or gives up and changes nothing. It's only tested that trying a fallback runs
-  and commits this draft, with the term that was enrolled, and that it only gives up for a cycle.
+- **A fallback works out no bindings unless it finds that the unknown has no value.** It then makes
+  the two agree, or gives up and changes nothing. It's only tested that trying a fallback does this
+  with the term that was enrolled, that it writes the bindings, and that it only gives up for a
+  cycle.
 
 Two things are taken for granted. What's said of stored values and agreement assumes that no two
-nodes get the same id, which `tasks.Notify.new` sees to. And what's said of agreement and waiters
-means nothing if a term contains itself or joins go round in a circle. The words that the claims use
-are defined in shapes.stet, changes.stet, solutions.stet and wakes.stet.
+nodes get the same id, which Stet's `tasks.Notify.new` sees to. And what's said of agreement and
+waiters means nothing if a term contains itself or joins go round in a circle.
 
 ## What's only tested
-- That no term contains itself, and that the marks are set on the right unknowns. An audit works out
-  both afresh after each call, for trials, drafts and commits that others interrupt, for calls that
-  share large terms, and after races.
-- That terms which can agree are accepted, that a clash is the first one, and that a unification
-  binds no more than it has to. Answers are compared with a textbook version, both alone and in
-  simulated races, where some order of the calls has to explain every answer. The values include
-  ones that differ only in a name, a number or an arity.
-- That a sleeping task does wake, along with needs, timeouts, cancels and streams. Who is woken and
-  what's needed are compared with a plain version after each call, also during a `wait_resolved` and
-  after each way that it can end. Each call that sleeps is also tried against a writer that stays
-  ahead of it.
-- That `resolve` and `unify` return beside Writers that never stop, with an answer of one moment,
-  and that they pause no other Writer and leave none paused.
-- That no step copies or compares a long name, and that a known type isn't searched again.
-- That a snapshot shows the store as it stood at one moment, while other calls run between the
-  steps that take it.
-- That a small fallback, or a Writer of 10,000 items, survives a CPU limit beside a long
-  `resolve` or `unify`.
-- That a team is reported once it's stuck and no sooner, and what its report says. Reports, causes
-  and releases are compared with a plain version, for drawn work in simulated races. Outsiders also
-  bind, join, enroll, cancel and release during a call.
-- That a fallback is applied after a panic or a limit, and that the work's result or failure gets to
-  its caller unchanged. Fallbacks are compared with a plain version, alone and in simulated races
-  with values and each other. They also race with askers, who mustn't report the waiters.
-- That a commit that spans shards is all or nothing, and wakes its waiters, even if its thread
-  stalls or is stopped partway and its cleanup never runs.
-- On real threads: that work goes on while another shard is locked, that calls return beside up to
-  six busy Writers, and large jobs, with terms a million deep or wide, 20,000 waiters, 100,000
-  races to close a loop, as many between a fallback and a value, and teams of 20,000.
+- **No term contains itself.** After each call, an audit looks for cycles and checks the records
+  that the search relies on. It covers calls that others interrupt, that share large terms, and that
+  race.
+- **Terms that can agree are accepted,** a clash is the first one, and a unification binds no more
+  than it has to. Answers are compared with a textbook version, both alone and in simulated races,
+  where some order of the calls has to explain every answer.
+- **A sleeping task does wake.** Who is woken and what's needed are compared with a plain version
+  after each call. The tests also cover timeouts, cancels, streams, and a writer that stays ahead of
+  a call that's waiting.
+- **A unification is all or nothing,** and wakes its waiters, even if its thread stalls or is
+  stopped partway.
+- **`resolve` shows the store as it stood at one moment,** while other calls go on.
+- **`resolve` and `unify` return beside Writers that never stop.** They pause no other Writer, and
+  leave none paused.
+- **Unrelated work goes on** while a lock is held, and beside terms with very long names. A type
+  that's fully known isn't searched again.
+- **A small fallback, or a Writer of 10,000 items, survives a CPU limit** beside a long `resolve` or
+  `unify`.
+- **A team is reported once it's stuck, and no sooner.** Reports, causes and releases are compared
+  with a plain version in simulated races. Outsiders also bind, join, enroll, cancel and release
+  during a call.
+- **A fallback is applied after a panic or a limit,** and the work's result or failure gets to its
+  caller unchanged. Fallbacks are compared with a plain version, alone and in simulated races with
+  values and each other. They also race with askers, who mustn't report the waiters.
+- **Large jobs work on real threads.** They include terms a million deep or wide, 20,000 waiters,
+  teams of 20,000, 100,000 races to close a loop, and as many between a fallback and a value.
+
+## Working on the package
+NOTES.md has the rules that a change has to keep, and dataflow.stet says which file does what. Check
+a change with `stet prove --thorough`, and then `stet test --thorough --scripts`. One of the scripts
+needs 4 GB of memory.
+
+package.counts is a profile, which tunes the builds of programs that use the package. To take it
+again, run
+`stet build bench/checker.stet -o tmp/checker --profile --for-package -- tmp/checker 1 30000`.
